@@ -1,0 +1,85 @@
+// Who is calling, and what they may change. Everyone who's signed in can read all of the gear and
+// its costs. A statement can only write to a table that it gets here, by showing the right caller.
+
+import error
+import json { Json }
+import keys
+import sql { Row }
+import server/auth
+import server/http { MaybeStaff, SignedIn, Staff }
+import server/row_ids { Id }
+import server/tables
+import server/verbs
+
+// ## Callers
+
+// The library knows a role by its number, and its `Staff` are the admins.
+pub type Role = supply_officer | warehouse | admin
+pub Role is Json
+pub Role is Row
+
+// The first migration adds this account, which is an admin.
+const admin_id: Str = "1"
+
+data TokenOwner is Row { id: Int, role: Role }
+
+// The admin's token is a setting. Every other is stored, as its hash.
+pub fn sign_in(request: http.SignInRequest, admin_token: keys.Key) -> auth.SignIn<Text> {
+  proof = auth.verify_key("ADMIN_TOKEN", request.bearer(), admin_token) catch e {
+    return auth.key_unavailable(e)
+  }
+
+  if proof is not none {
+    return auth.by_proof_lookup(proof, _ => :found(copy admin_id, Int(Role.admin)))
+  }
+
+  auth.by_hash(request.bearer(), hash => {
+    owner = Accounts.whole().find_by_token<TokenOwner>("token_hash", hash) else return :unknown
+    :found("{owner.id}", Int(owner.role))
+  })
+}
+
+fn check_role(caller: SignedIn<Text>, needed: Role) {
+  if caller.role != Int(needed) and caller.role != Int(Role.admin) { fail error.forbidden() }
+}
+
+fn account_id(caller: SignedIn<Text>) -> Int {
+  caller.id.to_int() else panic("sign_in names each caller by their account's number")
+}
+
+// A supply officer, or an admin.
+pub check Officer { pub account_id: Int }
+
+pub Officer is verbs.Caller<Text> {
+  checks = ["supply_officer"]
+  fn admit(take by: SignedIn<Text>, _given: (), edit _tx: verbs.NoDatabase) -> Officer {
+    check_role(by, :supply_officer)
+    Officer { account_id: account_id(by) }
+  }
+}
+
+// ## Accounts
+
+pub type Accounts {}
+
+Accounts is tables.OfMember {
+  name = "account"
+  member_column = "id"
+}
+
+pub fn accounts_for_staff(staff: Staff<Text>) -> sql.Writable<Accounts, sql.Everyone> {
+  Accounts.whole().for_staff(staff)
+}
+
+// ## Fires
+
+pub type Fires {}
+Fires is tables.Shared { name = "fire" }
+
+pub Fires is row_ids.Table {
+  Key = Int
+  fn column() -> row_ids.Column { Fires.whole().ids_in("id") }
+}
+
+pub fn fires() -> sql.Rows<Fires> { Fires.rows().read_only() }
+pub fn Officer.fires(self) -> sql.Writable<Fires, sql.Everyone> { Fires.rows() }

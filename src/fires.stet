@@ -1,0 +1,29 @@
+// The incidents that hold gear and are charged for it.
+import error
+import json { Json }
+import sql { Row }
+import server/db { Tx }
+import server/http { Created }
+import server/row_ids { Id }
+import server/verbs { Verbs }
+import ./access { Fires, Officer }
+import ./values { Name }
+
+pub fn add_routes(edit router: http.Router<Text>) { router.change("POST /fires", add_fire) }
+
+type Status = active | winding_down
+Status is Json
+Status is Row
+
+data Fire is Json, Row { id: Id<Fires>, code: Text, name: Text, status: Status }
+
+// Fires often share a name, so it's the incident's code that has to be unique.
+data NewFire is Json { code: Name, name: Name }
+
+fn add_fire(officer: Officer, edit tx: Tx, new: NewFire) -> Created<Fire> {
+  added = tx.execute_one<Fire>("""
+    insert into {officer.fires()} (code, name) values ({new.code}, {new.name})
+    on conflict (code) do nothing returning *
+    """)
+  Created(added else fail error.conflict("Another fire has that code.", code: "code_taken"))
+}
