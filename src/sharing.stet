@@ -65,3 +65,105 @@ pub fn by_days(cost: Amount, chains: [Chain]) -> List<Charge> {
   shares = cost.split_by_weights(used.values()) else panic("every chain has a day of use")
   List.filled_by(shares.size, at => Charge { fire_id: fire_ids[at], amount: shares[at] })
 }
+
+fn Chain.days(self) -> Int { @stays.sum(stay => stay.days) }
+
+// What a chain's gear was worth, rounded up to a cent, if `lost` pieces of it cost `cost`.
+spec fn Chain.worth(self, cost: Amount, lost: Quantity) -> Int {
+  (cost.units * @quantity).ceil_div(lost)
+}
+
+spec fn worth_held_by(fire_id: Int, chains: [Chain], cost: Amount, lost: Quantity) -> Int {
+  chains.sum(chain => if chain.was_at(fire_id) { chain.worth(cost, lost) } else { 0 })
+}
+
+// Divides the cost of `lost` pieces. Nobody knows which chains they were in, so it goes by days of
+// use, except that a chain can't have lost more than it had.
+pub fn of_loss(cost: Amount, lost: Quantity, chains: [Chain]) -> List<Charge> {
+  require lost <= chains.sum(chain => chain.quantity)
+  claim result.sum(charge => charge.amount.units) == cost.units
+  claim every charge in result { charge.amount >= 0 }
+
+  // A fire only pays if it held some of this gear, and never more than that was worth.
+  claim every charge in result {
+    any chain in chains { chain.was_at(charge.fire_id) }
+  }
+
+  claim every charge in result {
+    charge.amount.units <= worth_held_by(charge.fire_id, chains, cost, lost)
+  }
+
+  // The longest chains are the first to reach their limit, so what they can't bear is left to be
+  // divided among all of the others.
+  longest_first = chains.sorted_by(chain => -chain.days())
+  parts = loss_by_chain(cost, lost, longest_first)
+  var owed = Map<Int, Int>()
+  for at, chain in longest_first {
+    invariant owed.values().sum() == parts[..at].sum(part => part.units)
+    invariant every fire_id, _ in owed {
+      any done in longest_first { done.was_at(fire_id) }
+    }
+
+    invariant every fire_id: Int {
+      0 <= (owed.get(fire_id) else 0) <= worth_held_by(fire_id, longest_first[..at], cost, lost)
+    }
+
+    charge_chain(edit owed, parts[at], chain)
+  }
+
+  owed.map((fire_id, cents) => Charge { fire_id, amount: Usd.units(cents) })
+}
+
+fn charge_chain(edit owed: Map<Int, Int>, part: Amount, chain: Chain) {
+  claim owed.values().sum() == (old owed).values().sum() + part.units
+  claim every fire_id, _ in owed { (old owed).has(fire_id) or chain.was_at(fire_id) }
+  claim every fire_id: Int {
+    added = (owed.get(fire_id) else 0) - ((old owed).get(fire_id) else 0)
+    0 <= added <= if chain.was_at(fire_id) { part.units } else { 0 }
+  }
+
+  spec before = owed
+  charges = by_days(part, [chain])
+  for at, charge in charges {
+    invariant every fire_id: Int {
+      added = (owed.get(fire_id) else 0) - (before.get(fire_id) else 0)
+      0
+        <= added
+        <= if chain.was_at(fire_id) { charges[..at].sum(done => done.amount.units) } else { 0 }
+    }
+
+    owed.get_or_insert(charge.fire_id, 0) += charge.amount.units
+  }
+}
+
+fn loss_by_chain(cost: Amount, lost: Quantity, chains: [Chain]) -> List<Amount> {
+  require lost <= chains.sum(chain => chain.quantity)
+  claim result.size == chains.size and result.sum(part => part.units) == cost.units
+  claim every at, part in result { part.units <= chains[at].worth(cost, lost) }
+
+  var parts = List<Amount>(), cents_left = cost.units
+  var quantity_left = chains.sum(chain => chain.quantity)
+  var use_left = chains.sum(chain => chain.quantity * chain.days())
+  for at, chain in chains {
+    invariant quantity_left == chains[at..].sum(later => later.quantity)
+    invariant 0 <= cents_left and cents_left * lost <= cost.units * quantity_left
+    invariant parts.sum(part => part.units) + cents_left == cost.units
+    invariant parts.size == at
+      and every i in 0..at { parts[i].units <= chains[i].worth(cost, lost) }
+
+    used = chain.quantity * chain.days()
+    fair = cents_left.mul_div(used, use_left, :half_up) else panic("a part fits if the whole does")
+    quantity_left -= chain.quantity
+    use_left -= used
+
+    // Rounding mustn't leave the later chains with more than they can bear.
+    least = cents_left - cost.units * min(quantity_left, lost) / lost
+    most = min((cost.units * chain.quantity).ceil_div(lost), cents_left)
+    cents = min(max(fair, least), most)
+    prove cents <= chain.worth(cost, lost)
+    parts.push(Usd.units(cents))
+    cents_left -= cents
+  }
+
+  parts
+}
