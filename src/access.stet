@@ -58,6 +58,17 @@ pub Officer is verbs.Caller<Text> {
   }
 }
 
+// One of the warehouse's staff, or an admin.
+pub check Storekeeper { pub account_id: Int }
+
+pub Storekeeper is verbs.Caller<Text> {
+  checks = ["warehouse"]
+  fn admit(take by: SignedIn<Text>, _given: (), edit _tx: verbs.NoDatabase) -> Storekeeper {
+    check_role(by, :warehouse)
+    Storekeeper { account_id: account_id(by) }
+  }
+}
+
 // ## Accounts
 
 pub type Accounts {}
@@ -83,3 +94,16 @@ pub Fires is row_ids.Table {
 
 pub fn fires() -> sql.Rows<Fires> { Fires.rows().read_only() }
 pub fn Officer.fires(self) -> sql.Writable<Fires, sql.Everyone> { Fires.rows() }
+
+// ## Gear
+
+pub type Items {}
+Items is tables.Shared { name = "item" }
+
+pub Items is row_ids.Table {
+  Key = Int
+  fn column() -> row_ids.Column { Items.whole().ids_in("id") }
+}
+
+pub fn items() -> sql.Rows<Items> { Items.rows().read_only() }
+pub fn Storekeeper.items(self) -> sql.Writable<Items, sql.Everyone> { Items.rows() }

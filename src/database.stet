@@ -34,5 +34,14 @@ pub Migrations is db.Schema {
           status text not null default 'active' check (status in ('active', 'winding_down')))
         """,
     ),
+    db.step(
+      "create_item",
+      """
+        create table item (
+          id bigserial primary key,
+          name text not null unique,
+          kind text not null check (kind in ('hose', 'pump')))
+        """,
+    ),
   ]
 }

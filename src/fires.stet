@@ -2,14 +2,17 @@
 import error
 import json { Json }
 import sql { Row }
-import server/db { Tx }
-import server/http { Created }
+import server/db { Page, Tx }
+import server/http { Created, SignedIn }
 import server/row_ids { Id }
 import server/verbs { Verbs }
 import ./access { Fires, Officer }
-import ./values { Name }
+import ./values { Name, Paging }
 
-pub fn add_routes(edit router: http.Router<Text>) { router.change("POST /fires", add_fire) }
+pub fn add_routes(edit router: http.Router<Text>) {
+  router.change("POST /fires", add_fire)
+  router.read("GET /fires", list_fires)
+}
 
 type Status = active | winding_down
 Status is Json
@@ -26,4 +29,8 @@ fn add_fire(officer: Officer, edit tx: Tx, new: NewFire) -> Created<Fire> {
     on conflict (code) do nothing returning *
     """)
   Created(added else fail error.conflict("Another fire has that code.", code: "code_taken"))
+}
+
+fn list_fires(_: SignedIn<Text>, paging: Paging) -> Page<Fire> {
+  db.page<Fire>(access.fires(), "id", paging.page())
 }

@@ -13,5 +13,6 @@ test "a supply officer adds a fire, under a code of its own" {
     expect olga.post("/fires", cedar).text_at("status") == "active"
     expect refusal(olga.post("/fires", cedar)) == "409 code_taken"
     expect olga.post("/fires", `{"code":"CA-27-001","name":"Cedar"}`).status() == 201
+    expect walt.get("/fires").int_at("items.size") == 2
   })
 }

@@ -35,3 +35,7 @@ pub fn refusal(reply: Reply) -> Text { "{reply.status()} {reply.text_at("code")}
 pub fn add_fire(name: Str) -> Int {
   admin().post("/fires", json.object().put("code", name).put("name", name).finish()).int_at("id")
 }
+
+pub fn add_item(name: Str, kind: Str) -> Int {
+  admin().post("/items", json.object().put("name", name).put("kind", kind).finish()).int_at("id")
+}

@@ -1,0 +1,35 @@
+// The kinds of gear that the warehouse stocks: each size of hose, and each model of pump.
+import error
+import json { Json }
+import sql { Row }
+import server/db { Page, Tx }
+import server/http { Created, SignedIn }
+import server/row_ids { Id }
+import server/verbs { Verbs }
+import ./access { Items, Storekeeper }
+import ./values { Name, Paging }
+
+pub fn add_routes(edit router: http.Router<Text>) {
+  router.change("POST /items", add_item)
+  router.read("GET /items", list_items)
+}
+
+// Hose is counted in lengths, which can't be told apart. Each pump is followed by itself.
+pub type Kind = hose | pump
+pub Kind is Json
+pub Kind is Row
+
+data Item is Json, Row { id: Id<Items>, name: Text, kind: Kind }
+data NewItem is Json { name: Name, kind: Kind }
+
+fn add_item(keeper: Storekeeper, edit tx: Tx, new: NewItem) -> Created<Item> {
+  added = tx.execute_one<Item>("""
+    insert into {keeper.items()} (name, kind) values ({new.name}, {new.kind})
+    on conflict (name) do nothing returning *
+    """)
+  Created(added else fail error.conflict("Another item has that name.", code: "name_taken"))
+}
+
+fn list_items(_: SignedIn<Text>, paging: Paging) -> Page<Item> {
+  db.page<Item>(access.items(), "id", paging.page())
+}
