@@ -107,3 +107,15 @@ pub Items is row_ids.Table {
 
 pub fn items() -> sql.Rows<Items> { Items.rows().read_only() }
 pub fn Storekeeper.items(self) -> sql.Writable<Items, sql.Everyone> { Items.rows() }
+
+pub type Pumps {}
+Pumps is tables.Shared { name = "pump" }
+
+pub Pumps is row_ids.Table {
+  Key = Int
+  fn column() -> row_ids.Column { Pumps.whole().ids_in("id") }
+}
+
+pub fn pumps() -> sql.Rows<Pumps> { Pumps.rows().read_only() }
+pub fn Officer.pumps(self) -> sql.Writable<Pumps, sql.Everyone> { Pumps.rows() }
+pub fn Storekeeper.pumps(self) -> sql.Writable<Pumps, sql.Everyone> { Pumps.rows() }

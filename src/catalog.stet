@@ -33,3 +33,14 @@ fn add_item(keeper: Storekeeper, edit tx: Tx, new: NewItem) -> Created<Item> {
 fn list_items(_: SignedIn<Text>, paging: Paging) -> Page<Item> {
   db.page<Item>(access.items(), "id", paging.page())
 }
+
+pub fn kind_of(edit tx: Tx, item_id: Int) -> Kind {
+  tx.one<Kind>("select kind from {access.items()} where id = {item_id}")
+    else fail error.new(404, "There's no item {item_id}.", code: "no_such_item")
+}
+
+pub fn check_kind(edit tx: Tx, item_id: Int, expected: Kind) {
+  if kind_of(edit tx, item_id) != expected {
+    fail error.bad_request("Item {item_id} isn't a {expected}.", code: "wrong_kind")
+  }
+}

@@ -43,5 +43,19 @@ pub Migrations is db.Schema {
           kind text not null check (kind in ('hose', 'pump')))
         """,
     ),
+    db.step(
+      "create_pump",
+      """
+        create table pump (
+          id bigserial primary key,
+          item_id bigint not null references item,
+          serial text not null,
+          service_interval bigint not null check (service_interval > 0),
+          meter_hours bigint not null check (meter_hours >= 0),
+          read_on date not null,
+          service_due_at bigint not null,
+          unique (item_id, serial))
+        """,
+    ),
   ]
 }

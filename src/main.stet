@@ -13,6 +13,7 @@ import server/http
 import ./access { Role }
 import ./accounts
 import ./database
+import ./pumps
 import ./catalog
 import ./fires
 
@@ -20,6 +21,7 @@ fn add_routes(edit router: http.Router<Text>) {
   accounts.add_routes(edit router)
   fires.add_routes(edit router)
   catalog.add_routes(edit router)
+  pumps.add_routes(edit router)
   router.health("/healthz", () => true)
 }
 

@@ -39,3 +39,14 @@ pub fn add_fire(name: Str) -> Int {
 pub fn add_item(name: Str, kind: Str) -> Int {
   admin().post("/items", json.object().put("name", name).put("kind", kind).finish()).int_at("id")
 }
+
+// A new pump, which needs a service after every 500 hours.
+pub fn add_pump(item_id: Int, serial: Str) -> Int {
+  body = json.object().put("item_id", item_id).put("serial", serial).put("service_interval", 500)
+  admin().post("/pumps", body.put("meter_hours", 0).finish()).int_at("id")
+}
+
+pub fn read_meter(pump_id: Int, hours: Int, on: Str) -> Reply {
+  body = json.object().put("meter_hours", hours).put("on", on).finish()
+  admin().post("/pumps/{pump_id}/readings", body)
+}

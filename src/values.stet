@@ -1,4 +1,6 @@
 // The kinds of value that requests carry. A request with one that's out of range gets 400.
+import error
+import time { Date }
 import server/owned
 
 // A list's `after` and `limit`, from the query string.
@@ -11,3 +13,17 @@ pub type Quantity = Int where 1 <= it <= 1_000_000
 
 pub type Usd = Decimal(2)
 pub type Amount = Usd where 0 <= it <= 1_000_000_000
+
+// Hours of running.
+pub type Hours = Int where 0 <= it <= 1_000_000
+pub type PositiveHours = Hours where it > 0
+
+// The day when something happened. A mistyped year would otherwise charge a fire for centuries.
+pub type Day = Date where it.year >= 2000, "must be in 2000 or later"
+
+// Callers give their local date, which may be a day ahead of UTC's.
+pub fn check_has_come(day: Date) {
+  if day > time.date(Clock.now() + 14h) {
+    fail error.bad_request("That date is in the future.", code: "future_date")
+  }
+}

@@ -1,0 +1,115 @@
+// The register of pumps, with their meter readings and services.
+import error
+import json { Json }
+import sql { Row }
+import time { Date }
+import server/db { Page, Tx }
+import server/http { Created, SignedIn }
+import server/row_ids { Id }
+import server/verbs { Verbs }
+import ./access { Officer, Pumps, Storekeeper }
+import ./catalog
+import ./meter { Meter }
+import ./values { Day, Hours, Name, Paging, PositiveHours }
+
+pub fn add_routes(edit router: http.Router<Text>) {
+  router.change("POST /pumps", register_pump)
+  router.read("GET /pumps", list_pumps)
+  router.query("GET /pumps/:id", show_pump)
+  router.change("POST /pumps/:id/readings", add_reading)
+  router.change("POST /pumps/:id/services", add_service)
+}
+
+pub data Pump { id: Id<Pumps>, item_id: Int, serial: Text, service_interval: Int, meter: Meter }
+Pump is Row
+
+data PumpView is Json {
+  id: Id<Pumps>,
+  item_id: Int,
+  serial: Text,
+  service_interval: Int,
+  meter_hours: Int,
+  read_on: Date,
+  hours_left: Int,
+  is_due: Bool,
+}
+
+fn Pump.view(self) -> PumpView {
+  PumpView {
+    id: @id,
+    item_id: @item_id,
+    serial: @serial,
+    service_interval: @service_interval,
+    meter_hours: @meter.meter_hours,
+    read_on: @meter.read_on,
+    hours_left: @meter.hours_left(),
+    is_due: @meter.is_due(),
+  }
+}
+
+pub fn find(edit tx: Tx, id: Int) -> Pump {
+  tx.find<Pump>(access.pumps(), id)
+    else fail error.new(404, "There's no pump {id}.", code: "no_such_pump")
+}
+
+fn show_pump(_: SignedIn<Text>, edit tx: Tx, id: Int) -> PumpView { find(edit tx, id).view() }
+
+fn list_pumps(_: SignedIn<Text>, paging: Paging) -> Page<PumpView> {
+  page = db.page<Pump>(access.pumps(), "id", paging.page())
+  Page { items: page.items.map(pump => pump.view()), next: page.next }
+}
+
+// `serviced_at` is what the meter showed at the last service.
+data NewPump is Json {
+  item_id: Int,
+  serial: Name,
+  service_interval: PositiveHours,
+  meter_hours: Hours,
+  serviced_at: Hours = 0,
+}
+
+fn register_pump(keeper: Storekeeper, edit tx: Tx, new: NewPump) -> Created<PumpView> {
+  if new.serviced_at > new.meter_hours {
+    fail error.bad_request("serviced_at is past meter_hours.", code: "future_service")
+  }
+
+  catalog.check_kind(edit tx, new.item_id, :pump)
+  added = tx.execute_one<Pump>("""
+    insert into {keeper.pumps()}
+      (item_id, serial, service_interval, meter_hours, read_on, service_due_at)
+    values ({new.item_id}, {new.serial}, {new.service_interval}, {new.meter_hours},
+      {time.date(Clock.now())}, {new.serviced_at + new.service_interval})
+    on conflict (item_id, serial) do nothing returning *
+    """)
+  pump = added else fail error.conflict("That pump is already registered.", code: "serial_taken")
+  Created(pump.view())
+}
+
+pub data Reading is Json { meter_hours: Hours, on: Day }
+
+pub fn Pump.with_reading(self, reading: Reading) -> Pump {
+  next = @meter.with_reading(reading.meter_hours, reading.on) else fail error.conflict(
+    "Pump {@id.value} last showed {@meter.meter_hours} hours, and a meter can't run backward.",
+    code: "meter_backward",
+  )
+  Pump { ..self, meter: next }
+}
+
+fn add_reading(officer: Officer, edit tx: Tx, id: Int, reading: Reading) -> PumpView {
+  values.check_has_come(reading.on)
+  pump = find(edit tx, id)
+  updated = pump.with_reading(reading)
+  tx.save(officer.pumps(), pump, updated)
+  updated.view()
+}
+
+// A service may be recorded after the pump has run on, so its life is counted from the service's
+// own reading, and not from the latest.
+fn add_service(keeper: Storekeeper, edit tx: Tx, id: Int, reading: Reading) -> PumpView {
+  values.check_has_come(reading.on)
+  pump = find(edit tx, id)
+  var serviced = pump.with_reading(reading)
+  serviced.meter.service_due_at = reading.meter_hours + pump.service_interval
+  tx.save(keeper.pumps(), pump, serviced)
+  serviced.view()
+}

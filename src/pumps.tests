@@ -1,0 +1,46 @@
+import keys
+import server/scenarios
+import ./scene { add_item, add_pump, admin, read_meter, refusal, test_keys, with_server }
+
+with scenarios
+with Keys, keys.KeyChecks = test_keys()
+
+test "a pump is due from the hour that its interval ends, until it's serviced" {
+  with_server(() => {
+    id = add_pump(add_item("Mark 3", "pump"), "P-1")
+    expect read_meter(id, 499, "2027-03-01").json_at("is_due") == "false"
+    expect read_meter(id, 500, "2027-03-01").json_at("is_due") == "true"
+
+    serviced = admin().post("/pumps/{id}/services", `{"meter_hours":480,"on":"2027-02-27"}`)
+    expect serviced.json_at("is_due") == "false"
+    expect admin().get("/pumps").int_at("items.0.hours_left") == 480
+  })
+}
+
+test "a late reading doesn't wind the meter back, and an impossible one is refused" {
+  with_server(() => {
+    id = add_pump(add_item("Mark 3", "pump"), "P-1")
+    expect read_meter(id, 40, "2027-03-01").int_at("meter_hours") == 40
+    expect read_meter(id, 30, "2027-03-01").int_at("meter_hours") == 40
+    expect read_meter(id, 20, "2027-02-20").text_at("read_on") == "2027-03-01"
+    expect refusal(read_meter(id, 41, "2027-02-20")) == "409 meter_backward"
+    expect refusal(read_meter(id, 50, "2027-03-02")) == "400 future_date"
+    expect read_meter(id, 0, "0027-03-01").status() == 400
+
+    scenarios.wait(2h)  // It's now March 2 at the date line.
+    expect refusal(read_meter(id, 39, "2027-03-02")) == "409 meter_backward"
+    expect admin().get("/pumps/{id}").int_at("meter_hours") == 40
+  })
+}
+
+test "a used pump is registered once, with the life that it has left" {
+  with_server(() => {
+    _ = (add_item("Mark 3", "pump"), add_item("Hose", "hose"))
+    used = `{"item_id":1,"serial":"P-1","service_interval":100,"meter_hours":270,"serviced_at":200}`
+    expect refusal(admin().post("/pumps", used.replace(":1,", ":2,"))) == "400 wrong_kind"
+    expect refusal(admin().post("/pumps", used.replace(":1,", ":3,"))) == "404 no_such_item"
+    expect refusal(admin().post("/pumps", used.replace("200", "271"))) == "400 future_service"
+    expect admin().post("/pumps", used).int_at("hours_left") == 30
+    expect refusal(admin().post("/pumps", used)) == "409 serial_taken"
+  })
+}
