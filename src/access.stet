@@ -119,3 +119,17 @@ pub Pumps is row_ids.Table {
 pub fn pumps() -> sql.Rows<Pumps> { Pumps.rows().read_only() }
 pub fn Officer.pumps(self) -> sql.Writable<Pumps, sql.Everyone> { Pumps.rows() }
 pub fn Storekeeper.pumps(self) -> sql.Writable<Pumps, sql.Everyone> { Pumps.rows() }
+
+// ## Movements
+
+pub type Movements {}
+Movements is tables.Shared { name = "movement" }
+
+pub fn movements() -> sql.Rows<Movements> { Movements.rows().read_only() }
+pub fn Officer.movements(self) -> sql.Writable<Movements, sql.Everyone> { Movements.rows() }
+
+pub type Lots {}
+Lots is tables.Shared { name = "lot" }
+
+pub fn lots() -> sql.Rows<Lots> { Lots.rows().read_only() }
+pub fn Officer.lots(self) -> sql.Writable<Lots, sql.Everyone> { Lots.rows() }

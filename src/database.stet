@@ -57,5 +57,39 @@ pub Migrations is db.Schema {
           unique (item_id, serial))
         """,
     ),
+    db.step(
+      "create_movement",
+      """
+        create table movement (
+          id bigserial primary key,
+          kind text not null check (kind in ('issue', 'handover', 'return')),
+          moved_on date not null,
+          recorded_by bigint not null references account)
+        """,
+    ),
+    // A lot is gear that reached a place together. Its source is the lot that it was taken from, or
+    // null for an issue, so following the sources gives its chain of fires.
+    db.step(
+      "create_lot",
+      """
+        create table lot (
+          id bigserial primary key,
+          movement_id bigint not null references movement,
+          source_id bigint references lot,
+          fire_id bigint not null references fire,
+          item_id bigint not null references item,
+          pump_id bigint references pump,
+          arrived_on date not null,
+          quantity bigint not null check (quantity > 0),
+          held bigint not null check (held between 0 and quantity),
+          check (pump_id is null or quantity = 1));
+        create index lot_by_movement on lot (movement_id);
+        create index lot_by_source on lot (source_id);
+        create index lot_by_pump on lot (pump_id, id) where pump_id is not null;
+        create index lot_at_fire on lot (fire_id, item_id) where held > 0;
+        create unique index pump_at_one_fire on lot (pump_id)
+          where pump_id is not null and fire_id is not null and held > 0
+        """,
+    ),
   ]
 }

@@ -12,6 +12,7 @@ import ./values { Name, Paging }
 pub fn add_routes(edit router: http.Router<Text>) {
   router.change("POST /fires", add_fire)
   router.read("GET /fires", list_fires)
+  router.query("GET /fires/:id/gear", show_gear)
 }
 
 type Status = active | winding_down
@@ -33,4 +34,20 @@ fn add_fire(officer: Officer, edit tx: Tx, new: NewFire) -> Created<Fire> {
 
 fn list_fires(_: SignedIn<Text>, paging: Paging) -> Page<Fire> {
   db.page<Fire>(access.fires(), "id", paging.page())
+}
+
+pub fn check_exists(edit tx: Tx, id: Int) {
+  if tx.find<Fire>(access.fires(), id) is none {
+    fail error.new(404, "There's no fire {id}.", code: "no_such_fire")
+  }
+}
+
+data Holding is Json, Row { item_id: Int, pump_id: Int?, quantity: Int }
+
+fn show_gear(_: SignedIn<Text>, edit tx: Tx, id: Int) -> List<Holding> {
+  check_exists(edit tx, id)
+  tx.all<Holding>("""
+    select item_id, pump_id, sum(held)::bigint as quantity from {access.lots()}
+    where fire_id = {id} and held > 0 group by item_id, pump_id order by item_id, pump_id
+    """)
 }

@@ -13,6 +13,7 @@ import server/http
 import ./access { Role }
 import ./accounts
 import ./database
+import ./movements
 import ./pumps
 import ./catalog
 import ./fires
@@ -22,6 +23,7 @@ fn add_routes(edit router: http.Router<Text>) {
   fires.add_routes(edit router)
   catalog.add_routes(edit router)
   pumps.add_routes(edit router)
+  movements.add_routes(edit router)
   router.health("/healthz", () => true)
 }
 

@@ -87,7 +87,7 @@ fn register_pump(keeper: Storekeeper, edit tx: Tx, new: NewPump) -> Created<Pump
 
 pub data Reading is Json { meter_hours: Hours, on: Day }
 
-pub fn Pump.with_reading(self, reading: Reading) -> Pump {
+fn Pump.with_reading(self, reading: Reading) -> Pump {
   next = @meter.with_reading(reading.meter_hours, reading.on) else fail error.conflict(
     "Pump {@id.value} last showed {@meter.meter_hours} hours, and a meter can't run backward.",
     code: "meter_backward",
@@ -95,12 +95,16 @@ pub fn Pump.with_reading(self, reading: Reading) -> Pump {
   Pump { ..self, meter: next }
 }
 
-fn add_reading(officer: Officer, edit tx: Tx, id: Int, reading: Reading) -> PumpView {
-  values.check_has_come(reading.on)
+pub fn record_reading(officer: Officer, edit tx: Tx, id: Int, reading: Reading) -> Pump {
   pump = find(edit tx, id)
   updated = pump.with_reading(reading)
   tx.save(officer.pumps(), pump, updated)
-  updated.view()
+  updated
+}
+
+fn add_reading(officer: Officer, edit tx: Tx, id: Int, reading: Reading) -> PumpView {
+  values.check_has_come(reading.on)
+  record_reading(officer, edit tx, id, reading).view()
 }
 
 // A service may be recorded after the pump has run on, so its life is counted from the service's

@@ -50,3 +50,28 @@ pub fn read_meter(pump_id: Int, hours: Int, on: Str) -> Reply {
   body = json.object().put("meter_hours", hours).put("on", on).finish()
   admin().post("/pumps/{pump_id}/readings", body)
 }
+
+// These two return a member of a movement's JSON.
+pub fn hose(item_id: Int, quantity: Int) -> Text {
+  `"hose":[` + json.object().put("item_id", item_id).put("quantity", quantity).finish() + "]"
+}
+
+pub fn pump(pump_id: Int, hours: Int) -> Text {
+  `"pumps":[` + json.object().put("pump_id", pump_id).put("meter_hours", hours).finish() + "]"
+}
+
+// The days of movements count from February 1, so a scene starts on day 29.
+fn date_of(day: Int) -> Text {
+  if day == 29 { "2027-03-01" } else { "2027-02-{day.zero_pad(2)}" }
+}
+
+pub fn issue(to: Int, day: Int, gear: Str) -> Reply {
+  admin().post(
+    "/issues",
+    """
+      \{"to_fire_id":{to},"on":"{date_of(day)}",{gear}}
+      """,
+  )
+}
+
+pub fn gear_at(fire_id: Int) -> Text { admin().get("/fires/{fire_id}/gear").body }

@@ -1,0 +1,92 @@
+// Moves gear in the books: takes it from one place, and adds it as new lots at another.
+import error
+import json { Json }
+import sql { Row }
+import time { Date }
+import server/db { Tx }
+import ./access { Officer }
+import ./catalog
+import ./pumps { Pump, Reading }
+import ./values { Day, Hours, Quantity }
+
+pub data HoseLine { item_id: Int, quantity: Quantity }
+pub HoseLine is Json
+
+// A pump's meter is read each time that it moves.
+pub data PumpLine { pump_id: Int, meter_hours: Hours }
+pub PumpLine is Json
+
+pub data Gear { hose: [HoseLine], pumps: [PumpLine] }
+
+// Gear on its way. `source_id` is the lot that it was taken from, or none for the warehouse.
+pub data Parcel { source_id: Int?, item_id: Int, pump_id: Int?, quantity: Int }
+Parcel is Row
+
+fn Gear.check_not_empty(self) {
+  if @hose.is_empty() and @pumps.is_empty() {
+    fail error.bad_request("List some hose or a pump.", code: "no_gear")
+  }
+}
+
+fn read_meter(officer: Officer, edit tx: Tx, line: PumpLine, on: Day) -> Pump {
+  pumps.record_reading(officer, edit tx, line.pump_id, Reading {
+    meter_hours: line.meter_hours,
+    on,
+  })
+}
+
+// The warehouse's own stock of hose isn't counted, so any quantity can be issued.
+pub fn take_from_warehouse(officer: Officer, edit tx: Tx, gear: Gear, on: Day) -> List<Parcel> {
+  gear.check_not_empty()
+  var parcels = List<Parcel>()
+  for line in gear.hose {
+    catalog.check_kind(edit tx, line.item_id, :hose)
+    parcels.push(Parcel {
+      source_id: none,
+      item_id: line.item_id,
+      pump_id: none,
+      quantity: line.quantity,
+    })
+  }
+
+  for line in gear.pumps {
+    if parcels.any(parcel => parcel.pump_id == line.pump_id) {
+      fail error.bad_request("Pump {line.pump_id} is listed twice.", code: "listed_twice")
+    }
+
+    check_in_warehouse(edit tx, line.pump_id)
+    pump = read_meter(officer, edit tx, line, on)
+    parcels.push(Parcel {
+      source_id: none,
+      item_id: pump.item_id,
+      pump_id: line.pump_id,
+      quantity: 1,
+    })
+  }
+
+  parcels
+}
+
+fn check_in_warehouse(edit tx: Tx, pump_id: Int) {
+  if tx.one<Int>("select id from {access.lots()} where pump_id = {pump_id} limit 1") is not none {
+    fail error.conflict("Pump {pump_id} isn't in the warehouse.", code: "not_in_warehouse")
+  }
+}
+
+data NewLot is Row { movement_id: Int, fire_id: Int, arrived_on: Date, parcel: Parcel, held: Int }
+
+pub fn deliver(
+  officer: Officer,
+  edit tx: Tx,
+  movement_id: Int,
+  parcels: [Parcel],
+  fire_id: Int,
+  on: Date,
+) {
+  _ = tx.insert_all(
+    officer.lots(),
+    parcels.map(parcel => {
+      NewLot { movement_id, fire_id, arrived_on: on, parcel, held: parcel.quantity }
+    }),
+  )
+}
