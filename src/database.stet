@@ -1,5 +1,6 @@
 // The tables. `stet test` checks every statement in the program against them.
 import server/db
+import server/db_rules
 import server/idempotency_sql
 
 pub type Migrations {}
@@ -89,6 +90,14 @@ pub Migrations is db.Schema {
         create index lot_at_fire on lot (fire_id, item_id) where held > 0;
         create unique index pump_at_one_fire on lot (pump_id)
           where pump_id is not null and fire_id is not null and held > 0
+        """,
+    ),
+    db_rules.always(
+      "gear_is_conserved",
+      "lot",
+      """
+        quantity = held
+          + (select coalesce(sum(onward.quantity), 0) from lot onward where onward.source_id = lot.id)
         """,
     ),
   ]

@@ -6,6 +6,8 @@ import time { Date }
 import server/db { Tx }
 import ./access { Officer }
 import ./catalog
+import ./fires
+import ./picking { Lot }
 import ./pumps { Pump, Reading }
 import ./values { Day, Hours, Quantity }
 
@@ -71,6 +73,64 @@ fn check_in_warehouse(edit tx: Tx, pump_id: Int) {
   if tx.one<Int>("select id from {access.lots()} where pump_id = {pump_id} limit 1") is not none {
     fail error.conflict("Pump {pump_id} isn't in the warehouse.", code: "not_in_warehouse")
   }
+}
+
+pub fn take_from_fire(
+  officer: Officer,
+  edit tx: Tx,
+  fire_id: Int,
+  gear: Gear,
+  on: Day,
+) -> List<Parcel> {
+  gear.check_not_empty()
+  fires.check_exists(edit tx, fire_id)
+  var parcels = List<Parcel>()
+  for line in gear.hose {
+    catalog.check_kind(edit tx, line.item_id, :hose)
+    wanted = Wanted { fire_id, item_id: line.item_id, pump_id: none, quantity: line.quantity }
+    parcels.append(take_from_lots(officer, edit tx, wanted, on))
+  }
+
+  for line in gear.pumps {
+    pump = read_meter(officer, edit tx, line, on)
+    wanted = Wanted { fire_id, item_id: pump.item_id, pump_id: line.pump_id, quantity: 1 }
+    parcels.append(take_from_lots(officer, edit tx, wanted, on))
+  }
+
+  parcels
+}
+
+data Wanted { fire_id: Int, item_id: Int, pump_id: Int?, quantity: Quantity }
+
+fn Wanted.not_held(self) -> error.Error {
+  if @pump_id is some(id) {
+    return error.conflict("Fire {@fire_id} had no pump {id} to send that day.", code: "not_held")
+  }
+
+  error.conflict(
+    "Fire {@fire_id} didn't have {@quantity} of item {@item_id} to send that day.",
+    code: "not_held",
+  )
+}
+
+fn take_from_lots(officer: Officer, edit tx: Tx, wanted: Wanted, on: Date) -> List<Parcel> {
+  Wanted { fire_id, item_id, pump_id, quantity } = wanted
+  lots = tx.all<Lot>("""
+    select * from {access.lots()}
+    where fire_id = {fire_id} and item_id = {item_id} and held > 0
+      and pump_id is not distinct from {pump_id}
+    order by arrived_on, id
+    """)
+  amounts = picking.pick(lots, quantity, on) else fail wanted.not_held()
+
+  var parcels = List<Parcel>()
+  for at, lot in lots {
+    if amounts[at] == 0 { continue }
+    tx.execute("update {officer.lots()} set held = held - {amounts[at]} where id = {lot.id}")
+    parcels.push(Parcel { source_id: lot.id, item_id, pump_id, quantity: amounts[at] })
+  }
+
+  parcels
 }
 
 data NewLot is Row { movement_id: Int, fire_id: Int, arrived_on: Date, parcel: Parcel, held: Int }

@@ -15,6 +15,7 @@ import ./values { Day, Paging }
 
 pub fn add_routes(edit router: http.Router<Text>) {
   router.change("POST /issues", record_issue)
+  router.change("POST /handovers", record_handover)
   router.read("GET /movements", list_movements)
   router.query("GET /movements/:id", show_movement)
 }
@@ -77,6 +78,28 @@ fn record_issue(officer: Officer, edit tx: Tx, new: Issue) -> Created<Waybill> {
   movement = add_movement(officer, edit tx, :issue, new.on)
   gear = Gear { hose: new.hose, pumps: new.pumps }
   parcels = ledger.take_from_warehouse(officer, edit tx, gear, new.on)
+  ledger.deliver(officer, edit tx, movement.id, parcels, new.to_fire_id, new.on)
+  Created(waybill(edit tx, movement))
+}
+
+data Handover is Json {
+  from_fire_id: Int,
+  to_fire_id: Int,
+  on: Day,
+  hose: List<HoseLine> = [],
+  pumps: List<PumpLine> = [],
+}
+
+// This records what a crew did, so it accepts a pump that's due for service.
+fn record_handover(officer: Officer, edit tx: Tx, new: Handover) -> Created<Waybill> {
+  if new.from_fire_id == new.to_fire_id {
+    fail error.bad_request("A fire can't hand gear to itself.", code: "same_fire")
+  }
+
+  fires.check_exists(edit tx, new.to_fire_id)
+  movement = add_movement(officer, edit tx, :handover, new.on)
+  gear = Gear { hose: new.hose, pumps: new.pumps }
+  parcels = ledger.take_from_fire(officer, edit tx, new.from_fire_id, gear, new.on)
   ledger.deliver(officer, edit tx, movement.id, parcels, new.to_fire_id, new.on)
   Created(waybill(edit tx, movement))
 }

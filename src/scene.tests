@@ -74,4 +74,13 @@ pub fn issue(to: Int, day: Int, gear: Str) -> Reply {
   )
 }
 
+pub fn hand_over(from: Int, to: Int, day: Int, gear: Str) -> Reply {
+  admin().post(
+    "/handovers",
+    """
+      \{"from_fire_id":{from},"to_fire_id":{to},"on":"{date_of(day)}",{gear}}
+      """,
+  )
+}
+
 pub fn gear_at(fire_id: Int) -> Text { admin().get("/fires/{fire_id}/gear").body }
