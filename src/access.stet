@@ -133,3 +133,9 @@ Lots is tables.Shared { name = "lot" }
 
 pub fn lots() -> sql.Rows<Lots> { Lots.rows().read_only() }
 pub fn Officer.lots(self) -> sql.Writable<Lots, sql.Everyone> { Lots.rows() }
+
+pub type Piles {}
+Piles is tables.Shared { name = "pile" }
+
+pub fn piles() -> sql.Rows<Piles> { Piles.rows().read_only() }
+pub fn Officer.piles(self) -> sql.Writable<Piles, sql.Everyone> { Piles.rows() }

@@ -100,5 +100,23 @@ pub Migrations is db.Schema {
           + (select coalesce(sum(onward.quantity), 0) from lot onward where onward.source_id = lot.id)
         """,
     ),
+    // A lot that has been returned is in a pile, and not at a fire.
+    db.step(
+      "create_pile",
+      """
+        create table pile (
+          id bigserial primary key,
+          movement_id bigint not null references movement,
+          item_id bigint not null references item,
+          pump_id bigint references pump,
+          quantity bigint not null check (quantity > 0));
+        create index pile_by_movement on pile (movement_id);
+        alter table lot
+          alter fire_id drop not null,
+          add pile_id bigint references pile,
+          add constraint lot_has_one_place check ((fire_id is null) <> (pile_id is null));
+        create index lot_by_pile on lot (pile_id) where pile_id is not null
+        """,
+    ),
   ]
 }

@@ -133,20 +133,30 @@ fn take_from_lots(officer: Officer, edit tx: Tx, wanted: Wanted, on: Date) -> Li
   parcels
 }
 
-data NewLot is Row { movement_id: Int, fire_id: Int, arrived_on: Date, parcel: Parcel, held: Int }
+pub type Place = fire(Int) | pile(Int)
+
+data NewLot is Row {
+  movement_id: Int,
+  fire_id: Int?,
+  pile_id: Int?,
+  arrived_on: Date,
+  parcel: Parcel,
+  held: Int,
+}
 
 pub fn deliver(
   officer: Officer,
   edit tx: Tx,
   movement_id: Int,
   parcels: [Parcel],
-  fire_id: Int,
+  to: Place,
   on: Date,
 ) {
-  _ = tx.insert_all(
-    officer.lots(),
-    parcels.map(parcel => {
-      NewLot { movement_id, fire_id, arrived_on: on, parcel, held: parcel.quantity }
-    }),
-  )
+  fire_id = if to is :fire(id) { some(id) } else { none }
+  pile_id = if to is :pile(id) { some(id) } else { none }
+  lots = parcels.map(parcel => {
+    NewLot { movement_id, fire_id, pile_id, arrived_on: on, parcel, held: parcel.quantity }
+  })
+
+  _ = tx.insert_all(officer.lots(), lots)
 }

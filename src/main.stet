@@ -13,6 +13,7 @@ import server/http
 import ./access { Role }
 import ./accounts
 import ./database
+import ./piles
 import ./movements
 import ./pumps
 import ./catalog
@@ -24,6 +25,7 @@ fn add_routes(edit router: http.Router<Text>) {
   catalog.add_routes(edit router)
   pumps.add_routes(edit router)
   movements.add_routes(edit router)
+  piles.add_routes(edit router)
   router.health("/healthz", () => true)
 }
 

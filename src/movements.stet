@@ -16,6 +16,7 @@ import ./values { Day, Paging }
 pub fn add_routes(edit router: http.Router<Text>) {
   router.change("POST /issues", record_issue)
   router.change("POST /handovers", record_handover)
+  router.change("POST /returns", record_return)
   router.read("GET /movements", list_movements)
   router.query("GET /movements/:id", show_movement)
 }
@@ -34,6 +35,7 @@ data Line is Json, Row {
   quantity: Int,
   from_fire_id: Int?,
   to_fire_id: Int?,
+  pile_id: Int?,
 }
 
 data Waybill is Json { movement: format.Flat<Movement>, lines: List<Line> }
@@ -41,10 +43,10 @@ data Waybill is Json { movement: format.Flat<Movement>, lines: List<Line> }
 fn waybill(edit tx: Tx, movement: Movement) -> Waybill {
   lines = tx.all<Line>("""
     select lot.item_id, lot.pump_id, sum(lot.quantity)::bigint as quantity,
-      source.fire_id as from_fire_id, lot.fire_id as to_fire_id
+      source.fire_id as from_fire_id, lot.fire_id as to_fire_id, lot.pile_id
     from {access.lots()} left join {access.lots()} source on source.id = lot.source_id
     where lot.movement_id = {movement.id}
-    group by lot.item_id, lot.pump_id, source.fire_id, lot.fire_id order by min(lot.id)
+    group by lot.item_id, lot.pump_id, source.fire_id, lot.fire_id, lot.pile_id order by min(lot.id)
     """)
   Waybill { movement: format.Flat(movement), lines }
 }
@@ -78,7 +80,7 @@ fn record_issue(officer: Officer, edit tx: Tx, new: Issue) -> Created<Waybill> {
   movement = add_movement(officer, edit tx, :issue, new.on)
   gear = Gear { hose: new.hose, pumps: new.pumps }
   parcels = ledger.take_from_warehouse(officer, edit tx, gear, new.on)
-  ledger.deliver(officer, edit tx, movement.id, parcels, new.to_fire_id, new.on)
+  ledger.deliver(officer, edit tx, movement.id, parcels, :fire(new.to_fire_id), new.on)
   Created(waybill(edit tx, movement))
 }
 
@@ -100,6 +102,34 @@ fn record_handover(officer: Officer, edit tx: Tx, new: Handover) -> Created<Wayb
   movement = add_movement(officer, edit tx, :handover, new.on)
   gear = Gear { hose: new.hose, pumps: new.pumps }
   parcels = ledger.take_from_fire(officer, edit tx, new.from_fire_id, gear, new.on)
-  ledger.deliver(officer, edit tx, movement.id, parcels, new.to_fire_id, new.on)
+  ledger.deliver(officer, edit tx, movement.id, parcels, :fire(new.to_fire_id), new.on)
+  Created(waybill(edit tx, movement))
+}
+
+data Load is Json { from_fire_id: Int, hose: List<HoseLine> = [], pumps: List<PumpLine> = [] }
+data MixedReturn is Json { on: Day, loads: List<Load> }
+
+// Hose of one kind ends up in one pile, whichever fires sent it. Each pump is a pile of its own.
+fn record_return(officer: Officer, edit tx: Tx, new: MixedReturn) -> Created<Waybill> {
+  if new.loads.is_empty() {
+    fail error.bad_request("List at least one load.", code: "no_gear")
+  }
+
+  movement = add_movement(officer, edit tx, :gear_return, new.on)
+  var parcels = List<ledger.Parcel>()
+  for load in new.loads {
+    gear = Gear { hose: load.hose, pumps: load.pumps }
+    parcels.append(ledger.take_from_fire(officer, edit tx, load.from_fire_id, gear, new.on))
+  }
+
+  for (item_id, pump_id), alike in parcels.group_by(parcel => (parcel.item_id, parcel.pump_id)) {
+    quantity = alike.sum(parcel => parcel.quantity)
+    pile_id = row.required(tx.execute_one<Int>("""
+      insert into {officer.piles()} (movement_id, item_id, pump_id, quantity)
+      values ({movement.id}, {item_id}, {pump_id}, {quantity}) returning id
+      """))
+    ledger.deliver(officer, edit tx, movement.id, alike, :pile(pile_id), new.on)
+  }
+
   Created(waybill(edit tx, movement))
 }

@@ -83,4 +83,14 @@ pub fn hand_over(from: Int, to: Int, day: Int, gear: Str) -> Reply {
   )
 }
 
+pub fn send_back(day: Int, loads: [(Int, Text)]) -> Reply {
+  listed = loads.map(((fire_id, gear)) => `{"from_fire_id":` + "{fire_id},{gear}}").join(",")
+  admin().post(
+    "/returns",
+    """
+      \{"on":"{date_of(day)}","loads":[{listed}]}
+      """,
+  )
+}
+
 pub fn gear_at(fire_id: Int) -> Text { admin().get("/fires/{fire_id}/gear").body }

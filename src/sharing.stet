@@ -1,13 +1,24 @@
 // Divides a cost among the fires that used the gear.
+import json { Json }
+import time { Date }
 import ./values { Amount, Quantity, Usd }
 
 // The upper bound is more than lies between any two dates.
 pub type Days = Int where 1 <= it <= 7_000_000
 
+// The day that gear leaves belongs to whoever gets it, but even the shortest stay is a day of use.
+pub fn days_of_use(arrived_on: Date, left_on: Date) -> Days {
+  require arrived_on <= left_on
+
+  max(time.days_between(arrived_on, left_on), 1)
+}
+
 pub data Stay { fire_id: Int, days: Days }
+pub Stay is Json
 
 // Gear that traveled together from the warehouse and back, and the fires where it stayed.
 pub data Chain { quantity: Quantity, stays: List<Stay> } where stays.size > 0
+pub Chain is Json
 
 pub data Charge { fire_id: Int, amount: Usd }
 

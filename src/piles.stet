@@ -1,0 +1,66 @@
+// A pile is gear that came back together and can't be told apart: one kind of hose, or one pump.
+import error
+import format
+import json { Json }
+import sql { Row }
+import time { Date }
+import server/db { Page, Tx }
+import server/http { SignedIn }
+import server/verbs { Verbs }
+import ./access
+import ./sharing { Chain, Stay }
+import ./values { Paging, Quantity }
+
+pub fn add_routes(edit router: http.Router<Text>) {
+  router.read("GET /piles", list_piles)
+  router.query("GET /piles/:id", show_pile)
+}
+
+pub data Pile { id: Int, movement_id: Int, item_id: Int, pump_id: Int?, quantity: Int }
+Pile is Json
+Pile is Row
+
+pub fn find(edit tx: Tx, id: Int) -> Pile { error.found(tx.find<Pile>(access.piles(), id)) }
+
+data Leg is Row {
+  chain_id: Int,
+  quantity: Quantity,
+  fire_id: Int?,
+  arrived_on: Date,
+  left_on: Date,
+}
+
+fn Leg.stay(self) -> Stay {
+  fire_id = @fire_id else panic("gear is only taken from a lot that's at a fire")
+  Stay { fire_id, days: sharing.days_of_use(@arrived_on, @left_on) }
+}
+
+// Follows each of the pile's lots back to its issue.
+pub fn chains_of(edit tx: Tx, pile_id: Int) -> List<Chain> {
+  legs = tx.all<Leg>("""
+    with recursive leg as (
+      select id as chain_id, quantity, 0 as steps_back, source_id, fire_id, arrived_on,
+        arrived_on as left_on
+      from {access.lots()} where pile_id = {pile_id}
+      union all
+      select leg.chain_id, leg.quantity, leg.steps_back + 1, lot.source_id, lot.fire_id,
+        lot.arrived_on, leg.arrived_on
+      from leg join {access.lots()} on lot.id = leg.source_id)
+    select * from leg where steps_back > 0 order by chain_id, steps_back desc
+    """)
+
+  legs.group_by(leg => leg.chain_id).map((_, route) => {
+    Chain { quantity: route[0].quantity, stays: route.map(leg => leg.stay()) }
+  })
+}
+
+fn list_piles(_: SignedIn<Text>, paging: Paging) -> Page<Pile> {
+  db.page<Pile>(access.piles(), "id", paging.page())
+}
+
+data TracedPile is Json { pile: format.Flat<Pile>, chains: List<Chain> }
+
+fn show_pile(_: SignedIn<Text>, edit tx: Tx, id: Int) -> TracedPile {
+  pile = find(edit tx, id)
+  TracedPile { pile: format.Flat(pile), chains: chains_of(edit tx, id) }
+}
