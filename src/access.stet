@@ -139,3 +139,18 @@ Piles is tables.Shared { name = "pile" }
 
 pub fn piles() -> sql.Rows<Piles> { Piles.rows().read_only() }
 pub fn Officer.piles(self) -> sql.Writable<Piles, sql.Everyone> { Piles.rows() }
+pub fn Storekeeper.piles(self) -> sql.Writable<Piles, sql.Everyone> { Piles.rows() }
+
+// ## Money
+
+pub type Costs {}
+Costs is tables.Shared { name = "cost" }
+
+pub fn costs() -> sql.Rows<Costs> { Costs.rows().read_only() }
+pub fn Storekeeper.costs(self) -> sql.Writable<Costs, sql.Everyone> { Costs.rows() }
+
+pub type Charges {}
+Charges is tables.Shared { name = "charge" }
+
+pub fn charges() -> sql.Rows<Charges> { Charges.rows().read_only() }
+pub fn Storekeeper.charges(self) -> sql.Writable<Charges, sql.Everyone> { Charges.rows() }

@@ -118,5 +118,30 @@ pub Migrations is db.Schema {
         create index lot_by_pile on lot (pile_id) where pile_id is not null
         """,
     ),
+    db.step(
+      "create_cost",
+      """
+        alter table pile add graded_by bigint references account;
+        create index pile_to_grade on pile (id) where graded_by is null;
+        create table cost (
+          id bigserial primary key,
+          pile_id bigint not null references pile,
+          kind text not null check (kind in ('cleaning', 'repair', 'loss')),
+          quantity bigint not null check (quantity > 0),
+          amount numeric(12, 2) not null check (amount >= 0),
+          unique (pile_id, kind));
+        create table charge (
+          cost_id bigint not null references cost on delete cascade,
+          fire_id bigint not null references fire,
+          amount numeric(12, 2) not null check (amount >= 0),
+          primary key (cost_id, fire_id));
+        create index charge_by_fire on charge (fire_id, cost_id)
+        """,
+    ),
+    db_rules.always(
+      "charges_equal_cost",
+      "cost",
+      "amount = (select coalesce(sum(charge.amount), 0) from charge where cost_id = cost.id)",
+    ),
   ]
 }

@@ -56,7 +56,7 @@ pub fn take_from_warehouse(officer: Officer, edit tx: Tx, gear: Gear, on: Day) -
       fail error.bad_request("Pump {line.pump_id} is listed twice.", code: "listed_twice")
     }
 
-    check_in_warehouse(edit tx, line.pump_id)
+    check_in_warehouse(edit tx, line.pump_id, on)
     pump = read_meter(officer, edit tx, line, on)
     parcels.push(Parcel {
       source_id: none,
@@ -69,9 +69,10 @@ pub fn take_from_warehouse(officer: Officer, edit tx: Tx, gear: Gear, on: Day) -
   parcels
 }
 
-fn check_in_warehouse(edit tx: Tx, pump_id: Int) {
-  if tx.one<Int>("select id from {access.lots()} where pump_id = {pump_id} limit 1") is not none {
-    fail error.conflict("Pump {pump_id} isn't in the warehouse.", code: "not_in_warehouse")
+fn check_in_warehouse(edit tx: Tx, pump_id: Int, on: Date) {
+  found = pumps.whereabouts(edit tx, pump_id)
+  if found.place != :warehouse or (found.since is some(returned_on) and returned_on > on) {
+    fail error.conflict("Pump {pump_id} wasn't in stock that day.", code: "not_in_warehouse")
   }
 }
 

@@ -13,6 +13,7 @@ import server/http
 import ./access { Role }
 import ./accounts
 import ./database
+import ./grading
 import ./piles
 import ./movements
 import ./pumps
@@ -26,6 +27,7 @@ fn add_routes(edit router: http.Router<Text>) {
   pumps.add_routes(edit router)
   movements.add_routes(edit router)
   piles.add_routes(edit router)
+  grading.add_routes(edit router)
   router.health("/healthz", () => true)
 }
 

@@ -16,7 +16,15 @@ pub fn add_routes(edit router: http.Router<Text>) {
   router.query("GET /piles/:id", show_pile)
 }
 
-pub data Pile { id: Int, movement_id: Int, item_id: Int, pump_id: Int?, quantity: Int }
+pub data Pile {
+  id: Int,
+  movement_id: Int,
+  item_id: Int,
+  pump_id: Int?,
+  quantity: Int,
+  graded_by: Int?,
+}
+
 Pile is Json
 Pile is Row
 
@@ -54,8 +62,15 @@ pub fn chains_of(edit tx: Tx, pile_id: Int) -> List<Chain> {
   })
 }
 
-fn list_piles(_: SignedIn<Text>, paging: Paging) -> Page<Pile> {
-  db.page<Pile>(access.piles(), "id", paging.page())
+data Filter is http.Query { is_graded: Bool? = none }
+
+fn list_piles(_: SignedIn<Text>, filter: Filter, paging: Paging) -> Page<Pile> {
+  var rows = access.piles()
+  if filter.is_graded is some(is_graded) {
+    rows = rows.where(if is_graded { "graded_by is not null" } else { "graded_by is null" })
+  }
+
+  db.page<Pile>(rows, "id", paging.page())
 }
 
 data TracedPile is Json { pile: format.Flat<Pile>, chains: List<Chain> }

@@ -16,6 +16,7 @@ pub fn add_routes(edit router: http.Router<Text>) {
   router.change("POST /pumps", register_pump)
   router.read("GET /pumps", list_pumps)
   router.query("GET /pumps/:id", show_pump)
+  router.query("GET /pumps/:id/whereabouts", show_whereabouts)
   router.change("POST /pumps/:id/readings", add_reading)
   router.change("POST /pumps/:id/services", add_service)
 }
@@ -116,4 +117,39 @@ fn add_service(keeper: Storekeeper, edit tx: Tx, id: Int, reading: Reading) -> P
   serviced.meter.service_due_at = reading.meter_hours + pump.service_interval
   tx.save(keeper.pumps(), pump, serviced)
   serviced.view()
+}
+
+pub type Place = warehouse | fire | awaiting_grade | lost
+Place is Json
+Place is Row
+
+// `since` is the day of the pump's last movement, if it has had one.
+pub data Whereabouts {
+  place: Place,
+  fire_id: Int? = none,
+  pile_id: Int? = none,
+  since: Date? = none,
+}
+
+Whereabouts is Json
+Whereabouts is Row
+
+pub fn whereabouts(edit tx: Tx, id: Int) -> Whereabouts {
+  latest = tx.one<Whereabouts>("""
+    select lot.fire_id, lot.pile_id, lot.arrived_on as since,
+      case when lot.fire_id is not null then 'fire'
+        when pile.graded_by is null then 'awaiting_grade'
+        when cost.id is not null then 'lost'
+        else 'warehouse' end as place
+    from {access.lots()}
+      left join {access.piles()} on pile.id = lot.pile_id
+      left join {access.costs()} on cost.pile_id = pile.id and cost.kind = 'loss'
+    where lot.pump_id = {id} order by lot.id desc limit 1
+    """)
+  latest else Whereabouts { place: :warehouse }
+}
+
+fn show_whereabouts(_: SignedIn<Text>, edit tx: Tx, id: Int) -> Whereabouts {
+  _ = find(edit tx, id)
+  whereabouts(edit tx, id)
 }

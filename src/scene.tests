@@ -94,3 +94,8 @@ pub fn send_back(day: Int, loads: [(Int, Text)]) -> Reply {
 }
 
 pub fn gear_at(fire_id: Int) -> Text { admin().get("/fires/{fire_id}/gear").body }
+
+// Grades the first pile of a return.
+pub fn grade(returned: Reply, findings: Str) -> Reply {
+  admin().post("/piles/{returned.int_at("lines.0.pile_id")}/grade", findings)
+}

@@ -1,5 +1,6 @@
 // Divides a cost among the fires that used the gear.
 import json { Json }
+import sql
 import time { Date }
 import ./values { Amount, Quantity, Usd }
 
@@ -21,6 +22,8 @@ pub data Chain { quantity: Quantity, stays: List<Stay> } where stays.size > 0
 pub Chain is Json
 
 pub data Charge { fire_id: Int, amount: Usd }
+pub Charge is Json
+pub Charge is sql.Row
 
 spec fn Chain.was_at(self, fire_id: Int) -> Bool {
   any stay in @stays { stay.fire_id == fire_id }

@@ -1,0 +1,102 @@
+// Warehouse staff grade each pile. Its costs and the fires' charges are saved in the same change.
+import error
+import json { Json }
+import sql { Row }
+import server/db { Tx }
+import server/http { Created, SignedIn }
+import server/row
+import server/verbs { Verbs }
+import ./access { Storekeeper }
+import ./piles { Pile }
+import ./sharing { Chain, Charge }
+import ./values { Amount, Quantity, Usd }
+
+pub fn add_routes(edit router: http.Router<Text>) {
+  router.change("POST /piles/:id/grade", grade_pile)
+  router.query("GET /piles/:id/grade", show_grade)
+}
+
+pub type CostKind = cleaning | repair | loss
+pub CostKind is Json
+pub CostKind is Row
+
+// `cost` is for the whole quantity, and not for each piece.
+data Finding is Json { quantity: Quantity, cost: Amount }
+
+// These may overlap, as when a length is washed and then bursts. Gear in none of them is good.
+data Findings is Json { cleaning: Finding?, repair: Finding?, loss: Finding? }
+
+fn Findings.of_kind(self, kind: CostKind) -> Finding? {
+  match kind {
+    :cleaning => @cleaning
+    :repair => @repair
+    :loss => @loss
+  }
+}
+
+fn grade_pile(keeper: Storekeeper, edit tx: Tx, id: Int, findings: Findings) -> Created<Grade> {
+  pile = piles.find(edit tx, id)
+  if pile.graded_by is not none {
+    fail error.conflict("That pile has been graded.", code: "already_graded")
+  }
+
+  chains = piles.chains_of(edit tx, id)
+  for kind in CostKind.all {
+    finding = findings.of_kind(kind) else continue
+    if finding.quantity > pile.quantity {
+      fail error.bad_request("The pile has only {pile.quantity}.", code: "more_than_returned")
+    }
+
+    record_cost(keeper, edit tx, id, chains, kind, finding)
+  }
+
+  tx.execute("update {keeper.piles()} set graded_by = {keeper.account_id} where id = {id}")
+  Created(grade_of(edit tx, id))
+}
+
+data ChargeRow is Row { cost_id: Int, charge: Charge }
+
+fn record_cost(
+  keeper: Storekeeper,
+  edit tx: Tx,
+  pile_id: Int,
+  chains: [Chain],
+  kind: CostKind,
+  finding: Finding,
+) {
+  charges = match kind {
+    :cleaning | :repair => sharing.by_days(finding.cost, chains)
+    :loss => sharing.of_loss(finding.cost, finding.quantity, chains)
+  }
+
+  cost_id = row.required(tx.execute_one<Int>("""
+    insert into {keeper.costs()} (pile_id, kind, quantity, amount)
+    values ({pile_id}, {kind}, {finding.quantity}, {finding.cost}) returning id
+    """))
+  _ = tx.insert_all(keeper.charges(), charges.map(charge => ChargeRow { cost_id, charge }))
+}
+
+data Cost is Json {
+  id: Int,
+  kind: CostKind,
+  quantity: Int,
+  amount: Usd,
+  charges: List<Charge> = [],
+}
+
+Cost is Row { skip charges }
+
+data Grade is Json { pile_id: Int, graded_by: Int, costs: List<Cost> }
+
+fn grade_of(edit tx: Tx, pile_id: Int) -> Grade {
+  graded_by = error.found(piles.find(edit tx, pile_id).graded_by)
+  var costs = tx.all<Cost>("select * from {access.costs()} where pile_id = {pile_id} order by id")
+  for edit cost in costs {
+    cost.charges =
+      tx.all<Charge>("select * from {access.charges()} where cost_id = {cost.id} order by fire_id")
+  }
+
+  Grade { pile_id, graded_by, costs }
+}
+
+fn show_grade(_: SignedIn<Text>, edit tx: Tx, id: Int) -> Grade { grade_of(edit tx, id) }
