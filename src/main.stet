@@ -13,6 +13,7 @@ import server/http
 import ./access { Role }
 import ./accounts
 import ./database
+import ./statements
 import ./grading
 import ./piles
 import ./movements
@@ -28,6 +29,7 @@ fn add_routes(edit router: http.Router<Text>) {
   movements.add_routes(edit router)
   piles.add_routes(edit router)
   grading.add_routes(edit router)
+  statements.add_routes(edit router)
   router.health("/healthz", () => true)
 }
 
