@@ -95,6 +95,12 @@ pub Fires is row_ids.Table {
 pub fn fires() -> sql.Rows<Fires> { Fires.rows().read_only() }
 pub fn Officer.fires(self) -> sql.Writable<Fires, sql.Everyone> { Fires.rows() }
 
+pub type Needs {}
+Needs is tables.Shared { name = "need" }
+
+pub fn needs() -> sql.Rows<Needs> { Needs.rows().read_only() }
+pub fn Officer.needs(self) -> sql.Writable<Needs, sql.Everyone> { Needs.rows() }
+
 // ## Gear
 
 pub type Items {}

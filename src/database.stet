@@ -143,5 +143,16 @@ pub Migrations is db.Schema {
       "cost",
       "amount = (select coalesce(sum(charge.amount), 0) from charge where cost_id = cost.id)",
     ),
+    db.step(
+      "create_need",
+      """
+        create table need (
+          fire_id bigint not null references fire,
+          item_id bigint not null references item,
+          quantity bigint not null check (quantity > 0),
+          pump_hours bigint check (pump_hours > 0),
+          primary key (fire_id, item_id))
+        """,
+    ),
   ]
 }

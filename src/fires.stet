@@ -12,6 +12,7 @@ import ./values { Name, Paging }
 pub fn add_routes(edit router: http.Router<Text>) {
   router.change("POST /fires", add_fire)
   router.read("GET /fires", list_fires)
+  router.change("PUT /fires/:id/status", set_status)
   router.query("GET /fires/:id/gear", show_gear)
 }
 
@@ -34,6 +35,17 @@ fn add_fire(officer: Officer, edit tx: Tx, new: NewFire) -> Created<Fire> {
 
 fn list_fires(_: SignedIn<Text>, paging: Paging) -> Page<Fire> {
   db.page<Fire>(access.fires(), "id", paging.page())
+}
+
+data NewStatus is Json { status: Status }
+
+// A fire can flare up again, so the status may change either way.
+fn set_status(officer: Officer, edit tx: Tx, id: Int, new: NewStatus) -> Fire {
+  error.found(
+    tx.execute_one<Fire>(
+      "update {officer.fires()} set status = {new.status} where id = {id} returning *"
+    )
+  )
 }
 
 pub fn check_exists(edit tx: Tx, id: Int) {

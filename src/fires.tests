@@ -16,3 +16,12 @@ test "a supply officer adds a fire, under a code of its own" {
     expect walt.get("/fires").int_at("items.size") == 2
   })
 }
+
+test "a fire winds down, and can flare up again" {
+  with_server(() => {
+    id = scene.add_fire("Alder")
+    expect scene.set_status(id, "winding_down").text_at("status") == "winding_down"
+    expect scene.set_status(id, "active").text_at("status") == "active"
+    expect scene.set_status(id + 1, "active").status() == 404
+  })
+}

@@ -13,6 +13,7 @@ import server/http
 import ./access { Role }
 import ./accounts
 import ./database
+import ./needs
 import ./statements
 import ./grading
 import ./piles
@@ -30,6 +31,7 @@ fn add_routes(edit router: http.Router<Text>) {
   piles.add_routes(edit router)
   grading.add_routes(edit router)
   statements.add_routes(edit router)
+  needs.add_routes(edit router)
   router.health("/healthz", () => true)
 }
 

@@ -99,3 +99,11 @@ pub fn gear_at(fire_id: Int) -> Text { admin().get("/fires/{fire_id}/gear").body
 pub fn grade(returned: Reply, findings: Str) -> Reply {
   admin().post("/piles/{returned.int_at("lines.0.pile_id")}/grade", findings)
 }
+
+pub fn set_status(fire_id: Int, status: Str) -> Reply {
+  admin().put("/fires/{fire_id}/status", json.object().put("status", status).finish())
+}
+
+pub fn ask_for(fire_id: Int, item_id: Int, need: Str) -> Reply {
+  admin().put("/fires/{fire_id}/needs/{item_id}", need)
+}
