@@ -13,6 +13,7 @@ import server/http
 import ./access { Role }
 import ./accounts
 import ./database
+import ./proposals
 import ./needs
 import ./statements
 import ./grading
@@ -32,6 +33,7 @@ fn add_routes(edit router: http.Router<Text>) {
   grading.add_routes(edit router)
   statements.add_routes(edit router)
   needs.add_routes(edit router)
+  proposals.add_routes(edit router)
   router.health("/healthz", () => true)
 }
 

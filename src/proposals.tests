@@ -1,0 +1,66 @@
+import keys
+import server/scenarios
+import ./scene {
+  add_fire, add_item, add_pump, admin, ask_for, hand_over, hose, issue, pump, read_meter,
+  set_status, test_keys, with_server,
+}
+
+with scenarios
+with Keys, keys.KeyChecks = test_keys()
+
+fn proposed(part: Str) -> Text { admin().get("/proposals").json_at(part) }
+
+test "hose is proposed from a fire that's winding down, until the other has enough" {
+  with_server(() => {
+    (alder, birch, item) = (add_fire("Alder"), add_fire("Birch"), add_item("Hose", "hose"))
+    _ = (issue(alder, 1, hose(item, 50)), issue(birch, 1, hose(item, 10)))
+    _ = (ask_for(alder, item, `{"quantity":99}`), ask_for(birch, item, `{"quantity":40}`))
+    expect proposed("hose") == "[]"
+
+    _ = set_status(alder, "winding_down")
+    expect proposed("hose") == `[{"from_fire_id":1,"to_fire_id":2,"item_id":1,"quantity":30}]`
+    _ = hand_over(alder, birch, 29, hose(item, 35))
+    expect proposed("hose") == "[]"
+  })
+}
+
+// Fire 1 is winding down with a new pump, and fire 2 wants one for 100 hours.
+fn offer_pump() -> Int {
+  (alder, birch, model) = (add_fire("Alder"), add_fire("Birch"), add_item("Mark 3", "pump"))
+  id = add_pump(model, "P-1")
+  _ = (issue(alder, 1, pump(id, 0)), ask_for(birch, model, `{"quantity":1,"pump_hours":100}`))
+  expect proposed("pumps") == "[]"
+  _ = set_status(alder, "winding_down")
+  id
+}
+
+test "a pump is proposed only while it can finish the job, and never when it's due" {
+  with_server(() => {
+    id = offer_pump()
+    _ = read_meter(id, 400, "2027-03-01")
+    expect proposed("pumps")
+      == `[{"from_fire_id":1,"to_fire_id":2,"pump_id":1,"sure_hours_left":100}]`
+    _ = read_meter(id, 401, "2027-03-01")
+    expect proposed("pumps") == "[]" and proposed("unplaced_pumps.0.is_due") == "false"
+
+    _ = (read_meter(id, 500, "2027-03-01"), ask_for(2, 1, `{"quantity":2,"pump_hours":1}`))
+    expect proposed("pumps") == "[]" and proposed("unplaced_pumps.0.is_due") == "true"
+
+    _ = admin().post("/pumps/{id}/services", `{"meter_hours":500,"on":"2027-03-01"}`)
+    expect proposed("pumps.0.sure_hours_left") == "500" and proposed("unplaced_pumps") == "[]"
+    _ = hand_over(1, 2, 29, pump(id, 500))
+    expect proposed("pumps") == "[]"
+  })
+}
+
+test "a pump that may have fallen due waits for a new reading" {
+  with_server(() => {
+    id = offer_pump()
+    scenarios.kill()
+    scenarios.wait(24h * 21)
+    scenarios.start([])
+    expect proposed("pumps") == "[]" and proposed("unplaced_pumps.0.sure_hours_left") == "-4"
+    _ = read_meter(id, 120, "2027-03-22")
+    expect proposed("pumps.0.sure_hours_left") == "380"
+  })
+}
