@@ -13,6 +13,7 @@ import server/http
 import ./access { Role }
 import ./accounts
 import ./database
+import ./corrections
 import ./proposals
 import ./needs
 import ./statements
@@ -34,6 +35,7 @@ fn add_routes(edit router: http.Router<Text>) {
   statements.add_routes(edit router)
   needs.add_routes(edit router)
   proposals.add_routes(edit router)
+  corrections.add_routes(edit router)
   router.health("/healthz", () => true)
 }
 

@@ -19,6 +19,7 @@ pub fn add_routes(edit router: http.Router<Text>) {
   router.query("GET /pumps/:id/whereabouts", show_whereabouts)
   router.change("POST /pumps/:id/readings", add_reading)
   router.change("POST /pumps/:id/services", add_service)
+  router.change("PUT /pumps/:id/meter", correct_meter)
 }
 
 pub data Pump { id: Id<Pumps>, item_id: Int, serial: Text, service_interval: Int, meter: Meter }
@@ -69,17 +70,22 @@ data NewPump is Json {
   serviced_at: Hours = 0,
 }
 
-fn register_pump(keeper: Storekeeper, edit tx: Tx, new: NewPump) -> Created<PumpView> {
-  if new.serviced_at > new.meter_hours {
+fn next_service(meter_hours: Hours, serviced_at: Hours, interval: Int) -> Int {
+  if serviced_at > meter_hours {
     fail error.bad_request("serviced_at is past meter_hours.", code: "future_service")
   }
 
+  serviced_at + interval
+}
+
+fn register_pump(keeper: Storekeeper, edit tx: Tx, new: NewPump) -> Created<PumpView> {
+  due_at = next_service(new.meter_hours, new.serviced_at, new.service_interval)
   catalog.check_kind(edit tx, new.item_id, :pump)
   added = tx.execute_one<Pump>("""
     insert into {keeper.pumps()}
       (item_id, serial, service_interval, meter_hours, read_on, service_due_at)
     values ({new.item_id}, {new.serial}, {new.service_interval}, {new.meter_hours},
-      {time.date(Clock.now())}, {new.serviced_at + new.service_interval})
+      {time.date(Clock.now())}, {due_at})
     on conflict (item_id, serial) do nothing returning *
     """)
   pump = added else fail error.conflict("That pump is already registered.", code: "serial_taken")
@@ -109,14 +115,31 @@ fn add_reading(officer: Officer, edit tx: Tx, id: Int, reading: Reading) -> Pump
 }
 
 // A service may be recorded after the pump has run on, so its life is counted from the service's
-// own reading, and not from the latest.
+// own reading, and not from the latest. One from before the last service changes nothing.
 fn add_service(keeper: Storekeeper, edit tx: Tx, id: Int, reading: Reading) -> PumpView {
   values.check_has_come(reading.on)
   pump = find(edit tx, id)
   var serviced = pump.with_reading(reading)
-  serviced.meter.service_due_at = reading.meter_hours + pump.service_interval
+  serviced.meter.service_due_at =
+    max(reading.meter_hours + pump.service_interval, pump.meter.service_due_at)
   tx.save(keeper.pumps(), pump, serviced)
   serviced.view()
+}
+
+data Correction is Json { meter_hours: Hours, on: Day, serviced_at: Hours }
+
+// This is the only way to wind a meter back, as after a mistyped reading or a new meter.
+fn correct_meter(keeper: Storekeeper, edit tx: Tx, id: Int, new: Correction) -> PumpView {
+  values.check_has_come(new.on)
+  pump = find(edit tx, id)
+  service_due_at = next_service(new.meter_hours, new.serviced_at, pump.service_interval)
+  corrected = Pump {
+    ..pump,
+    meter: Meter { meter_hours: new.meter_hours, read_on: new.on, service_due_at },
+  }
+
+  tx.save(keeper.pumps(), pump, corrected)
+  corrected.view()
 }
 
 pub type Place = warehouse | fire | awaiting_grade | lost

@@ -13,6 +13,7 @@ test "a pump is due from the hour that its interval ends, until it's serviced" {
 
     serviced = admin().post("/pumps/{id}/services", `{"meter_hours":480,"on":"2027-02-27"}`)
     expect serviced.json_at("is_due") == "false"
+    _ = admin().post("/pumps/{id}/services", `{"meter_hours":100,"on":"2027-02-01"}`)
     expect admin().get("/pumps").int_at("items.0.hours_left") == 480
   })
 }
@@ -42,5 +43,14 @@ test "a used pump is registered once, with the life that it has left" {
     expect refusal(admin().post("/pumps", used.replace("200", "271"))) == "400 future_service"
     expect admin().post("/pumps", used).int_at("hours_left") == 30
     expect refusal(admin().post("/pumps", used)) == "409 serial_taken"
+  })
+}
+
+test "a mistyped reading can be corrected" {
+  with_server(() => {
+    id = add_pump(add_item("Mark 3", "pump"), "P-1")
+    _ = read_meter(id, 9000, "2027-03-01")
+    _ = admin().put("/pumps/{id}/meter", `{"meter_hours":90,"on":"2027-03-01","serviced_at":0}`)
+    expect admin().get("/pumps/{id}").int_at("hours_left") == 410
   })
 }

@@ -1,0 +1,58 @@
+// Takes back an entry that was made by mistake, as long as no later entry rests on it.
+import error
+import sql
+import server/db { Tx }
+import server/http
+import server/verbs { Verbs }
+import ./access { Officer, Storekeeper }
+import ./piles
+import ./pumps
+
+pub fn add_routes(edit router: http.Router<Text>) {
+  router.change("DELETE /movements/:id", withdraw_movement)
+  router.change("DELETE /piles/:id/grade", withdraw_grade)
+}
+
+// The meter readings that came with the movement stay, so no pump gains life by this.
+fn withdraw_movement(officer: Officer, edit tx: Tx, id: Int) {
+  moved_on = tx.one<Int>(
+    "select id from {access.lots()} where movement_id = {id} and held < quantity limit 1"
+  )
+  if moved_on is not none {
+    fail error.conflict("Some of that gear has moved again.", code: "moved_again")
+  }
+
+  graded = tx.one<Int>(
+    "select id from {access.piles()} where movement_id = {id} and graded_by is not null limit 1"
+  )
+  if graded is some(pile_id) {
+    fail error.conflict("Pile {pile_id} has been graded.", code: "already_graded")
+  }
+
+  // The lots go before their sources are refilled, or a pump would briefly be at two fires.
+  removed =
+    tx.execute_all<Removed>("delete from {officer.lots()} where movement_id = {id} returning *")
+  for lot in removed {
+    source_id = lot.source_id else continue
+    tx.execute("update {officer.lots()} set held = held + {lot.quantity} where id = {source_id}")
+  }
+
+  tx.execute("delete from {officer.piles()} where movement_id = {id}")
+  tx.must_change("delete from {officer.movements()} where id = {id}")
+  tx.log_after_commit("account {officer.account_id} withdrew movement {id}")
+}
+
+data Removed is sql.Row { source_id: Int?, quantity: Int }
+
+// Each cost takes its charges with it, and the pile can then be graded again.
+fn withdraw_grade(keeper: Storekeeper, edit tx: Tx, id: Int) {
+  pile = piles.find(edit tx, id)
+  if pile.graded_by is none { fail error.not_found() }
+  if pile.pump_id is some(pump_id) and pumps.whereabouts(edit tx, pump_id).pile_id != id {
+    fail error.conflict("That pump has been issued again.", code: "moved_again")
+  }
+
+  tx.execute("delete from {keeper.costs()} where pile_id = {id}")
+  tx.execute("update {keeper.piles()} set graded_by = null where id = {id}")
+  tx.log_after_commit("account {keeper.account_id} withdrew the grade of pile {id}")
+}
