@@ -1,5 +1,5 @@
 // Who may call what. Each module's own scenes are beside it.
-import server/scenarios { anonymous }
+import server/scenarios { TestClient, anonymous }
 import ./scene { add_account, admin, test_keys, with_server }
 
 with scenarios
@@ -12,5 +12,65 @@ test "only an admin hands out tokens, and a new token ends the last one" {
     expect olga.post("/accounts/2/token", "").status() == 403
     expect admin().post("/accounts/2/token", "").status() == 201
     expect olga.post("/accounts/2/token", "").status() == 401
+  })
+}
+
+const officer_routes: List<Str> = [
+  "POST /fires",
+  "PUT /fires/1/status",
+  "PUT /fires/1/needs/1",
+  "DELETE /fires/1/needs/1",
+  "POST /issues",
+  "POST /handovers",
+  "POST /returns",
+  "DELETE /movements/1",
+  "POST /pumps/1/readings",
+]
+
+const warehouse_routes: List<Str> = [
+  "POST /items",
+  "POST /pumps",
+  "POST /pumps/1/services",
+  "PUT /pumps/1/meter",
+  "POST /piles/1/grade",
+  "DELETE /piles/1/grade",
+]
+
+const reads: List<Str> = [
+  "/fires", "/fires/1/gear", "/fires/1/needs", "/fires/1/charges", "/fires/1/statement", "/items",
+  "/pumps", "/pumps/1", "/pumps/1/whereabouts", "/movements", "/movements/1", "/piles", "/piles/1",
+  "/piles/1/grade", "/totals", "/proposals",
+]
+
+fn status_of(client: TestClient, route: Str) -> Int {
+  [method, path] = route.words().list() else panic("a route is a method and a path")
+  match method {
+    "POST" => client.post(path, `{}`).status()
+    "PUT" => client.put(path, `{}`).status()
+    else => client.delete(path).status()
+  }
+}
+
+test "each role can make only its own changes" {
+  with_server(() => {
+    (olga, walt) = (add_account("olga", "supply_officer"), add_account("walt", "warehouse"))
+    for route in officer_routes + warehouse_routes + ["POST /accounts"] {
+      expect status_of(anonymous(), route) == 401
+      expect (status_of(olga, route) == 403) == not officer_routes.has(route)
+      expect (status_of(walt, route) == 403) == not warehouse_routes.has(route)
+    }
+  })
+}
+
+test "both roles can read everything, and a stranger nothing" {
+  with_server(() => {
+    (olga, walt) = (add_account("olga", "supply_officer"), add_account("walt", "warehouse"))
+    gear = scene.pump(scene.add_pump(scene.add_item("Mark 3", "pump"), "P-1"), 0)
+    _ = (scene.issue(scene.add_fire("Alder"), 1, gear), scene.send_back(2, [(1, copy gear)]))
+    expect walt.post("/piles/1/grade", `{}`).int_at("graded_by") == 3
+    for path in reads {
+      expect anonymous().get(path).status() == 401
+      expect olga.get(path).status() == 200 and walt.get(path).status() == 200
+    }
   })
 }
