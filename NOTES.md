@@ -21,3 +21,20 @@
 6. Only supply officers record movements, and only warehouse staff grade. An admin may do both.
 
 ## Other rules
+- A stay's days run from the day that gear arrives to the day that it leaves, and are at least one.
+- Odd cents go to the shares that lost the most in rounding, and in a tie to the earliest fire in the
+  first chain. A loss is rounded for each chain, so a fire may be off by about a cent for each.
+- A date has to be in 2000 or later, and to have begun somewhere on Earth.
+- A movement may be recorded late, but takes only gear that had arrived by its day and that no other
+  movement has taken. It doesn't rearrange earlier entries, so withdraw any that are in its way.
+- Gear that's lost in the field is listed in a return of its own, and graded as a loss.
+- The warehouse's stock of hose isn't counted, so any quantity can be issued.
+- A pump can't be issued while it's at a fire, waiting for its grade or lost.
+- An issue or a handover of a due pump is still recorded, since it says what a crew did.
+- A repair doesn't count as a service.
+- A meter can't run backward. A lower reading from the same day or earlier changes nothing.
+- A fire that's winding down offers all of its gear, and its own needs are ignored.
+- All that a fire holds counts toward its need, even a pump that's due.
+- Scarce hose goes to the fire that was added first. The pumps with the most life go first, each to
+  the longest job that it can finish. Distance isn't considered, and a proposal reserves nothing.
+- A withdrawn movement or grade is deleted, with a line in the log. Its meter readings stay.

@@ -2,3 +2,88 @@
 
 An HTTP service on Postgres that follows pumps and hose passed directly between wildfires, and shares
 cleaning, repair and loss costs among the fires that used them.
+
+## Running it
+Build it with `stet build`. It needs Postgres 14 or later, and creates its own tables. Set
+`DATABASE_URL`, or leave that out to get a development database. `HOST` and `PORT` default to
+127.0.0.1 and 8080.
+
+    export ADMIN_TOKEN=$(openssl rand -hex 16)
+    kit/bin/with-database tmp/main &
+
+Once it prints `ready`, send 40 lengths to one fire for two days, and on to another for eight:
+
+    api() { curl -s -w '\n' "127.0.0.1:8080$1" -H "Authorization: Bearer $ADMIN_TOKEN" "${@:2}"; }
+    api /items --json '{"name": "Hose, 1.5 inch", "kind": "hose"}'
+    api /fires --json '{"code": "OR-26-001", "name": "Alder"}'
+    api /fires --json '{"code": "OR-26-002", "name": "Birch"}'
+    api /issues --json '{"to_fire_id": 1, "on": "2026-07-01", "hose": [{"item_id": 1, "quantity": 40}]}'
+    api /fires/1/status -X PUT --json '{"status": "winding_down"}'
+    api /fires/2/needs/1 -X PUT --json '{"quantity": 40}'
+    api /proposals
+    api /handovers --json '{"from_fire_id": 1, "to_fire_id": 2, "on": "2026-07-03", "hose": [{"item_id": 1, "quantity": 40}]}'
+    api /returns --json '{"on": "2026-07-11", "loads": [{"from_fire_id": 2, "hose": [{"item_id": 1, "quantity": 40}]}]}'
+    api /piles/1/grade --json '{"cleaning": {"quantity": 37, "cost": 185.00}, "loss": {"quantity": 3, "cost": 450.00}}'
+    api /fires/1/statement    # {"cleaning":37.00,"repair":0.00,"loss":90.00,"total":127.00}
+
+## How costs are shared
+A return may mix gear from several fires. It's sorted into *piles*, one for each kind of hose and one
+for each pump, and each is graded by itself. A pile is made of *chains*: gear that traveled together
+through the same fires. Costs are divided by quantity times days at each fire. For a loss, no chain
+bears more than its own gear was worth, and the pile's other chains share the rest.
+
+## Routes
+Anyone with a token can read, and an admin can do everything. A movement lists its gear in `hose`, as
+`{item_id, quantity}`, and in `pumps`, as `{pump_id, meter_hours}`.
+
+| Role | Route | Body |
+|-|-|-|
+| `admin` | `POST /accounts` | `name`, `role` |
+| | `POST /accounts/:id/token` | None. The account's last token stops working |
+| `supply_officer` | `POST /fires` | `code`, `name` |
+| | `PUT /fires/:id/status` | `status`: `active` or `winding_down` |
+| | `PUT` or `DELETE /fires/:id/needs/:item_id` | The `quantity` to hold in all, and for pumps the `pump_hours` that each will run |
+| | `POST /issues` | `to_fire_id`, `on`, gear |
+| | `POST /handovers` | `from_fire_id`, `to_fire_id`, `on`, gear |
+| | `POST /returns` | `on`, and `loads`, each with `from_fire_id` and gear |
+| | `DELETE /movements/:id` | None. It works until the gear moves again or is graded |
+| | `POST /pumps/:id/readings` | `meter_hours`, `on` |
+| `warehouse` | `POST /items` | `name`, `kind`: `hose` or `pump` |
+| | `POST /pumps` | `item_id`, `serial`, `service_interval` in hours, `meter_hours`, and `serviced_at`, the meter at its last service, if any |
+| | `POST /pumps/:id/services` | `meter_hours`, `on` |
+| | `PUT /pumps/:id/meter` | `meter_hours`, `on`, `serviced_at`, to correct a mistake |
+| | `POST` or `DELETE /piles/:id/grade` | Any of `cleaning`, `repair` and `loss`, each with a `quantity` and its total `cost` in dollars |
+
+| To see | `GET` |
+|-|-|
+| Lists | `/fires`, `/items`, `/pumps`, `/movements`, `/piles`, `/piles?is_graded=false` |
+| Where gear is | `/fires/:id/gear`, `/pumps/:id`, `/pumps/:id/whereabouts`, `/movements/:id` |
+| A pile's chains, and its charges | `/piles/:id`, `/piles/:id/grade` |
+| What's owed | `/fires/:id/statement`, `/fires/:id/charges`, `/totals` |
+| Proposed handovers, and the pumps left out | `/proposals`, `/fires/:id/needs` |
+
+Lists and charges come 100 at a time, so pass a page's `next` as `?after=`. A body may have 64 KiB.
+Send an `Idempotency-Key` header to make a retry safe.
+
+## What's proved, and what's tested
+The rules are in NOTES.md.
+
+**Proved**, of the functions that decide, for every call that returns:
+- A cost's charges add up to it exactly, none is negative, and each goes to a fire in the pile's
+  chains (src/sharing.stet).
+- A cleaning or repair charge is less than a cent from the fire's exact share of the chains' days.
+- A fire's part of a loss is at most the worth of that pile's gear that it held, rounded up to a cent
+  for each chain.
+- A movement's picks add up to what it asks for, and come only from gear that had arrived by its day.
+  It's short only if there's too little of that (src/picking.stet).
+- A pump that's due by its meter is never proposed. One that is proposed is of the model asked for, and
+  can finish the job even if it ran 24 hours for each day since its last reading. No pump is
+  proposed twice, and no fire is asked for more hose than it has (src/matching.stet).
+
+**Checked by the database** at every commit: each cost equals its charges, a pile has at most one cost
+of each kind, gear that reached a place is still there or has moved on, and no pump is at two fires.
+
+**Only tested:** the SQL that finds the lots, chains and meters for those functions and saves their
+answers; counting a stay's days; that a loss goes by days below its limit; that proposals place as
+much as they can, and no more than a fire lacks; roles, corrections, races, retries and crashes.
+test/season.py runs the built server on the largest requests.
