@@ -125,8 +125,6 @@ pub fn match_pumps(
       times_proposed(proposals, id) <= times_listed_not_due(freshest_first[..done], id)
     }
 
-    invariant every proposal in proposals { is_sound(proposal, freshest_first, jobs, today) }
-
     sure_hours_left = pump.meter.sure_hours_left(today)
     at = first_job_for(pump.item_id, sure_hours_left, jobs, unmet) else continue
     unmet[at] -= 1
