@@ -9,7 +9,9 @@
 - **What is a pump's remaining life?** It's taken to be the running hours until its next service.
   There's no calendar interval, and no age at which a pump retires.
 - **Is a pump due if nobody has read its meter lately?** It may be, so proposals suppose that it has
-  run day and night since the last reading.
+  run day and night since the last reading. A reading has a date but no time or zone, so that's
+  counted from when its day began at the date line. Even a new reading thus costs a pump up to two
+  days of life, which would be less if readings had a time.
 
 ## Rules that must always hold
 1. The fires' charges add up to the recorded costs, to the cent, and no cost is charged twice.

@@ -77,7 +77,7 @@ The rules are in NOTES.md.
 - A movement's picks add up to what it asks for, and come only from gear that had arrived by its day.
   It's short only if there's too little of that (src/picking.stet).
 - A pump that's due by its meter is never proposed. One that is proposed is of the model asked for, and
-  can finish the job even if it ran 24 hours for each day since its last reading. No pump is
+  can finish the job even if it has run nonstop since the day of its last reading began. No pump is
   proposed twice, and no fire is asked for more hose than it has (src/matching.stet).
 
 **Checked by the database** at every commit: each cost equals its charges, a pile has at most one cost

@@ -1,7 +1,6 @@
 // Matches the gear at fires that are winding down with what the active fires lack.
 import json { Json }
 import sql { Row }
-import time { Date }
 import ./meter { Meter }
 import ./values { PositiveHours }
 
@@ -107,7 +106,7 @@ spec fn times_listed_not_due(spare: [SparePump], id: Int) -> Int {
 pub fn match_pumps(
   spare: [SparePump],
   shortages: [PumpShortage],
-  today: Date,
+  now: Moment,
 ) -> List<PumpProposal> {
   // A pump that's due for service is never proposed, and no other is proposed twice.
   claim every id: Int {
@@ -115,17 +114,17 @@ pub fn match_pumps(
   }
 
   // It's of the model that was asked for, and won't fall due before the job is done.
-  claim every proposal in result { is_sound(proposal, spare, shortages, today) }
+  claim every proposal in result { is_sound(proposal, spare, shortages, now) }
 
   jobs = shortages.sorted_by(job => -job.pump_hours)
-  freshest_first = spare.sorted_by(pump => -pump.meter.sure_hours_left(today))
+  freshest_first = spare.sorted_by(pump => -pump.meter.sure_hours_left(now))
   var proposals = List<PumpProposal>(), unmet = jobs.map(job => job.quantity)
   for done, pump in freshest_first {
     invariant every id: Int {
       times_proposed(proposals, id) <= times_listed_not_due(freshest_first[..done], id)
     }
 
-    sure_hours_left = pump.meter.sure_hours_left(today)
+    sure_hours_left = pump.meter.sure_hours_left(now)
     at = first_job_for(pump.item_id, sure_hours_left, jobs, unmet) else continue
     unmet[at] -= 1
     proposals.push(PumpProposal {
@@ -143,19 +142,22 @@ spec fn is_sound(
   proposal: PumpProposal,
   spare: [SparePump],
   jobs: [PumpShortage],
-  today: Date,
+  now: Moment,
 ) -> Bool {
   any pump in spare {
-    pump.pump_id == proposal.pump_id and pump.fire_id == proposal.from_fire_id and any job in jobs {
-      job.fire_id == proposal.to_fire_id and suits(pump, job, today)
-    }
+    pump.pump_id == proposal.pump_id
+      and pump.fire_id == proposal.from_fire_id
+      and any job in jobs { job.fire_id == proposal.to_fire_id and suits(pump, job, now) }
   }
 }
 
-spec fn suits(pump: SparePump, job: PumpShortage, today: Date) -> Bool {
-  unread_hours = 24 * max(time.days_between(pump.meter.read_on, today), 0)
+// The pump may have run without a stop since the day of its reading began at the date line.
+spec fn suits(pump: SparePump, job: PumpShortage, now: Moment) -> Bool {
+  hour = 1h.micros()
+  unread = max(now.micros() - pump.meter.read_on.start_of_day().micros() + 14 * hour, 0)
   pump.item_id == job.item_id
-    and pump.meter.meter_hours + unread_hours + job.pump_hours <= pump.meter.service_due_at
+    and (pump.meter.meter_hours + job.pump_hours) * hour + unread
+      <= pump.meter.service_due_at * hour
 }
 
 fn first_job_for(item_id: Int, hours: Int, jobs: [PumpShortage], unmet: [Size]) -> Int? {

@@ -1,4 +1,9 @@
+import time { Date }
+
 fn july(day: Int) -> Date { Date.of(2026, 7, day) else panic("July has that day") }
+
+// When that day of July begins at the date line.
+fn start_of(day: Int) -> Moment { july(day).start_of_day() - 14h }
 
 // Its meter was read on July 10.
 fn spare_pump(pump_id: Int, hours_left: Int) -> SparePump {
@@ -16,17 +21,23 @@ fn pairs(proposals: [PumpProposal]) -> List<(Int, Int)> {
 
 test "a pump that's due or overdue stays out, even if its reading is dated tomorrow" {
   spare = [spare_pump(1, 0), spare_pump(2, -5), spare_pump(3, 1)]
-  expect pairs(match_pumps(spare, [job_of(7, 1, 3)], july(each(9, 10)))) == [(3, 7)]
+  expect pairs(match_pumps(spare, [job_of(7, 1, 3)], start_of(each(9, 10)))) == [(3, 7)]
 }
 
 test "each day without a reading takes 24 hours off a pump's life" {
-  expect pairs(match_pumps([spare_pump(1, 58)], [job_of(7, 10)], july(12))) == [(1, 7)]
-  expect match_pumps([spare_pump(1, 57)], [job_of(7, 10)], july(12)).is_empty()
+  expect pairs(match_pumps([spare_pump(1, 58)], [job_of(7, 10)], start_of(12))) == [(1, 7)]
+  expect match_pumps([spare_pump(1, 57)], [job_of(7, 10)], start_of(12)).is_empty()
+}
+
+test "so does each hour that has begun on the day of the reading" {
+  (spare, jobs) = ([spare_pump(1, 15)], [job_of(7, 10)])
+  expect pairs(match_pumps(spare, jobs, start_of(10) + 5h)) == [(1, 7)]
+  expect match_pumps(spare, jobs, start_of(10) + 5h + 1ms).is_empty()
 }
 
 test "the freshest pump takes the longest job" {
   spare = [spare_pump(1, 20), spare_pump(2, 90), spare_pump(3, 30)]
-  expect pairs(match_pumps(spare, [job_of(7, 10), job_of(8, 80)], july(10))) == [(2, 8), (3, 7)]
+  expect pairs(match_pumps(spare, [job_of(7, 10), job_of(8, 80)], start_of(10))) == [(2, 8), (3, 7)]
 }
 
 type Few = Int where 1 <= it <= 6
@@ -46,7 +57,7 @@ fn most_matches(lives: [Few], jobs: [Few]) -> Int {
 
 test "no other matching would place more pumps" (lives: [Few; 5], jobs: [Few; 4]) {
   spare = List.filled_by(5, at => spare_pump(at, lives[at]))
-  proposals = match_pumps(spare, List.filled_by(4, at => job_of(at, jobs[at])), july(10))
+  proposals = match_pumps(spare, List.filled_by(4, at => job_of(at, jobs[at])), start_of(10))
   expect proposals.size == most_matches(lives, jobs)
   expect Set.of(proposals.map(proposal => proposal.to_fire_id)).size == proposals.size
 }

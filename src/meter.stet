@@ -12,9 +12,11 @@ pub fn Meter.is_due(self) -> Bool { @meter_hours >= @service_due_at }
 // This is negative if the service is overdue.
 pub fn Meter.hours_left(self) -> Int { @service_due_at - @meter_hours }
 
-// The life that's left if the pump has run 24 hours for each day since its meter was read.
-pub fn Meter.sure_hours_left(self, today: Date) -> Int {
-  @hours_left() - 24 * max(time.days_between(@read_on, today), 0)
+// The life that's left if the pump has run day and night since its meter was read. A reading has no
+// time or zone, so it may be as old as its day is.
+pub fn Meter.sure_hours_left(self, now: Moment) -> Int {
+  unread = now - values.earliest_moment(@read_on)
+  @hours_left() - max(unread.micros(), 0).ceil_div(1h.micros())
 }
 
 // Returns none if the meter would have had to run backward. Paperwork can arrive late, so an older

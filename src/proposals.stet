@@ -2,7 +2,6 @@
 // stale.
 import json { Json }
 import sql { Row }
-import time
 import server/db { Tx }
 import server/http { SignedIn }
 import server/verbs { Verbs }
@@ -28,11 +27,11 @@ data Proposals is Json {
 }
 
 fn propose(_: SignedIn<Text>, edit tx: Tx) -> Proposals {
-  today = time.date(Clock.now())
+  now = Clock.now()
   (hose_shortages, pump_shortages) = shortages(edit tx)
   hose = matching.match_hose(spare_hose(edit tx), hose_shortages)
   spare = spare_pumps(edit tx)
-  pumps = matching.match_pumps(spare, pump_shortages, today)
+  pumps = matching.match_pumps(spare, pump_shortages, now)
 
   placed = Set.of(pumps.map(proposal => proposal.pump_id))
   unplaced_pumps = spare.filter(pump => not placed.has(pump.pump_id)).map(pump => UnplacedPump {
@@ -40,7 +39,7 @@ fn propose(_: SignedIn<Text>, edit tx: Tx) -> Proposals {
     fire_id: pump.fire_id,
     is_due: pump.meter.is_due(),
     hours_left: pump.meter.hours_left(),
-    sure_hours_left: pump.meter.sure_hours_left(today),
+    sure_hours_left: pump.meter.sure_hours_left(now),
   })
 
   Proposals { hose, pumps, unplaced_pumps }

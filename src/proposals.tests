@@ -24,7 +24,8 @@ test "hose is proposed from a fire that's winding down, until the other has enou
   })
 }
 
-// Fire 1 is winding down with a new pump, and fire 2 wants one for 100 hours.
+// Fire 1 is winding down with a new pump, and fire 2 wants one for 100 hours. March 1 is in its
+// 24th hour at the date line, so a reading from today may be that old.
 fn offer_pump() -> Int {
   (alder, birch, model) = (add_fire("Alder"), add_fire("Birch"), add_item("Mark 3", "pump"))
   id = add_pump(model, "P-1")
@@ -37,19 +38,28 @@ fn offer_pump() -> Int {
 test "a pump is proposed only while it can finish the job, and never when it's due" {
   with_server(() => {
     id = offer_pump()
-    _ = read_meter(id, 400, "2027-03-01")
+    _ = read_meter(id, 376, "2027-03-01")
     expect proposed("pumps")
       == `[{"from_fire_id":1,"to_fire_id":2,"pump_id":1,"sure_hours_left":100}]`
-    _ = read_meter(id, 401, "2027-03-01")
+    _ = read_meter(id, 377, "2027-03-01")
     expect proposed("pumps") == "[]" and proposed("unplaced_pumps.0.is_due") == "false"
 
     _ = (read_meter(id, 500, "2027-03-01"), ask_for(2, 1, `{"quantity":2,"pump_hours":1}`))
     expect proposed("pumps") == "[]" and proposed("unplaced_pumps.0.is_due") == "true"
 
     _ = admin().post("/pumps/{id}/services", `{"meter_hours":500,"on":"2027-03-01"}`)
-    expect proposed("pumps.0.sure_hours_left") == "500" and proposed("unplaced_pumps") == "[]"
+    expect proposed("pumps.0.sure_hours_left") == "476" and proposed("unplaced_pumps") == "[]"
     _ = hand_over(1, 2, 29, pump(id, 500))
     expect proposed("pumps") == "[]"
+  })
+}
+
+test "a pump that was read this morning with 5 hours left isn't proposed this afternoon" {
+  with_server(() => {
+    id = offer_pump()
+    _ = (read_meter(id, 495, "2027-03-01"), ask_for(2, 1, `{"quantity":1,"pump_hours":1}`))
+    scenarios.wait(6h)
+    expect proposed("pumps") == "[]" and proposed("unplaced_pumps.0.sure_hours_left") == "-25"
   })
 }
 
@@ -59,8 +69,8 @@ test "a pump that may have fallen due waits for a new reading" {
     scenarios.kill()
     scenarios.wait(24h * 21)
     scenarios.start([])
-    expect proposed("pumps") == "[]" and proposed("unplaced_pumps.0.sure_hours_left") == "-4"
+    expect proposed("pumps") == "[]" and proposed("unplaced_pumps.0.sure_hours_left") == "-28"
     _ = read_meter(id, 120, "2027-03-22")
-    expect proposed("pumps.0.sure_hours_left") == "380"
+    expect proposed("pumps.0.sure_hours_left") == "356"
   })
 }

@@ -21,9 +21,11 @@ pub type PositiveHours = Hours where it > 0
 // The day when something happened. A mistyped year would otherwise charge a fire for centuries.
 pub type Day = Date where it.year >= 2000, "must be in 2000 or later"
 
-// Callers give their local date, which may be a day ahead of UTC's.
+// Callers give their local date, and a day begins at the date line 14 hours before it does in UTC.
+pub fn earliest_moment(day: Date) -> Moment { day.start_of_day() - 14h }
+
 pub fn check_has_come(day: Date) {
-  if day > time.date(Clock.now() + 14h) {
+  if Clock.now() < earliest_moment(day) {
     fail error.bad_request("That date is in the future.", code: "future_date")
   }
 }

@@ -85,17 +85,19 @@ def largest_fleet(fires):
     model = post("/items", name="Mark 3", kind="pump")["id"]
 
     def register(number):
-        pump = post("/pumps", item_id=model, serial=f"P-{number}", service_interval=9, meter_hours=0)
+        pump = post("/pumps", item_id=model, serial=f"P-{number}", service_interval=60, meter_hours=0)
         return pump["id"]
 
-    gear = [{"pump_id": id, "meter_hours": id % 10} for id in at_once(register, range(PUMPS))]
+    # Today's reading may be 13 to 39 hours old. So one pump in ten is due, and one may be by now.
+    meters = [0, 1, 2, 3, 4, 5, 6, 7, 55, 60]
+    gear = [{"pump_id": id, "meter_hours": meters[id % 10]} for id in at_once(register, range(PUMPS))]
     today = time.strftime("%Y-%m-%d", time.gmtime(time.time() + 3600))  # It outlasts midnight.
     post("/issues", to_fire_id=fires[0], on=today, pumps=gear)
     call("PUT", f"/fires/{fires[0]}/status", {"status": "winding_down"})
     need = {"quantity": 10, "pump_hours": 1}
     at_once(lambda fire: call("PUT", f"/fires/{fire}/needs/{model}", need), fires[1:])
     proposed = sorted(each["pump_id"] for each in call("GET", "/proposals")["pumps"])
-    assert proposed == sorted(each["pump_id"] for each in gear if each["meter_hours"] < 9)
+    assert proposed == sorted(each["pump_id"] for each in gear if each["meter_hours"] < 55)
     back = post("/returns", on=today, loads=[{"from_fire_id": fires[0], "pumps": gear}])
     call("DELETE", f"/movements/{back['id']}")
 
