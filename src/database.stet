@@ -154,5 +154,12 @@ pub Migrations is db.Schema {
           primary key (fire_id, item_id))
         """,
     ),
+    db.step(
+      "limit_pump_life",
+      """
+        alter table pump add constraint life_is_within_interval
+          check (service_due_at <= meter_hours + service_interval)
+        """,
+    ),
   ]
 }

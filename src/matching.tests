@@ -7,7 +7,7 @@ fn start_of(day: Int) -> Moment { july(day).start_of_day() - 14h }
 
 // Its meter was read on July 10.
 fn spare_pump(pump_id: Int, hours_left: Int) -> SparePump {
-  gauge = Meter { meter_hours: 100, read_on: july(10), service_due_at: 100 + hours_left }
+  gauge = Meter.of(100, 100 - hours_left, july(10), 0) else panic("it has never been serviced")
   SparePump { pump_id, fire_id: 99, item_id: 1, meter: gauge }
 }
 

@@ -1,13 +1,46 @@
 // A pump's hour meter, and the life that it has left before its next service.
 import sql { Row }
 import time { Date }
-import ./values { Hours }
+import ./values { Hours, PositiveHours }
 
 // `service_due_at` is what the meter will show when the pump is due.
-pub data Meter { meter_hours: Hours, read_on: Date, service_due_at: Int }
+pub type Meter {
+  pub readonly service_interval: PositiveHours,
+  pub readonly meter_hours: Hours,
+  pub readonly read_on: Date,
+  pub readonly service_due_at: Int,
+}
+  // No pump has more life than a service would give it now.
+  claim @service_due_at <= @meter_hours + @service_interval
+
 pub Meter is Row
 
-pub fn Meter.is_due(self) -> Bool { @meter_hours >= @service_due_at }
+// `serviced_at` is what the meter showed at the last service. Returns none if that's yet to come.
+pub fn Meter.of(interval: PositiveHours, hours: Hours, on: Date, serviced_at: Hours) -> Meter? {
+  claim (result is none) == (serviced_at > hours)
+  claim if result is some(made) {
+    made.meter_hours == hours
+      and made.read_on == on
+      and made.service_interval == interval
+      and made.serviced_at() == serviced_at
+  }
+
+  if serviced_at > hours { return none }
+  Meter {
+    service_interval: interval,
+    meter_hours: hours,
+    read_on: on,
+    service_due_at: serviced_at + interval,
+  }
+}
+
+pub spec fn Meter.serviced_at(self) -> Int { @service_due_at - @service_interval }
+
+pub fn Meter.is_due(self) -> Bool {
+  claim result == (@meter_hours - @serviced_at() >= @service_interval)
+
+  @meter_hours >= @service_due_at
+}
 
 // This is negative if the service is overdue.
 pub fn Meter.hours_left(self) -> Int { @service_due_at - @meter_hours }
@@ -19,12 +52,25 @@ pub fn Meter.sure_hours_left(self, now: Moment) -> Int {
   @hours_left() - max(unread.micros(), 0).ceil_div(1h.micros())
 }
 
+spec fn Meter.contradicts(self, hours: Int, on: Date) -> Bool {
+  (on > @read_on and hours < @meter_hours) or (on < @read_on and hours > @meter_hours)
+}
+
+// It shows the higher of the two readings, and looks no fresher than the later of them.
+pub spec fn Meter.takes_in(self, before: Meter, hours: Int, on: Date) -> Bool {
+  @meter_hours == max(before.meter_hours, hours)
+    and @read_on == (if on > before.read_on { on } else { before.read_on })
+    and @service_interval == before.service_interval
+}
+
 // Returns none if the meter would have had to run backward. Paperwork can arrive late, so an older
 // reading is accepted, and changes nothing.
 pub fn Meter.with_reading(self, hours: Hours, on: Date) -> Meter? {
+  claim (result is none) == @contradicts(hours, on)
+
   // A reading never gives a pump more life.
   claim if result is some(next) {
-    next.meter_hours >= max(@meter_hours, hours) and next.service_due_at == @service_due_at
+    next.takes_in(self, hours, on) and next.service_due_at == @service_due_at
   }
 
   if on > @read_on and hours < @meter_hours { return none }
@@ -34,4 +80,16 @@ pub fn Meter.with_reading(self, hours: Hours, on: Date) -> Meter? {
     meter_hours: max(hours, @meter_hours),
     read_on: if on > @read_on { on } else { @read_on },
   }
+}
+
+// A service may be recorded after the pump has run on, so its life is counted from the service's
+// own reading, and not from the latest. One from before the last service changes nothing.
+pub fn Meter.with_service(self, hours: Hours, on: Date) -> Meter? {
+  claim (result is none) == @contradicts(hours, on)
+  claim if result is some(next) {
+    next.takes_in(self, hours, on) and next.serviced_at() == max(@serviced_at(), hours)
+  }
+
+  next = try @with_reading(hours, on)
+  Meter { ..next, service_due_at: max(hours + @service_interval, @service_due_at) }
 }

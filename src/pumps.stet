@@ -22,7 +22,7 @@ pub fn add_routes(edit router: http.Router<Text>) {
   router.change("PUT /pumps/:id/meter", correct_meter)
 }
 
-pub data Pump { id: Id<Pumps>, item_id: Int, serial: Text, service_interval: Int, meter: Meter }
+pub data Pump { id: Id<Pumps>, item_id: Int, serial: Text, meter: Meter }
 Pump is Row
 
 data PumpView is Json {
@@ -41,7 +41,7 @@ fn Pump.view(self) -> PumpView {
     id: @id,
     item_id: @item_id,
     serial: @serial,
-    service_interval: @service_interval,
+    service_interval: @meter.service_interval,
     meter_hours: @meter.meter_hours,
     read_on: @meter.read_on,
     hours_left: @meter.hours_left(),
@@ -70,22 +70,20 @@ data NewPump is Json {
   serviced_at: Hours = 0,
 }
 
-fn next_service(meter_hours: Hours, serviced_at: Hours, interval: Int) -> Int {
-  if serviced_at > meter_hours {
-    fail error.bad_request("serviced_at is past meter_hours.", code: "future_service")
-  }
-
-  serviced_at + interval
+fn future_service() -> error.Error {
+  error.bad_request("serviced_at is past meter_hours.", code: "future_service")
 }
 
 fn register_pump(keeper: Storekeeper, edit tx: Tx, new: NewPump) -> Created<PumpView> {
-  due_at = next_service(new.meter_hours, new.serviced_at, new.service_interval)
+  today = time.date(Clock.now())
+  gauge = Meter.of(new.service_interval, new.meter_hours, today, new.serviced_at)
+    else fail future_service()
   catalog.check_kind(edit tx, new.item_id, :pump)
   added = tx.execute_one<Pump>("""
     insert into {keeper.pumps()}
       (item_id, serial, service_interval, meter_hours, read_on, service_due_at)
-    values ({new.item_id}, {new.serial}, {new.service_interval}, {new.meter_hours},
-      {time.date(Clock.now())}, {due_at})
+    values ({new.item_id}, {new.serial}, {gauge.service_interval}, {gauge.meter_hours},
+      {gauge.read_on}, {gauge.service_due_at})
     on conflict (item_id, serial) do nothing returning *
     """)
   pump = added else fail error.conflict("That pump is already registered.", code: "serial_taken")
@@ -94,19 +92,33 @@ fn register_pump(keeper: Storekeeper, edit tx: Tx, new: NewPump) -> Created<Pump
 
 pub data Reading is Json { meter_hours: Hours, on: Day }
 
-fn Pump.with_reading(self, reading: Reading) -> Pump {
-  next = @meter.with_reading(reading.meter_hours, reading.on) else fail error.conflict(
+fn Pump.ran_backward(self) -> error.Error {
+  error.conflict(
     "Pump {@id.value} last showed {@meter.meter_hours} hours, and a meter can't run backward.",
     code: "meter_backward",
   )
-  Pump { ..self, meter: next }
+}
+
+fn save_meter(
+  edit tx: Tx,
+  rows: sql.Writable<Pumps, sql.Everyone>,
+  pump: Pump,
+  next: Meter,
+) -> Pump {
+  updated = Pump { ..pump, meter: next }
+  tx.save(rows, pump, updated)
+  updated
 }
 
 pub fn record_reading(officer: Officer, edit tx: Tx, id: Int, reading: Reading) -> Pump {
+  claim before save_meter(_, _, pump, next) {
+    next.takes_in(pump.meter, reading.meter_hours, reading.on)
+      and next.serviced_at() == pump.meter.serviced_at()
+  }
+
   pump = find(edit tx, id)
-  updated = pump.with_reading(reading)
-  tx.save(officer.pumps(), pump, updated)
-  updated
+  next = pump.meter.with_reading(reading.meter_hours, reading.on) else fail pump.ran_backward()
+  save_meter(edit tx, officer.pumps(), pump, next)
 }
 
 fn add_reading(officer: Officer, edit tx: Tx, id: Int, reading: Reading) -> PumpView {
@@ -114,32 +126,35 @@ fn add_reading(officer: Officer, edit tx: Tx, id: Int, reading: Reading) -> Pump
   record_reading(officer, edit tx, id, reading).view()
 }
 
-// A service may be recorded after the pump has run on, so its life is counted from the service's
-// own reading, and not from the latest. One from before the last service changes nothing.
 fn add_service(keeper: Storekeeper, edit tx: Tx, id: Int, reading: Reading) -> PumpView {
+  claim before save_meter(_, _, pump, next) {
+    next.takes_in(pump.meter, reading.meter_hours, reading.on)
+      and next.serviced_at() == max(pump.meter.serviced_at(), reading.meter_hours)
+  }
+
   values.check_has_come(reading.on)
   pump = find(edit tx, id)
-  var serviced = pump.with_reading(reading)
-  serviced.meter.service_due_at =
-    max(reading.meter_hours + pump.service_interval, pump.meter.service_due_at)
-  tx.save(keeper.pumps(), pump, serviced)
-  serviced.view()
+  next = pump.meter.with_service(reading.meter_hours, reading.on) else fail pump.ran_backward()
+  save_meter(edit tx, keeper.pumps(), pump, next).view()
 }
 
 data Correction is Json { meter_hours: Hours, on: Day, serviced_at: Hours }
 
 // This is the only way to wind a meter back, as after a mistyped reading or a new meter.
 fn correct_meter(keeper: Storekeeper, edit tx: Tx, id: Int, new: Correction) -> PumpView {
-  values.check_has_come(new.on)
-  pump = find(edit tx, id)
-  service_due_at = next_service(new.meter_hours, new.serviced_at, pump.service_interval)
-  corrected = Pump {
-    ..pump,
-    meter: Meter { meter_hours: new.meter_hours, read_on: new.on, service_due_at },
+  // Only the interval is kept from the meter that was wrong.
+  claim before save_meter(_, _, pump, next) {
+    next.meter_hours == new.meter_hours
+      and next.read_on == new.on
+      and next.serviced_at() == new.serviced_at
+      and next.service_interval == pump.meter.service_interval
   }
 
-  tx.save(keeper.pumps(), pump, corrected)
-  corrected.view()
+  values.check_has_come(new.on)
+  pump = find(edit tx, id)
+  next = Meter.of(pump.meter.service_interval, new.meter_hours, new.on, new.serviced_at)
+    else fail future_service()
+  save_meter(edit tx, keeper.pumps(), pump, next).view()
 }
 
 pub type Place = warehouse | fire | awaiting_grade | lost

@@ -54,3 +54,27 @@ test "a mistyped reading can be corrected" {
     expect admin().get("/pumps/{id}").int_at("hours_left") == 410
   })
 }
+
+test "a correction replaces the last service and the reading's day, even with earlier ones" {
+  with_server(() => {
+    id = add_pump(add_item("Mark 3", "pump"), "P-1")
+    _ = admin().post("/pumps/{id}/services", `{"meter_hours":510,"on":"2027-03-01"}`)
+    mended = `{"meter_hours":510,"on":"2027-02-10","serviced_at":10}`
+    expect refusal(admin().put("/pumps/{id}/meter", mended.replace(":10", ":511")))
+      == "400 future_service"
+    expect admin().put("/pumps/{id}/meter", mended).status() == 200
+
+    saved = admin().get("/pumps/{id}")
+    expect saved.json_at("is_due") == "true" and saved.int_at("hours_left") == 0
+    expect saved.text_at("read_on") == "2027-02-10"
+  })
+}
+
+test "a service that contradicts the meter is refused" {
+  with_server(() => {
+    id = add_pump(add_item("Mark 3", "pump"), "P-1")
+    serviced = admin().post("/pumps/{id}/services", `{"meter_hours":1,"on":"2027-02-28"}`)
+    expect refusal(serviced) == "409 meter_backward"
+    expect admin().get("/pumps/{id}").int_at("hours_left") == 500
+  })
+}
