@@ -23,6 +23,17 @@ import ./movements
 import ./pumps
 import ./catalog
 import ./fires
+import ./ledger
+import ./values
+
+// Whichever route moves gear or saves a meter, it has first checked that the day has come.
+claim before ledger.deliver(_, _, _, _, _, on) inside db.change {
+  values.check_has_come(on) returned _
+}
+
+claim before pumps.save_meter(_, _, pump, next) inside db.change {
+  next.read_on == pump.meter.read_on or values.check_has_come(next.read_on) returned _
+}
 
 fn add_routes(edit router: http.Router<Text>) {
   accounts.add_routes(edit router)

@@ -78,3 +78,19 @@ test "a service that contradicts the meter is refused" {
     expect admin().get("/pumps/{id}").int_at("hours_left") == 500
   })
 }
+
+test "a service or a correction can't be dated before its day has begun somewhere" {
+  with_server(() => {
+    id = add_pump(add_item("Mark 3", "pump"), "P-1")
+    service = `{"meter_hours":500,"on":"2027-03-02"}`
+    correction = `{"meter_hours":7,"on":"2027-03-02","serviced_at":0}`
+    scenarios.wait(58m)
+    expect refusal(admin().post("/pumps/{id}/services", service)) == "400 future_date"
+    expect refusal(admin().put("/pumps/{id}/meter", correction)) == "400 future_date"
+    expect admin().get("/pumps/{id}").text_at("read_on") == "2027-03-01"
+
+    scenarios.wait(2m)  // It's now March 2 at the date line.
+    expect admin().post("/pumps/{id}/services", service).int_at("hours_left") == 500
+    expect admin().put("/pumps/{id}/meter", correction).int_at("hours_left") == 493
+  })
+}

@@ -25,6 +25,9 @@ pub type Day = Date where it.year >= 2000, "must be in 2000 or later"
 pub fn earliest_moment(day: Date) -> Moment { day.start_of_day() - 14h }
 
 pub fn check_has_come(day: Date) {
+  claim last Clock.now returned now
+    and succeeds == (day.start_of_day().micros() <= now.micros() + 14h.micros())
+
   if Clock.now() < earliest_moment(day) {
     fail error.bad_request("That date is in the future.", code: "future_date")
   }
