@@ -24,6 +24,67 @@ test "hose is proposed from a fire that's winding down, until the other has enou
   })
 }
 
+fn hose_proposed() -> List<Text> {
+  json.decode<List<HoseProposal>>(proposed("hose")).map(each => {
+    "{each.quantity} of item {each.item_id} from {each.from_fire_id} to {each.to_fire_id}"
+  })
+}
+
+test "each kind of hose counts by itself, and scarce hose goes to the fire that was added first" {
+  with_server(() => {
+    (alder, birch) = (add_fire("Alder"), add_fire("Birch"))
+    (cedar, dogwood) = (add_fire("Cedar"), add_fire("Dogwood"))
+    (thin, wide) = (add_item("Thin", "hose"), add_item("Wide", "hose"))
+    _ = (issue(alder, 1, hose(thin, 20)), issue(alder, 1, hose(wide, 7)))
+    _ = (issue(birch, 1, hose(thin, 15)), issue(cedar, 1, hose(wide, 90)))
+    _ = issue(dogwood, 1, hose(wide, 1))
+    _ = (ask_for(dogwood, thin, `{"quantity":40}`), ask_for(dogwood, wide, `{"quantity":4}`))
+    _ = (ask_for(cedar, thin, `{"quantity":30}`), ask_for(birch, wide, `{"quantity":5}`))
+    _ = (set_status(birch, "winding_down"), set_status(alder, "winding_down"))
+    expect hose_proposed() == [
+      "20 of item 1 from 1 to 3",
+      "3 of item 2 from 1 to 4",
+      "10 of item 1 from 2 to 3",
+      "5 of item 1 from 2 to 4",
+    ]
+  })
+}
+
+fn pumps_proposed() -> List<Text> {
+  json.decode<List<PumpProposal>>(proposed("pumps")).map(each => {
+    "pump {each.pump_id} from {each.from_fire_id} to {each.to_fire_id}"
+  })
+}
+
+test "in a mixed fleet, each pump is judged by its own meter and offered for its own model" {
+  with_server(() => {
+    (alder, birch) = (add_fire("Alder"), add_fire("Birch"))
+    (cedar, dogwood) = (add_fire("Cedar"), add_fire("Dogwood"))
+    (large, small) = (add_item("Mark 3", "pump"), add_item("Mini", "pump"))
+    fleet = [
+      (large, alder, 500),
+      (large, alder, 300),
+      (large, birch, 10),
+      (small, birch, 0),
+      (small, birch, 20),
+      (small, cedar, 0),
+      (small, dogwood, 500),  // It's due, but it still counts toward its fire's need.
+    ]
+    for at, (model, fire_id, hours) in fleet {
+      expect issue(fire_id, 29, pump(add_pump(model, "P-{at + 1}"), hours)).status() == 201
+    }
+
+    _ = ask_for(cedar, large, `{"quantity":2,"pump_hours":1}`)
+    _ = ask_for(dogwood, large, `{"quantity":1,"pump_hours":400}`)
+    _ = ask_for(dogwood, small, `{"quantity":2,"pump_hours":50}`)
+    _ = (set_status(alder, "winding_down"), set_status(birch, "winding_down"))
+    expect pumps_proposed() == ["pump 4 from 2 to 4", "pump 3 from 2 to 4", "pump 2 from 1 to 3"]
+    expect proposed("unplaced_pumps.0.pump_id") == "1"
+      and proposed("unplaced_pumps.1.pump_id") == "5"
+    expect proposed("hose") == "[]"
+  })
+}
+
 // Fire 1 is winding down with a new pump, and fire 2 wants one for 100 hours. March 1 is in its
 // 24th hour at the date line, so a reading from today may be that old.
 fn offer_pump() -> Int {
@@ -60,6 +121,19 @@ test "a pump that was read this morning with 5 hours left isn't proposed this af
     _ = (read_meter(id, 495, "2027-03-01"), ask_for(2, 1, `{"quantity":1,"pump_hours":1}`))
     scenarios.wait(6h)
     expect proposed("pumps") == "[]" and proposed("unplaced_pumps.0.sure_hours_left") == "-25"
+  })
+}
+
+test "a pump is withdrawn when a correction shows that it's due, or that its reading is old" {
+  with_server(() => {
+    id = offer_pump()
+    _ = admin().post("/pumps/{id}/services", `{"meter_hours":500,"on":"2027-03-01"}`)
+    expect pumps_proposed() == ["pump 1 from 1 to 2"]
+
+    unserviced = `{"meter_hours":500,"on":"2027-03-01","serviced_at":0}`
+    old_reading = `{"meter_hours":500,"on":"2027-02-01","serviced_at":500}`
+    expect admin().put("/pumps/{id}/meter", each(unserviced, old_reading)).status() == 200
+    expect proposed("pumps") == "[]"
   })
 }
 
