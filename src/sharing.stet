@@ -1,4 +1,6 @@
 // Divides a cost among the fires that used the gear.
+part proofs/sharing
+
 import json { Json }
 import sql
 import time { Date }
@@ -35,6 +37,19 @@ spec fn Chain.use_by(self, fire_id: Int) -> Int {
 
 spec fn Chain.whole_use(self) -> Int { @stays.sum(stay => @quantity * stay.days) }
 
+// All that a fire is charged, in cents.
+spec fn paid_by(charges: [Charge], fire_id: Int) -> Int {
+  charges.sum(charge => if charge.fire_id == fire_id { charge.amount.units } else { 0 })
+}
+
+// Each fire in the chains has one charge, and no other fire has any.
+spec fn has_one_for_each_user(charges: [Charge], chains: [Chain]) -> Bool {
+  every fire_id: Int {
+    charges.count(charge => charge.fire_id == fire_id)
+      == if any chain in chains { chain.was_at(fire_id) } { 1 } else { 0 }
+  }
+}
+
 // Each fire's days of use, in the order that the chains first name it. Ten lengths that stayed for
 // three days count as thirty.
 fn use_by_fire(chains: [Chain]) -> Map<Int, Int> {
@@ -44,6 +59,10 @@ fn use_by_fire(chains: [Chain]) -> Map<Int, Int> {
 
   claim every fire_id: Int {
     (result.get(fire_id) else 0) == chains.sum(chain => chain.use_by(fire_id))
+  }
+
+  claim every fire_id: Int {
+    result.has(fire_id) == any chain in chains { chain.was_at(fire_id) }
   }
 
   claim result.values().sum() == chains.sum(chain => chain.whole_use())
@@ -63,21 +82,30 @@ pub fn by_days(cost: Amount, chains: [Chain]) -> List<Charge> {
   require chains.size > 0
   claim result.sum(charge => charge.amount.units) == cost.units
   claim every charge in result { charge.amount >= 0 }
-  claim every charge in result {
-    any chain in chains { chain.was_at(charge.fire_id) }
-  }
+  claim has_one_for_each_user(result, chains)
 
-  // Each charge is less than a cent from the fire's exact share.
+  // Each fire pays less than a cent more or less than its exact share.
   spec whole = chains.sum(chain => chain.whole_use())
-  claim every charge in result {
-    exact = cost.units * chains.sum(chain => chain.use_by(charge.fire_id))
-    exact - whole < charge.amount.units * whole < exact + whole
+  claim every fire_id: Int {
+    exact = cost.units * chains.sum(chain => chain.use_by(fire_id))
+    exact - whole < paid_by(result, fire_id) * whole < exact + whole
   }
 
   used = use_by_fire(chains)
   fire_ids = used.keys()
   shares = cost.split_by_weights(used.values()) else panic("every chain has a day of use")
-  List.filled_by(shares.size, at => Charge { fire_id: fire_ids[at], amount: shares[at] })
+  charges = List.filled_by(shares.size, at => Charge { fire_id: fire_ids[at], amount: shares[at] })
+  proof one_charge_each(charges)
+  prove every fire_id: Int {
+    used.has(fire_id) == any charge in charges { charge.fire_id == fire_id }
+  }
+
+  prove every charge in charges {
+    exact = cost.units * chains.sum(chain => chain.use_by(charge.fire_id))
+    exact - whole < charge.amount.units * whole < exact + whole
+  }
+
+  charges
 }
 
 fn Chain.days(self) -> Int { @stays.sum(stay => stay.days) }
@@ -99,12 +127,9 @@ pub fn of_loss(cost: Amount, lost: Quantity, chains: [Chain]) -> List<Charge> {
   claim every charge in result { charge.amount >= 0 }
 
   // A fire only pays if it held some of this gear, and never more than that was worth.
-  claim every charge in result {
-    any chain in chains { chain.was_at(charge.fire_id) }
-  }
-
-  claim every charge in result {
-    charge.amount.units <= worth_held_by(charge.fire_id, chains, cost, lost)
+  claim has_one_for_each_user(result, chains)
+  claim every fire_id: Int {
+    paid_by(result, fire_id) <= worth_held_by(fire_id, chains, cost, lost)
   }
 
   // The longest chains are the first to reach their limit, so what they can't bear is left to be
@@ -114,8 +139,8 @@ pub fn of_loss(cost: Amount, lost: Quantity, chains: [Chain]) -> List<Charge> {
   var owed = Map<Int, Int>()
   for at, chain in longest_first {
     invariant owed.values().sum() == parts[..at].sum(part => part.units)
-    invariant every fire_id, _ in owed {
-      any done in longest_first { done.was_at(fire_id) }
+    invariant every fire_id: Int {
+      owed.has(fire_id) == any done in longest_first[..at] { done.was_at(fire_id) }
     }
 
     invariant every fire_id: Int {
@@ -125,25 +150,46 @@ pub fn of_loss(cost: Amount, lost: Quantity, chains: [Chain]) -> List<Charge> {
     charge_chain(edit owed, parts[at], chain)
   }
 
+  as_charges(owed)
+}
+
+fn as_charges(owed: Map<Int, Int>) -> List<Charge> {
+  claim result.sum(charge => charge.amount.units) == owed.values().sum()
+  claim every charge in result { owed.get(charge.fire_id) == charge.amount.units }
+  claim every fire_id: Int { paid_by(result, fire_id) == (owed.get(fire_id) else 0) }
+  claim every fire_id: Int {
+    result.count(charge => charge.fire_id == fire_id) == if owed.has(fire_id) { 1 } else { 0 }
+  }
+
   owed.map((fire_id, cents) => Charge { fire_id, amount: Usd.units(cents) })
 }
 
 fn charge_chain(edit owed: Map<Int, Int>, part: Amount, chain: Chain) {
   claim owed.values().sum() == (old owed).values().sum() + part.units
-  claim every fire_id, _ in owed { (old owed).has(fire_id) or chain.was_at(fire_id) }
+  claim every fire_id: Int {
+    owed.has(fire_id) == ((old owed).has(fire_id) or chain.was_at(fire_id))
+  }
+
   claim every fire_id: Int {
     added = (owed.get(fire_id) else 0) - ((old owed).get(fire_id) else 0)
     0 <= added <= if chain.was_at(fire_id) { part.units } else { 0 }
+  }
+
+  claim every fire_id: Int {
+    added = (owed.get(fire_id) else 0) - ((old owed).get(fire_id) else 0)
+    (added * chain.whole_use() - part.units * chain.use_by(fire_id)).abs() < chain.whole_use()
   }
 
   spec before = owed
   charges = by_days(part, [chain])
   for at, charge in charges {
     invariant every fire_id: Int {
-      added = (owed.get(fire_id) else 0) - (before.get(fire_id) else 0)
-      0
-        <= added
-        <= if chain.was_at(fire_id) { charges[..at].sum(done => done.amount.units) } else { 0 }
+      (owed.get(fire_id) else 0) == (before.get(fire_id) else 0) + paid_by(charges[..at], fire_id)
+    }
+
+    invariant every fire_id: Int {
+      owed.has(fire_id)
+        == (before.has(fire_id) or charges[..at].count(done => done.fire_id == fire_id) > 0)
     }
 
     owed.get_or_insert(charge.fire_id, 0) += charge.amount.units
