@@ -108,7 +108,13 @@ pub fn by_days(cost: Amount, chains: [Chain]) -> List<Charge> {
   charges
 }
 
-fn Chain.days(self) -> Int { @stays.sum(stay => stay.days) }
+spec fn Chain.days_out(self) -> Int { @stays.sum(stay => stay.days) }
+
+fn Chain.days(self) -> Int {
+  claim result == @days_out()
+
+  @stays.sum(stay => stay.days)
+}
 
 // What a chain's gear was worth, rounded up to a cent, if `lost` pieces of it cost `cost`.
 spec fn Chain.worth(self, cost: Amount, lost: Quantity) -> Int {
@@ -117,6 +123,39 @@ spec fn Chain.worth(self, cost: Amount, lost: Quantity) -> Int {
 
 spec fn worth_held_by(fire_id: Int, chains: [Chain], cost: Amount, lost: Quantity) -> Int {
   chains.sum(chain => if chain.was_at(fire_id) { chain.worth(cost, lost) } else { 0 })
+}
+
+// Each day out adds `per_day / out_of` to a piece's chance of being among the lost, up to
+// certainty.
+spec data Risk { per_day: Int, out_of: Int }
+
+// How many of the chain's pieces that risk loses, times `out_of`.
+spec fn Chain.losses(self, risk: Risk) -> Int {
+  @quantity * min(@days_out() * risk.per_day, risk.out_of)
+}
+
+spec fn Risk.explains(self, lost: Int, chains: [Chain]) -> Bool {
+  @per_day > 0 and @out_of > 0 and chains.sum(chain => chain.losses(self)) == lost * @out_of
+}
+
+// What those cost a fire, by its days in the chain. It's in cents, times `lost * out_of`.
+spec fn Chain.loss_to(self, fire_id: Int, cost: Amount, risk: Risk) -> Int {
+  cost.units * @losses(risk) * @use_by(fire_id) / @whole_use()
+}
+
+// At the risk that explains the loss, each fire pays its share, to within two cents for each chain.
+spec fn goes_by_risk(
+  charges: [Charge],
+  cost: Amount,
+  lost: Quantity,
+  chains: [Chain],
+  risk: Risk,
+) -> Bool {
+  cent = lost * risk.out_of
+  risk.explains(lost, chains) and every fire_id: Int {
+    exact = chains.sum(chain => chain.loss_to(fire_id, cost, risk))
+    (paid_by(charges, fire_id) * cent - exact).abs() <= 2 * chains.size * cent
+  }
 }
 
 // Divides the cost of `lost` pieces. Nobody knows which chains they were in, so it goes by days of
@@ -132,10 +171,16 @@ pub fn of_loss(cost: Amount, lost: Quantity, chains: [Chain]) -> List<Charge> {
     paid_by(result, fire_id) <= worth_held_by(fire_id, chains, cost, lost)
   }
 
+  claim any risk: Risk { goes_by_risk(result, cost, lost, chains, risk) }
+
   // The longest chains are the first to reach their limit, so what they can't bear is left to be
   // divided among all of the others.
   longest_first = chains.sorted_by(chain => -chain.days())
+  prove is_longest_first(longest_first)
   parts = loss_by_chain(cost, lost, longest_first)
+  spec risk = risk_of(lost, longest_first)
+  spec cent = lost * risk.out_of
+  proof risk_explains(lost, longest_first)
   var owed = Map<Int, Int>()
   for at, chain in longest_first {
     invariant owed.values().sum() == parts[..at].sum(part => part.units)
@@ -147,10 +192,38 @@ pub fn of_loss(cost: Amount, lost: Quantity, chains: [Chain]) -> List<Charge> {
       0 <= (owed.get(fire_id) else 0) <= worth_held_by(fire_id, longest_first[..at], cost, lost)
     }
 
+    invariant every fire_id: Int {
+      exact = longest_first[..at].sum(done => done.loss_to(fire_id, cost, risk))
+      ahead = overpaid(parts[..at], longest_first[..at], cost, risk, cent)
+      max(ahead, 0) - 2 * at * cent
+        <= (owed.get(fire_id) else 0) * cent - exact
+        <= min(ahead, 0) + 2 * at * cent
+    }
+
+    spec before = owed
     charge_chain(edit owed, parts[at], chain)
+    spec off = parts[at].units * cent - cost.units * chain.losses(risk)
+    prove every fire_id: Int {
+      min(off, 0) - cent
+        <= ((owed.get(fire_id) else 0) - (before.get(fire_id) else 0)) * cent
+          - chain.loss_to(fire_id, cost, risk)
+        <= max(off, 0) + cent
+    } by {
+      share_is_near(
+        chain,
+        fire_id,
+        cost,
+        risk,
+        cent,
+        parts[at].units,
+        (owed.get(fire_id) else 0) - (before.get(fire_id) else 0),
+      )
+    }
   }
 
-  as_charges(owed)
+  charges = as_charges(owed)
+  prove goes_by_risk(charges, cost, lost, chains, risk)
+  charges
 }
 
 fn as_charges(owed: Map<Int, Int>) -> List<Charge> {
@@ -198,12 +271,22 @@ fn charge_chain(edit owed: Map<Int, Int>, part: Amount, chain: Chain) {
 
 fn loss_by_chain(cost: Amount, lost: Quantity, chains: [Chain]) -> List<Amount> {
   require lost <= chains.sum(chain => chain.quantity)
+  proved require is_longest_first(chains)
   claim result.size == chains.size and result.sum(part => part.units) == cost.units
   claim every at, part in result { part.units <= chains[at].worth(cost, lost) }
 
+  spec risk = risk_of(lost, chains)
+  spec cent = lost * risk.out_of
+  claim every at in 0..chains.size { pays_near(result, chains, at, cost, risk, cent) }
+
+  proof risk_explains(lost, chains)
   var parts = List<Amount>(), cents_left = cost.units
   var quantity_left = chains.sum(chain => chain.quantity)
   var use_left = chains.sum(chain => chain.quantity * chain.days())
+  prove every chain in chains { chain.whole_use() == chain.quantity * chain.days_out() } by {
+    use_is_in_range(chain)
+  }
+
   for at, chain in chains {
     invariant quantity_left == chains[at..].sum(later => later.quantity)
     invariant 0 <= cents_left and cents_left * lost <= cost.units * quantity_left
@@ -211,8 +294,14 @@ fn loss_by_chain(cost: Amount, lost: Quantity, chains: [Chain]) -> List<Amount> 
     invariant parts.size == at
       and every i in 0..at { parts[i].units <= chains[i].worth(cost, lost) }
 
+    invariant use_left == chains[at..].sum(later => later.whole_use())
+    invariant every i in 0..at { pays_near(parts, chains, i, cost, risk, cent) }
+
+    proof use_is_in_range(chain)
     used = chain.quantity * chain.days()
     fair = cents_left.mul_div(used, use_left, :half_up) else panic("a part fits if the whole does")
+    prove used == chain.whole_use() and used <= use_left
+    prove (fair * use_left - cents_left * used).abs() <= use_left
     quantity_left -= chain.quantity
     use_left -= used
 
@@ -221,7 +310,18 @@ fn loss_by_chain(cost: Amount, lost: Quantity, chains: [Chain]) -> List<Amount> 
     most = min((cost.units * chain.quantity).ceil_div(lost), cents_left)
     cents = min(max(fair, least), most)
     prove cents <= chain.worth(cost, lost)
+    proof rest_is_bearable(cost.units, lost, chain.quantity, quantity_left, cents_left, cents)
+    proof shorter_chains(chains[..at], risk, chains[0].days_out())
+    proof part_is_near(cost, lost, risk, chains[at..], cents_left, fair, least, cents)
+    prove chains[..at].sum(done => done.losses(risk))
+        + chains[at..].sum(later => later.losses(risk))
+      == cent
+    spec ahead = overpaid(parts, chains[..at], cost, risk, cent)
+    prove ahead == cost.units * chains[at..].sum(later => later.losses(risk)) - cents_left * cent
+    prove is_near(cents * cent, cost.units * chain.losses(risk), ahead, cent)
     parts.push(Usd.units(cents))
+    prove overpaid(parts[..at], chains[..at], cost, risk, cent) == ahead
+    prove pays_near(parts, chains, at, cost, risk, cent)
     cents_left -= cents
   }
 
