@@ -176,7 +176,6 @@ pub fn of_loss(cost: Amount, lost: Quantity, chains: [Chain]) -> List<Charge> {
   // The longest chains are the first to reach their limit, so what they can't bear is left to be
   // divided among all of the others.
   longest_first = chains.sorted_by(chain => -chain.days())
-  prove is_longest_first(longest_first)
   parts = loss_by_chain(cost, lost, longest_first)
   spec risk = risk_of(lost, longest_first)
   spec cent = lost * risk.out_of
@@ -192,36 +191,16 @@ pub fn of_loss(cost: Amount, lost: Quantity, chains: [Chain]) -> List<Charge> {
       0 <= (owed.get(fire_id) else 0) <= worth_held_by(fire_id, longest_first[..at], cost, lost)
     }
 
-    invariant every fire_id: Int {
-      exact = longest_first[..at].sum(done => done.loss_to(fire_id, cost, risk))
-      ahead = overpaid(parts[..at], longest_first[..at], cost, risk, cent)
-      max(ahead, 0) - 2 * at * cent
-        <= (owed.get(fire_id) else 0) * cent - exact
-        <= min(ahead, 0) + 2 * at * cent
-    }
+    invariant is_on_course(owed, parts, longest_first, at, cost, risk, cent)
 
     spec before = owed
     charge_chain(edit owed, parts[at], chain)
-    spec off = parts[at].units * cent - cost.units * chain.losses(risk)
-    prove every fire_id: Int {
-      min(off, 0) - cent
-        <= ((owed.get(fire_id) else 0) - (before.get(fire_id) else 0)) * cent
-          - chain.loss_to(fire_id, cost, risk)
-        <= max(off, 0) + cent
-    } by {
-      share_is_near(
-        chain,
-        fire_id,
-        cost,
-        risk,
-        cent,
-        parts[at].units,
-        (owed.get(fire_id) else 0) - (before.get(fire_id) else 0),
-      )
-    }
+    proof stays_on_course(before, owed, parts, longest_first, at, cost, risk, cent)
   }
 
   charges = as_charges(owed)
+  proof order_is_ignored(longest_first, chains, cost, lost, risk)
+  proof ends_by_risk(charges, owed, parts, longest_first, cost, lost, risk)
   prove goes_by_risk(charges, cost, lost, chains, risk)
   charges
 }
@@ -237,6 +216,10 @@ fn as_charges(owed: Map<Int, Int>) -> List<Charge> {
   owed.map((fire_id, cents) => Charge { fire_id, amount: Usd.units(cents) })
 }
 
+spec fn added(before: Map<Int, Int>, after: Map<Int, Int>, fire_id: Int) -> Int {
+  (after.get(fire_id) else 0) - (before.get(fire_id) else 0)
+}
+
 fn charge_chain(edit owed: Map<Int, Int>, part: Amount, chain: Chain) {
   claim owed.values().sum() == (old owed).values().sum() + part.units
   claim every fire_id: Int {
@@ -244,20 +227,19 @@ fn charge_chain(edit owed: Map<Int, Int>, part: Amount, chain: Chain) {
   }
 
   claim every fire_id: Int {
-    added = (owed.get(fire_id) else 0) - ((old owed).get(fire_id) else 0)
-    0 <= added <= if chain.was_at(fire_id) { part.units } else { 0 }
+    0 <= added(old owed, owed, fire_id) <= if chain.was_at(fire_id) { part.units } else { 0 }
   }
 
   claim every fire_id: Int {
-    added = (owed.get(fire_id) else 0) - ((old owed).get(fire_id) else 0)
-    (added * chain.whole_use() - part.units * chain.use_by(fire_id)).abs() < chain.whole_use()
+    share = added(old owed, owed, fire_id)
+    (share * chain.whole_use() - part.units * chain.use_by(fire_id)).abs() < chain.whole_use()
   }
 
   spec before = owed
   charges = by_days(part, [chain])
   for at, charge in charges {
     invariant every fire_id: Int {
-      (owed.get(fire_id) else 0) == (before.get(fire_id) else 0) + paid_by(charges[..at], fire_id)
+      added(before, owed, fire_id) == paid_by(charges[..at], fire_id)
     }
 
     invariant every fire_id: Int {
@@ -300,7 +282,6 @@ fn loss_by_chain(cost: Amount, lost: Quantity, chains: [Chain]) -> List<Amount> 
     proof use_is_in_range(chain)
     used = chain.quantity * chain.days()
     fair = cents_left.mul_div(used, use_left, :half_up) else panic("a part fits if the whole does")
-    prove used == chain.whole_use() and used <= use_left
     prove (fair * use_left - cents_left * used).abs() <= use_left
     quantity_left -= chain.quantity
     use_left -= used
@@ -309,19 +290,9 @@ fn loss_by_chain(cost: Amount, lost: Quantity, chains: [Chain]) -> List<Amount> 
     least = cents_left - cost.units * min(quantity_left, lost) / lost
     most = min((cost.units * chain.quantity).ceil_div(lost), cents_left)
     cents = min(max(fair, least), most)
-    prove cents <= chain.worth(cost, lost)
     proof rest_is_bearable(cost.units, lost, chain.quantity, quantity_left, cents_left, cents)
-    proof shorter_chains(chains[..at], risk, chains[0].days_out())
-    proof part_is_near(cost, lost, risk, chains[at..], cents_left, fair, least, cents)
-    prove chains[..at].sum(done => done.losses(risk))
-        + chains[at..].sum(later => later.losses(risk))
-      == cent
-    spec ahead = overpaid(parts, chains[..at], cost, risk, cent)
-    prove ahead == cost.units * chains[at..].sum(later => later.losses(risk)) - cents_left * cent
-    prove is_near(cents * cent, cost.units * chain.losses(risk), ahead, cent)
+    proof next_pays_near(parts, chains, cost, lost, risk, fair, least, cents)
     parts.push(Usd.units(cents))
-    prove overpaid(parts[..at], chains[..at], cost, risk, cent) == ahead
-    prove pays_near(parts, chains, at, cost, risk, cent)
     cents_left -= cents
   }
 

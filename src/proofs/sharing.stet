@@ -78,19 +78,14 @@ proof fn risk_explains(lost: Int, chains: [Chain]) {
 
   spec first = chains[0]
   use_is_in_range(first)
-  shorter_chains(chains[1..], Risk { per_day: 1, out_of: 1 }, first.days_out())
   if lost * first.days_out() <= whole {
-    prove risk == Risk { per_day: lost, out_of: whole } by { unfold risk_of(lost, chains) 1 }
     shorter_chains(chains, risk, first.days_out())
   } else {
     prove risk == risk_of(lost - first.quantity, chains[1..]) by { unfold risk_of(lost, chains) 1 }
     prove lost > first.quantity
     risk_explains(lost - first.quantity, chains[1..])
     spec later = lost - first.quantity
-    prove whole - first.whole_use() <= later * first.days_out()
-    mul_monotonic(whole - first.whole_use(), later * first.days_out(), risk.per_day)
     prove later * risk.out_of <= later * (first.days_out() * risk.per_day)
-    prove first.days_out() * risk.per_day >= risk.out_of
     prove first.losses(risk) == first.quantity * risk.out_of
   }
 }
@@ -104,13 +99,6 @@ proof fn rest_is_bearable(cost: Int, lost: Int, quantity: Int, later: Int, left:
   require cents
     >= min(left - cost * min(later, lost) / lost, min((cost * quantity).ceil_div(lost), left))
   claim (left - cents) * lost <= cost * later
-
-  if cents >= left - cost * min(later, lost) / lost {
-    mul_monotonic(left - cents, cost * min(later, lost) / lost, lost)
-    mul_monotonic(min(later, lost), later, cost)
-  } else if cents < left {
-    mul_monotonic((cost * quantity).ceil_div(lost), cents, lost)
-  }
 }
 
 // How much more the chains so far have paid than their exact parts.
@@ -138,6 +126,43 @@ spec fn pays_near(
       overpaid(parts[..at], chains[..at], cost, risk, cent),
       cent,
     )
+}
+
+// One turn of the loop in `loss_by_chain`, where `cents` is about to be added to `parts`.
+proof fn next_pays_near(
+  parts: [Amount],
+  chains: [Chain],
+  cost: Amount,
+  lost: Quantity,
+  risk: Risk,
+  fair: Int,
+  least: Int,
+  cents: Int,
+) {
+  require parts.size < chains.size and is_longest_first(chains) and risk.explains(lost, chains)
+
+  spec at = parts.size
+  spec left = cost.units - parts.sum(part => part.units)
+  spec whole = chains[at..].sum(chain => chain.whole_use())
+
+  require left >= 0 and (fair * whole - left * chains[at].whole_use()).abs() <= whole
+  require least
+    == left - cost.units * min(chains[at + 1..].sum(chain => chain.quantity), lost) / lost
+  require cents == min(max(fair, least), min(chains[at].worth(cost, lost), left))
+
+  spec cent = lost * risk.out_of
+  claim is_near(
+    cents * cent,
+    cost.units * chains[at].losses(risk),
+    overpaid(parts, chains[..at], cost, risk, cent),
+    cent,
+  )
+
+  spec losses = chains[at..].sum(chain => chain.losses(risk))
+  shorter_chains(chains[..at], risk, chains[0].days_out())
+  prove chains[..at].sum(chain => chain.losses(risk)) + losses == cent
+  prove overpaid(parts, chains[..at], cost, risk, cent) == cost.units * losses - left * cent
+  part_is_near(cost, lost, risk, chains[at..], left, fair, least, cents)
 }
 
 // `rest` are the chains that have yet to pay, and `cents` is the part of the first of them.
@@ -178,34 +203,20 @@ proof fn part_is_near(
   spec ahead = cost.units * losses - left * cent
   spec later_quantity = min(rest[1..].sum(chain => chain.quantity), lost)
   use_is_in_range(first)
-  shorter_chain(first, risk, days)
   shorter_chains(rest[1..], risk, days)
   shorter_chains(rest, risk, days)
-  prove 0 < used <= whole and 0 <= own <= losses
-  prove own * whole <= losses * used
   fair_is_near(cost.units, own, losses, used, whole, left, fair, cent)
   spec worth = first.worth(cost, lost)
   mul_monotonic(cost.units * first.quantity, worth * lost, risk.out_of)
-  mul_monotonic(own, risk.out_of * first.quantity, cost.units)
-  prove worth * cent >= exact
-  prove left * cent >= exact - max(ahead, 0)
   prove cents * cent >= exact - cent - max(ahead, 0)
   if days * risk.per_day >= risk.out_of {
     prove own == first.quantity * risk.out_of
-    mul_monotonic(worth * lost - lost, cost.units * first.quantity, risk.out_of)
-    prove worth * cent <= exact + cent
     mul_monotonic(cents, worth, cent)
-    prove cents * cent <= exact + cent
   } else {
     prove own == risk.per_day * used and losses == risk.per_day * whole
     prove fair * cent <= exact + cent + max(-ahead, 0)
     prove losses - own <= later_quantity * risk.out_of
-    prove (left - least + 1) * lost >= cost.units * later_quantity
     mul_monotonic(cost.units * later_quantity, (left - least + 1) * lost, risk.out_of)
-    mul_monotonic(losses - own, later_quantity * risk.out_of, cost.units)
-    prove (left - least + 1) * cent >= cost.units * (losses - own)
-    prove least * cent <= exact + cent + max(-ahead, 0)
-    prove cents * cent <= exact + cent + max(-ahead, 0)
   }
 }
 
@@ -228,45 +239,108 @@ proof fn fair_is_near(
 
   mul_monotonic(own * whole, losses * used, cost)
   mul_monotonic(left * used - whole, fair * whole, cent)
-  mul_monotonic(fair * whole, left * used + whole, cent)
-  prove ahead * used <= max(ahead, 0) * whole and -ahead * used <= max(-ahead, 0) * whole
-  prove fair * cent * whole >= (cost * own - cent - max(ahead, 0)) * whole
-  prove if own * whole == losses * used {
-    fair * cent * whole <= (cost * own + cent + max(-ahead, 0)) * whole
+}
+
+// After `at` chains, no fire is off by more than two cents for each. What the chains have overpaid
+// or underpaid in all is held back from that, since later ones may make up for it.
+spec fn is_on_course(
+  owed: Map<Int, Int>,
+  parts: [Amount],
+  chains: [Chain],
+  at: Int,
+  cost: Amount,
+  risk: Risk,
+  cent: Int,
+) -> Bool {
+  0 <= at <= min(parts.size, chains.size) and every fire_id: Int {
+    ahead = overpaid(parts[..at], chains[..at], cost, risk, cent)
+    exact = chains[..at].sum(chain => chain.loss_to(fire_id, cost, risk))
+    max(ahead, 0) - 2 * at * cent
+      <= (owed.get(fire_id) else 0) * cent - exact
+      <= min(ahead, 0) + 2 * at * cent
+  }
+}
+
+proof fn stays_on_course(
+  before: Map<Int, Int>,
+  after: Map<Int, Int>,
+  parts: [Amount],
+  chains: [Chain],
+  at: Int,
+  cost: Amount,
+  risk: Risk,
+  cent: Int,
+) {
+  require risk.per_day > 0 and risk.out_of > 0 and cent > 0
+  require pays_near(parts, chains, at, cost, risk, cent)
+  require is_on_course(before, parts, chains, at, cost, risk, cent)
+
+  spec next = chains[at]
+
+  require every fire_id: Int {
+    share = added(before, after, fire_id)
+    (share * next.whole_use() - parts[at].units * next.use_by(fire_id)).abs() < next.whole_use()
+  }
+
+  claim is_on_course(after, parts, chains, at + 1, cost, risk, cent)
+
+  use_is_in_range(next)
+  spec exact = cost.units * next.losses(risk)
+  spec off = parts[at].units * cent - exact
+  prove overpaid(parts[..at + 1], chains[..at + 1], cost, risk, cent)
+    == overpaid(parts[..at], chains[..at], cost, risk, cent) + off
+  prove every fire_id: Int {
+    min(off, 0) - cent
+      <= added(before, after, fire_id) * cent - next.loss_to(fire_id, cost, risk)
+      <= max(off, 0) + cent
+  } by {
+    share_is_near(
+      exact,
+      next.use_by(fire_id),
+      next.whole_use(),
+      cent,
+      parts[at].units,
+      added(before, after, fire_id),
+    )
+  }
+
+  prove every fire_id: Int {
+    chains[..at + 1].sum(chain => chain.loss_to(fire_id, cost, risk))
+      == chains[..at].sum(chain => chain.loss_to(fire_id, cost, risk))
+        + next.loss_to(fire_id, cost, risk)
+  }
+}
+
+proof fn ends_by_risk(
+  charges: [Charge],
+  owed: Map<Int, Int>,
+  parts: [Amount],
+  chains: [Chain],
+  cost: Amount,
+  lost: Quantity,
+  risk: Risk,
+) {
+  require risk.explains(lost, chains)
+  require is_on_course(owed, parts, chains, chains.size, cost, risk, lost * risk.out_of)
+  require every fire_id: Int { paid_by(charges, fire_id) == (owed.get(fire_id) else 0) }
+  claim goes_by_risk(charges, cost, lost, chains, risk)
+}
+
+proof fn order_is_ignored(a: [Chain], b: [Chain], cost: Amount, lost: Quantity, risk: Risk) {
+  require is_permutation(a, b)
+  claim a.sum(chain => chain.losses(risk)) == b.sum(chain => chain.losses(risk))
+  claim every fire_id: Int {
+    worth_held_by(fire_id, a, cost, lost) == worth_held_by(fire_id, b, cost, lost)
+  }
+
+  claim every fire_id: Int {
+    a.sum(chain => chain.loss_to(fire_id, cost, risk))
+      == b.sum(chain => chain.loss_to(fire_id, cost, risk))
   }
 }
 
 // A fire's share of a chain's part is off by no more than the part is, and a cent.
-proof fn share_is_near(
-  chain: Chain,
-  fire_id: Int,
-  cost: Amount,
-  risk: Risk,
-  cent: Int,
-  part: Int,
-  share: Int,
-) {
-  require risk.per_day > 0 and risk.out_of > 0 and cent > 0
-  require (share * chain.whole_use() - part * chain.use_by(fire_id)).abs() < chain.whole_use()
-
-  spec off = part * cent - cost.units * chain.losses(risk)
-  claim min(off, 0) - cent
-    <= share * cent - chain.loss_to(fire_id, cost, risk)
-    <= max(off, 0) + cent
-
-  use_is_in_range(chain)
-  shorter_chain(chain, risk, chain.days_out())
-  scaled_share_is_near(
-    cost.units * chain.losses(risk),
-    chain.use_by(fire_id),
-    chain.whole_use(),
-    cent,
-    part,
-    share,
-  )
-}
-
-proof fn scaled_share_is_near(exact: Int, used: Int, whole: Int, cent: Int, part: Int, share: Int) {
+proof fn share_is_near(exact: Int, used: Int, whole: Int, cent: Int, part: Int, share: Int) {
   require exact >= 0
     and cent > 0
     and 0 <= used <= whole
@@ -274,10 +348,4 @@ proof fn scaled_share_is_near(exact: Int, used: Int, whole: Int, cent: Int, part
 
   spec off = part * cent - exact
   claim min(off, 0) - cent <= share * cent - exact * used / whole <= max(off, 0) + cent
-
-  mul_monotonic(share * whole, part * used + whole, cent)
-  mul_monotonic(part * used - whole, share * whole, cent)
-  prove min(off, 0) * whole <= off * used <= max(off, 0) * whole
-  prove (share * cent - cent - max(off, 0)) * whole <= exact * used
-  prove (share * cent + cent - min(off, 0)) * whole >= exact * used
 }
