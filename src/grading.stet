@@ -54,6 +54,33 @@ fn grade_pile(keeper: Storekeeper, edit tx: Tx, id: Int, findings: Findings) -> 
   Created(grade_of(edit tx, id))
 }
 
+fn divide(kind: CostKind, finding: Finding, chains: [Chain]) -> List<Charge> {
+  spec cost = finding.cost
+  claim result.sum(charge => charge.amount.units) == cost.units
+  claim every charge in result { charge.amount >= 0 }
+  claim sharing.has_one_for_each_user(result, chains)
+
+  // Only a loss is limited by what a fire held.
+  claim if kind != :loss { sharing.goes_by_days(result, cost, chains) }
+  claim if kind == :loss {
+    any risk: sharing.Risk {
+      sharing.goes_by_risk(result, cost, finding.quantity, chains, risk)
+    }
+  }
+
+  claim every fire_id: Int {
+    if kind == :loss {
+      sharing.paid_by(result, fire_id)
+        <= sharing.worth_held_by(fire_id, chains, cost, finding.quantity)
+    }
+  }
+
+  match kind {
+    :cleaning | :repair => sharing.by_days(finding.cost, chains)
+    :loss => sharing.of_loss(finding.cost, finding.quantity, chains)
+  }
+}
+
 data ChargeRow is Row { cost_id: Int, charge: Charge }
 
 fn record_cost(
@@ -64,11 +91,7 @@ fn record_cost(
   kind: CostKind,
   finding: Finding,
 ) {
-  charges = match kind {
-    :cleaning | :repair => sharing.by_days(finding.cost, chains)
-    :loss => sharing.of_loss(finding.cost, finding.quantity, chains)
-  }
-
+  charges = divide(kind, finding, chains)
   cost_id = row.required(tx.execute_one<Int>("""
     insert into {keeper.costs()} (pile_id, kind, quantity, amount)
     values ({pile_id}, {kind}, {finding.quantity}, {finding.cost}) returning id

@@ -66,6 +66,20 @@ test "in a mixed return, a fire pays for no more lost hose than it had of that k
   })
 }
 
+test "the same finding is limited by what a fire held as a loss, but not as cleaning or a repair" {
+  with_server(() => {
+    (alder, birch, item) = (add_fire("Alder"), add_fire("Birch"), add_item("Hose", "hose"))
+    _ = (issue(alder, 1, hose(item, 2)), issue(birch, 20, hose(item, 40)))
+    returned = send_back(21, [(alder, hose(item, 2)), (birch, hose(item, 40))])
+    found = `{"quantity":20,"cost":2000}`
+    graded =
+      grade(returned, `{"cleaning":` + found + `,"repair":` + found + `,"loss":` + found + "}")
+    expect charged(graded, 0) == "1: 1000.00, 2: 1000.00"
+    expect charged(graded, 1) == "1: 1000.00, 2: 1000.00"
+    expect charged(graded, 2) == "1: 200.00, 2: 1800.00"
+  })
+}
+
 test "a pump starts a new chain each time it's issued, until it's lost" {
   with_server(() => {
     (alder, birch) = (add_fire("Alder"), add_fire("Birch"))

@@ -38,15 +38,24 @@ spec fn Chain.use_by(self, fire_id: Int) -> Int {
 spec fn Chain.whole_use(self) -> Int { @stays.sum(stay => @quantity * stay.days) }
 
 // All that a fire is charged, in cents.
-spec fn paid_by(charges: [Charge], fire_id: Int) -> Int {
+pub spec fn paid_by(charges: [Charge], fire_id: Int) -> Int {
   charges.sum(charge => if charge.fire_id == fire_id { charge.amount.units } else { 0 })
 }
 
 // Each fire in the chains has one charge, and no other fire has any.
-spec fn has_one_for_each_user(charges: [Charge], chains: [Chain]) -> Bool {
+pub spec fn has_one_for_each_user(charges: [Charge], chains: [Chain]) -> Bool {
   every fire_id: Int {
     charges.count(charge => charge.fire_id == fire_id)
       == if any chain in chains { chain.was_at(fire_id) } { 1 } else { 0 }
+  }
+}
+
+// Each fire pays less than a cent more or less than its exact share of the days of use.
+pub spec fn goes_by_days(charges: [Charge], cost: Amount, chains: [Chain]) -> Bool {
+  whole = chains.sum(chain => chain.whole_use())
+  every fire_id: Int {
+    exact = cost.units * chains.sum(chain => chain.use_by(fire_id))
+    exact - whole < paid_by(charges, fire_id) * whole < exact + whole
   }
 }
 
@@ -83,13 +92,7 @@ pub fn by_days(cost: Amount, chains: [Chain]) -> List<Charge> {
   claim result.sum(charge => charge.amount.units) == cost.units
   claim every charge in result { charge.amount >= 0 }
   claim has_one_for_each_user(result, chains)
-
-  // Each fire pays less than a cent more or less than its exact share.
-  spec whole = chains.sum(chain => chain.whole_use())
-  claim every fire_id: Int {
-    exact = cost.units * chains.sum(chain => chain.use_by(fire_id))
-    exact - whole < paid_by(result, fire_id) * whole < exact + whole
-  }
+  claim goes_by_days(result, cost, chains)
 
   used = use_by_fire(chains)
   fire_ids = used.keys()
@@ -100,6 +103,7 @@ pub fn by_days(cost: Amount, chains: [Chain]) -> List<Charge> {
     used.has(fire_id) == any charge in charges { charge.fire_id == fire_id }
   }
 
+  spec whole = chains.sum(chain => chain.whole_use())
   prove every charge in charges {
     exact = cost.units * chains.sum(chain => chain.use_by(charge.fire_id))
     exact - whole < charge.amount.units * whole < exact + whole
@@ -121,13 +125,13 @@ spec fn Chain.worth(self, cost: Amount, lost: Quantity) -> Int {
   (cost.units * @quantity).ceil_div(lost)
 }
 
-spec fn worth_held_by(fire_id: Int, chains: [Chain], cost: Amount, lost: Quantity) -> Int {
+pub spec fn worth_held_by(fire_id: Int, chains: [Chain], cost: Amount, lost: Quantity) -> Int {
   chains.sum(chain => if chain.was_at(fire_id) { chain.worth(cost, lost) } else { 0 })
 }
 
 // Each day out adds `per_day / out_of` to a piece's chance of being among the lost, up to
 // certainty.
-spec data Risk { per_day: Int, out_of: Int }
+pub spec data Risk { per_day: Int, out_of: Int }
 
 // How many of the chain's pieces that risk loses, times `out_of`.
 spec fn Chain.losses(self, risk: Risk) -> Int {
@@ -144,7 +148,7 @@ spec fn Chain.loss_to(self, fire_id: Int, cost: Amount, risk: Risk) -> Int {
 }
 
 // At the risk that explains the loss, each fire pays its share, to within two cents for each chain.
-spec fn goes_by_risk(
+pub spec fn goes_by_risk(
   charges: [Charge],
   cost: Amount,
   lost: Quantity,
