@@ -20,9 +20,21 @@ pub fn pick(lots: [Lot], wanted: Quantity, day: Date) -> List<Int>? {
     every at, lot in lots { 0 <= taken[at] <= lot.held_on(day) }
   }
 
+  // No lot is touched until those before it have given all that they can.
+  claim if result is some(taken) {
+    every at in 0..lots.size {
+      every earlier in 0..at {
+        taken[at] == 0 or taken[earlier] == lots[earlier].held_on(day)
+      }
+    }
+  }
+
   var amounts = List<Int>(), missing: Int = wanted
   for at, lot in lots {
     invariant missing == max(wanted - lots[..at].sum(done => done.held_on(day)), 0)
+    invariant every earlier in 0..at {
+      missing == 0 or amounts[earlier] == lots[earlier].held_on(day)
+    }
 
     amount = if lot.arrived_on <= day { min(lot.held, missing) } else { 0 }
     amounts.push(amount)

@@ -12,6 +12,7 @@ pub type Days = Int where 1 <= it <= 7_000_000
 // The day that gear leaves belongs to whoever gets it, but even the shortest stay is a day of use.
 pub fn days_of_use(arrived_on: Date, left_on: Date) -> Days {
   require arrived_on <= left_on
+  claim if arrived_on == left_on { result == 1 } else { arrived_on.plus_days(result) == left_on }
 
   max(time.days_between(arrived_on, left_on), 1)
 }
