@@ -161,5 +161,40 @@ pub Migrations is db.Schema {
           check (service_due_at <= meter_hours + service_interval)
         """,
     ),
+    // A pile's chains are read from the lots, so these keep each link true, and then keep it as it
+    // is.
+    db_rules.on_insert(
+      "lot_follows_source",
+      "lot",
+      """
+        new.source_id is null or exists (
+          select 1 from lot source
+          where source.id = new.source_id and source.id < new.id and source.fire_id is not null
+            and source.item_id = new.item_id and source.pump_id is not distinct from new.pump_id
+            and source.arrived_on <= new.arrived_on)
+        """,
+    ),
+    db_rules.on_update(
+      "only_held_changes",
+      "lot",
+      """
+        (new.id, new.movement_id, new.source_id, new.fire_id, new.pile_id,
+            new.item_id, new.pump_id, new.arrived_on, new.quantity)
+          is not distinct from (old.id, old.movement_id, old.source_id, old.fire_id, old.pile_id,
+            old.item_id, old.pump_id, old.arrived_on, old.quantity)
+        """,
+    ),
+    db_rules.always(
+      "pile_equals_its_lots",
+      "pile",
+      """
+        quantity = (select sum(lot.held) from lot where lot.pile_id = pile.id)
+          and not exists (
+            select 1 from lot
+            where lot.pile_id = pile.id
+              and (lot.movement_id, lot.item_id, lot.pump_id)
+                is distinct from (pile.movement_id, pile.item_id, pile.pump_id))
+        """,
+    ),
   ]
 }

@@ -1,0 +1,97 @@
+// No route should be able to break these rules, so the tests send statements of their own.
+import keys
+import sql
+import server/scenarios
+import server/test_db
+import ./scene {
+  add_fire, add_item, add_pump, hand_over, hose, issue, pump, send_back, test_keys, with_server,
+}
+
+with scenarios
+with Keys, keys.KeyChecks = test_keys()
+
+// Returns "saved", the rule that was broken, or for a constraint the library's own words.
+fn outcome(statements: [sql.Statement]) -> Text {
+  with db.Pool = db.new_pool(), db.Db = test_db.of_scene() {
+    db.transaction(tx => {
+      for statement in statements { tx.execute(statement) }
+    }) catch e {
+      return "{e.reason}".trim_prefix("it broke the rule ")
+    }
+  }
+
+  "saved"
+}
+
+// Lot 1 is ten lengths at fire 1 from February 5, and lot 2 is pump 1. Four of the lengths come
+// back as lot 3, in pile 1.
+fn stock_a_fire() {
+  (alder, _) = (add_fire("Alder"), add_fire("Birch"))
+  (item, model) = (add_item("Hose", "hose"), add_item("Mark 3", "pump"))
+  (sent, _) = (add_pump(model, "P-1"), add_pump(model, "P-2"))
+  _ = issue(alder, 5, "{hose(item, 10)},{pump(sent, 0)}")
+  expect send_back(6, [(alder, hose(item, 4))]).status() == 201
+}
+
+// Moves one piece to fire 2, and keeps the quantities right.
+fn move_one(source_id: Int, item_id: Int, pump_id: Int?, day: Int) -> Text {
+  outcome([
+    "update lot set held = held - 1 where id = {source_id}",
+    """
+      insert into lot (movement_id, source_id, fire_id, item_id, pump_id, arrived_on, quantity, held)
+      values (1, {source_id}, 2, {item_id}, {pump_id}, make_date(2027, 2, {day}::int), 1, 1)
+      """,
+  ])
+}
+
+test "a lot has its source's item and pump, is no earlier than it, and comes from a fire" {
+  with_server(() => {
+    stock_a_fire()
+    expect move_one(1, 2, none, 5) == "lot_follows_source"
+    expect move_one(1, 1, 2, 5) == "lot_follows_source"
+    expect move_one(2, 2, 2, 5) == "lot_follows_source"
+    expect move_one(2, 2, none, 5) == "lot_follows_source"
+    expect move_one(1, 1, none, 4) == "lot_follows_source"
+    expect move_one(3, 1, none, 9) == "lot_follows_source"
+    expect move_one(1, 1, none, 5) == "saved" and move_one(2, 2, 1, 5) == "saved"
+  })
+}
+
+test "a lot's place, day and source can't be rewritten" {
+  with_server(() => {
+    stock_a_fire()
+    expect outcome(["update lot set fire_id = 2 where id = 1"]) == "only_held_changes"
+    expect outcome(["update lot set arrived_on = '2027-02-09' where id = 1"]) == "only_held_changes"
+    expect outcome(["update lot set item_id = 2 where id = 1"]) == "only_held_changes"
+    expect outcome(["update lot set pump_id = 2 where id = 2"]) == "only_held_changes"
+    expect outcome([
+      "update lot set source_id = null where id = 3",
+      "update lot set held = 10 where id = 1",
+    ]) == "only_held_changes"
+  })
+}
+
+test "a pile is just what its lots are" {
+  with_server(() => {
+    stock_a_fire()
+    expect outcome(["update pile set quantity = 5"]) == "pile_equals_its_lots"
+    expect outcome(["update pile set item_id = 2"]) == "pile_equals_its_lots"
+    expect outcome(["update pile set pump_id = 2"]) == "pile_equals_its_lots"
+    expect outcome(["update pile set movement_id = 1"]) == "pile_equals_its_lots"
+    expect outcome(["delete from lot where id = 3", "update lot set held = 10 where id = 1"])
+      == "pile_equals_its_lots"
+  })
+}
+
+test "no pump is at two fires, or has more life than its interval" {
+  with_server(() => {
+    stock_a_fire()
+    expect outcome([
+      """
+        insert into lot (movement_id, fire_id, item_id, pump_id, arrived_on, quantity, held)
+        values (1, 2, 2, 1, '2027-02-05', 1, 1)
+        """,
+    ]) == "it already exists"
+    expect outcome(["update pump set service_due_at = 501"]) == "a value is invalid"
+  })
+}
