@@ -196,5 +196,46 @@ pub Migrations is db.Schema {
                 is distinct from (pile.movement_id, pile.item_id, pile.pump_id))
         """,
     ),
+    // This traces the pile by itself, so that it would catch a slip in `piles.chains_of`. It's on
+    // the cost and not on each charge, so that a large pile is only traced once for each cost.
+    db_rules.on_insert(
+      "charged_fires_held_gear",
+      "cost",
+      """
+        not exists (
+          with recursive leg as (
+            select lot.id as chain_id, lot.quantity, lot.source_id, lot.fire_id
+            from lot where lot.pile_id = new.pile_id
+            union all
+            select leg.chain_id, leg.quantity, lot.source_id, lot.fire_id
+            from leg join lot on lot.id = leg.source_id),
+          holder as (
+            select stay.fire_id,
+              sum(div(new.amount * 100 * stay.quantity + new.quantity - 1, new.quantity)) as cents
+            from (select distinct leg.chain_id, leg.quantity, leg.fire_id from leg) stay
+            group by stay.fire_id)
+          select 1 from charge left join holder on holder.fire_id = charge.fire_id
+          where charge.cost_id = new.id
+            and (holder.fire_id is null
+              or (new.kind = 'loss' and charge.amount * 100 > holder.cents)))
+        """,
+    ),
+    // What that has checked can then only be taken back whole, by withdrawing the grade.
+    db_rules.on_update("cost_is_final", "cost", "false"),
+    db_rules.on_update(
+      "charge_is_final",
+      "charge",
+      "(new.cost_id, new.fire_id, new.amount) = (old.cost_id, old.fire_id, old.amount)",
+    ),
+    db_rules.on_delete(
+      "charge_goes_with_cost",
+      "charge",
+      "not exists (select 1 from cost where cost.id = old.cost_id)",
+    ),
+    db_rules.on_delete(
+      "charged_lot_stays",
+      "lot",
+      "old.pile_id is null or not exists (select 1 from cost where cost.pile_id = old.pile_id)",
+    ),
   ]
 }

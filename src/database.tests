@@ -95,3 +95,63 @@ test "no pump is at two fires, or has more life than its interval" {
     expect outcome(["update pump set service_due_at = 501"]) == "a value is invalid"
   })
 }
+
+// Pile 1 has two lengths that were at fire 1 twice and at fire 2, and one that was at fire 3. Fire
+// 4 had hose from the same issue, but none of that is in the pile.
+fn return_mixed_pile() {
+  for name in ["Alder", "Birch", "Cedar", "Dogwood"] { _ = add_fire(name) }
+  item = add_item("Hose", "hose")
+  _ = (issue(1, 1, hose(item, 9)), hand_over(1, 4, 2, hose(item, 7)), issue(3, 1, hose(item, 1)))
+  _ = (hand_over(1, 2, 2, hose(item, 2)), hand_over(2, 1, 3, hose(item, 2)))
+  expect send_back(4, [(1, hose(item, 2)), (3, hose(item, 1))]).status() == 201
+}
+
+// Saves a cost of $1.00 for pile 1, with each fire's charge in cents.
+fn save_cost(kind: Str, quantity: Int, charges: [(Int, Int)]) -> Text {
+  (fire_ids, cents) = (charges.map(charge => charge.0), charges.map(charge => charge.1))
+  outcome([
+    "update pile set graded_by = 1",
+    "insert into cost (id, pile_id, kind, quantity, amount) values (1, 1, {kind}, {quantity}, 1)",
+    """
+      insert into charge (cost_id, fire_id, amount)
+      select 1, unnest({fire_ids}::bigint[]), unnest({cents}::bigint[]) / 100.0
+      """,
+  ])
+}
+
+test "only a fire in a pile's chains is charged for it, and the charges equal the cost" {
+  with_server(() => {
+    return_mixed_pile()
+    kind = each("cleaning", "repair", "loss")
+    expect save_cost(kind, 1, [(1, 99), (4, 1)]) == "charged_fires_held_gear"
+    expect save_cost(kind, 1, [(1, 99)]) == "charges_equal_cost"
+    expect save_cost(kind, 1, [(1, 1), (2, 1), (3, 98)]) == "saved"
+  })
+}
+
+test "no fire is charged for more of a loss than it held" {
+  with_server(() => {
+    return_mixed_pile()
+    expect save_cost("loss", 3, [(1, 65), (3, 35)]) == "charged_fires_held_gear"
+    expect save_cost("loss", 3, [(1, 68), (3, 32)]) == "charged_fires_held_gear"
+    expect save_cost("loss", 3, [(1, 66), (3, 34)]) == "saved"
+    expect outcome(["delete from cost"]) == "saved"
+    expect save_cost("repair", 3, [(3, 100)]) == "saved"
+  })
+}
+
+test "a saved charge can't be moved to another fire, or have its chains changed under it" {
+  with_server(() => {
+    return_mixed_pile()
+    expect save_cost("repair", 2, [(3, 100)]) == "saved"
+    expect outcome(["update charge set fire_id = 4"]) == "charge_is_final"
+    expect outcome(["update cost set kind = 'loss'"]) == "cost_is_final"
+    expect outcome(["delete from charge", "insert into charge values (1, 4, 1)"])
+      == "charge_goes_with_cost"
+    expect outcome([
+      "delete from lot where source_id = 3",
+      "update lot set held = 1 where id = 3",
+      "update pile set quantity = 2",
+    ]) == "charged_lot_stays"
+  })
+}
