@@ -1,0 +1,341 @@
+// Plays a random season on the server and on a plain model, which follows every piece by itself.
+import json { Json }
+import keys
+import random
+import server/scenarios { Reply }
+import ./scene {
+  add_fire, add_item, add_pump, admin, gear_at, hand_over, hose, issue, pump, refusal, send_back,
+  test_keys, with_server,
+}
+import ./sharing { Charge }
+
+with scenarios
+with Keys, keys.KeyChecks = test_keys()
+
+// ## The model
+
+const fire_ids: List<Int> = [1, 2, 3, 4]
+const hose_items: List<Int> = [1, 2]
+const pump_ids: List<Int> = [1, 2, 3, 4, 5, 6, 7, 8]
+
+// Item 3 is the model of the odd pumps, and item 4 of the even ones.
+fn model_of(pump_id: Int) -> Int { 4 - pump_id % 2 }
+
+type Place = fire(Int) | pile(Int)
+
+// `serial` counts arrivals, and so orders the pieces that reached a fire on the same day.
+data Stop { movement_id: Int, place: Place, day: Int, serial: Int }
+
+// A length of hose or a pump, on one trip from the warehouse.
+data Piece { item_id: Int, pump_id: Int?, stops: List<Stop> = [] }
+
+fn Piece.last_stop(self) -> Stop { @stops[@stops.size - 1] }
+
+fn Piece.days_at(self, fire_id: Int) -> Int {
+  var days = 0
+  for at in 1..@stops.size {
+    if @stops[at - 1].place == :fire(fire_id) {
+      days += max(@stops[at].day - @stops[at - 1].day, 1)
+    }
+  }
+
+  days
+}
+
+fn Piece.days_out(self) -> Int { fire_ids.sum(fire_id => @days_at(fire_id)) }
+
+// What a movement asks for from one place.
+data Line { item_id: Int, pump_id: Int?, quantity: Int }
+
+data Grade { is_lost: Bool, charges: List<Charge> }
+
+type Season {
+  rng: random.Rng,
+  pieces: List<Piece> = [],
+  arrivals: Int = 0,
+  movement_ids: List<Int> = [],
+  grades: Map<Int, Grade> = Map(),
+  seen: Set<Text> = Set(),  // each kind of step and how it ended
+}
+
+fn Season.pieces_at(self, place: Place) -> List<Piece> {
+  @pieces.filter(piece => piece.last_stop().place == place)
+}
+
+fn Season.pile_ids(self) -> List<Int> {
+  Set.of(@pieces.filter_map(piece => if piece.last_stop().place is :pile(id) {
+    some(id)
+  } else {
+    none
+  })).keys()
+}
+
+// Returns the positions of the pieces that would leave, or none if there were too few that day.
+fn Season.oldest(self, fire_id: Int, line: Line, day: Int) -> List<Int>? {
+  var found = List<(Int, Int, Int)>()
+  for at, piece in @pieces {
+    stop = piece.last_stop()
+    is_alike = piece.item_id == line.item_id and piece.pump_id == line.pump_id
+    if is_alike and stop.place == :fire(fire_id) and stop.day <= day {
+      found.push((stop.day, stop.serial, at))
+    }
+  }
+
+  if found.size < line.quantity { return none }
+  found.sorted()[..line.quantity].map(each => each.2)
+}
+
+fn Season.last_place(self, pump_id: Int) -> Stop? {
+  (try @pieces.last_where(piece => piece.pump_id == pump_id)).last_stop()
+}
+
+fn Season.is_in_stock(self, pump_id: Int, day: Int) -> Bool {
+  stop = @last_place(pump_id) else return true
+  stop.day <= day
+    and stop.place is :pile(id)
+    and @grades.get(id) is some(grade)
+    and not grade.is_lost
+}
+
+fn Season.arrive(edit self, at: Int, reply: Reply, place: Place, day: Int) {
+  movement_id = reply.int_at("id")
+  @arrivals += 1
+  @pieces[at].stops.push(Stop { movement_id, place, day, serial: @arrivals })
+  @movement_ids.push_unique(movement_id)
+}
+
+// A piece's chance of being among the lost grows with its days out, up to certainty.
+fn chances_of_loss(pile: [Piece], lost: Int) -> List<F64> {
+  var low = 0.0, rate = 1.0
+  for _ in 0..50 {
+    middle = (low + rate) / 2.0
+    expected = pile.sum(piece => min(middle * F64(piece.days_out()), 1.0))
+    if expected < F64(lost) { low = middle } else { rate = middle }
+  }
+
+  pile.map(piece => min(rate * F64(piece.days_out()), 1.0))
+}
+
+// ## The steps
+
+// Expects a refusal if the model has one, and returns whether the step went through.
+fn Season.ended(edit self, step: Str, reply: Reply, refused: Str?) -> Bool {
+  @seen.add("{step}: {refused else "done"}")
+  if refused is some(why) { expect refusal(reply) == why } else { expect reply.status() < 300 }
+  refused is none
+}
+
+fn Season.some_fire(edit self) -> Int { 1 + @rng.below(fire_ids.size) }
+
+fn Season.other_fire(edit self, not_this: Int) -> Int {
+  1 + (not_this + @rng.below(fire_ids.size - 1)) % fire_ids.size
+}
+
+fn Season.some_hose(edit self, most: Int) -> Line {
+  Line { item_id: 1 + @rng.below(hose_items.size), pump_id: none, quantity: 1 + @rng.below(most) }
+}
+
+fn pump_line(id: Int) -> Line { Line { item_id: model_of(id), pump_id: id, quantity: 1 } }
+
+// Half of the time it's a pump that's at that fire, if there is one.
+fn Season.some_line(edit self, fire_id: Int) -> Line {
+  here = @pieces_at(:fire(fire_id)).filter_map(piece => piece.pump_id)
+  if @rng.below(2) == 0 and @rng.choice(here) is some(id) { return pump_line(id) }
+  @some_hose(6)
+}
+
+fn Season.listed(self, line: Line) -> Text {
+  if line.pump_id is some(id) { pump(id, 0) } else { hose(line.item_id, line.quantity) }
+}
+
+fn Season.issue_gear(edit self, day: Int) {
+  to = @some_fire()
+  line = if @rng.below(2) == 0 { pump_line(1 + @rng.below(pump_ids.size)) } else { @some_hose(20) }
+  is_away = line.pump_id is some(id) and not @is_in_stock(id, day)
+  reply = issue(to, day, @listed(line))
+  if not @ended("issue", reply, if is_away { "409 not_in_warehouse" } else { none }) { return }
+  for _ in 0..line.quantity {
+    @pieces.push(Piece { item_id: line.item_id, pump_id: line.pump_id })
+    @arrive(@pieces.size - 1, reply, :fire(to), day)
+  }
+}
+
+fn Season.pass_gear_on(edit self, day: Int) {
+  from = @some_fire()
+  (to, line) = (@other_fire(from), @some_line(from))
+  leaving = @oldest(from, line, day)
+  reply = hand_over(from, to, day, @listed(line))
+  _ = @ended("handover", reply, if leaving is none { "409 not_held" } else { none })
+  for at in leaving else [] { @arrive(at, reply, :fire(to), day) }
+}
+
+data Returned is Json { item_id: Int, pump_id: Int?, pile_id: Int }
+
+fn Season.return_gear(edit self, day: Int) {
+  first = @some_fire()
+  second = @other_fire(first)
+  var loads = [(first, @some_line(first)), (second, @some_line(second))]
+  if @rng.below(2) == 0 and loads[0].1.pump_id is none { loads[1].1 = loads[0].1 }  // a mixed pile
+  leaving = loads.map(((from, line)) => @oldest(from, line, day))
+  reply = send_back(day, loads.map(((from, line)) => (from, @listed(line))))
+  is_short = leaving.any(found => found is none)
+  if not @ended("return", reply, if is_short { "409 not_held" } else { none }) { return }
+
+  lines = json.decode<List<Returned>>(reply.json_at("lines"))
+  for at in leaving.flat_map(found => found else []) {
+    (item_id, pump_id) = (@pieces[at].item_id, @pieces[at].pump_id)
+    line = lines.first_where(each => each.item_id == item_id and each.pump_id == pump_id)
+      else panic("the waybill leaves out some gear")
+    @arrive(at, reply, :pile(line.pile_id), day)
+  }
+}
+
+fn Season.grade_pile(edit self) {
+  id = @rng.choice(@pile_ids().filter(each => not @grades.has(each))) else return
+  pile = @pieces_at(:pile(id))
+  is_lost = @rng.below(if pile[0].pump_id is none { 2 } else { 3 }) == 0
+  kinds: List<Str> = if is_lost { ["cleaning", "repair", "loss"] } else { ["cleaning", "repair"] }
+  quantity = 1 + max(@rng.below(pile.size), @rng.below(pile.size))  // Large losses reach a limit.
+  dollars = 1000 + @rng.below(9000)
+  var findings = json.object()
+  for kind in kinds {
+    findings = findings.object(kind, json.object().put("quantity", quantity).put("cost", dollars))
+  }
+
+  reply = admin().post("/piles/{id}/grade", findings.finish())
+  _ = @ended("grade", reply, none)
+
+  days = pile.map(piece => F64(piece.days_out()))
+  chances = chances_of_loss(pile, quantity)
+  chains = Set.of(pile.map(piece => piece.stops.map(stop => stop.movement_id))).size
+  var saved = List<Charge>()
+  for at, kind in kinds {
+    charges = json.decode<List<Charge>>(reply.json_at("costs.{at}.charges"))
+    expect charges.sum(charge => charge.amount.units) == 100 * dollars
+    if kind == "loss" {
+      expect_shares(charges, pile, chances, 100 * dollars, 2 * chains)
+    } else {
+      expect_shares(charges, pile, days, 100 * dollars, 1)
+    }
+
+    saved.append(charges)
+  }
+
+  if is_lost and pile[0].pump_id is not none { @seen.add("lost pump") }
+  if is_lost and quantity < pile.size and chances.has(1.0) { @seen.add("loss at a limit") }
+  @grades[id] = Grade { is_lost, charges: saved }
+}
+
+// Each piece bears the cost by its weight, and passes that on to its fires by their days.
+fn expect_shares(charges: [Charge], pile: [Piece], weights: [F64], cents: Int, rounding: Int) {
+  users = fire_ids.filter(fire_id => pile.any(piece => piece.days_at(fire_id) > 0))
+  expect charges.map(charge => charge.fire_id) == users
+  for charge in charges {
+    var share = 0.0
+    for at, piece in pile {
+      share += weights[at] * F64(piece.days_at(charge.fire_id)) / F64(piece.days_out())
+    }
+
+    expect (F64(charge.amount.units) - F64(cents) * share / weights.sum()).abs() < F64(rounding)
+  }
+}
+
+fn Season.withdraw_grade(edit self) {
+  wants_pump = @rng.below(2) == 0
+  graded =
+    @grades.keys().filter(each => (@pieces_at(:pile(each))[0].pump_id is not none) == wants_pump)
+  id = @rng.choice(graded) else return
+  is_out_again = @pieces_at(:pile(id))[0].pump_id is some(pump_id)
+    and @last_place(pump_id)?.place != some(Place.pile(id))
+  reply = admin().delete("/piles/{id}/grade")
+  if @ended("withdraw a grade", reply, if is_out_again { "409 moved_again" } else { none }) {
+    _ = @grades.swap_remove(id)
+  }
+}
+
+fn Season.withdraw_movement(edit self) {
+  id = @rng.choice(@movement_ids.last_items(12)) else return
+  moved = @pieces.filter(piece => piece.stops.any(stop => stop.movement_id == id))
+  refused: Str? = if moved.any(piece => piece.last_stop().movement_id != id) {
+    "409 moved_again"
+  } else if moved.any(piece => piece.last_stop().place is :pile(pile_id) and @grades.has(pile_id)) {
+    "409 already_graded"
+  } else {
+    none
+  }
+
+  if not @ended("withdraw a movement", admin().delete("/movements/{id}"), refused) { return }
+  for edit piece in @pieces { piece.stops.retain(stop => stop.movement_id != id) }
+  @pieces.retain(piece => not piece.stops.is_empty())
+  @movement_ids.retain(each => each != id)
+}
+
+// ## What's compared
+
+data Holding is Json { item_id: Int, pump_id: Int?, quantity: Int }
+
+fn Season.check_fire(self, fire_id: Int) {
+  var held = Map<(Int, Int?), Int>()
+  for piece in @pieces_at(:fire(fire_id)) { held.increment((piece.item_id, piece.pump_id)) }
+  listed = json.decode<List<Holding>>(gear_at(fire_id))
+  expect Map.of(listed, each => ((each.item_id, each.pump_id), each.quantity)) == held
+
+  charges =
+    @grades.values().flat_map(grade => grade.charges).filter(each => each.fire_id == fire_id)
+  expect admin().get("/fires/{fire_id}/statement").json_at("total")
+    == "{charges.sum(charge => charge.amount)}"
+}
+
+fn Season.play(edit self, turns: Int) {
+  for id in fire_ids { _ = add_fire("F-{id}") }
+  for id in 1..=4 {
+    _ = add_item("Item {id}", if hose_items.has(id) { "hose" } else { "pump" })
+  }
+
+  for id in pump_ids { _ = add_pump(model_of(id), "P-{id}") }
+
+  for turn in 0..turns {
+    // One entry in three is up to 9 days late.
+    day = 10 + 20 * turn / turns - if @rng.below(3) == 0 { @rng.below(10) } else { 0 }
+    match @rng.below(16) {
+      0..=2 => @issue_gear(day)
+      3..=7 => @pass_gear_on(day)
+      8..=10 => @return_gear(day)
+      11..=13 => @grade_pile()
+      14 => @withdraw_grade()
+      else => @withdraw_movement()
+    }
+
+    @check_fire(fire_ids[turn % fire_ids.size])
+  }
+
+  for id in fire_ids { @check_fire(id) }
+}
+
+test "a long season reaches every outcome, and the server agrees with the model throughout" {
+  set_time_limit(120s)
+  var season = Season { rng: random.new(each(1, 2, 3)) }
+  with_server(() => season.play(400))
+  expect season.seen.keys().sorted() == [
+    "grade: done",
+    "handover: 409 not_held",
+    "handover: done",
+    "issue: 409 not_in_warehouse",
+    "issue: done",
+    "loss at a limit",
+    "lost pump",
+    "return: 409 not_held",
+    "return: done",
+    "withdraw a grade: 409 moved_again",
+    "withdraw a grade: done",
+    "withdraw a movement: 409 already_graded",
+    "withdraw a movement: 409 moved_again",
+    "withdraw a movement: done",
+  ]
+}
+
+test "the server agrees with the model over any short season" (seed: u32) {
+  set_time_limit(120s)
+  var season = Season { rng: random.new(seed) }
+  with_server(() => season.play(60))
+}
