@@ -61,7 +61,7 @@ pub fn pump(pump_id: Int, hours: Int) -> Text {
 }
 
 // The days of movements count from February 1, so a scene starts on day 29.
-fn date_of(day: Int) -> Text {
+pub fn date_of(day: Int) -> Text {
   if day == 29 { "2027-03-01" } else { "2027-02-{day.zero_pad(2)}" }
 }
 

@@ -4,9 +4,10 @@ import keys
 import random
 import server/scenarios { Reply }
 import ./scene {
-  add_fire, add_item, add_pump, admin, gear_at, hand_over, hose, issue, pump, refusal, send_back,
-  test_keys, with_server,
+  add_fire, add_item, add_pump, admin, ask_for, date_of, set_status, gear_at, hand_over, hose,
+  issue, pump, refusal, send_back, test_keys, with_server,
 }
+import ./matching { HoseProposal, PumpProposal }
 import ./sharing { Charge }
 
 with scenarios
@@ -45,9 +46,21 @@ fn Piece.days_at(self, fire_id: Int) -> Int {
 fn Piece.days_out(self) -> Int { fire_ids.sum(fire_id => @days_at(fire_id)) }
 
 // What a movement asks for from one place.
-data Line { item_id: Int, pump_id: Int?, quantity: Int }
+data Line { item_id: Int, pump_id: Int?, quantity: Int, meter_hours: Int = 0 }
 
 data Grade { is_lost: Bool, charges: List<Charge> }
+
+data Gauge { hours: Int, day: Int, serviced_at: Int }
+
+// Every pump's interval is 500 hours. It's always day 29, in its 24th hour at the date line.
+fn Gauge.sure_hours_left(self) -> Int { 500 - (@hours - @serviced_at) - 24 * (30 - @day) }
+
+fn Gauge.note(edit self, hours: Int, day: Int) {
+  @hours = max(@hours, hours)
+  @day = max(@day, day)
+}
+
+data Need is Json { quantity: Int, pump_hours: Int? }
 
 type Season {
   rng: random.Rng,
@@ -55,6 +68,9 @@ type Season {
   arrivals: Int = 0,
   movement_ids: List<Int> = [],
   grades: Map<Int, Grade> = Map(),
+  gauges: Map<Int, Gauge> = Map(),
+  needs: Map<(Int, Int), Need> = Map(),  // by fire and item
+  winding_down: Set<Int> = Set(),
   seen: Set<Text> = Set(),  // each kind of step and how it ended
 }
 
@@ -104,6 +120,19 @@ fn Season.arrive(edit self, at: Int, reply: Reply, place: Place, day: Int) {
   @movement_ids.push_unique(movement_id)
 }
 
+fn Season.held(self, fire_id: Int, item_id: Int) -> Int {
+  @pieces_at(:fire(fire_id)).count(piece => piece.item_id == item_id)
+}
+
+fn Season.spare(self, fire_id: Int, item_id: Int) -> Int {
+  if @winding_down.has(fire_id) { @held(fire_id, item_id) } else { 0 }
+}
+
+fn Season.lacking(self, fire_id: Int, item_id: Int) -> Int {
+  need = @needs.get((fire_id, item_id)) else return 0
+  if @winding_down.has(fire_id) { 0 } else { max(need.quantity - @held(fire_id, item_id), 0) }
+}
+
 // A piece's chance of being among the lost grows with its days out, up to certainty.
 fn chances_of_loss(pile: [Piece], lost: Int) -> List<F64> {
   var low = 0.0, rate = 1.0
@@ -135,25 +164,36 @@ fn Season.some_hose(edit self, most: Int) -> Line {
   Line { item_id: 1 + @rng.below(hose_items.size), pump_id: none, quantity: 1 + @rng.below(most) }
 }
 
-fn pump_line(id: Int) -> Line { Line { item_id: model_of(id), pump_id: id, quantity: 1 } }
+fn Season.some_pump(edit self) -> Int { 1 + @rng.below(pump_ids.size) }
+
+// Its meter has run on, unless there's already a later reading.
+fn Season.pump_line(edit self, id: Int, day: Int) -> Line {
+  run = if day < @gauges[id].day { 0 } else { @rng.below(60) }
+  Line { item_id: model_of(id), pump_id: id, quantity: 1, meter_hours: @gauges[id].hours + run }
+}
+
+fn Season.note_meter(edit self, line: Line, day: Int) {
+  if line.pump_id is some(id) { @gauges[id].note(line.meter_hours, day) }
+}
 
 // Half of the time it's a pump that's at that fire, if there is one.
-fn Season.some_line(edit self, fire_id: Int) -> Line {
+fn Season.some_line(edit self, fire_id: Int, day: Int) -> Line {
   here = @pieces_at(:fire(fire_id)).filter_map(piece => piece.pump_id)
-  if @rng.below(2) == 0 and @rng.choice(here) is some(id) { return pump_line(id) }
+  if @rng.below(2) == 0 and @rng.choice(here) is some(id) { return @pump_line(id, day) }
   @some_hose(6)
 }
 
-fn Season.listed(self, line: Line) -> Text {
-  if line.pump_id is some(id) { pump(id, 0) } else { hose(line.item_id, line.quantity) }
+fn Line.listed(self) -> Text {
+  if @pump_id is some(id) { pump(id, @meter_hours) } else { hose(@item_id, @quantity) }
 }
 
 fn Season.issue_gear(edit self, day: Int) {
   to = @some_fire()
-  line = if @rng.below(2) == 0 { pump_line(1 + @rng.below(pump_ids.size)) } else { @some_hose(20) }
+  line = if @rng.below(2) == 0 { @pump_line(@some_pump(), day) } else { @some_hose(20) }
   is_away = line.pump_id is some(id) and not @is_in_stock(id, day)
-  reply = issue(to, day, @listed(line))
+  reply = issue(to, day, line.listed())
   if not @ended("issue", reply, if is_away { "409 not_in_warehouse" } else { none }) { return }
+  @note_meter(line, day)
   for _ in 0..line.quantity {
     @pieces.push(Piece { item_id: line.item_id, pump_id: line.pump_id })
     @arrive(@pieces.size - 1, reply, :fire(to), day)
@@ -162,10 +202,11 @@ fn Season.issue_gear(edit self, day: Int) {
 
 fn Season.pass_gear_on(edit self, day: Int) {
   from = @some_fire()
-  (to, line) = (@other_fire(from), @some_line(from))
+  (to, line) = (@other_fire(from), @some_line(from, day))
   leaving = @oldest(from, line, day)
-  reply = hand_over(from, to, day, @listed(line))
-  _ = @ended("handover", reply, if leaving is none { "409 not_held" } else { none })
+  reply = hand_over(from, to, day, line.listed())
+  if not @ended("handover", reply, if leaving is none { "409 not_held" } else { none }) { return }
+  @note_meter(line, day)
   for at in leaving else [] { @arrive(at, reply, :fire(to), day) }
 }
 
@@ -174,13 +215,14 @@ data Returned is Json { item_id: Int, pump_id: Int?, pile_id: Int }
 fn Season.return_gear(edit self, day: Int) {
   first = @some_fire()
   second = @other_fire(first)
-  var loads = [(first, @some_line(first)), (second, @some_line(second))]
+  var loads = [(first, @some_line(first, day)), (second, @some_line(second, day))]
   if @rng.below(2) == 0 and loads[0].1.pump_id is none { loads[1].1 = loads[0].1 }  // a mixed pile
   leaving = loads.map(((from, line)) => @oldest(from, line, day))
-  reply = send_back(day, loads.map(((from, line)) => (from, @listed(line))))
+  reply = send_back(day, loads.map(((from, line)) => (from, line.listed())))
   is_short = leaving.any(found => found is none)
   if not @ended("return", reply, if is_short { "409 not_held" } else { none }) { return }
 
+  for (_, line) in loads { @note_meter(line, day) }
   lines = json.decode<List<Returned>>(reply.json_at("lines"))
   for at in leaving.flat_map(found => found else []) {
     (item_id, pump_id) = (@pieces[at].item_id, @pieces[at].pump_id)
@@ -240,15 +282,18 @@ fn expect_shares(charges: [Charge], pile: [Piece], weights: [F64], cents: Int, r
   }
 }
 
+fn Season.is_out_again(self, pile_id: Int) -> Bool {
+  pump_id = @pieces_at(:pile(pile_id))[0].pump_id else return false
+  @last_place(pump_id)?.place != some(Place.pile(pile_id))
+}
+
+// Few piles are of a pump that's out again, so those get an extra chance.
 fn Season.withdraw_grade(edit self) {
-  wants_pump = @rng.below(2) == 0
-  graded =
-    @grades.keys().filter(each => (@pieces_at(:pile(each))[0].pump_id is not none) == wants_pump)
-  id = @rng.choice(graded) else return
-  is_out_again = @pieces_at(:pile(id))[0].pump_id is some(pump_id)
-    and @last_place(pump_id)?.place != some(Place.pile(id))
+  wants_refusal = @rng.below(3) == 0
+  id = @rng.choice(@grades.keys().filter(each => not wants_refusal or @is_out_again(each)))
+    else return
   reply = admin().delete("/piles/{id}/grade")
-  if @ended("withdraw a grade", reply, if is_out_again { "409 moved_again" } else { none }) {
+  if @ended("withdraw a grade", reply, if @is_out_again(id) { "409 moved_again" } else { none }) {
     _ = @grades.swap_remove(id)
   }
 }
@@ -270,7 +315,99 @@ fn Season.withdraw_movement(edit self) {
   @movement_ids.retain(each => each != id)
 }
 
+fn Season.read_or_service(edit self, day: Int) {
+  (id, is_service) = (@some_pump(), @rng.below(2) == 0)
+  last = @gauges[id]
+  hours = max(last.hours - 50 + @rng.below(300), 0)
+  is_backward = (day > last.day and hours < last.hours) or (day < last.day and hours > last.hours)
+  body = json.object().put("meter_hours", hours).put("on", date_of(day)).finish()
+  reply = admin().post("/pumps/{id}/{if is_service { "services" } else { "readings" }}", body)
+  if not @ended("meter", reply, if is_backward { "409 meter_backward" } else { none }) { return }
+  @gauges[id].note(hours, day)
+  if is_service { @gauges[id].serviced_at = max(last.serviced_at, hours) }
+}
+
+fn Season.correct(edit self, id: Int, day: Int) {
+  serviced_at = @rng.below(900)
+  hours = serviced_at + if @rng.below(4) == 0 { 500 } else { @rng.below(100) }
+  body = json.object().put("meter_hours", hours).put("on", date_of(day))
+  expect admin().put("/pumps/{id}/meter", body.put("serviced_at", serviced_at).finish()).status()
+    == 200
+  @gauges[id] = Gauge { hours, day, serviced_at }
+}
+
+fn Season.change_status(edit self) {
+  id = @some_fire()
+  if @winding_down.has(id) { _ = @winding_down.swap_remove(id) } else { @winding_down.add(id) }
+  expect set_status(id, if @winding_down.has(id) { "winding_down" } else { "active" }).status()
+    == 200
+}
+
+fn Season.change_need(edit self) {
+  (fire_id, item_id) = (@some_fire(), 1 + @rng.below(4))
+  need = if hose_items.has(item_id) {
+    Need { quantity: 1 + @rng.below(150), pump_hours: none }
+  } else {
+    Need { quantity: 1 + @rng.below(3), pump_hours: 1 + @rng.below(200) }
+  }
+
+  expect ask_for(fire_id, item_id, json.encode(need)).status() == 200
+  @needs[(fire_id, item_id)] = need
+}
+
 // ## What's compared
+
+fn Season.check_hose(edit self, proposals: [HoseProposal]) {
+  for item_id in hose_items {
+    alike = proposals.filter(each => each.item_id == item_id)
+    var left = fire_ids.sum(fire_id => @spare(fire_id, item_id))
+    for fire_id in fire_ids {
+      sent = alike.filter(each => each.from_fire_id == fire_id).sum(each => each.quantity)
+      offered = alike.filter(each => each.to_fire_id == fire_id).sum(each => each.quantity)
+      expect sent <= @spare(fire_id, item_id) and offered == min(@lacking(fire_id, item_id), left)
+      if 0 < offered < @lacking(fire_id, item_id) { @seen.add("scarce hose") }
+      left -= offered
+    }
+  }
+
+  expect proposals.all(each => hose_items.has(each.item_id))
+}
+
+// A spare pump has one job that it's sure to finish, unless there's no such job left.
+fn Season.check_pumps(edit self, proposals: [PumpProposal]) {
+  for id in pump_ids {
+    (model, gauge) = (model_of(id), @gauges[id])
+    own = proposals.filter(each => each.pump_id == id)
+    suited = fire_ids.filter(fire_id => {
+      @needs.get((fire_id, model))?.pump_hours is some(hours) and hours <= gauge.sure_hours_left()
+    })
+
+    unmet = fire_ids.map(
+      fire_id => @lacking(fire_id, model) - proposals.count(each => {
+        each.to_fire_id == fire_id and model_of(each.pump_id) == model
+      })
+    )
+    expect unmet.all(count => count >= 0)
+
+    if not (@last_place(id)?.place is some(:fire(from)) and @winding_down.has(from)) {
+      expect own.is_empty()
+    } else if own is [only] {
+      expect @last_place(id)?.place == some(Place.fire(only.from_fire_id))
+        and suited.has(only.to_fire_id)
+      expect only.sure_hours_left == gauge.sure_hours_left()
+      @seen.add("pump proposed")
+    } else {
+      expect own.is_empty() and suited.all(fire_id => unmet[fire_id - 1] == 0)
+      if gauge.hours - gauge.serviced_at >= 500 { @seen.add("due pump left out") }
+    }
+  }
+}
+
+fn Season.check_proposals(edit self) {
+  reply = admin().get("/proposals")
+  @check_hose(json.decode<List<HoseProposal>>(reply.json_at("hose")))
+  @check_pumps(json.decode<List<PumpProposal>>(reply.json_at("pumps")))
+}
 
 data Holding is Json { item_id: Int, pump_id: Int?, quantity: Int }
 
@@ -292,21 +429,26 @@ fn Season.play(edit self, turns: Int) {
     _ = add_item("Item {id}", if hose_items.has(id) { "hose" } else { "pump" })
   }
 
-  for id in pump_ids { _ = add_pump(model_of(id), "P-{id}") }
+  for id in pump_ids { @correct(add_pump(model_of(id), "P-{id}"), 10) }
 
   for turn in 0..turns {
     // One entry in three is up to 9 days late.
     day = 10 + 20 * turn / turns - if @rng.below(3) == 0 { @rng.below(10) } else { 0 }
-    match @rng.below(16) {
+    match @rng.below(24) {
       0..=2 => @issue_gear(day)
       3..=7 => @pass_gear_on(day)
       8..=10 => @return_gear(day)
       11..=13 => @grade_pile()
       14 => @withdraw_grade()
-      else => @withdraw_movement()
+      15..=17 => @withdraw_movement()
+      18..=19 => @read_or_service(day)
+      20 => @correct(@some_pump(), day)
+      21 => @change_status()
+      else => @change_need()
     }
 
     @check_fire(fire_ids[turn % fire_ids.size])
+    @check_proposals()
   }
 
   for id in fire_ids { @check_fire(id) }
@@ -315,8 +457,9 @@ fn Season.play(edit self, turns: Int) {
 test "a long season reaches every outcome, and the server agrees with the model throughout" {
   set_time_limit(120s)
   var season = Season { rng: random.new(each(1, 2, 3)) }
-  with_server(() => season.play(400))
+  with_server(() => season.play(700))
   expect season.seen.keys().sorted() == [
+    "due pump left out",
     "grade: done",
     "handover: 409 not_held",
     "handover: done",
@@ -324,8 +467,12 @@ test "a long season reaches every outcome, and the server agrees with the model 
     "issue: done",
     "loss at a limit",
     "lost pump",
+    "meter: 409 meter_backward",
+    "meter: done",
+    "pump proposed",
     "return: 409 not_held",
     "return: done",
+    "scarce hose",
     "withdraw a grade: 409 moved_again",
     "withdraw a grade: done",
     "withdraw a movement: 409 already_graded",
