@@ -176,6 +176,7 @@ pub fn of_loss(cost: Amount, lost: Quantity, chains: [Chain]) -> List<Charge> {
     paid_by(result, fire_id) <= worth_held_by(fire_id, chains, cost, lost)
   }
 
+  // Below that limit, it goes by days.
   claim any risk: Risk { goes_by_risk(result, cost, lost, chains, risk) }
 
   // The longest chains are the first to reach their limit, so what they can't bear is left to be
@@ -187,6 +188,7 @@ pub fn of_loss(cost: Amount, lost: Quantity, chains: [Chain]) -> List<Charge> {
   proof risk_explains(lost, longest_first)
   var owed = Map<Int, Int>()
   for at, chain in longest_first {
+    // The fires so far owe just what the chains so far were given.
     invariant owed.values().sum() == parts[..at].sum(part => part.units)
     invariant every fire_id: Int {
       owed.has(fire_id) == any done in longest_first[..at] { done.was_at(fire_id) }
@@ -196,6 +198,7 @@ pub fn of_loss(cost: Amount, lost: Quantity, chains: [Chain]) -> List<Charge> {
       0 <= (owed.get(fire_id) else 0) <= worth_held_by(fire_id, longest_first[..at], cost, lost)
     }
 
+    // Rounding doesn't pile up on any one fire.
     invariant is_on_course(owed, parts, longest_first, at, cost, risk, cent)
 
     spec before = owed
@@ -206,6 +209,8 @@ pub fn of_loss(cost: Amount, lost: Quantity, chains: [Chain]) -> List<Charge> {
   charges = as_charges(owed)
   proof order_is_ignored(longest_first, chains, cost, lost, risk)
   proof ends_by_risk(charges, owed, parts, longest_first, cost, lost, risk)
+
+  // This is the risk that the claim asks for.
   prove goes_by_risk(charges, cost, lost, chains, risk)
   charges
 }

@@ -159,9 +159,7 @@ proof fn next_pays_near(
   )
 
   spec losses = chains[at..].sum(chain => chain.losses(risk))
-  shorter_chains(chains[..at], risk, chains[0].days_out())
   prove chains[..at].sum(chain => chain.losses(risk)) + losses == cent
-  prove overpaid(parts, chains[..at], cost, risk, cent) == cost.units * losses - left * cent
   part_is_near(cost, lost, risk, chains[at..], left, fair, least, cents)
 }
 
