@@ -12,6 +12,9 @@
   run day and night since the last reading. A reading has a date but no time or zone, so that's
   counted from when its day began at the date line. Even a new reading thus costs a pump up to two
   days of life, which would be less if readings had a time.
+- **How is a replaced meter recorded?** A correction's `serviced_at` can't be below zero, so a new
+  meter that shows 0 gives its pump a whole interval, even if it was due. Until that's settled,
+  service a pump when its meter is replaced.
 
 ## Rules that must always hold
 1. The fires' charges add up to the recorded costs, to the cent, and no cost is charged twice.
@@ -35,6 +38,7 @@
 - A pump can't be issued while it's at a fire, waiting for its grade or lost.
 - An issue or a handover of a due pump is still recorded, since it says what a crew did.
 - A repair doesn't count as a service.
+- A new pump's meter counts as read on the day that it's registered, in UTC.
 - A meter can't run backward. A lower reading from the same day or earlier changes nothing.
 - A fire that's winding down offers all of its gear, and its own needs are ignored.
 - All that a fire holds counts toward its need, even a pump that's due.

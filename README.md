@@ -69,21 +69,44 @@ Send an `Idempotency-Key` header to make a retry safe.
 The rules are in NOTES.md.
 
 **Proved**, of the functions that decide, for every call that returns:
-- A cost's charges add up to it exactly, none is negative, and each goes to a fire in the pile's
-  chains (src/sharing.stet).
-- A cleaning or repair charge is less than a cent from the fire's exact share of the chains' days.
-- A fire's part of a loss is at most the worth of that pile's gear that it held, rounded up to a cent
-  for each chain.
-- A movement's picks add up to what it asks for, and come only from gear that had arrived by its day.
-  It's short only if there's too little of that (src/picking.stet).
-- A pump that's due by its meter is never proposed. One that is proposed is of the model asked for, and
-  can finish the job even if it has run nonstop since the day of its last reading began. No pump is
-  proposed twice, and no fire is asked for more hose than it has (src/matching.stet).
+- A cost's charges add up to it exactly, and none is negative. Each fire in the pile's chains gets
+  one charge, and no other fire gets any (src/grading.stet and src/sharing.stet).
+- For cleaning or a repair, each fire pays less than a cent from its exact share of the chains'
+  days.
+- For a loss, each fire pays at most the worth of that pile's gear that it held, rounded up to a
+  cent for each chain. It also pays its share by days, where a chain that reaches its limit leaves
+  the rest to the others by their days. That's to within two cents for each chain in the pile.
+- A stay's days are those from arriving to leaving, or one if it left the same day.
+- A movement's picks add up to what it asks for, empty the lots in the order given, and come only
+  from gear that had arrived by its day. It's short only if there's too little of that
+  (src/picking.stet).
+- A pump is due one interval after its last service. A reading never moves that point, a service
+  counts it from the service's own reading, and a correction sets it, the meter and the reading's
+  day to just what was sent (src/meter.stet and src/pumps.stet).
+- No route moves gear, or dates a reading, a service or a correction, on a day that hasn't begun
+  anywhere (src/main.stet).
+- A pump that's due by its meter is never proposed. One that is proposed is of the model asked for,
+  and can finish the job even if it has run nonstop since the day of its last reading began at the
+  date line. No spare pump is proposed twice, and no fire is asked for more hose than it has
+  (src/matching.stet).
 
-**Checked by the database** at every commit: each cost equals its charges, a pile has at most one cost
-of each kind, gear that reached a place is still there or has moved on, and no pump is at two fires.
+The proofs stop at the SQL. They take the lots, chains, meters and needs as they're read, and say
+nothing of what's then saved or sent.
 
-**Only tested:** the SQL that finds the lots, chains and meters for those functions and saves their
-answers; counting a stay's days; that a loss goes by days below its limit; that proposals place as
-much as they can, and no more than a fire lacks; roles, corrections, races, retries and crashes.
-test/season.py runs the built server on the largest requests.
+**Checked by the database** at each commit (src/database.stet):
+- Each cost equals its charges, and a pile has at most one cost of each kind.
+- Gear that reached a place is still there or has moved on, a pile equals its lots, and no pump is
+  at two fires or has more life than its interval.
+- A new lot comes from a fire or the warehouse, has its source's item and pump, and is no earlier
+  than its source. After that, only how much of it is still there can change.
+- A new cost is charged only to fires in its pile's chains, and a loss to none for more than it
+  held. The database traces those chains itself. After that, the cost can only be withdrawn whole.
+
+The last two aren't checked of rows that were saved before those rules were added.
+
+**Only tested:** the SQL that feeds those functions and saves their answers, and with it that the
+earliest lots leave first; that a new pump is saved with the numbers that were sent; that proposals
+place as much as they can, in the right order, and no more than a fire lacks; that a pump is only
+issued from stock; roles, withdrawals, races, retries and crashes. src/season.tests compares the
+server with a plain model over random seasons, and test/season.py runs the built server on the
+largest requests.
