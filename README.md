@@ -81,8 +81,8 @@ The rules are in NOTES.md.
   from gear that had arrived by its day. It's short only if there's too little of that
   (src/picking.stet).
 - A pump is due one interval after its last service. A reading never moves that point, a service
-  counts it from the service's own reading, and a correction sets it, the meter and the reading's
-  day to just what was sent (src/meter.stet and src/pumps.stet).
+  counts it from the service's own reading if that's later, and a correction sets it, the meter and
+  the reading's day to just what was sent (src/meter.stet and src/pumps.stet).
 - No route moves gear, or dates a reading, a service or a correction, on a day that hasn't begun
   anywhere (src/main.stet).
 - A pump that's due by its meter is never proposed. One that is proposed is of the model asked for,
