@@ -15,6 +15,13 @@ test "only an admin hands out tokens, and a new token ends the last one" {
   })
 }
 
+test "the first admin's token is a setting, so no route says that it has replaced it" {
+  with_server(() => {
+    refused = admin().post("/accounts/1/token", "")
+    expect refused.status() == 409 and refused.text_at("code") == "token_is_a_setting"
+  })
+}
+
 const officer_routes: List<Str> = [
   "POST /fires",
   "PUT /fires/1/status",
