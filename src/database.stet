@@ -237,5 +237,14 @@ pub Migrations is db.Schema {
       "lot",
       "old.pile_id is null or not exists (select 1 from cost where cost.pile_id = old.pile_id)",
     ),
+    // Account 1 signs in by ADMIN_TOKEN alone, so changing that shuts out all who could act as it.
+    db.step(
+      "first_admin_has_no_stored_token",
+      """
+        update account set token_hash = null where id = 1;
+        alter table account add constraint first_admin_has_no_stored_token
+          check (id <> 1 or token_hash is null)
+        """,
+    ),
   ]
 }

@@ -155,3 +155,11 @@ test "a saved charge can't be moved to another fire, or have its chains changed 
     ]) == "charged_lot_stays"
   })
 }
+
+test "no token can be stored for the first admin" {
+  with_server(() => {
+    _ = scene.add_account("ada", "admin")
+    expect outcome(["update account set token_hash = 'x' where id = 1"]) == "a value is invalid"
+    expect outcome(["update account set token_hash = 'x' where id = 2"]) == "saved"
+  })
+}
