@@ -39,7 +39,7 @@ Anyone with a token can read, and an admin can do everything. A movement lists i
 | Role | Route | Body |
 |-|-|-|
 | `admin` | `POST /accounts` | `name`, `role` |
-| | `POST /accounts/:id/token` | None. The account's last token stops working |
+| | `POST /accounts/:id/token` | None. The account's last token stops working. For account 1, change `ADMIN_TOKEN` instead |
 | `supply_officer` | `POST /fires` | `code`, `name` |
 | | `PUT /fires/:id/status` | `status`: `active` or `winding_down` |
 | | `PUT` or `DELETE /fires/:id/needs/:item_id` | The `quantity` to hold in all, and for pumps the `pump_hours` that each will run |
@@ -94,6 +94,7 @@ The proofs stop at the SQL. They take the lots, chains, meters and needs as they
 nothing of what's then saved or sent.
 
 **Checked by the database** at each commit (src/database.stet):
+- Account 1 has no token but `ADMIN_TOKEN`.
 - Each cost equals its charges, and a pile has at most one cost of each kind.
 - Gear that reached a place is still there or has moved on, a pile equals its lots, and no pump is
   at two fires or has more life than its interval.
