@@ -1,4 +1,5 @@
 // Who may call what. Each module's own scenes are beside it.
+import tasks
 import server/scenarios { TestClient, anonymous }
 import ./scene { add_account, admin, test_keys, with_server }
 
@@ -19,6 +20,25 @@ test "the first admin's token is a setting, so no route says that it has replace
   with_server(() => {
     refused = admin().post("/accounts/1/token", "")
     expect refused.status() == 409 and refused.text_at("code") == "token_is_a_setting"
+  })
+}
+
+// Replaces the account's token while `slow_call` is still sending its body, and returns its status.
+fn status_if_replaced(account_id: Int, slow_call: fn() -> Int) -> Int {
+  statuses = tasks.map_index(2, at => {
+    if at == 0 { return slow_call() }
+    scenarios.wait(500ms)
+    admin().post("/accounts/{account_id}/token", "").status()
+  })
+
+  expect statuses[1] == 201
+  statuses[0]
+}
+
+test "an admin who's shut out can't get back in by a request that they had already begun" {
+  with_server(() => {
+    ada = add_account("ada", "admin").with_slow_body(2s)
+    expect status_if_replaced(2, () => ada.post("/accounts/2/token", `{}`).status()) == 401
   })
 }
 
