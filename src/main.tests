@@ -71,21 +71,43 @@ const reads: List<Str> = [
 
 fn status_of(client: TestClient, route: Str) -> Int {
   [method, path] = route.words().list() else panic("a route is a method and a path")
-  match method {
-    "POST" => client.post(path, `{}`).status()
-    "PUT" => client.put(path, `{}`).status()
-    else => client.delete(path).status()
-  }
+  client.call(method, path, `{}`).status()
 }
+
+const admin_routes: List<Str> = ["POST /accounts", "POST /accounts/2/token"]
 
 test "each role can make only its own changes" {
   with_server(() => {
     (olga, walt) = (add_account("olga", "supply_officer"), add_account("walt", "warehouse"))
-    for route in officer_routes + warehouse_routes + ["POST /accounts"] {
+    for route in officer_routes + warehouse_routes + admin_routes {
       expect status_of(anonymous(), route) == 401
       expect (status_of(olga, route) == 403) == not officer_routes.has(route)
       expect (status_of(walt, route) == 403) == not warehouse_routes.has(route)
     }
+  })
+}
+
+test "no change is made with a token that was replaced while the request was on its way" {
+  with_server(() => {
+    changes = officer_routes.map(route => ("supply_officer", route))
+      + warehouse_routes.map(route => ("warehouse", route))
+      + admin_routes.map(route => ("admin", route))
+    var let_in = List<Str>()
+    for at, (role, route) in changes {
+      client = add_account("user {at}", role).with_slow_body(2s)
+      if status_if_replaced(at + 2, () => status_of(client, route)) != 401 { let_in.push(route) }
+    }
+
+    expect let_in == []
+  })
+}
+
+test "a retry is still safe after the token has been replaced" {
+  with_server(() => {
+    (body, key) = (`{"code":"A","name":"Alder"}`, "idempotency-key")
+    first = add_account("olga", "supply_officer").with_header(key, "k").post("/fires", body)
+    again = scene.new_token_for("olga", 2).with_header(key, "k").post("/fires", body)
+    expect again.status() == 201 and again.body == first.body
   })
 }
 

@@ -23,10 +23,13 @@ fn with_token(name: Str, token: Str) -> TestClient {
 
 pub fn admin() -> TestClient { with_token("admin", admin_token) }
 
+pub fn new_token_for(name: Str, account_id: Int) -> TestClient {
+  with_token(name, admin().post("/accounts/{account_id}/token", "").text_at("token"))
+}
+
 pub fn add_account(name: Str, role: Str) -> TestClient {
   body = json.object().put("name", name).put("role", role).finish()
-  id = admin().post("/accounts", body).int_at("id")
-  with_token(name, admin().post("/accounts/{id}/token", "").text_at("token"))
+  new_token_for(name, admin().post("/accounts", body).int_at("id"))
 }
 
 // Returns a refusal's status and code, as in "409 code_taken".
