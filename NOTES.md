@@ -24,6 +24,7 @@
 5. Gear never appears or vanishes: all that a fire got is still there, handed over or returned, and
    a pump is in one place at a time.
 6. Only supply officers record movements, and only warehouse staff grade. An admin may do both.
+7. A token that has been replaced makes no more changes, even by a request that it had begun.
 
 ## Other rules
 - A stay's days run from the day that gear arrives to the day that it leaves, and are at least one.

@@ -6,7 +6,8 @@ import json { Json }
 import keys
 import sql { Row }
 import server/auth
-import server/http { MaybeStaff, SignedIn, Staff }
+import server/db { Tx }
+import server/http { SignedIn, Staff }
 import server/row_ids { Id }
 import server/tables
 import server/verbs
@@ -21,51 +22,69 @@ pub Role is Row
 // The first migration adds this account, which is an admin.
 pub const first_admin_id = 1
 
+// Who signed in, and with which stored token. There's none for ADMIN_TOKEN.
+pub type User { account_id: Int, token_hash: [u8; 32]? }
+
+fn User.name(self) -> Text { "{@account_id}" }
+
 data TokenOwner is Row { id: Int, role: Role }
 
 // The admin's token is a setting. Every other is stored, as its hash.
-pub fn sign_in(request: http.SignInRequest, admin_token: keys.Key) -> auth.SignIn<Text> {
+pub fn sign_in(request: http.SignInRequest, admin_token: keys.Key) -> auth.SignIn<User> {
   proof = auth.verify_key("ADMIN_TOKEN", request.bearer(), admin_token) catch e {
     return auth.key_unavailable(e)
   }
 
   if proof is not none {
-    return auth.by_proof_lookup(proof, _ => :found("{first_admin_id}", Int(Role.admin)))
+    admin = User { account_id: first_admin_id, token_hash: none }
+    return auth.by_proof_lookup_with_id(proof, _ => :found(admin, Int(Role.admin)), User.name)
   }
 
-  auth.by_hash(request.bearer(), hash => {
+  auth.by_hash_with_id(request.bearer(), hash => {
     owner = Accounts.whole().find_by_token<TokenOwner>("token_hash", hash) else return :unknown
-    :found("{owner.id}", Int(owner.role))
-  })
+    :found(User { account_id: owner.id, token_hash: hash }, Int(owner.role))
+  }, User.name)
 }
 
-fn check_role(caller: SignedIn<Text>, needed: Role) {
+// A token can be replaced while its request is on the way, so each change looks at it again.
+fn check_caller(caller: SignedIn<User>, edit tx: Tx, needed: Role) {
   if caller.role != Int(needed) and caller.role != Int(Role.admin) { fail error.forbidden() }
-}
-
-fn account_id(caller: SignedIn<Text>) -> Int {
-  caller.id.to_int() else panic("sign_in names each caller by their account's number")
+  hash = caller.id.token_hash else return
+  own = Accounts.readable(caller.owner())
+  if tx.one<Int>("select id from {own} where token_hash = {hash}") is none {
+    fail error.new(401, "That token has been replaced.", code: "token_replaced")
+  }
 }
 
 // A supply officer, or an admin.
 pub check Officer { pub account_id: Int }
 
-pub Officer is verbs.Caller<Text> {
+pub Officer is verbs.Caller<User> {
   checks = ["supply_officer"]
-  fn admit(take by: SignedIn<Text>, _given: (), edit _tx: verbs.NoDatabase) -> Officer {
-    check_role(by, :supply_officer)
-    Officer { account_id: account_id(by) }
+  fn admit(take by: SignedIn<User>, _given: (), edit tx: Tx) -> Officer {
+    check_caller(by, edit tx, :supply_officer)
+    Officer { account_id: by.id.account_id }
   }
 }
 
 // One of the warehouse's staff, or an admin.
 pub check Storekeeper { pub account_id: Int }
 
-pub Storekeeper is verbs.Caller<Text> {
+pub Storekeeper is verbs.Caller<User> {
   checks = ["warehouse"]
-  fn admit(take by: SignedIn<Text>, _given: (), edit _tx: verbs.NoDatabase) -> Storekeeper {
-    check_role(by, :warehouse)
-    Storekeeper { account_id: account_id(by) }
+  fn admit(take by: SignedIn<User>, _given: (), edit tx: Tx) -> Storekeeper {
+    check_caller(by, edit tx, :warehouse)
+    Storekeeper { account_id: by.id.account_id }
+  }
+}
+
+pub check Admin { staff: Staff<User> }
+
+pub Admin is verbs.Caller<User> {
+  checks = ["admin"]
+  fn admit(take by: Staff<User>, _given: (), edit tx: Tx) -> Admin {
+    check_caller(http.caller_of_staff(by), edit tx, :admin)
+    Admin { staff: by }
   }
 }
 
@@ -78,8 +97,8 @@ Accounts is tables.OfMember {
   member_column = "id"
 }
 
-pub fn accounts_for_staff(staff: Staff<Text>) -> sql.Writable<Accounts, sql.Everyone> {
-  Accounts.whole().for_staff(staff)
+pub fn Admin.accounts(self) -> sql.Writable<Accounts, sql.Everyone> {
+  Accounts.whole().for_staff(@staff)
 }
 
 // ## Fires

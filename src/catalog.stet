@@ -6,10 +6,10 @@ import server/db { Page, Tx }
 import server/http { Created, SignedIn }
 import server/row_ids { Id }
 import server/verbs { Verbs }
-import ./access { Items, Storekeeper }
+import ./access { Items, Storekeeper, User }
 import ./values { Name, Paging }
 
-pub fn add_routes(edit router: http.Router<Text>) {
+pub fn add_routes(edit router: http.Router<User>) {
   router.change("POST /items", add_item)
   router.read("GET /items", list_items)
 }
@@ -30,7 +30,7 @@ fn add_item(keeper: Storekeeper, edit tx: Tx, new: NewItem) -> Created<Item> {
   Created(added else fail error.conflict("Another item has that name.", code: "name_taken"))
 }
 
-fn list_items(_: SignedIn<Text>, paging: Paging) -> Page<Item> {
+fn list_items(_: SignedIn<User>, paging: Paging) -> Page<Item> {
   db.page<Item>(access.items(), "id", paging.page())
 }
 

@@ -4,11 +4,11 @@ import sql
 import server/db { Tx }
 import server/http
 import server/verbs { Verbs }
-import ./access { Officer, Storekeeper }
+import ./access { Officer, Storekeeper, User }
 import ./piles
 import ./pumps
 
-pub fn add_routes(edit router: http.Router<Text>) {
+pub fn add_routes(edit router: http.Router<User>) {
   router.change("DELETE /movements/:id", withdraw_movement)
   router.change("DELETE /piles/:id/grade", withdraw_grade)
 }

@@ -6,10 +6,10 @@ import server/db { Page, Tx }
 import server/http { Created, SignedIn }
 import server/row_ids { Id }
 import server/verbs { Verbs }
-import ./access { Fires, Officer }
+import ./access { Fires, Officer, User }
 import ./values { Name, Paging }
 
-pub fn add_routes(edit router: http.Router<Text>) {
+pub fn add_routes(edit router: http.Router<User>) {
   router.change("POST /fires", add_fire)
   router.read("GET /fires", list_fires)
   router.change("PUT /fires/:id/status", set_status)
@@ -33,7 +33,7 @@ fn add_fire(officer: Officer, edit tx: Tx, new: NewFire) -> Created<Fire> {
   Created(added else fail error.conflict("Another fire has that code.", code: "code_taken"))
 }
 
-fn list_fires(_: SignedIn<Text>, paging: Paging) -> Page<Fire> {
+fn list_fires(_: SignedIn<User>, paging: Paging) -> Page<Fire> {
   db.page<Fire>(access.fires(), "id", paging.page())
 }
 
@@ -56,7 +56,7 @@ pub fn check_exists(edit tx: Tx, id: Int) {
 
 data Holding is Json, Row { item_id: Int, pump_id: Int?, quantity: Int }
 
-fn show_gear(_: SignedIn<Text>, edit tx: Tx, id: Int) -> List<Holding> {
+fn show_gear(_: SignedIn<User>, edit tx: Tx, id: Int) -> List<Holding> {
   check_exists(edit tx, id)
   tx.all<Holding>("""
     select item_id, pump_id, sum(held)::bigint as quantity from {access.lots()}

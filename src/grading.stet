@@ -6,12 +6,12 @@ import server/db { Tx }
 import server/http { Created, SignedIn }
 import server/row
 import server/verbs { Verbs }
-import ./access { Storekeeper }
+import ./access { Storekeeper, User }
 import ./piles { Pile }
 import ./sharing { Chain, Charge }
 import ./values { Amount, Quantity, Usd }
 
-pub fn add_routes(edit router: http.Router<Text>) {
+pub fn add_routes(edit router: http.Router<User>) {
   router.change("POST /piles/:id/grade", grade_pile)
   router.query("GET /piles/:id/grade", show_grade)
 }
@@ -122,4 +122,4 @@ fn grade_of(edit tx: Tx, pile_id: Int) -> Grade {
   Grade { pile_id, graded_by, costs }
 }
 
-fn show_grade(_: SignedIn<Text>, edit tx: Tx, id: Int) -> Grade { grade_of(edit tx, id) }
+fn show_grade(_: SignedIn<User>, edit tx: Tx, id: Int) -> Grade { grade_of(edit tx, id) }

@@ -10,7 +10,7 @@ import system
 import server/config
 import server/db { Db, Tx }
 import server/http
-import ./access { Role }
+import ./access { Role, User }
 import ./accounts
 import ./database
 import ./corrections
@@ -35,7 +35,7 @@ claim before pumps.save_meter(_, _, pump, next) inside db.change {
   next.read_on == pump.meter.read_on or values.check_has_come(next.read_on) returned _
 }
 
-fn add_routes(edit router: http.Router<Text>) {
+fn add_routes(edit router: http.Router<User>) {
   accounts.add_routes(edit router)
   fires.add_routes(edit router)
   catalog.add_routes(edit router)

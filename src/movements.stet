@@ -8,12 +8,12 @@ import server/db { Page, Tx }
 import server/http { Created, SignedIn }
 import server/row
 import server/verbs { Verbs }
-import ./access { Officer }
+import ./access { Officer, User }
 import ./fires
 import ./ledger { Gear, HoseLine, PumpLine }
 import ./values { Day, Paging }
 
-pub fn add_routes(edit router: http.Router<Text>) {
+pub fn add_routes(edit router: http.Router<User>) {
   router.change("POST /issues", record_issue)
   router.change("POST /handovers", record_handover)
   router.change("POST /returns", record_return)
@@ -51,11 +51,11 @@ fn waybill(edit tx: Tx, movement: Movement) -> Waybill {
   Waybill { movement: format.Flat(movement), lines }
 }
 
-fn list_movements(_: SignedIn<Text>, paging: Paging) -> Page<Movement> {
+fn list_movements(_: SignedIn<User>, paging: Paging) -> Page<Movement> {
   db.page<Movement>(access.movements(), "id desc", paging.page())
 }
 
-fn show_movement(_: SignedIn<Text>, edit tx: Tx, id: Int) -> Waybill {
+fn show_movement(_: SignedIn<User>, edit tx: Tx, id: Int) -> Waybill {
   movement = error.found(tx.find<Movement>(access.movements(), id))
   waybill(edit tx, movement)
 }

@@ -6,12 +6,12 @@ import server/db { Tx }
 import server/http { SignedIn }
 import server/row
 import server/verbs { Verbs }
-import ./access { Officer }
+import ./access { Officer, User }
 import ./catalog
 import ./fires
 import ./values { PositiveHours, Quantity }
 
-pub fn add_routes(edit router: http.Router<Text>) {
+pub fn add_routes(edit router: http.Router<User>) {
   router.query("GET /fires/:id/needs", list_needs)
   router.change("PUT /fires/:id/needs/:item_id", set_need)
   router.change("DELETE /fires/:id/needs/:item_id", drop_need)
@@ -19,7 +19,7 @@ pub fn add_routes(edit router: http.Router<Text>) {
 
 data Need is Json, Row { item_id: Int, quantity: Int, pump_hours: Int? }
 
-fn list_needs(_: SignedIn<Text>, edit tx: Tx, id: Int) -> List<Need> {
+fn list_needs(_: SignedIn<User>, edit tx: Tx, id: Int) -> List<Need> {
   fires.check_exists(edit tx, id)
   tx.all<Need>("select * from {access.needs()} where fire_id = {id} order by item_id")
 }

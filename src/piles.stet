@@ -7,11 +7,11 @@ import time { Date }
 import server/db { Page, Tx }
 import server/http { SignedIn }
 import server/verbs { Verbs }
-import ./access
+import ./access { User }
 import ./sharing { Chain, Stay }
 import ./values { Paging, Quantity }
 
-pub fn add_routes(edit router: http.Router<Text>) {
+pub fn add_routes(edit router: http.Router<User>) {
   router.read("GET /piles", list_piles)
   router.query("GET /piles/:id", show_pile)
 }
@@ -64,7 +64,7 @@ pub fn chains_of(edit tx: Tx, pile_id: Int) -> List<Chain> {
 
 data Filter is http.Query { is_graded: Bool? = none }
 
-fn list_piles(_: SignedIn<Text>, filter: Filter, paging: Paging) -> Page<Pile> {
+fn list_piles(_: SignedIn<User>, filter: Filter, paging: Paging) -> Page<Pile> {
   var rows = access.piles()
   if filter.is_graded is some(is_graded) {
     rows = rows.where(if is_graded { "graded_by is not null" } else { "graded_by is null" })
@@ -75,7 +75,7 @@ fn list_piles(_: SignedIn<Text>, filter: Filter, paging: Paging) -> Page<Pile> {
 
 data TracedPile is Json { pile: format.Flat<Pile>, chains: List<Chain> }
 
-fn show_pile(_: SignedIn<Text>, edit tx: Tx, id: Int) -> TracedPile {
+fn show_pile(_: SignedIn<User>, edit tx: Tx, id: Int) -> TracedPile {
   pile = find(edit tx, id)
   TracedPile { pile: format.Flat(pile), chains: chains_of(edit tx, id) }
 }

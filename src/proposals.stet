@@ -5,11 +5,11 @@ import sql { Row }
 import server/db { Tx }
 import server/http { SignedIn }
 import server/verbs { Verbs }
-import ./access
+import ./access { User }
 import ./matching { Count, HoseProposal, PumpProposal, PumpShortage, SparePump }
 import ./values { PositiveHours }
 
-pub fn add_routes(edit router: http.Router<Text>) { router.query("GET /proposals", propose) }
+pub fn add_routes(edit router: http.Router<User>) { router.query("GET /proposals", propose) }
 
 // A pump at a fire that's winding down, for which there's no job that it's sure to finish.
 data UnplacedPump is Json {
@@ -26,7 +26,7 @@ data Proposals is Json {
   unplaced_pumps: List<UnplacedPump>,
 }
 
-fn propose(_: SignedIn<Text>, edit tx: Tx) -> Proposals {
+fn propose(_: SignedIn<User>, edit tx: Tx) -> Proposals {
   now = Clock.now()
   (hose_shortages, pump_shortages) = shortages(edit tx)
   hose = matching.match_hose(spare_hose(edit tx), hose_shortages)

@@ -7,12 +7,12 @@ import server/db { Page, Tx }
 import server/http { Created, SignedIn }
 import server/row_ids { Id }
 import server/verbs { Verbs }
-import ./access { Officer, Pumps, Storekeeper }
+import ./access { Officer, Pumps, Storekeeper, User }
 import ./catalog
 import ./meter { Meter }
 import ./values { Day, Hours, Name, Paging, PositiveHours }
 
-pub fn add_routes(edit router: http.Router<Text>) {
+pub fn add_routes(edit router: http.Router<User>) {
   router.change("POST /pumps", register_pump)
   router.read("GET /pumps", list_pumps)
   router.query("GET /pumps/:id", show_pump)
@@ -54,9 +54,9 @@ pub fn find(edit tx: Tx, id: Int) -> Pump {
     else fail error.new(404, "There's no pump {id}.", code: "no_such_pump")
 }
 
-fn show_pump(_: SignedIn<Text>, edit tx: Tx, id: Int) -> PumpView { find(edit tx, id).view() }
+fn show_pump(_: SignedIn<User>, edit tx: Tx, id: Int) -> PumpView { find(edit tx, id).view() }
 
-fn list_pumps(_: SignedIn<Text>, paging: Paging) -> Page<PumpView> {
+fn list_pumps(_: SignedIn<User>, paging: Paging) -> Page<PumpView> {
   page = db.page<Pump>(access.pumps(), "id", paging.page())
   Page { items: page.items.map(pump => pump.view()), next: page.next }
 }
@@ -187,7 +187,7 @@ pub fn whereabouts(edit tx: Tx, id: Int) -> Whereabouts {
   latest else Whereabouts { place: :warehouse }
 }
 
-fn show_whereabouts(_: SignedIn<Text>, edit tx: Tx, id: Int) -> Whereabouts {
+fn show_whereabouts(_: SignedIn<User>, edit tx: Tx, id: Int) -> Whereabouts {
   _ = find(edit tx, id)
   whereabouts(edit tx, id)
 }

@@ -4,12 +4,12 @@ import sql { Row }
 import server/db { Page, Tx }
 import server/http { SignedIn }
 import server/verbs { Verbs }
-import ./access
+import ./access { User }
 import ./fires
 import ./grading { CostKind }
 import ./values { Paging, Usd }
 
-pub fn add_routes(edit router: http.Router<Text>) {
+pub fn add_routes(edit router: http.Router<User>) {
   router.query("GET /fires/:id/charges", list_charges)
   router.query("GET /fires/:id/statement", show_statement)
   router.query("GET /totals", show_totals)
@@ -24,7 +24,7 @@ data Entry is Json, Row {
   amount: Usd,
 }
 
-fn list_charges(_: SignedIn<Text>, edit tx: Tx, id: Int, paging: Paging) -> Page<Entry> {
+fn list_charges(_: SignedIn<User>, edit tx: Tx, id: Int, paging: Paging) -> Page<Entry> {
   fires.check_exists(edit tx, id)
   entries: sql.Rows<Entry> = """
     select charge.cost_id, cost.pile_id, pile.item_id, pile.pump_id, cost.kind, charge.amount
@@ -52,7 +52,7 @@ fn Statement.new(subtotals: [Subtotal]) -> Statement {
   }
 }
 
-fn show_statement(_: SignedIn<Text>, edit tx: Tx, id: Int) -> Statement {
+fn show_statement(_: SignedIn<User>, edit tx: Tx, id: Int) -> Statement {
   fires.check_exists(edit tx, id)
   Statement(tx.all<Subtotal>("""
     select cost.kind, sum(charge.amount) as amount
@@ -63,7 +63,7 @@ fn show_statement(_: SignedIn<Text>, edit tx: Tx, id: Int) -> Statement {
 
 data Totals is Json { recorded: Statement, charged: Statement }
 
-fn show_totals(_: SignedIn<Text>, edit tx: Tx) -> Totals {
+fn show_totals(_: SignedIn<User>, edit tx: Tx) -> Totals {
   recorded =
     tx.all<Subtotal>("select kind, sum(amount) as amount from {access.costs()} group by kind")
   charged = tx.all<Subtotal>("""
