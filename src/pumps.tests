@@ -94,3 +94,14 @@ test "a service or a correction can't be dated before its day has begun somewher
     expect admin().put("/pumps/{id}/meter", correction).int_at("hours_left") == 493
   })
 }
+
+test "a pump that's registered on an evening in Hawaii can be issued that evening" {
+  with_server(() => {
+    // It's 09:00 on March 1 in UTC, and 23:00 on February 28 there.
+    (alder, model) = (scene.add_fire("Alder"), add_item("Mark 3", "pump"))
+    used = `{"item_id":1,"serial":"P-1","service_interval":500,"meter_hours":499}`
+    expect admin().post("/pumps", used).int_at("item_id") == model
+    expect scene.issue(alder, 28, scene.pump(1, 500)).status() == 201
+    expect admin().get("/pumps/1").json_at("is_due") == "true"
+  })
+}
