@@ -1,4 +1,6 @@
+import json
 import keys
+import time
 import server/scenarios
 import ./scene { add_item, add_pump, admin, read_meter, refusal, test_keys, with_server }
 
@@ -103,5 +105,21 @@ test "a pump that's registered on an evening in Hawaii can be issued that evenin
     expect admin().post("/pumps", used).int_at("item_id") == model
     expect scene.issue(alder, 28, scene.pump(1, 500)).status() == 201
     expect admin().get("/pumps/1").json_at("is_due") == "true"
+  })
+}
+
+test "at any hour and in any zone, a new pump takes a higher reading with the local date" {
+  with_server(() => {
+    model = add_item("Mark 3", "pump")
+    for hour in 0..24 {
+      for zone in -12..=14 {
+        new = json.object().put("item_id", model).put("serial", "{hour} at {zone}")
+        body = new.put("service_interval", 500).put("meter_hours", 7).finish()
+        id = admin().post("/pumps", body).int_at("id")
+        expect read_meter(id, 8, "{time.date(Clock.now() + 1h * zone)}").status() == 200
+      }
+
+      scenarios.wait(1h)
+    }
   })
 }
