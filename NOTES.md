@@ -39,7 +39,8 @@
 - A pump can't be issued while it's at a fire, waiting for its grade or lost.
 - An issue or a handover of a due pump is still recorded, since it says what a crew did.
 - A repair doesn't count as a service.
-- A new pump's meter counts as read on the day that it's registered, in UTC.
+- If a new pump's reading has no date, it gets the earliest that's still today anywhere. That may be
+  the caller's yesterday, so send `on` if a lower reading from today is still to be entered.
 - A meter can't run backward. A lower reading from the same day or earlier changes nothing.
 - A fire that's winding down offers all of its gear, and its own needs are ignored.
 - All that a fire holds counts toward its need, even a pump that's due.

@@ -49,7 +49,7 @@ Anyone with a token can read, and an admin can do everything. A movement lists i
 | | `DELETE /movements/:id` | None. It works until the gear moves again or is graded |
 | | `POST /pumps/:id/readings` | `meter_hours`, `on` |
 | `warehouse` | `POST /items` | `name`, `kind`: `hose` or `pump` |
-| | `POST /pumps` | `item_id`, `serial`, `service_interval` in hours, `meter_hours`, and `serviced_at`, the meter at its last service, if any |
+| | `POST /pumps` | `item_id`, `serial`, `service_interval` in hours, `meter_hours`, and optionally `on` and `serviced_at`, the meter at its last service |
 | | `POST /pumps/:id/services` | `meter_hours`, `on` |
 | | `PUT /pumps/:id/meter` | `meter_hours`, `on`, `serviced_at`, to correct a mistake |
 | | `POST` or `DELETE /piles/:id/grade` | Any of `cleaning`, `repair` and `loss`, each with a `quantity` and its total `cost` in dollars |
@@ -83,8 +83,8 @@ The rules are in NOTES.md.
 - A pump is due one interval after its last service. A reading never moves that point, a service
   counts it from the service's own reading if that's later, and a correction sets it, the meter and
   the reading's day to just what was sent (src/meter.stet and src/pumps.stet).
-- No route moves gear, or dates a reading, a service or a correction, on a day that hasn't begun
-  anywhere (src/main.stet).
+- No route moves gear, or dates a new meter, a reading, a service or a correction, on a day that
+  hasn't begun anywhere (src/main.stet).
 - A pump that's due by its meter is never proposed. One that is proposed is of the model asked for,
   and can finish the job even if it has run nonstop since the day of its last reading began at the
   date line. No spare pump is proposed twice, and no fire is asked for more hose than it has

@@ -24,6 +24,7 @@ import ./pumps
 import ./catalog
 import ./fires
 import ./ledger
+import ./meter { Meter }
 import ./values
 
 // Whichever route moves gear or saves a meter, it has first checked that the day has come.
@@ -34,6 +35,8 @@ claim before ledger.deliver(_, _, _, _, _, on) inside db.change {
 claim before pumps.save_meter(_, _, pump, next) inside db.change {
   next.read_on == pump.meter.read_on or values.check_has_come(next.read_on) returned _
 }
+
+claim before Meter.of(_, _, on, _) inside db.change { values.check_has_come(on) returned _ }
 
 fn add_routes(edit router: http.Router<User>) {
   accounts.add_routes(edit router)

@@ -61,12 +61,13 @@ fn list_pumps(_: SignedIn<User>, paging: Paging) -> Page<PumpView> {
   Page { items: page.items.map(pump => pump.view()), next: page.next }
 }
 
-// `serviced_at` is what the meter showed at the last service.
+// `on` is the day that the meter was read, and `serviced_at` what it showed at the last service.
 data NewPump is Json {
   item_id: Int,
   serial: Name,
   service_interval: PositiveHours,
   meter_hours: Hours,
+  on: Day?,
   serviced_at: Hours = 0,
 }
 
@@ -75,9 +76,10 @@ fn future_service() -> error.Error {
 }
 
 fn register_pump(keeper: Storekeeper, edit tx: Tx, new: NewPump) -> Created<PumpView> {
-  today = time.date(Clock.now())
-  gauge = Meter.of(new.service_interval, new.meter_hours, today, new.serviced_at)
-    else fail future_service()
+  on: Date = new.on else values.earliest_today()
+  values.check_has_come(on)
+  gauge =
+    Meter.of(new.service_interval, new.meter_hours, on, new.serviced_at) else fail future_service()
   catalog.check_kind(edit tx, new.item_id, :pump)
   added = tx.execute_one<Pump>("""
     insert into {keeper.pumps()}

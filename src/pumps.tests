@@ -123,3 +123,12 @@ test "at any hour and in any zone, a new pump takes a higher reading with the lo
     }
   })
 }
+
+test "a new pump's reading may have a date of its own, which has to have begun" {
+  with_server(() => {
+    _ = add_item("Mark 3", "pump")
+    new = `{"item_id":1,"serial":"P-1","service_interval":500,"meter_hours":7,"on":"2027-03-02"}`
+    expect refusal(admin().post("/pumps", new)) == "400 future_date"
+    expect admin().post("/pumps", new.replace("03-02", "02-10")).text_at("read_on") == "2027-02-10"
+  })
+}

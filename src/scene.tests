@@ -43,10 +43,10 @@ pub fn add_item(name: Str, kind: Str) -> Int {
   admin().post("/items", json.object().put("name", name).put("kind", kind).finish()).int_at("id")
 }
 
-// A new pump, which needs a service after every 500 hours.
+// A new pump, which needs a service after every 500 hours. Its meter is read on March 1.
 pub fn add_pump(item_id: Int, serial: Str) -> Int {
   body = json.object().put("item_id", item_id).put("serial", serial).put("service_interval", 500)
-  admin().post("/pumps", body.put("meter_hours", 0).finish()).int_at("id")
+  admin().post("/pumps", body.put("meter_hours", 0).put("on", "2027-03-01").finish()).int_at("id")
 }
 
 pub fn read_meter(pump_id: Int, hours: Int, on: Str) -> Reply {

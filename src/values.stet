@@ -24,6 +24,9 @@ pub type Day = Date where it.year >= 2000, "must be in 2000 or later"
 // Callers give their local date, and a day begins at the date line 14 hours before it does in UTC.
 pub fn earliest_moment(day: Date) -> Moment { day.start_of_day() - 14h }
 
+// It's this day or a later one for every caller, since the last zone is 12 hours behind UTC.
+pub fn earliest_today() -> Date { time.date(Clock.now() - 12h) }
+
 pub fn check_has_come(day: Date) {
   claim last Clock.now returned now
     and succeeds == (day.start_of_day().micros() <= now.micros() + 14h.micros())
