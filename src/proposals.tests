@@ -148,3 +148,13 @@ test "a pump that may have fallen due waits for a new reading" {
     expect proposed("pumps.0.sure_hours_left") == "356"
   })
 }
+
+test "a pump that's due stays out when its meter is replaced" {
+  with_server(() => {
+    id = offer_pump()
+    _ = read_meter(id, 520, "2027-03-01")
+    new_meter = `{"meter_hours":0,"on":"2027-03-01","serviced_at":-520}`
+    expect admin().put("/pumps/{id}/meter", new_meter).status() == 200
+    expect proposed("pumps") == "[]" and proposed("unplaced_pumps.0.hours_left") == "-20"
+  })
+}
