@@ -132,3 +132,20 @@ test "a new pump's reading may have a date of its own, which has to have begun" 
     expect admin().post("/pumps", new.replace("03-02", "02-10")).text_at("read_on") == "2027-02-10"
   })
 }
+
+test "whatever a new meter shows, a pump can keep the life that it had" (run: Hours, shown: Hours) {
+  with_server(() => {
+    model = add_item("Mark 3", "pump")
+    meter = json.object()
+      .put("meter_hours", shown)
+      .put("serviced_at", shown - run)
+      .put("on", "2027-03-01")
+    corrected = admin().put("/pumps/{add_pump(model, "P-1")}/meter", (copy meter).finish())
+    used = meter.put("item_id", model).put("serial", "P-2").put("service_interval", 500)
+    for reply in [corrected, admin().post("/pumps", used.finish())] {
+      expect reply.status() < 300
+      saved = admin().get("/pumps/{reply.int_at("id")}")
+      expect saved.int_at("hours_left") == 500 - run and saved.json_at("is_due") == "{run >= 500}"
+    }
+  })
+}
