@@ -12,9 +12,9 @@
   run day and night since the last reading. A reading has a date but no time or zone, so that's
   counted from when its day began at the date line. Even a new reading thus costs a pump up to two
   days of life, which would be less if readings had a time.
-- **How is a replaced meter recorded?** A correction's `serviced_at` can't be below zero, so a new
-  meter that shows 0 gives its pump a whole interval, even if it was due. Until that's settled,
-  service a pump when its meter is replaced.
+- **Should a pump's readings be kept as a history?** Only the latest is. So once a meter has been
+  replaced, a late entry from before that has to be given in the new meter's numbers. A service
+  that's sent with the old meter's number can give a due pump life that it doesn't have.
 
 ## Rules that must always hold
 1. The fires' charges add up to the recorded costs, to the cent, and no cost is charged twice.

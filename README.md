@@ -51,8 +51,11 @@ Anyone with a token can read, and an admin can do everything. A movement lists i
 | `warehouse` | `POST /items` | `name`, `kind`: `hose` or `pump` |
 | | `POST /pumps` | `item_id`, `serial`, `service_interval` in hours, `meter_hours`, and optionally `on` and `serviced_at`, the meter at its last service |
 | | `POST /pumps/:id/services` | `meter_hours`, `on` |
-| | `PUT /pumps/:id/meter` | `meter_hours`, `on`, `serviced_at`, to correct a mistake |
+| | `PUT /pumps/:id/meter` | `meter_hours`, `on`, `serviced_at`, to correct a mistake or record a new meter |
 | | `POST` or `DELETE /piles/:id/grade` | Any of `cleaning`, `repair` and `loss`, each with a `quantity` and its total `cost` in dollars |
+
+For a new meter, `serviced_at` is what it shows less the hours run since the last service, and so may
+be negative.
 
 | To see | `GET` |
 |-|-|

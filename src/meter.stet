@@ -1,7 +1,7 @@
 // A pump's hour meter, and the life that it has left before its next service.
 import sql { Row }
 import time { Date }
-import ./values { Hours, PositiveHours }
+import ./values { Hours, PositiveHours, ServicedAt }
 
 // `service_due_at` is what the meter will show when the pump is due.
 pub type Meter {
@@ -15,8 +15,13 @@ pub type Meter {
 
 pub Meter is Row
 
-// `serviced_at` is what the meter showed at the last service. Returns none if that's yet to come.
-pub fn Meter.of(interval: PositiveHours, hours: Hours, on: Date, serviced_at: Hours) -> Meter? {
+// Returns none if the last service is yet to come.
+pub fn Meter.of(
+  interval: PositiveHours,
+  hours: Hours,
+  on: Date,
+  serviced_at: ServicedAt,
+) -> Meter? {
   claim (result is none) == (serviced_at > hours)
   claim if result is some(made) {
     made.meter_hours == hours

@@ -10,7 +10,7 @@ import server/verbs { Verbs }
 import ./access { Officer, Pumps, Storekeeper, User }
 import ./catalog
 import ./meter { Meter }
-import ./values { Day, Hours, Name, Paging, PositiveHours }
+import ./values { Day, Hours, Name, Paging, PositiveHours, ServicedAt }
 
 pub fn add_routes(edit router: http.Router<User>) {
   router.change("POST /pumps", register_pump)
@@ -61,14 +61,14 @@ fn list_pumps(_: SignedIn<User>, paging: Paging) -> Page<PumpView> {
   Page { items: page.items.map(pump => pump.view()), next: page.next }
 }
 
-// `on` is the day that the meter was read, and `serviced_at` what it showed at the last service.
+// `on` is the day that the meter was read.
 data NewPump is Json {
   item_id: Int,
   serial: Name,
   service_interval: PositiveHours,
   meter_hours: Hours,
   on: Day?,
-  serviced_at: Hours = 0,
+  serviced_at: ServicedAt = 0,
 }
 
 fn future_service() -> error.Error {
@@ -140,7 +140,7 @@ fn add_service(keeper: Storekeeper, edit tx: Tx, id: Int, reading: Reading) -> P
   save_meter(edit tx, keeper.pumps(), pump, next).view()
 }
 
-data Correction is Json { meter_hours: Hours, on: Day, serviced_at: Hours }
+data Correction is Json { meter_hours: Hours, on: Day, serviced_at: ServicedAt }
 
 // This is the only way to wind a meter back, as after a mistyped reading or a new meter.
 fn correct_meter(keeper: Storekeeper, edit tx: Tx, id: Int, new: Correction) -> PumpView {

@@ -18,6 +18,10 @@ pub type Amount = Usd where 0 <= it <= 1_000_000_000
 pub type Hours = Int where 0 <= it <= 1_000_000
 pub type PositiveHours = Hours where it > 0
 
+// What a meter showed at the pump's last service. For a meter that was fitted since, it's what that
+// would have shown, which may be below zero.
+pub type ServicedAt = Int where -1_000_000 <= it <= 1_000_000
+
 // The day when something happened. A mistyped year would otherwise charge a fire for centuries.
 pub type Day = Date where it.year >= 2000, "must be in 2000 or later"
 
