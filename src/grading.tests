@@ -131,3 +131,13 @@ test "whatever fails during a grade, it's saved whole or not at all" {
     expect saved.int_at("costs.size") == 1 and charged(saved, 0) == "1: 3.00, 2: 6.00"
   })
 }
+
+test "two fires with the same days share a loss evenly, even if each length was listed by itself" {
+  with_server(() => {
+    (alder, birch, item) = (add_fire("Alder"), add_fire("Birch"), add_item("Hose", "hose"))
+    lines = List.filled(200, `{"item_id":1,"quantity":1}`).join(",")
+    _ = (issue(alder, 1, `"hose":[` + lines + "]"), hand_over(alder, birch, 5, hose(item, 200)))
+    graded = grade(send_back(9, [(birch, hose(item, 200))]), `{"loss":{"quantity":1,"cost":62}}`)
+    expect charged(graded, 0) == "1: 31.00, 2: 31.00"
+  })
+}
