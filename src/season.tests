@@ -249,17 +249,11 @@ fn Season.grade_pile(edit self) {
 
   days = pile.map(piece => F64(piece.days_out()))
   chances = chances_of_loss(pile, quantity)
-  chains = Set.of(pile.map(piece => piece.stops.map(stop => stop.movement_id))).size
   var saved = List<Charge>()
   for at, kind in kinds {
     charges = json.decode<List<Charge>>(reply.json_at("costs.{at}.charges"))
     expect charges.sum(charge => charge.amount.units) == 100 * dollars
-    if kind == "loss" {
-      expect_shares(charges, pile, chances, 100 * dollars, 2 * chains)
-    } else {
-      expect_shares(charges, pile, days, 100 * dollars, 1)
-    }
-
+    expect_shares(charges, pile, if kind == "loss" { chances } else { days }, 100 * dollars)
     saved.append(charges)
   }
 
@@ -269,7 +263,7 @@ fn Season.grade_pile(edit self) {
 }
 
 // Each piece bears the cost by its weight, and passes that on to its fires by their days.
-fn expect_shares(charges: [Charge], pile: [Piece], weights: [F64], cents: Int, rounding: Int) {
+fn expect_shares(charges: [Charge], pile: [Piece], weights: [F64], cents: Int) {
   users = fire_ids.filter(fire_id => pile.any(piece => piece.days_at(fire_id) > 0))
   expect charges.map(charge => charge.fire_id) == users
   for charge in charges {
@@ -278,7 +272,7 @@ fn expect_shares(charges: [Charge], pile: [Piece], weights: [F64], cents: Int, r
       share += weights[at] * F64(piece.days_at(charge.fire_id)) / F64(piece.days_out())
     }
 
-    expect (F64(charge.amount.units) - F64(cents) * share / weights.sum()).abs() < F64(rounding)
+    expect (F64(charge.amount.units) - F64(cents) * share / weights.sum()).abs() < 1.0
   }
 }
 

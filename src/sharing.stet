@@ -126,8 +126,13 @@ spec fn Chain.worth(self, cost: Amount, lost: Quantity) -> Int {
   (cost.units * @quantity).ceil_div(lost)
 }
 
+spec fn held_by(fire_id: Int, chains: [Chain]) -> Int {
+  chains.sum(chain => if chain.was_at(fire_id) { chain.quantity } else { 0 })
+}
+
+// What the gear that a fire held was worth, rounded up to a cent, if `lost` pieces cost `cost`.
 pub spec fn worth_held_by(fire_id: Int, chains: [Chain], cost: Amount, lost: Quantity) -> Int {
-  chains.sum(chain => if chain.was_at(fire_id) { chain.worth(cost, lost) } else { 0 })
+  (cost.units * held_by(fire_id, chains)).ceil_div(lost)
 }
 
 // Each day out adds `per_day / out_of` to a piece's chance of being among the lost, up to
@@ -148,7 +153,16 @@ spec fn Chain.loss_to(self, fire_id: Int, cost: Amount, risk: Risk) -> Int {
   cost.units * @losses(risk) * @use_by(fire_id) / @whole_use()
 }
 
-// At the risk that explains the loss, each fire pays its share, to within two cents for each chain.
+// A grain is a trillionth of a piece of gear.
+const grains_per_piece = 1_000_000_000_000
+
+// How much of a chain's losses falls to a fire, by its days there. It's in grains, times `out_of`.
+spec fn Chain.grains_to(self, fire_id: Int, risk: Risk) -> Int {
+  grains_per_piece * @losses(risk) * @use_by(fire_id) / @whole_use()
+}
+
+// At the risk that explains the loss, each fire pays its share. It's off by less than a cent, and
+// the price of two grains for each chain.
 pub spec fn goes_by_risk(
   charges: [Charge],
   cost: Amount,
@@ -156,10 +170,11 @@ pub spec fn goes_by_risk(
   chains: [Chain],
   risk: Risk,
 ) -> Bool {
-  cent = lost * risk.out_of
+  cent = lost * grains_per_piece * risk.out_of
+  grain = cost.units * risk.out_of
   risk.explains(lost, chains) and every fire_id: Int {
-    exact = chains.sum(chain => chain.loss_to(fire_id, cost, risk))
-    (paid_by(charges, fire_id) * cent - exact).abs() <= 2 * chains.size * cent
+    exact = cost.units * chains.sum(chain => chain.grains_to(fire_id, risk))
+    (paid_by(charges, fire_id) * cent - exact).abs() < cent + 2 * chains.size * grain
   }
 }
 

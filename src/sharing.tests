@@ -90,8 +90,9 @@ test "a loss is divided as the model does it, apart from rounding" (
 
   lost = 1 + Int(pick) % chains.sum(each => each.quantity)
   charges = of_loss(Usd.units(cents), lost, chains)
+  slack = F64(2 * chains.size) * F64(cents) / F64(lost) / 1e12
   for fire_id in 1..=4 {
     paid = charges.filter(charge => charge.fire_id == fire_id).sum(charge => charge.amount.units)
-    expect (F64(paid) - model_loss(F64(cents), lost, chains, fire_id)).abs() < F64(2 * chains.size)
+    expect (F64(paid) - model_loss(F64(cents), lost, chains, fire_id)).abs() < 1.0 + slack
   }
 }
