@@ -29,8 +29,7 @@
 ## Other rules
 - A stay's days run from the day that gear arrives to the day that it leaves, and are at least one.
 - Odd cents go to the shares that lost the most in rounding, and in a tie to the earliest fire in the
-  first chain. A loss is rounded for each chain, so a fire may be off by up to two cents for each
-  chain in the pile.
+  first chain. For a loss over several chains, a tie may go to any of the tied fires.
 - A date has to be in 2000 or later, and to have begun somewhere on Earth.
 - A movement may be recorded late, but takes only gear that had arrived by its day and that no other
   movement has taken. It doesn't rearrange earlier entries, so withdraw any that are in its way.

@@ -77,8 +77,9 @@ The rules are in NOTES.md.
 - For cleaning or a repair, each fire pays less than a cent from its exact share of the chains'
   days.
 - For a loss, each fire pays at most the worth of that pile's gear that it held, rounded up to a
-  cent for each chain. It also pays its share by days, where a chain that reaches its limit leaves
-  the rest to the others by their days. That's to within two cents for each chain in the pile.
+  cent. It also pays its share by days, where a chain that reaches its limit leaves the rest to the
+  others by their days. That's to within a cent, plus two trillionths of a lost piece's price for
+  each chain.
 - A stay's days are those from arriving to leaving, or one if it left the same day.
 - A movement's picks add up to what it asks for, empty the lots in the order given, and come only
   from gear that had arrived by its day. It's short only if there's too little of that
@@ -104,7 +105,8 @@ nothing of what's then saved or sent.
 - A new lot comes from a fire or the warehouse, has its source's item and pump, and is no earlier
   than its source. After that, only how much of it is still there can change.
 - A new cost is charged only to fires in its pile's chains, and a loss to none for more than it
-  held. The database traces those chains itself. After that, the cost can only be withdrawn whole.
+  held, give or take a cent for each chain. The database traces those chains itself. After that, the
+  cost can only be withdrawn whole.
 
 The last two aren't checked of rows that were saved before those rules were added.
 

@@ -1,6 +1,7 @@
 // Divides a cost among the fires that used the gear.
 part proofs/sharing
 
+import decimal
 import json { Json }
 import sql
 import time { Date }
@@ -87,7 +88,29 @@ fn use_by_fire(chains: [Chain]) -> Map<Int, Int> {
   used
 }
 
-// Odd cents go to the fires whose shares lost the most in rounding, and then to the earliest.
+// Odd units go to the fires whose shares lost the most in rounding, and then to the earliest.
+fn apportion(total: Int, weights: Map<Int, Int>) -> Map<Int, Int> {
+  spec whole = weights.values().sum()
+  proved require total >= 0 and whole > 0 and every _, weight in weights { weight >= 0 }
+  claim result.values().sum() == total
+  claim every fire_id: Int { result.has(fire_id) == weights.has(fire_id) }
+  claim every fire_id: Int {
+    share = result.get(fire_id) else 0
+    share >= 0 and (share * whole - total * (weights.get(fire_id) else 0)).abs() < whole
+  }
+
+  shares = decimal.split_by_weights(total, weights.values()) else panic("some fire has a weight")
+  var by_fire = Map<Int, Int>()
+  fire_ids = weights.keys()
+  for at, fire_id in fire_ids {
+    invariant by_fire.keys() == fire_ids[..at] and by_fire.values() == shares[..at]
+
+    by_fire[fire_id] = shares[at]
+  }
+
+  by_fire
+}
+
 pub fn by_days(cost: Amount, chains: [Chain]) -> List<Charge> {
   require chains.size > 0
   claim result.sum(charge => charge.amount.units) == cost.units
@@ -95,22 +118,7 @@ pub fn by_days(cost: Amount, chains: [Chain]) -> List<Charge> {
   claim has_one_for_each_user(result, chains)
   claim goes_by_days(result, cost, chains)
 
-  used = use_by_fire(chains)
-  fire_ids = used.keys()
-  shares = cost.split_by_weights(used.values()) else panic("every chain has a day of use")
-  charges = List.filled_by(shares.size, at => Charge { fire_id: fire_ids[at], amount: shares[at] })
-  proof one_charge_each(charges)
-  prove every fire_id: Int {
-    used.has(fire_id) == any charge in charges { charge.fire_id == fire_id }
-  }
-
-  spec whole = chains.sum(chain => chain.whole_use())
-  prove every charge in charges {
-    exact = cost.units * chains.sum(chain => chain.use_by(charge.fire_id))
-    exact - whole < charge.amount.units * whole < exact + whole
-  }
-
-  charges
+  as_charges(apportion(cost.units, use_by_fire(chains)))
 }
 
 spec fn Chain.days_out(self) -> Int { @stays.sum(stay => stay.days) }
@@ -119,11 +127,6 @@ fn Chain.days(self) -> Int {
   claim result == @days_out()
 
   @stays.sum(stay => stay.days)
-}
-
-// What a chain's gear was worth, rounded up to a cent, if `lost` pieces of it cost `cost`.
-spec fn Chain.worth(self, cost: Amount, lost: Quantity) -> Int {
-  (cost.units * @quantity).ceil_div(lost)
 }
 
 spec fn held_by(fire_id: Int, chains: [Chain]) -> Int {
@@ -148,12 +151,8 @@ spec fn Risk.explains(self, lost: Int, chains: [Chain]) -> Bool {
   @per_day > 0 and @out_of > 0 and chains.sum(chain => chain.losses(self)) == lost * @out_of
 }
 
-// What those cost a fire, by its days in the chain. It's in cents, times `lost * out_of`.
-spec fn Chain.loss_to(self, fire_id: Int, cost: Amount, risk: Risk) -> Int {
-  cost.units * @losses(risk) * @use_by(fire_id) / @whole_use()
-}
-
-// A grain is a trillionth of a piece of gear.
+// A loss is first divided in grains, which are trillionths of a piece, so that it's only rounded to
+// cents once.
 const grains_per_piece = 1_000_000_000_000
 
 // How much of a chain's losses falls to a fire, by its days there. It's in grains, times `out_of`.
@@ -197,37 +196,61 @@ pub fn of_loss(cost: Amount, lost: Quantity, chains: [Chain]) -> List<Charge> {
   // The longest chains are the first to reach their limit, so what they can't bear is left to be
   // divided among all of the others.
   longest_first = chains.sorted_by(chain => -chain.days())
-  parts = loss_by_chain(cost, lost, longest_first)
+  grains = grains_by_fire(lost, longest_first)
+  charges = as_charges(apportion(cost.units, grains))
+
   spec risk = risk_of(lost, longest_first)
-  spec cent = lost * risk.out_of
   proof risk_explains(lost, longest_first)
-  var owed = Map<Int, Int>()
-  for at, chain in longest_first {
-    // The fires so far owe just what the chains so far were given.
-    invariant owed.values().sum() == parts[..at].sum(part => part.units)
-    invariant every fire_id: Int {
-      owed.has(fire_id) == any done in longest_first[..at] { done.was_at(fire_id) }
-    }
-
-    invariant every fire_id: Int {
-      0 <= (owed.get(fire_id) else 0) <= worth_held_by(fire_id, longest_first[..at], cost, lost)
-    }
-
-    // Rounding doesn't pile up on any one fire.
-    invariant is_on_course(owed, parts, longest_first, at, cost, risk, cent)
-
-    spec before = owed
-    charge_chain(edit owed, parts[at], chain)
-    proof stays_on_course(before, owed, parts, longest_first, at, cost, risk, cent)
-  }
-
-  charges = as_charges(owed)
-  proof order_is_ignored(longest_first, chains, cost, lost, risk)
-  proof ends_by_risk(charges, owed, parts, longest_first, cost, lost, risk)
+  proof order_is_ignored(longest_first, chains, risk)
+  proof priced_fairly(charges, grains, chains, cost, lost, risk)
 
   // This is the risk that the claim asks for.
   prove goes_by_risk(charges, cost, lost, chains, risk)
   charges
+}
+
+// No fire has more grains than it held, or is off by more than two for each chain.
+spec fn is_fair(grains: Map<Int, Int>, chains: [Chain], risk: Risk) -> Bool {
+  every fire_id: Int {
+    own = grains.get(fire_id) else 0
+    exact = chains.sum(chain => chain.grains_to(fire_id, risk))
+    0 <= own <= grains_per_piece * held_by(fire_id, chains)
+      and (own * risk.out_of - exact).abs() <= 2 * chains.size * risk.out_of
+  }
+}
+
+fn grains_by_fire(lost: Quantity, chains: [Chain]) -> Map<Int, Int> {
+  proved require lost <= chains.sum(chain => chain.quantity) and is_longest_first(chains)
+  claim result.values().sum() == grains_per_piece * lost
+  claim every fire_id: Int {
+    result.has(fire_id) == any chain in chains { chain.was_at(fire_id) }
+  }
+
+  spec risk = risk_of(lost, chains)
+  claim is_fair(result, chains, risk)
+
+  proof risk_explains(lost, chains)
+  parts = grains_by_chain(lost, chains)
+  var owed = Map<Int, Int>()
+  for at, chain in chains {
+    // The fires so far owe just what the chains so far were given.
+    invariant owed.values().sum() == parts[..at].sum()
+    invariant every fire_id: Int {
+      owed.has(fire_id) == any done in chains[..at] { done.was_at(fire_id) }
+    }
+
+    invariant every fire_id: Int {
+      0 <= (owed.get(fire_id) else 0) <= grains_per_piece * held_by(fire_id, chains[..at])
+    }
+
+    invariant is_on_course(owed, parts, chains, at, risk)
+
+    spec before = owed
+    charge_chain(edit owed, parts[at], chain)
+    proof stays_on_course(before, owed, parts, chains, at, risk)
+  }
+
+  owed
 }
 
 fn as_charges(owed: Map<Int, Int>) -> List<Charge> {
@@ -245,49 +268,45 @@ spec fn added(before: Map<Int, Int>, after: Map<Int, Int>, fire_id: Int) -> Int 
   (after.get(fire_id) else 0) - (before.get(fire_id) else 0)
 }
 
-fn charge_chain(edit owed: Map<Int, Int>, part: Amount, chain: Chain) {
-  claim owed.values().sum() == (old owed).values().sum() + part.units
+fn charge_chain(edit owed: Map<Int, Int>, part: Int, chain: Chain) {
+  proved require part >= 0
+  claim owed.values().sum() == (old owed).values().sum() + part
   claim every fire_id: Int {
     owed.has(fire_id) == ((old owed).has(fire_id) or chain.was_at(fire_id))
   }
 
   claim every fire_id: Int {
-    0 <= added(old owed, owed, fire_id) <= if chain.was_at(fire_id) { part.units } else { 0 }
+    0 <= added(old owed, owed, fire_id) <= if chain.was_at(fire_id) { part } else { 0 }
   }
 
   claim every fire_id: Int {
     share = added(old owed, owed, fire_id)
-    (share * chain.whole_use() - part.units * chain.use_by(fire_id)).abs() < chain.whole_use()
+    (share * chain.whole_use() - part * chain.use_by(fire_id)).abs() < chain.whole_use()
   }
 
-  spec before = owed
-  charges = by_days(part, [chain])
-  for at, charge in charges {
-    invariant every fire_id: Int {
-      added(before, owed, fire_id) == paid_by(charges[..at], fire_id)
-    }
-
-    invariant every fire_id: Int {
-      owed.has(fire_id)
-        == (before.has(fire_id) or charges[..at].count(done => done.fire_id == fire_id) > 0)
-    }
-
-    owed.get_or_insert(charge.fire_id, 0) += charge.amount.units
-  }
+  add_all(edit owed, apportion(part, use_by_fire([chain])))
 }
 
-fn loss_by_chain(cost: Amount, lost: Quantity, chains: [Chain]) -> List<Amount> {
-  require lost <= chains.sum(chain => chain.quantity)
-  proved require is_longest_first(chains)
-  claim result.size == chains.size and result.sum(part => part.units) == cost.units
-  claim every at, part in result { part.units <= chains[at].worth(cost, lost) }
+fn add_all(edit owed: Map<Int, Int>, shares: Map<Int, Int>) {
+  claim owed.values().sum() == (old owed).values().sum() + shares.values().sum()
+  claim every fire_id: Int {
+    owed.has(fire_id) == ((old owed).has(fire_id) or shares.has(fire_id))
+      and added(old owed, owed, fire_id) == (shares.get(fire_id) else 0)
+  }
+
+  for fire_id, share in shares { owed.get_or_insert(fire_id, 0) += share }
+}
+
+fn grains_by_chain(lost: Quantity, chains: [Chain]) -> List<Int> {
+  proved require lost <= chains.sum(chain => chain.quantity) and is_longest_first(chains)
+  claim result.size == chains.size and result.sum() == grains_per_piece * lost
+  claim every at, part in result { 0 <= part <= grains_per_piece * chains[at].quantity }
 
   spec risk = risk_of(lost, chains)
-  spec cent = lost * risk.out_of
-  claim every at in 0..chains.size { pays_near(result, chains, at, cost, risk, cent) }
+  claim every at in 0..chains.size { pays_near(result, chains, at, risk) }
 
   proof risk_explains(lost, chains)
-  var parts = List<Amount>(), cents_left = cost.units
+  var parts = List<Int>(), grains_left: Int = grains_per_piece * lost
   var quantity_left = chains.sum(chain => chain.quantity)
   var use_left = chains.sum(chain => chain.quantity * chain.days())
   prove every chain in chains { chain.whole_use() == chain.quantity * chain.days_out() } by {
@@ -296,29 +315,28 @@ fn loss_by_chain(cost: Amount, lost: Quantity, chains: [Chain]) -> List<Amount> 
 
   for at, chain in chains {
     invariant quantity_left == chains[at..].sum(later => later.quantity)
-    invariant 0 <= cents_left and cents_left * lost <= cost.units * quantity_left
-    invariant parts.sum(part => part.units) + cents_left == cost.units
+    invariant 0 <= grains_left <= grains_per_piece * min(quantity_left, lost)
+    invariant parts.sum() + grains_left == grains_per_piece * lost
     invariant parts.size == at
-      and every i in 0..at { parts[i].units <= chains[i].worth(cost, lost) }
+      and every i in 0..at { 0 <= parts[i] <= grains_per_piece * chains[i].quantity }
 
     invariant use_left == chains[at..].sum(later => later.whole_use())
-    invariant every i in 0..at { pays_near(parts, chains, i, cost, risk, cent) }
+    invariant every i in 0..at { pays_near(parts, chains, i, risk) }
 
     proof use_is_in_range(chain)
     used = chain.quantity * chain.days()
-    fair = cents_left.mul_div(used, use_left, :half_up) else panic("a part fits if the whole does")
-    prove (fair * use_left - cents_left * used).abs() <= use_left
+    fair = grains_left.mul_div(used, use_left, :half_up) else panic("a part fits if the whole does")
+    prove (fair * use_left - grains_left * used).abs() <= use_left
     quantity_left -= chain.quantity
     use_left -= used
 
     // Rounding mustn't leave the later chains with more than they can bear.
-    least = cents_left - cost.units * min(quantity_left, lost) / lost
-    most = min((cost.units * chain.quantity).ceil_div(lost), cents_left)
-    cents = min(max(fair, least), most)
-    proof rest_is_bearable(cost.units, lost, chain.quantity, quantity_left, cents_left, cents)
-    proof next_pays_near(parts, chains, cost, lost, risk, fair, least, cents)
-    parts.push(Usd.units(cents))
-    cents_left -= cents
+    least = grains_left - grains_per_piece * min(quantity_left, lost)
+    most = min(grains_per_piece * chain.quantity, grains_left)
+    grains = min(max(fair, least), most)
+    proof next_pays_near(parts, chains, lost, risk, fair, least, grains)
+    parts.push(grains)
+    grains_left -= grains
   }
 
   parts

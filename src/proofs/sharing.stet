@@ -1,24 +1,6 @@
 // The lemmas behind sharing's claims.
 part of sharing
 
-// If no fire is named twice, what a fire pays is its one charge, or nothing.
-proof fn one_charge_each(charges: [Charge]) {
-  require every i in 0..charges.size {
-    every j in 0..i { charges[j].fire_id != charges[i].fire_id }
-  }
-
-  claim every fire_id: Int {
-    charges.count(charge => charge.fire_id == fire_id)
-      == if any charge in charges { charge.fire_id == fire_id } { 1 } else { 0 }
-  }
-
-  claim every fire_id: Int {
-    paid_by(charges, fire_id) == 0 or any charge in charges { charge.fire_id == fire_id }
-  }
-
-  claim every charge in charges { paid_by(charges, charge.fire_id) == charge.amount.units }
-}
-
 // ## Finding the risk that explains a loss
 
 proof fn use_is_in_range(chain: Chain) {
@@ -91,259 +73,288 @@ proof fn risk_explains(lost: Int, chains: [Chain]) {
 }
 
 // ## Rounding a loss
-// Here a cent is `cent` units, so that each chain's exact part is a whole number of them.
+// Here a grain is `out_of` units, so that each chain's exact part is a whole number of them.
 
-// What a chain leaves unpaid is no more than the `later` pieces were worth.
-proof fn rest_is_bearable(cost: Int, lost: Int, quantity: Int, later: Int, left: Int, cents: Int) {
-  require cost >= 0 and lost > 0 and later >= 0 and left * lost <= cost * (quantity + later)
-  require cents
-    >= min(left - cost * min(later, lost) / lost, min((cost * quantity).ceil_div(lost), left))
-  claim (left - cents) * lost <= cost * later
+// How much more the chains so far were given than their exact parts.
+spec fn overpaid(parts: [Int], chains: [Chain], risk: Risk) -> Int {
+  parts.sum() * risk.out_of - grains_per_piece * chains.sum(chain => chain.losses(risk))
 }
 
-// How much more the chains so far have paid than their exact parts.
-spec fn overpaid(parts: [Amount], chains: [Chain], cost: Amount, risk: Risk, cent: Int) -> Int {
-  parts.sum(part => part.units) * cent - cost.units * chains.sum(chain => chain.losses(risk))
+// A part is off by at most a grain, and by what makes up for the rounding before it.
+spec fn is_near(paid: Int, exact: Int, ahead: Int, grain: Int) -> Bool {
+  exact - grain - max(ahead, 0) <= paid <= exact + grain + max(-ahead, 0)
 }
 
-// A part is off by at most a cent, and by what makes up for the rounding before it.
-spec fn is_near(paid: Int, exact: Int, ahead: Int, cent: Int) -> Bool {
-  exact - cent - max(ahead, 0) <= paid <= exact + cent + max(-ahead, 0)
-}
-
-spec fn pays_near(
-  parts: [Amount],
-  chains: [Chain],
-  at: Int,
-  cost: Amount,
-  risk: Risk,
-  cent: Int,
-) -> Bool {
+spec fn pays_near(parts: [Int], chains: [Chain], at: Int, risk: Risk) -> Bool {
   0 <= at < min(parts.size, chains.size)
     and is_near(
-      parts[at].units * cent,
-      cost.units * chains[at].losses(risk),
-      overpaid(parts[..at], chains[..at], cost, risk, cent),
-      cent,
+      parts[at] * risk.out_of,
+      grains_per_piece * chains[at].losses(risk),
+      overpaid(parts[..at], chains[..at], risk),
+      risk.out_of,
     )
 }
 
-// One turn of the loop in `loss_by_chain`, where `cents` is about to be added to `parts`.
+// One turn of the loop in `grains_by_chain`, where `grains` is about to be added to `parts`.
 proof fn next_pays_near(
-  parts: [Amount],
+  parts: [Int],
   chains: [Chain],
-  cost: Amount,
   lost: Quantity,
   risk: Risk,
   fair: Int,
   least: Int,
-  cents: Int,
+  grains: Int,
 ) {
   require parts.size < chains.size and is_longest_first(chains) and risk.explains(lost, chains)
 
   spec at = parts.size
-  spec left = cost.units - parts.sum(part => part.units)
+  spec left = grains_per_piece * lost - parts.sum()
   spec whole = chains[at..].sum(chain => chain.whole_use())
 
   require left >= 0 and (fair * whole - left * chains[at].whole_use()).abs() <= whole
   require least
-    == left - cost.units * min(chains[at + 1..].sum(chain => chain.quantity), lost) / lost
-  require cents == min(max(fair, least), min(chains[at].worth(cost, lost), left))
+    == left - grains_per_piece * min(chains[at + 1..].sum(chain => chain.quantity), lost)
+  require grains == min(max(fair, least), min(grains_per_piece * chains[at].quantity, left))
 
-  spec cent = lost * risk.out_of
   claim is_near(
-    cents * cent,
-    cost.units * chains[at].losses(risk),
-    overpaid(parts, chains[..at], cost, risk, cent),
-    cent,
+    grains * risk.out_of,
+    grains_per_piece * chains[at].losses(risk),
+    overpaid(parts, chains[..at], risk),
+    risk.out_of,
   )
 
   spec losses = chains[at..].sum(chain => chain.losses(risk))
-  prove chains[..at].sum(chain => chain.losses(risk)) + losses == cent
-  part_is_near(cost, lost, risk, chains[at..], left, fair, least, cents)
+  prove chains[..at].sum(chain => chain.losses(risk)) + losses == lost * risk.out_of
+  part_is_near(lost, risk, chains[at..], left, fair, least, grains)
 }
 
-// `rest` are the chains that have yet to pay, and `cents` is the part of the first of them.
+// `rest` are the chains that have yet to pay, and `grains` is the part of the first of them.
 proof fn part_is_near(
-  cost: Amount,
   lost: Quantity,
   risk: Risk,
   rest: [Chain],
   left: Int,
   fair: Int,
   least: Int,
-  cents: Int,
+  grains: Int,
 ) {
   require risk.per_day > 0 and risk.out_of > 0 and left >= 0
   require rest.size > 0 and is_longest_first(rest)
 
   spec whole = rest.sum(chain => chain.whole_use())
   spec losses = rest.sum(chain => chain.losses(risk))
-  spec cent = lost * risk.out_of
+  spec grain = risk.out_of
 
-  require losses <= cent
+  require losses <= lost * grain
   require (fair * whole - left * rest[0].whole_use()).abs() <= whole
-  require least == left - cost.units * min(rest[1..].sum(chain => chain.quantity), lost) / lost
-  require cents == min(max(fair, least), min(rest[0].worth(cost, lost), left))
+  require least == left - grains_per_piece * min(rest[1..].sum(chain => chain.quantity), lost)
+  require grains == min(max(fair, least), min(grains_per_piece * rest[0].quantity, left))
 
   claim is_near(
-    cents * cent,
-    cost.units * rest[0].losses(risk),
-    cost.units * losses - left * cent,
-    cent,
+    grains * grain,
+    grains_per_piece * rest[0].losses(risk),
+    grains_per_piece * losses - left * grain,
+    grain,
   )
 
   spec first = rest[0]
   spec used = first.whole_use()
   spec days = first.days_out()
   spec own = first.losses(risk)
-  spec exact = cost.units * own
-  spec ahead = cost.units * losses - left * cent
+  spec exact = grains_per_piece * own
+  spec ahead = grains_per_piece * losses - left * grain
   spec later_quantity = min(rest[1..].sum(chain => chain.quantity), lost)
   use_is_in_range(first)
   shorter_chains(rest[1..], risk, days)
   shorter_chains(rest, risk, days)
-  fair_is_near(cost.units, own, losses, used, whole, left, fair, cent)
-  spec worth = first.worth(cost, lost)
-  mul_monotonic(cost.units * first.quantity, worth * lost, risk.out_of)
-  prove cents * cent >= exact - cent - max(ahead, 0)
+  fair_is_near(grains_per_piece, own, losses, used, whole, left, fair, grain)
+  prove grains * grain >= exact - grain - max(ahead, 0)
   if days * risk.per_day >= risk.out_of {
     prove own == first.quantity * risk.out_of
-    mul_monotonic(cents, worth, cent)
+    mul_monotonic(grains, grains_per_piece * first.quantity, grain)
   } else {
     prove own == risk.per_day * used and losses == risk.per_day * whole
-    prove fair * cent <= exact + cent + max(-ahead, 0)
+    prove fair * grain <= exact + grain + max(-ahead, 0)
     prove losses - own <= later_quantity * risk.out_of
-    mul_monotonic(cost.units * later_quantity, (left - least + 1) * lost, risk.out_of)
   }
 }
 
 proof fn fair_is_near(
-  cost: Int,
+  scale: Int,
   own: Int,
   losses: Int,
   used: Int,
   whole: Int,
   left: Int,
   fair: Int,
-  cent: Int,
+  grain: Int,
 ) {
-  require cost >= 0 and cent > 0 and 0 < used <= whole
+  require scale >= 0 and grain > 0 and 0 < used <= whole
   require (fair * whole - left * used).abs() <= whole and own * whole <= losses * used
 
-  spec ahead = cost * losses - left * cent
-  claim fair * cent >= cost * own - cent - max(ahead, 0)
-  claim if own * whole == losses * used { fair * cent <= cost * own + cent + max(-ahead, 0) }
+  spec ahead = scale * losses - left * grain
+  claim fair * grain >= scale * own - grain - max(ahead, 0)
+  claim if own * whole == losses * used { fair * grain <= scale * own + grain + max(-ahead, 0) }
 
-  mul_monotonic(own * whole, losses * used, cost)
-  mul_monotonic(left * used - whole, fair * whole, cent)
+  mul_monotonic(own * whole, losses * used, scale)
+  mul_monotonic(left * used - whole, fair * whole, grain)
 }
 
-// After `at` chains, no fire is off by more than two cents for each. What the chains have overpaid
+// After `at` chains, no fire is off by more than two grains for each. What the chains have overpaid
 // or underpaid in all is held back from that, since later ones may make up for it.
 spec fn is_on_course(
   owed: Map<Int, Int>,
-  parts: [Amount],
+  parts: [Int],
   chains: [Chain],
   at: Int,
-  cost: Amount,
   risk: Risk,
-  cent: Int,
 ) -> Bool {
   0 <= at <= min(parts.size, chains.size) and every fire_id: Int {
-    ahead = overpaid(parts[..at], chains[..at], cost, risk, cent)
-    exact = chains[..at].sum(chain => chain.loss_to(fire_id, cost, risk))
-    max(ahead, 0) - 2 * at * cent
-      <= (owed.get(fire_id) else 0) * cent - exact
-      <= min(ahead, 0) + 2 * at * cent
+    ahead = overpaid(parts[..at], chains[..at], risk)
+    exact = chains[..at].sum(chain => chain.grains_to(fire_id, risk))
+    max(ahead, 0) - 2 * at * risk.out_of
+      <= (owed.get(fire_id) else 0) * risk.out_of - exact
+      <= min(ahead, 0) + 2 * at * risk.out_of
   }
 }
 
 proof fn stays_on_course(
   before: Map<Int, Int>,
   after: Map<Int, Int>,
-  parts: [Amount],
+  parts: [Int],
   chains: [Chain],
   at: Int,
-  cost: Amount,
   risk: Risk,
-  cent: Int,
 ) {
-  require risk.per_day > 0 and risk.out_of > 0 and cent > 0
-  require pays_near(parts, chains, at, cost, risk, cent)
-  require is_on_course(before, parts, chains, at, cost, risk, cent)
+  require risk.per_day > 0 and risk.out_of > 0
+  require pays_near(parts, chains, at, risk) and is_on_course(before, parts, chains, at, risk)
 
   spec next = chains[at]
 
   require every fire_id: Int {
     share = added(before, after, fire_id)
-    (share * next.whole_use() - parts[at].units * next.use_by(fire_id)).abs() < next.whole_use()
+    (share * next.whole_use() - parts[at] * next.use_by(fire_id)).abs() < next.whole_use()
   }
 
-  claim is_on_course(after, parts, chains, at + 1, cost, risk, cent)
+  claim is_on_course(after, parts, chains, at + 1, risk)
 
   use_is_in_range(next)
-  spec exact = cost.units * next.losses(risk)
-  spec off = parts[at].units * cent - exact
-  prove overpaid(parts[..at + 1], chains[..at + 1], cost, risk, cent)
-    == overpaid(parts[..at], chains[..at], cost, risk, cent) + off
+  spec grain = risk.out_of
+  spec exact = grains_per_piece * next.losses(risk)
+  spec off = parts[at] * grain - exact
+  prove overpaid(parts[..at + 1], chains[..at + 1], risk)
+    == overpaid(parts[..at], chains[..at], risk) + off
   prove every fire_id: Int {
-    min(off, 0) - cent
-      <= added(before, after, fire_id) * cent - next.loss_to(fire_id, cost, risk)
-      <= max(off, 0) + cent
+    min(off, 0) - grain
+      <= added(before, after, fire_id) * grain - next.grains_to(fire_id, risk)
+      <= max(off, 0) + grain
   } by {
     share_is_near(
       exact,
       next.use_by(fire_id),
       next.whole_use(),
-      cent,
-      parts[at].units,
+      grain,
+      parts[at],
       added(before, after, fire_id),
     )
   }
 
   prove every fire_id: Int {
-    chains[..at + 1].sum(chain => chain.loss_to(fire_id, cost, risk))
-      == chains[..at].sum(chain => chain.loss_to(fire_id, cost, risk))
-        + next.loss_to(fire_id, cost, risk)
+    chains[..at + 1].sum(chain => chain.grains_to(fire_id, risk))
+      == chains[..at].sum(chain => chain.grains_to(fire_id, risk)) + next.grains_to(fire_id, risk)
   }
 }
 
-proof fn ends_by_risk(
+// A fire's share of a chain's part is off by no more than the part is, and a grain.
+proof fn share_is_near(exact: Int, used: Int, whole: Int, grain: Int, part: Int, share: Int) {
+  require exact >= 0
+    and grain > 0
+    and 0 <= used <= whole
+    and (share * whole - part * used).abs() < whole
+
+  spec off = part * grain - exact
+  claim min(off, 0) - grain <= share * grain - exact * used / whole <= max(off, 0) + grain
+}
+
+proof fn order_is_ignored(a: [Chain], b: [Chain], risk: Risk) {
+  require is_permutation(a, b)
+  claim a.sum(chain => chain.losses(risk)) == b.sum(chain => chain.losses(risk))
+  claim every fire_id: Int { held_by(fire_id, a) == held_by(fire_id, b) }
+  claim every fire_id: Int {
+    a.sum(chain => chain.grains_to(fire_id, risk)) == b.sum(chain => chain.grains_to(fire_id, risk))
+  }
+}
+
+// ## From grains to cents
+
+proof fn priced_fairly(
   charges: [Charge],
-  owed: Map<Int, Int>,
-  parts: [Amount],
+  grains: Map<Int, Int>,
   chains: [Chain],
   cost: Amount,
   lost: Quantity,
   risk: Risk,
 ) {
-  require risk.explains(lost, chains)
-  require is_on_course(owed, parts, chains, chains.size, cost, risk, lost * risk.out_of)
-  require every fire_id: Int { paid_by(charges, fire_id) == (owed.get(fire_id) else 0) }
+  require risk.explains(lost, chains) and is_fair(grains, chains, risk)
+
+  spec whole = grains_per_piece * lost
+
+  require every fire_id: Int {
+    (paid_by(charges, fire_id) * whole - cost.units * (grains.get(fire_id) else 0)).abs() < whole
+  }
+
+  claim every fire_id: Int {
+    paid_by(charges, fire_id) <= worth_held_by(fire_id, chains, cost, lost)
+  } by {
+    price_is_within(
+      paid_by(charges, fire_id),
+      cost.units,
+      lost,
+      grains.get(fire_id) else 0,
+      held_by(fire_id, chains),
+    )
+  }
+
   claim goes_by_risk(charges, cost, lost, chains, risk)
+
+  prove every fire_id: Int {
+    exact = chains.sum(chain => chain.grains_to(fire_id, risk))
+    (paid_by(charges, fire_id) * (whole * risk.out_of) - cost.units * exact).abs()
+      < whole * risk.out_of + cost.units * (2 * chains.size * risk.out_of)
+  } by {
+    price_is_near(
+      paid_by(charges, fire_id),
+      cost.units,
+      whole,
+      grains.get(fire_id) else 0,
+      chains.sum(chain => chain.grains_to(fire_id, risk)),
+      risk.out_of,
+      2 * chains.size * risk.out_of,
+    )
+  }
 }
 
-proof fn order_is_ignored(a: [Chain], b: [Chain], cost: Amount, lost: Quantity, risk: Risk) {
-  require is_permutation(a, b)
-  claim a.sum(chain => chain.losses(risk)) == b.sum(chain => chain.losses(risk))
-  claim every fire_id: Int {
-    worth_held_by(fire_id, a, cost, lost) == worth_held_by(fire_id, b, cost, lost)
-  }
+proof fn price_is_within(paid: Int, cost: Int, lost: Int, own: Int, held: Int) {
+  require cost >= 0 and lost > 0 and own <= grains_per_piece * held
+  require (paid * (grains_per_piece * lost) - cost * own).abs() < grains_per_piece * lost
+  claim paid <= (cost * held).ceil_div(lost)
 
-  claim every fire_id: Int {
-    a.sum(chain => chain.loss_to(fire_id, cost, risk))
-      == b.sum(chain => chain.loss_to(fire_id, cost, risk))
-  }
+  mul_monotonic(own, grains_per_piece * held, cost)
 }
 
-// A fire's share of a chain's part is off by no more than the part is, and a cent.
-proof fn share_is_near(exact: Int, used: Int, whole: Int, cent: Int, part: Int, share: Int) {
-  require exact >= 0
-    and cent > 0
-    and 0 <= used <= whole
-    and (share * whole - part * used).abs() < whole
+proof fn price_is_near(
+  paid: Int,
+  cost: Int,
+  whole: Int,
+  own: Int,
+  exact: Int,
+  grain: Int,
+  off: Int,
+) {
+  require cost >= 0 and grain > 0
+  require (paid * whole - cost * own).abs() < whole and (own * grain - exact).abs() <= off
+  claim (paid * (whole * grain) - cost * exact).abs() < whole * grain + cost * off
 
-  spec off = part * cent - exact
-  claim min(off, 0) - cent <= share * cent - exact * used / whole <= max(off, 0) + cent
+  mul_monotonic((paid * whole - cost * own).abs() + 1, whole, grain)
+  mul_monotonic((own * grain - exact).abs(), off, cost)
 }
