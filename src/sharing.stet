@@ -235,10 +235,8 @@ fn grains_by_fire(lost: Quantity, chains: [Chain]) -> Map<Int, Int> {
   for at, chain in chains {
     // The fires so far owe just what the chains so far were given.
     invariant owed.values().sum() == parts[..at].sum()
-    invariant every fire_id: Int {
-      owed.has(fire_id) == any done in chains[..at] { done.was_at(fire_id) }
-    }
 
+    // None of them owes more than it held, and rounding doesn't pile up on any.
     invariant every fire_id: Int {
       0 <= (owed.get(fire_id) else 0) <= grains_per_piece * held_by(fire_id, chains[..at])
     }
@@ -309,9 +307,7 @@ fn grains_by_chain(lost: Quantity, chains: [Chain]) -> List<Int> {
   var parts = List<Int>(), grains_left: Int = grains_per_piece * lost
   var quantity_left = chains.sum(chain => chain.quantity)
   var use_left = chains.sum(chain => chain.quantity * chain.days())
-  prove every chain in chains { chain.whole_use() == chain.quantity * chain.days_out() } by {
-    use_is_in_range(chain)
-  }
+  prove every chain in chains { chain.whole_use() == chain.quantity * chain.days_out() }
 
   for at, chain in chains {
     invariant quantity_left == chains[at..].sum(later => later.quantity)

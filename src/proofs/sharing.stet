@@ -123,8 +123,6 @@ proof fn next_pays_near(
     risk.out_of,
   )
 
-  spec losses = chains[at..].sum(chain => chain.losses(risk))
-  prove chains[..at].sum(chain => chain.losses(risk)) + losses == lost * risk.out_of
   part_is_near(lost, risk, chains[at..], left, fair, least, grains)
 }
 
@@ -163,19 +161,18 @@ proof fn part_is_near(
   spec own = first.losses(risk)
   spec exact = grains_per_piece * own
   spec ahead = grains_per_piece * losses - left * grain
-  spec later_quantity = min(rest[1..].sum(chain => chain.quantity), lost)
   use_is_in_range(first)
   shorter_chains(rest[1..], risk, days)
   shorter_chains(rest, risk, days)
   fair_is_near(grains_per_piece, own, losses, used, whole, left, fair, grain)
-  prove grains * grain >= exact - grain - max(ahead, 0)
   if days * risk.per_day >= risk.out_of {
+    // The chain is lost whole, so its limit is its exact part.
     prove own == first.quantity * risk.out_of
     mul_monotonic(grains, grains_per_piece * first.quantity, grain)
   } else {
+    // No later chain is longer, so none reaches its limit, and the rest goes by days alone.
     prove own == risk.per_day * used and losses == risk.per_day * whole
     prove fair * grain <= exact + grain + max(-ahead, 0)
-    prove losses - own <= later_quantity * risk.out_of
   }
 }
 
@@ -338,8 +335,6 @@ proof fn price_is_within(paid: Int, cost: Int, lost: Int, own: Int, held: Int) {
   require cost >= 0 and lost > 0 and own <= grains_per_piece * held
   require (paid * (grains_per_piece * lost) - cost * own).abs() < grains_per_piece * lost
   claim paid <= (cost * held).ceil_div(lost)
-
-  mul_monotonic(own, grains_per_piece * held, cost)
 }
 
 proof fn price_is_near(
@@ -354,7 +349,4 @@ proof fn price_is_near(
   require cost >= 0 and grain > 0
   require (paid * whole - cost * own).abs() < whole and (own * grain - exact).abs() <= off
   claim (paid * (whole * grain) - cost * exact).abs() < whole * grain + cost * off
-
-  mul_monotonic((paid * whole - cost * own).abs() + 1, whole, grain)
-  mul_monotonic((own * grain - exact).abs(), off, cost)
 }
