@@ -3,6 +3,10 @@
 ## Open questions
 - **Which hose leaves a fire?** Lengths have no serial numbers, so the service takes those that
   reached the fire first. Another order would give other chains, and so other charges.
+- **Should a late entry rearrange the ones before it?** It doesn't, so a true handover is refused if
+  a later movement was recorded first and took that hose. Until that movement is withdrawn and
+  entered again, its costs go to the wrong fires. Replaying the entries by date would mend that, but
+  would change charges that fires have already seen.
 - **May days of use put more of a loss on a fire than the gear it held was worth?** The spec asks for
   both a division by days and no charge for gear that a fire couldn't have held. Where they
   disagree, the second wins. Cleaning and repair go by days alone.
@@ -15,6 +19,12 @@
 - **Should a pump's readings be kept as a history?** Only the latest is. So once a meter has been
   replaced, a late entry from before that has to be given in the new meter's numbers. A service
   that's sent with the old meter's number can give a due pump life that it doesn't have.
+- **May a pump's grade be changed after it has gone out again?** It can't be withdrawn then, so a
+  mistyped repair cost stays unless the pump's later movements are withdrawn too.
+- **Are `P-1` and `p-1 ` one pump?** Serials, fires' codes and items' names are compared exactly, and
+  may be just spaces. So a pump can be registered twice, with two meters.
+- **Should accounts be listed?** No route lists them, so to shut someone out an admin needs the id
+  that their account was given, and can't see which accounts another admin has added.
 
 ## Rules that must always hold
 1. The fires' charges add up to the recorded costs, to the cent, and no cost is charged twice.

@@ -26,6 +26,10 @@ Once it prints `ready`, send 40 lengths to one fire for two days, and on to anot
     api /piles/1/grade --json '{"cleaning": {"quantity": 37, "cost": 185.00}, "loss": {"quantity": 3, "cost": 450.00}}'
     api /fires/1/statement    # {"cleaning":37.00,"repair":0.00,"loss":90.00,"total":127.00}
 
+Run `alter role app set enable_seqscan = off` with your role's name, and the same for `jit`. Otherwise,
+after the tables have grown quickly, Postgres may read every lot for a small grade until it next
+analyzes them, and other writes then conflict with that.
+
 ## How costs are shared
 A return may mix gear from several fires. It's sorted into *piles*, one for each kind of hose and one
 for each pump, and each is graded by itself. A pile is made of *chains*: gear that traveled together
@@ -66,7 +70,9 @@ be negative.
 | Proposed handovers, and the pumps left out | `/proposals`, `/fires/:id/needs` |
 
 Lists and charges come 100 at a time, so pass a page's `next` as `?after=`. A body may have 64 KiB.
-Send an `Idempotency-Key` header to make a retry safe.
+Send an `Idempotency-Key` header to make a retry safe, and retry after a 503, which a few writes get
+when dozens arrive at once. List each kind of hose once in a movement: each line of an issue is
+followed by itself, and a movement of tens of thousands of those can run out of time.
 
 ## What's proved, and what's tested
 The rules are in NOTES.md.
