@@ -7,8 +7,8 @@
   a later movement was recorded first and took that hose. Until that movement is withdrawn and
   entered again, its costs go to the wrong fires. Replaying the entries by date would mend that, but
   would change charges that fires have already seen.
-- **May days of use put more of a loss on a fire than the gear it held was worth?** The spec asks for
-  both a division by days and no charge for gear that a fire couldn't have held. Where they
+- **May days of use put more of a loss on a fire than the gear it held was worth?** The spec asks
+  for both a division by days and no charge for gear that a fire couldn't have held. Where they
   disagree, the second wins. Cleaning and repair go by days alone.
 - **What is a pump's remaining life?** It's taken to be the running hours until its next service.
   There's no calendar interval, and no age at which a pump retires.
@@ -21,8 +21,8 @@
   that's sent with the old meter's number can give a due pump life that it doesn't have.
 - **May a pump's grade be changed after it has gone out again?** It can't be withdrawn then, so a
   mistyped repair cost stays unless the pump's later movements are withdrawn too.
-- **Are `P-1` and `p-1 ` one pump?** Serials, fires' codes and items' names are compared exactly, and
-  may be just spaces. So a pump can be registered twice, with two meters.
+- **Are `P-1` and `p-1 ` one pump?** Serials, fires' codes and items' names are compared exactly,
+  and may be just spaces. So a pump can be registered twice, with two meters.
 - **Should accounts be listed?** No route lists them, so to shut someone out an admin needs the id
   that their account was given, and can't see which accounts another admin has added.
 
@@ -38,8 +38,8 @@
 
 ## Other rules
 - A stay's days run from the day that gear arrives to the day that it leaves, and are at least one.
-- Odd cents go to the shares that lost the most in rounding, and in a tie to the earliest fire in the
-  first chain. For a loss over several chains, a tie may go to any of the tied fires.
+- Odd cents go to the shares that lost the most in rounding, and in a tie to the earliest fire in
+  the first chain. For a loss over several chains, a tie may go to any of the tied fires.
 - A date has to be in 2000 or later, and to have begun somewhere on Earth.
 - A movement may be recorded late, but takes only gear that had arrived by its day and that no other
   movement has taken. It doesn't rearrange earlier entries, so withdraw any that are in its way.

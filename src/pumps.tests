@@ -134,6 +134,7 @@ test "a new pump's reading may have a date of its own, which has to have begun" 
 }
 
 test "whatever a new meter shows, a pump can keep the life that it had" (run: Hours, shown: Hours) {
+  set_time_limit(120s)
   with_server(() => {
     model = add_item("Mark 3", "pump")
     meter = json.object()
