@@ -37,8 +37,8 @@ def post(path, **body):
     return call("POST", path, body)
 
 
-def at_once(work, inputs):
-    with ThreadPoolExecutor(8) as pool:
+def at_once(work, inputs, callers=8):
+    with ThreadPoolExecutor(callers) as pool:
         return list(pool.map(work, inputs))
 
 
@@ -60,8 +60,8 @@ def busy_day(fires, hose):
         back = post("/returns", on="2020-07-03", loads=[{"from_fire_id": second, "hose": gear}])
         post(f"/piles/{back['lines'][0]['pile_id']}/grade", repair={"quantity": 1, "cost": 10})
 
-    at_once(trip, range(100))
-    return 1000
+    at_once(trip, range(FIRES - 1), callers=48)
+    return 10 * (FIRES - 1)
 
 
 def largest_pile(fires, hose):
