@@ -70,9 +70,9 @@ be negative.
 | Proposed handovers, and the pumps left out | `/proposals`, `/fires/:id/needs` |
 
 Lists and charges come 100 at a time, so pass a page's `next` as `?after=`. A body may have 64 KiB.
-Send an `Idempotency-Key` header to make a retry safe, and retry after a 503, which a few writes get
-when dozens arrive at once. List each kind of hose once in a movement: each line of an issue is
-followed by itself, and a movement of tens of thousands of those can run out of time.
+Send an `Idempotency-Key` header to make a retry safe. List each kind of hose once in a movement:
+each line of an issue is followed by itself, and moving tens of thousands of those can run out of
+time, with 503.
 
 ## What's proved, and what's tested
 The rules are in NOTES.md.

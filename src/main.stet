@@ -71,6 +71,10 @@ pub fn main() {
   // Transactions behave as if they ran one at a time, across all copies of the server. So what a
   // handler has checked is still true when it commits.
   var opened = db.open_from_settings(db.all_serializable())
+
+  // New rows share their indexes' last pages, so even unrelated writes conflict often. Keep trying
+  // for as long as the request has.
+  opened.max_attempts = 10_000
   opened.migrate<database.Migrations>()
 
   // Up to four cores serve requests. They share what's created above, and the database's
