@@ -54,6 +54,16 @@ pub fn read_meter(pump_id: Int, hours: Int, on: Str) -> Reply {
   admin().post("/pumps/{pump_id}/readings", body)
 }
 
+pub fn service(pump_id: Int, hours: Int, on: Str) -> Reply {
+  body = json.object().put("meter_hours", hours).put("on", on).finish()
+  admin().post("/pumps/{pump_id}/services", body)
+}
+
+pub fn correct_meter(pump_id: Int, hours: Int, on: Str, serviced_at: Int) -> Reply {
+  body = json.object().put("meter_hours", hours).put("on", on).put("serviced_at", serviced_at)
+  admin().put("/pumps/{pump_id}/meter", body.finish())
+}
+
 // These two return a member of a movement's JSON.
 pub fn hose(item_id: Int, quantity: Int) -> Text {
   `"hose":[` + json.object().put("item_id", item_id).put("quantity", quantity).finish() + "]"
