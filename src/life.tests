@@ -1,6 +1,7 @@
 // A pump is never given life that it doesn't have, however late its paperwork is.
 import json
 import keys
+import random
 import time
 import server/scenarios
 import ./scene {
@@ -84,5 +85,66 @@ test "a service has to be later than every correction, even after one with an ea
 
     uncorrected = register("P-2", 90, "2026-07-01")
     expect service(uncorrected, 85, "2026-06-30").int_at("hours_left") == 95
+  })
+}
+
+// ## A real pump
+
+// A true reading or service, which hasn't been entered yet.
+data Paper { route: Text, body: Text }
+
+// What happens to pump 1 in the field, whatever the server has been told. `zone` is its offset from
+// UTC, and `worn` is how long it has run since its last service.
+type RealPump { rng: random.Rng, zone: Duration, shown: Int, worn: Int, late: List<Paper> = [] }
+
+fn RealPump.today(self) -> Text { "{time.date(Clock.now() + @zone)}" }
+
+// Half of the time it runs without a stop.
+fn RealPump.run(edit self) {
+  hours = 1 + @rng.below(30)
+  running = if @rng.below(2) == 0 { hours } else { @rng.below(hours) }
+  scenarios.move_clock(1h * hours)
+  @shown += running
+  @worn += running
+}
+
+fn RealPump.write_down(edit self, route: Str) {
+  body = json.object().put("meter_hours", @shown).put("on", @today())
+  @late.push(Paper { route, body: body.finish() })
+}
+
+fn RealPump.replace_meter(edit self) {
+  @shown = if @rng.below(2) == 0 { 0 } else { @rng.below(200) }
+  expect correct_meter(1, @shown, @today(), @shown - @worn).status() == 200
+}
+
+fn RealPump.enter_any_paper(edit self) {
+  if @late.is_empty() { return }
+  paper = @late.swap_remove(@rng.below(@late.size))
+  expect admin().post("/pumps/1/{paper.route}", paper.body).status() is 200 | 409
+}
+
+test "however late its papers are, a pump is never sure of more life than it has" (seed: u32) {
+  set_time_limit(120s)
+  var rng = random.new(seed)
+  (zone, shown) = (1h * (rng.below(27) - 12), rng.below(100))
+  var real = RealPump { rng, zone, shown, worn: shown }
+  with_server(() => {
+    add_job(1000)  // No pump lasts that long, so it's always listed as unplaced.
+    send_to_fire(register("P-1", shown, real.today()), shown, real.today())
+    for _ in 0..80 {
+      match real.rng.below(12) {
+        0..=3 => real.run()
+        4..=6 => real.write_down("readings")
+        7..=8 => {
+          real.worn = 0
+          real.write_down("services")
+        }
+        9 => real.replace_meter()
+        else => for _ in 0..2 { real.enter_any_paper() }
+      }
+
+      expect admin().get("/proposals").int_at("unplaced_pumps.0.sure_hours_left") <= 100 - real.worn
+    }
   })
 }
