@@ -1,6 +1,10 @@
 # Notes
 
 ## Open questions
+- **Does registering a pump with a negative `serviced_at` count as a correction?** It does here,
+  since it says that the meter has been replaced, and a late service with the old meter's number
+  would break rule 4. Any other registration doesn't. So if a pump was given a used meter before it
+  was registered, send a correction too.
 - **Which hose leaves a fire?** Lengths have no serial numbers, so the service takes those that
   reached the fire first. Another order would give other chains, and so other charges.
 - **Should a late entry rearrange the ones before it?** It doesn't, so a true handover is refused if
@@ -16,9 +20,6 @@
   run day and night since the last reading. A reading has a date but no time or zone, so that's
   counted from when its day began at the date line. Even a new reading thus costs a pump up to two
   days of life, which would be less if readings had a time.
-- **Should a pump's readings be kept as a history?** Only the latest is. So once a meter has been
-  replaced, a late entry from before that has to be given in the new meter's numbers. A service
-  that's sent with the old meter's number can give a due pump life that it doesn't have.
 - **May a pump's grade be changed after it has gone out again?** It can't be withdrawn then, so a
   mistyped repair cost stays unless the pump's later movements are withdrawn too.
 - **Are `P-1` and `p-1 ` one pump?** Serials, fires' codes and items' names are compared exactly,
@@ -30,7 +31,8 @@
 1. The fires' charges add up to the recorded costs, to the cent, and no cost is charged twice.
 2. A fire is never charged for losses found in gear that it couldn't have held.
 3. Costs are divided by days of use, and no fire is ever paid for using gear.
-4. A pump that's due for service is never proposed for a direct handover.
+4. A pump that's due for service is never proposed for a direct handover, and no late service gives
+   a pump life that it doesn't have.
 5. Gear never appears or vanishes: all that a fire got is still there, handed over or returned, and
    a pump is in one place at a time.
 6. Only supply officers record movements, and only warehouse staff grade. An admin may do both.
@@ -50,6 +52,7 @@
 - A repair doesn't count as a service.
 - If a new pump's reading has no date, it gets the earliest that's still today anywhere. That may be
   the caller's yesterday, so send `on` if a lower reading from today is still to be entered.
+- No history of a pump's readings is kept, only the latest.
 - A meter can't run backward. A lower reading from the same day or earlier changes nothing.
 - A fire that's winding down offers all of its gear, and its own needs are ignored.
 - All that a fire holds counts toward its need, even a pump that's due.

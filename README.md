@@ -61,6 +61,10 @@ Anyone with a token can read, and an admin can do everything. A movement lists i
 For a new meter, `serviced_at` is what it shows less the hours run since the last service, and so may
 be negative.
 
+A service that's dated on or before the day of any of that pump's corrections gets 409,
+`before_correction`, since its number could be another meter's. Send it as a correction's
+`serviced_at` instead. Corrections that were saved before this rule was added aren't known.
+
 | To see | `GET` |
 |-|-|
 | Lists | `/fires`, `/items`, `/pumps`, `/movements`, `/piles`, `/piles?is_graded=false` |

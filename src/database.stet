@@ -246,5 +246,6 @@ pub Migrations is db.Schema {
           check (id <> 1 or token_hash is null)
         """,
     ),
+    db.step("remember_pump_corrections", "alter table pump add corrected_on date"),
   ]
 }

@@ -81,7 +81,7 @@ test "a service has to be later than every correction, even after one with an ea
     before = admin().get("/pumps/{id}").body
     refused = service(id, 90, "2026-07-04")
     expect refusal(refused) == "409 before_correction" and admin().get("/pumps/{id}").body == before
-    expect refused.contains("2026-07-06") and refused.contains("serviced_at")
+    expect refused.contains("on 2026-07-06,") and refused.contains("serviced_at")
 
     uncorrected = register("P-2", 90, "2026-07-01")
     expect service(uncorrected, 85, "2026-06-30").int_at("hours_left") == 95

@@ -3,19 +3,22 @@ import sql { Row }
 import time { Date }
 import ./values { Hours, PositiveHours, ServicedAt }
 
-// `service_due_at` is what the meter will show when the pump is due.
+// `service_due_at` is what the meter will show when the pump is due. A number from `corrected_on`
+// or earlier may be another meter's.
 pub type Meter {
   pub readonly service_interval: PositiveHours,
   pub readonly meter_hours: Hours,
   pub readonly read_on: Date,
   pub readonly service_due_at: Int,
+  pub readonly corrected_on: Date?,
 }
   // No pump has more life than a service would give it now.
   claim @service_due_at <= @meter_hours + @service_interval
 
 pub Meter is Row
 
-// Returns none if the last service is yet to come.
+// Returns none if the last service is yet to come. One from before the meter's zero shows that the
+// meter has been replaced, so that counts as a correction.
 pub fn Meter.of(
   interval: PositiveHours,
   hours: Hours,
@@ -28,6 +31,7 @@ pub fn Meter.of(
       and made.read_on == on
       and made.service_interval == interval
       and made.serviced_at() == serviced_at
+      and made.corrected_on == (if serviced_at < 0 { some(on) } else { none })
   }
 
   if serviced_at > hours { return none }
@@ -36,7 +40,28 @@ pub fn Meter.of(
     meter_hours: hours,
     read_on: on,
     service_due_at: serviced_at + interval,
+    corrected_on: if serviced_at < 0 { some(on) } else { none },
   }
+}
+
+// Only the interval is kept from the meter that was wrong, and the day of a later correction.
+pub fn Meter.corrected(self, hours: Hours, on: Date, serviced_at: ServicedAt) -> Meter? {
+  claim (result is none) == (serviced_at > hours)
+
+  next = try Meter.of(@service_interval, hours, on, serviced_at)
+  Meter { ..next, corrected_on: @correction_since(on) else on }
+}
+
+// The day of the latest correction, if that's `day` or later.
+pub fn Meter.correction_since(self, day: Date) -> Date? {
+  claim result == (if @is_in_doubt_on(day) { @corrected_on } else { none })
+
+  latest = try @corrected_on
+  if day > latest { none } else { latest }
+}
+
+pub spec fn Meter.is_in_doubt_on(self, day: Date) -> Bool {
+  @corrected_on is some(latest) and day <= latest
 }
 
 pub spec fn Meter.serviced_at(self) -> Int { @service_due_at - @service_interval }
@@ -66,6 +91,7 @@ pub spec fn Meter.takes_in(self, before: Meter, hours: Int, on: Date) -> Bool {
   @meter_hours == max(before.meter_hours, hours)
     and @read_on == (if on > before.read_on { on } else { before.read_on })
     and @service_interval == before.service_interval
+    and @corrected_on == before.corrected_on
 }
 
 // Returns none if the meter would have had to run backward. Paperwork can arrive late, so an older
@@ -90,6 +116,7 @@ pub fn Meter.with_reading(self, hours: Hours, on: Date) -> Meter? {
 // A service may be recorded after the pump has run on, so its life is counted from the service's
 // own reading, and not from the latest. One from before the last service changes nothing.
 pub fn Meter.with_service(self, hours: Hours, on: Date) -> Meter? {
+  proved require not @is_in_doubt_on(on)
   claim (result is none) == @contradicts(hours, on)
   claim if result is some(next) {
     next.takes_in(self, hours, on) and next.serviced_at() == max(@serviced_at(), hours)

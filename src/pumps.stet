@@ -83,9 +83,9 @@ fn register_pump(keeper: Storekeeper, edit tx: Tx, new: NewPump) -> Created<Pump
   catalog.check_kind(edit tx, new.item_id, :pump)
   added = tx.execute_one<Pump>("""
     insert into {keeper.pumps()}
-      (item_id, serial, service_interval, meter_hours, read_on, service_due_at)
+      (item_id, serial, service_interval, meter_hours, read_on, service_due_at, corrected_on)
     values ({new.item_id}, {new.serial}, {gauge.service_interval}, {gauge.meter_hours},
-      {gauge.read_on}, {gauge.service_due_at})
+      {gauge.read_on}, {gauge.service_due_at}, {gauge.corrected_on})
     on conflict (item_id, serial) do nothing returning *
     """)
   pump = added else fail error.conflict("That pump is already registered.", code: "serial_taken")
@@ -128,6 +128,16 @@ fn add_reading(officer: Officer, edit tx: Tx, id: Int, reading: Reading) -> Pump
   record_reading(officer, edit tx, id, reading).view()
 }
 
+fn before_correction(corrected_on: Date) -> error.Error {
+  // A message can hold numbers, but no date or padded text.
+  Date { year, month, day } = corrected_on
+  on: error.Sentence = "{year}-{month / 10}{month % 10}-{day / 10}{day % 10}"
+  error.conflict(
+    "The meter was corrected on {on}, so send this service as a correction's serviced_at.",
+    code: "before_correction",
+  )
+}
+
 fn add_service(keeper: Storekeeper, edit tx: Tx, id: Int, reading: Reading) -> PumpView {
   claim before save_meter(_, _, pump, next) {
     next.takes_in(pump.meter, reading.meter_hours, reading.on)
@@ -136,6 +146,7 @@ fn add_service(keeper: Storekeeper, edit tx: Tx, id: Int, reading: Reading) -> P
 
   values.check_has_come(reading.on)
   pump = find(edit tx, id)
+  if pump.meter.correction_since(reading.on) is some(day) { fail before_correction(day) }
   next = pump.meter.with_service(reading.meter_hours, reading.on) else fail pump.ran_backward()
   save_meter(edit tx, keeper.pumps(), pump, next).view()
 }
@@ -144,7 +155,6 @@ data Correction is Json { meter_hours: Hours, on: Day, serviced_at: ServicedAt }
 
 // This is the only way to wind a meter back, as after a mistyped reading or a new meter.
 fn correct_meter(keeper: Storekeeper, edit tx: Tx, id: Int, new: Correction) -> PumpView {
-  // Only the interval is kept from the meter that was wrong.
   claim before save_meter(_, _, pump, next) {
     next.meter_hours == new.meter_hours
       and next.read_on == new.on
@@ -152,10 +162,16 @@ fn correct_meter(keeper: Storekeeper, edit tx: Tx, id: Int, new: Correction) -> 
       and next.service_interval == pump.meter.service_interval
   }
 
+  // The days in doubt are those up to this correction or any other, whatever order they came in.
+  claim before save_meter(_, _, pump, next) {
+    every day: Date {
+      next.is_in_doubt_on(day) == (day <= new.on or pump.meter.is_in_doubt_on(day))
+    }
+  }
+
   values.check_has_come(new.on)
   pump = find(edit tx, id)
-  next = Meter.of(pump.meter.service_interval, new.meter_hours, new.on, new.serviced_at)
-    else fail future_service()
+  next = pump.meter.corrected(new.meter_hours, new.on, new.serviced_at) else fail future_service()
   save_meter(edit tx, keeper.pumps(), pump, next).view()
 }
 

@@ -50,7 +50,7 @@ data Line { item_id: Int, pump_id: Int?, quantity: Int, meter_hours: Int = 0 }
 
 data Grade { is_lost: Bool, charges: List<Charge> }
 
-data Gauge { hours: Int, day: Int, serviced_at: Int }
+data Gauge { hours: Int, day: Int, serviced_at: Int, correction_days: List<Int> }
 
 // Every pump's interval is 500 hours. It's always day 29, in its 24th hour at the date line.
 fn Gauge.sure_hours_left(self) -> Int { 500 - (@hours - @serviced_at) - 24 * (30 - @day) }
@@ -316,7 +316,15 @@ fn Season.read_or_service(edit self, day: Int) {
   is_backward = (day > last.day and hours < last.hours) or (day < last.day and hours > last.hours)
   body = json.object().put("meter_hours", hours).put("on", date_of(day)).finish()
   reply = admin().post("/pumps/{id}/{if is_service { "services" } else { "readings" }}", body)
-  if not @ended("meter", reply, if is_backward { "409 meter_backward" } else { none }) { return }
+  refused: Str? = if is_service and last.correction_days.any(corrected => day <= corrected) {
+    "409 before_correction"
+  } else if is_backward {
+    "409 meter_backward"
+  } else {
+    none
+  }
+
+  if not @ended("meter", reply, refused) { return }
   @gauges[id].note(hours, day)
   if is_service { @gauges[id].serviced_at = max(last.serviced_at, hours) }
 }
@@ -324,10 +332,9 @@ fn Season.read_or_service(edit self, day: Int) {
 fn Season.correct(edit self, id: Int, day: Int) {
   serviced_at = @rng.below(900)
   hours = serviced_at + if @rng.below(4) == 0 { 500 } else { @rng.below(100) }
-  body = json.object().put("meter_hours", hours).put("on", date_of(day))
-  expect admin().put("/pumps/{id}/meter", body.put("serviced_at", serviced_at).finish()).status()
-    == 200
-  @gauges[id] = Gauge { hours, day, serviced_at }
+  expect scene.correct_meter(id, hours, date_of(day), serviced_at).status() == 200
+  correction_days = (@gauges.get(id)?.correction_days else []) + [day]
+  @gauges[id] = Gauge { hours, day, serviced_at, correction_days }
 }
 
 fn Season.change_status(edit self) {
@@ -461,6 +468,7 @@ test "a long season reaches every outcome, and the server agrees with the model 
     "issue: done",
     "loss at a limit",
     "lost pump",
+    "meter: 409 before_correction",
     "meter: 409 meter_backward",
     "meter: done",
     "pump proposed",
