@@ -58,6 +58,9 @@ Anyone with a token can read, and an admin can do everything. A movement lists i
 | | `PUT /pumps/:id/meter` | `meter_hours`, `on`, `serviced_at`, to correct a mistake or record a new meter |
 | | `POST` or `DELETE /piles/:id/grade` | Any of `cleaning`, `repair` and `loss`, each with a `quantity` and its total `cost` in dollars |
 
+To put a grade right, withdraw it and grade the pile anew. That works after a pump has gone out
+again, but a loss then gets 409, `moved_again`.
+
 For a new meter, `serviced_at` is what it shows less the hours run since the last service, and so may
 be negative.
 
@@ -117,8 +120,9 @@ nothing of what's then saved or sent.
 - A new cost is charged only to fires in its pile's chains, and a loss to none for more than it
   held, give or take a cent for each chain. The database traces those chains itself. After that, the
   cost can only be withdrawn whole.
+- A new loss isn't of a pump that has been issued since that return.
 
-The last two aren't checked of rows that were saved before those rules were added.
+The last three aren't checked of rows that were saved before those rules were added.
 
 **Only tested:** the SQL that feeds those functions and saves their answers, and with it that the
 earliest lots leave first; that a new pump is saved with the numbers that were sent; that proposals

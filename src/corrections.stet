@@ -6,7 +6,6 @@ import server/http
 import server/verbs { Verbs }
 import ./access { Officer, Storekeeper, User }
 import ./piles
-import ./pumps
 
 pub fn add_routes(edit router: http.Router<User>) {
   router.change("DELETE /movements/:id", withdraw_movement)
@@ -29,6 +28,17 @@ fn withdraw_movement(officer: Officer, edit tx: Tx, id: Int) {
     fail error.conflict("Pile {pile_id} has been graded.", code: "already_graded")
   }
 
+  // An issue has no source, so a returned pump's lot doesn't show that it has gone out again.
+  reissued = tx.one<Int>("""
+    select lot.id from {access.lots()}
+    where lot.movement_id = {id} and exists (
+      select 1 from {access.lots()} later where later.pump_id = lot.pump_id and later.id > lot.id)
+    limit 1
+    """)
+  if reissued is not none {
+    fail error.conflict("One of those pumps has been issued again.", code: "moved_again")
+  }
+
   // The lots go before their sources are refilled, or a pump would briefly be at two fires.
   removed =
     tx.execute_all<Removed>("delete from {officer.lots()} where movement_id = {id} returning *")
@@ -46,12 +56,7 @@ data Removed is sql.Row { source_id: Int?, quantity: Int }
 
 // Each cost takes its charges with it, and the pile can then be graded again.
 fn withdraw_grade(keeper: Storekeeper, edit tx: Tx, id: Int) {
-  pile = piles.find(edit tx, id)
-  if pile.graded_by is none { fail error.not_found() }
-  if pile.pump_id is some(pump_id) and pumps.whereabouts(edit tx, pump_id).pile_id != id {
-    fail error.conflict("That pump has been issued again.", code: "moved_again")
-  }
-
+  if piles.find(edit tx, id).graded_by is none { fail error.not_found() }
   tx.execute("delete from {keeper.costs()} where pile_id = {id}")
   tx.execute("update {keeper.piles()} set graded_by = null where id = {id}")
   tx.log_after_commit("account {keeper.account_id} withdrew the grade of pile {id}")

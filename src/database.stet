@@ -247,5 +247,16 @@ pub Migrations is db.Schema {
         """,
     ),
     db.step("remember_pump_corrections", "alter table pump add corrected_on date"),
+    db_rules.on_insert(
+      "lost_pump_was_not_reissued",
+      "cost",
+      """
+        new.kind <> 'loss' or not exists (
+          select 1 from pile
+            join lot later on later.pump_id = pile.pump_id
+            join lot returned on returned.pile_id = pile.id
+          where pile.id = new.pile_id and later.id > returned.id)
+        """,
+    ),
   ]
 }

@@ -156,6 +156,16 @@ test "a saved charge can't be moved to another fire, or have its chains changed 
   })
 }
 
+test "a pump that has been reissued can't be charged as lost earlier" {
+  with_server(() => {
+    (alder, gear) = (add_fire("Alder"), pump(add_pump(add_item("Mark 3", "pump"), "P-1"), 0))
+    _ = (issue(alder, 1, gear), scene.grade(send_back(2, [(alder, copy gear)]), `{}`))
+    expect issue(alder, 3, gear).status() == 201
+    expect save_cost("loss", 1, [(alder, 100)]) == "lost_pump_was_not_reissued"
+    expect save_cost("repair", 1, [(alder, 100)]) == "saved"
+  })
+}
+
 test "no token can be stored for the first admin" {
   with_server(() => {
     _ = scene.add_account("ada", "admin")

@@ -8,6 +8,7 @@ import server/row
 import server/verbs { Verbs }
 import ./access { Storekeeper, User }
 import ./piles { Pile }
+import ./pumps
 import ./sharing { Chain, Charge }
 import ./values { Amount, Quantity, Usd }
 
@@ -38,6 +39,12 @@ fn grade_pile(keeper: Storekeeper, edit tx: Tx, id: Int, findings: Findings) -> 
   pile = piles.find(edit tx, id)
   if pile.graded_by is not none {
     fail error.conflict("That pile has been graded.", code: "already_graded")
+  }
+
+  if findings.loss is not none
+      and pile.pump_id is some(pump_id)
+      and pumps.whereabouts(edit tx, pump_id).pile_id != id {
+    fail error.conflict("That pump has been issued again, so it wasn't lost.", code: "moved_again")
   }
 
   chains = piles.chains_of(edit tx, id)

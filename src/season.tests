@@ -232,12 +232,20 @@ fn Season.return_gear(edit self, day: Int) {
   }
 }
 
-fn Season.grade_pile(edit self) {
+fn Season.grade_some_pile(edit self) {
   id = @rng.choice(@pile_ids().filter(each => not @grades.has(each))) else return
   pile = @pieces_at(:pile(id))
-  is_lost = @rng.below(if pile[0].pump_id is none { 2 } else { 3 }) == 0
+
+  // Only a large loss, among pieces that were out for different times, can reach a limit.
+  is_uneven = pile.any(piece => piece.days_out() != pile[0].days_out())
+  is_lost = is_uneven or @rng.below(if pile[0].pump_id is none { 2 } else { 3 }) == 0
+  @grade_pile(id, is_lost)
+}
+
+fn Season.grade_pile(edit self, id: Int, is_lost: Bool) {
+  pile = @pieces_at(:pile(id))
   kinds: List<Str> = if is_lost { ["cleaning", "repair", "loss"] } else { ["cleaning", "repair"] }
-  quantity = 1 + max(@rng.below(pile.size), @rng.below(pile.size))  // Large losses reach a limit.
+  quantity = if @rng.below(2) == 0 { max(pile.size - 1, 1) } else { 1 + @rng.below(pile.size) }
   dollars = 1000 + @rng.below(9000)
   var findings = json.object()
   for kind in kinds {
@@ -245,7 +253,9 @@ fn Season.grade_pile(edit self) {
   }
 
   reply = admin().post("/piles/{id}/grade", findings.finish())
-  _ = @ended("grade", reply, none)
+  is_found = is_lost and @is_out_again(id)
+  if not @ended("grade", reply, if is_found { "409 moved_again" } else { none }) { return }
+  if @is_out_again(id) { @seen.add("grade of a pump that's out again") }
 
   days = pile.map(piece => F64(piece.days_out()))
   chances = chances_of_loss(pile, quantity)
@@ -281,24 +291,42 @@ fn Season.is_out_again(self, pile_id: Int) -> Bool {
   @last_place(pump_id)?.place != some(Place.pile(pile_id))
 }
 
-// Few piles are of a pump that's out again, so those get an extra chance.
-fn Season.withdraw_grade(edit self) {
-  wants_refusal = @rng.below(3) == 0
-  id = @rng.choice(@grades.keys().filter(each => not wants_refusal or @is_out_again(each)))
-    else return
-  reply = admin().delete("/piles/{id}/grade")
-  if @ended("withdraw a grade", reply, if @is_out_again(id) { "409 moved_again" } else { none }) {
-    _ = @grades.swap_remove(id)
-  }
+fn Season.withdraw_grade(edit self, id: Int) {
+  _ = @ended("withdraw a grade", admin().delete("/piles/{id}/grade"), none)
+  _ = @grades.swap_remove(id)
 }
 
-fn Season.withdraw_movement(edit self) {
-  id = @rng.choice(@movement_ids.last_items(12)) else return
+fn Season.return_of(self, pile_id: Int) -> Int {
+  @pieces_at(:pile(pile_id))[0].last_stop().movement_id
+}
+
+// Few piles are of a pump that's out again, so those get an extra chance.
+fn Season.withdraw_some_grade(edit self) {
+  wants_pump = @rng.below(2) == 0
+  id = @rng.choice(@grades.keys().filter(each => not wants_pump or @is_out_again(each))) else return
+  @withdraw_grade(id)
+  if not @is_out_again(id) { return }
+
+  // Once its return has no grade left, try what the later issue alone rules out.
+  for other in @grades.keys().filter(each => @return_of(each) == @return_of(id)) {
+    @withdraw_grade(other)
+  }
+
+  @withdraw_movement(@return_of(id))
+  @grade_pile(id, is_lost: true)
+}
+
+fn Season.withdraw_movement(edit self, id: Int) {
   moved = @pieces.filter(piece => piece.stops.any(stop => stop.movement_id == id))
   refused: Str? = if moved.any(piece => piece.last_stop().movement_id != id) {
     "409 moved_again"
   } else if moved.any(piece => piece.last_stop().place is :pile(pile_id) and @grades.has(pile_id)) {
     "409 already_graded"
+  } else if moved.any(
+    piece => piece.last_stop().place is :pile(pile_id) and @is_out_again(pile_id)
+  ) {
+    @seen.add("return of a pump that's out again")
+    "409 moved_again"
   } else {
     none
   }
@@ -439,9 +467,9 @@ fn Season.play(edit self, turns: Int) {
       0..=2 => @issue_gear(day)
       3..=7 => @pass_gear_on(day)
       8..=10 => @return_gear(day)
-      11..=13 => @grade_pile()
-      14 => @withdraw_grade()
-      15..=17 => @withdraw_movement()
+      11..=13 => @grade_some_pile()
+      14 => @withdraw_some_grade()
+      15..=17 => if @rng.choice(@movement_ids.last_items(12)) is some(id) { @withdraw_movement(id) }
       18..=19 => @read_or_service(day)
       20 => @correct(@some_pump(), day)
       21 => @change_status()
@@ -461,6 +489,8 @@ test "a long season reaches every outcome, and the server agrees with the model 
   with_server(() => season.play(700))
   expect season.seen.keys().sorted() == [
     "due pump left out",
+    "grade of a pump that's out again",
+    "grade: 409 moved_again",
     "grade: done",
     "handover: 409 not_held",
     "handover: done",
@@ -472,10 +502,10 @@ test "a long season reaches every outcome, and the server agrees with the model 
     "meter: 409 meter_backward",
     "meter: done",
     "pump proposed",
+    "return of a pump that's out again",
     "return: 409 not_held",
     "return: done",
     "scarce hose",
-    "withdraw a grade: 409 moved_again",
     "withdraw a grade: done",
     "withdraw a movement: 409 already_graded",
     "withdraw a movement: 409 moved_again",
