@@ -112,6 +112,8 @@ nothing of what's then saved or sent.
 
 **Checked by the database** at each commit (src/database.stet):
 - Account 1 has no token but `ADMIN_TOKEN`.
+- No new serial of a model, fire's code or item's name matches a saved one, ignoring the case of A
+  to Z and the blanks at either end.
 - Each cost equals its charges, and a pile has at most one cost of each kind.
 - Gear that reached a place is still there or has moved on, a pile equals its lots, and no pump is
   at two fires or has more life than its interval.

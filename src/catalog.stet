@@ -7,7 +7,7 @@ import server/http { Created, SignedIn }
 import server/row_ids { Id }
 import server/verbs { Verbs }
 import ./access { Items, Storekeeper, User }
-import ./values { Name, Paging }
+import ./values { Label, Paging }
 
 pub fn add_routes(edit router: http.Router<User>) {
   router.change("POST /items", add_item)
@@ -20,12 +20,12 @@ pub Kind is Json
 pub Kind is Row
 
 data Item is Json, Row { id: Id<Items>, name: Text, kind: Kind }
-data NewItem is Json { name: Name, kind: Kind }
+data NewItem is Json { name: Label, kind: Kind }
 
 fn add_item(keeper: Storekeeper, edit tx: Tx, new: NewItem) -> Created<Item> {
   added = tx.execute_one<Item>("""
     insert into {keeper.items()} (name, kind) values ({new.name}, {new.kind})
-    on conflict (name) do nothing returning *
+    on conflict do nothing returning *
     """)
   Created(added else fail error.conflict("Another item has that name.", code: "name_taken"))
 }

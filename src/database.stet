@@ -258,5 +258,40 @@ pub Migrations is db.Schema {
           where pile.id = new.pile_id and later.id > returned.id)
         """,
     ),
+    // Labels are compared without the case of A to Z, or the blanks at their ends. Of any twins
+    // that were already saved, the first stands for them all.
+    db.step(
+      "fire_code_is_distinct",
+      """
+        alter table fire add is_twin boolean not null default false;
+        update fire set is_twin = true where id in (
+          select unnest((array_agg(id order by id))[2:]) from fire
+          group by lower(btrim(code, E' \\t\\r\\n') collate "C"));
+        create unique index fire_code_is_distinct
+          on fire (lower(btrim(code, E' \\t\\r\\n') collate "C")) where not is_twin
+        """,
+    ),
+    db.step(
+      "item_name_is_distinct",
+      """
+        alter table item add is_twin boolean not null default false;
+        update item set is_twin = true where id in (
+          select unnest((array_agg(id order by id))[2:]) from item
+          group by lower(btrim(name, E' \\t\\r\\n') collate "C"));
+        create unique index item_name_is_distinct
+          on item (lower(btrim(name, E' \\t\\r\\n') collate "C")) where not is_twin
+        """,
+    ),
+    db.step(
+      "pump_serial_is_distinct",
+      """
+        alter table pump add is_twin boolean not null default false;
+        update pump set is_twin = true where id in (
+          select unnest((array_agg(id order by id))[2:]) from pump
+          group by item_id, lower(btrim(serial, E' \\t\\r\\n') collate "C"));
+        create unique index pump_serial_is_distinct
+          on pump (item_id, lower(btrim(serial, E' \\t\\r\\n') collate "C")) where not is_twin
+        """,
+    ),
   ]
 }

@@ -7,7 +7,7 @@ import server/http { Created, SignedIn }
 import server/row_ids { Id }
 import server/verbs { Verbs }
 import ./access { Fires, Officer, User }
-import ./values { Name, Paging }
+import ./values { Label, Name, Paging }
 
 pub fn add_routes(edit router: http.Router<User>) {
   router.change("POST /fires", add_fire)
@@ -23,12 +23,12 @@ Status is Row
 data Fire is Json, Row { id: Id<Fires>, code: Text, name: Text, status: Status }
 
 // Fires often share a name, so it's the incident's code that has to be unique.
-data NewFire is Json { code: Name, name: Name }
+data NewFire is Json { code: Label, name: Name }
 
 fn add_fire(officer: Officer, edit tx: Tx, new: NewFire) -> Created<Fire> {
   added = tx.execute_one<Fire>("""
     insert into {officer.fires()} (code, name) values ({new.code}, {new.name})
-    on conflict (code) do nothing returning *
+    on conflict do nothing returning *
     """)
   Created(added else fail error.conflict("Another fire has that code.", code: "code_taken"))
 }

@@ -10,7 +10,7 @@ import server/verbs { Verbs }
 import ./access { Officer, Pumps, Storekeeper, User }
 import ./catalog
 import ./meter { Meter }
-import ./values { Day, Hours, Name, Paging, PositiveHours, ServicedAt }
+import ./values { Day, Hours, Label, Paging, PositiveHours, ServicedAt }
 
 pub fn add_routes(edit router: http.Router<User>) {
   router.change("POST /pumps", register_pump)
@@ -64,7 +64,7 @@ fn list_pumps(_: SignedIn<User>, paging: Paging) -> Page<PumpView> {
 // `on` is the day that the meter was read.
 data NewPump is Json {
   item_id: Int,
-  serial: Name,
+  serial: Label,
   service_interval: PositiveHours,
   meter_hours: Hours,
   on: Day?,
@@ -86,7 +86,7 @@ fn register_pump(keeper: Storekeeper, edit tx: Tx, new: NewPump) -> Created<Pump
       (item_id, serial, service_interval, meter_hours, read_on, service_due_at, corrected_on)
     values ({new.item_id}, {new.serial}, {gauge.service_interval}, {gauge.meter_hours},
       {gauge.read_on}, {gauge.service_due_at}, {gauge.corrected_on})
-    on conflict (item_id, serial) do nothing returning *
+    on conflict do nothing returning *
     """)
   pump = added else fail error.conflict("That pump is already registered.", code: "serial_taken")
   Created(pump.view())

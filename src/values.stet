@@ -8,6 +8,11 @@ pub type Paging = owned.Wanted<100>
 
 pub type Name = Text where 1 <= it.char_count() <= 100
 
+const blanks = ascii_set(" \t\r\n")
+
+// A name that tells a thing from the others: a pump's serial, a fire's code or an item's name.
+pub type Label = Name where not it.trim_chars(blanks).is_empty(), "can't be blank"
+
 // Lengths of hose, or pumps.
 pub type Quantity = Int where 1 <= it <= 1_000_000
 
