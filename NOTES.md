@@ -44,7 +44,8 @@
   the caller's yesterday, so send `on` if a lower reading from today is still to be entered.
 - No history of a pump's readings is kept, only the latest.
 - A meter can't run backward. A lower reading from the same day or earlier changes nothing,
-  whatever its `at`. A higher one from the same day is taken, even if its `at` is the earlier.
+  whatever its `at`. A higher one from the same day is taken even if its `at` is the earlier, and
+  the later `at` stays.
 - A model's serials, fires' codes and items' names are compared ignoring the case of A to Z, and any
   spaces, tabs or line ends at either end. They're saved as they were sent, and can't be just those
   blanks, though a fire's or an account's name can. Twins and blanks that were saved before this

@@ -51,7 +51,7 @@ Anyone with a token can read, and an admin can do everything. A movement lists i
 | | `POST /handovers` | `from_fire_id`, `to_fire_id`, `on`, gear |
 | | `POST /returns` | `on`, and `loads`, each with `from_fire_id` and gear |
 | | `DELETE /movements/:id` | None. It works until the gear moves again or is graded |
-| | `POST /pumps/:id/readings` | `meter_hours`, `on` |
+| | `POST /pumps/:id/readings` | `meter_hours`, `on`, and optionally `at`, such as `2026-07-03T18:30:00-07:00` |
 | `warehouse` | `POST /items` | `name`, `kind`: `hose` or `pump` |
 | | `POST /pumps` | `item_id`, `serial`, `service_interval` in hours, `meter_hours`, and optionally `on` and `serviced_at`, the meter at its last service |
 | | `POST /pumps/:id/services` | `meter_hours`, `on` |
@@ -60,6 +60,10 @@ Anyone with a token can read, and an admin can do everything. A movement lists i
 
 To put a grade right, withdraw it and grade the pile anew. That works after a pump has gone out
 again, but a loss then gets 409, `moved_again`.
+
+Proposals suppose that a pump has run nonstop since it was read. Without an `at`, that may be up to
+two days before the reading was really taken. An `at` gets 400 if it has no offset, is in the future,
+or is a moment when `on` was the date nowhere on Earth.
 
 For a new meter, `serviced_at` is what it shows less the hours run since the last service, and so may
 be negative.

@@ -293,5 +293,6 @@ pub Migrations is db.Schema {
           on pump (item_id, lower(btrim(serial, E' \\t\\r\\n') collate "C")) where not is_twin
         """,
     ),
+    db.step("add_pump_read_at", "alter table pump add read_at timestamptz"),
   ]
 }

@@ -1,9 +1,9 @@
-// A pump is never given life that it doesn't have, however late its paperwork is.
+// How much life a pump is given, which is never more than it has, however late its paperwork is.
 import json
 import keys
 import random
 import time
-import server/scenarios
+import server/scenarios { Reply }
 import ./scene {
   add_fire, add_item, admin, ask_for, correct_meter, pump, read_meter, refusal, service, set_status,
   test_keys, with_server,
@@ -39,6 +39,8 @@ fn send_to_fire(id: Int, hours: Int, on: Str) {
 fn hours_left(id: Int) -> Int { admin().get("/pumps/{id}").int_at("hours_left") }
 
 fn proposed(part: Str) -> Text { admin().get("/proposals").json_at(part) }
+
+// ## Late services
 
 test "a late service with the old meter's number doesn't get a due pump proposed" {
   with_server(() => {
@@ -88,6 +90,83 @@ test "a service has to be later than every correction, even after one with an ea
   })
 }
 
+// ## Readings that have a time
+
+// Pump 1 is spare, and wanted for 24 hours. The scene's calls are all made just before 20:00 UTC.
+fn offer_pump_on_july_10() {
+  set_clock("2026-07-10T19:59:00Z")
+  add_job(24)
+  send_to_fire(register("P-1", 0, "2026-07-01"), 0, "2026-07-01")
+}
+
+fn read_at(hours: Int, on: Str, at: Str) -> Reply {
+  body = json.object().put("meter_hours", hours).put("on", on).put("at", at).finish()
+  admin().post("/pumps/1/readings", body)
+}
+
+fn outlook() -> Text {
+  if proposed("pumps") == "[]" {
+    return "unplaced with {proposed("unplaced_pumps.0.sure_hours_left")}"
+  }
+
+  "proposed with {proposed("pumps.0.sure_hours_left")}"
+}
+
+test "unread hours count from a reading's time, unless it's a lower one or has been corrected" {
+  with_server(() => {
+    offer_pump_on_july_10()
+    _ = read_meter(1, 60, "2026-07-10")
+    expect outlook() == "unplaced with 6"
+    _ = read_at(60, "2026-07-10", "2026-07-10T11:30:00-07:00")
+    expect outlook() == "proposed with 38"
+    expect read_at(55, "2026-07-10", "2026-07-10T12:50:00-07:00").status() == 200
+    expect outlook() == "proposed with 38"
+    _ = correct_meter(1, 60, "2026-07-10", 0)
+    expect outlook() == "unplaced with 6"
+  })
+}
+
+test "the latest time stands until a reading's day begins after it" {
+  with_server(() => {
+    offer_pump_on_july_10()
+    _ = read_at(50, "2026-07-10", "2026-07-10T08:30:00Z")
+    expect outlook() == "proposed with 38"
+    _ = read_at(50, "2026-07-10", "2026-07-10T01:30:00Z")
+    expect outlook() == "proposed with 38"
+    _ = read_meter(1, 51, "2026-07-10")
+    expect outlook() == "proposed with 37"
+    _ = read_at(52, "2026-07-10", "2026-07-10T01:30:00Z")
+    expect outlook() == "proposed with 36"
+    _ = service(1, 52, "2026-07-10")
+    expect outlook() == "proposed with 88"
+    _ = read_meter(1, 52, "2026-07-11")  // That day began at 10:00.
+    expect outlook() == "proposed with 90"
+  })
+}
+
+test "a time needs an offset, has to have come, and has to be on its day somewhere" {
+  with_server(() => {
+    offer_pump_on_july_10()
+    before = (admin().get("/pumps/1").body, outlook())
+    expect refusal(read_at(60, "2026-07-10", "2026-07-10T14:00:00-07:00")) == "400 future_date"
+    expect read_at(60, "2026-07-10", "2026-07-10T11:30:00").status() == 400
+    expect read_at(60, "2026-07-10", "2026-07-10").status() == 400
+    for at in [
+      "2026-07-10T11:30:00-07:00", "2026-07-07T23:59:59+14:00", "2026-07-09T00:00:00-12:00",
+    ] {
+      expect refusal(read_at(60, "2026-07-08", at)) == "400 wrong_day"
+    }
+
+    timed = `{"meter_hours":60,"on":"2026-07-10","at":"2026-07-10T11:30:00-07:00"}`
+    expect admin().post("/pumps/1/services", timed).status() == 400
+    expect (admin().get("/pumps/1").body, outlook()) == before
+
+    expect read_at(60, "2026-07-08", "2026-07-08T00:00:00+14:00").status() == 200
+    expect read_at(60, "2026-07-08", "2026-07-08T23:59:59.999999999-12:00").status() == 200
+    expect outlook() == "unplaced with 8"
+  })
+}
+
 // ## A real pump
 
 // A true reading or service, which hasn't been entered yet.
@@ -109,7 +188,8 @@ fn RealPump.run(edit self) {
 }
 
 fn RealPump.write_down(edit self, route: Str) {
-  body = json.object().put("meter_hours", @shown).put("on", @today())
+  var body = json.object().put("meter_hours", @shown).put("on", @today())
+  if route == "readings" and @rng.below(3) > 0 { body = body.put("at", Clock.now()) }
   @late.push(Paper { route, body: body.finish() })
 }
 

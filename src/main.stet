@@ -36,6 +36,11 @@ claim before pumps.save_meter(_, _, pump, next) inside db.change {
   next.read_on == pump.meter.read_on or values.check_has_come(next.read_on) returned _
 }
 
+// The same goes for a reading's time, which also has to be on the reading's day.
+claim before Meter.with_reading(_, _, on, at) inside db.change {
+  if at is some(moment) { values.check_time(moment, on) returned _ }
+}
+
 claim before Meter.of(_, _, on, _) inside db.change { values.check_has_come(on) returned _ }
 
 fn add_routes(edit router: http.Router<User>) {

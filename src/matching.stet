@@ -151,10 +151,13 @@ spec fn is_sound(
   }
 }
 
-// The pump may have run without a stop since the day of its reading began at the date line.
+// The pump may have run without a stop since the day of its reading began at the date line, or
+// since the time of a reading if that's later.
 spec fn suits(pump: SparePump, job: PumpShortage, now: Moment) -> Bool {
   hour = 1h.micros()
-  unread = max(now.micros() - pump.meter.read_on.start_of_day().micros() + 14 * hour, 0)
+  day_began = pump.meter.read_on.start_of_day().micros() - 14 * hour
+  since = if pump.meter.read_at is some(at) { max(at.micros(), day_began) } else { day_began }
+  unread = max(now.micros() - since, 0)
   pump.item_id == job.item_id
     and (pump.meter.meter_hours + job.pump_hours) * hour + unread
       <= pump.meter.service_due_at * hour

@@ -4,11 +4,12 @@ import time { Date }
 import ./values { Hours, PositiveHours, ServicedAt }
 
 // `service_due_at` is what the meter will show when the pump is due. A number from `corrected_on`
-// or earlier may be another meter's.
+// or earlier may be another meter's. `read_at` is the latest time that a reading gave, if any did.
 pub type Meter {
   pub readonly service_interval: PositiveHours,
   pub readonly meter_hours: Hours,
   pub readonly read_on: Date,
+  pub readonly read_at: Moment?,
   pub readonly service_due_at: Int,
   pub readonly corrected_on: Date?,
 }
@@ -29,6 +30,7 @@ pub fn Meter.of(
   claim if result is some(made) {
     made.meter_hours == hours
       and made.read_on == on
+      and made.read_at is none
       and made.service_interval == interval
       and made.serviced_at() == serviced_at
       and made.corrected_on == (if serviced_at < 0 { some(on) } else { none })
@@ -39,6 +41,7 @@ pub fn Meter.of(
     service_interval: interval,
     meter_hours: hours,
     read_on: on,
+    read_at: none,
     service_due_at: serviced_at + interval,
     corrected_on: if serviced_at < 0 { some(on) } else { none },
   }
@@ -75,33 +78,42 @@ pub fn Meter.is_due(self) -> Bool {
 // This is negative if the service is overdue.
 pub fn Meter.hours_left(self) -> Int { @service_due_at - @meter_hours }
 
-// The life that's left if the pump has run day and night since its meter was read. A reading has no
-// time or zone, so it may be as old as its day is.
+// The life that's left if the pump has run day and night since its meter was read. A reading with
+// no time may be as old as its day is.
 pub fn Meter.sure_hours_left(self, now: Moment) -> Int {
-  unread = now - values.earliest_moment(@read_on)
+  unread = now - later_of(@read_at, values.earliest_moment(@read_on))
   @hours_left() - max(unread.micros(), 0).ceil_div(1h.micros())
+}
+
+fn later_of(known: Moment?, other: Moment) -> Moment {
+  if known is some(moment) and moment > other { moment } else { other }
 }
 
 spec fn Meter.contradicts(self, hours: Int, on: Date) -> Bool {
   (on > @read_on and hours < @meter_hours) or (on < @read_on and hours > @meter_hours)
 }
 
-// It shows the higher of the two readings, and looks no fresher than the later of them.
-pub spec fn Meter.takes_in(self, before: Meter, hours: Int, on: Date) -> Bool {
+// It shows the higher of the two readings, and looks no fresher than the later of them. The time of
+// a lower reading is ignored.
+pub spec fn Meter.takes_in(self, before: Meter, hours: Int, on: Date, at: Moment?) -> Bool {
+  is_fresher = at is some(new)
+    and hours >= before.meter_hours
+    and not (before.read_at is some(known) and known > new)
   @meter_hours == max(before.meter_hours, hours)
     and @read_on == (if on > before.read_on { on } else { before.read_on })
+    and @read_at == (if is_fresher { at } else { before.read_at })
     and @service_interval == before.service_interval
     and @corrected_on == before.corrected_on
 }
 
 // Returns none if the meter would have had to run backward. Paperwork can arrive late, so an older
 // reading is accepted, and changes nothing.
-pub fn Meter.with_reading(self, hours: Hours, on: Date) -> Meter? {
+pub fn Meter.with_reading(self, hours: Hours, on: Date, at: Moment?) -> Meter? {
   claim (result is none) == @contradicts(hours, on)
 
-  // A reading never gives a pump more life.
+  // A reading never puts off the next service.
   claim if result is some(next) {
-    next.takes_in(self, hours, on) and next.service_due_at == @service_due_at
+    next.takes_in(self, hours, on, at) and next.service_due_at == @service_due_at
   }
 
   if on > @read_on and hours < @meter_hours { return none }
@@ -110,6 +122,11 @@ pub fn Meter.with_reading(self, hours: Hours, on: Date) -> Meter? {
     ..self,
     meter_hours: max(hours, @meter_hours),
     read_on: if on > @read_on { on } else { @read_on },
+    read_at: if at is some(new) and hours >= @meter_hours {
+      later_of(@read_at, new)
+    } else {
+      @read_at
+    },
   }
 }
 
@@ -119,9 +136,9 @@ pub fn Meter.with_service(self, hours: Hours, on: Date) -> Meter? {
   proved require not @is_in_doubt_on(on)
   claim (result is none) == @contradicts(hours, on)
   claim if result is some(next) {
-    next.takes_in(self, hours, on) and next.serviced_at() == max(@serviced_at(), hours)
+    next.takes_in(self, hours, on, none) and next.serviced_at() == max(@serviced_at(), hours)
   }
 
-  next = try @with_reading(hours, on)
+  next = try @with_reading(hours, on, none)
   Meter { ..next, service_due_at: max(hours + @service_interval, @service_due_at) }
 }

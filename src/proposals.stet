@@ -57,7 +57,7 @@ fn spare_hose(edit tx: Tx) -> List<Count> {
 fn spare_pumps(edit tx: Tx) -> List<SparePump> {
   tx.all<SparePump>("""
     select pump.id as pump_id, fire.id as fire_id, pump.item_id,
-      service_interval, meter_hours, read_on, service_due_at, corrected_on
+      service_interval, meter_hours, read_on, read_at, service_due_at, corrected_on
     from {access.fires()}
       join {access.lots()} on lot.fire_id = fire.id
       join {access.pumps()} on pump.id = lot.pump_id

@@ -92,7 +92,7 @@ fn register_pump(keeper: Storekeeper, edit tx: Tx, new: NewPump) -> Created<Pump
   Created(pump.view())
 }
 
-pub data Reading is Json { meter_hours: Hours, on: Day }
+pub data Reading is Json { meter_hours: Hours, on: Day, at: Moment? = none }
 
 fn Pump.ran_backward(self) -> error.Error {
   error.conflict(
@@ -114,19 +114,23 @@ fn save_meter(
 
 pub fn record_reading(officer: Officer, edit tx: Tx, id: Int, reading: Reading) -> Pump {
   claim before save_meter(_, _, pump, next) {
-    next.takes_in(pump.meter, reading.meter_hours, reading.on)
+    next.takes_in(pump.meter, reading.meter_hours, reading.on, reading.at)
       and next.serviced_at() == pump.meter.serviced_at()
   }
 
   pump = find(edit tx, id)
-  next = pump.meter.with_reading(reading.meter_hours, reading.on) else fail pump.ran_backward()
+  next = pump.meter.with_reading(reading.meter_hours, reading.on, reading.at)
+    else fail pump.ran_backward()
   save_meter(edit tx, officer.pumps(), pump, next)
 }
 
 fn add_reading(officer: Officer, edit tx: Tx, id: Int, reading: Reading) -> PumpView {
   values.check_has_come(reading.on)
+  if reading.at is some(at) { values.check_time(at, reading.on) }
   record_reading(officer, edit tx, id, reading).view()
 }
+
+data Service is Json { meter_hours: Hours, on: Day }
 
 fn before_correction(corrected_on: Date) -> error.Error {
   // A message can hold numbers, but no date or padded text.
@@ -138,16 +142,16 @@ fn before_correction(corrected_on: Date) -> error.Error {
   )
 }
 
-fn add_service(keeper: Storekeeper, edit tx: Tx, id: Int, reading: Reading) -> PumpView {
+fn add_service(keeper: Storekeeper, edit tx: Tx, id: Int, service: Service) -> PumpView {
   claim before save_meter(_, _, pump, next) {
-    next.takes_in(pump.meter, reading.meter_hours, reading.on)
-      and next.serviced_at() == max(pump.meter.serviced_at(), reading.meter_hours)
+    next.takes_in(pump.meter, service.meter_hours, service.on, none)
+      and next.serviced_at() == max(pump.meter.serviced_at(), service.meter_hours)
   }
 
-  values.check_has_come(reading.on)
+  values.check_has_come(service.on)
   pump = find(edit tx, id)
-  if pump.meter.correction_since(reading.on) is some(day) { fail before_correction(day) }
-  next = pump.meter.with_service(reading.meter_hours, reading.on) else fail pump.ran_backward()
+  if pump.meter.correction_since(service.on) is some(day) { fail before_correction(day) }
+  next = pump.meter.with_service(service.meter_hours, service.on) else fail pump.ran_backward()
   save_meter(edit tx, keeper.pumps(), pump, next).view()
 }
 
@@ -158,6 +162,7 @@ fn correct_meter(keeper: Storekeeper, edit tx: Tx, id: Int, new: Correction) -> 
   claim before save_meter(_, _, pump, next) {
     next.meter_hours == new.meter_hours
       and next.read_on == new.on
+      and next.read_at is none
       and next.serviced_at() == new.serviced_at
       and next.service_interval == pump.meter.service_interval
   }

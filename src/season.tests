@@ -2,6 +2,7 @@
 import json { Json }
 import keys
 import random
+import time
 import server/scenarios { Reply }
 import ./scene {
   add_fire, add_item, add_pump, admin, ask_for, date_of, set_status, gear_at, hand_over, hose,
@@ -50,10 +51,22 @@ data Line { item_id: Int, pump_id: Int?, quantity: Int, meter_hours: Int = 0 }
 
 data Grade { is_lost: Bool, charges: List<Charge> }
 
-data Gauge { hours: Int, day: Int, serviced_at: Int, correction_days: List<Int> }
+// `ages` has how many hours old each timed reading is, rounded up.
+data Gauge {
+  hours: Int,
+  day: Int,
+  serviced_at: Int,
+  correction_days: List<Int>,
+  ages: List<Int> = [],
+}
 
-// Every pump's interval is 500 hours. It's always day 29, in its 24th hour at the date line.
-fn Gauge.sure_hours_left(self) -> Int { 500 - (@hours - @serviced_at) - 24 * (30 - @day) }
+// It's always day 29, in its 24th hour at the date line.
+fn age_of(day: Int) -> Int { 24 * (30 - day) }
+
+// Every pump's interval is 500 hours.
+fn Gauge.sure_hours_left(self) -> Int {
+  500 - (@hours - @serviced_at) - min(age_of(@day), @ages.min() else age_of(@day))
+}
 
 fn Gauge.note(edit self, hours: Int, day: Int) {
   @hours = max(@hours, hours)
@@ -337,13 +350,27 @@ fn Season.withdraw_movement(edit self, id: Int) {
   @movement_ids.retain(each => each != id)
 }
 
+fn end_of_hour() -> Moment {
+  time.parse("2027-03-01T10:00:00Z") else panic("that's a moment")
+}
+
 fn Season.read_or_service(edit self, day: Int) {
   (id, is_service) = (@some_pump(), @rng.below(2) == 0)
   last = @gauges[id]
   hours = max(last.hours - 50 + @rng.below(300), 0)
   is_backward = (day > last.day and hours < last.hours) or (day < last.day and hours > last.hours)
-  body = json.object().put("meter_hours", hours).put("on", date_of(day)).finish()
-  reply = admin().post("/pumps/{id}/{if is_service { "services" } else { "readings" }}", body)
+  var body = json.object().put("meter_hours", hours).put("on", date_of(day))
+
+  // A day lasts 50 hours, from the first zone to the last.
+  age = if not is_service and @rng.below(3) > 0 {
+    some(max(age_of(day) - @rng.below(50), 1))
+  } else {
+    none
+  }
+
+  if age is some(hours_old) { body = body.put("at", end_of_hour() - 1h * hours_old) }
+  reply =
+    admin().post("/pumps/{id}/{if is_service { "services" } else { "readings" }}", body.finish())
   refused: Str? = if is_service and last.correction_days.any(corrected => day <= corrected) {
     "409 before_correction"
   } else if is_backward {
@@ -354,6 +381,7 @@ fn Season.read_or_service(edit self, day: Int) {
 
   if not @ended("meter", reply, refused) { return }
   @gauges[id].note(hours, day)
+  if age is some(hours_old) and hours >= last.hours { @gauges[id].ages.push(hours_old) }
   if is_service { @gauges[id].serviced_at = max(last.serviced_at, hours) }
 }
 

@@ -44,3 +44,19 @@ pub fn check_has_come(day: Date) {
     fail error.bad_request("That date is in the future.", code: "future_date")
   }
 }
+
+// `at` has to have come, and `day` to have been the date somewhere then.
+pub fn check_time(at: Moment, day: Date) {
+  claim last Clock.now returned now
+    and succeeds
+      == (at <= now and (-14h).micros() <= at.micros() - day.start_of_day().micros() < 36h.micros())
+
+  if Clock.now() < at {
+    fail error.bad_request("That time is in the future.", code: "future_date")
+  }
+
+  // The day ends last in the zone that's 12 hours behind UTC.
+  if at < earliest_moment(day) or at >= day.start_of_day() + 24h + 12h {
+    fail error.bad_request("At that time, it wasn't that date anywhere.", code: "wrong_day")
+  }
+}
