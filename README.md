@@ -37,12 +37,13 @@ through the same fires. Costs are divided by quantity times days at each fire. F
 bears more than its own gear was worth, and the pile's other chains share the rest.
 
 ## Routes
-Anyone with a token can read, and an admin can do everything. A movement lists its gear in `hose`, as
-`{item_id, quantity}`, and in `pumps`, as `{pump_id, meter_hours}`.
+Anyone with a token can read all but the accounts, and an admin can do everything. A movement lists
+its gear in `hose`, as `{item_id, quantity}`, and in `pumps`, as `{pump_id, meter_hours}`.
 
 | Role | Route | Body |
 |-|-|-|
 | `admin` | `POST /accounts` | `name`, `role` |
+| | `GET /accounts` | None. It lists each account's `id`, `name` and `role` |
 | | `POST /accounts/:id/token` | None. The account's last token stops working. For account 1, change `ADMIN_TOKEN` instead |
 | `supply_officer` | `POST /fires` | `code`, `name` |
 | | `PUT /fires/:id/status` | `status`: `active` or `winding_down` |

@@ -23,6 +23,32 @@ test "the first admin's token is a setting, so no route says that it has replace
   })
 }
 
+test "only an admin lists the accounts, and sees nothing of their tokens" {
+  with_server(() => {
+    stores = add_account("Stores", "warehouse")
+    expect admin().get("/accounts").json_at("items")
+      == `[{"id":1,"name":"admin","role":"admin"},{"id":2,"name":"Stores","role":"warehouse"}]`
+    expect stores.get("/accounts").status() == 403 and anonymous().get("/accounts").status() == 401
+    expect add_account("olga", "supply_officer").get("/accounts").status() == 403
+    expect add_account("ada", "admin").get("/accounts").int_at("items.size") == 4
+  })
+}
+
+test "accounts are listed by id, 100 at a time" {
+  with_server(() => {
+    for _ in 2..=101 {
+      _ = admin().post("/accounts", `{"name":"Walt","role":"warehouse"}`)
+    }
+
+    _ = scene.new_token_for("walt", 2)  // This moves its row to the end of the table.
+    first = admin().get("/accounts")
+    expect first.int_at("items.size") == 100
+    for at in 0..100 { expect first.int_at("items.{at}.id") == at + 1 }
+    expect admin().get("/accounts?after={first.text_at("next")}").json_at("items")
+      == `[{"id":101,"name":"Walt","role":"warehouse"}]`
+  })
+}
+
 // Replaces the account's token while `slow_call` is still sending its body, and returns its status.
 fn status_if_replaced(account_id: Int, slow_call: fn() -> Int) -> Int {
   statuses = tasks.map_index(2, at => {
