@@ -26,6 +26,9 @@ Once it prints `ready`, send 40 lengths to one fire for two days, and on to anot
     api /piles/1/grade --json '{"cleaning": {"quantity": 37, "cost": 185.00}, "loss": {"quantity": 3, "cost": 450.00}}'
     api /fires/1/statement    # {"cleaning":37.00,"repair":0.00,"loss":90.00,"total":127.00}
 
+When you upgrade, stop the older copies first. They'd save a correction without noting its day or
+forgetting the pump's `at`, and could withdraw a return from under a later issue.
+
 Run `alter role app set enable_seqscan = off` with your role's name, and the same for `jit`. Otherwise,
 after the tables have grown quickly, Postgres may read every lot for a small grade until it next
 analyzes them, and other writes then conflict with that.
@@ -105,12 +108,17 @@ The rules are in NOTES.md.
 - A pump is due one interval after its last service. A reading never moves that point, a service
   counts it from the service's own reading if that's later, and a correction sets it, the meter and
   the reading's day to just what was sent (src/meter.stet and src/pumps.stet).
+- No service is taken if it's dated on or before the pump's latest day of correction. A correction
+  moves that day up to its own and never back, and a reading or a service leaves it alone.
+- A pump keeps the latest `at` of the readings that weren't lower than its meter, until a correction
+  forgets it.
 - No route moves gear, or dates a new meter, a reading, a service or a correction, on a day that
-  hasn't begun anywhere (src/main.stet).
+  hasn't begun anywhere. Nor is a reading taken whose `at` is in the future, or is a moment when its
+  day was the date nowhere (src/main.stet).
 - A pump that's due by its meter is never proposed. One that is proposed is of the model asked for,
   and can finish the job even if it has run nonstop since the day of its last reading began at the
-  date line. No spare pump is proposed twice, and no fire is asked for more hose than it has
-  (src/matching.stet).
+  date line, or since its `at` if that's later. No spare pump is proposed twice, and no fire is
+  asked for more hose than it has (src/matching.stet).
 
 The proofs stop at the SQL. They take the lots, chains, meters and needs as they're read, and say
 nothing of what's then saved or sent.
@@ -134,6 +142,7 @@ The last three aren't checked of rows that were saved before those rules were ad
 **Only tested:** the SQL that feeds those functions and saves their answers, and with it that the
 earliest lots leave first; that a new pump is saved with the numbers that were sent; that proposals
 place as much as they can, in the right order, and no more than a fire lacks; that a pump is only
-issued from stock; roles, withdrawals, races, retries and crashes. src/season.tests compares the
-server with a plain model over random seasons, and test/season.py runs the built server on the
-largest requests.
+issued from stock; blank labels, roles, withdrawals, races, retries and crashes. src/season.tests
+compares the server with a plain model over random seasons. src/life.tests enters a pump's true
+readings and services late and out of order, and expects that it's never sure of more life than it
+really has. test/season.py runs the built server on the largest requests.
