@@ -65,16 +65,17 @@ its gear in `hose`, as `{item_id, quantity}`, and in `pumps`, as `{pump_id, mete
 To put a grade right, withdraw it and grade the pile anew. That works after a pump has gone out
 again, but a loss then gets 409, `moved_again`.
 
-Proposals suppose that a pump has run nonstop since it was read. Without an `at`, that may be up to
-two days before the reading was really taken. An `at` gets 400 if it has no offset, is in the future,
-or is a moment when `on` was the date nowhere on Earth.
+Proposals suppose that a pump has run nonstop since it was read. A reading with no `at` is taken to
+be as old as its day is, which can cost the pump about two days of life. An `at` gets 400 if it has
+no offset, is in the future, or is a moment when `on` was the date nowhere on Earth.
 
 For a new meter, `serviced_at` is what it shows less the hours run since the last service, and so may
 be negative.
 
 A service that's dated on or before the day of any of that pump's corrections gets 409,
 `before_correction`, since its number could be another meter's. Send it as a correction's
-`serviced_at` instead. Corrections that were saved before this rule was added aren't known.
+`serviced_at` instead. Registering a pump with a negative `serviced_at` counts as a correction.
+Corrections that were saved before this rule was added aren't known.
 
 | To see | `GET` |
 |-|-|
