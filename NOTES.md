@@ -1,15 +1,18 @@
 # Notes
 
 ## Open questions
-- **Does registering a pump with a negative `serviced_at` count as a correction?** It does here,
-  since it says that the meter has been replaced, and a late service with the old meter's number
-  would break rule 4. Any other registration doesn't. So if a pump was given a used meter before it
-  was registered, send a correction too.
+- **When should entries from before the upgrade be put in order?** Upgrading may change no charge,
+  but the books have to be in order after any movement. So the first one that's recorded, replaced
+  or withdrawn puts them all in order, even if it's of other gear, and its account is on those
+  adjustments.
+- **Is a replaced issue a new one?** Here it's new only for a pump that it didn't list before. So
+  only such a pump needs its previous pile to be graded.
 
 ## Rules that must always hold
 1. The fires' charges add up to the recorded costs, to the cent, at every step of putting a grade
    right too, and no cost is charged twice.
-2. A fire is never charged for losses found in gear that it couldn't have held.
+2. A fire is never charged for losses found in gear that it couldn't have held, and doesn't stay
+   charged for one once the books are amended to show that.
 3. Costs are divided by days of use, and no fire is ever paid for using gear.
 4. A pump that's due for service is never proposed for a direct handover, and no late service or
    timed reading gives a pump life that it doesn't have.
@@ -17,6 +20,8 @@
    a pump is in one place at a time. One that has been reissued is never charged as lost earlier.
 6. Only supply officers record movements, and only warehouse staff grade. An admin may do both.
 7. A token that has been replaced makes no more changes, even by a request that it had begun.
+8. The same movements and grades give the same charges, whichever day's papers are typed first.
+9. No charge changes without an adjustment that shows it, and no adjustment is altered or removed.
 
 ## Other rules
 - A stay's days run from the day that gear arrives to the day that it leaves, and are at least one.
@@ -25,12 +30,18 @@
 - Odd cents go to the shares that lost the most in rounding, and in a tie to the earliest fire in
   the first chain. For a loss over several chains, a tie may go to any of the tied fires.
 - A date has to be in 2000 or later, and to have begun somewhere on Earth.
-- The hose that reached a fire first leaves first.
-- A movement may be recorded late, but takes only gear that had arrived by its day and that no other
-  movement has taken. It doesn't rearrange earlier entries, so withdraw any that are in its way.
+- Movements count by date, and within a day by id. The hose that reached a fire first leaves first.
+  After any is recorded, replaced or withdrawn, all gear and chains are as that order gives them.
+- A graded pile keeps its id, its grade and its costs, which are divided again over its new chains.
+  It can't be removed, or have its quantity altered.
+- A change is refused whole if any movement would then lack its gear. A graded pile is reported
+  before that, and a meter that would run backward after it.
+- An amendment is judged by its end result. Its meter readings are taken in the movements' order,
+  however they're listed. A replaced movement's `recorded_by` is whoever replaced it.
 - Gear that's lost in the field is listed in a return of its own, and graded as a loss.
 - The warehouse's stock of hose isn't counted, so any quantity can be issued.
-- A pump can't be issued while it's at a fire, waiting for its grade or lost.
+- No issue of a pump may come while it's at a fire, or after a return in which it was graded lost. A
+  new issue also needs the pump's previous pile to be graded.
 - A pump's grade can be withdrawn and entered anew after the pump has gone out again, and neither
   changes where it is or whether it can be issued. While that later issue stands, the new grade
   can't have a loss, and the return can't be withdrawn. If the issue is withdrawn first, a pump
@@ -42,6 +53,10 @@
   forgets any earlier `at`.
 - If a new pump's reading has no date, it gets the earliest that's still today anywhere. That may be
   the caller's yesterday, so send `on` if a lower reading from today is still to be entered.
+- Registering a pump with a negative `serviced_at` counts as a correction. No other registration
+  does, so if a pump was given a used meter before it was registered, send a correction too.
+- A movement's reading that's dated before the pump's latest correction is ignored. One from the
+  correction's own day is taken like any other.
 - No history of a pump's readings is kept, only the latest.
 - A meter can't run backward. A lower reading from the same day or earlier changes nothing,
   whatever its `at`. A higher one from the same day is taken even if its `at` is the earlier, and
@@ -55,4 +70,5 @@
 - All that a fire holds counts toward its need, even a pump that's due.
 - Scarce hose goes to the fire that was added first. The pumps with the most life go first, each to
   the longest job that it can finish. Distance isn't considered, and a proposal reserves nothing.
-- A withdrawn movement or grade is deleted, with a line in the log. Its meter readings stay.
+- A withdrawn movement or grade is deleted, and a replaced movement is overwritten, with a line in
+  the log. Its meter readings stay.
