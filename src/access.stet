@@ -179,3 +179,12 @@ Charges is tables.Shared { name = "charge" }
 
 pub fn charges() -> sql.Rows<Charges> { Charges.rows().read_only() }
 pub fn Storekeeper.charges(self) -> sql.Writable<Charges, sql.Everyone> { Charges.rows() }
+
+pub type Adjustments {}
+Adjustments is tables.Shared { name = "adjustment" }
+
+pub fn adjustments() -> sql.Rows<Adjustments> { Adjustments.rows().read_only() }
+
+pub fn Storekeeper.adjustments(self) -> sql.Writable<Adjustments, sql.Everyone> {
+  Adjustments.rows()
+}

@@ -5,6 +5,8 @@ import server/db { Tx }
 import server/http
 import server/verbs { Verbs }
 import ./access { Officer, Storekeeper, User }
+import ./adjustments
+import ./grading
 import ./piles
 
 pub fn add_routes(edit router: http.Router<User>) {
@@ -57,6 +59,12 @@ data Removed is sql.Row { source_id: Int?, quantity: Int }
 // Each cost takes its charges with it, and the pile can then be graded again.
 fn withdraw_grade(keeper: Storekeeper, edit tx: Tx, id: Int) {
   if piles.find(edit tx, id).graded_by is none { fail error.not_found() }
+  for cost in grading.costs_of(edit tx, id) {
+    subject = adjustments.Subject { cost_id: cost.id, pile_id: id, kind: cost.kind }
+    changes = adjustments.changes(cost.charges, [])
+    adjustments.record(edit tx, keeper.adjustments(), keeper.account_id, subject, changes)
+  }
+
   tx.execute("delete from {keeper.costs()} where pile_id = {id}")
   tx.execute("update {keeper.piles()} set graded_by = null where id = {id}")
   tx.log_after_commit("account {keeper.account_id} withdrew the grade of pile {id}")

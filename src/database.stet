@@ -294,5 +294,34 @@ pub Migrations is db.Schema {
         """,
     ),
     db.step("add_pump_read_at", "alter table pump add read_at timestamptz"),
+    // An adjustment outlasts its cost and its pile, so it has no foreign key to them.
+    db.step(
+      "create_adjustment",
+      """
+        create table adjustment (
+          id bigserial primary key,
+          fire_id bigint not null references fire,
+          cost_id bigint not null,
+          pile_id bigint not null,
+          kind text not null check (kind in ('cleaning', 'repair', 'loss')),
+          before numeric(12, 2) not null,
+          after numeric(12, 2) not null check (after <> before),
+          changed_by bigint not null references account,
+          changed_at timestamptz not null);
+        create index adjustment_by_fire on adjustment (fire_id, id);
+        create index adjustment_by_charge on adjustment (cost_id, fire_id, id)
+        """,
+    ),
+    db_rules.on_update("adjustment_is_final", "adjustment", "false"),
+    db_rules.on_delete("adjustment_stays", "adjustment", "false"),
+    db_rules.on_delete(
+      "removed_charge_is_shown",
+      "charge",
+      """
+        old.amount = 0 or (old.amount, 0) = (
+          select before, after from adjustment
+          where cost_id = old.cost_id and fire_id = old.fire_id order by id desc limit 1)
+        """,
+    ),
   ]
 }

@@ -135,7 +135,7 @@ test "no fire is charged for more of a loss than it held" {
     expect save_cost("loss", 3, [(1, 65), (3, 35)]) == "charged_fires_held_gear"
     expect save_cost("loss", 3, [(1, 68), (3, 32)]) == "charged_fires_held_gear"
     expect save_cost("loss", 3, [(1, 66), (3, 34)]) == "saved"
-    expect outcome(["delete from cost"]) == "saved"
+    expect scene.admin().delete("/piles/1/grade").status() == 204
     expect save_cost("repair", 3, [(3, 100)]) == "saved"
   })
 }
@@ -153,6 +153,17 @@ test "a saved charge can't be moved to another fire, or have its chains changed 
       "update lot set held = 1 where id = 3",
       "update pile set quantity = 2",
     ]) == "charged_lot_stays"
+  })
+}
+
+test "a charge doesn't go without an adjustment, which then stays as it is" {
+  with_server(() => {
+    return_mixed_pile()
+    expect save_cost("repair", 2, [(3, 100)]) == "saved"
+    expect outcome(["delete from cost"]) == "removed_charge_is_shown"
+    expect scene.admin().delete("/piles/1/grade").status() == 204
+    expect outcome(["update adjustment set before = 2"]) == "adjustment_is_final"
+    expect outcome(["delete from adjustment"]) == "adjustment_stays"
   })
 }
 

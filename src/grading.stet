@@ -106,27 +106,25 @@ fn record_cost(
   _ = tx.insert_all(keeper.charges(), charges.map(charge => ChargeRow { cost_id, charge }))
 }
 
-data Cost is Json {
-  id: Int,
-  kind: CostKind,
-  quantity: Int,
-  amount: Usd,
-  charges: List<Charge> = [],
-}
-
+pub data Cost { id: Int, kind: CostKind, quantity: Int, amount: Usd, charges: List<Charge> = [] }
+Cost is Json
 Cost is Row { skip charges }
 
-data Grade is Json { pile_id: Int, graded_by: Int, costs: List<Cost> }
-
-fn grade_of(edit tx: Tx, pile_id: Int) -> Grade {
-  graded_by = error.found(piles.find(edit tx, pile_id).graded_by)
+pub fn costs_of(edit tx: Tx, pile_id: Int) -> List<Cost> {
   var costs = tx.all<Cost>("select * from {access.costs()} where pile_id = {pile_id} order by id")
   for edit cost in costs {
     cost.charges =
       tx.all<Charge>("select * from {access.charges()} where cost_id = {cost.id} order by fire_id")
   }
 
-  Grade { pile_id, graded_by, costs }
+  costs
+}
+
+data Grade is Json { pile_id: Int, graded_by: Int, costs: List<Cost> }
+
+fn grade_of(edit tx: Tx, pile_id: Int) -> Grade {
+  graded_by = error.found(piles.find(edit tx, pile_id).graded_by)
+  Grade { pile_id, graded_by, costs: costs_of(edit tx, pile_id) }
 }
 
 fn show_grade(_: SignedIn<User>, edit tx: Tx, id: Int) -> Grade { grade_of(edit tx, id) }

@@ -12,6 +12,7 @@ import server/db { Db, Tx }
 import server/http
 import ./access { Role, User }
 import ./accounts
+import ./adjustments
 import ./database
 import ./corrections
 import ./proposals
@@ -52,6 +53,7 @@ fn add_routes(edit router: http.Router<User>) {
   piles.add_routes(edit router)
   grading.add_routes(edit router)
   statements.add_routes(edit router)
+  adjustments.add_routes(edit router)
   needs.add_routes(edit router)
   proposals.add_routes(edit router)
   corrections.add_routes(edit router)

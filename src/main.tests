@@ -92,7 +92,7 @@ const warehouse_routes: List<Str> = [
 const reads: List<Str> = [
   "/fires", "/fires/1/gear", "/fires/1/needs", "/fires/1/charges", "/fires/1/statement", "/items",
   "/pumps", "/pumps/1", "/pumps/1/whereabouts", "/movements", "/movements/1", "/piles", "/piles/1",
-  "/piles/1/grade", "/totals", "/proposals",
+  "/piles/1/grade", "/totals", "/proposals", "/fires/1/adjustments",
 ]
 
 fn status_of(client: TestClient, route: Str) -> Int {

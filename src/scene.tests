@@ -120,3 +120,12 @@ pub fn set_status(fire_id: Int, status: Str) -> Reply {
 pub fn ask_for(fire_id: Int, item_id: Int, need: Str) -> Reply {
   admin().put("/fires/{fire_id}/needs/{item_id}", need)
 }
+
+// The first page of a fire's adjustments, each as in "loss: 3.00 to 0.00".
+pub fn adjusted(fire_id: Int) -> List<Text> {
+  page = admin().get("/fires/{fire_id}/adjustments")
+  List.filled_by(page.int_at("items.size"), at => {
+    (before, after) = (page.json_at("items.{at}.before"), page.json_at("items.{at}.after"))
+    "{page.text_at("items.{at}.kind")}: {before} to {after}"
+  })
+}
