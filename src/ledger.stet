@@ -8,7 +8,7 @@ import ./access { Officer }
 import ./catalog
 import ./fires
 import ./picking { Lot }
-import ./pumps { Pump, Reading }
+import ./pumps { Pump }
 import ./values { Day, Hours, Quantity }
 
 pub data HoseLine { item_id: Int, quantity: Quantity }
@@ -31,10 +31,8 @@ fn Gear.check_not_empty(self) {
 }
 
 fn read_meter(officer: Officer, edit tx: Tx, line: PumpLine, on: Day) -> Pump {
-  pumps.record_reading(officer, edit tx, line.pump_id, Reading {
-    meter_hours: line.meter_hours,
-    on,
-  })
+  pumps.record_movement_reading(officer, edit tx, line.pump_id, line.meter_hours, on)
+  pumps.find(edit tx, line.pump_id)
 }
 
 // The warehouse's own stock of hose isn't counted, so any quantity can be issued.

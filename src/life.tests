@@ -90,6 +90,36 @@ test "a service has to be later than every correction, even after one with an ea
   })
 }
 
+// ## Late movements
+
+fn hand_to_birch(id: Int, hours: Int, on: Str) -> Reply {
+  body = `{"from_fire_id":1,"to_fire_id":2,"on":` + "{json.quote(on)},{pump(id, hours)}}"
+  admin().post("/handovers", body)
+}
+
+test "a movement's reading from before a correction is ignored, and never refused" {
+  with_server(() => {
+    add_job(8)
+    id = register("P-1", 0, "2026-06-01")
+    send_to_fire(id, 90, "2026-07-01")
+    _ = correct_meter(id, 0, "2026-07-06", -95)
+    expect hand_to_birch(id, 92, each("2026-07-03", "2026-07-05")).status() == 201
+    expect admin().get("/pumps/{id}/whereabouts").int_at("fire_id") == 2
+    expect admin().get("/pumps/{id}").int_at("meter_hours") == 0 and hours_left(id) == 5
+  })
+}
+
+test "one from the correction's own day is taken, and a late reading by itself is still refused" {
+  with_server(() => {
+    add_job(8)
+    id = register("P-1", 0, "2026-06-01")
+    send_to_fire(id, 90, "2026-07-01")
+    _ = correct_meter(id, 0, "2026-07-06", -95)
+    expect refusal(read_meter(id, 92, "2026-07-03")) == "409 meter_backward"
+    expect hand_to_birch(id, 3, "2026-07-06").status() == 201 and hours_left(id) == 2
+  })
+}
+
 // ## Readings that have a time
 
 // Pump 1 is spare, and wanted for 24 hours. The scene's calls are all made just before 20:00 UTC.

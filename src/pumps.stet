@@ -92,7 +92,7 @@ fn register_pump(keeper: Storekeeper, edit tx: Tx, new: NewPump) -> Created<Pump
   Created(pump.view())
 }
 
-pub data Reading is Json { meter_hours: Hours, on: Day, at: Moment? = none }
+data Reading is Json { meter_hours: Hours, on: Day, at: Moment? = none }
 
 fn Pump.ran_backward(self) -> error.Error {
   error.conflict(
@@ -112,7 +112,7 @@ fn save_meter(
   updated
 }
 
-pub fn record_reading(officer: Officer, edit tx: Tx, id: Int, reading: Reading) -> Pump {
+fn record_reading(officer: Officer, edit tx: Tx, id: Int, reading: Reading) -> Pump {
   claim before save_meter(_, _, pump, next) {
     next.takes_in(pump.meter, reading.meter_hours, reading.on, reading.at)
       and next.serviced_at() == pump.meter.serviced_at()
@@ -122,6 +122,22 @@ pub fn record_reading(officer: Officer, edit tx: Tx, id: Int, reading: Reading) 
   next = pump.meter.with_reading(reading.meter_hours, reading.on, reading.at)
     else fail pump.ran_backward()
   save_meter(edit tx, officer.pumps(), pump, next)
+}
+
+// A movement has to be recorded however late it is, but a number from before a correction may be
+// another meter's.
+pub fn record_movement_reading(officer: Officer, edit tx: Tx, id: Int, hours: Hours, on: Day) {
+  claim before save_meter(_, _, pump, next) {
+    next.takes_in(pump.meter, hours, on, none)
+      and next.serviced_at() == pump.meter.serviced_at()
+      and not (pump.meter.corrected_on is some(latest) and on < latest)
+  }
+
+  values.check_has_come(on)
+  pump = find(edit tx, id)
+  if pump.meter.corrected_on is some(latest) and on < latest { return }
+  next = pump.meter.with_reading(hours, on, none) else fail pump.ran_backward()
+  _ = save_meter(edit tx, officer.pumps(), pump, next)
 }
 
 fn add_reading(officer: Officer, edit tx: Tx, id: Int, reading: Reading) -> PumpView {

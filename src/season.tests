@@ -186,7 +186,9 @@ fn Season.pump_line(edit self, id: Int, day: Int) -> Line {
 }
 
 fn Season.note_meter(edit self, line: Line, day: Int) {
-  if line.pump_id is some(id) { @gauges[id].note(line.meter_hours, day) }
+  id = line.pump_id else return
+  if @gauges[id].correction_days.any(corrected => day < corrected) { return }
+  @gauges[id].note(line.meter_hours, day)
 }
 
 // Half of the time it's a pump that's at that fire, if there is one.
