@@ -153,6 +153,12 @@ Movements is tables.Shared { name = "movement" }
 pub fn movements() -> sql.Rows<Movements> { Movements.rows().read_only() }
 pub fn Officer.movements(self) -> sql.Writable<Movements, sql.Everyone> { Movements.rows() }
 
+pub type Lines {}
+Lines is tables.Shared { name = "line" }
+
+pub fn lines() -> sql.Rows<Lines> { Lines.rows().read_only() }
+pub fn Officer.lines(self) -> sql.Writable<Lines, sql.Everyone> { Lines.rows() }
+
 pub type Lots {}
 Lots is tables.Shared { name = "lot" }
 

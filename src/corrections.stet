@@ -49,6 +49,7 @@ fn withdraw_movement(officer: Officer, edit tx: Tx, id: Int) {
     tx.execute("update {officer.lots()} set held = held + {lot.quantity} where id = {source_id}")
   }
 
+  tx.execute("delete from {officer.lines()} where movement_id = {id}")
   tx.execute("delete from {officer.piles()} where movement_id = {id}")
   tx.must_change("delete from {officer.movements()} where id = {id}")
   tx.log_after_commit("account {officer.account_id} withdrew movement {id}")

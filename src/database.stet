@@ -323,5 +323,51 @@ pub Migrations is db.Schema {
           where cost_id = old.cost_id and fire_id = old.fire_id order by id desc limit 1)
         """,
     ),
+    // A movement's lines are what its paper says, and its lots are worked out from those. The lots
+    // that were already saved give their lines back, except that two lines in a row of the same
+    // hose become one if the first just emptied a lot.
+    db.step(
+      "create_line",
+      """
+        create table line (
+          movement_id bigint not null references movement,
+          number bigint not null,
+          moved_on date not null,
+          item_id bigint not null references item,
+          pump_id bigint references pump,
+          quantity bigint not null check (quantity > 0),
+          from_fire_id bigint references fire,
+          to_fire_id bigint references fire,
+          pile_id bigint references pile,
+          primary key (movement_id, item_id, number),
+          check ((to_fire_id is null) <> (pile_id is null)));
+        with marked as (
+          select lot.*, source.fire_id as from_fire_id,
+            (lot.item_id, lot.pump_id, source.fire_id) is distinct from
+                (lag(lot.item_id) over run, lag(lot.pump_id) over run, lag(source.fire_id) over run)
+              or lot.source_id is not distinct from lag(lot.source_id) over run as begins_line
+          from lot left join lot source on source.id = lot.source_id
+          window run as (partition by lot.movement_id order by lot.id)),
+        numbered as (
+          select *, count(*) filter (where begins_line)
+            over (partition by movement_id order by id) - 1 as number
+          from marked)
+        insert into line
+        select movement_id, number, arrived_on, item_id, pump_id, sum(quantity),
+          from_fire_id, fire_id, pile_id
+        from numbered
+        group by movement_id, number, arrived_on, item_id, pump_id, from_fire_id, fire_id, pile_id;
+        create index line_by_pile on line (pile_id) where pile_id is not null;
+        create index line_by_pump on line (pump_id, moved_on, movement_id) where pump_id is not null;
+        create index hose_line_by_sender on line (from_fire_id, item_id, moved_on, movement_id)
+          where pump_id is null and from_fire_id is not null
+        """,
+    ).block_rollback(),
+    // An older build that's still running would save none.
+    db_rules.on_insert(
+      "movement_has_lines",
+      "movement",
+      "exists (select 1 from line where line.movement_id = new.id)",
+    ),
   ]
 }

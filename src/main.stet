@@ -29,7 +29,7 @@ import ./meter { Meter }
 import ./values
 
 // Whichever route moves gear or saves a meter, it has first checked that the day has come.
-claim before ledger.deliver(_, _, _, _, _, on) inside db.change {
+claim before ledger.deliver(_, _, _, _, on) inside db.change {
   values.check_has_come(on) returned _
 }
 

@@ -13,7 +13,7 @@ spec fn Lot.held_on(self, day: Date) -> Int {
 
 // Returns how much to take from each lot, or none if they don't have enough. A movement can be
 // recorded late, so gear that arrived after its day is passed over.
-pub fn pick(lots: [Lot], wanted: Quantity, day: Date) -> List<Int>? {
+pub fn pick(lots: [Lot], wanted: Size, day: Date) -> List<Int>? {
   claim (result is none) == (lots.sum(lot => lot.held_on(day)) < wanted)
   claim if result is some(taken) { taken.size == lots.size and taken.sum() == wanted }
   claim if result is some(taken) {

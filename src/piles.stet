@@ -6,8 +6,10 @@ import sql { Row }
 import time { Date }
 import server/db { Page, Tx }
 import server/http { SignedIn }
+import server/row
 import server/verbs { Verbs }
-import ./access { User }
+import ./access { Officer, User }
+import ./papers { Line }
 import ./sharing { Chain, Stay }
 import ./values { Paging, Quantity }
 
@@ -29,6 +31,27 @@ Pile is Json
 Pile is Row
 
 pub fn find(edit tx: Tx, id: Int) -> Pile { error.found(tx.find<Pile>(access.piles(), id)) }
+
+// Hose of one kind ends up in one pile, whichever fires sent it. Each pump is a pile of its own.
+// Returns a return's lines, pile by pile.
+pub fn sort_into_piles(
+  officer: Officer,
+  edit tx: Tx,
+  movement_id: Int,
+  lines: [Line],
+) -> List<Line> {
+  var sorted = List<Line>()
+  for (item_id, pump_id), alike in lines.group_by(line => (line.item_id, line.pump_id)) {
+    quantity = alike.sum(line => line.quantity)
+    pile_id = row.required(tx.execute_one<Int>("""
+      insert into {officer.piles()} (movement_id, item_id, pump_id, quantity)
+      values ({movement_id}, {item_id}, {pump_id}, {quantity}) returning id
+      """))
+    sorted.append(alike.map(line => Line { ..line, pile_id }))
+  }
+
+  sorted
+}
 
 data Leg is Row {
   chain_id: Int,

@@ -1,0 +1,50 @@
+// The server starts on books that were saved before movements had lines.
+import keys
+import sql
+import server/db { Schema }
+import server/scenarios
+import server/test_db
+import ./database
+import ./main
+import ./scene { admin, test_keys }
+
+with scenarios
+with Keys, keys.KeyChecks = test_keys()
+
+// Alder is issued 30 and 10 lengths on February 1, and Birch 40 on the 9th. Birch returns its 40 on
+// the 11th, in lines of 15 and 25, and pays for their cleaning. Last comes a handover of Alder's 40
+// on the 3rd, which rearranged nothing.
+const old_books: Sql = """
+  do $$ begin
+  insert into fire (code, name) values ('A', 'Alder'), ('B', 'Birch');
+  insert into item (name, kind) values ('Hose', 'hose'), ('Wide', 'hose');
+  insert into movement (kind, moved_on, recorded_by) values ('issue', '2027-02-01', 1),
+    ('issue', '2027-02-09', 1), ('return', '2027-02-11', 1), ('handover', '2027-02-03', 1);
+  insert into pile (movement_id, item_id, quantity, graded_by) values (3, 1, 40, 1);
+  insert into lot (movement_id, source_id, fire_id, pile_id, item_id, arrived_on, quantity, held)
+  values (1, null, 1, null, 1, '2027-02-01', 30, 0), (1, null, 1, null, 1, '2027-02-01', 10, 0),
+    (2, null, 2, null, 1, '2027-02-09', 40, 0),
+    (3, 3, null, 1, 1, '2027-02-11', 15, 15), (3, 3, null, 1, 1, '2027-02-11', 25, 25),
+    (4, 1, 2, null, 1, '2027-02-03', 30, 30), (4, 2, 2, null, 1, '2027-02-03', 10, 10);
+  insert into cost (pile_id, kind, quantity, amount) values (1, 'cleaning', 40, 200);
+  insert into charge values (1, 2, 200);
+  end $$
+  """
+
+// The steps that the last build had.
+const old_steps = 29
+
+fn with_old_books(scene: fn()) {
+  test_db.run(main.main, database.Migrations.steps[..old_steps], inserts: [old_books], scene)
+}
+
+test "upgrading recovers each movement's lines, and changes no charge" {
+  with_old_books(() => {
+    expect test_db.rows("select quantity from line order by movement_id, number")
+      == [["30"], ["10"], ["40"], ["15"], ["25"], ["40"]]
+    expect admin().get("/movements/3").json_at("lines")
+      == `[{"item_id":1,"quantity":40,"from_fire_id":2,"pile_id":1}]`
+    expect admin().get("/fires/2/statement").json_at("total") == "200.00"
+    expect scene.adjusted(1) == [] and scene.adjusted(2) == []
+  })
+}
