@@ -5,7 +5,7 @@ import time { Date }
 import server/db { Tx }
 import ./access { Officer }
 import ./papers { Line }
-import ./picking { Lot }
+import ./picking { Lot, Turn }
 import ./pumps
 
 // Gear on its way. `source_id` is the lot that it was taken from, or none for the warehouse.
@@ -38,15 +38,15 @@ fn Wanted.not_held(self) -> error.Error {
   )
 }
 
-fn take_from_lots(officer: Officer, edit tx: Tx, wanted: Wanted, on: Date) -> List<Parcel> {
+fn take_from_lots(officer: Officer, edit tx: Tx, wanted: Wanted, turn: Turn) -> List<Parcel> {
   Wanted { fire_id, item_id, pump_id, quantity } = wanted
   lots = tx.all<Lot>("""
-    select * from {access.lots()}
+    select *, arrived_on as moved_on from {access.lots()}
     where fire_id = {fire_id} and item_id = {item_id} and held > 0
       and pump_id is not distinct from {pump_id}
     order by arrived_on, id
     """)
-  amounts = picking.pick(lots, quantity, on) else fail wanted.not_held()
+  amounts = picking.pick(lots, quantity, turn) else fail wanted.not_held()
 
   var parcels = List<Parcel>()
   for at, lot in lots {
@@ -70,7 +70,12 @@ data NewLot is Row {
 pub fn deliver(officer: Officer, edit tx: Tx, movement_id: Int, line: Line, on: Date) {
   Line { item_id, pump_id, quantity, from_fire_id, to_fire_id: fire_id, pile_id } = line
   parcels = if from_fire_id is some(from) {
-    take_from_lots(officer, edit tx, Wanted { fire_id: from, item_id, pump_id, quantity }, on)
+    take_from_lots(
+      officer,
+      edit tx,
+      Wanted { fire_id: from, item_id, pump_id, quantity },
+      Turn { on, movement_id },
+    )
   } else {
     take_from_warehouse(edit tx, line, on)
   }
