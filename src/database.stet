@@ -3,6 +3,26 @@ import server/db
 import server/db_rules
 import server/idempotency_sql
 
+// Steps that have run use this, so it can't be edited.
+const charged_fires_held_gear: Literal = """
+  not exists (
+    with recursive leg as (
+      select lot.id as chain_id, lot.quantity, lot.source_id, lot.fire_id
+      from lot where lot.pile_id = new.pile_id
+      union all
+      select leg.chain_id, leg.quantity, lot.source_id, lot.fire_id
+      from leg join lot on lot.id = leg.source_id),
+    holder as (
+      select stay.fire_id,
+        sum(div(new.amount * 100 * stay.quantity + new.quantity - 1, new.quantity)) as cents
+      from (select distinct leg.chain_id, leg.quantity, leg.fire_id from leg) stay
+      group by stay.fire_id)
+    select 1 from charge left join holder on holder.fire_id = charge.fire_id
+    where charge.cost_id = new.id
+      and (holder.fire_id is null
+        or (new.kind = 'loss' and charge.amount * 100 > holder.cents)))
+  """
+
 pub type Migrations {}
 
 // At startup the server runs any of these that it hasn't run before. To change a table, add a step
@@ -198,29 +218,8 @@ pub Migrations is db.Schema {
     ),
     // This traces the pile by itself, so that it would catch a slip in `piles.chains_of`. It's on
     // the cost and not on each charge, so that a large pile is only traced once for each cost.
-    db_rules.on_insert(
-      "charged_fires_held_gear",
-      "cost",
-      """
-        not exists (
-          with recursive leg as (
-            select lot.id as chain_id, lot.quantity, lot.source_id, lot.fire_id
-            from lot where lot.pile_id = new.pile_id
-            union all
-            select leg.chain_id, leg.quantity, lot.source_id, lot.fire_id
-            from leg join lot on lot.id = leg.source_id),
-          holder as (
-            select stay.fire_id,
-              sum(div(new.amount * 100 * stay.quantity + new.quantity - 1, new.quantity)) as cents
-            from (select distinct leg.chain_id, leg.quantity, leg.fire_id from leg) stay
-            group by stay.fire_id)
-          select 1 from charge left join holder on holder.fire_id = charge.fire_id
-          where charge.cost_id = new.id
-            and (holder.fire_id is null
-              or (new.kind = 'loss' and charge.amount * 100 > holder.cents)))
-        """,
-    ),
-    // What that has checked can then only be taken back whole, by withdrawing the grade.
+    db_rules.on_insert("charged_fires_held_gear", "cost", charged_fires_held_gear),
+    // These four are replaced below, now that a cost can be divided again.
     db_rules.on_update("cost_is_final", "cost", "false"),
     db_rules.on_update(
       "charge_is_final",
@@ -368,6 +367,72 @@ pub Migrations is db.Schema {
       "movement_has_lines",
       "movement",
       "exists (select 1 from line where line.movement_id = new.id)",
+    ),
+    // A cost that's divided again notes its pile's newest lot and its own newest adjustment. So its
+    // chains and charges can't change without an update that has the pile traced once more.
+    db.step(
+      "note_cost_divisions",
+      "alter table cost add last_lot_id bigint, add last_adjustment_id bigint",
+    ),
+    db_rules.on_update("recharged_fires_held_gear", "cost", charged_fires_held_gear),
+    db_rules.on_update(
+      "cost_keeps_its_finding",
+      "cost",
+      """
+        (new.id, new.pile_id, new.kind, new.quantity, new.amount)
+          = (old.id, old.pile_id, old.kind, old.quantity, old.amount)
+        """,
+    ),
+    db_rules.on_delete(
+      "new_chains_are_charged",
+      "lot",
+      """
+        old.pile_id is null or not exists (
+          select 1 from cost where pile_id = old.pile_id and coalesce(last_lot_id, 0) <= old.id)
+        """,
+    ),
+    db_rules.on_insert(
+      "adjusted_cost_is_traced",
+      "adjustment",
+      """
+        not exists (
+          select 1 from cost where id = new.cost_id and coalesce(last_adjustment_id, 0) < new.id)
+        """,
+    ),
+    db_rules.on_update(
+      "changed_charge_is_shown",
+      "charge",
+      """
+        (new.cost_id, new.fire_id) = (old.cost_id, old.fire_id)
+          and (new.amount = old.amount or (old.amount, new.amount) = (
+            select before, after from adjustment
+            where cost_id = new.cost_id and fire_id = new.fire_id order by id desc limit 1))
+        """,
+    ),
+    db_rules.on_insert(
+      "added_charge_is_shown",
+      "charge",
+      """
+        new.amount = 0 or (select last_adjustment_id from cost where id = new.cost_id) is null
+          or (0, new.amount) = (
+            select before, after from adjustment
+            where cost_id = new.cost_id and fire_id = new.fire_id order by id desc limit 1)
+        """,
+    ),
+    db_rules.drop("cost_is_final"),
+    db_rules.drop("charge_is_final"),
+    db_rules.drop("charge_goes_with_cost"),
+    db_rules.drop("charged_lot_stays"),
+    db_rules.on_insert(
+      "lost_pump_stays_in",
+      "lot",
+      """
+        new.pump_id is null or new.source_id is not null or not exists (
+          select 1 from cost
+          where kind = 'loss' and pile_id = (
+            select pile_id from lot
+            where pump_id = new.pump_id and id < new.id order by id desc limit 1))
+        """,
     ),
   ]
 }

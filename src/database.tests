@@ -140,19 +140,68 @@ test "no fire is charged for more of a loss than it held" {
   })
 }
 
-test "a saved charge can't be moved to another fire, or have its chains changed under it" {
+// An adjustment of cost 1, in cents.
+fn shown(fire_id: Int, before: Int, after: Int) -> sql.Statement {
+  """
+    insert into adjustment (fire_id, cost_id, pile_id, kind, before, after, changed_by, changed_at)
+    values ({fire_id}, 1, 1, 'loss', {before} / 100.0, {after} / 100.0, 1, now())
+    """
+}
+
+fn mark_divided() -> sql.Statement {
+  "update cost set last_adjustment_id = (select max(id) from adjustment)"
+}
+
+// Has fire 3 pay `cents` of cost 1, and another fire the rest.
+fn share_with(fire_id: Int, cents: Int) -> List<sql.Statement> {
+  [
+    "update charge set amount = {cents} / 100.0 where fire_id = 3",
+    "insert into charge values (1, {fire_id}, 1 - {cents} / 100.0)",
+  ]
+}
+
+test "a cost is only divided again among those who held the gear, and with each change shown" {
+  with_server(() => {
+    return_mixed_pile()
+    expect save_cost("loss", 1, [(3, 100)]) == "saved"
+    (lowered, raised) = (shown(3, 100, 20), shown(1, 0, 80))
+    expect outcome(share_with(1, 20) + [lowered, raised]) == "adjusted_cost_is_traced"
+    expect outcome(share_with(1, 20) + [raised, mark_divided()]) == "changed_charge_is_shown"
+    expect outcome(share_with(1, 20) + [lowered, mark_divided()]) == "added_charge_is_shown"
+    expect outcome(share_with(4, 20) + [lowered, shown(4, 0, 80), mark_divided()])
+      == "recharged_fires_held_gear"
+    expect outcome(share_with(1, 20) + [lowered, raised, mark_divided()]) == "saved"
+  })
+}
+
+test "a pump that was graded as lost can't go out later" {
+  with_server(() => {
+    (alder, gear) = (add_fire("Alder"), pump(add_pump(add_item("Mark 3", "pump"), "P-1"), 0))
+    _ = (issue(alder, 1, gear), send_back(2, [(alder, copy gear)]))
+    expect save_cost("loss", 1, [(alder, 100)]) == "saved"
+    expect outcome([
+      """
+        insert into lot (movement_id, fire_id, item_id, pump_id, arrived_on, quantity, held)
+        values (1, 1, 1, 1, '2027-02-05', 1, 1)
+        """,
+    ]) == "lost_pump_stays_in"
+  })
+}
+
+test "until its cost is divided again, a charge isn't moved, and its chains aren't changed" {
   with_server(() => {
     return_mixed_pile()
     expect save_cost("repair", 2, [(3, 100)]) == "saved"
-    expect outcome(["update charge set fire_id = 4"]) == "charge_is_final"
-    expect outcome(["update cost set kind = 'loss'"]) == "cost_is_final"
-    expect outcome(["delete from charge", "insert into charge values (1, 4, 1)"])
-      == "charge_goes_with_cost"
+    expect outcome(["update charge set fire_id = 4"]) == "changed_charge_is_shown"
+    expect outcome(["update cost set kind = 'loss'"]) == "recharged_fires_held_gear"
+    expect outcome(["update cost set kind = 'cleaning'"]) == "cost_keeps_its_finding"
+    expect outcome([shown(3, 100, 0), "delete from charge", "insert into charge values (1, 4, 1)"])
+      == "adjusted_cost_is_traced"
     expect outcome([
       "delete from lot where source_id = 3",
       "update lot set held = 1 where id = 3",
       "update pile set quantity = 2",
-    ]) == "charged_lot_stays"
+    ]) == "new_chains_are_charged"
   })
 }
 
