@@ -174,22 +174,28 @@ pub fn Storekeeper.piles(self) -> sql.Writable<Piles, sql.Everyone> { Piles.rows
 
 // ## Money
 
+// An officer's movement can have a cost divided again, but only a storekeeper says what it is.
+
 pub type Costs {}
 Costs is tables.Shared { name = "cost" }
 
 pub fn costs() -> sql.Rows<Costs> { Costs.rows().read_only() }
+pub fn Officer.costs(self) -> sql.Writable<Costs, sql.Everyone> { Costs.rows() }
 pub fn Storekeeper.costs(self) -> sql.Writable<Costs, sql.Everyone> { Costs.rows() }
 
 pub type Charges {}
 Charges is tables.Shared { name = "charge" }
 
 pub fn charges() -> sql.Rows<Charges> { Charges.rows().read_only() }
+pub fn Officer.charges(self) -> sql.Writable<Charges, sql.Everyone> { Charges.rows() }
 pub fn Storekeeper.charges(self) -> sql.Writable<Charges, sql.Everyone> { Charges.rows() }
 
 pub type Adjustments {}
 Adjustments is tables.Shared { name = "adjustment" }
 
 pub fn adjustments() -> sql.Rows<Adjustments> { Adjustments.rows().read_only() }
+
+pub fn Officer.adjustments(self) -> sql.Writable<Adjustments, sql.Everyone> { Adjustments.rows() }
 
 pub fn Storekeeper.adjustments(self) -> sql.Writable<Adjustments, sql.Everyone> {
   Adjustments.rows()

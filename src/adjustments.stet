@@ -6,7 +6,7 @@ import server/http { SignedIn }
 import server/verbs { Verbs }
 import ./access { Adjustments, User }
 import ./fires
-import ./grading { CostKind }
+import ./grading { Cost, CostKind }
 import ./sharing { Charge }
 import ./values { Paging, Usd }
 
@@ -14,8 +14,7 @@ pub fn add_routes(edit router: http.Router<User>) {
   router.query("GET /fires/:id/adjustments", list_adjustments)
 }
 
-pub data Change { fire_id: Int, before: Usd, after: Usd }
-Change is Row
+data Change is Row { fire_id: Int, before: Usd, after: Usd }
 
 // Having no charge counts as owing nothing.
 fn owed_by(fire_id: Int, charges: [Charge]) -> Usd {
@@ -25,7 +24,7 @@ fn owed_by(fire_id: Int, charges: [Charge]) -> Usd {
 }
 
 // Compares two divisions of one cost.
-pub fn changes(before: [Charge], after: [Charge]) -> List<Change> {
+fn changes(before: [Charge], after: [Charge]) -> List<Change> {
   claim every change in result {
     change.before.units == sharing.paid_by(before, change.fire_id)
       and change.after.units == sharing.paid_by(after, change.fire_id)
@@ -48,23 +47,28 @@ pub fn changes(before: [Charge], after: [Charge]) -> List<Change> {
   found
 }
 
-// The cost that an adjustment is about, which may since have been withdrawn.
-pub data Subject { cost_id: Int, pile_id: Int, kind: CostKind }
-Subject is Row
+data NewAdjustment is Row {
+  cost_id: Int,
+  pile_id: Int,
+  kind: CostKind,
+  change: Change,
+  changed_by: Int,
+  changed_at: Moment,
+}
 
-data NewAdjustment is Row { subject: Subject, change: Change, changed_by: Int, changed_at: Moment }
-
+// Each cost has the charges that it had, and comes with those that it's to have.
 pub fn record(
   edit tx: Tx,
   rows: sql.Writable<Adjustments, sql.Everyone>,
   changed_by: Int,
-  subject: Subject,
-  changed: [Change],
+  divisions: [(Cost, List<Charge>)],
 ) {
-  if changed.is_empty() { return }
   changed_at = Clock.now()
-  _ = tx.insert_all(rows, changed.map(change => {
-    NewAdjustment { subject, change, changed_by, changed_at }
+  _ = tx.insert_all(rows, divisions.flat_map(((cost, charges)) => {
+    Cost { id: cost_id, pile_id, kind, .. } = cost
+    changes(cost.charges, charges).map(change => {
+      NewAdjustment { cost_id, pile_id, kind, change, changed_by, changed_at }
+    })
   }))
 }
 

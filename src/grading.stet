@@ -6,7 +6,8 @@ import server/db { Tx }
 import server/http { Created, SignedIn }
 import server/row
 import server/verbs { Verbs }
-import ./access { Storekeeper, User }
+import ./access { Officer, Storekeeper, User }
+import ./adjustments
 import ./piles { Pile }
 import ./pumps
 import ./sharing { Chain, Charge }
@@ -106,25 +107,81 @@ fn record_cost(
   _ = tx.insert_all(keeper.charges(), charges.map(charge => ChargeRow { cost_id, charge }))
 }
 
-pub data Cost { id: Int, kind: CostKind, quantity: Int, amount: Usd, charges: List<Charge> = [] }
-Cost is Json
+pub data Cost {
+  id: Int,
+  pile_id: Int = 0,
+  kind: CostKind,
+  quantity: Int,
+  amount: Usd,
+  charges: List<Charge> = [],
+}
+
+Cost is Json { skip pile_id }
 Cost is Row { skip charges }
 
-pub fn costs_of(edit tx: Tx, pile_id: Int) -> List<Cost> {
-  var costs = tx.all<Cost>("select * from {access.costs()} where pile_id = {pile_id} order by id")
-  for edit cost in costs {
-    cost.charges =
-      tx.all<Charge>("select * from {access.charges()} where cost_id = {cost.id} order by fire_id")
+pub fn costs_of(edit tx: Tx, pile_ids: [Int]) -> List<Cost> {
+  var costs =
+    tx.all<Cost>("select * from {access.costs()} where pile_id = any({pile_ids}) order by id")
+  if costs.is_empty() { return costs }
+  cost_ids = costs.map(cost => cost.id)
+  charged = tx.all<ChargeRow>(
+    "select * from {access.charges()} where cost_id = any({cost_ids}) order by fire_id"
+  ).group_by(saved => saved.cost_id)
+  for edit cost in costs { cost.charges = charged[cost.id].map(saved => saved.charge) }
+  costs
+}
+
+// Divides the costs of piles whose lots have just been made again. Their findings stay.
+pub fn divide_again(officer: Officer, edit tx: Tx, pile_ids: [Int]) {
+  if pile_ids.is_empty() { return }
+  var divisions = List<(Cost, List<Charge>)>()
+  for pile_id, costs in costs_of(edit tx, pile_ids).group_by(cost => cost.pile_id) {
+    chains = piles.chains_of(edit tx, pile_id)
+    for cost in costs {
+      finding = Finding { quantity: cost.quantity, cost: cost.amount }
+      divisions.push((cost, divide(cost.kind, finding, chains)))
+    }
   }
 
-  costs
+  if divisions.is_empty() { return }
+  adjustments.record(edit tx, officer.adjustments(), officer.account_id, divisions)
+  save_charges(officer, edit tx, divisions)
+  tx.execute("""
+    update {officer.costs()}
+    set last_lot_id = (select max(lot.id) from {access.lots()} where lot.pile_id = cost.pile_id),
+      last_adjustment_id = (
+        select max(adjustment.id) from {access.adjustments()} where adjustment.cost_id = cost.id)
+    where pile_id = any({pile_ids})
+    """)
+}
+
+fn save_charges(officer: Officer, edit tx: Tx, divisions: [(Cost, List<Charge>)]) {
+  var changed = List<ChargeRow>()
+  for (cost, charges) in divisions {
+    fire_ids = charges.map(charge => charge.fire_id)
+    if cost.charges.any(charge => not fire_ids.has(charge.fire_id)) {
+      tx.execute(
+        "delete from {officer.charges()} where cost_id = {cost.id} and fire_id <> all({fire_ids})"
+      )
+    }
+
+    for charge in charges {
+      if not cost.charges.has(charge) { changed.push(ChargeRow { cost_id: cost.id, charge }) }
+    }
+  }
+
+  _ = tx.insert_all(
+    officer.charges(),
+    changed,
+    on_conflict: "(cost_id, fire_id) do update set amount = excluded.amount",
+  )
 }
 
 data Grade is Json { pile_id: Int, graded_by: Int, costs: List<Cost> }
 
 fn grade_of(edit tx: Tx, pile_id: Int) -> Grade {
   graded_by = error.found(piles.find(edit tx, pile_id).graded_by)
-  Grade { pile_id, graded_by, costs: costs_of(edit tx, pile_id) }
+  Grade { pile_id, graded_by, costs: costs_of(edit tx, [pile_id]) }
 }
 
 fn show_grade(_: SignedIn<User>, edit tx: Tx, id: Int) -> Grade { grade_of(edit tx, id) }

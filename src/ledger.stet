@@ -1,88 +1,192 @@
-// Moves gear in the books: takes it from one place, and adds it as new lots at another.
-import error
+// Keeps the lots as the movements' order gives them. A change takes back the later movements that
+// it could affect, and plays them again. One that's made in date order affects none.
 import sql { Row }
 import time { Date }
 import server/db { Tx }
 import ./access { Officer }
-import ./papers { Line }
-import ./picking { Lot, Turn }
+import ./grading
 import ./pumps
+import ./replay { Move, Opening, Outcome, SavedLot }
 
-// Gear on its way. `source_id` is the lot that it was taken from, or none for the warehouse.
-data Parcel is Row { source_id: Int?, item_id: Int, pump_id: Int?, quantity: Int }
+// `removed` has just been deleted from the lines, and `added` takes its place. This fails with a
+// `replay.Shortfall` if some movement would then lack its gear.
+pub fn rearrange(officer: Officer, edit tx: Tx, removed: [Move], added: [Move]) {
+  changed = removed + added
+  later = later_hose(edit tx, changed) + later_pumps(edit tx, changed)
+  _ = tx.insert_all(officer.lines(), added)
+  take_back(officer, edit tx, removed + later)
 
-// The warehouse's own stock of hose isn't counted, so any quantity can be issued.
-fn take_from_warehouse(edit tx: Tx, line: Line, on: Date) -> List<Parcel> {
-  Line { item_id, pump_id, quantity, .. } = line
-  if pump_id is some(id) { check_in_warehouse(edit tx, id, on) }
-  [Parcel { source_id: none, item_id, pump_id, quantity }]
+  moves = added + later
+  if moves.is_empty() { return }
+  opening = opening_for(edit tx, moves)
+  save(officer, edit tx, opening, replay.play(opening, moves))
+
+  old_piles = moves.filter(move => not move.is_new).filter_map(move => move.line.pile_id)
+  grading.divide_again(officer, edit tx, Set.of(old_piles).keys())
 }
 
-fn check_in_warehouse(edit tx: Tx, pump_id: Int, on: Date) {
-  found = pumps.whereabouts(edit tx, pump_id)
-  if found.place != :warehouse or (found.since is some(returned_on) and returned_on > on) {
-    fail error.conflict("Pump {pump_id} wasn't in stock that day.", code: "not_in_warehouse")
+// Once a fire's hose has changed, so may the next movement that takes any of it, and with that the
+// hose at each of that movement's fires. A pile's lots are thus always made together, in order.
+fn later_hose(edit tx: Tx, changed: [Move]) -> List<Move> {
+  var starts = Set<(Int, Int, Date, Int)>()
+  for move in changed {
+    if move.line.pump_id is not none { continue }
+    for end in [move.line.from_fire_id, move.line.to_fire_id] {
+      starts.add((end else continue, move.line.item_id, move.turn.on, move.turn.movement_id))
+    }
   }
-}
 
-data Wanted { fire_id: Int, item_id: Int, pump_id: Int?, quantity: Size }
-
-fn Wanted.not_held(self) -> error.Error {
-  if @pump_id is some(id) {
-    return error.conflict("Fire {@fire_id} had no pump {id} to send that day.", code: "not_held")
-  }
-
-  error.conflict(
-    "Fire {@fire_id} didn't have {@quantity} of item {@item_id} to send that day.",
-    code: "not_held",
-  )
-}
-
-fn take_from_lots(officer: Officer, edit tx: Tx, wanted: Wanted, turn: Turn) -> List<Parcel> {
-  Wanted { fire_id, item_id, pump_id, quantity } = wanted
-  lots = tx.all<Lot>("""
-    select *, arrived_on as moved_on from {access.lots()}
-    where fire_id = {fire_id} and item_id = {item_id} and held > 0
-      and pump_id is not distinct from {pump_id}
-    order by arrived_on, id
+  if starts.is_empty() { return [] }
+  (fire_ids, item_ids) = (starts.map(start => start.0), starts.map(start => start.1))
+  (days, movement_ids) = (starts.map(start => start.2), starts.map(start => start.3))
+  tx.all<Move>("""
+    with recursive changed (fire_id, item_id, moved_on, movement_id) as (
+      select * from unnest(
+        {fire_ids}::bigint[], {item_ids}::bigint[], {days}::date[], {movement_ids}::bigint[])
+      union
+      select ends.fire_id, changed.item_id, next.moved_on, next.movement_id
+      from changed
+        cross join lateral (
+          select line.moved_on, line.movement_id from {access.lines()}
+          where line.from_fire_id = changed.fire_id and line.item_id = changed.item_id
+            and line.pump_id is null
+            and (line.moved_on, line.movement_id) > (changed.moved_on, changed.movement_id)
+          order by line.moved_on, line.movement_id limit 1) next
+        cross join lateral (
+          select distinct unnest(array[line.from_fire_id, line.to_fire_id]) as fire_id
+          from {access.lines()}
+          where line.movement_id = next.movement_id and line.item_id = changed.item_id) ends
+      where ends.fire_id is not null)
+    select later.* from (select distinct movement_id, item_id from changed) found
+      cross join lateral (
+        select * from {access.lines()}
+        where line.movement_id = found.movement_id and line.item_id = found.item_id offset 0) later
     """)
-  amounts = picking.pick(lots, quantity, turn) else fail wanted.not_held()
+}
 
-  var parcels = List<Parcel>()
-  for at, lot in lots {
-    if amounts[at] == 0 { continue }
-    tx.execute("update {officer.lots()} set held = held - {amounts[at]} where id = {lot.id}")
-    parcels.push(Parcel { source_id: lot.id, item_id, pump_id, quantity: amounts[at] })
+fn later_pumps(edit tx: Tx, changed: [Move]) -> List<Move> {
+  starts = changed.filter(move => move.line.pump_id is not none)
+  if starts.is_empty() { return [] }
+  pump_ids = starts.filter_map(move => move.line.pump_id)
+  (days, movement_ids) =
+    (starts.map(move => move.turn.on), starts.map(move => move.turn.movement_id))
+  tx.all<Move>("""
+    select later.* from (
+        select distinct on (pump_id) *
+        from unnest({pump_ids}::bigint[], {days}::date[], {movement_ids}::bigint[])
+          as changed (pump_id, moved_on, movement_id)
+        order by pump_id, moved_on, movement_id) earliest
+      cross join lateral (
+        select * from {access.lines()}
+        where line.pump_id = earliest.pump_id
+          and (line.moved_on, line.movement_id) > (earliest.moved_on, earliest.movement_id)
+        offset 0) later
+    """)
+}
+
+data Removed is Row { id: Int, source_id: Int?, quantity: Int }
+
+// The lots go before their sources are refilled, or a pump would briefly be at two fires.
+fn take_back(officer: Officer, edit tx: Tx, moves: [Move]) {
+  if moves.is_empty() { return }
+  movement_ids = moves.map(move => move.turn.movement_id)
+  (item_ids, pump_ids) =
+    (moves.map(move => move.line.item_id), moves.map(move => move.line.pump_id else 0))
+  removed = tx.execute_all<Removed>("""
+    delete from {officer.lots()}
+    where movement_id = any({Set.of(movement_ids)}) and (movement_id, item_id, coalesce(pump_id, 0)) in (
+      select * from unnest({movement_ids}::bigint[], {item_ids}::bigint[], {pump_ids}::bigint[]))
+    returning id, source_id, quantity
+    """)
+
+  var refills = Map<Int, Int>()
+  for lot in removed {
+    refills.get_or_insert(lot.source_id else continue, 0) += lot.quantity
   }
 
-  parcels
+  for lot in removed { _ = refills.swap_remove(lot.id) }
+  for id, quantity in refills {
+    tx.execute("update {officer.lots()} set held = held + {quantity} where id = {id}")
+  }
+}
+
+fn opening_for(edit tx: Tx, moves: [Move]) -> Opening {
+  var opening = Opening { lots: lots_to_take_from(edit tx, moves) }
+  for move in moves {
+    pump_id = move.line.pump_id else continue
+    if move.line.from_fire_id is none and not opening.pump_places.has(pump_id) {
+      opening.pump_places[pump_id] = pumps.whereabouts(edit tx, pump_id).place
+    }
+
+    pile_id = move.line.pile_id else continue
+    opening.pile_places[pile_id] = if move.is_new {
+      :awaiting_grade
+    } else {
+      pumps.place_after(edit tx, pile_id)
+    }
+  }
+
+  opening
+}
+
+fn lots_to_take_from(edit tx: Tx, moves: [Move]) -> List<SavedLot> {
+  stocks = Set.of(moves.filter_map(move => (try move.line.from_fire_id, move.line.item_id)))
+  if stocks.is_empty() { return [] }
+  (fire_ids, item_ids) = (stocks.map(stock => stock.0), stocks.map(stock => stock.1))
+  pump_ids = moves.filter_map(move => move.line.pump_id)
+  tx.all<SavedLot>("""
+    select found.*, found.arrived_on as moved_on
+    from unnest({fire_ids}::bigint[], {item_ids}::bigint[]) as stock (fire_id, item_id)
+      cross join lateral (
+        select * from {access.lots()}
+        where lot.fire_id = stock.fire_id and lot.item_id = stock.item_id and lot.held > 0
+          and (lot.pump_id is null or lot.pump_id = any({pump_ids}))
+        offset 0) found
+    order by found.arrived_on, found.movement_id, found.id
+    """)
 }
 
 data NewLot is Row {
+  id: Int,
   movement_id: Int,
+  source_id: Int?,
   fire_id: Int?,
   pile_id: Int?,
+  item_id: Int,
+  pump_id: Int?,
   arrived_on: Date,
-  parcel: Parcel,
+  quantity: Int,
   held: Int,
 }
 
-pub fn deliver(officer: Officer, edit tx: Tx, movement_id: Int, line: Line, on: Date) {
-  Line { item_id, pump_id, quantity, from_fire_id, to_fire_id: fire_id, pile_id } = line
-  parcels = if from_fire_id is some(from) {
-    take_from_lots(
-      officer,
-      edit tx,
-      Wanted { fire_id: from, item_id, pump_id, quantity },
-      Turn { on, movement_id },
-    )
-  } else {
-    take_from_warehouse(edit tx, line, on)
+// Ids rise in the order of arrival, which keeps a pump's lots and a pile's chains in their order.
+fn save(officer: Officer, edit tx: Tx, opening: Opening, outcome: Outcome) {
+  for number, saved in opening.lots {
+    held = outcome.held[number]
+    if held == saved.lot.held { continue }
+    tx.execute("update {officer.lots()} set held = {held} where id = {saved.lot.id}")
   }
 
-  lots = parcels.map(parcel => {
-    NewLot { movement_id, fire_id, pile_id, arrived_on: on, parcel, held: parcel.quantity }
-  })
+  count = outcome.arrivals.size
+  new_ids = tx.execute_all<Int>("select nextval('lot_id_seq') from generate_series(1, {count})")
+  ids = opening.lots.map(saved => saved.lot.id) + new_ids.sorted()
+  var lots = List<NewLot>()
+  for at, arrival in outcome.arrivals {
+    Move { turn, line, .. } = arrival.move
+    number = opening.lots.size + at
+    lots.push(NewLot {
+      id: ids[number],
+      movement_id: turn.movement_id,
+      source_id: arrival.source.map(source => ids[source]),
+      fire_id: line.to_fire_id,
+      pile_id: line.pile_id,
+      item_id: line.item_id,
+      pump_id: line.pump_id,
+      arrived_on: turn.on,
+      quantity: arrival.quantity,
+      held: outcome.held[number],
+    })
+  }
 
   _ = tx.insert_all(officer.lots(), lots)
 }

@@ -24,12 +24,11 @@ import ./movements
 import ./pumps
 import ./catalog
 import ./fires
-import ./ledger
 import ./meter { Meter }
 import ./values
 
 // Whichever route moves gear or saves a meter, it has first checked that the day has come.
-claim before ledger.deliver(_, _, _, _, on) inside db.change {
+claim before movements.save_movement(_, _, _, on) inside db.change {
   values.check_has_come(on) returned _
 }
 

@@ -14,6 +14,8 @@ import ./papers { Handover, Issue, Kind, Line, MixedReturn, Paper }
 import ./piles
 import ./pumps
 import ./values { Paging }
+import ./picking { Turn }
+import ./replay { Move, Shortfall }
 
 pub fn add_routes(edit router: http.Router<User>) {
   router.change("POST /issues", record_issue)
@@ -61,30 +63,42 @@ fn record_return(officer: Officer, edit tx: Tx, new: MixedReturn) -> Created<Way
   record(officer, edit tx, paper)
 }
 
-data LineRow is Row { movement_id: Int, moved_on: Date, number: Int, line: Line }
+pub fn what_is_lacking(move: Move) -> error.Sentence {
+  Line { item_id, pump_id, from_fire_id, to_fire_id, .. } = move.line
+  on = values.in_words(move.turn.on)
+  gear: error.Sentence = if pump_id is some(id) { "pump {id}" } else { "enough of item {item_id}" }
+  fire_id = from_fire_id else return "The warehouse wouldn't have {gear} for the issue of {on}."
+  kind: Literal = if to_fire_id is none { "return" } else { "handover" }
+  "Fire {fire_id} wouldn't have {gear} for the {kind} of {on}."
+}
+
+fn lacking(move: Move) -> error.Error {
+  why = what_is_lacking(move)
+  if move.line.from_fire_id is none { return error.conflict(why, code: "not_in_warehouse") }
+  error.conflict(why, code: "not_held")
+}
+
+// Only this gives a movement its day.
+fn save_movement(officer: Officer, edit tx: Tx, kind: Kind, on: Date) -> Movement {
+  row.required(tx.execute_one<Movement>("""
+    insert into {officer.movements()} (kind, moved_on, recorded_by)
+    values ({kind}, {on}, {officer.account_id}) returning *
+    """))
+}
 
 fn record(officer: Officer, edit tx: Tx, paper: Paper) -> Created<Waybill> {
   values.check_has_come(paper.on)
-  movement = row.required(tx.execute_one<Movement>("""
-    insert into {officer.movements()} (kind, moved_on, recorded_by)
-    values ({paper.kind}, {paper.on}, {officer.account_id}) returning *
-    """))
+  movement = save_movement(officer, edit tx, paper.kind, paper.on)
   lines = if paper.kind == :gear_return {
     piles.sort_into_piles(officer, edit tx, movement.id, paper.lines)
   } else {
     paper.lines
   }
 
-  _ = tx.insert_all(
-    officer.lines(),
-    List.filled_by(lines.size, number => {
-      LineRow { movement_id: movement.id, moved_on: paper.on, number, line: lines[number] }
-    }),
-  )
-  for line in lines {
-    ledger.deliver(officer, edit tx, movement.id, line, paper.on)
-  }
-
+  turn = Turn { on: movement.on, movement_id: movement.id }
+  added =
+    List.filled_by(lines.size, number => Move { turn, number, line: lines[number], is_new: true })
+  ledger.rearrange(officer, edit tx, [], added) catch Shortfall(short) { fail lacking(short.move) }
   for reading in paper.readings {
     pumps.record_movement_reading(officer, edit tx, reading.pump_id, reading.meter_hours, paper.on)
   }

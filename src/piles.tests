@@ -2,18 +2,11 @@ import keys
 import server/scenarios
 import ./scene {
   add_fire, add_item, add_pump, admin, gear_at, hand_over, hose, issue, pump, refusal, send_back,
-  test_keys, with_server,
+  test_keys, traced, with_server,
 }
 
 with scenarios
 with Keys, keys.KeyChecks = test_keys()
-
-// Shows each chain as its quantity, and then each fire's id and days.
-fn traced(pile_id: Int) -> List<Text> {
-  json.decode<List<Chain>>(admin().get("/piles/{pile_id}").json_at("chains")).map(chain => {
-    "{chain.quantity}: " + chain.stays.map(stay => "{stay.fire_id} for {stay.days}").join(", ")
-  })
-}
 
 test "hose is followed through each fire, and what arrived first leaves first" {
   with_server(() => {

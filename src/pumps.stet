@@ -5,6 +5,7 @@ import sql { Row }
 import time { Date }
 import server/db { Page, Tx }
 import server/http { Created, SignedIn }
+import server/row
 import server/row_ids { Id }
 import server/verbs { Verbs }
 import ./access { Officer, Pumps, Storekeeper, User }
@@ -149,9 +150,7 @@ fn add_reading(officer: Officer, edit tx: Tx, id: Int, reading: Reading) -> Pump
 data Service is Json { meter_hours: Hours, on: Day }
 
 fn before_correction(corrected_on: Date) -> error.Error {
-  // A message can hold numbers, but no date or padded text.
-  Date { year, month, day } = corrected_on
-  on: error.Sentence = "{year}-{month / 10}{month % 10}-{day / 10}{day % 10}"
+  on = values.in_words(corrected_on)
   error.conflict(
     "The meter was corrected on {on}, so send this service as a correction's serviced_at.",
     code: "before_correction",
@@ -224,6 +223,18 @@ pub fn whereabouts(edit tx: Tx, id: Int) -> Whereabouts {
     where lot.pump_id = {id} order by lot.id desc limit 1
     """)
   latest else Whereabouts { place: :warehouse }
+}
+
+// Where a pile leaves its pump, until that's issued again.
+pub fn place_after(edit tx: Tx, pile_id: Int) -> Place {
+  row.required(tx.one<Place>("""
+    select case when pile.graded_by is null then 'awaiting_grade'
+      when cost.id is not null then 'lost'
+      else 'warehouse' end
+    from {access.piles()}
+      left join {access.costs()} on cost.pile_id = pile.id and cost.kind = 'loss'
+    where pile.id = {pile_id}
+    """))
 }
 
 fn show_whereabouts(_: SignedIn<User>, edit tx: Tx, id: Int) -> Whereabouts {

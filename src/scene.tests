@@ -7,6 +7,7 @@ import server/scenarios { Reply, TestClient, as_user }
 import server/test_db
 import ./database
 import ./main
+import ./sharing { Chain }
 
 const admin_token: Str = "the admin's token for tests"
 
@@ -127,5 +128,12 @@ pub fn adjusted(fire_id: Int) -> List<Text> {
   List.filled_by(page.int_at("items.size"), at => {
     (before, after) = (page.json_at("items.{at}.before"), page.json_at("items.{at}.after"))
     "{page.text_at("items.{at}.kind")}: {before} to {after}"
+  })
+}
+
+// Shows each chain as its quantity, and then each fire's id and days.
+pub fn traced(pile_id: Int) -> List<Text> {
+  json.decode<List<Chain>>(admin().get("/piles/{pile_id}").json_at("chains")).map(chain => {
+    "{chain.quantity}: " + chain.stays.map(stay => "{stay.fire_id} for {stay.days}").join(", ")
   })
 }

@@ -9,7 +9,8 @@ import ./scene {
   issue, pump, refusal, send_back, test_keys, with_server,
 }
 import ./matching { HoseProposal, PumpProposal }
-import ./sharing { Charge }
+import ./sharing { Chain, Charge }
+import ./values { Usd }
 
 with scenarios
 with Keys, keys.KeyChecks = test_keys()
@@ -25,8 +26,7 @@ fn model_of(pump_id: Int) -> Int { 4 - pump_id % 2 }
 
 type Place = fire(Int) | pile(Int)
 
-// `serial` counts arrivals, and so orders the pieces that reached a fire on the same day.
-data Stop { movement_id: Int, place: Place, day: Int, serial: Int }
+data Stop { movement_id: Int, place: Place, day: Int }
 
 // A length of hose or a pump, on one trip from the warehouse.
 data Piece { item_id: Int, pump_id: Int?, stops: List<Stop> = [] }
@@ -49,7 +49,31 @@ fn Piece.days_out(self) -> Int { fire_ids.sum(fire_id => @days_at(fire_id)) }
 // What a movement asks for from one place.
 data Line { item_id: Int, pump_id: Int?, quantity: Int, meter_hours: Int = 0 }
 
-data Grade { is_lost: Bool, charges: List<Charge> }
+// A movement as it was sent. Each load has the fire that it came from, and the warehouse is none.
+// A return's piles are known by their item and pump, once the server has named them.
+data Paper {
+  id: Int,
+  day: Int,
+  to: Int?,
+  loads: List<(Int?, Line)>,
+  pile_ids: Map<(Int, Int?), Int> = Map(),
+}
+
+fn Paper.kind(self) -> Str {
+  if @to is none { "return" } else if @loads[0].0 is none { "issue" } else { "handover" }
+}
+
+// The first movement that lacks its gear.
+data Lack { paper: Paper }
+
+data Cost is Json { id: Int, kind: Text, quantity: Int, amount: Usd, charges: List<Charge> }
+
+fn Cost.owed_by(self, fire_id: Int) -> Usd {
+  @charges.filter(charge => charge.fire_id == fire_id).sum(charge => charge.amount)
+}
+
+data Grade { is_lost: Bool, costs: List<Cost> }
+data Adjustment is Json { cost_id: Int, pile_id: Int, kind: Text, before: Usd, after: Usd }
 
 // `ages` has how many hours old each timed reading is, rounded up.
 data Gauge {
@@ -77,10 +101,10 @@ data Need is Json { quantity: Int, pump_hours: Int? }
 
 type Season {
   rng: random.Rng,
+  papers: List<Paper> = [],  // in order of id
   pieces: List<Piece> = [],
-  arrivals: Int = 0,
-  movement_ids: List<Int> = [],
   grades: Map<Int, Grade> = Map(),
+  adjustments: Map<Int, List<Adjustment>> = Map(),  // by fire
   gauges: Map<Int, Gauge> = Map(),
   needs: Map<(Int, Int), Need> = Map(),  // by fire and item
   winding_down: Set<Int> = Set(),
@@ -99,38 +123,52 @@ fn Season.pile_ids(self) -> List<Int> {
   })).keys()
 }
 
-// Returns the positions of the pieces that would leave, or none if there were too few that day.
-fn Season.oldest(self, fire_id: Int, line: Line, day: Int) -> List<Int>? {
-  var found = List<(Int, Int, Int)>()
-  for at, piece in @pieces {
-    stop = piece.last_stop()
-    is_alike = piece.item_id == line.item_id and piece.pump_id == line.pump_id
-    if is_alike and stop.place == :fire(fire_id) and stop.day <= day {
-      found.push((stop.day, stop.serial, at))
+// Follows every piece from the season's first day. `new_issues` has a movement's id and a pump's.
+fn Season.follow(self, papers: [Paper], new_issues: [(Int, Int?)]) -> List<Piece> {
+  var pieces = List<Piece>(), waiting = Map<(Int, Int, Int?), Deque<Int>>()
+  for paper in papers.sorted_by(each => (each.day, each.id)) {
+    for (from, line) in paper.loads {
+      Line { item_id, pump_id, quantity, .. } = line
+      if from is none and pump_id is some(id) {
+        last = pieces.last_where(piece => piece.pump_id == id)
+        is_new = new_issues.has((paper.id, pump_id))
+        if last is some(piece) and not @is_in_stock(piece, is_new) { fail Lack { paper } }
+      }
+
+      // A pile that the server hasn't named yet is 0.
+      place: Place = if paper.to is some(to) {
+        :fire(to)
+      } else {
+        :pile(paper.pile_ids.get((item_id, pump_id)) else 0)
+      }
+
+      for _ in 0..quantity {
+        if from is none { pieces.push(Piece { item_id, pump_id }) }
+        at = if from is some(fire_id) {
+          waiting.get_or_insert((fire_id, item_id, pump_id), Deque()).pop_front()
+            else fail Lack { paper }
+        } else {
+          pieces.size - 1
+        }
+
+        pieces[at].stops.push(Stop { movement_id: paper.id, place, day: paper.day })
+        if paper.to is some(to) {
+          waiting.get_or_insert((to, item_id, pump_id), Deque()).push_back(at)
+        }
+      }
     }
   }
 
-  if found.size < line.quantity { return none }
-  found.sorted()[..line.quantity].map(each => each.2)
+  pieces
 }
 
 fn Season.last_place(self, pump_id: Int) -> Stop? {
   (try @pieces.last_where(piece => piece.pump_id == pump_id)).last_stop()
 }
 
-fn Season.is_in_stock(self, pump_id: Int, day: Int) -> Bool {
-  stop = @last_place(pump_id) else return true
-  stop.day <= day
-    and stop.place is :pile(id)
-    and @grades.get(id) is some(grade)
-    and not grade.is_lost
-}
-
-fn Season.arrive(edit self, at: Int, reply: Reply, place: Place, day: Int) {
-  movement_id = reply.int_at("id")
-  @arrivals += 1
-  @pieces[at].stops.push(Stop { movement_id, place, day, serial: @arrivals })
-  @movement_ids.push_unique(movement_id)
+fn Season.is_in_stock(self, piece: Piece, is_new: Bool) -> Bool {
+  :pile(id) = piece.last_stop().place else return false
+  if @grades.get(id) is some(grade) { not grade.is_lost } else { not is_new }
 }
 
 fn Season.held(self, fire_id: Int, item_id: Int) -> Int {
@@ -202,48 +240,114 @@ fn Line.listed(self) -> Text {
   if @pump_id is some(id) { pump(id, @meter_hours) } else { hose(@item_id, @quantity) }
 }
 
-fn Season.issue_gear(edit self, day: Int) {
+// Higher than any id that the server has given.
+const unsaved = 1_000_000
+
+fn Season.some_issue(edit self, day: Int) -> Paper {
   to = @some_fire()
   line = if @rng.below(2) == 0 { @pump_line(@some_pump(), day) } else { @some_hose(20) }
-  is_away = line.pump_id is some(id) and not @is_in_stock(id, day)
-  reply = issue(to, day, line.listed())
-  if not @ended("issue", reply, if is_away { "409 not_in_warehouse" } else { none }) { return }
-  @note_meter(line, day)
-  for _ in 0..line.quantity {
-    @pieces.push(Piece { item_id: line.item_id, pump_id: line.pump_id })
-    @arrive(@pieces.size - 1, reply, :fire(to), day)
+  Paper { id: unsaved, day, to, loads: [(none, line)] }
+}
+
+fn Season.some_handover(edit self, day: Int) -> Paper {
+  from = @some_fire()
+  Paper { id: unsaved, day, to: @other_fire(from), loads: [(some(from), @some_line(from, day))] }
+}
+
+fn Season.some_return(edit self, day: Int) -> Paper {
+  first = @some_fire()
+  second = @other_fire(first)
+  var loads = [(some(first), @some_line(first, day)), (some(second), @some_line(second, day))]
+  if @rng.below(2) == 0 and loads[0].1.pump_id is none { loads[1].1 = loads[0].1 }  // a mixed pile
+  Paper { id: unsaved, day, to: none, loads: copy loads[..] }
+}
+
+fn Paper.sent_alone(self) -> Reply {
+  to = @to else return send_back(@day, @loads.map(((from, line)) => (from else 0, line.listed())))
+  (from, line) = @loads[0]
+  if from is some(id) {
+    hand_over(id, to, @day, line.listed())
+  } else {
+    issue(to, @day, line.listed())
   }
 }
 
-fn Season.pass_gear_on(edit self, day: Int) {
-  from = @some_fire()
-  (to, line) = (@other_fire(from), @some_line(from, day))
-  leaving = @oldest(from, line, day)
-  reply = hand_over(from, to, day, line.listed())
-  if not @ended("handover", reply, if leaving is none { "409 not_held" } else { none }) { return }
-  @note_meter(line, day)
-  for at in leaving else [] { @arrive(at, reply, :fire(to), day) }
+data Returned is Json { item_id: Int, pump_id: Int?, pile_id: Int? }
+data Waybill is Json { id: Int, lines: List<Returned> }
+
+// Takes in a paper that the server has saved.
+fn Season.file(edit self, paper: Paper, waybill: Waybill) {
+  piles = waybill.lines.filter_map(line => ((line.item_id, line.pump_id), try line.pile_id))
+  @papers.push(Paper { ..paper, id: waybill.id, pile_ids: Map.of_pairs(piles) })
+  for (_, line) in paper.loads { @note_meter(line, paper.day) }
 }
 
-data Returned is Json { item_id: Int, pump_id: Int?, pile_id: Int }
+// Returns the refusal that these papers should get, and expects the reply to name the one at fault.
+fn Season.lack_in(edit self, papers: [Paper], new_issues: [(Int, Int?)], reply: Reply) -> Str? {
+  _ = @follow(papers, new_issues) catch e {
+    expect reply.contains("the {e.paper.kind()} of {date_of(e.paper.day)}")
+    if e.paper.id < unsaved { @seen.add("a saved movement would lack its gear") }
+    return if e.paper.kind() == "issue" { "409 not_in_warehouse" } else { "409 not_held" }
+  }
 
-fn Season.return_gear(edit self, day: Int) {
-  first = @some_fire()
-  second = @other_fire(first)
-  var loads = [(first, @some_line(first, day)), (second, @some_line(second, day))]
-  if @rng.below(2) == 0 and loads[0].1.pump_id is none { loads[1].1 = loads[0].1 }  // a mixed pile
-  leaving = loads.map(((from, line)) => @oldest(from, line, day))
-  reply = send_back(day, loads.map(((from, line)) => (from, line.listed())))
-  is_short = leaving.any(found => found is none)
-  if not @ended("return", reply, if is_short { "409 not_held" } else { none }) { return }
+  none
+}
 
-  for (_, line) in loads { @note_meter(line, day) }
-  lines = json.decode<List<Returned>>(reply.json_at("lines"))
-  for at in leaving.flat_map(found => found else []) {
-    (item_id, pump_id) = (@pieces[at].item_id, @pieces[at].pump_id)
-    line = lines.first_where(each => each.item_id == item_id and each.pump_id == pump_id)
-      else panic("the waybill leaves out some gear")
-    @arrive(at, reply, :pile(line.pile_id), day)
+fn Season.record(edit self, paper: Paper) {
+  reply = paper.sent_alone()
+  refused = @lack_in(@papers + [paper], [(unsaved, paper.loads[0].1.pump_id)], reply)
+  if not @ended(paper.kind(), reply, refused) { return }
+  @file(paper, json.decode<Waybill>(reply.body))
+  @follow_again()
+}
+
+// The papers have changed, so any grade whose pieces came another way has new charges.
+fn Season.follow_again(edit self) {
+  before = @pieces.group_by(piece => piece.last_stop().place)
+  @pieces = @follow(@papers, [])
+  after = @pieces.group_by(piece => piece.last_stop().place)
+  for place, pile in after {
+    if place is :pile(id) and (before.get(place) else []) != pile { check_chains(id, pile) }
+  }
+
+  var changes = List<(Int, Cost, Cost)>()
+  for id, edit grade in @grades {
+    if before[:pile(id)] == after[:pile(id)] { continue }
+    costs = checked_costs(admin().get("/piles/{id}/grade"), after[:pile(id)])
+    expect costs.map(cost => Cost { ..cost, charges: [] })
+      == grade.costs.map(cost => Cost { ..cost, charges: [] })
+    for at, cost in costs { changes.push((id, grade.costs[at], cost)) }
+    grade.costs = costs
+  }
+
+  for (pile_id, was, now) in changes.sorted_by(change => change.1.id) {
+    if was != now { @seen.add("cost divided again") }
+    @adjust(pile_id, was, now)
+  }
+}
+
+fn Piece.route(self) -> List<(Int, Int)> {
+  List.filled_by(@stops.size - 1, at => {
+    :fire(fire_id) = @stops[at].place else panic("only the last stop is a pile")
+    (fire_id, max(@stops[at + 1].day - @stops[at].day, 1))
+  })
+}
+
+fn check_chains(pile_id: Int, pile: [Piece]) {
+  chains = json.decode<List<Chain>>(admin().get("/piles/{pile_id}").json_at("chains"))
+  routes = chains.flat_map(chain => {
+    List.filled(chain.quantity, chain.stays.map(stay => (stay.fire_id, Int(stay.days))))
+  })
+
+  expect routes.sorted() == pile.map(piece => piece.route()).sorted()
+}
+
+fn Season.adjust(edit self, pile_id: Int, was: Cost, now: Cost) {
+  for fire_id in fire_ids {
+    (before, after) = (was.owed_by(fire_id), now.owed_by(fire_id))
+    if before == after { continue }
+    @adjustments.get_or_insert(fire_id, [])
+      .push(Adjustment { cost_id: was.id, pile_id, kind: was.kind, before, after })
   }
 }
 
@@ -272,19 +376,31 @@ fn Season.grade_pile(edit self, id: Int, is_lost: Bool) {
   if not @ended("grade", reply, if is_found { "409 moved_again" } else { none }) { return }
   if @is_out_again(id) { @seen.add("grade of a pump that's out again") }
 
-  days = pile.map(piece => F64(piece.days_out()))
-  chances = chances_of_loss(pile, quantity)
-  var saved = List<Charge>()
-  for at, kind in kinds {
-    charges = json.decode<List<Charge>>(reply.json_at("costs.{at}.charges"))
-    expect charges.sum(charge => charge.amount.units) == 100 * dollars
-    expect_shares(charges, pile, if kind == "loss" { chances } else { days }, 100 * dollars)
-    saved.append(charges)
+  costs = checked_costs(reply, pile)
+  expect costs.map(cost => (cost.kind, cost.quantity, cost.amount.units))
+    == kinds.map(kind => (copy kind, quantity, 100 * dollars))
+  if is_lost and pile[0].pump_id is not none { @seen.add("lost pump") }
+  if is_lost and quantity < pile.size and chances_of_loss(pile, quantity).has(1.0) {
+    @seen.add("loss at a limit")
   }
 
-  if is_lost and pile[0].pump_id is not none { @seen.add("lost pump") }
-  if is_lost and quantity < pile.size and chances.has(1.0) { @seen.add("loss at a limit") }
-  @grades[id] = Grade { is_lost, charges: saved }
+  @grades[id] = Grade { is_lost, costs }
+}
+
+fn checked_costs(grade: Reply, pile: [Piece]) -> List<Cost> {
+  costs = json.decode<List<Cost>>(grade.json_at("costs"))
+  for cost in costs {
+    weights = if cost.kind == "loss" {
+      chances_of_loss(pile, cost.quantity)
+    } else {
+      pile.map(piece => F64(piece.days_out()))
+    }
+
+    expect cost.charges.sum(charge => charge.amount) == cost.amount
+    expect_shares(cost.charges, pile, weights, cost.amount.units)
+  }
+
+  costs
 }
 
 // Each piece bears the cost by its weight, and passes that on to its fires by their days.
@@ -308,7 +424,8 @@ fn Season.is_out_again(self, pile_id: Int) -> Bool {
 
 fn Season.withdraw_grade(edit self, id: Int) {
   _ = @ended("withdraw a grade", admin().delete("/piles/{id}/grade"), none)
-  _ = @grades.swap_remove(id)
+  grade = @grades.swap_remove(id) else panic("that pile has a grade")
+  for cost in grade.costs { @adjust(id, cost, Cost { ..cost, charges: [] }) }
 }
 
 fn Season.return_of(self, pile_id: Int) -> Int {
@@ -332,24 +449,29 @@ fn Season.withdraw_some_grade(edit self) {
 }
 
 fn Season.withdraw_movement(edit self, id: Int) {
-  moved = @pieces.filter(piece => piece.stops.any(stop => stop.movement_id == id))
-  refused: Str? = if moved.any(piece => piece.last_stop().movement_id != id) {
-    "409 moved_again"
-  } else if moved.any(piece => piece.last_stop().place is :pile(pile_id) and @grades.has(pile_id)) {
+  paper = @papers.first_where(each => each.id == id) else panic("that movement was saved")
+  (pile_ids, others) = (paper.pile_ids.values(), @papers.filter(each => each.id != id))
+  has_moved_on = @pieces.any(piece => {
+    piece.stops.any(stop => stop.movement_id == id) and piece.last_stop().movement_id != id
+  })
+
+  reply = admin().delete("/movements/{id}")
+  refused: Str? = if pile_ids.any(pile_id => @grades.has(pile_id)) {
     "409 already_graded"
-  } else if moved.any(
-    piece => piece.last_stop().place is :pile(pile_id) and @is_out_again(pile_id)
-  ) {
-    @seen.add("return of a pump that's out again")
+  } else if @lack_in(others, [], reply) is not none {
+    if pile_ids.any(pile_id => @is_out_again(pile_id)) {
+      @seen.add("return of a pump that's out again")
+    }
+
     "409 moved_again"
   } else {
     none
   }
 
-  if not @ended("withdraw a movement", admin().delete("/movements/{id}"), refused) { return }
-  for edit piece in @pieces { piece.stops.retain(stop => stop.movement_id != id) }
-  @pieces.retain(piece => not piece.stops.is_empty())
-  @movement_ids.retain(each => each != id)
+  if not @ended("withdraw a movement", reply, refused) { return }
+  if has_moved_on { @seen.add("withdrawn though its gear had moved on") }
+  @papers = others
+  @follow_again()
 }
 
 fn end_of_hour() -> Moment {
@@ -476,10 +598,32 @@ fn Season.check_fire(self, fire_id: Int) {
   listed = json.decode<List<Holding>>(gear_at(fire_id))
   expect Map.of(listed, each => ((each.item_id, each.pump_id), each.quantity)) == held
 
-  charges =
-    @grades.values().flat_map(grade => grade.charges).filter(each => each.fire_id == fire_id)
-  expect admin().get("/fires/{fire_id}/statement").json_at("total")
-    == "{charges.sum(charge => charge.amount)}"
+  owed = @grades.values().sum(grade => grade.costs.sum(cost => cost.owed_by(fire_id)))
+  expect admin().get("/fires/{fire_id}/statement").json_at("total") == "{owed}"
+}
+
+fn Season.check_whereabouts(self, pump_id: Int) {
+  found = admin().get("/pumps/{pump_id}/whereabouts")
+  stop = @last_place(pump_id) else return
+  expect found.text_at("since") == date_of(stop.day)
+  match stop.place {
+    :fire(id) => expect found.int_at("fire_id") == id
+    :pile(id) => expect found.int_at("pile_id") == id
+  }
+}
+
+data AdjustmentPage is Json { items: List<Adjustment>, next: Text? }
+
+fn Season.check_adjustments(self, fire_id: Int) {
+  var listed = List<Adjustment>(), after: Text = ""
+  loop {
+    page =
+      json.decode<AdjustmentPage>(admin().get("/fires/{fire_id}/adjustments?after={after}").body)
+    listed.extend(page.items)
+    after = page.next else break
+  }
+
+  expect listed == (@adjustments.get(fire_id) else [])
 }
 
 fn Season.play(edit self, turns: Int) {
@@ -494,12 +638,14 @@ fn Season.play(edit self, turns: Int) {
     // One entry in three is up to 9 days late.
     day = 10 + 20 * turn / turns - if @rng.below(3) == 0 { @rng.below(10) } else { 0 }
     match @rng.below(24) {
-      0..=2 => @issue_gear(day)
-      3..=7 => @pass_gear_on(day)
-      8..=10 => @return_gear(day)
+      0..=2 => @record(@some_issue(day))
+      3..=7 => @record(@some_handover(day))
+      8..=10 => @record(@some_return(day))
       11..=13 => @grade_some_pile()
       14 => @withdraw_some_grade()
-      15..=17 => if @rng.choice(@movement_ids.last_items(12)) is some(id) { @withdraw_movement(id) }
+      15..=17 => if @rng.choice(@papers.last_items(12).map(paper => paper.id)) is some(id) {
+        @withdraw_movement(id)
+      }
       18..=19 => @read_or_service(day)
       20 => @correct(@some_pump(), day)
       21 => @change_status()
@@ -507,10 +653,14 @@ fn Season.play(edit self, turns: Int) {
     }
 
     @check_fire(fire_ids[turn % fire_ids.size])
+    @check_whereabouts(pump_ids[turn % pump_ids.size])
     @check_proposals()
   }
 
-  for id in fire_ids { @check_fire(id) }
+  for id in fire_ids {
+    @check_fire(id)
+    @check_adjustments(id)
+  }
 }
 
 test "a long season reaches every outcome, and the server agrees with the model throughout" {
@@ -518,6 +668,8 @@ test "a long season reaches every outcome, and the server agrees with the model 
   var season = Season { rng: random.new(each(1, 2, 3)) }
   with_server(() => season.play(700))
   expect season.seen.keys().sorted() == [
+    "a saved movement would lack its gear",
+    "cost divided again",
     "due pump left out",
     "grade of a pump that's out again",
     "grade: 409 moved_again",
@@ -540,6 +692,7 @@ test "a long season reaches every outcome, and the server agrees with the model 
     "withdraw a movement: 409 already_graded",
     "withdraw a movement: 409 moved_again",
     "withdraw a movement: done",
+    "withdrawn though its gear had moved on",
   ]
 }
 

@@ -30,6 +30,12 @@ pub type ServicedAt = Int where -1_000_000 <= it <= 1_000_000
 // The day when something happened. A mistyped year would otherwise charge a fire for centuries.
 pub type Day = Date where it.year >= 2000, "must be in 2000 or later"
 
+// A message can hold numbers, but no date or padded text.
+pub fn in_words(date: Date) -> error.Sentence {
+  Date { year, month, day } = date
+  "{year}-{month / 10}{month % 10}-{day / 10}{day % 10}"
+}
+
 // Callers give their local date, and a day begins at the date line 14 hours before it does in UTC.
 pub fn earliest_moment(day: Date) -> Moment { day.start_of_day() - 14h }
 

@@ -1,0 +1,67 @@
+// Helpers for scenes in July 2026, whose papers can be sent in any order.
+import json
+import server/scenarios { Reply }
+import ./scene { add_fire, add_item, admin }
+
+pub const alder = 1
+pub const birch = 2
+pub const cedar = 3
+
+// Item 1 is hose. Pump 1 has a 100-hour interval, and is registered on June 1 at 0 hours.
+pub fn with_empty_books(play: fn()) {
+  scene.with_server(() => {
+    for name in ["Alder", "Birch", "Cedar"] { _ = add_fire(name) }
+    _ = (add_item("Hose", "hose"), add_item("Mark 3", "pump"))
+    new = `{"item_id":2,"serial":"P-1","service_interval":100,"meter_hours":0,"on":"2026-06-01"}`
+    expect admin().post("/pumps", new).status() == 201
+    play()
+  })
+}
+
+pub fn lengths(quantity: Int) -> Text { scene.hose(1, quantity) }
+pub fn pump_at(hours: Int) -> Text { scene.pump(1, hours) }
+
+// `fields` are the members of its JSON.
+pub data Paper { kind: Text, fields: Text }
+
+fn on(day: Int) -> Text { `"on":` + json.quote("2026-07-{day.zero_pad(2)}") }
+
+pub fn issue(to: Int, day: Int, gear: Str) -> Paper {
+  Paper { kind: "issue", fields: `"to_fire_id":` + "{to},{on(day)},{gear}" }
+}
+
+pub fn handover(from: Int, to: Int, day: Int, gear: Str) -> Paper {
+  Paper { kind: "handover", fields: `"from_fire_id":` + "{from},{issue(to, day, gear).fields}" }
+}
+
+pub fn mixed_return(day: Int, loads: [(Int, Text)]) -> Paper {
+  listed = loads.map(((from, gear)) => `{"from_fire_id":` + "{from},{gear}}").join(",")
+  Paper { kind: "return", fields: on(day) + `,"loads":[` + listed + "]" }
+}
+
+pub fn gear_return(from: Int, day: Int, gear: Str) -> Paper {
+  mixed_return(day, [(from, copy gear)])
+}
+
+pub fn Paper.send(self) -> Reply { admin().post("/{@kind}s", "\{{@fields}}") }
+
+pub fn enter(papers: [Paper]) {
+  for paper in papers { expect paper.send().status() == 201 }
+}
+
+pub fn grade_pile(id: Int, findings: Str) {
+  expect admin().post("/piles/{id}/grade", findings).status() == 201
+}
+
+// What Alder, Birch and Cedar owe, which has to add up to the recorded costs.
+pub fn owed() -> List<Text> {
+  totals = admin().get("/totals")
+  expect totals.json_at("charged") == totals.json_at("recorded")
+  [alder, birch, cedar].map(id => admin().get("/fires/{id}/statement").json_at("total"))
+}
+
+pub fn has_charges(fire_id: Int) -> Bool {
+  admin().get("/fires/{fire_id}/charges").int_at("items.size") > 0
+}
+
+pub fn hose_at(fire_id: Int) -> Int { admin().get("/fires/{fire_id}/gear").int_at("0.quantity") }
