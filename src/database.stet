@@ -434,5 +434,11 @@ pub Migrations is db.Schema {
             where pump_id = new.pump_id and id < new.id order by id desc limit 1))
         """,
     ),
+    db_rules.on_update(
+      "graded_pile_keeps_its_quantity",
+      "pile",
+      "old.graded_by is null or new.quantity = old.quantity",
+    ),
+    db_rules.on_delete("graded_pile_stays", "pile", "old.graded_by is null"),
   ]
 }

@@ -174,6 +174,27 @@ test "a cost is only divided again among those who held the gear, and with each 
   })
 }
 
+test "a graded pile stays, with its quantity, even if it has no costs" {
+  with_server(() => {
+    stock_a_fire()
+    expect scene.admin().post("/piles/1/grade", `{}`).status() == 201
+    expect outcome([
+      "update lot set held = 5 where id = 1",
+      """
+        insert into lot (movement_id, source_id, pile_id, item_id, arrived_on, quantity, held)
+        values (2, 1, 1, 1, '2027-02-06', 1, 1)
+        """,
+      "update pile set quantity = 5",
+    ]) == "graded_pile_keeps_its_quantity"
+    expect outcome([
+      "delete from lot where id = 3",
+      "update lot set held = 10 where id = 1",
+      "delete from line where pile_id = 1",
+      "delete from pile",
+    ]) == "graded_pile_stays"
+  })
+}
+
 test "a pump that was graded as lost can't go out later" {
   with_server(() => {
     (alder, gear) = (add_fire("Alder"), pump(add_pump(add_item("Mark 3", "pump"), "P-1"), 0))

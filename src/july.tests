@@ -45,6 +45,19 @@ pub fn gear_return(from: Int, day: Int, gear: Str) -> Paper {
 
 pub fn Paper.send(self) -> Reply { admin().post("/{@kind}s", "\{{@fields}}") }
 
+pub fn Paper.replacing(self, id: Int) -> Paper {
+  Paper { ..self, fields: `"id":` + "{id},{@fields}" }
+}
+
+pub fn amendment(withdraw: [Int], record: [Paper]) -> Text {
+  listed = record.map(paper => `{"kind":` + "{json.quote(paper.kind)},{paper.fields}}").join(",")
+  `{"withdraw":` + json.encode(withdraw) + `,"record":[` + listed + "]}"
+}
+
+pub fn amend(withdraw: [Int], record: [Paper]) -> Reply {
+  admin().post("/amendments", amendment(withdraw, record))
+}
+
 pub fn enter(papers: [Paper]) {
   for paper in papers { expect paper.send().status() == 201 }
 }

@@ -13,6 +13,7 @@ import server/http
 import ./access { Role, User }
 import ./accounts
 import ./adjustments
+import ./amendments
 import ./database
 import ./corrections
 import ./proposals
@@ -28,7 +29,7 @@ import ./meter { Meter }
 import ./values
 
 // Whichever route moves gear or saves a meter, it has first checked that the day has come.
-claim before movements.save_movement(_, _, _, on) inside db.change {
+claim before amendments.save_movement(_, _, _, _, on) inside db.change {
   values.check_has_come(on) returned _
 }
 

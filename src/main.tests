@@ -76,6 +76,7 @@ const officer_routes: List<Str> = [
   "POST /issues",
   "POST /handovers",
   "POST /returns",
+  "POST /amendments",
   "DELETE /movements/1",
   "POST /pumps/1/readings",
 ]

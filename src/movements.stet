@@ -6,27 +6,30 @@ import sql { Row }
 import time { Date }
 import server/db { Page, Tx }
 import server/http { Created, SignedIn }
-import server/row
 import server/verbs { Verbs }
 import ./access { Officer, User }
-import ./ledger
+import ./amendments { Entry }
 import ./papers { Handover, Issue, Kind, Line, MixedReturn, Paper }
-import ./piles
-import ./pumps
+import ./replay { Move, Shortfall }
 import ./values { Paging }
-import ./picking { Turn }
 import ./replay { Move, Shortfall }
 
 pub fn add_routes(edit router: http.Router<User>) {
   router.change("POST /issues", record_issue)
   router.change("POST /handovers", record_handover)
   router.change("POST /returns", record_return)
+  router.change("POST /amendments", amend)
   router.read("GET /movements", list_movements)
   router.query("GET /movements/:id", show_movement)
 }
 
-data Movement is Json { id: Int, kind: Kind, on: Date, recorded_by: Int }
+pub data Movement { id: Int, kind: Kind, on: Date, recorded_by: Int }
+Movement is Json
 Movement is Row { on as "moved_on" }
+
+pub fn find(edit tx: Tx, id: Int) -> Movement {
+  error.found(tx.find<Movement>(access.movements(), id))
+}
 
 data Waybill is Json { movement: format.Flat<Movement>, lines: List<Line> }
 
@@ -44,7 +47,7 @@ fn list_movements(_: SignedIn<User>, paging: Paging) -> Page<Movement> {
 }
 
 fn show_movement(_: SignedIn<User>, edit tx: Tx, id: Int) -> Waybill {
-  movement = error.found(tx.find<Movement>(access.movements(), id))
+  movement = find(edit tx, id)
   waybill(edit tx, movement)
 }
 
@@ -78,30 +81,68 @@ fn lacking(move: Move) -> error.Error {
   error.conflict(why, code: "not_held")
 }
 
-// Only this gives a movement its day.
-fn save_movement(officer: Officer, edit tx: Tx, kind: Kind, on: Date) -> Movement {
-  row.required(tx.execute_one<Movement>("""
-    insert into {officer.movements()} (kind, moved_on, recorded_by)
-    values ({kind}, {on}, {officer.account_id}) returning *
-    """))
+fn apply(officer: Officer, edit tx: Tx, withdrawn: [Int], entries: [Entry]) -> List<Waybill> {
+  recorded = amendments.apply(officer, edit tx, withdrawn, entries) catch Shortfall(short) {
+    fail lacking(short.move)
+  }
+
+  recorded.map(movement => waybill(edit tx, movement))
 }
 
 fn record(officer: Officer, edit tx: Tx, paper: Paper) -> Created<Waybill> {
-  values.check_has_come(paper.on)
-  movement = save_movement(officer, edit tx, paper.kind, paper.on)
-  lines = if paper.kind == :gear_return {
-    piles.sort_into_piles(officer, edit tx, movement.id, paper.lines)
-  } else {
-    paper.lines
+  Created(apply(officer, edit tx, [], [Entry { id: none, paper }])[0])
+}
+
+// With an id, it replaces that movement.
+data WithId<T> { id: Int? = none, fields: format.Flat<T> }
+
+type Listed = issue(WithId<Issue>) | handover(WithId<Handover>) | gear_return(WithId<MixedReturn>)
+
+Listed is Json {
+  tag = :member("kind")
+  gear_return as "return"
+}
+
+fn Listed.id(self) -> Int? {
+  match self {
+    :issue(new) => new.id
+    :handover(new) => new.id
+    :gear_return(new) => new.id
+  }
+}
+
+fn Listed.checked(self, edit tx: Tx) -> Entry {
+  paper = match self {
+    :issue(new) => new.fields.value.checked(edit tx)
+    :handover(new) => new.fields.value.checked(edit tx)
+    :gear_return(new) => new.fields.value.checked(edit tx)
   }
 
-  turn = Turn { on: movement.on, movement_id: movement.id }
-  added =
-    List.filled_by(lines.size, number => Move { turn, number, line: lines[number], is_new: true })
-  ledger.rearrange(officer, edit tx, [], added) catch Shortfall(short) { fail lacking(short.move) }
-  for reading in paper.readings {
-    pumps.record_movement_reading(officer, edit tx, reading.pump_id, reading.meter_hours, paper.on)
+  if @id() is some(id) and find(edit tx, id).kind != paper.kind {
+    fail error.bad_request("Movement {id} is of another kind.", code: "changed_kind")
   }
 
-  Created(waybill(edit tx, movement))
+  Entry { id: @id(), paper }
+}
+
+data Amendment is Json { withdraw: List<Int> = [], record: List<Listed> = [] }
+data Amended is Json { movements: List<Waybill> }
+
+fn amend(officer: Officer, edit tx: Tx, new: Amendment) -> Created<Amended> {
+  if new.withdraw.is_empty() and new.record.is_empty() {
+    fail error.bad_request("List a movement to withdraw or record.", code: "empty_amendment")
+  }
+
+  var ids = Set<Int>()
+  for id in new.withdraw + new.record.filter_map(listed => listed.id()) {
+    if ids.has(id) {
+      fail error.bad_request("Movement {id} is listed twice.", code: "listed_twice")
+    }
+
+    ids.add(id)
+  }
+
+  for id in new.withdraw { _ = find(edit tx, id) }
+  entries = new.record.map(listed => listed.checked(edit tx))
+  Created(Amended { movements: apply(officer, edit tx, new.withdraw, entries) })
 }

@@ -32,25 +32,67 @@ Pile is Row
 
 pub fn find(edit tx: Tx, id: Int) -> Pile { error.found(tx.find<Pile>(access.piles(), id)) }
 
+pub fn of_return(edit tx: Tx, movement_id: Int) -> List<Pile> {
+  tx.all<Pile>("select * from {access.piles()} where movement_id = {movement_id} order by id")
+}
+
+fn Pile.listed_in(self, lines: [Line]) -> Int {
+  lines.sum(line => if line.item_id == @item_id and line.pump_id == @pump_id {
+    line.quantity
+  } else {
+    0
+  })
+}
+
+// A return that has these piles is to list `lines`, and nothing else.
+pub fn check_grades_stand(saved: [Pile], lines: [Line]) {
+  claim succeeds == every pile in saved {
+    pile.graded_by is none or pile.listed_in(lines) == pile.quantity
+  }
+
+  for pile in saved {
+    if pile.graded_by is not none and pile.listed_in(lines) != pile.quantity {
+      fail error.conflict("Pile {pile.id} has been graded.", code: "already_graded")
+    }
+  }
+}
+
 // Hose of one kind ends up in one pile, whichever fires sent it. Each pump is a pile of its own.
-// Returns a return's lines, pile by pile.
+// Returns a return's lines, pile by pile. `saved` has its piles if it's being replaced.
 pub fn sort_into_piles(
   officer: Officer,
   edit tx: Tx,
   movement_id: Int,
+  saved: [Pile],
   lines: [Line],
 ) -> List<Line> {
+  check_grades_stand(saved, lines)
+  kept = Map.of(saved, pile => ((pile.item_id, pile.pump_id), pile.id))
   var sorted = List<Line>()
   for (item_id, pump_id), alike in lines.group_by(line => (line.item_id, line.pump_id)) {
     quantity = alike.sum(line => line.quantity)
-    pile_id = row.required(tx.execute_one<Int>("""
-      insert into {officer.piles()} (movement_id, item_id, pump_id, quantity)
-      values ({movement_id}, {item_id}, {pump_id}, {quantity}) returning id
-      """))
+    pile_id = if kept.get((item_id, pump_id)) is some(id) {
+      tx.execute("update {officer.piles()} set quantity = {quantity} where id = {id}")
+      id
+    } else {
+      row.required(tx.execute_one<Int>("""
+        insert into {officer.piles()} (movement_id, item_id, pump_id, quantity)
+        values ({movement_id}, {item_id}, {pump_id}, {quantity}) returning id
+        """))
+    }
+
     sorted.append(alike.map(line => Line { ..line, pile_id }))
   }
 
   sorted
+}
+
+pub fn remove_unlisted(officer: Officer, edit tx: Tx, ids: [Int]) {
+  if ids.is_empty() { return }
+  tx.execute("""
+    delete from {officer.piles()}
+    where id = any({ids}) and not exists (select 1 from {access.lines()} where line.pile_id = pile.id)
+    """)
 }
 
 data Leg is Row {
