@@ -4,7 +4,7 @@ import server/db { Tx }
 import server/row
 import ./access { Officer }
 import ./ledger
-import ./movements { Movement }
+import ./movements { Movement, Waybill }
 import ./papers { Kind, Line, Paper }
 import ./picking { Turn }
 import ./piles
@@ -17,28 +17,29 @@ pub data Entry { id: Int?, paper: Paper }
 
 // Returns the entries' movements. Each id has to be a different movement's, of its entry's kind.
 // This fails with a `replay.Shortfall` if some movement would then lack its gear.
-pub fn apply(officer: Officer, edit tx: Tx, withdrawn: [Int], entries: [Entry]) -> List<Movement> {
+pub fn apply(officer: Officer, edit tx: Tx, withdrawn: [Int], entries: [Entry]) -> List<Waybill> {
   old_ids = withdrawn + entries.filter_map(entry => entry.id)
   removed = remove_lines(officer, edit tx, old_ids)
   for id in withdrawn { piles.check_grades_stand(piles.of_return(edit tx, id), []) }
 
   listed_before =
     Set.of(removed.map(move => (move.turn.movement_id, move.line.item_id, move.line.pump_id)))
-  var recorded = List<Movement>(), added = List<Move>()
+  var recorded = List<Waybill>(), added = List<Move>()
   for entry in entries {
     values.check_has_come(entry.paper.on)
     movement = save_movement(officer, edit tx, entry.id, entry.paper.kind, entry.paper.on)
     turn = Turn { on: movement.on, movement_id: movement.id }
-    for number, line in lines_with_piles(officer, edit tx, movement.id, entry) {
+    lines = lines_with_piles(officer, edit tx, movement.id, entry)
+    for number, line in lines {
       is_new = not listed_before.has((movement.id, line.item_id, line.pump_id))
       added.push(Move { turn, number, line, is_new })
     }
 
-    recorded.push(movement)
+    recorded.push(Waybill(movement, lines))
   }
 
   ledger.rearrange(officer, edit tx, removed, added)
-  read_meters(officer, edit tx, entries, recorded)
+  read_meters(officer, edit tx, entries, recorded.map(waybill => waybill.movement.value.id))
   piles.remove_unlisted(officer, edit tx, removed.filter_map(move => move.line.pile_id))
   for id in withdrawn {
     tx.execute("delete from {officer.movements()} where id = {id}")
@@ -74,10 +75,9 @@ fn lines_with_piles(officer: Officer, edit tx: Tx, movement_id: Int, entry: Entr
 
 // They're taken in the movements' order, so it doesn't matter how those were listed. Readings that
 // were taken before stay, so no pump gains life when its movement is withdrawn or replaced.
-fn read_meters(officer: Officer, edit tx: Tx, entries: [Entry], recorded: [Movement]) {
-  for at in List
-      .filled_by(entries.size, at => at)
-      .sorted_by(at => (recorded[at].on, recorded[at].id)) {
+fn read_meters(officer: Officer, edit tx: Tx, entries: [Entry], ids: [Int]) {
+  positions = List.filled_by(entries.size, at => at)
+  for at in positions.sorted_by(at => (entries[at].paper.on, ids[at])) {
     Paper { on, readings, .. } = entries[at].paper
     for reading in readings {
       pumps.record_movement_reading(officer, edit tx, reading.pump_id, reading.meter_hours, on)

@@ -362,12 +362,6 @@ pub Migrations is db.Schema {
           where pump_id is null and from_fire_id is not null
         """,
     ).block_rollback(),
-    // An older build that's still running would save none.
-    db_rules.on_insert(
-      "movement_has_lines",
-      "movement",
-      "exists (select 1 from line where line.movement_id = new.id)",
-    ),
     // A cost that's divided again notes its pile's newest lot and its own newest adjustment. So its
     // chains and charges can't change without an update that has the pile traced once more.
     db.step(

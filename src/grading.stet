@@ -120,12 +120,13 @@ Cost is Json { skip pile_id }
 Cost is Row { skip charges }
 
 pub fn costs_of(edit tx: Tx, pile_ids: [Int]) -> List<Cost> {
-  var costs =
-    tx.all<Cost>("select * from {access.costs()} where pile_id = any({pile_ids}) order by id")
+  var costs = tx.all<Cost>(
+    "select * from {access.costs()} where pile_id = any((select {pile_ids}::bigint[])::bigint[]) order by id"
+  )
   if costs.is_empty() { return costs }
   cost_ids = costs.map(cost => cost.id)
   charged = tx.all<ChargeRow>(
-    "select * from {access.charges()} where cost_id = any({cost_ids}) order by fire_id"
+    "select * from {access.charges()} where cost_id = any((select {cost_ids}::bigint[])::bigint[]) order by fire_id"
   ).group_by(saved => saved.cost_id)
   for edit cost in costs { cost.charges = charged[cost.id].map(saved => saved.charge) }
   costs
@@ -146,11 +147,14 @@ pub fn divide_again(officer: Officer, edit tx: Tx, pile_ids: [Int]) {
   if divisions.is_empty() { return }
   adjustments.record(edit tx, officer.adjustments(), officer.account_id, divisions)
   save_charges(officer, edit tx, divisions)
+
+  // The database's rules ask for these. Without the `+ 0`, Postgres would search down from the
+  // table's newest row for each.
   tx.execute("""
     update {officer.costs()}
-    set last_lot_id = (select max(lot.id) from {access.lots()} where lot.pile_id = cost.pile_id),
+    set last_lot_id = (select max(lot.id + 0) from {access.lots()} where lot.pile_id = cost.pile_id),
       last_adjustment_id = (
-        select max(adjustment.id) from {access.adjustments()} where adjustment.cost_id = cost.id)
+        select max(adjustment.id + 0) from {access.adjustments()} where adjustment.cost_id = cost.id)
     where pile_id = any({pile_ids})
     """)
 }

@@ -1,5 +1,7 @@
 // Keeps the lots as the movements' order gives them. A change takes back the later movements that
 // it could affect, and plays them again. One that's made in date order affects none.
+//
+// Where an array is sent in a subquery, that's so that Postgres plans the statement only once.
 import sql { Row }
 import time { Date }
 import server/db { Tx }
@@ -42,7 +44,7 @@ fn later_hose(edit tx: Tx, changed: [Move]) -> List<Move> {
   tx.all<Move>("""
     with recursive changed (fire_id, item_id, moved_on, movement_id) as (
       select * from unnest(
-        {fire_ids}::bigint[], {item_ids}::bigint[], {days}::date[], {movement_ids}::bigint[])
+        (select {fire_ids}::bigint[]), (select {item_ids}::bigint[]), (select {days}::date[]), (select {movement_ids}::bigint[]))
       union
       select ends.fire_id, changed.item_id, next.moved_on, next.movement_id
       from changed
@@ -73,7 +75,7 @@ fn later_pumps(edit tx: Tx, changed: [Move]) -> List<Move> {
   tx.all<Move>("""
     select later.* from (
         select distinct on (pump_id) *
-        from unnest({pump_ids}::bigint[], {days}::date[], {movement_ids}::bigint[])
+        from unnest((select {pump_ids}::bigint[]), (select {days}::date[]), (select {movement_ids}::bigint[]))
           as changed (pump_id, moved_on, movement_id)
         order by pump_id, moved_on, movement_id) earliest
       cross join lateral (
@@ -95,7 +97,7 @@ fn take_back(officer: Officer, edit tx: Tx, moves: [Move]) {
   removed = tx.execute_all<Removed>("""
     delete from {officer.lots()}
     where movement_id = any({Set.of(movement_ids)}) and (movement_id, item_id, coalesce(pump_id, 0)) in (
-      select * from unnest({movement_ids}::bigint[], {item_ids}::bigint[], {pump_ids}::bigint[]))
+      select * from unnest((select {movement_ids}::bigint[]), (select {item_ids}::bigint[]), (select {pump_ids}::bigint[])))
     returning id, source_id, quantity
     """)
 
@@ -136,11 +138,11 @@ fn lots_to_take_from(edit tx: Tx, moves: [Move]) -> List<SavedLot> {
   pump_ids = moves.filter_map(move => move.line.pump_id)
   tx.all<SavedLot>("""
     select found.*, found.arrived_on as moved_on
-    from unnest({fire_ids}::bigint[], {item_ids}::bigint[]) as stock (fire_id, item_id)
+    from unnest((select {fire_ids}::bigint[]), (select {item_ids}::bigint[])) as stock (fire_id, item_id)
       cross join lateral (
         select * from {access.lots()}
         where lot.fire_id = stock.fire_id and lot.item_id = stock.item_id and lot.held > 0
-          and (lot.pump_id is null or lot.pump_id = any({pump_ids}))
+          and (lot.pump_id is null or lot.pump_id = any((select {pump_ids}::bigint[])::bigint[]))
         offset 0) found
     order by found.arrived_on, found.movement_id, found.id
     """)
@@ -168,7 +170,8 @@ fn save(officer: Officer, edit tx: Tx, opening: Opening, outcome: Outcome) {
   }
 
   count = outcome.arrivals.size
-  new_ids = tx.execute_all<Int>("select nextval('lot_id_seq') from generate_series(1, {count})")
+  new_ids =
+    tx.execute_all<Int>("select nextval('lot_id_seq') from generate_series(1, (select {count}))")
   ids = opening.lots.map(saved => saved.lot.id) + new_ids.sorted()
   var lots = List<NewLot>()
   for at, arrival in outcome.arrivals {

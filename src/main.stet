@@ -82,6 +82,10 @@ pub fn main() {
   // New rows share their indexes' last pages, so even unrelated writes conflict often. Keep trying
   // for as long as the request has.
   opened.max_attempts = 10_000
+
+  // A large amendment would lose to every small write, so it has to be able to run alone. This is
+  // as long as those will wait.
+  opened.max_write_pause = 15s
   opened.migrate<database.Migrations>()
 
   // Up to four cores serve requests. They share what's created above, and the database's

@@ -18,7 +18,7 @@ pub fn add_routes(edit router: http.Router<User>) {
   router.change("POST /issues", record_issue)
   router.change("POST /handovers", record_handover)
   router.change("POST /returns", record_return)
-  router.change("POST /amendments", amend)
+  router.with(http.Options { time_limit: 2m }, group => group.change("POST /amendments", amend))
   router.read("GET /movements", list_movements)
   router.query("GET /movements/:id", show_movement)
 }
@@ -31,15 +31,16 @@ pub fn find(edit tx: Tx, id: Int) -> Movement {
   error.found(tx.find<Movement>(access.movements(), id))
 }
 
-data Waybill is Json { movement: format.Flat<Movement>, lines: List<Line> }
+pub data Waybill { movement: format.Flat<Movement>, lines: List<Line> }
+Waybill is Json
 
-fn waybill(edit tx: Tx, movement: Movement) -> Waybill {
-  lines = tx.all<Line>("""
-    select item_id, pump_id, sum(quantity)::bigint as quantity, from_fire_id, to_fire_id, pile_id
-    from {access.lines()} where movement_id = {movement.id}
-    group by item_id, pump_id, from_fire_id, to_fire_id, pile_id order by min(number)
-    """)
-  Waybill { movement: format.Flat(movement), lines }
+// Lines that differ only in quantity are shown as one.
+pub fn Waybill.new(movement: Movement, lines: [Line]) -> Waybill {
+  merged = lines
+    .group_by(line => Line { ..line, quantity: 0 })
+    .map((line, alike) => { Line { ..line, quantity: alike.sum(each => each.quantity) } })
+
+  Waybill { movement: format.Flat(movement), lines: merged }
 }
 
 fn list_movements(_: SignedIn<User>, paging: Paging) -> Page<Movement> {
@@ -48,7 +49,8 @@ fn list_movements(_: SignedIn<User>, paging: Paging) -> Page<Movement> {
 
 fn show_movement(_: SignedIn<User>, edit tx: Tx, id: Int) -> Waybill {
   movement = find(edit tx, id)
-  waybill(edit tx, movement)
+  lines = tx.all<Line>("select * from {access.lines()} where movement_id = {id} order by number")
+  Waybill(movement, lines)
 }
 
 fn record_issue(officer: Officer, edit tx: Tx, new: Issue) -> Created<Waybill> {
@@ -82,11 +84,9 @@ fn lacking(move: Move) -> error.Error {
 }
 
 fn apply(officer: Officer, edit tx: Tx, withdrawn: [Int], entries: [Entry]) -> List<Waybill> {
-  recorded = amendments.apply(officer, edit tx, withdrawn, entries) catch Shortfall(short) {
+  amendments.apply(officer, edit tx, withdrawn, entries) catch Shortfall(short) {
     fail lacking(short.move)
   }
-
-  recorded.map(movement => waybill(edit tx, movement))
 }
 
 fn record(officer: Officer, edit tx: Tx, paper: Paper) -> Created<Waybill> {

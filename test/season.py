@@ -107,7 +107,8 @@ try:
     wait_until_up()
     fires = at_once(lambda n: post("/fires", code=f"F-{n}", name="Fire")["id"], range(FIRES))
     hose = post("/items", name="Hose", kind="hose")["id"]
-    spent = busy_day(fires, hose) + largest_pile(fires, hose)
+    wide = post("/items", name="Wide hose", kind="hose")["id"]
+    spent = busy_day(fires, hose) + largest_pile(fires, wide)
     largest_fleet(fires)
     assert sum(call("GET", f"/fires/{fire}/statement")["total"] for fire in fires) == spent
     assert call("GET", "/totals")["recorded"]["total"] == spent
