@@ -165,6 +165,11 @@ Lots is tables.Shared { name = "lot" }
 pub fn lots() -> sql.Rows<Lots> { Lots.rows().read_only() }
 pub fn Officer.lots(self) -> sql.Writable<Lots, sql.Everyone> { Lots.rows() }
 
+pub type Disorder {}
+Disorder is tables.Shared { name = "disorder" }
+
+pub fn Officer.disorder(self) -> sql.Writable<Disorder, sql.Everyone> { Disorder.rows() }
+
 pub type Piles {}
 Piles is tables.Shared { name = "pile" }
 

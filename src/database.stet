@@ -434,5 +434,35 @@ pub Migrations is db.Schema {
       "old.graded_by is null or new.quantity = old.quantity",
     ),
     db_rules.on_delete("graded_pile_stays", "pile", "old.graded_by is null"),
+    // Older builds let a late or withdrawn movement rearrange nothing. This lists where hose was
+    // taken while some that had arrived earlier stayed, and the first day that it was.
+    db.step(
+      "create_disorder",
+      """
+        create table disorder (
+          fire_id bigint not null references fire,
+          item_id bigint not null references item,
+          since date not null,
+          primary key (fire_id, item_id));
+        with ranked as (
+          select *, row_number() over (order by arrived_on, movement_id, id) as turn
+          from lot where pump_id is null),
+        used as (
+          select source.fire_id, source.item_id, source.turn, min(onward.turn) as begun,
+            min(onward.arrived_on) as begun_on,
+            case when source.held > 0 then 'infinity'::float8 else max(onward.turn) end as emptied
+          from ranked source left join ranked onward on onward.source_id = source.id
+          where source.fire_id is not null
+          group by source.fire_id, source.item_id, source.turn, source.held),
+        compared as (
+          select *, max(emptied) over (
+            partition by fire_id, item_id order by turn
+            rows between unbounded preceding and 1 preceding) as earlier_emptied
+          from used)
+        insert into disorder
+        select fire_id, item_id, min(begun_on) from compared where begun < earlier_emptied
+        group by fire_id, item_id
+        """,
+    ),
   ]
 }

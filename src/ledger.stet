@@ -7,6 +7,7 @@ import time { Date }
 import server/db { Tx }
 import ./access { Officer }
 import ./grading
+import ./picking { Turn }
 import ./pumps
 import ./replay { Move, Opening, Outcome, SavedLot }
 
@@ -14,7 +15,8 @@ import ./replay { Move, Opening, Outcome, SavedLot }
 // `replay.Shortfall` if some movement would then lack its gear.
 pub fn rearrange(officer: Officer, edit tx: Tx, removed: [Move], added: [Move]) {
   changed = removed + added
-  later = later_hose(edit tx, changed) + later_pumps(edit tx, changed)
+  starts = older_disorder(officer, edit tx) + changed.flat_map(move => hose_starts(move))
+  later = later_hose(edit tx, Set.of(starts)) + later_pumps(edit tx, changed)
   _ = tx.insert_all(officer.lines(), added)
   take_back(officer, edit tx, removed + later)
 
@@ -27,20 +29,34 @@ pub fn rearrange(officer: Officer, edit tx: Tx, removed: [Move], added: [Move]) 
   grading.divide_again(officer, edit tx, Set.of(old_piles).keys())
 }
 
+// A fire's hose of one kind has to be worked out again from this turn on.
+data Start is Row { fire_id: Int, item_id: Int, turn: Turn }
+
+fn hose_starts(move: Move) -> List<Start> {
+  Move { turn, line, .. } = move
+  if line.pump_id is not none { return [] }
+  [line.from_fire_id, line.to_fire_id].filter_map(end => Start {
+    fire_id: try end,
+    item_id: line.item_id,
+    turn,
+  })
+}
+
+// What an older build left out of order is put right by the first change after the upgrade.
+fn older_disorder(officer: Officer, edit tx: Tx) -> List<Start> {
+  tx.execute_all<Start>("""
+    delete from {officer.disorder()}
+    returning fire_id, item_id, since as moved_on, 0::bigint as movement_id
+    """)
+}
+
 // Once a fire's hose has changed, so may the next movement that takes any of it, and with that the
 // hose at each of that movement's fires. A pile's lots are thus always made together, in order.
-fn later_hose(edit tx: Tx, changed: [Move]) -> List<Move> {
-  var starts = Set<(Int, Int, Date, Int)>()
-  for move in changed {
-    if move.line.pump_id is not none { continue }
-    for end in [move.line.from_fire_id, move.line.to_fire_id] {
-      starts.add((end else continue, move.line.item_id, move.turn.on, move.turn.movement_id))
-    }
-  }
-
+fn later_hose(edit tx: Tx, starts: Set<Start>) -> List<Move> {
   if starts.is_empty() { return [] }
-  (fire_ids, item_ids) = (starts.map(start => start.0), starts.map(start => start.1))
-  (days, movement_ids) = (starts.map(start => start.2), starts.map(start => start.3))
+  (fire_ids, item_ids) = (starts.map(start => start.fire_id), starts.map(start => start.item_id))
+  (days, movement_ids) =
+    (starts.map(start => start.turn.on), starts.map(start => start.turn.movement_id))
   tx.all<Move>("""
     with recursive changed (fire_id, item_id, moved_on, movement_id) as (
       select * from unnest(

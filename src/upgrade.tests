@@ -48,3 +48,27 @@ test "upgrading recovers each movement's lines, and changes no charge" {
     expect scene.adjusted(1) == [] and scene.adjusted(2) == []
   })
 }
+
+test "the first change after the upgrade puts the older entries in order, whatever it is" {
+  with_old_books(() => {
+    expect test_db.rows("select fire_id, item_id, since from disorder")
+      == [["2", "1", "2027-02-11"]]
+    expect scene.hand_over(1, 2, 20, scene.hose(2, 1)).status() == 409 and scene.adjusted(2) == []
+
+    same = `{"record":[{"kind":"issue","id":2,"to_fire_id":2,"on":"2027-02-09",`
+      + scene.hose(1, 40)
+      + "}]}"
+    changed = if each(false, true) {
+      admin().post("/amendments", same)
+    } else {
+      scene.issue(1, 20, scene.hose(2, 1))
+    }
+
+    expect changed.status() == 201
+    expect scene.traced(1)
+      == ["15: 1 for 2, 2 for 8", "15: 1 for 2, 2 for 8", "10: 1 for 2, 2 for 8"]
+    expect scene.adjusted(1) == ["cleaning: 0.00 to 40.00"]
+    expect scene.adjusted(2) == ["cleaning: 200.00 to 160.00"]
+    expect test_db.rows("select fire_id from disorder").is_empty()
+  })
+}
