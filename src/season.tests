@@ -101,7 +101,7 @@ data Need is Json { quantity: Int, pump_hours: Int? }
 
 type Season {
   rng: random.Rng,
-  papers: List<Paper> = [],  // in order of id
+  papers: List<Paper> = [],  // in the order that they were sent
   pieces: List<Piece> = [],
   grades: Map<Int, Grade> = Map(),
   adjustments: Map<Int, List<Adjustment>> = Map(),  // by fire
@@ -278,6 +278,7 @@ data Waybill is Json { id: Int, lines: List<Returned> }
 // Takes in a paper that the server has saved.
 fn Season.file(edit self, paper: Paper, waybill: Waybill) {
   piles = waybill.lines.filter_map(line => ((line.item_id, line.pump_id), try line.pile_id))
+  @papers.retain(each => each.id != waybill.id)
   @papers.push(Paper { ..paper, id: waybill.id, pile_ids: Map.of_pairs(piles) })
   for (_, line) in paper.loads { @note_meter(line, paper.day) }
 }
@@ -298,6 +299,119 @@ fn Season.record(edit self, paper: Paper) {
   refused = @lack_in(@papers + [paper], [(unsaved, paper.loads[0].1.pump_id)], reply)
   if not @ended(paper.kind(), reply, refused) { return }
   @file(paper, json.decode<Waybill>(reply.body))
+  @follow_again()
+}
+
+fn Paper.as_listed(self) -> Text {
+  var fields: List<Text> = [`"kind":` + json.quote(@kind()), `"on":` + json.quote(date_of(@day))]
+  if @id < unsaved { fields.push(`"id":` + "{@id}") }
+  loads = @loads.map(((from, line)) => {
+    if from is some(id) { `"from_fire_id":` + "{id},{line.listed()}" } else { line.listed() }
+  })
+
+  if @to is some(to) {
+    fields.push(`"to_fire_id":` + "{to},{loads[0]}")
+  } else {
+    fields.push(`"loads":[{` + loads.join("},\{") + "}]")
+  }
+
+  "\{{fields.join(",")}}"
+}
+
+fn Paper.count_of(self, item_id: Int, pump_id: Int?) -> Int {
+  @loads
+    .filter(((_, line)) => (line.item_id, line.pump_id) == (item_id, pump_id))
+    .sum(((_, line)) => line.quantity)
+}
+
+fn Season.some_paper(edit self, day: Int) -> Paper {
+  match @rng.below(3) {
+    0 => @some_issue(day)
+    1 => @some_handover(day)
+    else => @some_return(day)
+  }
+}
+
+// It has another day, another fire or other gear.
+fn Season.altered(edit self, take paper: Paper) -> Paper {
+  var new = paper
+  match @rng.below(4) {
+    0 => if new.to is some(to) {
+      new.to = @other_fire(new.loads[0].0 else to)
+    } else {
+      new.loads[0].0 = @some_fire()
+    }
+    1 => new.loads[0].1 = if @rng.below(3) == 0 {
+      @pump_line(@some_pump(), new.day)
+    } else {
+      @some_hose(6)
+    }
+    else => new.day = (new.day - 4 + @rng.below(7)).clamp(1, 29)
+  }
+
+  new
+}
+
+// Whether these papers would remove a graded pile, or alter its quantity.
+fn Season.upsets_a_grade(self, papers: [Paper]) -> Bool {
+  @papers.any(was => was.pile_ids.any(((item_id, pump_id), pile_id) => {
+    @grades.has(pile_id) and not papers.any(now => {
+      now.id == was.id and now.count_of(item_id, pump_id) == was.count_of(item_id, pump_id)
+    })
+  }))
+}
+
+fn Season.amend(edit self, day: Int) {
+  var withdrawn = List<Int>(), listed = List<Paper>(), kept = copy @papers
+  for at in 0..1 + @rng.below(3) {
+    choice = @rng.below(5)
+    if choice < 2 or kept.is_empty() {
+      listed.push(Paper { ..@some_paper(day), id: unsaved + at })
+      continue
+    }
+
+    // Few papers are graded returns, so those get an extra chance.
+    graded = kept.find_last_where(each => each.pile_ids.any((_, id) => @grades.has(id)))
+    paper = kept.swap_remove(
+      if choice == 4 and graded is some(found) { found } else { @rng.below(kept.size) }
+    )
+    if choice == 2 { withdrawn.push(paper.id) } else { listed.push(@altered(paper)) }
+  }
+
+  // Each meter shows what it last did, so no reading is refused.
+  var new_issues = List<(Int, Int?)>()
+  for edit paper in listed {
+    for edit load in paper.loads {
+      id = load.1.pump_id else continue
+      load.1.meter_hours = @gauges[id].hours
+      if not @papers.any(was => was.id == paper.id and was.count_of(model_of(id), id) > 0) {
+        new_issues.push((paper.id, id))
+      }
+    }
+  }
+
+  record = listed.map(paper => paper.as_listed()).join(",")
+  reply = admin()
+    .post("/amendments", `{"withdraw":` + json.encode(withdrawn) + `,"record":[` + record + "]}")
+  refused: Str? = if @upsets_a_grade(kept + listed) {
+    "409 already_graded"
+  } else {
+    @lack_in(kept + listed, new_issues, reply)
+  }
+
+  if not @ended("amend", reply, refused) { return }
+  @papers.retain(paper => not withdrawn.has(paper.id))
+  for at, waybill in json.decode<List<Waybill>>(reply.json_at("movements")) {
+    expect listed[at].id >= unsaved or listed[at].id == waybill.id
+    for line in waybill.lines {
+      kept_pile = listed[at].pile_ids.get((line.item_id, line.pump_id)) else continue
+      expect line.pile_id == kept_pile
+      if @grades.has(kept_pile) { @seen.add("graded return replaced") }
+    }
+
+    @file(listed[at], waybill)
+  }
+
   @follow_again()
 }
 
@@ -637,7 +751,7 @@ fn Season.play(edit self, turns: Int) {
   for turn in 0..turns {
     // One entry in three is up to 9 days late.
     day = 10 + 20 * turn / turns - if @rng.below(3) == 0 { @rng.below(10) } else { 0 }
-    match @rng.below(24) {
+    match @rng.below(28) {
       0..=2 => @record(@some_issue(day))
       3..=7 => @record(@some_handover(day))
       8..=10 => @record(@some_return(day))
@@ -649,7 +763,8 @@ fn Season.play(edit self, turns: Int) {
       18..=19 => @read_or_service(day)
       20 => @correct(@some_pump(), day)
       21 => @change_status()
-      else => @change_need()
+      22..=23 => @change_need()
+      else => @amend(day)
     }
 
     @check_fire(fire_ids[turn % fire_ids.size])
@@ -666,14 +781,19 @@ fn Season.play(edit self, turns: Int) {
 test "a long season reaches every outcome, and the server agrees with the model throughout" {
   set_time_limit(120s)
   var season = Season { rng: random.new(each(1, 2, 3)) }
-  with_server(() => season.play(700))
+  with_server(() => season.play(820))
   expect season.seen.keys().sorted() == [
     "a saved movement would lack its gear",
+    "amend: 409 already_graded",
+    "amend: 409 not_held",
+    "amend: 409 not_in_warehouse",
+    "amend: done",
     "cost divided again",
     "due pump left out",
     "grade of a pump that's out again",
     "grade: 409 moved_again",
     "grade: done",
+    "graded return replaced",
     "handover: 409 not_held",
     "handover: done",
     "issue: 409 not_in_warehouse",
@@ -699,5 +819,5 @@ test "a long season reaches every outcome, and the server agrees with the model 
 test "the server agrees with the model over any short season" (seed: u32) {
   set_time_limit(120s)
   var season = Season { rng: random.new(seed) }
-  with_server(() => season.play(60))
+  with_server(() => season.play(70))
 }
