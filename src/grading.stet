@@ -120,14 +120,17 @@ Cost is Json { skip pile_id }
 Cost is Row { skip charges }
 
 pub fn costs_of(edit tx: Tx, pile_ids: [Int]) -> List<Cost> {
-  var costs = tx.all<Cost>(
-    "select * from {access.costs()} where pile_id = any((select {pile_ids}::bigint[])::bigint[]) order by id"
-  )
+  var costs = tx.all<Cost>("""
+    select * from {access.costs()}
+    where pile_id = any((select {pile_ids}::bigint[])::bigint[]) order by id
+    """)
   if costs.is_empty() { return costs }
   cost_ids = costs.map(cost => cost.id)
-  charged = tx.all<ChargeRow>(
-    "select * from {access.charges()} where cost_id = any((select {cost_ids}::bigint[])::bigint[]) order by fire_id"
-  ).group_by(saved => saved.cost_id)
+  rows = tx.all<ChargeRow>("""
+    select * from {access.charges()}
+    where cost_id = any((select {cost_ids}::bigint[])::bigint[]) order by fire_id
+    """)
+  charged = rows.group_by(saved => saved.cost_id)
   for edit cost in costs { cost.charges = charged[cost.id].map(saved => saved.charge) }
   costs
 }
@@ -151,10 +154,10 @@ pub fn divide_again(officer: Officer, edit tx: Tx, pile_ids: [Int]) {
   // The database's rules ask for these. Without the `+ 0`, Postgres would search down from the
   // table's newest row for each.
   tx.execute("""
-    update {officer.costs()}
-    set last_lot_id = (select max(lot.id + 0) from {access.lots()} where lot.pile_id = cost.pile_id),
+    update {officer.costs()} set
+      last_lot_id = (select max(lot.id + 0) from {access.lots()} where lot.pile_id = cost.pile_id),
       last_adjustment_id = (
-        select max(adjustment.id + 0) from {access.adjustments()} where adjustment.cost_id = cost.id)
+        select max(adjustment.id + 0) from {access.adjustments()} where cost_id = cost.id)
     where pile_id = any({pile_ids})
     """)
 }

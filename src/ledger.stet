@@ -2,6 +2,7 @@
 // it could affect, and plays them again. One that's made in date order affects none.
 //
 // Where an array is sent in a subquery, that's so that Postgres plans the statement only once.
+// An `offset 0` keeps a subquery on its index, even when the table has grown since it was analyzed.
 import sql { Row }
 import time { Date }
 import server/db { Tx }
@@ -60,7 +61,8 @@ fn later_hose(edit tx: Tx, starts: Set<Start>) -> List<Move> {
   tx.all<Move>("""
     with recursive changed (fire_id, item_id, moved_on, movement_id) as (
       select * from unnest(
-        (select {fire_ids}::bigint[]), (select {item_ids}::bigint[]), (select {days}::date[]), (select {movement_ids}::bigint[]))
+        (select {fire_ids}::bigint[]), (select {item_ids}::bigint[]),
+        (select {days}::date[]), (select {movement_ids}::bigint[]))
       union
       select ends.fire_id, changed.item_id, next.moved_on, next.movement_id
       from changed
@@ -91,8 +93,8 @@ fn later_pumps(edit tx: Tx, changed: [Move]) -> List<Move> {
   tx.all<Move>("""
     select later.* from (
         select distinct on (pump_id) *
-        from unnest((select {pump_ids}::bigint[]), (select {days}::date[]), (select {movement_ids}::bigint[]))
-          as changed (pump_id, moved_on, movement_id)
+        from unnest((select {pump_ids}::bigint[]), (select {days}::date[]),
+          (select {movement_ids}::bigint[])) as changed (pump_id, moved_on, movement_id)
         order by pump_id, moved_on, movement_id) earliest
       cross join lateral (
         select * from {access.lines()}
@@ -112,8 +114,10 @@ fn take_back(officer: Officer, edit tx: Tx, moves: [Move]) {
     (moves.map(move => move.line.item_id), moves.map(move => move.line.pump_id else 0))
   removed = tx.execute_all<Removed>("""
     delete from {officer.lots()}
-    where movement_id = any({Set.of(movement_ids)}) and (movement_id, item_id, coalesce(pump_id, 0)) in (
-      select * from unnest((select {movement_ids}::bigint[]), (select {item_ids}::bigint[]), (select {pump_ids}::bigint[])))
+    where movement_id = any({Set.of(movement_ids)})
+      and (movement_id, item_id, coalesce(pump_id, 0)) in (
+        select * from unnest((select {movement_ids}::bigint[]), (select {item_ids}::bigint[]),
+          (select {pump_ids}::bigint[])))
     returning id, source_id, quantity
     """)
 
@@ -154,7 +158,8 @@ fn lots_to_take_from(edit tx: Tx, moves: [Move]) -> List<SavedLot> {
   pump_ids = moves.filter_map(move => move.line.pump_id)
   tx.all<SavedLot>("""
     select found.*, found.arrived_on as moved_on
-    from unnest((select {fire_ids}::bigint[]), (select {item_ids}::bigint[])) as stock (fire_id, item_id)
+    from unnest((select {fire_ids}::bigint[]), (select {item_ids}::bigint[]))
+        as stock (fire_id, item_id)
       cross join lateral (
         select * from {access.lots()}
         where lot.fire_id = stock.fire_id and lot.item_id = stock.item_id and lot.held > 0

@@ -38,7 +38,7 @@ Waybill is Json
 pub fn Waybill.new(movement: Movement, lines: [Line]) -> Waybill {
   merged = lines
     .group_by(line => Line { ..line, quantity: 0 })
-    .map((line, alike) => { Line { ..line, quantity: alike.sum(each => each.quantity) } })
+    .map((line, alike) => Line { ..line, quantity: alike.sum(each => each.quantity) })
 
   Waybill { movement: format.Flat(movement), lines: merged }
 }

@@ -47,7 +47,10 @@ fn Pile.listed_in(self, lines: [Line]) -> Int {
 // A return that has these piles is to list `lines`, and nothing else.
 pub fn check_grades_stand(saved: [Pile], lines: [Line]) {
   claim succeeds == every pile in saved {
-    pile.graded_by is none or pile.listed_in(lines) == pile.quantity
+    pile.graded_by is none
+      or pile.quantity == lines.sum(line => {
+        if (line.item_id, line.pump_id) == (pile.item_id, pile.pump_id) { line.quantity } else { 0 }
+      })
   }
 
   for pile in saved {
