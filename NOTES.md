@@ -70,5 +70,7 @@
 - All that a fire holds counts toward its need, even a pump that's due.
 - Scarce hose goes to the fire that was added first. The pumps with the most life go first, each to
   the longest job that it can finish. Distance isn't considered, and a proposal reserves nothing.
+- In a movement from before amendments, two lines in a row of the same hose may count as one when
+  it's played again.
 - A withdrawn movement or grade is deleted, and a replaced movement is overwritten, with a line in
   the log. Its meter readings stay.

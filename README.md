@@ -26,9 +26,18 @@ Once it prints `ready`, send 40 lengths to one fire for two days, and on to anot
     api /piles/1/grade --json '{"cleaning": {"quantity": 37, "cost": 185.00}, "loss": {"quantity": 3, "cost": 450.00}}'
     api /fires/1/statement    # {"cleaning":37.00,"repair":0.00,"loss":90.00,"total":127.00}
 
-When you upgrade, stop the older copies first. They'd save a correction without noting its day or
-forgetting the pump's `at`, and could withdraw a return from under a later issue.
+### Upgrading
+Stop the older copies first. They'd save movements that this build can't rearrange, and once it has
+run, they won't start again.
 
+Upgrading changes no charge, so late papers that an older build took stay out of order until the
+next movement is recorded, replaced or withdrawn. That change puts all of them in order, and lists
+each charge that it alters as an adjustment. It took 8 s on 7,600 older movements. To choose the
+moment, replace any hose-only movement with itself, before anything else is entered:
+
+    api /amendments --json '{"record": [{"kind": "issue", "id": 1, "to_fire_id": 1, "on": "2026-07-01", "hose": [{"item_id": 1, "quantity": 40}]}]}'
+
+### Postgres
 Run `alter role app set enable_seqscan = off` with your role's name, and the same for `jit`. Otherwise,
 after the tables have grown quickly, Postgres may read every lot for a small grade until it next
 analyzes them, and other writes then conflict with that.
@@ -38,6 +47,26 @@ A return may mix gear from several fires. It's sorted into *piles*, one for each
 for each pump, and each is graded by itself. A pile is made of *chains*: gear that traveled together
 through the same fires. Costs are divided by quantity times days at each fire. For a loss, no chain
 bears more than its own gear was worth, and the pile's other chains share the rest.
+
+## Late papers and amendments
+Movements count by date, and within a day by id, whenever they're typed. A late, replaced or
+withdrawn one rearranges those after it, and the costs of their piles are divided again in the same
+change. If some movement would then lack its gear, nothing changes, and the 409 gives the kind and
+date of the first: `not_held`, `not_in_warehouse` for a pump's issue, or `moved_again` for a `DELETE`.
+
+An amendment makes several changes at once, and only its end result is checked. Each movement in
+`record` has a `kind` (`issue`, `handover` or `return`) beside that route's fields, and with an `id`
+it replaces that movement. The answer has the recorded `movements`. Removing a graded pile or
+altering its quantity gets 409, `already_graded`.
+
+`/fires/:id/adjustments` lists each change to what a fire owes for a cost, oldest first, with
+`cost_id`, `pile_id`, `kind`, `before`, `after`, `changed_by` and `changed_at`. A withdrawn grade is
+listed, and a new one isn't.
+
+Amending the first day of 2,000 movements and 500 graded piles usually takes 2 to 5 s. It took 24 s
+when every pile had been through 1,500 handovers. Other writes may wait for it, for up to 15 s, and
+one that needs longer may only get through when nobody else is writing. An amendment has two minutes
+and other requests have 30 s, so if a late paper gets 503, send it as an amendment.
 
 ## Routes
 Anyone with a token can read all but the accounts, and an admin can do everything. A movement lists
@@ -54,7 +83,8 @@ its gear in `hose`, as `{item_id, quantity}`, and in `pumps`, as `{pump_id, mete
 | | `POST /issues` | `to_fire_id`, `on`, gear |
 | | `POST /handovers` | `from_fire_id`, `to_fire_id`, `on`, gear |
 | | `POST /returns` | `on`, and `loads`, each with `from_fire_id` and gear |
-| | `DELETE /movements/:id` | None. It works until the gear moves again or is graded |
+| | `DELETE /movements/:id` | None. It works if later movements can do without it, and it has no graded pile |
+| | `POST /amendments` | `withdraw`, a list of ids, and `record`, a list of movements. Either may be left out |
 | | `POST /pumps/:id/readings` | `meter_hours`, `on`, and optionally `at`, such as `2026-07-03T18:30:00-07:00` |
 | `warehouse` | `POST /items` | `name`, `kind`: `hose` or `pump` |
 | | `POST /pumps` | `item_id`, `serial`, `service_interval` in hours, `meter_hours`, and optionally `on` and `serviced_at`, the meter at its last service |
@@ -75,14 +105,15 @@ be negative.
 A service that's dated on or before the day of any of that pump's corrections gets 409,
 `before_correction`, since its number could be another meter's. Send it as a correction's
 `serviced_at` instead. Registering a pump with a negative `serviced_at` counts as a correction.
-Corrections that were saved before this rule was added aren't known.
+Corrections that were saved before this rule was added aren't known. A movement's reading that's
+dated before the latest correction is ignored.
 
 | To see | `GET` |
 |-|-|
 | Lists | `/fires`, `/items`, `/pumps`, `/movements`, `/piles`, `/piles?is_graded=false` |
 | Where gear is | `/fires/:id/gear`, `/pumps/:id`, `/pumps/:id/whereabouts`, `/movements/:id` |
 | A pile's chains, and its charges | `/piles/:id`, `/piles/:id/grade` |
-| What's owed | `/fires/:id/statement`, `/fires/:id/charges`, `/totals` |
+| What's owed | `/fires/:id/statement`, `/fires/:id/charges`, `/fires/:id/adjustments`, `/totals` |
 | Proposed handovers, and the pumps left out | `/proposals`, `/fires/:id/needs` |
 
 Lists and charges come 100 at a time, so pass a page's `next` as `?after=`. A body may have 64 KiB.
@@ -104,17 +135,24 @@ The rules are in NOTES.md.
   each chain.
 - A stay's days are those from arriving to leaving, or one if it left the same day.
 - A movement's picks add up to what it asks for, empty the lots in the order given, and come only
-  from gear that had arrived by its day. It's short only if there's too little of that
-  (src/picking.stet).
+  from gear that arrived on an earlier day, or on its day with a lower id. It's short only if
+  there's too little of that (src/picking.stet).
+- Comparing two divisions of a cost gives one adjustment for each fire whose amount differs, with
+  both amounts, and none for any other (src/adjustments.stet).
+- A return's new lines are refused as `already_graded` just when they'd remove a graded pile or alter
+  its quantity (src/piles.stet).
+- The rule for issues allows no pump that's at a fire or lost (src/replay.stet). Knowing where the
+  pump was by then is only tested.
 - A pump is due one interval after its last service. A reading never moves that point, a service
   counts it from the service's own reading if that's later, and a correction sets it, the meter and
   the reading's day to just what was sent (src/meter.stet and src/pumps.stet).
 - No service is taken if it's dated on or before the pump's latest day of correction. A correction
   moves that day up to its own and never back, and a reading or a service leaves it alone.
+- No movement's reading is saved if it's dated before the pump's latest day of correction.
 - A pump keeps the latest `at` of the readings that weren't lower than its meter, until a correction
   forgets it.
-- No route moves gear, or dates a new meter, a reading, a service or a correction, on a day that
-  hasn't begun anywhere. Nor is a reading taken whose `at` is in the future, or is a moment when its
+- No route dates a movement, a new meter, a reading, a service or a correction on a day that hasn't
+  begun anywhere. Nor is a reading taken whose `at` is in the future, or is a moment when its
   day was the date nowhere (src/main.stet).
 - A pump that's due by its meter is never proposed. One that is proposed is of the model asked for,
   and can finish the job even if it has run nonstop since the day of its last reading began at the
@@ -129,21 +167,28 @@ nothing of what's then saved or sent.
 - No new serial of a model, fire's code or item's name matches a saved one, ignoring the case of A
   to Z and the blanks at either end.
 - Each cost equals its charges, and a pile has at most one cost of each kind.
+- A cost keeps its kind, quantity and amount, and a graded pile stays, with its quantity.
+- A saved charge's amount only changes or goes with an adjustment that shows it, and no adjustment
+  is altered or removed.
 - Gear that reached a place is still there or has moved on, a pile equals its lots, and no pump is
   at two fires or has more life than its interval.
 - A new lot comes from a fire or the warehouse, has its source's item and pump, and is no earlier
   than its source. After that, only how much of it is still there can change.
-- A new cost is charged only to fires in its pile's chains, and a loss to none for more than it
-  held, give or take a cent for each chain. The database traces those chains itself. After that, the
-  cost can only be withdrawn whole.
-- A new loss isn't of a pump that has been issued since that return.
+- A cost that's new or divided again is charged only to fires in its pile's chains, and a loss to
+  none for more than it held, give or take a cent for each chain. The database traces those chains
+  itself, and does so again whenever they or the amounts charged change.
+- A new loss isn't of a pump that has been issued since that return, and no issue comes next after a
+  loss.
 
 The last three aren't checked of rows that were saved before those rules were added.
 
-**Only tested:** the SQL that feeds those functions and saves their answers, and with it that the
-earliest lots leave first; that a new pump is saved with the numbers that were sent; that proposals
-place as much as they can, in the right order, and no more than a fire lacks; that a pump is only
-issued from stock; blank labels, roles, withdrawals, races, retries and crashes. src/season.tests
-compares the server with a plain model over random seasons. src/life.tests enters a pump's true
-readings and services late and out of order, and expects that it's never sure of more life than it
-really has. test/season.py runs the built server on the largest requests.
+**Only tested:** the SQL that feeds those functions and saves their answers; that movements are
+played in their order, that a change plays again all that it affects, and so that the earliest lots
+leave first and the order of typing doesn't matter; that a new pump is saved with the numbers that
+were sent; that proposals place as much as they can, in the right order, and no more than a fire
+lacks; blank labels, roles, upgrading, races, retries and crashes. src/season.tests compares the
+server with a plain model over random seasons, with late papers and amendments. src/typing.tests
+types a season in two orders, and expects the same charges to the cent. src/life.tests enters a
+pump's true readings and services late and out of order, and expects that it's never sure of more
+life than it really has. test/season.py runs the built server on the largest requests, and
+test/amendment.py amends the first day of a whole season.
