@@ -33,7 +33,8 @@ run, they won't start again.
 Upgrading changes no charge, so late papers that an older build took stay out of order until the
 next movement is recorded, replaced or withdrawn. That change puts all of them in order, and lists
 each charge that it alters as an adjustment. It took 8 s on 7,600 older movements. To choose the
-moment, replace any hose-only movement with itself, before anything else is entered:
+moment, replace any hose-only movement with itself, before anything else is entered. Take its fields
+from `GET /movements/:id`. For the sample books above, that's:
 
     api /amendments --json '{"record": [{"kind": "issue", "id": 1, "to_fire_id": 1, "on": "2026-07-01", "hose": [{"item_id": 1, "quantity": 40}]}]}'
 

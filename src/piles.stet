@@ -94,7 +94,8 @@ pub fn remove_unlisted(officer: Officer, edit tx: Tx, ids: [Int]) {
   if ids.is_empty() { return }
   tx.execute("""
     delete from {officer.piles()}
-    where id = any({ids}) and not exists (select 1 from {access.lines()} where line.pile_id = pile.id)
+    where id = any({ids})
+      and not exists (select 1 from {access.lines()} where line.pile_id = pile.id)
     """)
 }
 
