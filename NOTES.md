@@ -1,19 +1,22 @@
 # Notes
 
 ## Open questions
-- **When should entries from before the upgrade be put in order?** Upgrading may change no charge,
-  but the books have to be in order after any movement. So the first one that's recorded, replaced
-  or withdrawn puts them all in order, even if it's of other gear, and its account is on those
-  adjustments.
-- **Is a replaced issue a new one?** Here it's new only for a pump that it didn't list before. So
-  only such a pump needs its previous pile to be graded.
+- **What if a grade names a fire that the books say didn't have the gear?** Charging it for a loss
+  would break rule 2. So the grade is refused if that fire held fewer of the pile's pieces than were
+  lost. A late paper, a withdrawal or an amendment that would leave it with too few is refused too,
+  until the grade is withdrawn. The other way would be to take the paper and share that cost by
+  days, against what the warehouse said.
+- **May cleaning or a repair name a fire that held none of the pile?** Here it's refused in the same
+  way, since no cost has ever been charged outside a pile's chains. One piece is enough, whatever
+  the finding's quantity.
 
 ## Rules that must always hold
 1. The fires' charges add up to the recorded costs, to the cent, at every step of putting a grade
    right too, and no cost is charged twice.
 2. A fire is never charged for losses found in gear that it couldn't have held, and doesn't stay
    charged for one once the books are amended to show that.
-3. Costs are divided by days of use, and no fire is ever paid for using gear.
+3. A cost is divided by days of use, unless its finding names a fire, which then pays all of it. No
+   fire is ever paid for using gear.
 4. A pump that's due for service is never proposed for a direct handover, and no late service or
    timed reading gives a pump life that it doesn't have.
 5. Gear never appears or vanishes: all that a fire got is still there, handed over or returned, and
@@ -26,7 +29,9 @@
 ## Other rules
 - A stay's days run from the day that gear arrives to the day that it leaves, and are at least one.
 - A loss is limited by what a fire held, even where its days of use would give it more. Cleaning and
-  repair go by days alone.
+  repair that name no fire go by days alone.
+- Each finding may name its own fire, in `at_fire_id`. That cost has one charge, and the name stays
+  until the grade is withdrawn. An id that's no fire's gets 404, and a null names no fire.
 - Odd cents go to the shares that lost the most in rounding, and in a tie to the earliest fire in
   the first chain. For a loss over several chains, a tie may go to any of the tied fires.
 - A date has to be in 2000 or later, and to have begun somewhere on Earth.
@@ -34,14 +39,19 @@
   After any is recorded, replaced or withdrawn, all gear and chains are as that order gives them.
 - A graded pile keeps its id, its grade and its costs, which are divided again over its new chains.
   It can't be removed, or have its quantity altered.
-- A change is refused whole if any movement would then lack its gear. A graded pile is reported
-  before that, and a meter that would run backward after it.
+- Entries from before late papers took their place are all put in order by the first movement that's
+  recorded, replaced or withdrawn after the upgrade, even if it's of other gear. Its account is on
+  those adjustments.
+- A change is refused whole if any movement would then lack its gear. A graded pile that would go
+  or change its quantity is reported before that. After it comes a named fire that would have held
+  too little, and then a meter that would run backward.
 - An amendment is judged by its end result. Its meter readings are taken in the movements' order,
   however they're listed. A replaced movement's `recorded_by` is whoever replaced it.
 - Gear that's lost in the field is listed in a return of its own, and graded as a loss.
 - The warehouse's stock of hose isn't counted, so any quantity can be issued.
 - No issue of a pump may come while it's at a fire, or after a return in which it was graded lost. A
-  new issue also needs the pump's previous pile to be graded.
+  new issue also needs the pump's previous pile to be graded. A replaced issue is new only for a
+  pump that it didn't list before.
 - A pump's grade can be withdrawn and entered anew after the pump has gone out again, and neither
   changes where it is or whether it can be issued. While that later issue stands, the new grade
   can't have a loss, and the return can't be withdrawn. If the issue is withdrawn first, a pump
