@@ -464,5 +464,8 @@ pub Migrations is db.Schema {
         group by fire_id, item_id
         """,
     ),
+    // An older build would divide such a cost by days when its pile was rearranged.
+    db.step("let_cost_name_fire", "alter table cost add at_fire_id bigint references fire")
+      .block_rollback(),
   ]
 }

@@ -8,6 +8,7 @@ import server/row
 import server/verbs { Verbs }
 import ./access { Officer, Storekeeper, User }
 import ./adjustments
+import ./fires
 import ./piles { Pile }
 import ./pumps
 import ./sharing { Chain, Charge }
@@ -22,8 +23,9 @@ pub type CostKind = cleaning | repair | loss
 pub CostKind is Json
 pub CostKind is Row
 
-// `cost` is for the whole quantity, and not for each piece.
-data Finding is Json { quantity: Quantity, cost: Amount }
+// `cost` is for the whole quantity, and not for each piece. `at_fire_id` says where the damage was
+// done, if that's known.
+data Finding is Json { quantity: Quantity, cost: Amount, at_fire_id: Int? }
 
 // These may overlap, as when a length is washed and then bursts. Gear in none of them is good.
 data Findings is Json { cleaning: Finding?, repair: Finding?, loss: Finding? }
@@ -51,6 +53,7 @@ fn grade_pile(keeper: Storekeeper, edit tx: Tx, id: Int, findings: Findings) -> 
   chains = piles.chains_of(edit tx, id)
   for kind in CostKind.all {
     finding = findings.of_kind(kind) else continue
+    if finding.at_fire_id is some(fire_id) { fires.check_exists(edit tx, fire_id) }
     if finding.quantity > pile.quantity {
       fail error.bad_request("The pile has only {pile.quantity}.", code: "more_than_returned")
     }
@@ -60,6 +63,12 @@ fn grade_pile(keeper: Storekeeper, edit tx: Tx, id: Int, findings: Findings) -> 
 
   tx.execute("update {keeper.piles()} set graded_by = {keeper.account_id} where id = {id}")
   Created(grade_of(edit tx, id))
+}
+
+// A fire that's named pays the whole cost, and otherwise it's divided.
+fn charges_for(kind: CostKind, finding: Finding, chains: [Chain]) -> List<Charge> {
+  fire_id = finding.at_fire_id else return divide(kind, finding, chains)
+  [Charge { fire_id, amount: finding.cost }]
 }
 
 fn divide(kind: CostKind, finding: Finding, chains: [Chain]) -> List<Charge> {
@@ -99,10 +108,11 @@ fn record_cost(
   kind: CostKind,
   finding: Finding,
 ) {
-  charges = divide(kind, finding, chains)
+  charges = charges_for(kind, finding, chains)
   cost_id = row.required(tx.execute_one<Int>("""
-    insert into {keeper.costs()} (pile_id, kind, quantity, amount)
-    values ({pile_id}, {kind}, {finding.quantity}, {finding.cost}) returning id
+    insert into {keeper.costs()} (pile_id, kind, quantity, amount, at_fire_id)
+    values ({pile_id}, {kind}, {finding.quantity}, {finding.cost}, {finding.at_fire_id})
+    returning id
     """))
   _ = tx.insert_all(keeper.charges(), charges.map(charge => ChargeRow { cost_id, charge }))
 }
@@ -113,6 +123,7 @@ pub data Cost {
   kind: CostKind,
   quantity: Int,
   amount: Usd,
+  at_fire_id: Int?,
   charges: List<Charge> = [],
 }
 
@@ -142,8 +153,8 @@ pub fn divide_again(officer: Officer, edit tx: Tx, pile_ids: [Int]) {
   for pile_id, costs in costs_of(edit tx, pile_ids).group_by(cost => cost.pile_id) {
     chains = piles.chains_of(edit tx, pile_id)
     for cost in costs {
-      finding = Finding { quantity: cost.quantity, cost: cost.amount }
-      divisions.push((cost, divide(cost.kind, finding, chains)))
+      finding = Finding { quantity: cost.quantity, cost: cost.amount, at_fire_id: cost.at_fire_id }
+      divisions.push((cost, charges_for(cost.kind, finding, chains)))
     }
   }
 

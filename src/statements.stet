@@ -22,12 +22,14 @@ data Entry is Json, Row {
   pump_id: Int?,
   kind: CostKind,
   amount: Usd,
+  at_fire_id: Int?,
 }
 
 fn list_charges(_: SignedIn<User>, edit tx: Tx, id: Int, paging: Paging) -> Page<Entry> {
   fires.check_exists(edit tx, id)
   entries: sql.Rows<Entry> = """
-    select charge.cost_id, cost.pile_id, pile.item_id, pile.pump_id, cost.kind, charge.amount
+    select charge.cost_id, cost.pile_id, pile.item_id, pile.pump_id, cost.kind, charge.amount,
+      cost.at_fire_id
     from {access.charges()}
       join {access.costs()} on cost.id = charge.cost_id
       join {access.piles()} on pile.id = cost.pile_id
