@@ -1,26 +1,13 @@
 import keys
 import server/scenarios
-import server/test_db
 import ./july {
-  alder, amend, amendment, birch, cedar, enter, gear_return, grade_pile, handover, hose_at, issue,
-  lengths, owed, pump_at, with_empty_books,
+  alder, all_rows, amend, amendment, birch, cedar, enter, gear_return, grade_pile, handover,
+  hose_at, issue, lengths, owed, pump_at, with_empty_books,
 }
 import ./scene { add_account, adjusted, admin, refusal, test_keys, traced }
 
 with scenarios
 with Keys, keys.KeyChecks = test_keys()
-
-fn all_rows() -> List<List<List<Text?>>> {
-  [
-    test_db.rows("select * from movement order by id"),
-    test_db.rows("select * from line order by movement_id, number"),
-    test_db.rows("select * from lot order by id"),
-    test_db.rows("select * from pile order by id"),
-    test_db.rows("select * from pump order by id"),
-    test_db.rows("select * from charge order by cost_id, fire_id"),
-    test_db.rows("select * from adjustment order by id"),
-  ]
-}
 
 fn both(quantity: Int, hours: Int) -> Text { "{lengths(quantity)},{pump_at(hours)}" }
 fn pump_is_at() -> Int { admin().get("/pumps/1/whereabouts").int_at("fire_id") }

@@ -65,9 +65,19 @@ fn grade_pile(keeper: Storekeeper, edit tx: Tx, id: Int, findings: Findings) -> 
   Created(grade_of(edit tx, id))
 }
 
-// A fire that's named pays the whole cost, and otherwise it's divided.
-fn charges_for(kind: CostKind, finding: Finding, chains: [Chain]) -> List<Charge> {
+// A fire that's named pays the whole cost, and otherwise it's divided. This fails if the chains
+// show that the damage can't have been done there.
+fn charges_for(pile_id: Int, kind: CostKind, finding: Finding, chains: [Chain]) -> List<Charge> {
   fire_id = finding.at_fire_id else return divide(kind, finding, chains)
+  needed = if kind == :loss { finding.quantity } else { 1 }
+  held = sharing.count_held(fire_id, chains)
+  if held < needed {
+    fail error.conflict(
+      "Pile {pile_id}'s {kind} names fire {fire_id}, which would have held {held} of that pile.",
+      code: "not_at_fire",
+    )
+  }
+
   [Charge { fire_id, amount: finding.cost }]
 }
 
@@ -108,7 +118,7 @@ fn record_cost(
   kind: CostKind,
   finding: Finding,
 ) {
-  charges = charges_for(kind, finding, chains)
+  charges = charges_for(pile_id, kind, finding, chains)
   cost_id = row.required(tx.execute_one<Int>("""
     insert into {keeper.costs()} (pile_id, kind, quantity, amount, at_fire_id)
     values ({pile_id}, {kind}, {finding.quantity}, {finding.cost}, {finding.at_fire_id})
@@ -146,7 +156,8 @@ pub fn costs_of(edit tx: Tx, pile_ids: [Int]) -> List<Cost> {
   costs
 }
 
-// Divides the costs of piles whose lots have just been made again. Their findings stay.
+// Divides the costs of piles whose lots have just been made again. Their findings stay, so this
+// fails if one names a fire that no longer held the gear.
 pub fn divide_again(officer: Officer, edit tx: Tx, pile_ids: [Int]) {
   if pile_ids.is_empty() { return }
   var divisions = List<(Cost, List<Charge>)>()
@@ -154,7 +165,7 @@ pub fn divide_again(officer: Officer, edit tx: Tx, pile_ids: [Int]) {
     chains = piles.chains_of(edit tx, pile_id)
     for cost in costs {
       finding = Finding { quantity: cost.quantity, cost: cost.amount, at_fire_id: cost.at_fire_id }
-      divisions.push((cost, charges_for(cost.kind, finding, chains)))
+      divisions.push((cost, charges_for(pile_id, cost.kind, finding, chains)))
     }
   }
 

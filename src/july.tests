@@ -1,6 +1,7 @@
 // Helpers for scenes in July 2026, whose papers can be sent in any order.
 import json
 import server/scenarios { Reply }
+import server/test_db
 import ./scene { add_fire, add_item, admin }
 
 pub const alder = 1
@@ -78,3 +79,15 @@ pub fn has_charges(fire_id: Int) -> Bool {
 }
 
 pub fn hose_at(fire_id: Int) -> Int { admin().get("/fires/{fire_id}/gear").int_at("0.quantity") }
+
+pub fn all_rows() -> List<List<List<Text?>>> {
+  [
+    test_db.rows("select * from movement order by id"),
+    test_db.rows("select * from line order by movement_id, number"),
+    test_db.rows("select * from lot order by id"),
+    test_db.rows("select * from pile order by id"),
+    test_db.rows("select * from pump order by id"),
+    test_db.rows("select * from charge order by cost_id, fire_id"),
+    test_db.rows("select * from adjustment order by id"),
+  ]
+}

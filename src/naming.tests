@@ -1,6 +1,7 @@
 // Grades that name the fire where the damage was done.
 import json
 import keys
+import tasks
 import server/scenarios { Reply }
 import server/test_db
 import ./july {
@@ -139,5 +140,129 @@ test "a null names no fire" {
     pass_late_in_july()
     grade_pile(1, `{"loss":{"quantity":10,"cost":1500,"at_fire_id":null}}`)
     expect owed() == ["1406.25", "93.75", "0.00"] and not saved_grade().contains("at_fire_id")
+  })
+}
+
+// ## A fire that can't have had the gear
+
+test "a fire that held none of the pile can't be named, even if it had hose from the same issue" {
+  with_empty_books(() => {
+    enter([
+      issue(alder, 1, lengths(40)),
+      handover(alder, cedar, 2, lengths(10)),
+      gear_return(alder, 11, lengths(30)),
+    ])
+    refused = try_grade([found(each("cleaning", "repair", "loss"), 1, 90, cedar)])
+    expect refusal(refused) == "409 not_at_fire"
+    expect_ungraded()
+  })
+}
+
+test "a fire can't have lost more than it held, but any cleaning or repair can be put down to it" {
+  with_empty_books(() => {
+    return_twenty_each()
+    others = [found("cleaning", 40, 200, alder), found("repair", 21, 90, alder)]
+    refused = try_grade(others + [found("loss", 21, 300, alder)])
+    expect refusal(refused) == "409 not_at_fire"
+    expect refused.contains("Pile 1's loss names fire 1, which would have held 20 of that pile.")
+    expect_ungraded()
+    grade_pile(1, grade_of(others + [found("loss", 20, 300, alder)]))
+    expect owed() == ["590.00", "0.00", "0.00"]
+  })
+}
+
+test "all of a fire's chains count toward what it held, but hose that came twice counts once" {
+  with_empty_books(() => {
+    enter([
+      issue(alder, 1, lengths(5)),
+      handover(alder, birch, 2, lengths(5)),
+      handover(birch, alder, 3, lengths(5)),
+      issue(alder, 4, lengths(2)),
+      issue(cedar, 4, lengths(9)),
+      mixed_return(5, [(alder, lengths(7)), (cedar, lengths(9))]),
+    ])
+    expect refusal(try_grade([found("loss", 8, 80, alder)])) == "409 not_at_fire"
+    expect try_grade([found("loss", 7, 70, alder)]).status() == 201
+  })
+}
+
+// Pile 1 is ten lengths that went from Alder to Birch. Birch has ten more, which came later.
+fn return_alders_hose() {
+  enter([
+    issue(alder, 1, lengths(10)),
+    handover(alder, birch, 5, lengths(10)),
+    issue(birch, 6, lengths(10)),
+    gear_return(birch, 11, lengths(10)),
+  ])
+}
+
+test "no change of movements leaves a fire charged for gear that it no longer held" {
+  with_empty_books(() => {
+    return_alders_hose()
+    grade_pile(1, grade_of([found(each("cleaning", "repair", "loss"), 4, 400, alder)]))
+    (route, before) = (each("late", "withdrawn", "amended"), july.all_rows())
+    expect refusal(take_alder_out(route)) == "409 not_at_fire" and july.all_rows() == before
+
+    expect admin().delete("/piles/1/grade").status() == 204
+    expect take_alder_out(route).status() < 300 and owed() == ["0.00", "0.00", "0.00"]
+  })
+}
+
+fn take_alder_out(route: Str) -> Reply {
+  match route {
+    "late" => issue(birch, 2, lengths(10)).send()
+    "withdrawn" => admin().delete("/movements/2")
+    else => amend([], [issue(birch, 2, lengths(10)).replacing(3)])
+  }
+}
+
+test "a late paper may leave a fire with just as many as it lost, and no fewer" {
+  with_empty_books(() => {
+    return_alders_hose()
+    grade_pile(1, grade_of([found("loss", 4, 400, alder)]))
+    expect issue(birch, 2, lengths(6)).send().status() == 201
+    expect refusal(issue(birch, 2, lengths(1)).send()) == "409 not_at_fire"
+    expect owed() == ["400.00", "0.00", "0.00"] and adjusted(alder) == []
+  })
+}
+
+test "only an amendment's end result has to suit the named fire" {
+  with_empty_books(() => {
+    return_alders_hose()
+    grade_pile(1, grade_of([found("loss", 10, 400, alder)]))
+    by_cedar = [handover(alder, cedar, 2, lengths(10)), handover(cedar, birch, 3, lengths(10))]
+    expect amend([2], by_cedar).status() == 201
+    expect owed() == ["400.00", "0.00", "0.00"] and not july.has_charges(cedar)
+  })
+}
+
+test "a pump's loss can't be left with a fire that never had it" {
+  with_empty_books(() => {
+    enter([issue(alder, 1, pump_at(0)), gear_return(alder, 11, pump_at(50))])
+    expect refusal(try_grade([found("loss", 1, 4200, birch)])) == "409 not_at_fire"
+    grade_pile(1, grade_of([found("loss", 1, 4200, alder)]))
+    at_birch = [
+      issue(birch, 1, pump_at(0)).replacing(1),
+      gear_return(birch, 11, pump_at(50)).replacing(2),
+    ]
+    expect refusal(amend([], at_birch)) == "409 not_at_fire"
+    expect owed() == ["4200.00", "0.00", "0.00"]
+  })
+}
+
+test "of a grade and a late paper that rules it out, sent at once, just one is taken" {
+  with_empty_books(() => {
+    return_alders_hose()
+    grade_at = each(0, 1)
+    statuses = tasks.map_index(2, at => {
+      if at == grade_at {
+        try_grade([found("loss", 4, 400, alder)]).status()
+      } else {
+        take_alder_out("late").status()
+      }
+    })
+
+    expect statuses.sorted() == [201, 409]
+    expect july.has_charges(alder) == (statuses[grade_at] == 201)
   })
 }

@@ -29,7 +29,7 @@ pub data Charge { fire_id: Int, amount: Usd }
 pub Charge is Json
 pub Charge is sql.Row
 
-spec fn Chain.was_at(self, fire_id: Int) -> Bool {
+pub spec fn Chain.was_at(self, fire_id: Int) -> Bool {
   any stay in @stays { stay.fire_id == fire_id }
 }
 
@@ -129,8 +129,19 @@ fn Chain.days(self) -> Int {
   @stays.sum(stay => stay.days)
 }
 
-spec fn held_by(fire_id: Int, chains: [Chain]) -> Int {
+pub spec fn held_by(fire_id: Int, chains: [Chain]) -> Int {
   chains.sum(chain => if chain.was_at(fire_id) { chain.quantity } else { 0 })
+}
+
+// A piece counts once, however often it came to that fire.
+pub fn count_held(fire_id: Int, chains: [Chain]) -> Int {
+  claim result == held_by(fire_id, chains)
+
+  chains.sum(chain => if chain.stays.any(stay => stay.fire_id == fire_id) {
+    chain.quantity
+  } else {
+    0
+  })
 }
 
 // What the gear that a fire held was worth, rounded up to a cent, if `lost` pieces cost `cost`.

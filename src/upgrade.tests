@@ -72,3 +72,27 @@ test "the first change after the upgrade puts the older entries in order, whatev
     expect test_db.rows("select fire_id from disorder").is_empty()
   })
 }
+
+test "a grade that only fits the older order has to be withdrawn before the first change" {
+  // Birch returned the 40 that it got from Cedar on the 9th. Its own 40 of the 3rd were typed last.
+  from_cedar: Sql = """
+    do $$ begin
+    insert into fire (code, name) values ('A', 'Alder'), ('B', 'Birch'), ('C', 'Cedar');
+    insert into item (name, kind) values ('Hose', 'hose'), ('Wide', 'hose');
+    insert into movement (kind, moved_on, recorded_by) values ('issue', '2027-02-01', 1),
+      ('handover', '2027-02-09', 1), ('return', '2027-02-11', 1), ('issue', '2027-02-03', 1);
+    insert into pile (movement_id, item_id, quantity) values (3, 1, 40);
+    insert into lot (movement_id, source_id, fire_id, pile_id, item_id, arrived_on, quantity, held)
+    values (1, null, 3, null, 1, '2027-02-01', 40, 0), (2, 1, 2, null, 1, '2027-02-09', 40, 0),
+      (3, 2, null, 1, 1, '2027-02-11', 40, 40), (4, null, 2, null, 1, '2027-02-03', 40, 40);
+    end $$
+    """
+  test_db.run(main.main, database.Migrations.steps[..old_steps], inserts: [from_cedar], () => {
+    at_cedar = `{"loss":{"quantity":1,"cost":9,"at_fire_id":3}}`
+    expect admin().post("/piles/1/grade", at_cedar).status() == 201
+    refused = scene.issue(1, 20, scene.hose(2, 1))
+    expect scene.refusal(refused) == "409 not_at_fire" and refused.contains("Pile 1's loss")
+    expect admin().delete("/piles/1/grade").status() == 204
+    expect scene.issue(1, 20, scene.hose(2, 1)).status() == 201
+  })
+}
