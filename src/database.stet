@@ -467,5 +467,15 @@ pub Migrations is db.Schema {
     // An older build would divide such a cost by days when its pile was rearranged.
     db.step("let_cost_name_fire", "alter table cost add at_fire_id bigint references fire")
       .block_rollback(),
+    db_rules.on_update(
+      "cost_keeps_its_fire",
+      "cost",
+      "new.at_fire_id is not distinct from old.at_fire_id",
+    ),
+    db_rules.on_insert(
+      "named_fire_pays_alone",
+      "charge",
+      "not exists (select 1 from cost where id = new.cost_id and at_fire_id <> new.fire_id)",
+    ),
   ]
 }

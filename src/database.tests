@@ -107,11 +107,14 @@ fn return_mixed_pile() {
 }
 
 // Saves a cost of $1.00 for pile 1, with each fire's charge in cents.
-fn save_cost(kind: Str, quantity: Int, charges: [(Int, Int)]) -> Text {
+fn save_cost(kind: Str, quantity: Int, charges: [(Int, Int)], at_fire_id: Int? = none) -> Text {
   (fire_ids, cents) = (charges.map(charge => charge.0), charges.map(charge => charge.1))
   outcome([
     "update pile set graded_by = 1",
-    "insert into cost (id, pile_id, kind, quantity, amount) values (1, 1, {kind}, {quantity}, 1)",
+    """
+      insert into cost (id, pile_id, kind, quantity, amount, at_fire_id)
+      values (1, 1, {kind}, {quantity}, 1, {at_fire_id})
+      """,
     """
       insert into charge (cost_id, fire_id, amount)
       select 1, unnest({fire_ids}::bigint[]), unnest({cents}::bigint[]) / 100.0
@@ -171,6 +174,21 @@ test "a cost is only divided again among those who held the gear, and with each 
     expect outcome(share_with(4, 20) + [lowered, shown(4, 0, 80), mark_divided()])
       == "recharged_fires_held_gear"
     expect outcome(share_with(1, 20) + [lowered, raised, mark_divided()]) == "saved"
+  })
+}
+
+test "a named fire pays alone, for gear that it held, and its name stays" {
+  with_server(() => {
+    return_mixed_pile()
+    expect save_cost("repair", 1, [(1, 100)], at_fire_id: 3) == "named_fire_pays_alone"
+    expect save_cost("repair", 1, [(1, 0), (3, 100)], at_fire_id: 3) == "named_fire_pays_alone"
+    expect save_cost("repair", 1, [(4, 100)], at_fire_id: 4) == "charged_fires_held_gear"
+    expect save_cost("loss", 2, [(3, 100)], at_fire_id: 3) == "charged_fires_held_gear"
+    expect save_cost("loss", 1, [(3, 100)], at_fire_id: 3) == "saved"
+    expect outcome(share_with(1, 20) + [shown(3, 100, 20), shown(1, 0, 80), mark_divided()])
+      == "named_fire_pays_alone"
+    expect outcome(["update cost set at_fire_id = null"]) == "cost_keeps_its_fire"
+    expect outcome(["update cost set at_fire_id = 1"]) == "cost_keeps_its_fire"
   })
 }
 
