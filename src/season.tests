@@ -66,7 +66,14 @@ fn Paper.kind(self) -> Str {
 // The first movement that lacks its gear.
 data Lack { paper: Paper }
 
-data Cost is Json { id: Int, kind: Text, quantity: Int, amount: Usd, charges: List<Charge> }
+data Cost is Json {
+  id: Int,
+  kind: Text,
+  quantity: Int,
+  amount: Usd,
+  at_fire_id: Int?,
+  charges: List<Charge>,
+}
 
 fn Cost.owed_by(self, fire_id: Int) -> Usd {
   @charges.filter(charge => charge.fire_id == fire_id).sum(charge => charge.amount)
@@ -196,11 +203,36 @@ fn chances_of_loss(pile: [Piece], lost: Int) -> List<F64> {
   pile.map(piece => min(rate * F64(piece.days_out()), 1.0))
 }
 
+// Each lost piece has to have been at the named fire. For other damage, some piece has to.
+fn could_be_at(named: Int?, kind: Str, quantity: Int, pile: [Piece]) -> Bool {
+  fire_id = named else return true
+  there = pile.filter(piece => piece.days_at(fire_id) > 0)
+  if kind == "loss" { there.size >= quantity } else { not there.is_empty() }
+}
+
+// Returns the refusal that these papers should get if a grade would then name the wrong fire.
+fn Season.name_in(self, papers: [Paper]) -> Str? {
+  from constants
+
+  piles = @follow(papers, []).group_by(piece => piece.last_stop().place)
+  for id, grade in @grades {
+    for cost in grade.costs {
+      if not could_be_at(cost.at_fire_id, cost.kind, cost.quantity, piles[:pile(id)]) {
+        return "409 not_at_fire"
+      }
+    }
+  }
+
+  none
+}
+
 // ## The steps
 
 // Expects a refusal if the model has one, and returns whether the step went through.
 fn Season.ended(edit self, step: Str, reply: Reply, refused: Str?) -> Bool {
-  @seen.add("{step}: {refused else "done"}")
+  // Few changes of movements upset a name, so those count as one kind of step.
+  kind = if step != "grade" and refused is some("409 not_at_fire") { "movement" } else { step }
+  @seen.add("{kind}: {refused else "done"}")
   if refused is some(why) { expect refusal(reply) == why } else { expect reply.status() < 300 }
   refused is none
 }
@@ -296,7 +328,8 @@ fn Season.lack_in(edit self, papers: [Paper], new_issues: [(Int, Int?)], reply: 
 
 fn Season.record(edit self, paper: Paper) {
   reply = paper.sent_alone()
-  refused = @lack_in(@papers + [paper], [(unsaved, paper.loads[0].1.pump_id)], reply)
+  papers = @papers + [paper]
+  refused = @lack_in(papers, [(unsaved, paper.loads[0].1.pump_id)], reply) else @name_in(papers)
   if not @ended(paper.kind(), reply, refused) { return }
   @file(paper, json.decode<Waybill>(reply.body))
   @follow_again()
@@ -396,7 +429,7 @@ fn Season.amend(edit self, day: Int) {
   refused: Str? = if @upsets_a_grade(kept + listed) {
     "409 already_graded"
   } else {
-    @lack_in(kept + listed, new_issues, reply)
+    @lack_in(kept + listed, new_issues, reply) else @name_in(kept + listed)
   }
 
   if not @ended("amend", reply, refused) { return }
@@ -436,6 +469,7 @@ fn Season.follow_again(edit self) {
 
   for (pile_id, was, now) in changes.sorted_by(change => change.1.id) {
     if was != now { @seen.add("cost divided again") }
+    if now.at_fire_id is not none { @seen.add("name kept in a rearranged pile") }
     @adjust(pile_id, was, now)
   }
 }
@@ -475,35 +509,68 @@ fn Season.grade_some_pile(edit self) {
   @grade_pile(id, is_lost)
 }
 
+// One finding in three names a fire, which is usually one that some of the pile was at.
+fn Season.some_name(edit self, pile: [Piece]) -> Int? {
+  if @rng.below(3) > 0 { return none }
+  if @rng.below(5) == 0 { return @some_fire() }
+  pile[@rng.below(pile.size)].route()[0].0
+}
+
 fn Season.grade_pile(edit self, id: Int, is_lost: Bool) {
   pile = @pieces_at(:pile(id))
   kinds: List<Str> = if is_lost { ["cleaning", "repair", "loss"] } else { ["cleaning", "repair"] }
   quantity = if @rng.below(2) == 0 { max(pile.size - 1, 1) } else { 1 + @rng.below(pile.size) }
   dollars = 1000 + @rng.below(9000)
+  named = kinds.map(kind => (kind, @some_name(pile)))
   var findings = json.object()
-  for kind in kinds {
-    findings = findings.object(kind, json.object().put("quantity", quantity).put("cost", dollars))
+  for (kind, at) in named {
+    var finding = json.object().put("quantity", quantity).put("cost", dollars)
+    if at is some(fire_id) { finding = finding.put("at_fire_id", fire_id) }
+    findings = findings.object(kind, finding)
   }
 
   reply = admin().post("/piles/{id}/grade", findings.finish())
-  is_found = is_lost and @is_out_again(id)
-  if not @ended("grade", reply, if is_found { "409 moved_again" } else { none }) { return }
+  refused: Str? = if is_lost and @is_out_again(id) {
+    "409 moved_again"
+  } else if named.any(((kind, at)) => not could_be_at(at, kind, quantity, pile)) {
+    "409 not_at_fire"
+  } else {
+    none
+  }
+
+  if not @ended("grade", reply, refused) { return }
   if @is_out_again(id) { @seen.add("grade of a pump that's out again") }
 
   costs = checked_costs(reply, pile)
-  expect costs.map(cost => (cost.kind, cost.quantity, cost.amount.units))
-    == kinds.map(kind => (copy kind, quantity, 100 * dollars))
+  expect costs.map(cost => (cost.kind, cost.quantity, cost.amount.units, cost.at_fire_id))
+    == named.map(((kind, at)) => (copy kind, quantity, 100 * dollars, at))
   if is_lost and pile[0].pump_id is not none { @seen.add("lost pump") }
-  if is_lost and quantity < pile.size and chances_of_loss(pile, quantity).has(1.0) {
+  is_shared = costs.any(cost => cost.kind == "loss" and cost.at_fire_id is none)
+  if is_shared and quantity < pile.size and chances_of_loss(pile, quantity).has(1.0) {
     @seen.add("loss at a limit")
   }
 
   @grades[id] = Grade { is_lost, costs }
+  if costs.any(cost => cost.at_fire_id is not none) and @rng.below(4) == 0 { @displace(pile) }
+}
+
+// Few late papers change where a pile's hose has been, but an early issue to its last fire does.
+fn Season.displace(edit self, pile: [Piece]) {
+  Piece { item_id, pump_id, .. } = pile[0]
+  if pump_id is not none { return }
+  (to, _) = pile[0].route().last() else panic("a piece goes to a fire before it's returned")
+  line = Line { item_id, pump_id, quantity: pile.size }
+  @record(Paper { id: unsaved, day: 1, to, loads: [(none, line)] })
 }
 
 fn checked_costs(grade: Reply, pile: [Piece]) -> List<Cost> {
   costs = json.decode<List<Cost>>(grade.json_at("costs"))
   for cost in costs {
+    if cost.at_fire_id is some(fire_id) {
+      expect cost.charges == [Charge { fire_id, amount: cost.amount }]
+      continue
+    }
+
     weights = if cost.kind == "loss" {
       chances_of_loss(pile, cost.quantity)
     } else {
@@ -579,7 +646,7 @@ fn Season.withdraw_movement(edit self, id: Int) {
 
     "409 moved_again"
   } else {
-    none
+    @name_in(others)
   }
 
   if not @ended("withdraw a movement", reply, refused) { return }
@@ -792,6 +859,7 @@ test "a long season reaches every outcome, and the server agrees with the model 
     "due pump left out",
     "grade of a pump that's out again",
     "grade: 409 moved_again",
+    "grade: 409 not_at_fire",
     "grade: done",
     "graded return replaced",
     "handover: 409 not_held",
@@ -803,6 +871,8 @@ test "a long season reaches every outcome, and the server agrees with the model 
     "meter: 409 before_correction",
     "meter: 409 meter_backward",
     "meter: done",
+    "movement: 409 not_at_fire",
+    "name kept in a rearranged pile",
     "pump proposed",
     "return of a pump that's out again",
     "return: 409 not_held",

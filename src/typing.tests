@@ -38,6 +38,13 @@ fn draw_season(seed: Int, item_id: Int) -> List<List<Paper>> {
   days
 }
 
+// The cleaning names a fire that sent the pile back, so no order of typing rules it out.
+fn findings(sender: Int) -> Text {
+  `{"repair":{"quantity":1,"cost":0.03},"loss":{"quantity":1,"cost":0.01},`
+    + `"cleaning":{"quantity":1,"cost":0.02,"at_fire_id":`
+    + "{sender}}}"
+}
+
 // Returns each pile's chains and charges, in date order. A pile is graded as soon as it's in, and a
 // day that's refused is sent again with the next.
 fn type_season(days: [List<Paper>], order: [Int]) -> List<List<Text>> {
@@ -53,7 +60,7 @@ fn type_season(days: [List<Paper>], order: [Int]) -> List<List<Text>> {
     for at, (day, paper) in waiting {
       if paper.kind != "return" { continue }
       id = reply.int_at("movements.{at}.lines.0.pile_id")
-      july.grade_pile(id, `{"repair":{"quantity":1,"cost":0.03},"loss":{"quantity":1,"cost":0.01}}`)
+      july.grade_pile(id, findings(reply.int_at("movements.{at}.lines.0.from_fire_id")))
       piles[day].push(id)
     }
 
@@ -63,7 +70,7 @@ fn type_season(days: [List<Paper>], order: [Int]) -> List<List<Text>> {
   expect waiting.is_empty()
   piles.flat_map(ids => ids).map(id => {
     grade = admin().get("/piles/{id}/grade")
-    traced(id) + [grade.json_at("costs.0.charges"), grade.json_at("costs.1.charges")]
+    traced(id) + [0, 1, 2].map(at => grade.json_at("costs.{at}.charges"))
   })
 }
 
