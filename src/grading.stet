@@ -68,6 +68,34 @@ fn grade_pile(keeper: Storekeeper, edit tx: Tx, id: Int, findings: Findings) -> 
 // A fire that's named pays the whole cost, and otherwise it's divided. This fails if the chains
 // show that the damage can't have been done there.
 fn charges_for(pile_id: Int, kind: CostKind, finding: Finding, chains: [Chain]) -> List<Charge> {
+  spec cost = finding.cost
+  claim if finding.at_fire_id is none { succeeds and result == divide(kind, finding, chains) }
+  claim if succeeds and finding.at_fire_id is some(named) {
+    result == [Charge { fire_id: named, amount: cost }]
+  }
+
+  claim if finding.at_fire_id is some(named) {
+    if kind == :loss {
+      succeeds == (finding.quantity <= sharing.held_by(named, chains))
+    } else {
+      succeeds == any chain in chains { chain.was_at(named) }
+    }
+  }
+
+  // Named or not, no cent goes astray, and no fire pays for gear that it couldn't have held.
+  claim if succeeds { result.sum(charge => charge.amount.units) == cost.units }
+  claim if succeeds {
+    every charge in result {
+      charge.amount >= 0 and any chain in chains { chain.was_at(charge.fire_id) }
+    }
+  }
+
+  claim if succeeds and kind == :loss {
+    every payer: Int {
+      sharing.paid_by(result, payer) <= sharing.worth_held_by(payer, chains, cost, finding.quantity)
+    }
+  }
+
   fire_id = finding.at_fire_id else return divide(kind, finding, chains)
   needed = if kind == :loss { finding.quantity } else { 1 }
   held = sharing.count_held(fire_id, chains)
