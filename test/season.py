@@ -78,6 +78,17 @@ def largest_pile(fires, hose):
     grade = post(pile + "/grade", cleaning=finding, repair=finding, loss=finding)
     for cost in grade["costs"]:
         assert {charge["fire_id"] for charge in cost["charges"]} == set(fires[: HANDOVERS + 1])
+
+    # It's graded anew with its first fire named, and then a late issue rearranges it.
+    call("DELETE", pile + "/grade")
+    named = {**finding, "at_fire_id": fires[0]}
+    grade = post(pile + "/grade", cleaning=named, repair=named, loss=named)
+    for cost in grade["costs"]:
+        assert cost["charges"] == [{"fire_id": fires[0], "amount": 1_000_000_000}]
+    one = [{"item_id": hose, "quantity": 1}]
+    post("/issues", to_fire_id=fires[HANDOVERS], on="2020-07-31", hose=one)
+    assert len(call("GET", pile)["chains"]) > HOSE_LINES
+    assert call("GET", pile + "/grade") == grade
     return 3_000_000_000
 
 
