@@ -26,15 +26,24 @@ Once it prints `ready`, send 40 lengths to one fire for two days, and on to anot
     api /piles/1/grade --json '{"cleaning": {"quantity": 37, "cost": 185.00}, "loss": {"quantity": 3, "cost": 450.00}}'
     api /fires/1/statement    # {"cleaning":37.00,"repair":0.00,"loss":90.00,"total":127.00}
 
-### Upgrading
-Stop the older copies first. They'd save movements that this build can't rearrange, and once it has
-run, they won't start again.
+If the tags show that those three were burned over at Birch, grade the pile anew and say so:
 
-Upgrading changes no charge, so late papers that an older build took stay out of order until the
-next movement is recorded, replaced or withdrawn. That change puts all of them in order, and lists
-each charge that it alters as an adjustment. It took 8 s on 7,600 older movements. To choose the
-moment, replace any hose-only movement with itself, before anything else is entered. Take its fields
-from `GET /movements/:id`. For the sample books above, that's:
+    api /piles/1/grade -X DELETE
+    api /piles/1/grade --json '{"cleaning": {"quantity": 37, "cost": 185.00}, "loss": {"quantity": 3, "cost": 450.00, "at_fire_id": 2}}'
+    api /fires/1/statement    # {"cleaning":37.00,"repair":0.00,"loss":0.00,"total":37.00}
+
+### Upgrading
+Stop the older copies first. They can't rearrange a pile whose grade names a fire, and those from
+before amendments would save movements that this build can't rearrange. Once it has run, they won't
+start again.
+
+Upgrading changes no charge, so late papers that a build from before amendments took stay out of
+order until the next movement is recorded, replaced or withdrawn. That change puts all of them in
+order, and lists each charge that it alters as an adjustment. It took 8 s on 7,600 older movements.
+Make it before any grade names a fire, since a name that only fits the older order has every change
+of movements refused until that grade is withdrawn. To choose the moment, replace any hose-only
+movement with itself, before anything else is entered. Take its fields from `GET /movements/:id`.
+For the sample books above, that's:
 
     api /amendments --json '{"record": [{"kind": "issue", "id": 1, "to_fire_id": 1, "on": "2026-07-01", "hose": [{"item_id": 1, "quantity": 40}]}]}'
 
@@ -49,6 +58,12 @@ for each pump, and each is graded by itself. A pile is made of *chains*: gear th
 through the same fires. Costs are divided by quantity times days at each fire. For a loss, no chain
 bears more than its own gear was worth, and the pile's other chains share the rest.
 
+A finding with an `at_fire_id` isn't divided. That fire gets its one charge, and the grade's cost
+and the entry in `/fires/:id/charges` show the id. An id that's no fire's gets 404, `no_such_fire`.
+The fire has to have held some of the pile, and for a loss as many pieces as were lost. Otherwise
+the grade gets 409, `not_at_fire`. `/piles/:id` shows who held what, so if a paper is missing, enter
+that first.
+
 ## Late papers and amendments
 Movements count by date, and within a day by id, whenever they're typed. A late, replaced or
 withdrawn one rearranges those after it, and the costs of their piles are divided again in the same
@@ -59,6 +74,10 @@ An amendment makes several changes at once, and only its end result is checked. 
 `record` has a `kind` (`issue`, `handover` or `return`) beside that route's fields, and with an `id`
 it replaces that movement. The answer has the recorded `movements`. Removing a graded pile or
 altering its quantity gets 409, `already_graded`.
+
+A grade keeps the fires that it names. Any change of movements that would leave one of them having
+held too little of the pile gets 409, `not_at_fire`, which says which pile. Withdraw its grade, make
+the change, and grade it anew.
 
 `/fires/:id/adjustments` lists each change to what a fire owes for a cost, oldest first, with
 `cost_id`, `pile_id`, `kind`, `before`, `after`, `changed_by` and `changed_at`. A withdrawn grade is
@@ -91,7 +110,7 @@ its gear in `hose`, as `{item_id, quantity}`, and in `pumps`, as `{pump_id, mete
 | | `POST /pumps` | `item_id`, `serial`, `service_interval` in hours, `meter_hours`, and optionally `on` and `serviced_at`, the meter at its last service |
 | | `POST /pumps/:id/services` | `meter_hours`, `on` |
 | | `PUT /pumps/:id/meter` | `meter_hours`, `on`, `serviced_at`, to correct a mistake or record a new meter |
-| | `POST` or `DELETE /piles/:id/grade` | Any of `cleaning`, `repair` and `loss`, each with a `quantity` and its total `cost` in dollars |
+| | `POST` or `DELETE /piles/:id/grade` | Any of `cleaning`, `repair` and `loss`, each with a `quantity` and its total `cost` in dollars, and optionally `at_fire_id` |
 
 To put a grade right, withdraw it and grade the pile anew. That works after a pump has gone out
 again, but a loss then gets 409, `moved_again`.
@@ -126,14 +145,16 @@ time, with 503.
 The rules are in NOTES.md.
 
 **Proved**, of the functions that decide, for every call that returns:
-- A cost's charges add up to it exactly, and none is negative. Each fire in the pile's chains gets
-  one charge, and no other fire gets any (src/grading.stet and src/sharing.stet).
-- For cleaning or a repair, each fire pays less than a cent from its exact share of the chains'
-  days.
-- For a loss, each fire pays at most the worth of that pile's gear that it held, rounded up to a
-  cent. It also pays its share by days, where a chain that reaches its limit leaves the rest to the
-  others by their days. That's to within a cent, plus two trillionths of a lost piece's price for
-  each chain.
+- A cost's charges add up to it exactly, none is negative, and none goes to a fire outside the
+  pile's chains. For a loss, each fire pays at most the worth of that pile's gear that it held,
+  rounded up to a cent (src/grading.stet and src/sharing.stet).
+- A cost that names a fire has one charge, to that fire. It's refused just when the fire is in none
+  of the chains, or for a loss, when it held fewer pieces than were lost.
+- If a cost names no fire, each fire in the chains gets one charge. For cleaning or a repair, that's
+  less than a cent from its exact share of the chains' days.
+- For a loss that names no fire, each pays its share by days, where a chain that reaches its limit
+  leaves the rest to the others by their days. That's to within a cent, plus two trillionths of a
+  lost piece's price for each chain.
 - A stay's days are those from arriving to leaving, or one if it left the same day.
 - A movement's picks add up to what it asks for, empty the lots in the order given, and come only
   from gear that arrived on an earlier day, or on its day with a lower id. It's short only if
@@ -168,7 +189,8 @@ nothing of what's then saved or sent.
 - No new serial of a model, fire's code or item's name matches a saved one, ignoring the case of A
   to Z and the blanks at either end.
 - Each cost equals its charges, and a pile has at most one cost of each kind.
-- A cost keeps its kind, quantity and amount, and a graded pile stays, with its quantity.
+- A cost keeps its kind, quantity, amount and any fire that it names, and no other fire is charged
+  for one that names a fire. A graded pile stays, with its quantity.
 - A saved charge's amount only changes or goes with an adjustment that shows it, and no adjustment
   is altered or removed.
 - Gear that reached a place is still there or has moved on, a pile equals its lots, and no pump is
@@ -188,8 +210,8 @@ played in their order, that a change plays again all that it affects, and so tha
 leave first and the order of typing doesn't matter; that a new pump is saved with the numbers that
 were sent; that proposals place as much as they can, in the right order, and no more than a fire
 lacks; blank labels, roles, upgrading, races, retries and crashes. src/season.tests compares the
-server with a plain model over random seasons, with late papers and amendments. src/typing.tests
-types a season in two orders, and expects the same charges to the cent. src/life.tests enters a
-pump's true readings and services late and out of order, and expects that it's never sure of more
-life than it really has. test/season.py runs the built server on the largest requests, and
-test/amendment.py amends the first day of a whole season.
+server with a plain model over random seasons, with late papers, amendments and named fires.
+src/typing.tests types a season in two orders, and expects the same charges to the cent.
+src/life.tests enters a pump's true readings and services late and out of order, and expects that
+it's never sure of more life than it really has. test/season.py runs the built server on the largest
+requests, and test/amendment.py amends the first day of a whole season.
