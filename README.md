@@ -144,45 +144,57 @@ time, with 503.
 ## What's proved, and what's tested
 The rules are in NOTES.md.
 
-**Proved**, of the functions that decide, for every call that returns:
+**Proved**, of the functions that decide, for every call that returns. The proofs take the chains,
+meters and needs as they're handed over. Working those out, calling the functions and saving their
+answers is only tested, apart from what the database checks.
+
+Costs (src/grading.stet, src/sharing.stet and src/adjustments.stet):
 - A cost's charges add up to it exactly, none is negative, and none goes to a fire outside the
-  pile's chains. For a loss, each fire pays at most the worth of that pile's gear that it held,
-  rounded up to a cent (src/grading.stet and src/sharing.stet).
-- A cost that names a fire has one charge, to that fire. It's refused just when the fire is in none
-  of the chains, or for a loss, when it held fewer pieces than were lost.
+  pile's chains.
+- For a loss, no fire pays more than its pieces of that pile were worth, at the loss's price for a
+  piece and rounded up to a cent.
+- A cost that names a fire has one charge, to that fire. That fire is refused just when it held none
+  of the pile, or for a loss, fewer pieces than were lost.
 - If a cost names no fire, each fire in the chains gets one charge. For cleaning or a repair, that's
-  less than a cent from its exact share of the chains' days.
-- For a loss that names no fire, each pays its share by days, where a chain that reaches its limit
-  leaves the rest to the others by their days. That's to within a cent, plus two trillionths of a
-  lost piece's price for each chain.
+  less than a cent from its exact share by quantity times days.
+- A loss that names no fire goes by days too, but no chain loses more pieces than it had, and the
+  other chains share the rest by their days. That's to within a cent, plus two trillionths of a lost
+  piece's price for each chain.
 - A stay's days are those from arriving to leaving, or one if it left the same day.
-- A movement's picks add up to what it asks for, empty the lots in the order given, and come only
-  from gear that arrived on an earlier day, or on its day with a lower id. It's short only if
-  there's too little of that (src/picking.stet).
-- Comparing two divisions of a cost gives one adjustment for each fire whose amount differs, with
-  both amounts, and none for any other (src/adjustments.stet).
-- A return's new lines are refused as `already_graded` just when they'd remove a graded pile or alter
-  its quantity (src/piles.stet).
-- The rule for issues allows no pump that's at a fire or lost (src/replay.stet). Knowing where the
-  pump was by then is only tested.
-- A pump is due one interval after its last service. A reading never moves that point, a service
-  counts it from the service's own reading if that's later, and a correction sets it, the meter and
-  the reading's day to just what was sent (src/meter.stet and src/pumps.stet).
-- No service is taken if it's dated on or before the pump's latest day of correction. A correction
-  moves that day up to its own and never back, and a reading or a service leaves it alone.
-- No movement's reading is saved if it's dated before the pump's latest day of correction.
+- When a cost's old and new charges are compared, each fire whose amount differs gets one
+  adjustment, with both amounts, and no other fire gets any.
+
+Movements (src/picking.stet, src/piles.stet and src/replay.stet):
+- A handover or a return takes just the quantity that it lists, and only from gear that reached the
+  fire by an earlier movement. It's found short only if there's too little of that. It empties one
+  *lot*, or gear that arrived together, before it begins the next.
+- A change to a return is refused as `already_graded` just when it would remove a graded pile or
+  alter its quantity.
+- A pump that's known to be at a fire, or lost, can't be issued.
+
+Meters and dates (src/meter.stet, src/pumps.stet and src/main.stet). These say what a change may
+save. That a good reading or service does get saved is only tested.
+- A pump is due one interval after its last service. A reading never moves that point, and a service
+  moves it only if its hours are higher than the last service's.
+- A correction sets the meter, its day and the last service to just what was sent.
+- No service is taken if it's dated on or before the pump's latest correction, and no movement's
+  reading if it's dated before that. The latest is by date, whichever was entered last.
 - A pump keeps the latest `at` of the readings that weren't lower than its meter, until a correction
   forgets it.
-- No route dates a movement, a new meter, a reading, a service or a correction on a day that hasn't
-  begun anywhere. Nor is a reading taken whose `at` is in the future, or is a moment when its
-  day was the date nowhere (src/main.stet).
-- A pump that's due by its meter is never proposed. One that is proposed is of the model asked for,
-  and can finish the job even if it has run nonstop since the day of its last reading began at the
-  date line, or since its `at` if that's later. No spare pump is proposed twice, and no fire is
-  asked for more hose than it has (src/matching.stet).
+- No movement, new pump, reading, service or correction is dated on a day that hasn't begun
+  anywhere. No reading's `at` is in the future, or is a moment when its day was the date nowhere.
 
-The proofs stop at the SQL. They take the lots, chains, meters and needs as they're read, and say
-nothing of what's then saved or sent.
+Proposals (src/matching.stet):
+- A pump that's due by its saved meter is never proposed, and no pump is proposed twice.
+- A proposed pump is of the model asked for, and can finish the job even if it has run nonstop since
+  it was read. That counts from when the reading's day began at the date line, or from its `at` if
+  that's later.
+- No fire is asked for more hose than it has.
+
+All of this goes by the books. They suppose that the hose that reached a fire first left first,
+whatever its tags say. And a pump that's really due can be proposed if its saved meter is wrong, as
+when a mistyped reading stays after its movement is amended, or a correction gives an old meter's
+numbers. Correct it with what its present meter shows.
 
 **Checked by the database** at each commit (src/database.stet):
 - Account 1 has no token but `ADMIN_TOKEN`.
@@ -205,13 +217,17 @@ nothing of what's then saved or sent.
 
 The last three aren't checked of rows that were saved before those rules were added.
 
-**Only tested:** the SQL that feeds those functions and saves their answers; that movements are
-played in their order, that a change plays again all that it affects, and so that the earliest lots
-leave first and the order of typing doesn't matter; that a new pump is saved with the numbers that
-were sent; that proposals place as much as they can, in the right order, and no more than a fire
-lacks; blank labels, roles, upgrading, races, retries and crashes. src/season.tests compares the
-server with a plain model over random seasons, with late papers, amendments and named fires.
-src/typing.tests types a season in two orders, and expects the same charges to the cent.
-src/life.tests enters a pump's true readings and services late and out of order, and expects that
-it's never sure of more life than it really has. test/season.py runs the built server on the largest
-requests, and test/amendment.py amends the first day of a whole season.
+**Only tested:**
+- That movements are played in their order, and a change plays again all that it affects. So too
+  that the earliest hose leaves first, that a pile's chains and a pump's whereabouts are right, and
+  that the order of typing doesn't matter.
+- That a grade and a new pump are saved as they were sent, and that statements show what was saved.
+- That proposals take only from fires that are winding down, and place as much as they can, in the
+  right order, and no more than a fire lacks.
+- Blank labels, roles, upgrading, races, retries and crashes.
+
+src/season.tests compares the server with a plain model over random seasons, with late papers,
+amendments and named fires. src/typing.tests types a season in two orders, and expects the same
+charges to the cent. src/life.tests enters a pump's true readings and services late and out of
+order, and expects that it's never sure of more life than it really has. test/season.py runs the
+built server on the largest requests, and test/amendment.py amends the first day of a whole season.
