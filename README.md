@@ -86,7 +86,9 @@ listed, and a new one isn't.
 Amending the first day of 2,000 movements and 500 graded piles usually takes 2 to 5 s. It took 24 s
 when every pile had been through 1,500 handovers. Other writes may wait for it, for up to 15 s, and
 one that needs longer may only get through when nobody else is writing. An amendment has two minutes
-and other requests have 30 s, so if a late paper gets 503, send it as an amendment.
+and other requests have 30 s, so if a late paper gets 503, send it as an amendment. It may have been
+saved despite the 503, so give both requests the same `Idempotency-Key`, and the amendment then gets
+409, `key_reused`, if it was. If the paper had no key, look for it in `/movements` first.
 
 ## Routes
 Anyone with a token can read all but the accounts, and an admin can do everything. A movement lists
