@@ -60,3 +60,57 @@ Each of these was seen, and follows NOTES.md or README.md. The worst are first. 
    to be withdrawn and entered anew, and so does any grade of it.
 8. **A mistyped year is billed without warning.** An issue typed as 2016 for 2026 charged its fire
    997.82 of 1000.00, in place of 200.00. An amendment can put it right, once someone notices.
+
+## 2027-01-09, at 22f920b
+**No bug was found.** This looked where the review above didn't, and adds six cases for the owner.
+
+### What was tried
+All of it went over HTTP, to the built server on Postgres 15 with its default settings.
+- Proposals: 360 sets of needs, among 1,500 pumps whose true readings, services and handovers were
+  typed late, in six time zones, with new meters among them. No pump was sure of life that it didn't
+  have, as many were placed as a maximum matching allows, and hose went in the stated order.
+- Two copies of the server on one database, with six writers and a reader, while about 1,000 of
+  their database connections were cut at random. Retried by `Idempotency-Key`, each movement was
+  saved once. No read showed half of a change, and chains, charges and adjustments matched a new
+  model that follows each piece. An amendment whose caller hung up and retried was saved once too.
+- Upgrading 40 seasons straight from the first release (c37c487), with twin and blank codes, tokens
+  and a saved key. Nothing changed until the first movement, and then the books matched the model.
+- Unknown, misplaced and repeated fields in amendments and grades; odd text, dates and times; one
+  key from two accounts, on two routes and across a new token; paging movements, piles, charges and
+  adjustments at three sizes, and past a movement that was withdrawn meanwhile.
+- Other large shapes: one issue drawn on 3,000 times, 1,000 issues passed through 21 fires, 500 pumps
+  on six trips each, and a pile of 1.5 billion lengths. The slowest change took 7 s. Forty officers
+  who entered papers in date order waited 3.3 s at most, and none was refused.
+
+### For the owner to decide
+Each of these was seen, and breaks no rule as NOTES.md and README.md state it. They go on from the
+eight above, and the worst are first. Dates are in 2026.
+
+9. **A mistyped service interval can't be put right, so a due pump is proposed.** A 100-hour pump is
+   registered with 1000. No route changes or removes it, a correction gets 400 for
+   `service_interval`, and registering it again gets 409, `serial_taken`. A correction with
+   `serviced_at` 900 too low gives the true life, but only until the next service. Serviced at 95
+   and read today at 215, the pump is 20 hours overdue, and is proposed with 879 sure hours. Should a
+   correction be able to set the interval?
+10. **Hose that's lost in the field can be billed to a fire that never had it.** Alder is issued 10
+    lengths on June 1, and Birch 10 on July 1. Birch's burn on July 5, and Alder hands its own to
+    Birch on July 10. On July 20 Birch enters a return for those, and then a return of its own for
+    the burned ones, as NOTES.md says to. Alder pays 1193.88 of the 1500.00, with no warning. It pays
+    nothing if that return is typed first, or dated July 5, or if the grade names Birch. Should the
+    notes say to date such a return on the day of the loss?
+11. **A wrong id in an amendment overwrites another movement for good.** Issue 1 is 40 lengths to
+    Alder, and issue 2 is 25 to Birch. An amendment that makes Alder's 45, but says `"id": 2`, gets
+    201. Alder then holds 85 and Birch nothing. Neither the answer, the log nor an adjustment shows
+    what issue 2 said, so only its paper can bring it back. Should the old lines be kept?
+12. **A true paper from the day of a new meter undoes that meter.** This is case 3 with no amendment.
+    A pump is handed over at 90 hours on July 11, and gets a new meter later that day. The correction
+    (0, with `serviced_at` -90) is typed before the handover, which gets 201 and puts the meter at
+    90. The pump shows 80 hours overdue when it has 10 left, and its return at 8 on July 13 gets 409,
+    `meter_backward`.
+13. **A fire whose only pump is overdue is offered no other.** It needs one pump, and holds one
+    that's 30 hours overdue. A good one at a fire that's winding down is listed as unplaced, and
+    `/proposals` says nothing of the overdue one. Should a due pump count toward a need?
+14. **Officers who catch up together get 503.** On 2,000 movements and 500 graded piles, six officers
+    each typed five late issues at once. With papers up to a week late, all were taken. Up to a month
+    late, one of the 30 got 503 after 30 s, and up to four months late, four did. None of those five
+    was saved, and the books stayed right.
