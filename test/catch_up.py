@@ -1,5 +1,5 @@
 #!/usr/bin/env python3
-"""Six officers enter late issues at once, on a season of 2,000 movements and 500 graded piles.
+"""Six officers enter late papers at once, on a season of 2,000 movements and 500 graded piles.
 
 The argument is how many days late they may be. slow/catch_up.sh passes more than a week.
 """
@@ -16,15 +16,15 @@ from datetime import date, timedelta
 from decimal import Decimal
 
 DAYS_LATE = int(sys.argv[1]) if sys.argv[1:] else 7
-PORT = int(os.environ["PORT"])
+PORTS = [int(os.environ["PORT"]) + copy for copy in range(2)]
 TOKEN = "a-token-for-this-script-alone"
 DAYS, FIRES, MOVEMENTS, OFFICERS, PAPERS = 125, 40, 2000, 6, 5
 FINDINGS = {kind: {"quantity": 1, "cost": 1000.01} for kind in ["cleaning", "repair", "loss"]}
 rng = random.Random(1)
 
 
-def call(method, path, body=None, token=TOKEN):
-    connection = http.client.HTTPConnection("127.0.0.1", PORT, timeout=150)
+def call(method, path, body=None, token=TOKEN, port=PORTS[0]):
+    connection = http.client.HTTPConnection("127.0.0.1", port, timeout=150)
     headers = {"authorization": "Bearer " + token, "content-type": "application/json"}
     connection.request(method, path, None if body is None else json.dumps(body), headers)
     reply = connection.getresponse()
@@ -38,10 +38,10 @@ def post(path, **body):
     return call("POST", path, body)
 
 
-def wait_until_up():
+def wait_until_up(port):
     for _ in range(300):
         try:
-            return call("GET", "/totals")
+            return call("GET", "/totals", port=port)
         except OSError:
             time.sleep(0.1)
     raise AssertionError("the server didn't start")
@@ -105,14 +105,30 @@ def late_issue():
     return {"to_fire_id": rng.choice(burning(day)), "on": date_of(day), "hose": hose(10)}
 
 
-def add_officer(number):
-    account = post("/accounts", name=f"Officer {number}", role="supply_officer")
+def add_officer(port):
+    account = post("/accounts", name="Officer", role="supply_officer")
     token = post(f"/accounts/{account['id']}/token")["token"]
-    return lambda method, path, body=None: call(method, path, body, token)
+    return lambda method, path, body=None: call(method, path, body, token, port)
 
 
 def send_issues(send, papers):
     return {send("POST", "/issues", paper)["id"]: ("/issues", paper) for paper in papers}
+
+
+def send_every_kind(send, issue, quantities):
+    """Each step has its gear, whatever the other officers have done by then."""
+    fire, on, (passed, returned, added) = issue["to_fire_id"], issue["on"], quantities
+    other = fire % FIRES + 1
+    handover = {"from_fire_id": fire, "to_fire_id": other, "on": on, "hose": hose(passed)}
+    back = {"on": on, "loads": [{"from_fire_id": fire, "hose": hose(returned)}]}
+    papers = [("/issues", issue), ("/handovers", handover), ("/returns", back)]
+    ids = [send("POST", path, paper)["id"] for path, paper in papers]
+    papers[0] = "/issues", {**issue, "hose": hose(10 + added)}
+    send("POST", "/amendments", {"record": [{"kind": "issue", "id": ids[0], **papers[0][1]}]})
+    saved, mistaken = dict(zip(ids, papers)), ids[1 if passed > returned else 2]
+    send("DELETE", f"/movements/{mistaken}")
+    del saved[mistaken]
+    return saved
 
 
 def withdraw(saved):
@@ -147,15 +163,22 @@ def check(work, jobs):
     assert together < 2.5 * max(before, after)
 
 
-server = subprocess.Popen([os.environ["PROGRAM"]], env={**os.environ, "ADMIN_TOKEN": TOKEN})
+env = {**os.environ, "ADMIN_TOKEN": TOKEN}
+servers = [subprocess.Popen([env["PROGRAM"]], env={**env, "PORT": str(port)}) for port in PORTS]
 try:
-    wait_until_up()
+    for port in PORTS:
+        wait_until_up(port)
     for number in range(FIRES):
         post("/fires", code=f"F-{number}", name="Fire")
     post("/items", name="Hose", kind="hose")
     enter_season()
-    officers = [add_officer(number) for number in range(OFFICERS)]
+    officers = [add_officer(PORTS[0]) for _ in range(OFFICERS)]
     check(send_issues, [(send, [late_issue() for _ in range(PAPERS)]) for send in officers])
+
+    # Half of these call the other copy of the server.
+    officers = [add_officer(PORTS[number % 2]) for number in range(OFFICERS)]
+    check(send_every_kind, [(send, late_issue(), rng.sample(range(1, 6), 3)) for send in officers])
 finally:
-    server.terminate()
-    server.wait()
+    for server in servers:
+        server.terminate()
+        server.wait()
