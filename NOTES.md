@@ -23,7 +23,8 @@
    a pump is in one place at a time. One that has been reissued is never charged as lost earlier.
 6. Only supply officers record movements, and only warehouse staff grade. An admin may do both.
 7. A token that has been replaced makes no more changes, even by a request that it had begun.
-8. The same movements and grades give the same charges, whichever day's papers are typed first.
+8. The same movements and grades give the same charges, whichever day's papers are typed first, and
+   however many officers type at once.
 9. No charge changes without an adjustment that shows it, and no adjustment is altered or removed.
 
 ## Other rules

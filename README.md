@@ -85,10 +85,13 @@ listed, and a new one isn't.
 
 Amending the first day of 2,000 movements and 500 graded piles usually takes 2 to 5 s. It took 24 s
 when every pile had been through 1,500 handovers. Other writes may wait for it, for up to 15 s, and
-one that needs longer may only get through when nobody else is writing. An amendment has two minutes
-and other requests have 30 s, so if a late paper gets 503, send it as an amendment. It may have been
-saved despite the 503, so give both requests the same `Idempotency-Key`, and the amendment then gets
-409, `key_reused`, if it was. If the paper had no key, look for it in `/movements` first.
+one that needs longer may only get through when nobody else is writing.
+
+Changes that rearrange later movements take turns, on all copies of the server, so officers who catch
+up together take about as long as they would one after another. Entries in date order need no turn.
+A change of movements has two minutes, with that wait, and other requests have 30 s. One that gets
+503 may have been saved, so send it again with the same `Idempotency-Key`. If it had no key, look for
+it in `/movements` first.
 
 ## Routes
 Anyone with a token can read all but the accounts, and an admin can do everything. A movement lists
@@ -226,10 +229,12 @@ The last three aren't checked of rows that were saved before those rules were ad
 - That a grade and a new pump are saved as they were sent, and that statements show what was saved.
 - That proposals take only from fires that are winding down, and place as much as they can, in the
   right order, and no more than a fire lacks.
-- Blank labels, roles, upgrading, races, retries and crashes.
+- Blank labels, roles, upgrading, races, taking turns, retries and crashes.
 
 src/season.tests compares the server with a plain model over random seasons, with late papers,
 amendments and named fires. src/typing.tests types a season in two orders, and expects the same
 charges to the cent. src/life.tests enters a pump's true readings and services late and out of
 order, and expects that it's never sure of more life than it really has. test/season.py runs the
 built server on the largest requests, and test/amendment.py amends the first day of a whole season.
+test/catch_up.py has six officers enter late papers at once, and expects the charges and about the
+time that they take one by one. slow/catch_up.sh does that with papers up to four months late.

@@ -11,9 +11,10 @@ import ./movements
 import ./piles
 import ./replay { Shortfall }
 import ./sharing { Charge }
+import ./turns
 
 pub fn add_routes(edit router: http.Router<User>) {
-  router.change("DELETE /movements/:id", withdraw_movement)
+  turns.change(edit router, "DELETE /movements/:id", withdraw_movement)
   router.change("DELETE /piles/:id/grade", withdraw_grade)
 }
 

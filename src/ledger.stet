@@ -11,6 +11,7 @@ import ./grading
 import ./picking { Turn }
 import ./pumps
 import ./replay { Move, Opening, Outcome, SavedLot }
+import ./turns
 
 // `removed` has just been deleted from the lines, and `added` takes its place. This fails with a
 // `replay.Shortfall` if some movement would then lack its gear.
@@ -18,6 +19,7 @@ pub fn rearrange(officer: Officer, edit tx: Tx, removed: [Move], added: [Move]) 
   changed = removed + added
   starts = older_disorder(officer, edit tx) + changed.flat_map(move => hose_starts(move))
   later = later_hose(edit tx, Set.of(starts)) + later_pumps(edit tx, changed)
+  if not later.is_empty() { turns.take_if_free(edit tx) }
   _ = tx.insert_all(officer.lines(), added)
   take_back(officer, edit tx, removed + later)
 

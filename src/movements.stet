@@ -13,12 +13,13 @@ import ./papers { Handover, Issue, Kind, Line, MixedReturn, Paper }
 import ./replay { Move, Shortfall }
 import ./values { Paging }
 import ./replay { Move, Shortfall }
+import ./turns
 
 pub fn add_routes(edit router: http.Router<User>) {
-  router.change("POST /issues", record_issue)
-  router.change("POST /handovers", record_handover)
-  router.change("POST /returns", record_return)
-  router.with(http.Options { time_limit: 2m }, group => group.change("POST /amendments", amend))
+  turns.change(edit router, "POST /issues", record_issue)
+  turns.change(edit router, "POST /handovers", record_handover)
+  turns.change(edit router, "POST /returns", record_return)
+  turns.change(edit router, "POST /amendments", amend)
   router.read("GET /movements", list_movements)
   router.query("GET /movements/:id", show_movement)
 }
