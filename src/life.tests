@@ -5,17 +5,12 @@ import random
 import time
 import server/scenarios { Reply }
 import ./scene {
-  add_fire, add_item, admin, ask_for, correct_meter, pump, read_meter, refusal, service, set_status,
+  add_fire, add_item, admin, ask_for, correct_meter, pump, read_meter, refusal, service, set_clock, set_status,
   test_keys, with_server,
 }
 
 with scenarios
 with Keys, keys.KeyChecks = test_keys()
-
-fn set_clock(to: Str) {
-  moment = time.parse(to) else panic("that isn't a moment")
-  scenarios.move_clock(moment - Clock.now())
-}
 
 // Fire 1 is winding down, and fire 2 needs a pump of model 1.
 fn add_job(hours: Int) {

@@ -1,0 +1,52 @@
+// Slips in a pump's papers, and how they're put right.
+import json
+import keys
+import server/scenarios { Reply }
+import ./july { birch, cedar, enter, issue, pump_at }
+import ./scene { admin, correct_meter, read_meter, refusal, service, test_keys }
+
+with scenarios
+with Keys, keys.KeyChecks = test_keys()
+
+// The calls are made just before 20:00 UTC. Birch is winding down, and Cedar needs a pump for 8
+// hours.
+fn on_july_31(play: fn()) {
+  july.with_empty_books(() => {
+    scene.set_clock("2026-07-31T19:59:00Z")
+    _ = scene.set_status(birch, "winding_down")
+    _ = scene.ask_for(cedar, 2, `{"quantity":1,"pump_hours":8}`)
+    play()
+  })
+}
+
+fn shown(id: Int = 1) -> Text {
+  found = admin().get("/pumps/{id}")
+  (hours, left) = (found.int_at("meter_hours"), found.int_at("hours_left"))
+  expect found.json_at("is_due") == "{left <= 0}"
+  "{hours} on {found.text_at("read_on")}, {left} left"
+}
+
+// What's proposed for the one pump at Birch.
+fn outlook() -> Text {
+  found = admin().get("/proposals")
+  if found.int_at("unplaced_pumps.size") == 1 { return "unplaced" }
+  "proposed with {found.int_at("pumps.0.sure_hours_left")}"
+}
+
+test "a correction can't be dated before the latest one, and the refusal says what to send" {
+  on_july_31(() => {
+    enter([issue(birch, 1, pump_at(90))])
+    _ = correct_meter(1, 0, "2026-07-06", -90)
+    before = july.all_rows()
+    for refused in [correct_meter(1, 85, "2026-06-30", 85), service(1, 85, "2026-06-30")] {
+      expect refused.status() == 409 and refusal(refused) == "409 before_correction"
+      expect refused.contains("2026-07-06") and refused.contains("what the present meter shows")
+      expect refused.contains("less the hours run since the service as serviced_at")
+    }
+
+    expect shown() == "0 on 2026-07-06, 10 left" and july.all_rows() == before
+    expect correct_meter(1, 0, "2026-07-06", -5).int_at("hours_left") == 95
+    _ = read_meter(1, 105, "2026-07-31")
+    expect shown() == "105 on 2026-07-31, -10 left" and outlook() == "unplaced"
+  })
+}
