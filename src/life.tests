@@ -5,8 +5,8 @@ import random
 import time
 import server/scenarios { Reply }
 import ./scene {
-  add_fire, add_item, admin, ask_for, correct_meter, pump, read_meter, refusal, service, set_clock, set_status,
-  test_keys, with_server,
+  add_fire, add_item, admin, ask_for, correct_meter, pump, read_meter, refusal, service, set_clock,
+  set_status, test_keys, with_server,
 }
 
 with scenarios
@@ -194,8 +194,8 @@ test "a time needs an offset, has to have come, and has to be on its day somewhe
 
 // ## A real pump
 
-// A true reading or service, which hasn't been entered yet.
-data Paper { route: Text, body: Text }
+// A true reading, service or correction, which hasn't been entered yet.
+data Paper { route: Text, on: Text, body: Text }
 
 // What happens to pump 1 in the field, whatever the server has been told. `zone` is its offset from
 // UTC, and `worn` is how long it has run since its last service.
@@ -215,10 +215,14 @@ fn RealPump.run(edit self) {
 fn RealPump.write_down(edit self, route: Str) {
   var body = json.object().put("meter_hours", @shown).put("on", @today())
   if route == "readings" and @rng.below(3) > 0 { body = body.put("at", Clock.now()) }
-  @late.push(Paper { route, body: body.finish() })
+  if route == "meter" { body = body.put("serviced_at", @shown - @worn) }
+  @late.push(Paper { route, on: @today(), body: body.finish() })
 }
 
 fn RealPump.replace_meter(edit self) {
+  // Nothing could tell that a correction from earlier today is of the old meter.
+  today = @today()
+  @late.retain(paper => paper.route != "meter" or paper.on != today)
   @shown = if @rng.below(2) == 0 { 0 } else { @rng.below(200) }
   expect correct_meter(1, @shown, @today(), @shown - @worn).status() == 200
 }
@@ -226,7 +230,8 @@ fn RealPump.replace_meter(edit self) {
 fn RealPump.enter_any_paper(edit self) {
   if @late.is_empty() { return }
   paper = @late.swap_remove(@rng.below(@late.size))
-  expect admin().post("/pumps/1/{paper.route}", paper.body).status() is 200 | 409
+  method = if paper.route == "meter" { "PUT" } else { "POST" }
+  expect admin().call(method, "/pumps/1/{paper.route}", paper.body).status() is 200 | 409
 }
 
 test "however late its papers are, a pump is never sure of more life than it has" (seed: u32) {
@@ -238,7 +243,7 @@ test "however late its papers are, a pump is never sure of more life than it has
     add_job(1000)  // No pump lasts that long, so it's always listed as unplaced.
     send_to_fire(register("P-1", shown, real.today()), shown, real.today())
     for _ in 0..80 {
-      match real.rng.below(12) {
+      match real.rng.below(13) {
         0..=3 => real.run()
         4..=6 => real.write_down("readings")
         7..=8 => {
@@ -246,6 +251,7 @@ test "however late its papers are, a pump is never sure of more life than it has
           real.write_down("services")
         }
         9 => real.replace_meter()
+        10 => real.write_down("meter")
         else => for _ in 0..2 { real.enter_any_paper() }
       }
 
