@@ -17,8 +17,8 @@
    charged for one once the books are amended to show that.
 3. A cost is divided by days of use, unless its finding names a fire, which then pays all of it. No
    fire is ever paid for using gear.
-4. A pump that's due for service is never proposed for a direct handover, and no late service or
-   timed reading gives a pump life that it doesn't have.
+4. A pump that's due for service is never proposed for a direct handover, and no late service, late
+   correction or timed reading gives a pump life that it doesn't have.
 5. Gear never appears or vanishes: all that a fire got is still there, handed over or returned, and
    a pump is in one place at a time. One that has been reissued is never charged as lost earlier.
 6. Only supply officers record movements, and only warehouse staff grade. An admin may do both.

@@ -127,9 +127,12 @@ no offset, is in the future, or is a moment when `on` was the date nowhere on Ea
 For a new meter, `serviced_at` is what it shows less the hours run since the last service, and so may
 be negative.
 
-A service that's dated on or before the day of any of that pump's corrections gets 409,
-`before_correction`, since its number could be another meter's. Send it as a correction's
-`serviced_at` instead. Registering a pump with a negative `serviced_at` counts as a correction.
+A service that's dated on or before the day of the pump's latest correction gets 409,
+`before_correction`, since its number could be another meter's. So does a correction that's dated
+before that day. Send a correction with what the present meter shows, and with that less the hours
+run since the service as `serviced_at`. An old meter's numbers can't be recognized otherwise, so a
+correction that gives them with that day or a later one is taken, and can hide a due pump.
+Registering a pump with a negative `serviced_at` counts as a correction.
 Corrections that were saved before this rule was added aren't known. A movement's reading that's
 dated before the latest correction is ignored.
 
@@ -182,8 +185,8 @@ save. That a good reading or service does get saved is only tested.
 - A pump is due one interval after its last service. A reading never moves that point, and a service
   moves it only if its hours are higher than the last service's.
 - A correction sets the meter, its day and the last service to just what was sent.
-- No service is taken if it's dated on or before the pump's latest correction, and no movement's
-  reading if it's dated before that. The latest is by date, whichever was entered last.
+- No service is taken if it's dated on or before the pump's latest correction, and no correction or
+  movement's reading if it's dated before that.
 - A pump keeps the latest `at` of the readings that weren't lower than its meter, until a correction
   forgets it.
 - No movement, new pump, reading, service or correction is dated on a day that hasn't begun
@@ -233,8 +236,8 @@ The last three aren't checked of rows that were saved before those rules were ad
 
 src/season.tests compares the server with a plain model over random seasons, with late papers,
 amendments and named fires. src/typing.tests types a season in two orders, and expects the same
-charges to the cent. src/life.tests enters a pump's true readings and services late and out of
-order, and expects that it's never sure of more life than it really has. test/season.py runs the
+charges to the cent. src/life.tests enters a pump's true readings, services and corrections
+late and out of order, and expects that it's never sure of more life than it really has. test/season.py runs the
 built server on the largest requests, and test/amendment.py amends the first day of a whole season.
 test/catch_up.py has six officers enter late papers at once, and expects the charges and about the
 time that they take one by one. slow/catch_up.sh does that with papers up to four months late.

@@ -63,18 +63,19 @@ test "nor does one for a pump that had its new meter when it was registered" {
 
     late = service(id, 85, "2026-06-30")
     expect proposed("pumps") == "[]" and refusal(late) == "409 before_correction"
+    expect refusal(correct_meter(id, 85, "2026-07-05", 85)) == "409 before_correction"
     expect service(id, 105, "2026-07-21").int_at("hours_left") == 100
   })
 }
 
-test "a service has to be later than every correction, even after one with an earlier date" {
+test "a service has to be later than every correction, and one with an earlier date doesn't change that" {
   with_server(() => {
     add_job(8)
     id = register("P-1", 90, "2026-07-01")
     _ = correct_meter(id, 0, "2026-07-06", -90)
     expect service(id, 3, "2026-07-07").int_at("hours_left") == 100
 
-    _ = correct_meter(id, 0, "2026-07-02", -90)
+    expect refusal(correct_meter(id, 0, "2026-07-02", -90)) == "409 before_correction"
     before = admin().get("/pumps/{id}").body
     refused = service(id, 90, "2026-07-04")
     expect refusal(refused) == "409 before_correction" and admin().get("/pumps/{id}").body == before

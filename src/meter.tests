@@ -1,5 +1,4 @@
 // Slips in a pump's papers, and how they're put right.
-import json
 import keys
 import server/scenarios { Reply }
 import ./july { birch, cedar, enter, issue, pump_at }

@@ -151,8 +151,9 @@ data Service is Json { meter_hours: Hours, on: Day }
 
 fn before_correction(corrected_on: Date) -> error.Error {
   on = values.in_words(corrected_on)
+  advice: error.Sentence = "what the present meter shows, and with that less the hours run since the service as serviced_at"
   error.conflict(
-    "The meter was corrected on {on}, so send this service as a correction's serviced_at.",
+    "The meter was corrected on {on}, so send a correction with {advice}.",
     code: "before_correction",
   )
 }
@@ -182,7 +183,7 @@ fn correct_meter(keeper: Storekeeper, edit tx: Tx, id: Int, new: Correction) -> 
       and next.service_interval == pump.meter.service_interval
   }
 
-  // The days in doubt are those up to this correction or any other, whatever order they came in.
+  // The days in doubt are those up to this correction or any other.
   claim before save_meter(_, _, pump, next) {
     every day: Date {
       next.is_in_doubt_on(day) == (day <= new.on or pump.meter.is_in_doubt_on(day))
@@ -191,6 +192,7 @@ fn correct_meter(keeper: Storekeeper, edit tx: Tx, id: Int, new: Correction) -> 
 
   values.check_has_come(new.on)
   pump = find(edit tx, id)
+  if pump.meter.corrected_on is some(latest) and new.on < latest { fail before_correction(latest) }
   next = pump.meter.corrected(new.meter_hours, new.on, new.serviced_at) else fail future_service()
   save_meter(edit tx, keeper.pumps(), pump, next).view()
 }

@@ -551,7 +551,7 @@ fn Season.grade_pile(edit self, id: Int, is_lost: Bool) {
   }
 
   @grades[id] = Grade { is_lost, costs }
-  if costs.any(cost => cost.at_fire_id is not none) and @rng.below(4) == 0 { @displace(pile) }
+  if costs.any(cost => cost.at_fire_id is not none) and @rng.below(2) == 0 { @displace(pile) }
 }
 
 // Few late papers change where a pile's hose has been, but an early issue to its last fire does.
@@ -693,9 +693,16 @@ fn Season.read_or_service(edit self, day: Int) {
 fn Season.correct(edit self, id: Int, day: Int) {
   serviced_at = @rng.below(900)
   hours = serviced_at + if @rng.below(4) == 0 { 500 } else { @rng.below(100) }
-  expect scene.correct_meter(id, hours, date_of(day), serviced_at).status() == 200
-  correction_days = (@gauges.get(id)?.correction_days else []) + [day]
-  @gauges[id] = Gauge { hours, day, serviced_at, correction_days }
+  reply = scene.correct_meter(id, hours, date_of(day), serviced_at)
+  earlier = copy (@gauges.get(id)?.correction_days else [])
+  refused: Str? = if earlier.any(corrected => day < corrected) {
+    "409 before_correction"
+  } else {
+    none
+  }
+
+  if not @ended("meter", reply, refused) { return }
+  @gauges[id] = Gauge { hours, day, serviced_at, correction_days: earlier + [day] }
 }
 
 fn Season.change_status(edit self) {
