@@ -2,7 +2,7 @@
 import keys
 import server/scenarios { Reply }
 import ./july { birch, cedar, enter, issue, pump_at }
-import ./scene { admin, correct_meter, read_meter, refusal, service, test_keys }
+import ./scene { add_account, admin, correct_meter, read_meter, refusal, service, test_keys }
 
 with scenarios
 with Keys, keys.KeyChecks = test_keys()
@@ -47,5 +47,31 @@ test "a correction can't be dated before the latest one, and the refusal says wh
     expect correct_meter(1, 0, "2026-07-06", -5).int_at("hours_left") == 95
     _ = read_meter(1, 105, "2026-07-31")
     expect shown() == "105 on 2026-07-31, -10 left" and outlook() == "unplaced"
+  })
+}
+
+test "a correction can put a mistyped interval right" {
+  on_july_31(() => {
+    new = `{"item_id":2,"serial":"P-2","service_interval":1000,"meter_hours":0,"on":"2026-06-01"}`
+    id = admin().post("/pumps", new).int_at("id")
+    enter([issue(birch, 1, scene.pump(id, 0))])
+    _ = (service(id, 95, "2026-07-10"), read_meter(id, 215, "2026-07-20"))
+    expect outlook() == "proposed with 582"
+
+    (olga, walt) = (add_account("olga", "supply_officer"), add_account("walt", "warehouse"))
+    (path, plain) = ("/pumps/{id}/meter", `{"meter_hours":215,"on":"2026-07-20","serviced_at":95}`)
+    mended = plain.replace("}", `,"service_interval":100}`)
+    for wrong in ["0", "-1", "1000001"] {
+      expect walt.put(path, mended.replace("100", wrong)).status() == 400
+    }
+
+    expect olga.put(path, mended).status() == 403
+    for body in [mended, plain, mended.replace("100", "null")] {
+      expect walt.put(path, body).status() == 200
+      expect admin().get("/pumps/{id}").int_at("service_interval") == 100
+      expect shown(id) == "215 on 2026-07-20, -20 left" and outlook() == "unplaced"
+    }
+
+    expect service(id, 215, "2026-07-21").int_at("hours_left") == 100
   })
 }
