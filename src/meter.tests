@@ -1,8 +1,10 @@
 // Slips in a pump's papers, and how they're put right.
+import json
 import keys
 import server/scenarios { Reply }
 import ./july { birch, cedar, enter, issue, pump_at }
 import ./scene { add_account, admin, correct_meter, read_meter, refusal, service, test_keys }
+import ./values { Hours, PositiveHours }
 
 with scenarios
 with Keys, keys.KeyChecks = test_keys()
@@ -73,5 +75,27 @@ test "a correction can put a mistyped interval right" {
     }
 
     expect service(id, 215, "2026-07-21").int_at("hours_left") == 100
+  })
+}
+
+// The numbers that a pump is registered with.
+data Numbers { interval: PositiveHours, hours: Hours, worn: Hours }
+
+fn Numbers.listed(self) -> Text {
+  new = json.object().put("service_interval", @interval).put("meter_hours", @hours)
+  new.put("serviced_at", @hours - @worn).put("on", "2026-07-01").finish()
+}
+
+test "whatever a pump was registered with, a correction gives it its true life" (
+  typed: Numbers,
+  real: Numbers,
+) {
+  set_time_limit(120s)
+  on_july_31(() => {
+    new = typed.listed().replace("}", `,"item_id":2,"serial":"P-2"}`)
+    id = admin().post("/pumps", new).int_at("id")
+    expect admin().put("/pumps/{id}/meter", real.listed()).status() == 200
+    expect shown(id) == "{real.hours} on 2026-07-01, {real.interval - real.worn} left"
+    expect service(id, real.hours, "2026-07-02").int_at("hours_left") == real.interval
   })
 }
