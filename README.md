@@ -114,7 +114,7 @@ its gear in `hose`, as `{item_id, quantity}`, and in `pumps`, as `{pump_id, mete
 | `warehouse` | `POST /items` | `name`, `kind`: `hose` or `pump` |
 | | `POST /pumps` | `item_id`, `serial`, `service_interval` in hours, `meter_hours`, and optionally `on` and `serviced_at`, the meter at its last service |
 | | `POST /pumps/:id/services` | `meter_hours`, `on` |
-| | `PUT /pumps/:id/meter` | `meter_hours`, `on`, `serviced_at`, to correct a mistake or record a new meter |
+| | `PUT /pumps/:id/meter` | `meter_hours`, `on`, `serviced_at`, and optionally `service_interval`, to correct a mistake or record a new meter |
 | | `POST` or `DELETE /piles/:id/grade` | Any of `cleaning`, `repair` and `loss`, each with a `quantity` and its total `cost` in dollars, and optionally `at_fire_id` |
 
 To put a grade right, withdraw it and grade the pile anew. That works after a pump has gone out
@@ -125,7 +125,8 @@ be as old as its day is, which can cost the pump about two days of life. An `at`
 no offset, is in the future, or is a moment when `on` was the date nowhere on Earth.
 
 For a new meter, `serviced_at` is what it shows less the hours run since the last service, and so may
-be negative.
+be negative. A correction's `service_interval` counts from its `serviced_at`, and from each later
+service. If it's left out or null, the interval stays.
 
 A service that's dated on or before the day of the pump's latest correction gets 409,
 `before_correction`, since its number could be another meter's. So does a correction that's dated
@@ -184,7 +185,8 @@ Meters and dates (src/meter.stet, src/pumps.stet and src/main.stet). These say w
 save. That a good reading or service does get saved is only tested.
 - A pump is due one interval after its last service. A reading never moves that point, and a service
   moves it only if its hours are higher than the last service's.
-- A correction sets the meter, its day and the last service to just what was sent.
+- A correction sets the meter, its day and the last service to just what was sent, and the interval
+  too if one was sent. Otherwise that stays.
 - No service is taken if it's dated on or before the pump's latest correction, and no correction or
   movement's reading if it's dated before that.
 - A pump keeps the latest `at` of the readings that weren't lower than its meter, until a correction

@@ -47,13 +47,19 @@ pub fn Meter.of(
   }
 }
 
-// Only the interval is kept from the meter that was wrong. A correction from before the latest one
-// could bring back a meter that has been replaced.
-pub fn Meter.corrected(self, hours: Hours, on: Date, serviced_at: ServicedAt) -> Meter? {
+// Only the interval is kept from the meter that was wrong, unless a new one is given. A correction
+// from before the latest one could bring back a meter that has been replaced.
+pub fn Meter.corrected(
+  self,
+  interval: PositiveHours?,
+  hours: Hours,
+  on: Date,
+  serviced_at: ServicedAt,
+) -> Meter? {
   proved require not (@corrected_on is some(latest) and on < latest)
   claim (result is none) == (serviced_at > hours)
 
-  next = try Meter.of(@service_interval, hours, on, serviced_at)
+  next = try Meter.of(interval else @service_interval, hours, on, serviced_at)
   Meter { ..next, corrected_on: on }
 }
 

@@ -171,7 +171,12 @@ fn add_service(keeper: Storekeeper, edit tx: Tx, id: Int, service: Service) -> P
   save_meter(edit tx, keeper.pumps(), pump, next).view()
 }
 
-data Correction is Json { meter_hours: Hours, on: Day, serviced_at: ServicedAt }
+data Correction is Json {
+  meter_hours: Hours,
+  on: Day,
+  serviced_at: ServicedAt,
+  service_interval: PositiveHours?,
+}
 
 // This is the only way to wind a meter back, as after a mistyped reading or a new meter.
 fn correct_meter(keeper: Storekeeper, edit tx: Tx, id: Int, new: Correction) -> PumpView {
@@ -180,7 +185,7 @@ fn correct_meter(keeper: Storekeeper, edit tx: Tx, id: Int, new: Correction) -> 
       and next.read_on == new.on
       and next.read_at is none
       and next.serviced_at() == new.serviced_at
-      and next.service_interval == pump.meter.service_interval
+      and next.service_interval == (new.service_interval else pump.meter.service_interval)
   }
 
   // The days in doubt are those up to this correction or any other.
@@ -193,7 +198,8 @@ fn correct_meter(keeper: Storekeeper, edit tx: Tx, id: Int, new: Correction) -> 
   values.check_has_come(new.on)
   pump = find(edit tx, id)
   if pump.meter.corrected_on is some(latest) and new.on < latest { fail before_correction(latest) }
-  next = pump.meter.corrected(new.meter_hours, new.on, new.serviced_at) else fail future_service()
+  next = pump.meter.corrected(new.service_interval, new.meter_hours, new.on, new.serviced_at)
+    else fail future_service()
   save_meter(edit tx, keeper.pumps(), pump, next).view()
 }
 
