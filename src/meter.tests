@@ -2,7 +2,7 @@
 import json
 import keys
 import server/scenarios { Reply }
-import ./july { birch, cedar, enter, issue, pump_at }
+import ./july { alder, amend, birch, cedar, enter, gear_return, handover, issue, lengths, pump_at }
 import ./scene { add_account, admin, correct_meter, read_meter, refusal, service, test_keys }
 import ./values { Hours, PositiveHours }
 
@@ -97,5 +97,30 @@ test "whatever a pump was registered with, a correction gives it its true life" 
     expect admin().put("/pumps/{id}/meter", real.listed()).status() == 200
     expect shown(id) == "{real.hours} on 2026-07-01, {real.interval - real.worn} left"
     expect service(id, real.hours, "2026-07-02").int_at("hours_left") == real.interval
+  })
+}
+
+test "amending a return doesn't undo a new meter that was fitted that day" {
+  on_july_31(() => {
+    enter([issue(alder, 1, "{lengths(40)},{pump_at(0)}")])
+    enter([gear_return(alder, 11, "{lengths(39)},{pump_at(90)}")])
+    july.grade_pile(2, `{}`)
+    _ = (service(1, 90, "2026-07-11"), correct_meter(1, 0, "2026-07-11", 0))
+    recounted = gear_return(alder, 11, "{lengths(40)},{pump_at(90)}").replacing(2)
+    expect amend([], [recounted]).status() == 201 and shown() == "0 on 2026-07-11, 100 left"
+    enter([issue(birch, 12, pump_at(0))])
+    expect amend([], [recounted]).status() == 201
+  })
+}
+
+test "nor does a late handover of that day, but a reading by itself is taken" {
+  on_july_31(() => {
+    enter([issue(alder, 1, pump_at(80))])
+    _ = correct_meter(1, 0, "2026-07-11", -90)
+    enter([handover(alder, birch, 11, pump_at(90))])
+    expect shown() == "0 on 2026-07-11, 10 left"
+    expect read_meter(1, 2, "2026-07-11").int_at("meter_hours") == 2
+    enter([gear_return(birch, 13, pump_at(8))])
+    expect shown() == "8 on 2026-07-13, 2 left"
   })
 }
