@@ -260,3 +260,47 @@ test "however late its papers are, a pump is never sure of more life than it has
     }
   })
 }
+
+// The pump goes to fire 2 and straight back, so these papers fit in whenever they're entered. With
+// an id, they replace that movement and the next.
+fn round_trip(hours: Int, on: Str, id: Int? = none) -> Text {
+  legs = [1, 2].map(from => {
+    var fields = json.object().put("kind", "handover").put("on", on)
+    if id is some(first) { fields = fields.put("id", first + from - 1) }
+    listed = fields.put("from_fire_id", from).put("to_fire_id", 3 - from).finish()
+    listed.replace("}", ",{pump(1, hours)}}")
+  })
+
+  `{"record":[` + legs.join(",") + "]}"
+}
+
+// What a round trip's papers say, and its first movement once it has been entered.
+data Trip { hours: Int, on: Text, id: Int? = none }
+
+fn Trip.enter(edit self) -> Reply {
+  reply = admin().post("/amendments", round_trip(@hours, @on, @id))
+  if reply.status() == 201 { @id = reply.int_at("movements.0.id") }
+  reply
+}
+
+test "a true movement is always taken, and never shows more than the present meter" (seed: u32) {
+  set_time_limit(120s)
+  var real = RealPump { rng: random.new(seed), zone: 0s, shown: 50, worn: 50 }, trips = List<Trip>()
+  with_server(() => {
+    add_job(1000)
+    send_to_fire(register("P-1", 50, real.today()), 50, real.today())
+    for _ in 0..40 {
+      match real.rng.below(8) {
+        0..=1 => real.run()
+        2..=3 => trips.push(Trip { hours: real.shown, on: real.today() })
+        4 => real.replace_meter()
+        else => if not trips.is_empty() {
+          at = real.rng.below(trips.size)
+          expect trips[at].enter().status() == 201
+        }
+      }
+
+      expect admin().get("/pumps/1").int_at("meter_hours") <= real.shown
+    }
+  })
+}
