@@ -66,8 +66,7 @@
   the caller's yesterday, so send `on` if a lower reading from today is still to be entered.
 - Registering a pump with a negative `serviced_at` counts as a correction. No other registration
   does, so if a pump was given a used meter before it was registered, send a correction too.
-- A movement's reading that's dated before the pump's latest correction is ignored. One from the
-  correction's own day is taken like any other.
+- A reading that's sent by itself on a correction's day is taken as the new meter's.
 - No history of a pump's readings is kept, only the latest.
 - A meter can't run backward. A lower reading from the same day or earlier changes nothing,
   whatever its `at`. A higher one from the same day is taken even if its `at` is the earlier, and

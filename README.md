@@ -134,8 +134,10 @@ before that day. Send a correction with what the present meter shows, and with t
 run since the service as `serviced_at`. An old meter's numbers can't be recognized otherwise, so a
 correction that gives them with that day or a later one is taken, and can hide a due pump.
 Registering a pump with a negative `serviced_at` counts as a correction.
-Corrections that were saved before this rule was added aren't known. A movement's reading that's
-dated before the latest correction is ignored.
+Corrections that were saved before this rule was added aren't known.
+
+A movement's reading is ignored if it's dated on or before the day of the pump's latest correction.
+So if a new meter ran on the day that it was fitted, send that reading by itself.
 
 | To see | `GET` |
 |-|-|
@@ -187,8 +189,8 @@ save. That a good reading or service does get saved is only tested.
   moves it only if its hours are higher than the last service's.
 - A correction sets the meter, its day and the last service to just what was sent, and the interval
   too if one was sent. Otherwise that stays.
-- No service is taken if it's dated on or before the pump's latest correction, and no correction or
-  movement's reading if it's dated before that.
+- No service or movement's reading is taken if it's dated on or before the pump's latest correction,
+  and no correction if it's dated before that.
 - A pump keeps the latest `at` of the readings that weren't lower than its meter, until a correction
   forgets it.
 - No movement, new pump, reading, service or correction is dated on a day that hasn't begun

@@ -105,14 +105,14 @@ test "a movement's reading from before a correction is ignored, and never refuse
   })
 }
 
-test "one from the correction's own day is taken, and a late reading by itself is still refused" {
+test "so is one from the correction's own day, but a late reading by itself is still refused" {
   with_server(() => {
     add_job(8)
     id = register("P-1", 0, "2026-06-01")
     send_to_fire(id, 90, "2026-07-01")
     _ = correct_meter(id, 0, "2026-07-06", -95)
     expect refusal(read_meter(id, 92, "2026-07-03")) == "409 meter_backward"
-    expect hand_to_birch(id, 3, "2026-07-06").status() == 201 and hours_left(id) == 2
+    expect hand_to_birch(id, 3, "2026-07-06").status() == 201 and hours_left(id) == 5
   })
 }
 

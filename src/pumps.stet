@@ -125,18 +125,18 @@ fn record_reading(officer: Officer, edit tx: Tx, id: Int, reading: Reading) -> P
   save_meter(edit tx, officer.pumps(), pump, next)
 }
 
-// A movement has to be recorded however late it is, but a number from before a correction may be
-// another meter's.
+// A movement has to be recorded however late it is, but a number from a correction's day or earlier
+// may be another meter's.
 pub fn record_movement_reading(officer: Officer, edit tx: Tx, id: Int, hours: Hours, on: Day) {
   claim before save_meter(_, _, pump, next) {
     next.takes_in(pump.meter, hours, on, none)
       and next.serviced_at() == pump.meter.serviced_at()
-      and not (pump.meter.corrected_on is some(latest) and on < latest)
+      and not pump.meter.is_in_doubt_on(on)
   }
 
   values.check_has_come(on)
   pump = find(edit tx, id)
-  if pump.meter.corrected_on is some(latest) and on < latest { return }
+  if pump.meter.correction_since(on) is not none { return }
   next = pump.meter.with_reading(hours, on, none) else fail pump.ran_backward()
   _ = save_meter(edit tx, officer.pumps(), pump, next)
 }

@@ -257,7 +257,7 @@ fn Season.pump_line(edit self, id: Int, day: Int) -> Line {
 
 fn Season.note_meter(edit self, line: Line, day: Int) {
   id = line.pump_id else return
-  if @gauges[id].correction_days.any(corrected => day < corrected) { return }
+  if @gauges[id].correction_days.any(corrected => day <= corrected) { return }
   @gauges[id].note(line.meter_hours, day)
 }
 
