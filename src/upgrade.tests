@@ -96,3 +96,35 @@ test "a grade that only fits the older order has to be withdrawn before the firs
     expect scene.issue(1, 20, scene.hose(2, 1)).status() == 201
   })
 }
+
+// The steps that the last build had before readings were kept.
+const steps_without_readings = 52
+
+test "a reading from before the upgrade stays when its movement goes, but a later one doesn't" {
+  handed_over_at_400: Sql = """
+    do $$ begin
+    insert into fire (code, name, status) values ('A', 'Alder', 'winding_down'), ('B', 'Birch', 'active');
+    insert into item (name, kind) values ('Mark 3', 'pump');
+    insert into pump (item_id, serial, service_interval, meter_hours, read_on, read_at, service_due_at)
+    values (1, 'P-1', 100, 400, '2027-02-03', '2027-02-03T09:30:00Z', 100);
+    insert into movement (kind, moved_on, recorded_by)
+    values ('issue', '2027-02-01', 1), ('handover', '2027-02-03', 1);
+    insert into line (movement_id, number, moved_on, item_id, pump_id, quantity, from_fire_id, to_fire_id)
+    values (1, 0, '2027-02-01', 1, 1, 1, null, 1), (2, 0, '2027-02-03', 1, 1, 1, 1, 2);
+    insert into lot (movement_id, source_id, fire_id, item_id, pump_id, arrived_on, quantity, held)
+    values (1, null, 1, 1, 1, '2027-02-01', 1, 0), (2, 1, 2, 1, 1, '2027-02-03', 1, 1);
+    end $$
+    """
+  steps = database.Migrations.steps[..steps_without_readings]
+  test_db.run(main.main, steps, inserts: [handed_over_at_400], () => {
+    before = admin().get("/pumps/1")
+    expect before.int_at("meter_hours") == 400
+    expect scene.send_back(9, [(2, scene.pump(1, 450))]).status() == 201
+    for id in [3, 2] {
+      expect admin().delete("/movements/{id}").status() == 204
+      expect admin().get("/pumps/1").body == before.body
+    }
+
+    expect admin().get("/proposals").int_at("unplaced_pumps.0.sure_hours_left") == -300 - 26 * 24
+  })
+}
