@@ -304,3 +304,47 @@ test "a true movement is always taken, and never shows more than the present met
     }
   })
 }
+
+fn Trip.withdraw(self) {
+  id = @id else return
+  expect admin().post("/amendments", `{"withdraw":` + "[{id},{id + 1}]}").status() == 201
+}
+
+test "once its slips are withdrawn, a pump is never sure of more life than it has" (seed: u32) {
+  set_time_limit(120s)
+  var rng = random.new(seed)
+  zone = 1h * (rng.below(27) - 12)
+  var real = RealPump { rng, zone, shown: 0, worn: 0 }, trips = List<Trip>()
+  with_server(() => {
+    add_job(1000)
+    send_to_fire(register("P-1", 0, real.today()), 0, real.today())
+    for _ in 0..40 {
+      match real.rng.below(13) {
+        0..=3 => real.run()
+        4 => real.write_down("readings")
+        5 => {
+          real.worn = 0
+          real.write_down("services")
+        }
+        6 => real.replace_meter()
+        7..=8 => {
+          trips.push(Trip { hours: real.shown, on: real.today() })
+          _ = trips[real.rng.below(trips.size)].enter()
+        }
+        9 => if not trips.is_empty() { trips.swap_remove(real.rng.below(trips.size)).withdraw() }
+        10 => real.enter_any_paper()
+        else => {
+          // It has today's date with older or higher hours, and true papers come in while it
+          // stands.
+          typed = admin().get("/pumps/1").int_at("meter_hours") + 400 * real.rng.below(2)
+          var slip = Trip { hours: typed, on: real.today() }
+          _ = slip.enter()
+          real.enter_any_paper()
+          slip.withdraw()
+        }
+      }
+
+      expect admin().get("/proposals").int_at("unplaced_pumps.0.sure_hours_left") <= 100 - real.worn
+    }
+  })
+}

@@ -82,27 +82,43 @@ fn Cost.owed_by(self, fire_id: Int) -> Usd {
 data Grade { is_lost: Bool, costs: List<Cost> }
 data Adjustment is Json { cost_id: Int, pile_id: Int, kind: Text, before: Usd, after: Usd }
 
-// `ages` has how many hours old each timed reading is, rounded up.
-data Gauge {
-  hours: Int,
-  day: Int,
-  serviced_at: Int,
-  correction_days: List<Int>,
-  ages: List<Int> = [],
+// A meter's reading. If it has a time, `age` is how many hours old that is, rounded up.
+data Note { hours: Int, day: Int, age: Int? = none, movement_id: Int? = none }
+
+// `notes` has the latest correction, and then the readings that were taken since and still stand.
+data Gauge { notes: List<Note>, serviced_at: Int, correction_days: List<Int> }
+
+fn Gauge.hours(self) -> Int {
+  @notes.map(note => note.hours).max() else panic("it has a note")
 }
+
+fn Gauge.day(self) -> Int {
+  @notes.map(note => note.day).max() else panic("it has a note")
+}
+
+// Every pump's interval is 500 hours.
+fn Gauge.hours_left(self) -> Int { 500 - (@hours() - @serviced_at) }
 
 // It's always day 29, in its 24th hour at the date line.
 fn age_of(day: Int) -> Int { 24 * (30 - day) }
 
-// Every pump's interval is 500 hours.
+// A time doesn't count if a higher reading came before it.
 fn Gauge.sure_hours_left(self) -> Int {
-  500 - (@hours - @serviced_at) - min(age_of(@day), @ages.min() else age_of(@day))
+  var unread = age_of(@day())
+  for at, note in @notes {
+    if note.age is some(age) and @notes[..at].all(earlier => earlier.hours <= note.hours) {
+      unread = min(unread, age)
+    }
+  }
+
+  @hours_left() - unread
 }
 
-fn Gauge.note(edit self, hours: Int, day: Int) {
-  @hours = max(@hours, hours)
-  @day = max(@day, day)
+fn Gauge.would_run_backward(self, hours: Int, day: Int) -> Bool {
+  (day > @day() and hours < @hours()) or (day < @day() and hours > @hours())
 }
+
+fn Gauge.doubts(self, day: Int) -> Bool { @correction_days.any(corrected => day <= corrected) }
 
 data Need is Json { quantity: Int, pump_hours: Int? }
 
@@ -251,14 +267,37 @@ fn Season.some_pump(edit self) -> Int { 1 + @rng.below(pump_ids.size) }
 
 // Its meter has run on, unless there's already a later reading.
 fn Season.pump_line(edit self, id: Int, day: Int) -> Line {
-  run = if day < @gauges[id].day { 0 } else { @rng.below(60) }
-  Line { item_id: model_of(id), pump_id: id, quantity: 1, meter_hours: @gauges[id].hours + run }
+  run = if day < @gauges[id].day() { 0 } else { @rng.below(60) }
+  Line { item_id: model_of(id), pump_id: id, quantity: 1, meter_hours: @gauges[id].hours() + run }
 }
 
-fn Season.note_meter(edit self, line: Line, day: Int) {
-  id = line.pump_id else return
-  if @gauges[id].correction_days.any(corrected => day <= corrected) { return }
-  @gauges[id].note(line.meter_hours, day)
+// The gauges as they'd be if the movements in `gone` had never been sent, and `papers` then were.
+// Returns none if a meter would run backward.
+fn Season.gauges_after(self, gone: [Int], papers: [Paper]) -> Map<Int, Gauge>? {
+  var gauges = @gauges
+  for _, edit gauge in gauges {
+    gauge.notes.retain(note => not (note.movement_id is some(id) and gone.has(id)))
+  }
+
+  for paper in papers.sorted_by(each => (each.day, each.id)) {
+    for (_, line) in paper.loads {
+      id = line.pump_id else continue
+      if gauges[id].doubts(paper.day) { continue }
+      if gauges[id].would_run_backward(line.meter_hours, paper.day) { return none }
+      gauges[id].notes.push(Note { hours: line.meter_hours, day: paper.day, movement_id: paper.id })
+    }
+  }
+
+  gauges
+}
+
+fn Season.note_meters(edit self, gone: [Int], papers: [Paper]) {
+  gauges = @gauges_after(gone, papers) else panic("that change would have been refused")
+  if gauges.any((id, gauge) => gauge.hours() < @gauges[id].hours()) {
+    @seen.add("meter wound back")
+  }
+
+  @gauges = gauges
 }
 
 // Half of the time it's a pump that's at that fire, if there is one.
@@ -312,7 +351,6 @@ fn Season.file(edit self, paper: Paper, waybill: Waybill) {
   piles = waybill.lines.filter_map(line => ((line.item_id, line.pump_id), try line.pile_id))
   @papers.retain(each => each.id != waybill.id)
   @papers.push(Paper { ..paper, id: waybill.id, pile_ids: Map.of_pairs(piles) })
-  for (_, line) in paper.loads { @note_meter(line, paper.day) }
 }
 
 // Returns the refusal that these papers should get, and expects the reply to name the one at fault.
@@ -332,6 +370,7 @@ fn Season.record(edit self, paper: Paper) {
   refused = @lack_in(papers, [(unsaved, paper.loads[0].1.pump_id)], reply) else @name_in(papers)
   if not @ended(paper.kind(), reply, refused) { return }
   @file(paper, json.decode<Waybill>(reply.body))
+  @note_meters([], copy @papers.last_items(1))
   @follow_again()
 }
 
@@ -411,12 +450,12 @@ fn Season.amend(edit self, day: Int) {
     if choice == 2 { withdrawn.push(paper.id) } else { listed.push(@altered(paper)) }
   }
 
-  // Each meter shows what it last did, so no reading is refused.
+  // Each meter shows about what it last did, which some days can't fit.
   var new_issues = List<(Int, Int?)>()
   for edit paper in listed {
     for edit load in paper.loads {
       id = load.1.pump_id else continue
-      load.1.meter_hours = @gauges[id].hours
+      load.1.meter_hours = max(@gauges[id].hours() + 10 * (@rng.below(3) - 1), 0)
       if not @papers.any(was => was.id == paper.id and was.count_of(model_of(id), id) > 0) {
         new_issues.push((paper.id, id))
       }
@@ -426,10 +465,12 @@ fn Season.amend(edit self, day: Int) {
   record = listed.map(paper => paper.as_listed()).join(",")
   reply = admin()
     .post("/amendments", `{"withdraw":` + json.encode(withdrawn) + `,"record":[` + record + "]}")
+  gone = withdrawn + listed.map(paper => paper.id)
+  backward: Str? = if @gauges_after(gone, listed) is none { "409 meter_backward" } else { none }
   refused: Str? = if @upsets_a_grade(kept + listed) {
     "409 already_graded"
   } else {
-    @lack_in(kept + listed, new_issues, reply) else @name_in(kept + listed)
+    @lack_in(kept + listed, new_issues, reply) else @name_in(kept + listed) else backward
   }
 
   if not @ended("amend", reply, refused) { return }
@@ -445,6 +486,7 @@ fn Season.amend(edit self, day: Int) {
     @file(listed[at], waybill)
   }
 
+  @note_meters(gone, copy @papers.last_items(listed.size))
   @follow_again()
 }
 
@@ -652,6 +694,7 @@ fn Season.withdraw_movement(edit self, id: Int) {
   if not @ended("withdraw a movement", reply, refused) { return }
   if has_moved_on { @seen.add("withdrawn though its gear had moved on") }
   @papers = others
+  @note_meters([id], [])
   @follow_again()
 }
 
@@ -662,8 +705,7 @@ fn end_of_hour() -> Moment {
 fn Season.read_or_service(edit self, day: Int) {
   (id, is_service) = (@some_pump(), @rng.below(2) == 0)
   last = @gauges[id]
-  hours = max(last.hours - 50 + @rng.below(300), 0)
-  is_backward = (day > last.day and hours < last.hours) or (day < last.day and hours > last.hours)
+  hours = max(last.hours() - 50 + @rng.below(300), 0)
   var body = json.object().put("meter_hours", hours).put("on", date_of(day))
 
   // A day lasts 50 hours, from the first zone to the last.
@@ -676,17 +718,16 @@ fn Season.read_or_service(edit self, day: Int) {
   if age is some(hours_old) { body = body.put("at", end_of_hour() - 1h * hours_old) }
   reply =
     admin().post("/pumps/{id}/{if is_service { "services" } else { "readings" }}", body.finish())
-  refused: Str? = if is_service and last.correction_days.any(corrected => day <= corrected) {
+  refused: Str? = if is_service and last.doubts(day) {
     "409 before_correction"
-  } else if is_backward {
+  } else if last.would_run_backward(hours, day) {
     "409 meter_backward"
   } else {
     none
   }
 
   if not @ended("meter", reply, refused) { return }
-  @gauges[id].note(hours, day)
-  if age is some(hours_old) and hours >= last.hours { @gauges[id].ages.push(hours_old) }
+  @gauges[id].notes.push(Note { hours, day, age })
   if is_service { @gauges[id].serviced_at = max(last.serviced_at, hours) }
 }
 
@@ -702,7 +743,11 @@ fn Season.correct(edit self, id: Int, day: Int) {
   }
 
   if not @ended("meter", reply, refused) { return }
-  @gauges[id] = Gauge { hours, day, serviced_at, correction_days: earlier + [day] }
+  @gauges[id] = Gauge {
+    notes: [Note { hours, day }],
+    serviced_at,
+    correction_days: earlier + [day],
+  }
 }
 
 fn Season.change_status(edit self) {
@@ -767,7 +812,7 @@ fn Season.check_pumps(edit self, proposals: [PumpProposal]) {
       @seen.add("pump proposed")
     } else {
       expect own.is_empty() and suited.all(fire_id => unmet[fire_id - 1] == 0)
-      if gauge.hours - gauge.serviced_at >= 500 { @seen.add("due pump left out") }
+      if gauge.hours_left() <= 0 { @seen.add("due pump left out") }
     }
   }
 }
@@ -798,6 +843,20 @@ fn Season.check_whereabouts(self, pump_id: Int) {
     :fire(id) => expect found.int_at("fire_id") == id
     :pile(id) => expect found.int_at("pile_id") == id
   }
+}
+
+data Listing is Json { id: Int, meter_hours: Int, read_on: Text, hours_left: Int }
+
+fn Season.check_meters(self) {
+  expect json.decode<List<Listing>>(admin().get("/pumps").json_at("items")) == pump_ids.map(id => {
+    gauge = @gauges[id]
+    Listing {
+      id,
+      meter_hours: gauge.hours(),
+      read_on: date_of(gauge.day()),
+      hours_left: gauge.hours_left(),
+    }
+  })
 }
 
 data AdjustmentPage is Json { items: List<Adjustment>, next: Text? }
@@ -843,6 +902,7 @@ fn Season.play(edit self, turns: Int) {
 
     @check_fire(fire_ids[turn % fire_ids.size])
     @check_whereabouts(pump_ids[turn % pump_ids.size])
+    @check_meters()
     @check_proposals()
   }
 
@@ -859,6 +919,7 @@ test "a long season reaches every outcome, and the server agrees with the model 
   expect season.seen.keys().sorted() == [
     "a saved movement would lack its gear",
     "amend: 409 already_graded",
+    "amend: 409 meter_backward",
     "amend: 409 not_held",
     "amend: 409 not_in_warehouse",
     "amend: done",
@@ -875,6 +936,7 @@ test "a long season reaches every outcome, and the server agrees with the model 
     "issue: done",
     "loss at a limit",
     "lost pump",
+    "meter wound back",
     "meter: 409 before_correction",
     "meter: 409 meter_backward",
     "meter: done",
