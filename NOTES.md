@@ -17,8 +17,9 @@
    charged for one once the books are amended to show that.
 3. A cost is divided by days of use, unless its finding names a fire, which then pays all of it. No
    fire is ever paid for using gear.
-4. A pump that's due for service is never proposed for a direct handover, and no late service, late
-   correction or timed reading gives a pump life that it doesn't have.
+4. A pump that's due for service is never proposed for a direct handover. True readings, services
+   and corrections never make a pump sure of life that it doesn't have, however late they're entered
+   and whichever movements are withdrawn.
 5. Gear never appears or vanishes: all that a fire got is still there, handed over or returned, and
    a pump is in one place at a time. One that has been reissued is never charged as lost earlier.
 6. Only supply officers record movements, and only warehouse staff grade. An admin may do both.
@@ -47,7 +48,8 @@
   or change its quantity is reported before that. After it comes a named fire that would have held
   too little, and then a meter that would run backward.
 - An amendment is judged by its end result. Its meter readings are taken in the movements' order,
-  however they're listed. A replaced movement's `recorded_by` is whoever replaced it.
+  however they're listed, and a replacement's count as entered then, even if they haven't changed.
+  A replaced movement's `recorded_by` is whoever replaced it.
 - Gear that's lost in the field is listed in a return of its own, and graded as a loss.
 - The warehouse's stock of hose isn't counted, so any quantity can be issued.
 - No issue of a pump may come while it's at a fire, or after a return in which it was graded lost. A
@@ -67,10 +69,10 @@
 - Registering a pump with a negative `serviced_at` counts as a correction. No other registration
   does, so if a pump was given a used meter before it was registered, send a correction too.
 - A reading that's sent by itself on a correction's day is taken as the new meter's.
-- No history of a pump's readings is kept, only the latest.
+- A pump's readings since its latest correction are kept, but no route lists them.
 - A meter can't run backward. A lower reading from the same day or earlier changes nothing,
-  whatever its `at`. A higher one from the same day is taken even if its `at` is the earlier, and
-  the later `at` stays.
+  whatever its `at`, until the higher ones are withdrawn. A higher one from the same day is taken
+  even if its `at` is the earlier, and the later `at` stays.
 - A model's serials, fires' codes and items' names are compared ignoring the case of A to Z, and any
   spaces, tabs or line ends at either end. They're saved as they were sent, and can't be just those
   blanks, though a fire's or an account's name can. Twins and blanks that were saved before this
@@ -83,4 +85,4 @@
 - In a movement from before amendments, two lines in a row of the same hose may count as one when
   it's played again.
 - A withdrawn movement or grade is deleted, and a replaced movement is overwritten, with a line in
-  the log. Its meter readings stay.
+  the log.

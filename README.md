@@ -33,9 +33,12 @@ If the tags show that those three were burned over at Birch, grade the pile anew
     api /fires/1/statement    # {"cleaning":37.00,"repair":0.00,"loss":0.00,"total":37.00}
 
 ### Upgrading
-Stop the older copies first. They can't rearrange a pile whose grade names a fire, and those from
-before amendments would save movements that this build can't rearrange. Once it has run, they won't
-start again.
+Stop the older copies first. They would take meter readings that this build loses at the next
+withdrawal, and still older ones can't rearrange piles as it does. Once it has run, they won't start
+again.
+
+Older builds kept only a pump's latest reading. What they took stays, even if its movement is later
+withdrawn or replaced. If one of those readings was mistyped, send a correction.
 
 Upgrading changes no charge, so late papers that a build from before amendments took stay out of
 order until the next movement is recorded, replaced or withdrawn. That change puts all of them in
@@ -75,6 +78,12 @@ An amendment makes several changes at once, and only its end result is checked. 
 it replaces that movement. The answer has the recorded `movements`. Removing a graded pile or
 altering its quantity gets 409, `already_graded`.
 
+A withdrawn or replaced movement's meter readings go with it, as if they had never been sent. A
+replacement's are judged against the rest, and 409, `meter_backward`, gives the pump's hours and
+day. If the rest disagree, the pump shows their highest hours and latest day, so no withdrawal is
+refused for a meter. Services stay, and a correction sets aside every reading that was entered
+before it.
+
 A grade keeps the fires that it names. Any change of movements that would leave one of them having
 held too little of the pile gets 409, `not_at_fire`, which says which pile. Withdraw its grade, make
 the change, and grade it anew.
@@ -87,11 +96,11 @@ Amending the first day of 2,000 movements and 500 graded piles usually takes 2 t
 when every pile had been through 1,500 handovers. Other writes may wait for it, for up to 15 s, and
 one that needs longer may only get through when nobody else is writing.
 
-Changes that rearrange later movements take turns, on all copies of the server, so officers who catch
-up together take about as long as they would one after another. Entries in date order need no turn.
-A change of movements has two minutes, with that wait, and other requests have 30 s. One that gets
-503 may have been saved, so send it again with the same `Idempotency-Key`. If it had no key, look for
-it in `/movements` first.
+Changes that rearrange later movements take turns, on all copies of the server, so officers who
+catch up together take about as long as they would one after another. Entries in date order need no
+turn. A change of movements has two minutes, with that wait, and other requests have 30 s. One that
+gets 503 may have been saved, so send it again with the same `Idempotency-Key`. If it had no key,
+look for it in `/movements` first.
 
 ## Routes
 Anyone with a token can read all but the accounts, and an admin can do everything. A movement lists
@@ -133,8 +142,8 @@ A service that's dated on or before the day of the pump's latest correction gets
 before that day. Send a correction with what the present meter shows, and with that less the hours
 run since the service as `serviced_at`. An old meter's numbers can't be recognized otherwise, so a
 correction that gives them with that day or a later one is taken, and can hide a due pump.
-Registering a pump with a negative `serviced_at` counts as a correction.
-Corrections that were saved before this rule was added aren't known.
+Registering a pump with a negative `serviced_at` counts as a correction. Corrections that were saved
+before this rule was added aren't known.
 
 A movement's reading is ignored if it's dated on or before the day of the pump's latest correction.
 So if a new meter ran on the day that it was fitted, send that reading by itself.
@@ -193,6 +202,9 @@ save. That a good reading or service does get saved is only tested.
   and no correction if it's dated before that.
 - A pump keeps the latest `at` of the readings that weren't lower than its meter, until a correction
   forgets it.
+- When readings are withdrawn, a pump shows the highest hours and the latest day of the rest, and has
+  no `at` but one of theirs. Its last service and its interval stay. Keeping and finding the rest,
+  and which `at` counts, is only tested.
 - No movement, new pump, reading, service or correction is dated on a day that hasn't begun
   anywhere. No reading's `at` is in the future, or is a moment when its day was the date nowhere.
 
@@ -205,10 +217,11 @@ Proposals (src/matching.stet):
 
 All of this goes by the books. They suppose that the hose that reached a fire first left first,
 whatever its tags say. And a pump that's really due can be proposed if its saved meter is wrong, as
-when a mistyped reading stays after its movement is amended, or a correction gives an old meter's
-numbers. Correct it with what its present meter shows.
+when a mistyped reading hasn't been withdrawn, or a correction gives an old meter's numbers. Correct
+it with what its present meter shows.
 
 **Checked by the database** at each commit (src/database.stet):
+- No meter reading outlasts its movement, unless it's from before readings were kept.
 - Account 1 has no token but `ADMIN_TOKEN`.
 - No new serial of a model, fire's code or item's name matches a saved one, ignoring the case of A
   to Z and the blanks at either end.
@@ -239,9 +252,10 @@ The last three aren't checked of rows that were saved before those rules were ad
 - Blank labels, roles, upgrading, races, taking turns, retries and crashes.
 
 src/season.tests compares the server with a plain model over random seasons, with late papers,
-amendments and named fires. src/typing.tests types a season in two orders, and expects the same
-charges to the cent. src/life.tests enters a pump's true readings, services and corrections
-late and out of order, and expects that it's never sure of more life than it really has. test/season.py runs the
-built server on the largest requests, and test/amendment.py amends the first day of a whole season.
-test/catch_up.py has six officers enter late papers at once, and expects the charges and about the
-time that they take one by one. slow/catch_up.sh does that with papers up to four months late.
+amendments, meters and named fires. src/typing.tests types a season in two orders, and expects the
+same charges to the cent. src/life.tests enters a pump's true readings, services and corrections
+late and out of order, withdraws its movements, and expects that it's never sure of more life than
+it really has. test/season.py runs the built server on the largest requests, and test/amendment.py
+amends the first day of a whole season. test/catch_up.py has six officers enter late papers at once,
+and expects the charges and about the time that they take one by one. slow/catch_up.sh does that
+with papers up to four months late.

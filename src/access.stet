@@ -145,6 +145,13 @@ pub fn pumps() -> sql.Rows<Pumps> { Pumps.rows().read_only() }
 pub fn Officer.pumps(self) -> sql.Writable<Pumps, sql.Everyone> { Pumps.rows() }
 pub fn Storekeeper.pumps(self) -> sql.Writable<Pumps, sql.Everyone> { Pumps.rows() }
 
+pub type Readings {}
+Readings is tables.Shared { name = "reading" }
+
+pub fn readings() -> sql.Rows<Readings> { Readings.rows().read_only() }
+pub fn Officer.readings(self) -> sql.Writable<Readings, sql.Everyone> { Readings.rows() }
+pub fn Storekeeper.readings(self) -> sql.Writable<Readings, sql.Everyone> { Readings.rows() }
+
 // ## Movements
 
 pub type Movements {}

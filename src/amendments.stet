@@ -39,6 +39,7 @@ pub fn apply(officer: Officer, edit tx: Tx, withdrawn: [Int], entries: [Entry]) 
   }
 
   ledger.rearrange(officer, edit tx, removed, added)
+  pumps.withdraw_readings(officer, edit tx, old_ids)
   read_meters(officer, edit tx, entries, recorded.map(waybill => waybill.movement.value.id))
   piles.remove_unlisted(officer, edit tx, removed.filter_map(move => move.line.pile_id))
   for id in withdrawn {
@@ -73,14 +74,13 @@ fn lines_with_piles(officer: Officer, edit tx: Tx, movement_id: Int, entry: Entr
   piles.sort_into_piles(officer, edit tx, movement_id, saved, entry.paper.lines)
 }
 
-// They're taken in the movements' order, so it doesn't matter how those were listed. Readings that
-// were taken before stay, so no pump gains life when its movement is withdrawn or replaced.
+// They're taken in the movements' order, so it doesn't matter how those were listed.
 fn read_meters(officer: Officer, edit tx: Tx, entries: [Entry], ids: [Int]) {
   positions = List.filled_by(entries.size, at => at)
   for at in positions.sorted_by(at => (entries[at].paper.on, ids[at])) {
     Paper { on, readings, .. } = entries[at].paper
-    for reading in readings {
-      pumps.record_movement_reading(officer, edit tx, reading.pump_id, reading.meter_hours, on)
+    for line in readings {
+      pumps.record_movement_reading(officer, edit tx, ids[at], line.pump_id, line.meter_hours, on)
     }
   }
 }

@@ -118,7 +118,7 @@ test "a replaced return keeps the piles that it still lists, and those with no g
     expect amend([], [gear_return(alder, 12, lengths(30)).replacing(2)]).status() == 201
     expect traced(1) == ["30: 1 for 11"] and admin().get("/piles/2").status() == 404
     expect hose_at(alder) == 10 and pump_is_at() == alder
-    expect admin().get("/pumps/1").int_at("meter_hours") == 50
+    expect admin().get("/pumps/1").int_at("meter_hours") == 0
 
     expect amend([2, 1], []).body == `{"movements":[]}`
     expect admin().get("/piles").int_at("items.size") == 0 and scene.gear_at(alder) == "[]"

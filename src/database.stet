@@ -477,5 +477,24 @@ pub Migrations is db.Schema {
       "charge",
       "not exists (select 1 from cost where id = new.cost_id and at_fire_id <> new.fire_id)",
     ),
+    // A pump's readings in the order that they were taken, from its registration or its latest
+    // correction on. What it showed before this step counts as one reading, of no movement. An
+    // older build would take readings without adding them here.
+    db.step(
+      "create_reading",
+      """
+        create table reading (
+          pump_id bigint not null references pump,
+          id bigserial,
+          movement_id bigint references movement,
+          meter_hours bigint not null check (meter_hours >= 0),
+          read_on date not null,
+          read_at timestamptz,
+          primary key (pump_id, id));
+        create index reading_by_movement on reading (movement_id) where movement_id is not null;
+        insert into reading (pump_id, meter_hours, read_on, read_at)
+        select id, meter_hours, read_on, read_at from pump
+        """,
+    ).block_rollback(),
   ]
 }

@@ -83,6 +83,14 @@ test "a pile is just what its lots are" {
   })
 }
 
+test "a reading can't be of a movement that has gone" {
+  with_server(() => {
+    stock_a_fire()
+    expect outcome(["update reading set movement_id = 2 where movement_id = 1"]) == "saved"
+    expect outcome(["update reading set movement_id = 3 where movement_id = 2"]) != "saved"
+  })
+}
+
 test "no pump is at two fires, or has more life than its interval" {
   with_server(() => {
     stock_a_fire()

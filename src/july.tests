@@ -87,6 +87,7 @@ pub fn all_rows() -> List<List<List<Text?>>> {
     test_db.rows("select * from lot order by id"),
     test_db.rows("select * from pile order by id"),
     test_db.rows("select * from pump order by id"),
+    test_db.rows("select * from reading order by id"),
     test_db.rows("select * from charge order by cost_id, fire_id"),
     test_db.rows("select * from adjustment order by id"),
   ]

@@ -34,7 +34,14 @@ claim before amendments.save_movement(_, _, _, _, on) inside db.change {
 }
 
 claim before pumps.save_meter(_, _, pump, next) inside db.change {
-  next.read_on == pump.meter.read_on or values.check_has_come(next.read_on) returned _
+  next.read_on == pump.meter.read_on
+    or values.check_has_come(next.read_on) returned _
+    or any Meter.with_only(_, _) returned rest { next.read_on == rest.read_on }
+}
+
+// A withdrawal goes back to the day of a reading that was kept, and that was checked too.
+claim before pumps.keep_reading(_, _, _, reading, _) inside db.change {
+  values.check_has_come(reading.on) returned _
 }
 
 // The same goes for a reading's time, which also has to be on the reading's day.

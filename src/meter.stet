@@ -126,16 +126,53 @@ pub fn Meter.with_reading(self, hours: Hours, on: Date, at: Moment?) -> Meter? {
 
   if on > @read_on and hours < @meter_hours { return none }
   if on < @read_on and hours > @meter_hours { return none }
-  Meter {
-    ..self,
-    meter_hours: max(hours, @meter_hours),
-    read_on: if on > @read_on { on } else { @read_on },
-    read_at: if at is some(new) and hours >= @meter_hours {
-      later_of(@read_at, new)
-    } else {
-      @read_at
-    },
+  shown = Reading { hours: @meter_hours, on: @read_on, at: @read_at }
+  @showing(shown.followed_by(Reading { hours, on, at }))
+}
+
+fn Meter.showing(self, shown: Reading) -> Meter {
+  require @service_due_at <= shown.hours + @service_interval
+
+  Meter { ..self, meter_hours: shown.hours, read_on: shown.on, read_at: shown.at }
+}
+
+pub data Reading { hours: Hours, on: Date, at: Moment? = none }
+
+pub Reading is Row {
+  hours as "meter_hours"
+  on as "read_on"
+  at as "read_at"
+}
+
+// What a meter shows once it has taken in both, even if they disagree.
+fn Reading.followed_by(self, next: Reading) -> Reading {
+  Reading {
+    hours: max(@hours, next.hours),
+    on: if next.on > @on { next.on } else { @on },
+    at: if next.at is some(new) and next.hours >= @hours { later_of(@at, new) } else { @at },
   }
+}
+
+// The meter as it would be if it had only taken these, in this order. They have to include the
+// reading of its last service or correction.
+pub fn Meter.with_only(self, readings: [Reading]) -> Meter {
+  // It shows their highest hours and their latest day, and has no time but one of theirs.
+  claim every each in readings {
+    each.hours <= result.meter_hours and each.on <= result.read_on
+  }
+
+  claim any each in readings { each.hours == result.meter_hours }
+  claim any each in readings { each.on == result.read_on }
+  claim any each in readings { each.at == result.read_at }
+
+  // Its services and its corrections stay.
+  claim result.serviced_at() == @serviced_at()
+    and result.service_interval == @service_interval
+    and result.corrected_on == @corrected_on
+
+  var shown = readings[0]
+  for reading in readings { shown = shown.followed_by(reading) }
+  @showing(shown)
 }
 
 // A service may be recorded after the pump has run on, so its life is counted from the service's

@@ -8,9 +8,9 @@ import server/http { Created, SignedIn }
 import server/row
 import server/row_ids { Id }
 import server/verbs { Verbs }
-import ./access { Officer, Pumps, Storekeeper, User }
+import ./access { Officer, Pumps, Readings, Storekeeper, User }
 import ./catalog
-import ./meter { Meter }
+import ./meter { Meter, Reading }
 import ./values { Day, Hours, Label, Paging, PositiveHours, ServicedAt }
 
 pub fn add_routes(edit router: http.Router<User>) {
@@ -90,14 +90,16 @@ fn register_pump(keeper: Storekeeper, edit tx: Tx, new: NewPump) -> Created<Pump
     on conflict do nothing returning *
     """)
   pump = added else fail error.conflict("That pump is already registered.", code: "serial_taken")
+  keep_reading(edit tx, keeper.readings(), pump, Reading { hours: new.meter_hours, on })
   Created(pump.view())
 }
 
-data Reading is Json { meter_hours: Hours, on: Day, at: Moment? = none }
+data NewReading is Json { meter_hours: Hours, on: Day, at: Moment? = none }
 
 fn Pump.ran_backward(self) -> error.Error {
+  (hours, on) = (@meter.meter_hours, values.in_words(@meter.read_on))
   error.conflict(
-    "Pump {@id.value} last showed {@meter.meter_hours} hours, and a meter can't run backward.",
+    "Pump {@id.value} last showed {hours} hours on {on}, and a meter can't run backward.",
     code: "meter_backward",
   )
 }
@@ -113,21 +115,44 @@ fn save_meter(
   updated
 }
 
-fn record_reading(officer: Officer, edit tx: Tx, id: Int, reading: Reading) -> Pump {
+// Each reading that a meter takes is kept, even one that changes nothing, since the meter is worked
+// out from the others if one is withdrawn.
+fn keep_reading(
+  edit tx: Tx,
+  rows: sql.Writable<Readings, sql.Everyone>,
+  pump: Pump,
+  reading: Reading,
+  movement_id: Int? = none,
+) {
+  tx.execute("""
+    insert into {rows} (pump_id, movement_id, meter_hours, read_on, read_at)
+    values ({pump.id}, {movement_id}, {reading.hours}, {reading.on}, {reading.at})
+    """)
+}
+
+fn record_reading(officer: Officer, edit tx: Tx, id: Int, reading: NewReading) -> Pump {
   claim before save_meter(_, _, pump, next) {
     next.takes_in(pump.meter, reading.meter_hours, reading.on, reading.at)
       and next.serviced_at() == pump.meter.serviced_at()
   }
 
   pump = find(edit tx, id)
-  next = pump.meter.with_reading(reading.meter_hours, reading.on, reading.at)
-    else fail pump.ran_backward()
+  NewReading { meter_hours: hours, on, at } = reading
+  next = pump.meter.with_reading(hours, on, at) else fail pump.ran_backward()
+  keep_reading(edit tx, officer.readings(), pump, Reading { hours, on, at })
   save_meter(edit tx, officer.pumps(), pump, next)
 }
 
 // A movement has to be recorded however late it is, but a number from a correction's day or earlier
 // may be another meter's.
-pub fn record_movement_reading(officer: Officer, edit tx: Tx, id: Int, hours: Hours, on: Day) {
+pub fn record_movement_reading(
+  officer: Officer,
+  edit tx: Tx,
+  movement_id: Int,
+  id: Int,
+  hours: Hours,
+  on: Day,
+) {
   claim before save_meter(_, _, pump, next) {
     next.takes_in(pump.meter, hours, on, none)
       and next.serviced_at() == pump.meter.serviced_at()
@@ -138,10 +163,28 @@ pub fn record_movement_reading(officer: Officer, edit tx: Tx, id: Int, hours: Ho
   pump = find(edit tx, id)
   if pump.meter.correction_since(on) is not none { return }
   next = pump.meter.with_reading(hours, on, none) else fail pump.ran_backward()
+  keep_reading(edit tx, officer.readings(), pump, Reading { hours, on }, movement_id)
   _ = save_meter(edit tx, officer.pumps(), pump, next)
 }
 
-fn add_reading(officer: Officer, edit tx: Tx, id: Int, reading: Reading) -> PumpView {
+// Leaves each meter as if these movements had never been sent. No meter can refuse that.
+pub fn withdraw_readings(officer: Officer, edit tx: Tx, movement_ids: [Int]) {
+  claim before save_meter(_, _, pump, next) {
+    last Meter.with_only(pump.meter, _) returned rest and next == rest
+  }
+
+  if movement_ids.is_empty() { return }
+  pump_ids = tx.execute_all<Int>(
+    "delete from {officer.readings()} where movement_id = any({movement_ids}) returning pump_id"
+  )
+  for id in Set.of(pump_ids) {
+    pump = find(edit tx, id)
+    rest = tx.all<Reading>("select * from {access.readings()} where pump_id = {id} order by id")
+    _ = save_meter(edit tx, officer.pumps(), pump, pump.meter.with_only(rest))
+  }
+}
+
+fn add_reading(officer: Officer, edit tx: Tx, id: Int, reading: NewReading) -> PumpView {
   values.check_has_come(reading.on)
   if reading.at is some(at) { values.check_time(at, reading.on) }
   record_reading(officer, edit tx, id, reading).view()
@@ -168,6 +211,11 @@ fn add_service(keeper: Storekeeper, edit tx: Tx, id: Int, service: Service) -> P
   pump = find(edit tx, id)
   if pump.meter.correction_since(service.on) is some(day) { fail before_correction(day) }
   next = pump.meter.with_service(service.meter_hours, service.on) else fail pump.ran_backward()
+  keep_reading(edit tx, keeper.readings(), pump, Reading {
+    hours: service.meter_hours,
+    on: service.on,
+  })
+
   save_meter(edit tx, keeper.pumps(), pump, next).view()
 }
 
@@ -178,7 +226,7 @@ data Correction is Json {
   service_interval: PositiveHours?,
 }
 
-// This is the only way to wind a meter back, as after a mistyped reading or a new meter.
+// This sets aside every reading that was entered before it, as after a slip or a new meter.
 fn correct_meter(keeper: Storekeeper, edit tx: Tx, id: Int, new: Correction) -> PumpView {
   claim before save_meter(_, _, pump, next) {
     next.meter_hours == new.meter_hours
@@ -200,6 +248,8 @@ fn correct_meter(keeper: Storekeeper, edit tx: Tx, id: Int, new: Correction) -> 
   if pump.meter.corrected_on is some(latest) and new.on < latest { fail before_correction(latest) }
   next = pump.meter.corrected(new.service_interval, new.meter_hours, new.on, new.serviced_at)
     else fail future_service()
+  tx.execute("delete from {keeper.readings()} where pump_id = {id}")
+  keep_reading(edit tx, keeper.readings(), pump, Reading { hours: new.meter_hours, on: new.on })
   save_meter(edit tx, keeper.pumps(), pump, next).view()
 }
 
