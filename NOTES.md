@@ -1,14 +1,7 @@
 # Notes
 
 ## Open questions
-- **What if a grade names a fire that the books say didn't have the gear?** Charging it for a loss
-  would break rule 2. So the grade is refused if that fire held fewer of the pile's pieces than were
-  lost. A late paper, a withdrawal or an amendment that would leave it with too few is refused too,
-  until the grade is withdrawn. The other way would be to take the paper and share that cost by
-  days, against what the warehouse said.
-- **May cleaning or a repair name a fire that held none of the pile?** Here it's refused in the same
-  way, since no cost has ever been charged outside a pile's chains. One piece is enough, whatever
-  the finding's quantity.
+None.
 
 ## Rules that must always hold
 1. The fires' charges add up to the recorded costs, to the cent, at every step of putting a grade
@@ -34,6 +27,9 @@
   repair that name no fire go by days alone.
 - Each finding may name its own fire, in `at_fire_id`. That cost has one charge, and the name stays
   until the grade is withdrawn. An id that's no fire's gets 404, and a null names no fire.
+- A grade is refused if a fire that it names held fewer of the pile's pieces than were lost. So is a
+  change of movements that would leave it with too few, until the grade is withdrawn. For cleaning or
+  a repair, one piece is enough, whatever the finding's quantity.
 - Odd cents go to the shares that lost the most in rounding, and in a tie to the earliest fire in
   the first chain. For a loss over several chains, a tie may go to any of the tied fires.
 - A date has to be in 2000 or later, and to have begun somewhere on Earth.
@@ -50,7 +46,8 @@
 - An amendment is judged by its end result. Its meter readings are taken in the movements' order,
   however they're listed, and a replacement's count as entered then, even if they haven't changed.
   A replaced movement's `recorded_by` is whoever replaced it.
-- Gear that's lost in the field is listed in a return of its own, and graded as a loss.
+- Gear that's lost in the field is entered with the day of the loss, in a return of its own, and
+  graded as a loss.
 - The warehouse's stock of hose isn't counted, so any quantity can be issued.
 - No issue of a pump may come while it's at a fire, or after a return in which it was graded lost. A
   new issue also needs the pump's previous pile to be graded. A replaced issue is new only for a

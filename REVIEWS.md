@@ -1,4 +1,6 @@
 # Reviews
+Each review says what was so at its commit. The owner has since decided cases 1 to 5, 9, 10, 12 and
+14, and NOTES.md and README.md have today's rules.
 
 ## 2027-01-09, at e89775d
 **No bug was found in the program.** One piece of README.md's advice was wrong, and some rules that
