@@ -143,7 +143,7 @@ before that day. Send a correction with what the present meter shows, and with t
 run since the service as `serviced_at`. An old meter's numbers can't be recognized otherwise, so a
 correction that gives them with that day or a later one is taken, and can hide a due pump.
 Registering a pump with a negative `serviced_at` counts as a correction. Corrections that were saved
-before this rule was added aren't known.
+by a build that didn't yet refuse such services aren't known.
 
 A movement's reading is ignored if it's dated on or before the day of the pump's latest correction.
 So if a new meter ran on the day that it was fitted, send that reading by itself.
