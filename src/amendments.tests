@@ -15,15 +15,15 @@ fn pump_is_at() -> Int { admin().get("/pumps/1/whereabouts").int_at("fire_id") }
 test "a return that was booked to the wrong fire is put right in one change" {
   with_empty_books(() => {
     (olga, walt) = (add_account("olga", "supply_officer"), add_account("walt", "warehouse"))
-    enter([issue(alder, 1, both(40, 0)), gear_return(alder, 11, both(40, 50))])
+    enter([issue(alder, "2026-07-01", both(40, 0)), gear_return(alder, "2026-07-11", both(40, 50))])
     grade_pile(2, `{"repair":{"quantity":1,"cost":450.00}}`)
     grade_pile(1, `{"cleaning":{"quantity":40,"cost":200.00}}`)
-    enter([issue(cedar, 16, pump_at(50))])
-    (passed, before) = (handover(alder, birch, 3, both(40, 10)), all_rows())
+    enter([issue(cedar, "2026-07-16", pump_at(50))])
+    (passed, before) = (handover(alder, birch, "2026-07-03", both(40, 10)), all_rows())
     expect refusal(passed.send()) == "409 not_held"
-    expect refusal(amend([], [passed, gear_return(birch, 11, both(39, 50)).replacing(2)]))
+    expect refusal(amend([], [passed, gear_return(birch, "2026-07-11", both(39, 50)).replacing(2)]))
       == "409 already_graded"
-    body = amendment([], [passed, gear_return(birch, 11, both(40, 50)).replacing(2)])
+    body = amendment([], [passed, gear_return(birch, "2026-07-11", both(40, 50)).replacing(2)])
     expect walt.post("/amendments", body).status() == 403 and all_rows() == before
 
     amended = olga.post("/amendments", body)
@@ -41,23 +41,26 @@ test "a return that was booked to the wrong fire is put right in one change" {
 
 test "a pump's forgotten trip can be added, but no issue can come after its loss" {
   with_empty_books(() => {
-    enter([issue(cedar, 16, pump_at(50))])
-    expect refusal(issue(alder, 2, pump_at(0)).send()) == "409 not_in_warehouse"
-    trip = amend([], [issue(alder, 2, pump_at(0)), gear_return(alder, 9, pump_at(50))])
+    enter([issue(cedar, "2026-07-16", pump_at(50))])
+    expect refusal(issue(alder, "2026-07-02", pump_at(0)).send()) == "409 not_in_warehouse"
+    trip = amend(
+      [],
+      [issue(alder, "2026-07-02", pump_at(0)), gear_return(alder, "2026-07-09", pump_at(50))],
+    )
     expect trip.status() == 201 and pump_is_at() == cedar
     (pile, loss) = (trip.int_at("movements.1.lines.0.pile_id"), `{"loss":{"quantity":1,"cost":9}}`)
     expect refusal(admin().post("/piles/{pile}/grade", loss)) == "409 moved_again"
     grade_pile(pile, `{"repair":{"quantity":1,"cost":70.00}}`)
     expect owed() == ["70.00", "0.00", "0.00"]
 
-    lost = gear_return(cedar, 20, pump_at(50)).send()
+    lost = gear_return(cedar, "2026-07-20", pump_at(50)).send()
     expect scene.grade(lost, loss).status() == 201
     before = all_rows()
     moved = [
-      issue(cedar, 10, pump_at(50)).replacing(1),
-      gear_return(cedar, 15, pump_at(50)).replacing(lost.int_at("id")),
+      issue(cedar, "2026-06-10", pump_at(50)).replacing(1),
+      gear_return(cedar, "2026-06-15", pump_at(50)).replacing(lost.int_at("id")),
     ]
-    refused = admin().post("/amendments", amendment([], moved).replace("2026-07", "2026-06"))
+    refused = amend([], moved)
     expect refusal(refused) == "409 not_in_warehouse" and refused.contains("issue of 2026-07-02")
     expect all_rows() == before
   })
@@ -66,22 +69,25 @@ test "a pump's forgotten trip can be added, but no issue can come after its loss
 // Movement 2 is a handover on July 3.
 fn pass_and_clean() {
   enter([
-    issue(alder, 1, lengths(40)),
-    handover(alder, birch, 3, lengths(40)),
-    gear_return(birch, 11, lengths(40)),
+    issue(alder, "2026-07-01", lengths(40)),
+    handover(alder, birch, "2026-07-03", lengths(40)),
+    gear_return(birch, "2026-07-11", lengths(40)),
   ])
   grade_pile(1, `{"cleaning":{"quantity":40,"cost":200.00}}`)
 }
 
-fn pass_on(day: Int) -> july.Paper { handover(alder, birch, day, lengths(40)).replacing(2) }
+fn pass_on(on: Str) -> july.Paper { handover(alder, birch, on, lengths(40)).replacing(2) }
 
 test "a replaced movement keeps its id, and so its place within a day" {
   with_empty_books(() => {
     pass_and_clean()
-    expect amend([], [pass_on(6)]).status() == 201 and owed() == ["100.00", "100.00", "0.00"]
-    expect refusal(amend([], [pass_on(12)])) == "409 not_held"
-    expect amend([], [pass_on(11)]).status() == 201 and owed() == ["181.82", "18.18", "0.00"]
-    expect refusal(amend([2], [handover(alder, birch, 11, lengths(40))])) == "409 not_held"
+    expect amend([], [pass_on("2026-07-06")]).status() == 201
+      and owed() == ["100.00", "100.00", "0.00"]
+    expect refusal(amend([], [pass_on("2026-07-12")])) == "409 not_held"
+    expect amend([], [pass_on("2026-07-11")]).status() == 201
+      and owed() == ["181.82", "18.18", "0.00"]
+    expect refusal(amend([2], [handover(alder, birch, "2026-07-11", lengths(40))]))
+      == "409 not_held"
     expect adjusted(birch) == ["cleaning: 160.00 to 100.00", "cleaning: 100.00 to 18.18"]
   })
 }
@@ -89,23 +95,24 @@ test "a replaced movement keeps its id, and so its place within a day" {
 test "an amendment that makes no sense is refused, and changes nothing" {
   with_empty_books(() => {
     pass_and_clean()
-    (before, extra) = (all_rows(), issue(alder, 1, lengths(1)))
+    (before, extra) = (all_rows(), issue(alder, "2026-07-01", lengths(1)))
     expect refusal(admin().post("/amendments", `{}`)) == "400 empty_amendment"
     expect refusal(amend([], [])) == "400 empty_amendment"
-    expect refusal(amend([2], [pass_on(6)])) == "400 listed_twice"
+    expect refusal(amend([2], [pass_on("2026-07-06")])) == "400 listed_twice"
     expect refusal(amend([2, 2], [])) == "400 listed_twice"
-    expect refusal(amend([], [pass_on(6), pass_on(7)])) == "400 listed_twice"
-    expect refusal(amend([], [handover(alder, birch, 3, lengths(40)).replacing(1)]))
+    expect refusal(amend([], [pass_on("2026-07-06"), pass_on("2026-07-07")])) == "400 listed_twice"
+    expect refusal(amend([], [handover(alder, birch, "2026-07-03", lengths(40)).replacing(1)]))
       == "400 changed_kind"
     expect admin().post("/amendments", `{"withdraw":[999]}`).status() == 404
     expect amend([], [extra, extra.replacing(4)]).status() == 404
-    expect refusal(amend([3], [gear_return(birch, 11, lengths(40))])) == "409 already_graded"
+    expect refusal(amend([3], [gear_return(birch, "2026-07-11", lengths(40))]))
+      == "409 already_graded"
     expect refusal(amend([1], [])) == "409 not_held"
-    expect refusal(amend([], [extra, handover(alder, alder, 2, lengths(1))])) == "400 same_fire"
+    expect refusal(amend([], [extra, handover(alder, alder, "2026-07-02", lengths(1))]))
+      == "400 same_fire"
 
-    future = amendment([], [extra, pass_on(6)]).replace("2026-07-06", "2028-07-06")
-    expect refusal(admin().post("/amendments", future)) == "400 future_date"
-    expect amend([], [issue(alder, 1, lengths(1) + `,"from_fire_id":2`)]).status() == 400
+    expect refusal(amend([], [extra, pass_on("2028-07-06")])) == "400 future_date"
+    expect amend([], [issue(alder, "2026-07-01", lengths(1) + `,"from_fire_id":2`)]).status() == 400
     expect amend([], [july.Paper { ..extra, kind: "loan" }]).status() == 400
     expect extra.replacing(1).send().status() == 400
     expect all_rows() == before
@@ -114,8 +121,8 @@ test "an amendment that makes no sense is refused, and changes nothing" {
 
 test "a replaced return keeps the piles that it still lists, and those with no grade may change" {
   with_empty_books(() => {
-    enter([issue(alder, 1, both(40, 0)), gear_return(alder, 11, both(40, 50))])
-    expect amend([], [gear_return(alder, 12, lengths(30)).replacing(2)]).status() == 201
+    enter([issue(alder, "2026-07-01", both(40, 0)), gear_return(alder, "2026-07-11", both(40, 50))])
+    expect amend([], [gear_return(alder, "2026-07-12", lengths(30)).replacing(2)]).status() == 201
     expect traced(1) == ["30: 1 for 11"] and admin().get("/piles/2").status() == 404
     expect hose_at(alder) == 10 and pump_is_at() == alder
     expect admin().get("/pumps/1").int_at("meter_hours") == 0
@@ -127,28 +134,30 @@ test "a replaced return keeps the piles that it still lists, and those with no g
 
 test "only an issue that's new for its pump needs the pile before it to be graded" {
   with_empty_books(() => {
-    enter([issue(birch, 16, lengths(1)), issue(cedar, 16, pump_at(0))])
-    trip = [issue(alder, 2, pump_at(0)), gear_return(alder, 9, pump_at(0))]
-    expect refusal(amend([2], trip + [issue(cedar, 16, pump_at(0))])) == "409 not_in_warehouse"
-    expect refusal(amend([2], trip + [issue(birch, 16, both(1, 0)).replacing(1)]))
+    enter([issue(birch, "2026-07-16", lengths(1)), issue(cedar, "2026-07-16", pump_at(0))])
+    trip = [issue(alder, "2026-07-02", pump_at(0)), gear_return(alder, "2026-07-09", pump_at(0))]
+    expect refusal(amend([2], trip + [issue(cedar, "2026-07-16", pump_at(0))]))
       == "409 not_in_warehouse"
-    expect amend([], trip + [issue(birch, 17, pump_at(0)).replacing(2)]).status() == 201
+    expect refusal(amend([2], trip + [issue(birch, "2026-07-16", both(1, 0)).replacing(1)]))
+      == "409 not_in_warehouse"
+    expect amend([], trip + [issue(birch, "2026-07-17", pump_at(0)).replacing(2)]).status() == 201
     expect pump_is_at() == birch
   })
 }
 
 test "new movements get ids as they're listed, but their meters are read by date" {
   with_empty_books(() => {
-    (out, back) = (issue(alder, 1, pump_at(30)), gear_return(birch, 9, pump_at(40)))
-    amended = amend([], [back, handover(alder, birch, 5, pump_at(35)), out])
+    (out, back) =
+      (issue(alder, "2026-07-01", pump_at(30)), gear_return(birch, "2026-07-09", pump_at(40)))
+    amended = amend([], [back, handover(alder, birch, "2026-07-05", pump_at(35)), out])
     expect [0, 1, 2].map(at => amended.int_at("movements.{at}.id")) == [1, 2, 3]
     expect admin().get("/pumps/1").int_at("meter_hours") == 40
 
     grade_pile(1, `{}`)
     backward = [
-      gear_return(birch, 19, pump_at(60)),
-      handover(alder, birch, 15, pump_at(45)),
-      issue(alder, 11, pump_at(50)),
+      gear_return(birch, "2026-07-19", pump_at(60)),
+      handover(alder, birch, "2026-07-15", pump_at(45)),
+      issue(alder, "2026-07-11", pump_at(50)),
     ]
     expect refusal(amend([], backward)) == "409 meter_backward"
   })
@@ -159,7 +168,7 @@ test "whatever fails during an amendment, its charges and adjustments are saved 
   with_empty_books(() => {
     pass_and_clean()
     officer = admin().with_header("idempotency-key", "amendment-1")
-    body = amendment([], [pass_on(6), issue(cedar, 2, lengths(5))])
+    body = amendment([], [pass_on("2026-07-06"), issue(cedar, "2026-07-02", lengths(5))])
     _ = simulate(() => officer.post("/amendments", body))
     expect officer.post("/amendments", body).status() == 201
     expect owed() == ["100.00", "100.00", "0.00"] and hose_at(cedar) == 5

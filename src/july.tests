@@ -25,26 +25,23 @@ pub fn pump_at(hours: Int) -> Text { scene.pump(1, hours) }
 // `fields` are the members of its JSON.
 pub data Paper { kind: Text, fields: Text }
 
-fn on(day: Int) -> Text { `"on":` + json.quote("2026-07-{day.zero_pad(2)}") }
-
-pub fn issue(to: Int, day: Int, gear: Str) -> Paper {
-  Paper { kind: "issue", fields: `"to_fire_id":` + "{to},{on(day)},{gear}" }
+pub fn issue(to: Int, on: Str, gear: Str) -> Paper {
+  Paper { kind: "issue", fields: `"to_fire_id":` + "{to}," + `"on":` + "{json.quote(on)},{gear}" }
 }
 
-pub fn handover(from: Int, to: Int, day: Int, gear: Str) -> Paper {
-  Paper { kind: "handover", fields: `"from_fire_id":` + "{from},{issue(to, day, gear).fields}" }
+pub fn handover(from: Int, to: Int, on: Str, gear: Str) -> Paper {
+  Paper { kind: "handover", fields: `"from_fire_id":` + "{from},{issue(to, on, gear).fields}" }
 }
 
-pub fn mixed_return(day: Int, loads: [(Int, Text)]) -> Paper {
+pub fn mixed_return(on: Str, loads: [(Int, Text)]) -> Paper {
   listed = loads.map(((from, gear)) => `{"from_fire_id":` + "{from},{gear}}").join(",")
-  Paper { kind: "return", fields: on(day) + `,"loads":[` + listed + "]" }
+  Paper { kind: "return", fields: `"on":` + json.quote(on) + `,"loads":[` + listed + "]" }
 }
 
-pub fn gear_return(from: Int, day: Int, gear: Str) -> Paper {
-  mixed_return(day, [(from, copy gear)])
-}
+pub fn gear_return(from: Int, on: Str, gear: Str) -> Paper { mixed_return(on, [(from, copy gear)]) }
 
-pub fn Paper.send(self) -> Reply { admin().post("/{@kind}s", "\{{@fields}}") }
+pub fn Paper.body(self) -> Text { "\{{@fields}}" }
+pub fn Paper.send(self) -> Reply { admin().post("/{@kind}s", @body()) }
 
 pub fn Paper.replacing(self, id: Int) -> Paper {
   Paper { ..self, fields: `"id":` + "{id},{@fields}" }

@@ -14,9 +14,9 @@ with Keys, keys.KeyChecks = test_keys()
 // Movements 1 to 3 leave Birch with the whole bill.
 fn bill_birch() {
   enter([
-    issue(alder, 1, lengths(40)),
-    issue(birch, 9, lengths(40)),
-    gear_return(birch, 11, lengths(40)),
+    issue(alder, "2026-07-01", lengths(40)),
+    issue(birch, "2026-07-09", lengths(40)),
+    gear_return(birch, "2026-07-11", lengths(40)),
   ])
   grade_pile(1, `{"cleaning":{"quantity":40,"cost":200.00},"loss":{"quantity":2,"cost":300.00}}`)
   expect owed() == ["0.00", "500.00", "0.00"]
@@ -25,7 +25,7 @@ fn bill_birch() {
 test "a late handover takes its place, and the pile's costs are divided again" {
   with_empty_books(() => {
     bill_birch()
-    enter([handover(alder, birch, 3, lengths(40))])
+    enter([handover(alder, birch, "2026-07-03", lengths(40))])
     expect traced(1) == ["40: 1 for 2, 2 for 8"] and hose_at(birch) == 40
     expect owed() == ["100.00", "400.00", "0.00"]
     grade = admin().get("/piles/1/grade")
@@ -39,7 +39,7 @@ test "a late handover takes its place, and the pile's costs are divided again" {
 test "a movement can be withdrawn if later ones can do without it" {
   with_empty_books(() => {
     bill_birch()
-    enter([handover(alder, birch, 3, lengths(40))])
+    enter([handover(alder, birch, "2026-07-03", lengths(40))])
     expect admin().delete("/movements/4").status() == 204
     expect owed() == ["0.00", "500.00", "0.00"] and not has_charges(alder) and hose_at(alder) == 40
     expect adjusted(alder).size == 4 and adjusted(birch).size == 4
@@ -55,17 +55,17 @@ test "a movement can be withdrawn if later ones can do without it" {
 test "a late paper is refused if it, or any later movement, would lack its hose" {
   with_empty_books(() => {
     enter([
-      issue(alder, 1, lengths(40)),
-      issue(alder, 21, lengths(40)),
-      gear_return(alder, 28, lengths(40)),
+      issue(alder, "2026-07-01", lengths(40)),
+      issue(alder, "2026-07-21", lengths(40)),
+      gear_return(alder, "2026-07-28", lengths(40)),
     ])
     grade_pile(1, `{"repair":{"quantity":1,"cost":270.00}}`)
-    too_many = handover(alder, birch, 11, lengths(41)).send()
+    too_many = handover(alder, birch, "2026-07-11", lengths(41)).send()
     expect refusal(too_many) == "409 not_held" and too_many.contains("handover of 2026-07-11")
 
-    enter([handover(alder, birch, 11, lengths(40))])
+    enter([handover(alder, birch, "2026-07-11", lengths(40))])
     expect traced(1) == ["40: 1 for 7"] and owed()[0] == "270.00" and adjusted(alder) == []
-    one_more = handover(alder, birch, 22, lengths(1)).send()
+    one_more = handover(alder, birch, "2026-07-22", lengths(1)).send()
     expect refusal(one_more) == "409 not_held" and one_more.contains("return of 2026-07-28")
     expect admin().get("/movements").int_at("items.size") == 4
   })
@@ -73,8 +73,11 @@ test "a late paper is refused if it, or any later movement, would lack its hose"
 
 // Birch loses ten lengths. By movements 1 to 4, they had come from Alder.
 fn lose_hose_at_birch() {
-  enter([issue(alder, 1, lengths(10)), handover(alder, birch, 5, lengths(10))])
-  enter([issue(birch, 7, lengths(10)), gear_return(birch, 11, lengths(10))])
+  enter([
+    issue(alder, "2026-07-01", lengths(10)),
+    handover(alder, birch, "2026-07-05", lengths(10)),
+  ])
+  enter([issue(birch, "2026-07-07", lengths(10)), gear_return(birch, "2026-07-11", lengths(10))])
   grade_pile(1, `{"loss":{"quantity":10,"cost":1000.00}}`)
   expect owed() == ["400.00", "600.00", "0.00"]
 }
@@ -82,7 +85,7 @@ fn lose_hose_at_birch() {
 test "a fire doesn't stay charged for a loss of hose that it turns out not to have held" {
   with_empty_books(() => {
     lose_hose_at_birch()
-    enter([handover(birch, cedar, 6, lengths(10))])
+    enter([handover(birch, cedar, "2026-07-06", lengths(10))])
     expect owed() == ["0.00", "1000.00", "0.00"] and hose_at(cedar) == 10
     expect not has_charges(alder) and not has_charges(cedar)
   })
@@ -90,18 +93,21 @@ test "a fire doesn't stay charged for a loss of hose that it turns out not to ha
 
 test "a pump can't be issued late if its next issue would then find it out" {
   with_empty_books(() => {
-    enter([issue(cedar, 16, pump_at(50))])
-    early = issue(alder, 2, pump_at(0)).send()
+    enter([issue(cedar, "2026-07-16", pump_at(50))])
+    early = issue(alder, "2026-07-02", pump_at(0)).send()
     expect refusal(early) == "409 not_in_warehouse" and early.contains("issue of 2026-07-16")
   })
 }
 
 test "a late paper for one of a mixed return's fires leaves its chains in their order" {
   with_empty_books(() => {
-    enter([issue(alder, 5, lengths(3)), issue(birch, 5, lengths(2))])
-    returned =
-      mixed_return(9, [(alder, lengths(1)), (birch, lengths(2)), (alder, lengths(2))]).send()
-    enter([issue(alder, 1, lengths(2))])
+    enter([issue(alder, "2026-07-05", lengths(3)), issue(birch, "2026-07-05", lengths(2))])
+    returned = mixed_return("2026-07-09", [
+      (alder, lengths(1)),
+      (birch, lengths(2)),
+      (alder, lengths(2)),
+    ]).send()
+    enter([issue(alder, "2026-07-01", lengths(2))])
     expect traced(1) == ["1: 1 for 8", "2: 2 for 4", "1: 1 for 8", "1: 1 for 4"]
     expect admin().get("/movements/3").body == returned.body
   })
@@ -110,19 +116,22 @@ test "a late paper for one of a mixed return's fires leaves its chains in their 
 test "late papers and a grade that are entered at once end as they would one by one" {
   with_empty_books(() => {
     enter([
-      issue(alder, 1, lengths(40)),
-      issue(birch, 9, lengths(40)),
-      gear_return(birch, 11, lengths(40)),
+      issue(alder, "2026-07-01", lengths(40)),
+      issue(birch, "2026-07-09", lengths(40)),
+      gear_return(birch, "2026-07-11", lengths(40)),
     ])
-    late = [handover(alder, birch, 3, lengths(40)), issue(cedar, 1, lengths(10))]
+    late = [
+      handover(alder, birch, "2026-07-03", lengths(40)),
+      issue(cedar, "2026-07-01", lengths(10)),
+    ]
     first = each(0..4)
     _ = tasks.map_index(4, at => {
       if at != first { scenarios.wait(1ms * at) }
       match at {
         0 => grade_pile(1, `{"cleaning":{"quantity":40,"cost":200.00}}`)
         1 => enter([late[0]])
-        2 => enter([late[1], handover(cedar, birch, 2, lengths(10))])
-        else => enter([issue(birch, 12, lengths(5))])
+        2 => enter([late[1], handover(cedar, birch, "2026-07-02", lengths(10))])
+        else => enter([issue(birch, "2026-07-12", lengths(5))])
       }
     })
 

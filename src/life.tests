@@ -4,6 +4,7 @@ import keys
 import random
 import time
 import server/scenarios { Reply }
+import ./july { alder, amend, birch, enter, handover, issue }
 import ./scene {
   add_fire, add_item, admin, ask_for, correct_meter, pump, read_meter, refusal, service, set_clock,
   set_status, test_keys, with_server,
@@ -14,7 +15,7 @@ with Keys, keys.KeyChecks = test_keys()
 
 // Fire 1 is winding down, and fire 2 needs a pump of model 1.
 fn add_job(hours: Int) {
-  (alder, birch, model) = (add_fire("Alder"), add_fire("Birch"), add_item("Mark 3", "pump"))
+  (_, _, model) = (add_fire("Alder"), add_fire("Birch"), add_item("Mark 3", "pump"))
   _ = set_status(alder, "winding_down")
   _ = ask_for(birch, model, json.object().put("quantity", 1).put("pump_hours", hours).finish())
 }
@@ -24,11 +25,6 @@ fn register(serial: Str, hours: Int, on: Str, serviced_at: Int = 0) -> Int {
   new = json.object().put("item_id", 1).put("serial", serial).put("service_interval", 100)
   body = new.put("meter_hours", hours).put("on", on).put("serviced_at", serviced_at).finish()
   admin().post("/pumps", body).int_at("id")
-}
-
-fn send_to_fire(id: Int, hours: Int, on: Str) {
-  body = `{"to_fire_id":1,"on":` + "{json.quote(on)},{pump(id, hours)}}"
-  expect admin().post("/issues", body).status() == 201
 }
 
 fn hours_left(id: Int) -> Int { admin().get("/pumps/{id}").int_at("hours_left") }
@@ -43,7 +39,7 @@ test "a late service with the old meter's number doesn't get a due pump proposed
     add_job(8)
     id = register("P-1", 90, "2026-07-01")
     _ = correct_meter(id, 0, "2026-07-06", -90)
-    send_to_fire(id, 0, "2026-07-07")
+    enter([issue(alder, "2026-07-07", pump(id, 0))])
     _ = read_meter(id, 105, "2026-07-21")
 
     late = [service(id, 85, "2026-06-30"), service(id, 90, "2026-07-06")]
@@ -58,7 +54,7 @@ test "nor does one for a pump that had its new meter when it was registered" {
     set_clock("2026-07-21T20:00:00Z")
     add_job(8)
     id = register("P-1", 0, "2026-07-06", serviced_at: -90)
-    send_to_fire(id, 0, "2026-07-07")
+    enter([issue(alder, "2026-07-07", pump(id, 0))])
     _ = read_meter(id, 105, "2026-07-21")
 
     late = service(id, 85, "2026-06-30")
@@ -88,18 +84,14 @@ test "a service has to be later than every correction, and one with an earlier d
 
 // ## Late movements
 
-fn hand_to_birch(id: Int, hours: Int, on: Str) -> Reply {
-  body = `{"from_fire_id":1,"to_fire_id":2,"on":` + "{json.quote(on)},{pump(id, hours)}}"
-  admin().post("/handovers", body)
-}
-
 test "a movement's reading from before a correction is ignored, and never refused" {
   with_server(() => {
     add_job(8)
     id = register("P-1", 0, "2026-06-01")
-    send_to_fire(id, 90, "2026-07-01")
+    enter([issue(alder, "2026-07-01", pump(id, 90))])
     _ = correct_meter(id, 0, "2026-07-06", -95)
-    expect hand_to_birch(id, 92, each("2026-07-03", "2026-07-05")).status() == 201
+    expect handover(alder, birch, each("2026-07-03", "2026-07-05"), pump(id, 92)).send().status()
+      == 201
     expect admin().get("/pumps/{id}/whereabouts").int_at("fire_id") == 2
     expect admin().get("/pumps/{id}").int_at("meter_hours") == 0 and hours_left(id) == 5
   })
@@ -109,10 +101,11 @@ test "so is one from the correction's own day, but a late reading by itself is s
   with_server(() => {
     add_job(8)
     id = register("P-1", 0, "2026-06-01")
-    send_to_fire(id, 90, "2026-07-01")
+    enter([issue(alder, "2026-07-01", pump(id, 90))])
     _ = correct_meter(id, 0, "2026-07-06", -95)
     expect refusal(read_meter(id, 92, "2026-07-03")) == "409 meter_backward"
-    expect hand_to_birch(id, 3, "2026-07-06").status() == 201 and hours_left(id) == 5
+    expect handover(alder, birch, "2026-07-06", pump(id, 3)).send().status() == 201
+      and hours_left(id) == 5
   })
 }
 
@@ -122,7 +115,7 @@ test "so is one from the correction's own day, but a late reading by itself is s
 fn offer_pump_on_july_10() {
   set_clock("2026-07-10T19:59:00Z")
   add_job(24)
-  send_to_fire(register("P-1", 0, "2026-07-01"), 0, "2026-07-01")
+  enter([issue(alder, "2026-07-01", pump(register("P-1", 0, "2026-07-01"), 0))])
 }
 
 fn read_at(hours: Int, on: Str, at: Str) -> Reply {
@@ -242,7 +235,7 @@ test "however late its papers are, a pump is never sure of more life than it has
   var real = RealPump { rng, zone, shown, worn: shown }
   with_server(() => {
     add_job(1000)  // No pump lasts that long, so it's always listed as unplaced.
-    send_to_fire(register("P-1", shown, real.today()), shown, real.today())
+    enter([issue(alder, real.today(), pump(register("P-1", shown, real.today()), shown))])
     for _ in 0..80 {
       match real.rng.below(13) {
         0..=3 => real.run()
@@ -261,24 +254,19 @@ test "however late its papers are, a pump is never sure of more life than it has
   })
 }
 
-// The pump goes to fire 2 and straight back, so these papers fit in whenever they're entered. With
-// an id, they replace that movement and the next.
-fn round_trip(hours: Int, on: Str, id: Int? = none) -> Text {
-  legs = [1, 2].map(from => {
-    var fields = json.object().put("kind", "handover").put("on", on)
-    if id is some(first) { fields = fields.put("id", first + from - 1) }
-    listed = fields.put("from_fire_id", from).put("to_fire_id", 3 - from).finish()
-    listed.replace("}", ",{pump(1, hours)}}")
-  })
-
-  `{"record":[` + legs.join(",") + "]}"
-}
-
-// What a round trip's papers say, and its first movement once it has been entered.
+// The pump goes to Birch and straight back, so these papers fit in whenever they're entered. `id`
+// is the first movement's once they have been, and entering them again replaces both.
 data Trip { hours: Int, on: Text, id: Int? = none }
 
 fn Trip.enter(edit self) -> Reply {
-  reply = admin().post("/amendments", round_trip(@hours, @on, @id))
+  gear = pump(1, @hours)
+  (out, back) = (handover(alder, birch, @on, gear), handover(birch, alder, @on, gear))
+  reply = if @id is some(id) {
+    amend([], [out.replacing(id), back.replacing(id + 1)])
+  } else {
+    amend([], [out, back])
+  }
+
   if reply.status() == 201 { @id = reply.int_at("movements.0.id") }
   reply
 }
@@ -288,7 +276,7 @@ test "a true movement is always taken, and never shows more than the present met
   var real = RealPump { rng: random.new(seed), zone: 0s, shown: 50, worn: 50 }, trips = List<Trip>()
   with_server(() => {
     add_job(1000)
-    send_to_fire(register("P-1", 50, real.today()), 50, real.today())
+    enter([issue(alder, real.today(), pump(register("P-1", 50, real.today()), 50))])
     for _ in 0..40 {
       match real.rng.below(8) {
         0..=1 => real.run()
@@ -307,7 +295,7 @@ test "a true movement is always taken, and never shows more than the present met
 
 fn Trip.withdraw(self) {
   id = @id else return
-  expect admin().post("/amendments", `{"withdraw":` + "[{id},{id + 1}]}").status() == 201
+  expect amend([id, id + 1], []).status() == 201
 }
 
 test "once its slips are withdrawn, a pump is never sure of more life than it has" (seed: u32) {
@@ -317,7 +305,7 @@ test "once its slips are withdrawn, a pump is never sure of more life than it ha
   var real = RealPump { rng, zone, shown: 0, worn: 0 }, trips = List<Trip>()
   with_server(() => {
     add_job(1000)
-    send_to_fire(register("P-1", 0, real.today()), 0, real.today())
+    enter([issue(alder, real.today(), pump(register("P-1", 0, real.today()), 0))])
     for _ in 0..40 {
       match real.rng.below(13) {
         0..=3 => real.run()

@@ -38,7 +38,7 @@ fn withdraw(id: Int) { expect admin().delete("/movements/{id}").status() == 204 
 
 test "a correction can't be dated before the latest one, and the refusal says what to send" {
   on_july_31(() => {
-    enter([issue(birch, 1, pump_at(90))])
+    enter([issue(birch, "2026-07-01", pump_at(90))])
     _ = correct_meter(1, 0, "2026-07-06", -90)
     before = july.all_rows()
     for refused in [correct_meter(1, 85, "2026-06-30", 85), service(1, 85, "2026-06-30")] {
@@ -58,7 +58,7 @@ test "a correction can put a mistyped interval right" {
   on_july_31(() => {
     new = `{"item_id":2,"serial":"P-2","service_interval":1000,"meter_hours":0,"on":"2026-06-01"}`
     id = admin().post("/pumps", new).int_at("id")
-    enter([issue(birch, 1, scene.pump(id, 0))])
+    enter([issue(birch, "2026-07-01", scene.pump(id, 0))])
     _ = (service(id, 95, "2026-07-10"), read_meter(id, 215, "2026-07-20"))
     expect outlook() == "proposed with 582"
 
@@ -104,25 +104,25 @@ test "whatever a pump was registered with, a correction gives it its true life" 
 
 test "amending a return doesn't undo a new meter that was fitted that day" {
   on_july_31(() => {
-    enter([issue(alder, 1, "{lengths(40)},{pump_at(0)}")])
-    enter([gear_return(alder, 11, "{lengths(39)},{pump_at(90)}")])
+    enter([issue(alder, "2026-07-01", "{lengths(40)},{pump_at(0)}")])
+    enter([gear_return(alder, "2026-07-11", "{lengths(39)},{pump_at(90)}")])
     july.grade_pile(2, `{}`)
     _ = (service(1, 90, "2026-07-11"), correct_meter(1, 0, "2026-07-11", 0))
-    recounted = gear_return(alder, 11, "{lengths(40)},{pump_at(90)}").replacing(2)
+    recounted = gear_return(alder, "2026-07-11", "{lengths(40)},{pump_at(90)}").replacing(2)
     expect amend([], [recounted]).status() == 201 and shown() == "0 on 2026-07-11, 100 left"
-    enter([issue(birch, 12, pump_at(0))])
+    enter([issue(birch, "2026-07-12", pump_at(0))])
     expect amend([], [recounted]).status() == 201
   })
 }
 
 test "nor does a late handover of that day, but a reading by itself is taken" {
   on_july_31(() => {
-    enter([issue(alder, 1, pump_at(80))])
+    enter([issue(alder, "2026-07-01", pump_at(80))])
     _ = correct_meter(1, 0, "2026-07-11", -90)
-    enter([handover(alder, birch, 11, pump_at(90))])
+    enter([handover(alder, birch, "2026-07-11", pump_at(90))])
     expect shown() == "0 on 2026-07-11, 10 left"
     expect read_meter(1, 2, "2026-07-11").int_at("meter_hours") == 2
-    enter([gear_return(birch, 13, pump_at(8))])
+    enter([gear_return(birch, "2026-07-13", pump_at(8))])
     expect shown() == "8 on 2026-07-13, 2 left"
     for id in [3, 2, 1] { withdraw(id) }
     expect shown() == "2 on 2026-07-11, 8 left"
@@ -131,12 +131,16 @@ test "nor does a late handover of that day, but a reading by itself is taken" {
 
 test "a reading's mistyped day goes when its movement is amended" {
   on_july_31(() => {
-    enter([issue(alder, 1, pump_at(0)), handover(alder, birch, 31, pump_at(10))])
+    enter([
+      issue(alder, "2026-07-01", pump_at(0)),
+      handover(alder, birch, "2026-07-31", pump_at(10)),
+    ])
     expect outlook() == "proposed with 56"
     refused = read_meter(1, 105, "2026-07-27")
     expect refusal(refused) == "409 meter_backward"
 
-    expect amend([], [handover(alder, birch, 3, pump_at(10)).replacing(2)]).status() == 201
+    expect amend([], [handover(alder, birch, "2026-07-03", pump_at(10)).replacing(2)]).status()
+      == 201
     expect shown() == "10 on 2026-07-03, 90 left" and outlook() == "unplaced"
     expect read_meter(1, 105, "2026-07-27").status() == 200
     expect shown() == "105 on 2026-07-27, -5 left"
@@ -146,11 +150,12 @@ test "a reading's mistyped day goes when its movement is amended" {
 
 test "so do its mistyped hours, and the service and the reading that they hid stay" {
   on_july_31(() => {
-    enter([issue(alder, 1, pump_at(0))])
+    enter([issue(alder, "2026-07-01", pump_at(0))])
     _ = service(1, 20, "2026-07-02")
-    enter([handover(alder, birch, 3, pump_at(400))])
+    enter([handover(alder, birch, "2026-07-03", pump_at(400))])
     expect read_meter(1, 45, "2026-07-03").int_at("meter_hours") == 400
-    expect amend([], [handover(alder, birch, 3, pump_at(40)).replacing(2)]).status() == 201
+    expect amend([], [handover(alder, birch, "2026-07-03", pump_at(40)).replacing(2)]).status()
+      == 201
     expect shown() == "45 on 2026-07-03, 75 left"
     withdraw(2)
     expect shown() == "45 on 2026-07-03, 75 left"
@@ -159,12 +164,16 @@ test "so do its mistyped hours, and the service and the reading that they hid st
 
 test "a replacement's reading is judged against the rest" {
   on_july_31(() => {
-    enter([issue(alder, 1, pump_at(0)), handover(alder, birch, 3, pump_at(10))])
-    enter([gear_return(birch, 11, pump_at(50))])
-    passed = handover(alder, birch, 3, pump_at(60)).replacing(2)
+    enter([
+      issue(alder, "2026-07-01", pump_at(0)),
+      handover(alder, birch, "2026-07-03", pump_at(10)),
+    ])
+    enter([gear_return(birch, "2026-07-11", pump_at(50))])
+    passed = handover(alder, birch, "2026-07-03", pump_at(60)).replacing(2)
     expect refusal(amend([], [passed])) == "409 meter_backward"
     expect shown() == "50 on 2026-07-11, 50 left"
-    expect amend([], [passed, gear_return(birch, 11, pump_at(70)).replacing(3)]).status() == 201
+    expect amend([], [passed, gear_return(birch, "2026-07-11", pump_at(70)).replacing(3)]).status()
+      == 201
     expect shown() == "70 on 2026-07-11, 30 left"
     withdraw(3)
     expect shown() == "60 on 2026-07-03, 40 left"
@@ -175,7 +184,7 @@ test "a replacement's reading is judged against the rest" {
 
 test "if the rest disagree, the pump shows their highest hours and latest day" {
   on_july_31(() => {
-    enter([issue(alder, 20, pump_at(400))])
+    enter([issue(alder, "2026-07-20", pump_at(400))])
     _ = (read_meter(1, 70, "2026-07-05"), read_meter(1, 30, "2026-07-09"))
     withdraw(1)
     expect shown() == "70 on 2026-07-09, 30 left"
@@ -184,19 +193,22 @@ test "if the rest disagree, the pump shows their highest hours and latest day" {
 
 test "a reading's time counts once the higher reading that hid it has gone" {
   on_july_31(() => {
-    enter([issue(birch, 31, pump_at(400))])
+    enter([issue(birch, "2026-07-31", pump_at(400))])
     timed = `{"meter_hours":40,"on":"2026-07-31","at":"2026-07-31T18:30:00Z"}`
     expect admin().post("/pumps/1/readings", timed).int_at("meter_hours") == 400
-    expect amend([], [issue(birch, 31, pump_at(4)).replacing(1)]).status() == 201
+    expect amend([], [issue(birch, "2026-07-31", pump_at(4)).replacing(1)]).status() == 201
     expect outlook() == "proposed with 58"
   })
 }
 
 test "a withdrawal brings back no reading that a correction set aside" {
   on_july_31(() => {
-    enter([issue(alder, 1, pump_at(0)), handover(alder, birch, 20, pump_at(400))])
+    enter([
+      issue(alder, "2026-07-01", pump_at(0)),
+      handover(alder, birch, "2026-07-20", pump_at(400)),
+    ])
     _ = (read_meter(1, 900, "2026-07-21"), correct_meter(1, 30, "2026-07-10", 0))
-    enter([gear_return(birch, 25, pump_at(60))])
+    enter([gear_return(birch, "2026-07-25", pump_at(60))])
     withdraw(3)
     expect shown() == "30 on 2026-07-10, 70 left"
   })

@@ -27,9 +27,11 @@ fn charges_of(fire_id: Int) -> Text { admin().get("/fires/{fire_id}/charges").js
 
 // Alder has 40 lengths for 30 days, and Birch for 2. Movement 2 is the handover.
 fn pass_late_in_july() {
-  enter([issue(alder, 1, lengths(40)), handover(alder, birch, 31, lengths(40))])
-  back = `{"on":"2026-08-02","loads":[{"from_fire_id":2,` + lengths(40) + "}]}"
-  expect admin().post("/returns", back).status() == 201
+  enter([
+    issue(alder, "2026-07-01", lengths(40)),
+    handover(alder, birch, "2026-07-31", lengths(40)),
+  ])
+  enter([gear_return(birch, "2026-08-02", lengths(40))])
 }
 
 fn ten_burned(at: Int?) -> List<Text> { [found("cleaning", 30, 160), found("loss", 10, 1500, at)] }
@@ -62,7 +64,8 @@ test "the name outlasts an amendment, and goes when the grade is withdrawn" {
   with_empty_books(() => {
     pass_late_in_july()
     grade_pile(1, grade_of(ten_burned(birch)))
-    expect amend([], [handover(alder, birch, 17, lengths(40)).replacing(2)]).status() == 201
+    expect amend([], [handover(alder, birch, "2026-07-17", lengths(40)).replacing(2)]).status()
+      == 201
     expect saved_grade().json_at("costs.0.charges")
       == `[{"fire_id":1,"amount":80.00},{"fire_id":2,"amount":80.00}]`
     expect saved_grade().json_at("costs.1") == loss_at_birch
@@ -82,10 +85,10 @@ test "the name outlasts an amendment, and goes when the grade is withdrawn" {
 test "a pump's repair can name any fire that it passed through" {
   with_empty_books(() => {
     enter([
-      issue(alder, 1, pump_at(0)),
-      handover(alder, birch, 3, pump_at(10)),
-      handover(birch, cedar, 6, pump_at(20)),
-      gear_return(cedar, 11, pump_at(50)),
+      issue(alder, "2026-07-01", pump_at(0)),
+      handover(alder, birch, "2026-07-03", pump_at(10)),
+      handover(birch, cedar, "2026-07-06", pump_at(20)),
+      gear_return(cedar, "2026-07-11", pump_at(50)),
     ])
     grade_pile(1, grade_of([found("repair", 1, 450, alder), found("cleaning", 1, 50)]))
     expect owed() == ["460.00", "15.00", "25.00"]
@@ -95,8 +98,8 @@ test "a pump's repair can name any fire that it passed through" {
 
 // Alder and Birch each have 20 of the pile's lengths for ten days. Movement 3 is the return.
 fn return_twenty_each() {
-  back = mixed_return(11, [(alder, lengths(20)), (birch, lengths(20))])
-  enter([issue(alder, 1, lengths(20)), issue(birch, 1, lengths(20)), back])
+  back = mixed_return("2026-07-11", [(alder, lengths(20)), (birch, lengths(20))])
+  enter([issue(alder, "2026-07-01", lengths(20)), issue(birch, "2026-07-01", lengths(20)), back])
 }
 
 test "each finding names its own fire, or none" {
@@ -148,9 +151,9 @@ test "a null names no fire" {
 test "a fire that held none of the pile can't be named, even if it had hose from the same issue" {
   with_empty_books(() => {
     enter([
-      issue(alder, 1, lengths(40)),
-      handover(alder, cedar, 2, lengths(10)),
-      gear_return(alder, 11, lengths(30)),
+      issue(alder, "2026-07-01", lengths(40)),
+      handover(alder, cedar, "2026-07-02", lengths(10)),
+      gear_return(alder, "2026-07-11", lengths(30)),
     ])
     refused = try_grade([found(each("cleaning", "repair", "loss"), 1, 90, cedar)])
     expect refusal(refused) == "409 not_at_fire"
@@ -174,12 +177,12 @@ test "a fire can't have lost more than it held, but any cleaning or repair can b
 test "all of a fire's chains count toward what it held, but hose that came twice counts once" {
   with_empty_books(() => {
     enter([
-      issue(alder, 1, lengths(5)),
-      handover(alder, birch, 2, lengths(5)),
-      handover(birch, alder, 3, lengths(5)),
-      issue(alder, 4, lengths(2)),
-      issue(cedar, 4, lengths(9)),
-      mixed_return(5, [(alder, lengths(7)), (cedar, lengths(9))]),
+      issue(alder, "2026-07-01", lengths(5)),
+      handover(alder, birch, "2026-07-02", lengths(5)),
+      handover(birch, alder, "2026-07-03", lengths(5)),
+      issue(alder, "2026-07-04", lengths(2)),
+      issue(cedar, "2026-07-04", lengths(9)),
+      mixed_return("2026-07-05", [(alder, lengths(7)), (cedar, lengths(9))]),
     ])
     expect refusal(try_grade([found("loss", 8, 80, alder)])) == "409 not_at_fire"
     expect try_grade([found("loss", 7, 70, alder)]).status() == 201
@@ -189,10 +192,10 @@ test "all of a fire's chains count toward what it held, but hose that came twice
 // Pile 1 is ten lengths that went from Alder to Birch. Birch has ten more, which came later.
 fn return_alders_hose() {
   enter([
-    issue(alder, 1, lengths(10)),
-    handover(alder, birch, 5, lengths(10)),
-    issue(birch, 6, lengths(10)),
-    gear_return(birch, 11, lengths(10)),
+    issue(alder, "2026-07-01", lengths(10)),
+    handover(alder, birch, "2026-07-05", lengths(10)),
+    issue(birch, "2026-07-06", lengths(10)),
+    gear_return(birch, "2026-07-11", lengths(10)),
   ])
 }
 
@@ -210,9 +213,9 @@ test "no change of movements leaves a fire charged for gear that it no longer he
 
 fn take_alder_out(route: Str) -> Reply {
   match route {
-    "late" => issue(birch, 2, lengths(10)).send()
+    "late" => issue(birch, "2026-07-02", lengths(10)).send()
     "withdrawn" => admin().delete("/movements/2")
-    else => amend([], [issue(birch, 2, lengths(10)).replacing(3)])
+    else => amend([], [issue(birch, "2026-07-02", lengths(10)).replacing(3)])
   }
 }
 
@@ -220,8 +223,8 @@ test "a late paper may leave a fire with just as many as it lost, and no fewer" 
   with_empty_books(() => {
     return_alders_hose()
     grade_pile(1, grade_of([found("loss", 4, 400, alder)]))
-    expect issue(birch, 2, lengths(6)).send().status() == 201
-    expect refusal(issue(birch, 2, lengths(1)).send()) == "409 not_at_fire"
+    expect issue(birch, "2026-07-02", lengths(6)).send().status() == 201
+    expect refusal(issue(birch, "2026-07-02", lengths(1)).send()) == "409 not_at_fire"
     expect owed() == ["400.00", "0.00", "0.00"] and adjusted(alder) == []
   })
 }
@@ -230,7 +233,10 @@ test "only an amendment's end result has to suit the named fire" {
   with_empty_books(() => {
     return_alders_hose()
     grade_pile(1, grade_of([found("loss", 10, 400, alder)]))
-    by_cedar = [handover(alder, cedar, 2, lengths(10)), handover(cedar, birch, 3, lengths(10))]
+    by_cedar = [
+      handover(alder, cedar, "2026-07-02", lengths(10)),
+      handover(cedar, birch, "2026-07-03", lengths(10)),
+    ]
     expect amend([2], by_cedar).status() == 201
     expect owed() == ["400.00", "0.00", "0.00"] and not july.has_charges(cedar)
   })
@@ -238,12 +244,12 @@ test "only an amendment's end result has to suit the named fire" {
 
 test "a pump's loss can't be left with a fire that never had it" {
   with_empty_books(() => {
-    enter([issue(alder, 1, pump_at(0)), gear_return(alder, 11, pump_at(50))])
+    enter([issue(alder, "2026-07-01", pump_at(0)), gear_return(alder, "2026-07-11", pump_at(50))])
     expect refusal(try_grade([found("loss", 1, 4200, birch)])) == "409 not_at_fire"
     grade_pile(1, grade_of([found("loss", 1, 4200, alder)]))
     at_birch = [
-      issue(birch, 1, pump_at(0)).replacing(1),
-      gear_return(birch, 11, pump_at(50)).replacing(2),
+      issue(birch, "2026-07-01", pump_at(0)).replacing(1),
+      gear_return(birch, "2026-07-11", pump_at(50)).replacing(2),
     ]
     expect refusal(amend([], at_birch)) == "409 not_at_fire"
     expect owed() == ["4200.00", "0.00", "0.00"]

@@ -13,7 +13,7 @@ with Keys, keys.KeyChecks = test_keys()
 
 // Birch returns 40 lengths on July 11, and pays for their cleaning.
 fn return_and_clean() {
-  enter([issue(birch, 9, lengths(40)), gear_return(birch, 11, lengths(40))])
+  enter([issue(birch, "2026-07-09", lengths(40)), gear_return(birch, "2026-07-11", lengths(40))])
   grade_pile(1, `{"cleaning":{"quantity":40,"cost":200.00}}`)
 }
 
@@ -46,9 +46,9 @@ test "only a change that plays later movements again waits for its turn" {
   with_empty_books(() => {
     return_and_clean()
     papers = [
-      issue(birch, 2, lengths(5)),
-      issue(birch, 11, lengths(5)),
-      issue(alder, 2, lengths(5)),  // It's late, but nothing has left Alder since.
+      issue(birch, "2026-07-02", lengths(5)),
+      issue(birch, "2026-07-11", lengths(5)),
+      issue(alder, "2026-07-02", lengths(5)),  // It's late, but nothing has left Alder since.
     ]
     expect while_taken(45s, 3, at => papers[at].send().status())
       == [(201, true), (201, false), (201, false)]
@@ -59,8 +59,8 @@ test "only a change that plays later movements again waits for its turn" {
 test "more officers than there are connections can wait, and a repeat among them is saved once" {
   with_empty_books(() => {
     return_and_clean()
-    enter([issue(alder, 1, lengths(20))])
-    body = "\{{handover(alder, birch, 3, lengths(1)).fields}}"
+    enter([issue(alder, "2026-07-01", lengths(20))])
+    body = handover(alder, birch, "2026-07-03", lengths(1)).body()
     answers = while_taken(5s, 41, at => {
       if at < 40 {
         return admin().with_header("idempotency-key", "{at / 2}").post("/handovers", body).status()
@@ -78,7 +78,7 @@ test "more officers than there are connections can wait, and a repeat among them
 test "a change whose turn doesn't come in two minutes gets 503, and isn't saved" {
   with_empty_books(() => {
     return_and_clean()
-    (patient, body) = (admin().with_timeout(5m), "\{{issue(birch, 2, lengths(5)).fields}}")
+    (patient, body) = (admin().with_timeout(5m), issue(birch, "2026-07-02", lengths(5)).body())
     expect while_taken(3m, 2, _ => patient.post("/issues", body).status())
       == [(503, true), (503, true)]
     expect gear_at(birch) == "[]"

@@ -12,21 +12,22 @@ with Keys, keys.KeyChecks = test_keys()
 fn draw_season(seed: Int, item_id: Int) -> List<List<Paper>> {
   var rng = random.new(seed), held = [0, 0, 0, 0], days = List<List<Paper>>()
   for day in 1..=10 {
+    on = "2026-07-{day.zero_pad(2)}"
     var papers = List<Paper>()
     for _ in 0..1 + rng.below(4) {
       (from, quantity) = (1 + rng.below(3), 1 + rng.below(3))
       (other, gear) = (1 + (from + rng.below(2)) % 3, hose(item_id, quantity))
       if held[from] < quantity or rng.below(4) == 0 {
-        papers.push(issue(from, day, hose(item_id, 2 * quantity)))
+        papers.push(issue(from, on, hose(item_id, 2 * quantity)))
         held[from] += 3 * quantity
       } else if rng.below(2) == 0 {
-        papers.push(handover(from, other, day, gear))
+        papers.push(handover(from, other, on, gear))
         held[other] += quantity
       } else if held[other] >= quantity {
-        papers.push(mixed_return(day, [(from, copy gear), (other, copy gear)]))
+        papers.push(mixed_return(on, [(from, copy gear), (other, copy gear)]))
         held[other] -= quantity
       } else {
-        papers.push(gear_return(from, day, gear))
+        papers.push(gear_return(from, on, gear))
       }
 
       held[from] -= quantity
