@@ -1,8 +1,8 @@
 import keys
 import server/scenarios
 import ./scene {
-  add_account, add_fire, add_item, adjusted, admin, grade, hand_over, hose, issue, refusal,
-  send_back, test_keys, with_server,
+  add_account, add_fire, add_item, adjusted, admin, enter, gear_return, grade, handover, hose,
+  issue, refusal, test_keys, with_server,
 }
 
 with scenarios
@@ -11,8 +11,11 @@ with Keys, keys.KeyChecks = test_keys()
 // Pile 1 is ten lengths, which fire 1 had for a day and fire 2 for two.
 fn return_passed_hose() -> scenarios.Reply {
   (alder, birch, item) = (add_fire("Alder"), add_fire("Birch"), add_item("Hose", "hose"))
-  _ = (issue(alder, 1, hose(item, 10)), hand_over(alder, birch, 2, hose(item, 10)))
-  send_back(4, [(birch, hose(item, 10))])
+  enter([
+    issue(alder, "2027-02-01", hose(item, 10)),
+    handover(alder, birch, "2027-02-02", hose(item, 10)),
+  ])
+  gear_return(birch, "2027-02-04", hose(item, 10)).send()
 }
 
 test "a withdrawn grade is listed for good, but a new one isn't, and nor is a charge of nothing" {

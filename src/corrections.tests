@@ -2,8 +2,8 @@ import keys
 import tasks
 import server/scenarios { Reply }
 import ./scene {
-  add_fire, add_item, add_pump, admin, gear_at, grade, hand_over, hose, issue, pump, refusal,
-  send_back, test_keys, with_server,
+  add_fire, add_item, add_pump, admin, enter, gear_at, gear_return, grade, handover, hose, issue,
+  pump, refusal, test_keys, with_server,
 }
 
 with scenarios
@@ -13,10 +13,10 @@ test "entries are taken back from the last to the first" {
   with_server(() => {
     (alder, birch, model) = (add_fire("Alder"), add_fire("Birch"), add_item("Mark 3", "pump"))
     gear = "{hose(add_item("Hose", "hose"), 10)},{pump(add_pump(model, "P-1"), 0)}"
-    _ = issue(alder, 1, gear)
+    enter([issue(alder, "2027-02-01", gear)])
     issued = gear_at(alder)
-    _ = hand_over(alder, birch, 2, gear)
-    _ = grade(send_back(3, [(birch, gear)]), `{"loss":{"quantity":1,"cost":100}}`)
+    enter([handover(alder, birch, "2027-02-02", gear)])
+    _ = grade(gear_return(birch, "2027-02-03", gear).send(), `{"loss":{"quantity":1,"cost":100}}`)
     expect refusal(admin().delete("/movements/2")) == "409 moved_again"
     expect refusal(admin().delete("/movements/3")) == "409 already_graded"
 
@@ -33,11 +33,11 @@ test "entries are taken back from the last to the first" {
 test "a pump that was graded as lost by mistake can go out again" {
   with_server(() => {
     (alder, gear) = (add_fire("Alder"), pump(add_pump(add_item("Mark 3", "pump"), "P-1"), 0))
-    _ = issue(alder, 1, gear)
-    returned = send_back(2, [(alder, copy gear)])
+    enter([issue(alder, "2027-02-01", gear)])
+    returned = gear_return(alder, "2027-02-02", gear).send()
     _ = (grade(returned, `{"loss":{"quantity":1,"cost":4200}}`), admin().delete("/piles/1/grade"))
     expect grade(returned, `{"repair":{"quantity":1,"cost":42}}`).status() == 201
-    expect issue(alder, 3, gear).status() == 201
+    enter([issue(alder, "2027-02-03", gear)])
     expect total() == "42.00"
   })
 }
@@ -61,15 +61,18 @@ const loss: Str = `{"cleaning":{"quantity":1,"cost":20}, "loss":{"quantity":1,"c
 fn return_with_mistyped_repair() {
   (alder, birch, _) = (add_fire("Alder"), add_fire("Birch"), add_fire("Cedar"))
   gear = pump(add_pump(add_item("Mark 3", "pump"), "P-1"), 0)
-  _ = (issue(alder, 1, gear), hand_over(alder, birch, 3, gear))
-  _ = grade(send_back(11, [(birch, gear)]), `{"repair":{"quantity":1,"cost":4500.00}}`)
+  enter([issue(alder, "2027-02-01", gear), handover(alder, birch, "2027-02-03", gear)])
+  _ = grade(
+    gear_return(birch, "2027-02-11", gear).send(),
+    `{"repair":{"quantity":1,"cost":4500.00}}`,
+  )
   expect total() == "4500.00"
 }
 
 // Movement 4 sends the pump to Cedar, before anyone notices.
 fn reissue_and_withdraw_grade() {
   return_with_mistyped_repair()
-  expect issue(3, 16, pump(1, 0)).status() == 201
+  enter([issue(3, "2027-02-16", pump(1, 0))])
   expect admin().delete("/piles/1/grade").status() == 204 and total() == "0.00"
 }
 
@@ -84,17 +87,17 @@ test "a pump's grade can be put right after it has gone out again, but not to a 
     expect regrade(repair).status() == 201 and total() == "450.00"
     owed = [1, 2, 3].map(id => admin().get("/fires/{id}/statement").json_at("total"))
     expect owed == ["90.00", "360.00", "0.00"] and whereabouts() == at_cedar
-    expect refusal(issue(1, 17, pump(1, 0))) == "409 not_in_warehouse"
+    expect refusal(issue(1, "2027-02-17", pump(1, 0)).send()) == "409 not_in_warehouse"
   })
 }
 
 test "an earlier pile that has no grade doesn't keep a pump in" {
   with_server(() => {
     reissue_and_withdraw_grade()
-    expect grade(send_back(20, [(3, pump(1, 0))]), `{}`).status() == 201
+    expect grade(gear_return(3, "2027-02-20", pump(1, 0)).send(), `{}`).status() == 201
     expect admin().get("/pumps/1/whereabouts").text_at("place") == "warehouse"
     expect refusal(regrade(loss)) == "409 moved_again"
-    expect issue(1, 21, pump(1, 0)).status() == 201
+    enter([issue(1, "2027-02-21", pump(1, 0))])
     expect refusal(regrade(loss)) == "409 moved_again" and total() == "0.00"
   })
 }
@@ -102,7 +105,7 @@ test "an earlier pile that has no grade doesn't keep a pump in" {
 test "a return can't be withdrawn from under a later issue, wherever the pump is by now" {
   with_server(() => {
     reissue_and_withdraw_grade()
-    if each(false, true) { _ = send_back(20, [(3, pump(1, 0))]) }
+    if each(false, true) { enter([gear_return(3, "2027-02-20", pump(1, 0))]) }
     before = whereabouts()
     expect refusal(admin().delete("/movements/3")) == "409 moved_again"
     expect whereabouts() == before and gear_at(2) == "[]"
@@ -113,7 +116,7 @@ test "once the later issue is withdrawn, the pump waits for its grade, which may
   with_server(() => {
     reissue_and_withdraw_grade()
     expect admin().delete("/movements/4").status() == 204
-    expect refusal(issue(3, 16, pump(1, 0))) == "409 not_in_warehouse"
+    expect refusal(issue(3, "2027-02-16", pump(1, 0)).send()) == "409 not_in_warehouse"
     expect regrade(loss).status() == 201 and total() == "4220.00"
     expect admin().get("/pumps/1/whereabouts").text_at("place") == "lost"
   })
@@ -126,7 +129,7 @@ test "a pump that's issued while it's regraded as lost ends up as one or the oth
     statuses = tasks.map_index(2, at => {
       if at == 1 {
         scenarios.wait(delay)
-        return issue(3, 16, pump(1, 0)).status()
+        return issue(3, "2027-02-16", pump(1, 0)).send().status()
       }
 
       expect admin().delete("/piles/1/grade").status() == 204
@@ -142,8 +145,8 @@ test "a pump that's issued while it's regraded as lost ends up as one or the oth
 test "a return that's graded and withdrawn at once ends up as one or the other" {
   with_server(() => {
     (alder, gear) = (add_fire("Alder"), hose(add_item("Hose", "hose"), 10))
-    _ = issue(alder, 1, gear)
-    returned = send_back(2, [(alder, gear)])
+    enter([issue(alder, "2027-02-01", gear)])
+    returned = gear_return(alder, "2027-02-02", gear).send()
     statuses = tasks.map_index(2, at => {
       if at == 1 { return admin().delete("/movements/2").status() }
       grade(returned, `{"loss":{"quantity":1,"cost":5}}`).status()

@@ -4,7 +4,8 @@ import sql
 import server/scenarios
 import server/test_db
 import ./scene {
-  add_fire, add_item, add_pump, hand_over, hose, issue, pump, send_back, test_keys, with_server,
+  add_fire, add_item, add_pump, enter, gear_return, grade_pile, handover, hose, issue, mixed_return,
+  pump, test_keys, with_server,
 }
 
 with scenarios
@@ -29,8 +30,10 @@ fn stock_a_fire() {
   (alder, _) = (add_fire("Alder"), add_fire("Birch"))
   (item, model) = (add_item("Hose", "hose"), add_item("Mark 3", "pump"))
   (sent, _) = (add_pump(model, "P-1"), add_pump(model, "P-2"))
-  _ = issue(alder, 5, "{hose(item, 10)},{pump(sent, 0)}")
-  expect send_back(6, [(alder, hose(item, 4))]).status() == 201
+  enter([
+    issue(alder, "2027-02-05", "{hose(item, 10)},{pump(sent, 0)}"),
+    gear_return(alder, "2027-02-06", hose(item, 4)),
+  ])
 }
 
 // Moves one piece to fire 2, and keeps the quantities right.
@@ -109,9 +112,14 @@ test "no pump is at two fires, or has more life than its interval" {
 fn return_mixed_pile() {
   for name in ["Alder", "Birch", "Cedar", "Dogwood"] { _ = add_fire(name) }
   item = add_item("Hose", "hose")
-  _ = (issue(1, 1, hose(item, 9)), hand_over(1, 4, 2, hose(item, 7)), issue(3, 1, hose(item, 1)))
-  _ = (hand_over(1, 2, 2, hose(item, 2)), hand_over(2, 1, 3, hose(item, 2)))
-  expect send_back(4, [(1, hose(item, 2)), (3, hose(item, 1))]).status() == 201
+  enter([
+    issue(1, "2027-02-01", hose(item, 9)),
+    handover(1, 4, "2027-02-02", hose(item, 7)),
+    issue(3, "2027-02-01", hose(item, 1)),
+    handover(1, 2, "2027-02-02", hose(item, 2)),
+    handover(2, 1, "2027-02-03", hose(item, 2)),
+    mixed_return("2027-02-04", [(1, hose(item, 2)), (3, hose(item, 1))]),
+  ])
 }
 
 // Saves a cost of $1.00 for pile 1, with each fire's charge in cents.
@@ -224,7 +232,7 @@ test "a graded pile stays, with its quantity, even if it has no costs" {
 test "a pump that was graded as lost can't go out later" {
   with_server(() => {
     (alder, gear) = (add_fire("Alder"), pump(add_pump(add_item("Mark 3", "pump"), "P-1"), 0))
-    _ = (issue(alder, 1, gear), send_back(2, [(alder, copy gear)]))
+    enter([issue(alder, "2027-02-01", gear), gear_return(alder, "2027-02-02", gear)])
     expect save_cost("loss", 1, [(alder, 100)]) == "saved"
     expect outcome([
       """
@@ -266,8 +274,9 @@ test "a charge doesn't go without an adjustment, which then stays as it is" {
 test "a pump that has been reissued can't be charged as lost earlier" {
   with_server(() => {
     (alder, gear) = (add_fire("Alder"), pump(add_pump(add_item("Mark 3", "pump"), "P-1"), 0))
-    _ = (issue(alder, 1, gear), scene.grade(send_back(2, [(alder, copy gear)]), `{}`))
-    expect issue(alder, 3, gear).status() == 201
+    enter([issue(alder, "2027-02-01", gear), gear_return(alder, "2027-02-02", gear)])
+    grade_pile(1, `{}`)
+    enter([issue(alder, "2027-02-03", gear)])
     expect save_cost("loss", 1, [(alder, 100)]) == "lost_pump_was_not_reissued"
     expect save_cost("repair", 1, [(alder, 100)]) == "saved"
   })

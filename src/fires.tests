@@ -1,6 +1,6 @@
 import keys
 import server/scenarios
-import ./scene { add_account, admin, refusal, test_keys, with_server }
+import ./scene { add_account, refusal, test_keys, with_server }
 
 with scenarios
 with Keys, keys.KeyChecks = test_keys()

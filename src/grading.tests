@@ -3,8 +3,8 @@ import tasks
 import server/scenarios
 import server/test_db
 import ./scene {
-  add_fire, add_item, add_pump, admin, grade, hand_over, hose, issue, pump, refusal, send_back,
-  test_keys, with_server,
+  add_fire, add_item, add_pump, admin, enter, gear_return, grade, handover, hose, issue,
+  mixed_return, pump, refusal, test_keys, with_server,
 }
 
 with scenarios
@@ -18,8 +18,11 @@ fn charged(graded: scenarios.Reply, at: Int) -> Text {
 // Ten lengths, which fire 1 had for a day and fire 2 for two.
 fn return_passed_hose() -> scenarios.Reply {
   (alder, birch, item) = (add_fire("Alder"), add_fire("Birch"), add_item("Hose", "hose"))
-  _ = (issue(alder, 1, hose(item, 10)), hand_over(alder, birch, 2, hose(item, 10)))
-  send_back(4, [(birch, hose(item, 10))])
+  enter([
+    issue(alder, "2027-02-01", hose(item, 10)),
+    handover(alder, birch, "2027-02-02", hose(item, 10)),
+  ])
+  gear_return(birch, "2027-02-04", hose(item, 10)).send()
 }
 
 const every_finding: Str = """
@@ -45,9 +48,14 @@ test "a fire isn't charged for hose that moved on before its own arrived" {
   with_server(() => {
     (alder, birch, cedar) = (add_fire("Alder"), add_fire("Birch"), add_fire("Cedar"))
     ten = hose(add_item("Hose", "hose"), 10)
-    _ = (issue(alder, 1, ten), hand_over(alder, birch, 10, ten))
-    _ = (issue(birch, 2, ten), hand_over(birch, cedar, 5, ten))
-    graded = grade(send_back(12, [(cedar, ten)]), `{"loss":{"quantity":5,"cost":500}}`)
+    enter([
+      issue(alder, "2027-02-01", ten),
+      handover(alder, birch, "2027-02-10", ten),
+      issue(birch, "2027-02-02", ten),
+      handover(birch, cedar, "2027-02-05", ten),
+    ])
+    graded =
+      grade(gear_return(cedar, "2027-02-12", ten).send(), `{"loss":{"quantity":5,"cost":500}}`)
     expect charged(graded, 0) == "2: 150.00, 3: 350.00"
   })
 }
@@ -56,11 +64,14 @@ test "in a mixed return, a fire pays for no more lost hose than it had of that k
   with_server(() => {
     (alder, birch, cedar) = (add_fire("Alder"), add_fire("Birch"), add_fire("Cedar"))
     (thin, wide) = (add_item("Thin", "hose"), add_item("Wide", "hose"))
-    _ = (issue(alder, 1, hose(thin, 2)), issue(birch, 20, hose(thin, 40)))
-    _ = issue(cedar, 1, hose(wide, 9))
+    enter([
+      issue(alder, "2027-02-01", hose(thin, 2)),
+      issue(birch, "2027-02-20", hose(thin, 40)),
+      issue(cedar, "2027-02-01", hose(wide, 9)),
+    ])
     loads = [(alder, hose(thin, 2)), (birch, hose(thin, 40)), (cedar, hose(wide, 9))]
     findings = `{"cleaning":{"quantity":22,"cost":80},"loss":{"quantity":20,"cost":2000}}`
-    graded = grade(send_back(21, loads), findings)
+    graded = grade(mixed_return("2027-02-21", loads).send(), findings)
     expect charged(graded, 0) == "1: 40.00, 2: 40.00"
     expect charged(graded, 1) == "1: 200.00, 2: 1800.00"
   })
@@ -69,8 +80,8 @@ test "in a mixed return, a fire pays for no more lost hose than it had of that k
 test "the same finding is limited by what a fire held as a loss, but not as cleaning or a repair" {
   with_server(() => {
     (alder, birch, item) = (add_fire("Alder"), add_fire("Birch"), add_item("Hose", "hose"))
-    _ = (issue(alder, 1, hose(item, 2)), issue(birch, 20, hose(item, 40)))
-    returned = send_back(21, [(alder, hose(item, 2)), (birch, hose(item, 40))])
+    enter([issue(alder, "2027-02-01", hose(item, 2)), issue(birch, "2027-02-20", hose(item, 40))])
+    returned = mixed_return("2027-02-21", [(alder, hose(item, 2)), (birch, hose(item, 40))]).send()
     found = `{"quantity":20,"cost":2000}`
     graded =
       grade(returned, `{"cleaning":` + found + `,"repair":` + found + `,"loss":` + found + "}")
@@ -84,17 +95,18 @@ test "a pump starts a new chain each time it's issued, until it's lost" {
   with_server(() => {
     (alder, birch) = (add_fire("Alder"), add_fire("Birch"))
     gear = pump(add_pump(add_item("Mark 3", "pump"), "P-1"), 0)
-    _ = issue(alder, 1, gear)
-    returned = send_back(5, [(alder, copy gear)])
-    expect refusal(issue(birch, 6, gear)) == "409 not_in_warehouse"
+    enter([issue(alder, "2027-02-01", gear)])
+    returned = gear_return(alder, "2027-02-05", gear).send()
+    expect refusal(issue(birch, "2027-02-06", gear).send()) == "409 not_in_warehouse"
     expect grade(returned, `{}`).json_at("costs") == "[]"
-    expect refusal(issue(birch, 4, gear)) == "409 not_in_warehouse"
-    expect issue(birch, 5, gear).status() == 201
+    expect refusal(issue(birch, "2027-02-04", gear).send()) == "409 not_in_warehouse"
+    enter([issue(birch, "2027-02-05", gear)])
 
-    graded = grade(send_back(9, [(birch, copy gear)]), `{"loss":{"quantity":1,"cost":4200}}`)
+    graded =
+      grade(gear_return(birch, "2027-02-09", gear).send(), `{"loss":{"quantity":1,"cost":4200}}`)
     expect charged(graded, 0) == "2: 4200.00"
     expect admin().get("/pumps/1/whereabouts").text_at("place") == "lost"
-    expect refusal(issue(alder, 10, gear)) == "409 not_in_warehouse"
+    expect refusal(issue(alder, "2027-02-10", gear).send()) == "409 not_in_warehouse"
   })
 }
 
@@ -136,8 +148,14 @@ test "two fires with the same days share a loss evenly, even if each length was 
   with_server(() => {
     (alder, birch, item) = (add_fire("Alder"), add_fire("Birch"), add_item("Hose", "hose"))
     lines = List.filled(200, `{"item_id":1,"quantity":1}`).join(",")
-    _ = (issue(alder, 1, `"hose":[` + lines + "]"), hand_over(alder, birch, 5, hose(item, 200)))
-    graded = grade(send_back(9, [(birch, hose(item, 200))]), `{"loss":{"quantity":1,"cost":62}}`)
+    enter([
+      issue(alder, "2027-02-01", `"hose":[` + lines + "]"),
+      handover(alder, birch, "2027-02-05", hose(item, 200)),
+    ])
+    graded = grade(
+      gear_return(birch, "2027-02-09", hose(item, 200)).send(),
+      `{"loss":{"quantity":1,"cost":62}}`,
+    )
     expect charged(graded, 0) == "1: 31.00, 2: 31.00"
   })
 }

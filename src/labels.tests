@@ -95,7 +95,10 @@ test "twins and blanks that were already saved still work, and can't get another
         """,
     ],
     () => {
-      for id in 1..=5 { expect issue(1 + id % 3, 2, pump(id, 7)).status() == 201 }
+      for id in 1..=5 {
+        expect issue(1 + id % 3, "2027-02-02", pump(id, 7)).send().status() == 201
+      }
+
       for field in Field.all {
         expect admin().get(field.route).text_at("items.1.{field.name}") == "p-1 "
         expect admin().get(field.route).text_at("items.2.{field.name}") == " "

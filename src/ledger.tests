@@ -2,11 +2,11 @@
 import keys
 import tasks
 import server/scenarios
-import ./july {
-  alder, birch, cedar, enter, gear_return, grade_pile, handover, has_charges, hose_at, issue,
-  lengths, mixed_return, owed, pump_at, with_empty_books,
+import ./scene {
+  adjusted, admin, alder, birch, cedar, enter, gear_return, grade_pile, handover, has_charges,
+  hose_at, issue, lengths, mixed_return, owed, pump_at, refusal, test_keys, traced,
+  with_empty_books,
 }
-import ./scene { adjusted, admin, refusal, test_keys, traced }
 
 with scenarios
 with Keys, keys.KeyChecks = test_keys()

@@ -4,10 +4,9 @@ import keys
 import random
 import time
 import server/scenarios { Reply }
-import ./july { alder, amend, birch, enter, handover, issue }
 import ./scene {
-  add_fire, add_item, admin, ask_for, correct_meter, pump, read_meter, refusal, service, set_clock,
-  set_status, test_keys, with_server,
+  add_fire, add_item, admin, alder, amend, ask_for, birch, correct_meter, enter, handover, issue,
+  pump, read_meter, refusal, service, set_clock, set_status, test_keys, with_server,
 }
 
 with scenarios

@@ -1,7 +1,7 @@
 // Who may call what. Each module's own scenes are beside it.
 import tasks
 import server/scenarios { TestClient, anonymous }
-import ./scene { add_account, admin, test_keys, with_server }
+import ./scene { add_account, admin, enter, gear_return, issue, test_keys, with_server }
 
 with scenarios
 with Keys, KeyChecks = test_keys()
@@ -142,7 +142,7 @@ test "both roles can read everything, and a stranger nothing" {
   with_server(() => {
     (olga, walt) = (add_account("olga", "supply_officer"), add_account("walt", "warehouse"))
     gear = scene.pump(scene.add_pump(scene.add_item("Mark 3", "pump"), "P-1"), 0)
-    _ = (scene.issue(scene.add_fire("Alder"), 1, gear), scene.send_back(2, [(1, copy gear)]))
+    enter([issue(scene.add_fire("Alder"), "2027-02-01", gear), gear_return(1, "2027-02-02", gear)])
     expect walt.post("/piles/1/grade", `{}`).int_at("graded_by") == 3
     for path in reads {
       expect anonymous().get(path).status() == 401

@@ -2,8 +2,10 @@
 import json
 import keys
 import server/scenarios { Reply }
-import ./july { alder, amend, birch, cedar, enter, gear_return, handover, issue, lengths, pump_at }
-import ./scene { add_account, admin, correct_meter, read_meter, refusal, service, test_keys }
+import ./scene {
+  add_account, admin, alder, amend, birch, cedar, correct_meter, enter, gear_return, handover,
+  issue, lengths, pump_at, read_meter, refusal, service, test_keys,
+}
 import ./values { Hours, PositiveHours }
 
 with scenarios
@@ -12,7 +14,7 @@ with Keys, keys.KeyChecks = test_keys()
 // The calls are made just before 20:00 UTC. Birch is winding down, and Cedar needs a pump for 8
 // hours.
 fn on_july_31(play: fn()) {
-  july.with_empty_books(() => {
+  scene.with_empty_books(() => {
     scene.set_clock("2026-07-31T19:59:00Z")
     _ = scene.set_status(birch, "winding_down")
     _ = scene.ask_for(cedar, 2, `{"quantity":1,"pump_hours":8}`)
@@ -40,14 +42,14 @@ test "a correction can't be dated before the latest one, and the refusal says wh
   on_july_31(() => {
     enter([issue(birch, "2026-07-01", pump_at(90))])
     _ = correct_meter(1, 0, "2026-07-06", -90)
-    before = july.all_rows()
+    before = scene.all_rows()
     for refused in [correct_meter(1, 85, "2026-06-30", 85), service(1, 85, "2026-06-30")] {
       expect refused.status() == 409 and refusal(refused) == "409 before_correction"
       expect refused.contains("2026-07-06") and refused.contains("what the present meter shows")
       expect refused.contains("less the hours run since the service as serviced_at")
     }
 
-    expect shown() == "0 on 2026-07-06, 10 left" and july.all_rows() == before
+    expect shown() == "0 on 2026-07-06, 10 left" and scene.all_rows() == before
     expect correct_meter(1, 0, "2026-07-06", -5).int_at("hours_left") == 95
     _ = read_meter(1, 105, "2026-07-31")
     expect shown() == "105 on 2026-07-31, -10 left" and outlook() == "unplaced"
@@ -106,7 +108,7 @@ test "amending a return doesn't undo a new meter that was fitted that day" {
   on_july_31(() => {
     enter([issue(alder, "2026-07-01", "{lengths(40)},{pump_at(0)}")])
     enter([gear_return(alder, "2026-07-11", "{lengths(39)},{pump_at(90)}")])
-    july.grade_pile(2, `{}`)
+    scene.grade_pile(2, `{}`)
     _ = (service(1, 90, "2026-07-11"), correct_meter(1, 0, "2026-07-11", 0))
     recounted = gear_return(alder, "2026-07-11", "{lengths(40)},{pump_at(90)}").replacing(2)
     expect amend([], [recounted]).status() == 201 and shown() == "0 on 2026-07-11, 100 left"

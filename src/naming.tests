@@ -4,11 +4,10 @@ import keys
 import tasks
 import server/scenarios { Reply }
 import server/test_db
-import ./july {
-  alder, amend, birch, cedar, enter, gear_return, grade_pile, handover, issue, lengths,
-  mixed_return, owed, pump_at, with_empty_books,
+import ./scene {
+  add_account, adjusted, admin, alder, amend, birch, cedar, enter, gear_return, grade_pile,
+  handover, issue, lengths, mixed_return, owed, pump_at, refusal, test_keys, with_empty_books,
 }
-import ./scene { add_account, adjusted, admin, refusal, test_keys }
 
 with scenarios
 with Keys, keys.KeyChecks = test_keys()
@@ -203,8 +202,8 @@ test "no change of movements leaves a fire charged for gear that it no longer he
   with_empty_books(() => {
     return_alders_hose()
     grade_pile(1, grade_of([found(each("cleaning", "repair", "loss"), 4, 400, alder)]))
-    (route, before) = (each("late", "withdrawn", "amended"), july.all_rows())
-    expect refusal(take_alder_out(route)) == "409 not_at_fire" and july.all_rows() == before
+    (route, before) = (each("late", "withdrawn", "amended"), scene.all_rows())
+    expect refusal(take_alder_out(route)) == "409 not_at_fire" and scene.all_rows() == before
 
     expect admin().delete("/piles/1/grade").status() == 204
     expect take_alder_out(route).status() < 300 and owed() == ["0.00", "0.00", "0.00"]
@@ -238,7 +237,7 @@ test "only an amendment's end result has to suit the named fire" {
       handover(cedar, birch, "2026-07-03", lengths(10)),
     ]
     expect amend([2], by_cedar).status() == 201
-    expect owed() == ["400.00", "0.00", "0.00"] and not july.has_charges(cedar)
+    expect owed() == ["400.00", "0.00", "0.00"] and not scene.has_charges(cedar)
   })
 }
 
@@ -269,6 +268,6 @@ test "of a grade and a late paper that rules it out, sent at once, just one is t
     })
 
     expect statuses.sorted() == [201, 409]
-    expect july.has_charges(alder) == (statuses[grade_at] == 201)
+    expect scene.has_charges(alder) == (statuses[grade_at] == 201)
   })
 }

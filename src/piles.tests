@@ -1,8 +1,8 @@
 import keys
 import server/scenarios
 import ./scene {
-  add_fire, add_item, add_pump, admin, gear_at, hand_over, hose, issue, pump, refusal, send_back,
-  test_keys, traced, with_server,
+  add_fire, add_item, add_pump, admin, enter, gear_at, handover, hose, issue, mixed_return, pump,
+  refusal, test_keys, traced, with_server,
 }
 
 with scenarios
@@ -12,12 +12,16 @@ test "hose is followed through each fire, and what arrived first leaves first" {
   with_server(() => {
     (alder, birch, cedar) = (add_fire("Alder"), add_fire("Birch"), add_fire("Cedar"))
     item = add_item("Hose", "hose")
-    _ = issue(alder, 1, hose(item, 30))
-    _ = issue(birch, 6, hose(item, 10))  // It's recorded before the handover, but arrived later.
-    _ = hand_over(alder, birch, 5, hose(item, 20))
-    _ = hand_over(birch, cedar, 8, hose(item, 25))
+    enter([issue(alder, "2027-02-01", hose(item, 30))])
 
-    returned = send_back(8, [(cedar, hose(item, 25)), (alder, hose(item, 10))])
+    // It's recorded before the handover, but arrived later.
+    enter([issue(birch, "2027-02-06", hose(item, 10))])
+    enter([
+      handover(alder, birch, "2027-02-05", hose(item, 20)),
+      handover(birch, cedar, "2027-02-08", hose(item, 25)),
+    ])
+
+    returned = mixed_return("2027-02-08", [(cedar, hose(item, 25)), (alder, hose(item, 10))]).send()
     expect traced(returned.int_at("lines.0.pile_id"))
       == ["20: 1 for 4, 2 for 3, 3 for 1", "5: 2 for 2, 3 for 1", "10: 1 for 7"]
     expect gear_at(alder) == "[]" and gear_at(birch) == `[{"item_id":1,"quantity":5}]`
@@ -33,9 +37,9 @@ test "a mixed return makes a pile of each kind of hose, and of each pump" {
       (birch, "{hose(thin, 5)},{pump(add_pump(model, "P-2"), 0)}"),
       (birch, hose(wide, 6)),
     ]
-    for (fire_id, gear) in loads { _ = issue(fire_id, 1, gear) }
+    for (fire_id, gear) in loads { enter([issue(fire_id, "2027-02-01", gear)]) }
 
-    expect send_back(3, loads).status() == 201
+    enter([mixed_return("2027-02-03", loads)])
     listed = json.decode<List<Pile>>(admin().get("/piles").json_at("items"))
     expect listed.map(pile => pile.quantity) == [9, 1, 1, 6]
     expect traced(2) == ["1: 1 for 2"] and traced(4) == ["6: 2 for 2"]
@@ -45,9 +49,11 @@ test "a mixed return makes a pile of each kind of hose, and of each pump" {
 test "a return that lists the same gear twice is refused whole" {
   with_server(() => {
     (alder, item) = (add_fire("Alder"), add_item("Hose", "hose"))
-    _ = issue(alder, 1, hose(item, 10))
-    expect refusal(send_back(2, [(alder, hose(item, 6)), (alder, hose(item, 6))])) == "409 not_held"
-    expect refusal(send_back(2, [])) == "400 no_gear"
+    enter([issue(alder, "2027-02-01", hose(item, 10))])
+    expect refusal(
+      mixed_return("2027-02-02", [(alder, hose(item, 6)), (alder, hose(item, 6))]).send()
+    ) == "409 not_held"
+    expect refusal(mixed_return("2027-02-02", []).send()) == "400 no_gear"
     expect gear_at(alder) == `[{"item_id":1,"quantity":10}]`
   })
 }

@@ -1,7 +1,7 @@
 import keys
 import server/scenarios
 import ./scene {
-  add_fire, add_item, add_pump, admin, ask_for, hand_over, hose, issue, pump, read_meter,
+  add_fire, add_item, add_pump, admin, ask_for, enter, handover, hose, issue, pump, read_meter,
   set_status, test_keys, with_server,
 }
 
@@ -13,13 +13,13 @@ fn proposed(part: Str) -> Text { admin().get("/proposals").json_at(part) }
 test "hose is proposed from a fire that's winding down, until the other has enough" {
   with_server(() => {
     (alder, birch, item) = (add_fire("Alder"), add_fire("Birch"), add_item("Hose", "hose"))
-    _ = (issue(alder, 1, hose(item, 50)), issue(birch, 1, hose(item, 10)))
+    enter([issue(alder, "2027-02-01", hose(item, 50)), issue(birch, "2027-02-01", hose(item, 10))])
     _ = (ask_for(alder, item, `{"quantity":99}`), ask_for(birch, item, `{"quantity":40}`))
     expect proposed("hose") == "[]"
 
     _ = set_status(alder, "winding_down")
     expect proposed("hose") == `[{"from_fire_id":1,"to_fire_id":2,"item_id":1,"quantity":30}]`
-    _ = hand_over(alder, birch, 29, hose(item, 35))
+    enter([handover(alder, birch, "2027-03-01", hose(item, 35))])
     expect proposed("hose") == "[]"
   })
 }
@@ -35,9 +35,13 @@ test "each kind of hose counts by itself, and scarce hose goes to the fire that 
     (alder, birch) = (add_fire("Alder"), add_fire("Birch"))
     (cedar, dogwood) = (add_fire("Cedar"), add_fire("Dogwood"))
     (thin, wide) = (add_item("Thin", "hose"), add_item("Wide", "hose"))
-    _ = (issue(alder, 1, hose(thin, 20)), issue(alder, 1, hose(wide, 7)))
-    _ = (issue(birch, 1, hose(thin, 15)), issue(cedar, 1, hose(wide, 90)))
-    _ = issue(dogwood, 1, hose(wide, 1))
+    enter([
+      issue(alder, "2027-02-01", hose(thin, 20)),
+      issue(alder, "2027-02-01", hose(wide, 7)),
+      issue(birch, "2027-02-01", hose(thin, 15)),
+      issue(cedar, "2027-02-01", hose(wide, 90)),
+      issue(dogwood, "2027-02-01", hose(wide, 1)),
+    ])
     _ = (ask_for(dogwood, thin, `{"quantity":40}`), ask_for(dogwood, wide, `{"quantity":4}`))
     _ = (ask_for(cedar, thin, `{"quantity":30}`), ask_for(birch, wide, `{"quantity":5}`))
     _ = (set_status(birch, "winding_down"), set_status(alder, "winding_down"))
@@ -71,7 +75,7 @@ test "in a mixed fleet, each pump is judged by its own meter and offered for its
       (small, dogwood, 500),  // It's due, but it still counts toward its fire's need.
     ]
     for at, (model, fire_id, hours) in fleet {
-      expect issue(fire_id, 29, pump(add_pump(model, "P-{at + 1}"), hours)).status() == 201
+      enter([issue(fire_id, "2027-03-01", pump(add_pump(model, "P-{at + 1}"), hours))])
     }
 
     _ = ask_for(cedar, large, `{"quantity":2,"pump_hours":1}`)
@@ -90,7 +94,8 @@ test "in a mixed fleet, each pump is judged by its own meter and offered for its
 fn offer_pump() -> Int {
   (alder, birch, model) = (add_fire("Alder"), add_fire("Birch"), add_item("Mark 3", "pump"))
   id = add_pump(model, "P-1")
-  _ = (issue(alder, 1, pump(id, 0)), ask_for(birch, model, `{"quantity":1,"pump_hours":100}`))
+  enter([issue(alder, "2027-02-01", pump(id, 0))])
+  _ = ask_for(birch, model, `{"quantity":1,"pump_hours":100}`)
   expect proposed("pumps") == "[]"
   _ = set_status(alder, "winding_down")
   id
@@ -110,7 +115,7 @@ test "a pump is proposed only while it can finish the job, and never when it's d
 
     _ = admin().post("/pumps/{id}/services", `{"meter_hours":500,"on":"2027-03-01"}`)
     expect proposed("pumps.0.sure_hours_left") == "476" and proposed("unplaced_pumps") == "[]"
-    _ = hand_over(1, 2, 29, pump(id, 500))
+    enter([handover(1, 2, "2027-03-01", pump(id, 500))])
     expect proposed("pumps") == "[]"
   })
 }

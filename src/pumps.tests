@@ -2,7 +2,9 @@ import json
 import keys
 import time
 import server/scenarios
-import ./scene { add_item, add_pump, admin, read_meter, refusal, test_keys, with_server }
+import ./scene {
+  add_item, add_pump, admin, enter, issue, read_meter, refusal, test_keys, with_server,
+}
 
 with scenarios
 with Keys, keys.KeyChecks = test_keys()
@@ -103,7 +105,7 @@ test "a pump that's registered on an evening in Hawaii can be issued that evenin
     (alder, model) = (scene.add_fire("Alder"), add_item("Mark 3", "pump"))
     used = `{"item_id":1,"serial":"P-1","service_interval":500,"meter_hours":499}`
     expect admin().post("/pumps", used).int_at("item_id") == model
-    expect scene.issue(alder, 28, scene.pump(1, 500)).status() == 201
+    enter([issue(alder, "2027-02-28", scene.pump(1, 500))])
     expect admin().get("/pumps/1").json_at("is_due") == "true"
   })
 }

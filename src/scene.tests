@@ -1,5 +1,6 @@
-// Helpers for the tests that run the real server, on an empty database and a simulated clock that
-// starts on 2027-03-01.
+// Helpers for the scenes, which are the tests that run the real server. Each starts on an empty
+// database, with a simulated clock that shows 09:00 UTC on 2027-03-01. A date is always written
+// out, as in "2026-07-01".
 import json
 import keys { FakeKeys }
 import time
@@ -10,6 +11,8 @@ import ./database
 import ./main
 import ./sharing { Chain }
 
+// ## The server
+
 const admin_token: Str = "the admin's token for tests"
 
 // The test database accepts any client, so its password is empty.
@@ -19,10 +22,28 @@ pub fn test_keys() -> FakeKeys {
 
 pub fn with_server(scene: fn()) { test_db.run(main.main, database.Migrations.steps, scene) }
 
+pub const alder = 1
+pub const birch = 2
+pub const cedar = 3
+
+// Nothing has moved yet, but the three fires are there, item 1 is hose, and item 2 is a model of
+// pump. Pump 1 has a 100-hour interval, and is registered on June 1 at 0 hours.
+pub fn with_empty_books(play: fn()) {
+  with_server(() => {
+    for name in ["Alder", "Birch", "Cedar"] { _ = add_fire(name) }
+    _ = (add_item("Hose", "hose"), add_item("Mark 3", "pump"))
+    new = `{"item_id":2,"serial":"P-1","service_interval":100,"meter_hours":0,"on":"2026-06-01"}`
+    expect admin().post("/pumps", new).status() == 201
+    play()
+  })
+}
+
 pub fn set_clock(to: Str) {
   moment = time.parse(to) else panic("that isn't a moment")
   scenarios.move_clock(moment - Clock.now())
 }
+
+// ## Callers
 
 fn with_token(name: Str, token: Str) -> TestClient {
   as_user(name).with_header("authorization", "Bearer {token}")
@@ -42,6 +63,8 @@ pub fn add_account(name: Str, role: Str) -> TestClient {
 // Returns a refusal's status and code, as in "409 code_taken".
 pub fn refusal(reply: Reply) -> Text { "{reply.status()} {reply.text_at("code")}" }
 
+// ## Fires and items
+
 pub fn add_fire(name: Str) -> Int {
   admin().post("/fires", json.object().put("code", name).put("name", name).finish()).int_at("id")
 }
@@ -49,6 +72,16 @@ pub fn add_fire(name: Str) -> Int {
 pub fn add_item(name: Str, kind: Str) -> Int {
   admin().post("/items", json.object().put("name", name).put("kind", kind).finish()).int_at("id")
 }
+
+pub fn set_status(fire_id: Int, status: Str) -> Reply {
+  admin().put("/fires/{fire_id}/status", json.object().put("status", status).finish())
+}
+
+pub fn ask_for(fire_id: Int, item_id: Int, need: Str) -> Reply {
+  admin().put("/fires/{fire_id}/needs/{item_id}", need)
+}
+
+// ## Pumps
 
 // A new pump, which needs a service after every 500 hours. Its meter is read on March 1.
 pub fn add_pump(item_id: Int, serial: Str) -> Int {
@@ -71,7 +104,13 @@ pub fn correct_meter(pump_id: Int, hours: Int, on: Str, serviced_at: Int) -> Rep
   admin().put("/pumps/{pump_id}/meter", body.finish())
 }
 
-// These two return a member of a movement's JSON.
+// ## Movements
+
+// A movement that hasn't been sent yet. `send` returns the reply to one, `enter` expects several to
+// be taken, and `amend` lists them in an amendment. `fields` are the members of its JSON.
+pub data Paper { kind: Text, fields: Text }
+
+// These give a paper's `gear`. To list both hose and a pump, join them with a comma.
 pub fn hose(item_id: Int, quantity: Int) -> Text {
   `"hose":[` + json.object().put("item_id", item_id).put("quantity", quantity).finish() + "]"
 }
@@ -80,52 +119,71 @@ pub fn pump(pump_id: Int, hours: Int) -> Text {
   `"pumps":[` + json.object().put("pump_id", pump_id).put("meter_hours", hours).finish() + "]"
 }
 
-// The days of movements count from February 1, so a scene starts on day 29.
-pub fn date_of(day: Int) -> Text {
-  if day == 29 { "2027-03-01" } else { "2027-02-{day.zero_pad(2)}" }
+// The hose and the pump of `with_empty_books`.
+pub fn lengths(quantity: Int) -> Text { hose(1, quantity) }
+pub fn pump_at(hours: Int) -> Text { pump(1, hours) }
+
+pub fn issue(to: Int, on: Str, gear: Str) -> Paper {
+  Paper { kind: "issue", fields: `"to_fire_id":` + "{to}," + `"on":` + "{json.quote(on)},{gear}" }
 }
 
-pub fn issue(to: Int, day: Int, gear: Str) -> Reply {
-  admin().post(
-    "/issues",
-    """
-      \{"to_fire_id":{to},"on":"{date_of(day)}",{gear}}
-      """,
-  )
+pub fn handover(from: Int, to: Int, on: Str, gear: Str) -> Paper {
+  Paper { kind: "handover", fields: `"from_fire_id":` + "{from},{issue(to, on, gear).fields}" }
 }
 
-pub fn hand_over(from: Int, to: Int, day: Int, gear: Str) -> Reply {
-  admin().post(
-    "/handovers",
-    """
-      \{"from_fire_id":{from},"to_fire_id":{to},"on":"{date_of(day)}",{gear}}
-      """,
-  )
+pub fn mixed_return(on: Str, loads: [(Int, Text)]) -> Paper {
+  listed = loads.map(((from, gear)) => `{"from_fire_id":` + "{from},{gear}}").join(",")
+  Paper { kind: "return", fields: `"on":` + json.quote(on) + `,"loads":[` + listed + "]" }
 }
 
-pub fn send_back(day: Int, loads: [(Int, Text)]) -> Reply {
-  listed = loads.map(((fire_id, gear)) => `{"from_fire_id":` + "{fire_id},{gear}}").join(",")
-  admin().post(
-    "/returns",
-    """
-      \{"on":"{date_of(day)}","loads":[{listed}]}
-      """,
-  )
+pub fn gear_return(from: Int, on: Str, gear: Str) -> Paper { mixed_return(on, [(from, copy gear)]) }
+
+pub fn Paper.body(self) -> Text { "\{{@fields}}" }
+pub fn Paper.send(self) -> Reply { admin().post("/{@kind}s", @body()) }
+
+pub fn Paper.replacing(self, id: Int) -> Paper {
+  Paper { ..self, fields: `"id":` + "{id},{@fields}" }
 }
 
-pub fn gear_at(fire_id: Int) -> Text { admin().get("/fires/{fire_id}/gear").body }
+pub fn amendment(withdraw: [Int], record: [Paper]) -> Text {
+  listed = record.map(paper => `{"kind":` + "{json.quote(paper.kind)},{paper.fields}}").join(",")
+  `{"withdraw":` + json.encode(withdraw) + `,"record":[` + listed + "]}"
+}
+
+pub fn amend(withdraw: [Int], record: [Paper]) -> Reply {
+  admin().post("/amendments", amendment(withdraw, record))
+}
+
+pub fn enter(papers: [Paper]) {
+  for paper in papers { expect paper.send().status() == 201 }
+}
+
+// ## Grades
 
 // Grades the first pile of a return.
 pub fn grade(returned: Reply, findings: Str) -> Reply {
   admin().post("/piles/{returned.int_at("lines.0.pile_id")}/grade", findings)
 }
 
-pub fn set_status(fire_id: Int, status: Str) -> Reply {
-  admin().put("/fires/{fire_id}/status", json.object().put("status", status).finish())
+pub fn grade_pile(id: Int, findings: Str) {
+  expect admin().post("/piles/{id}/grade", findings).status() == 201
 }
 
-pub fn ask_for(fire_id: Int, item_id: Int, need: Str) -> Reply {
-  admin().put("/fires/{fire_id}/needs/{item_id}", need)
+// ## Reading the books
+
+pub fn gear_at(fire_id: Int) -> Text { admin().get("/fires/{fire_id}/gear").body }
+
+pub fn hose_at(fire_id: Int) -> Int { admin().get("/fires/{fire_id}/gear").int_at("0.quantity") }
+
+// What Alder, Birch and Cedar owe, which has to add up to the recorded costs.
+pub fn owed() -> List<Text> {
+  totals = admin().get("/totals")
+  expect totals.json_at("charged") == totals.json_at("recorded")
+  [alder, birch, cedar].map(id => admin().get("/fires/{id}/statement").json_at("total"))
+}
+
+pub fn has_charges(fire_id: Int) -> Bool {
+  admin().get("/fires/{fire_id}/charges").int_at("items.size") > 0
 }
 
 // The first page of a fire's adjustments, each as in "loss: 3.00 to 0.00".
@@ -142,4 +200,17 @@ pub fn traced(pile_id: Int) -> List<Text> {
   json.decode<List<Chain>>(admin().get("/piles/{pile_id}").json_at("chains")).map(chain => {
     "{chain.quantity}: " + chain.stays.map(stay => "{stay.fire_id} for {stay.days}").join(", ")
   })
+}
+
+pub fn all_rows() -> List<List<List<Text?>>> {
+  [
+    test_db.rows("select * from movement order by id"),
+    test_db.rows("select * from line order by movement_id, number"),
+    test_db.rows("select * from lot order by id"),
+    test_db.rows("select * from pile order by id"),
+    test_db.rows("select * from pump order by id"),
+    test_db.rows("select * from reading order by id"),
+    test_db.rows("select * from charge order by cost_id, fire_id"),
+    test_db.rows("select * from adjustment order by id"),
+  ]
 }

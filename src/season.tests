@@ -5,8 +5,8 @@ import random
 import time
 import server/scenarios { Reply }
 import ./scene {
-  add_fire, add_item, add_pump, admin, ask_for, date_of, set_status, gear_at, hand_over, hose,
-  issue, pump, refusal, send_back, test_keys, with_server,
+  add_fire, add_item, add_pump, admin, amend, ask_for, gear_at, handover, hose, issue, mixed_return,
+  pump, refusal, set_status, test_keys, with_server,
 }
 import ./matching { HoseProposal, PumpProposal }
 import ./sharing { Chain, Charge }
@@ -333,14 +333,16 @@ fn Season.some_return(edit self, day: Int) -> Paper {
   Paper { id: unsaved, day, to: none, loads: copy loads[..] }
 }
 
-fn Paper.sent_alone(self) -> Reply {
-  to = @to else return send_back(@day, @loads.map(((from, line)) => (from else 0, line.listed())))
+// The days count from February 1, so a scene starts on day 29.
+fn date_of(day: Int) -> Text {
+  if day == 29 { "2027-03-01" } else { "2027-02-{day.zero_pad(2)}" }
+}
+
+fn Paper.written(self) -> scene.Paper {
+  on = date_of(@day)
+  to = @to else return mixed_return(on, @loads.map(((from, line)) => (from else 0, line.listed())))
   (from, line) = @loads[0]
-  if from is some(id) {
-    hand_over(id, to, @day, line.listed())
-  } else {
-    issue(to, @day, line.listed())
-  }
+  if from is some(id) { handover(id, to, on, line.listed()) } else { issue(to, on, line.listed()) }
 }
 
 data Returned is Json { item_id: Int, pump_id: Int?, pile_id: Int? }
@@ -365,7 +367,7 @@ fn Season.lack_in(edit self, papers: [Paper], new_issues: [(Int, Int?)], reply: 
 }
 
 fn Season.record(edit self, paper: Paper) {
-  reply = paper.sent_alone()
+  reply = paper.written().send()
   papers = @papers + [paper]
   refused = @lack_in(papers, [(unsaved, paper.loads[0].1.pump_id)], reply) else @name_in(papers)
   if not @ended(paper.kind(), reply, refused) { return }
@@ -374,20 +376,8 @@ fn Season.record(edit self, paper: Paper) {
   @follow_again()
 }
 
-fn Paper.as_listed(self) -> Text {
-  var fields: List<Text> = [`"kind":` + json.quote(@kind()), `"on":` + json.quote(date_of(@day))]
-  if @id < unsaved { fields.push(`"id":` + "{@id}") }
-  loads = @loads.map(((from, line)) => {
-    if from is some(id) { `"from_fire_id":` + "{id},{line.listed()}" } else { line.listed() }
-  })
-
-  if @to is some(to) {
-    fields.push(`"to_fire_id":` + "{to},{loads[0]}")
-  } else {
-    fields.push(`"loads":[{` + loads.join("},\{") + "}]")
-  }
-
-  "\{{fields.join(",")}}"
+fn Paper.as_listed(self) -> scene.Paper {
+  if @id < unsaved { @written().replacing(@id) } else { @written() }
 }
 
 fn Paper.count_of(self, item_id: Int, pump_id: Int?) -> Int {
@@ -462,9 +452,7 @@ fn Season.amend(edit self, day: Int) {
     }
   }
 
-  record = listed.map(paper => paper.as_listed()).join(",")
-  reply = admin()
-    .post("/amendments", `{"withdraw":` + json.encode(withdrawn) + `,"record":[` + record + "]}")
+  reply = amend(withdrawn, listed.map(paper => paper.as_listed()))
   gone = withdrawn + listed.map(paper => paper.id)
   backward: Str? = if @gauges_after(gone, listed) is none { "409 meter_backward" } else { none }
   refused: Str? = if @upsets_a_grade(kept + listed) {

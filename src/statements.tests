@@ -3,7 +3,8 @@ import random
 import server/scenarios
 import server/test_db
 import ./scene {
-  add_fire, add_item, admin, grade, hand_over, hose, issue, send_back, test_keys, with_server,
+  add_fire, add_item, admin, enter, gear_return, grade, handover, hose, issue, mixed_return,
+  test_keys, with_server,
 }
 
 with scenarios
@@ -11,9 +12,18 @@ with Keys, keys.KeyChecks = test_keys()
 
 fn charge_two_fires() {
   (alder, birch, item) = (add_fire("Alder"), add_fire("Birch"), add_item("Hose", "hose"))
-  _ = (issue(alder, 1, hose(item, 20)), hand_over(alder, birch, 2, hose(item, 10)))
-  _ = grade(send_back(5, [(birch, hose(item, 10))]), `{"loss":{"quantity":1,"cost":100}}`)
-  _ = grade(send_back(5, [(alder, hose(item, 10))]), `{"cleaning":{"quantity":9,"cost":7.5}}`)
+  enter([
+    issue(alder, "2027-02-01", hose(item, 20)),
+    handover(alder, birch, "2027-02-02", hose(item, 10)),
+  ])
+  _ = grade(
+    gear_return(birch, "2027-02-05", hose(item, 10)).send(),
+    `{"loss":{"quantity":1,"cost":100}}`,
+  )
+  _ = grade(
+    gear_return(alder, "2027-02-05", hose(item, 10)).send(),
+    `{"cleaning":{"quantity":9,"cost":7.5}}`,
+  )
 }
 
 test "a fire's statement adds up its charges" {
@@ -67,11 +77,12 @@ test "over a random season, each fire pays for the days that the model gives it"
     var field = List<Length>(), owed = Map<Int, Int>()
     for turn in 0..54 {
       (day, count, fire_id) = (1 + turn / 2, 1 + rng.below(9), 1 + rng.below(3))
+      on = "2027-02-{day.zero_pad(2)}"
       other = 1 + (fire_id + rng.below(2)) % 3
       held = field.count(each => each.fire_id == fire_id)
       if held < count {
-        expect hand_over(fire_id, other, day, hose(item, count)).status() == 409
-        expect issue(fire_id, day, hose(item, 12)).status() == 201
+        expect handover(fire_id, other, on, hose(item, count)).send().status() == 409
+        enter([issue(fire_id, on, hose(item, 12))])
         field.grow_by(12, Length { fire_id, arrived_on: day })
       } else if rng.below(2) == 0 and field.any(each => each.fire_id == other) {
         pile =
@@ -82,10 +93,10 @@ test "over a random season, each fire pays for the days that the model gives it"
 
         // Cleaning costs a dollar for each day of use, so nothing is rounded.
         dollars = pile.sum(length => length.days_by_fire.values().sum())
-        returned = send_back(day, [(fire_id, hose(item, count)), (other, hose(item, 1))])
+        returned = mixed_return(on, [(fire_id, hose(item, count)), (other, hose(item, 1))]).send()
         expect grade(returned, `{"cleaning":{"quantity":1,"cost":` + "{dollars}}}").status() == 201
       } else {
-        expect hand_over(fire_id, other, day, hose(item, count)).status() == 201
+        enter([handover(fire_id, other, on, hose(item, count))])
         for length in remove_oldest(edit field, fire_id, count, day) {
           field.push(Length { ..length, fire_id: other, arrived_on: day })
         }

@@ -2,11 +2,10 @@ import keys
 import tasks
 import server/scenarios
 import server/test_db
-import ./july {
-  alder, birch, enter, gear_return, grade_pile, handover, hose_at, issue, lengths, owed,
-  with_empty_books,
+import ./scene {
+  add_account, admin, alder, birch, enter, gear_at, gear_return, grade_pile, handover, hose_at,
+  issue, lengths, owed, test_keys, with_empty_books,
 }
-import ./scene { add_account, admin, gear_at, test_keys }
 
 with scenarios
 with Keys, keys.KeyChecks = test_keys()

@@ -2,8 +2,10 @@
 import keys
 import random
 import server/scenarios
-import ./july { Paper, amend, gear_return, handover, issue, mixed_return, with_empty_books }
-import ./scene { add_item, admin, hose, test_keys, traced }
+import ./scene {
+  Paper, add_item, admin, amend, gear_return, handover, hose, issue, mixed_return, test_keys,
+  traced, with_empty_books,
+}
 
 with scenarios
 with Keys, keys.KeyChecks = test_keys()
@@ -61,7 +63,7 @@ fn type_season(days: [List<Paper>], order: [Int]) -> List<List<Text>> {
     for at, (day, paper) in waiting {
       if paper.kind != "return" { continue }
       id = reply.int_at("movements.{at}.lines.0.pile_id")
-      july.grade_pile(id, findings(reply.int_at("movements.{at}.lines.0.from_fire_id")))
+      scene.grade_pile(id, findings(reply.int_at("movements.{at}.lines.0.from_fire_id")))
       piles[day].push(id)
     }
 

@@ -6,7 +6,7 @@ import server/scenarios
 import server/test_db
 import ./database
 import ./main
-import ./scene { admin, test_keys }
+import ./scene { admin, amend, enter, gear_return, handover, hose, issue, test_keys }
 
 with scenarios
 with Keys, keys.KeyChecks = test_keys()
@@ -53,15 +53,13 @@ test "the first change after the upgrade puts the older entries in order, whatev
   with_old_books(() => {
     expect test_db.rows("select fire_id, item_id, since from disorder")
       == [["2", "1", "2027-02-11"]]
-    expect scene.hand_over(1, 2, 20, scene.hose(2, 1)).status() == 409 and scene.adjusted(2) == []
+    expect handover(1, 2, "2027-02-20", hose(2, 1)).send().status() == 409
+      and scene.adjusted(2) == []
 
-    same = `{"record":[{"kind":"issue","id":2,"to_fire_id":2,"on":"2027-02-09",`
-      + scene.hose(1, 40)
-      + "}]}"
     changed = if each(false, true) {
-      admin().post("/amendments", same)
+      amend([], [issue(2, "2027-02-09", hose(1, 40)).replacing(2)])
     } else {
-      scene.issue(1, 20, scene.hose(2, 1))
+      issue(1, "2027-02-20", hose(2, 1)).send()
     }
 
     expect changed.status() == 201
@@ -90,10 +88,10 @@ test "a grade that only fits the older order has to be withdrawn before the firs
   test_db.run(main.main, database.Migrations.steps[..old_steps], inserts: [from_cedar], () => {
     at_cedar = `{"loss":{"quantity":1,"cost":9,"at_fire_id":3}}`
     expect admin().post("/piles/1/grade", at_cedar).status() == 201
-    refused = scene.issue(1, 20, scene.hose(2, 1))
+    refused = issue(1, "2027-02-20", hose(2, 1)).send()
     expect scene.refusal(refused) == "409 not_at_fire" and refused.contains("Pile 1's loss")
     expect admin().delete("/piles/1/grade").status() == 204
-    expect scene.issue(1, 20, scene.hose(2, 1)).status() == 201
+    enter([issue(1, "2027-02-20", hose(2, 1))])
   })
 }
 
@@ -119,7 +117,7 @@ test "a reading from before the upgrade stays when its movement goes, but a late
   test_db.run(main.main, steps, inserts: [handed_over_at_400], () => {
     before = admin().get("/pumps/1")
     expect before.int_at("meter_hours") == 400
-    expect scene.send_back(9, [(2, scene.pump(1, 450))]).status() == 201
+    enter([gear_return(2, "2027-02-09", scene.pump(1, 450))])
     for id in [3, 2] {
       expect admin().delete("/movements/{id}").status() == 204
       expect admin().get("/pumps/1").body == before.body
