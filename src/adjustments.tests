@@ -1,27 +1,17 @@
 import keys
 import server/scenarios
 import ./scene {
-  add_account, add_fire, add_item, adjusted, admin, enter, gear_return, grade, handover, hose,
-  issue, refusal, test_keys, with_server,
+  add_account, adjusted, admin, enter_grade, refusal, return_passed_hose, test_keys, with_server,
 }
 
 with scenarios
 with Keys, keys.KeyChecks = test_keys()
 
-// Pile 1 is ten lengths, which fire 1 had for a day and fire 2 for two.
-fn return_passed_hose() -> scenarios.Reply {
-  (alder, birch, item) = (add_fire("Alder"), add_fire("Birch"), add_item("Hose", "hose"))
-  enter([
-    issue(alder, "2027-02-01", hose(item, 10)),
-    handover(alder, birch, "2027-02-02", hose(item, 10)),
-  ])
-  gear_return(birch, "2027-02-04", hose(item, 10)).send()
-}
-
 test "a withdrawn grade is listed for good, but a new one isn't, and nor is a charge of nothing" {
   with_server(() => {
     findings = `{"cleaning":{"quantity":1,"cost":30},"repair":{"quantity":1,"cost":0.01}}`
-    expect grade(return_passed_hose(), findings).status() == 201
+    return_passed_hose()
+    enter_grade(1, findings)
     expect adjusted(1) == [] and adjusted(2) == []
 
     expect add_account("walt", "warehouse").delete("/piles/1/grade").status() == 204
@@ -39,9 +29,9 @@ test "a withdrawn grade is listed for good, but a new one isn't, and nor is a ch
 
 test "adjustments are listed oldest first, 100 at a time" {
   with_server(() => {
-    returned = return_passed_hose()
+    return_passed_hose()
     for dollars in 1..=101 {
-      _ = grade(returned, `{"repair":{"quantity":1,"cost":` + "{3 * dollars}}}")
+      enter_grade(1, `{"repair":{"quantity":1,"cost":` + "{3 * dollars}}}")
       expect admin().delete("/piles/1/grade").status() == 204
     }
 

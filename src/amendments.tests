@@ -1,9 +1,9 @@
 import keys
 import server/scenarios
 import ./scene {
-  add_account, adjusted, admin, alder, all_rows, amend, amendment, birch, cedar, enter, gear_return,
-  grade_pile, handover, hose_at, issue, lengths, owed, pump_at, refusal, test_keys, traced,
-  with_empty_books,
+  add_account, adjusted, admin, alder, all_rows, amend, amendment, birch, cedar, enter, enter_grade,
+  gear_at, gear_return, grade, handover, hose_at, issue, lengths, owed, pump_at, refusal, test_keys,
+  traced, with_empty_books,
 }
 
 with scenarios
@@ -16,8 +16,8 @@ test "a return that was booked to the wrong fire is put right in one change" {
   with_empty_books(() => {
     (olga, walt) = (add_account("olga", "supply_officer"), add_account("walt", "warehouse"))
     enter([issue(alder, "2026-07-01", both(40, 0)), gear_return(alder, "2026-07-11", both(40, 50))])
-    grade_pile(2, `{"repair":{"quantity":1,"cost":450.00}}`)
-    grade_pile(1, `{"cleaning":{"quantity":40,"cost":200.00}}`)
+    enter_grade(2, `{"repair":{"quantity":1,"cost":450.00}}`)
+    enter_grade(1, `{"cleaning":{"quantity":40,"cost":200.00}}`)
     enter([issue(cedar, "2026-07-16", pump_at(50))])
     (passed, before) = (handover(alder, birch, "2026-07-03", both(40, 10)), all_rows())
     expect refusal(passed.send()) == "409 not_held"
@@ -49,12 +49,12 @@ test "a pump's forgotten trip can be added, but no issue can come after its loss
     )
     expect trip.status() == 201 and pump_is_at() == cedar
     (pile, loss) = (trip.int_at("movements.1.lines.0.pile_id"), `{"loss":{"quantity":1,"cost":9}}`)
-    expect refusal(admin().post("/piles/{pile}/grade", loss)) == "409 moved_again"
-    grade_pile(pile, `{"repair":{"quantity":1,"cost":70.00}}`)
+    expect refusal(grade(pile, loss)) == "409 moved_again"
+    enter_grade(pile, `{"repair":{"quantity":1,"cost":70.00}}`)
     expect owed() == ["70.00", "0.00", "0.00"]
 
     lost = gear_return(cedar, "2026-07-20", pump_at(50)).send()
-    expect scene.grade(lost, loss).status() == 201
+    enter_grade(lost.int_at("lines.0.pile_id"), loss)
     before = all_rows()
     moved = [
       issue(cedar, "2026-06-10", pump_at(50)).replacing(1),
@@ -73,7 +73,7 @@ fn pass_and_clean() {
     handover(alder, birch, "2026-07-03", lengths(40)),
     gear_return(birch, "2026-07-11", lengths(40)),
   ])
-  grade_pile(1, `{"cleaning":{"quantity":40,"cost":200.00}}`)
+  enter_grade(1, `{"cleaning":{"quantity":40,"cost":200.00}}`)
 }
 
 fn pass_on(on: Str) -> scene.Paper { handover(alder, birch, on, lengths(40)).replacing(2) }
@@ -128,7 +128,7 @@ test "a replaced return keeps the piles that it still lists, and those with no g
     expect admin().get("/pumps/1").int_at("meter_hours") == 0
 
     expect amend([2, 1], []).body == `{"movements":[]}`
-    expect admin().get("/piles").int_at("items.size") == 0 and scene.gear_at(alder) == "[]"
+    expect admin().get("/piles").int_at("items.size") == 0 and gear_at(alder) == "[]"
   })
 }
 
@@ -153,7 +153,7 @@ test "new movements get ids as they're listed, but their meters are read by date
     expect [0, 1, 2].map(at => amended.int_at("movements.{at}.id")) == [1, 2, 3]
     expect admin().get("/pumps/1").int_at("meter_hours") == 40
 
-    grade_pile(1, `{}`)
+    enter_grade(1, `{}`)
     backward = [
       gear_return(birch, "2026-07-19", pump_at(60)),
       handover(alder, birch, "2026-07-15", pump_at(45)),

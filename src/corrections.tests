@@ -2,8 +2,8 @@ import keys
 import tasks
 import server/scenarios { Reply }
 import ./scene {
-  add_fire, add_item, add_pump, admin, enter, gear_at, gear_return, grade, handover, hose, issue,
-  pump, refusal, test_keys, with_server,
+  add_fire, add_item, add_pump, admin, enter, enter_grade, gear_at, gear_return, grade, handover,
+  hose, issue, pump, refusal, test_keys, with_server,
 }
 
 with scenarios
@@ -16,7 +16,8 @@ test "entries are taken back from the last to the first" {
     enter([issue(alder, "2027-02-01", gear)])
     issued = gear_at(alder)
     enter([handover(alder, birch, "2027-02-02", gear)])
-    _ = grade(gear_return(birch, "2027-02-03", gear).send(), `{"loss":{"quantity":1,"cost":100}}`)
+    enter([gear_return(birch, "2027-02-03", gear)])
+    enter_grade(1, `{"loss":{"quantity":1,"cost":100}}`)
     expect refusal(admin().delete("/movements/2")) == "409 moved_again"
     expect refusal(admin().delete("/movements/3")) == "409 already_graded"
 
@@ -34,9 +35,9 @@ test "a pump that was graded as lost by mistake can go out again" {
   with_server(() => {
     (alder, gear) = (add_fire("Alder"), pump(add_pump(add_item("Mark 3", "pump"), "P-1"), 0))
     enter([issue(alder, "2027-02-01", gear)])
-    returned = gear_return(alder, "2027-02-02", gear).send()
-    _ = (grade(returned, `{"loss":{"quantity":1,"cost":4200}}`), admin().delete("/piles/1/grade"))
-    expect grade(returned, `{"repair":{"quantity":1,"cost":42}}`).status() == 201
+    enter([gear_return(alder, "2027-02-02", gear)])
+    _ = (grade(1, `{"loss":{"quantity":1,"cost":4200}}`), admin().delete("/piles/1/grade"))
+    enter_grade(1, `{"repair":{"quantity":1,"cost":42}}`)
     enter([issue(alder, "2027-02-03", gear)])
     expect total() == "42.00"
   })
@@ -51,8 +52,6 @@ fn total() -> Text {
 
 fn whereabouts() -> Text { admin().get("/pumps/1/whereabouts").body }
 
-fn regrade(findings: Str) -> Reply { admin().post("/piles/1/grade", findings) }
-
 const repair: Str = `{"repair":{"quantity":1,"cost":450.00}}`
 const loss: Str = `{"cleaning":{"quantity":1,"cost":20}, "loss":{"quantity":1,"cost":4200}}`
 
@@ -62,10 +61,8 @@ fn return_with_mistyped_repair() {
   (alder, birch, _) = (add_fire("Alder"), add_fire("Birch"), add_fire("Cedar"))
   gear = pump(add_pump(add_item("Mark 3", "pump"), "P-1"), 0)
   enter([issue(alder, "2027-02-01", gear), handover(alder, birch, "2027-02-03", gear)])
-  _ = grade(
-    gear_return(birch, "2027-02-11", gear).send(),
-    `{"repair":{"quantity":1,"cost":4500.00}}`,
-  )
+  enter([gear_return(birch, "2027-02-11", gear)])
+  enter_grade(1, `{"repair":{"quantity":1,"cost":4500.00}}`)
   expect total() == "4500.00"
 }
 
@@ -82,9 +79,9 @@ test "a pump's grade can be put right after it has gone out again, but not to a 
     at_cedar = `{"place":"fire","fire_id":3,"since":"2027-02-16"}`
     expect admin().get("/piles?is_graded=false").int_at("items.0.id") == 1
     expect whereabouts() == at_cedar
-    expect refusal(regrade(loss)) == "409 moved_again" and total() == "0.00"
+    expect refusal(grade(1, loss)) == "409 moved_again" and total() == "0.00"
 
-    expect regrade(repair).status() == 201 and total() == "450.00"
+    expect grade(1, repair).status() == 201 and total() == "450.00"
     owed = [1, 2, 3].map(id => admin().get("/fires/{id}/statement").json_at("total"))
     expect owed == ["90.00", "360.00", "0.00"] and whereabouts() == at_cedar
     expect refusal(issue(1, "2027-02-17", pump(1, 0)).send()) == "409 not_in_warehouse"
@@ -94,11 +91,12 @@ test "a pump's grade can be put right after it has gone out again, but not to a 
 test "an earlier pile that has no grade doesn't keep a pump in" {
   with_server(() => {
     reissue_and_withdraw_grade()
-    expect grade(gear_return(3, "2027-02-20", pump(1, 0)).send(), `{}`).status() == 201
+    enter([gear_return(3, "2027-02-20", pump(1, 0))])
+    enter_grade(2, `{}`)
     expect admin().get("/pumps/1/whereabouts").text_at("place") == "warehouse"
-    expect refusal(regrade(loss)) == "409 moved_again"
+    expect refusal(grade(1, loss)) == "409 moved_again"
     enter([issue(1, "2027-02-21", pump(1, 0))])
-    expect refusal(regrade(loss)) == "409 moved_again" and total() == "0.00"
+    expect refusal(grade(1, loss)) == "409 moved_again" and total() == "0.00"
   })
 }
 
@@ -117,7 +115,7 @@ test "once the later issue is withdrawn, the pump waits for its grade, which may
     reissue_and_withdraw_grade()
     expect admin().delete("/movements/4").status() == 204
     expect refusal(issue(3, "2027-02-16", pump(1, 0)).send()) == "409 not_in_warehouse"
-    expect regrade(loss).status() == 201 and total() == "4220.00"
+    expect grade(1, loss).status() == 201 and total() == "4220.00"
     expect admin().get("/pumps/1/whereabouts").text_at("place") == "lost"
   })
 }
@@ -133,7 +131,7 @@ test "a pump that's issued while it's regraded as lost ends up as one or the oth
       }
 
       expect admin().delete("/piles/1/grade").status() == 204
-      regrade(loss).status()
+      grade(1, loss).status()
     })
 
     ended = (admin().get("/pumps/1/whereabouts").text_at("place"), total())
@@ -146,10 +144,10 @@ test "a return that's graded and withdrawn at once ends up as one or the other" 
   with_server(() => {
     (alder, gear) = (add_fire("Alder"), hose(add_item("Hose", "hose"), 10))
     enter([issue(alder, "2027-02-01", gear)])
-    returned = gear_return(alder, "2027-02-02", gear).send()
+    enter([gear_return(alder, "2027-02-02", gear)])
     statuses = tasks.map_index(2, at => {
       if at == 1 { return admin().delete("/movements/2").status() }
-      grade(returned, `{"loss":{"quantity":1,"cost":5}}`).status()
+      grade(1, `{"loss":{"quantity":1,"cost":5}}`).status()
     })
 
     total = admin().get("/totals").json_at("charged.total")

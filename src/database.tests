@@ -4,8 +4,8 @@ import sql
 import server/scenarios
 import server/test_db
 import ./scene {
-  add_fire, add_item, add_pump, enter, gear_return, grade_pile, handover, hose, issue, mixed_return,
-  pump, test_keys, with_server,
+  add_account, add_fire, add_item, add_pump, admin, enter, enter_grade, gear_return, handover, hose,
+  issue, mixed_return, pump, test_keys, with_server,
 }
 
 with scenarios
@@ -154,7 +154,7 @@ test "no fire is charged for more of a loss than it held" {
     expect save_cost("loss", 3, [(1, 65), (3, 35)]) == "charged_fires_held_gear"
     expect save_cost("loss", 3, [(1, 68), (3, 32)]) == "charged_fires_held_gear"
     expect save_cost("loss", 3, [(1, 66), (3, 34)]) == "saved"
-    expect scene.admin().delete("/piles/1/grade").status() == 204
+    expect admin().delete("/piles/1/grade").status() == 204
     expect save_cost("repair", 3, [(3, 100)]) == "saved"
   })
 }
@@ -211,7 +211,7 @@ test "a named fire pays alone, for gear that it held, and its name stays" {
 test "a graded pile stays, with its quantity, even if it has no costs" {
   with_server(() => {
     stock_a_fire()
-    expect scene.admin().post("/piles/1/grade", `{}`).status() == 201
+    enter_grade(1, `{}`)
     expect outcome([
       "update lot set held = 5 where id = 1",
       """
@@ -265,7 +265,7 @@ test "a charge doesn't go without an adjustment, which then stays as it is" {
     return_mixed_pile()
     expect save_cost("repair", 2, [(3, 100)]) == "saved"
     expect outcome(["delete from cost"]) == "removed_charge_is_shown"
-    expect scene.admin().delete("/piles/1/grade").status() == 204
+    expect admin().delete("/piles/1/grade").status() == 204
     expect outcome(["update adjustment set before = 2"]) == "adjustment_is_final"
     expect outcome(["delete from adjustment"]) == "adjustment_stays"
   })
@@ -275,7 +275,7 @@ test "a pump that has been reissued can't be charged as lost earlier" {
   with_server(() => {
     (alder, gear) = (add_fire("Alder"), pump(add_pump(add_item("Mark 3", "pump"), "P-1"), 0))
     enter([issue(alder, "2027-02-01", gear), gear_return(alder, "2027-02-02", gear)])
-    grade_pile(1, `{}`)
+    enter_grade(1, `{}`)
     enter([issue(alder, "2027-02-03", gear)])
     expect save_cost("loss", 1, [(alder, 100)]) == "lost_pump_was_not_reissued"
     expect save_cost("repair", 1, [(alder, 100)]) == "saved"
@@ -284,7 +284,7 @@ test "a pump that has been reissued can't be charged as lost earlier" {
 
 test "no token can be stored for the first admin" {
   with_server(() => {
-    _ = scene.add_account("ada", "admin")
+    _ = add_account("ada", "admin")
     expect outcome(["update account set token_hash = 'x' where id = 1"]) == "a value is invalid"
     expect outcome(["update account set token_hash = 'x' where id = 2"]) == "saved"
   })

@@ -4,7 +4,7 @@ import server/scenarios
 import server/test_db
 import ./scene {
   add_fire, add_item, add_pump, admin, enter, gear_return, grade, handover, hose, issue,
-  mixed_return, pump, refusal, test_keys, with_server,
+  mixed_return, pump, refusal, return_passed_hose, test_keys, with_server,
 }
 
 with scenarios
@@ -15,16 +15,6 @@ fn charged(graded: scenarios.Reply, at: Int) -> Text {
   charges.map(charge => "{charge.fire_id}: {charge.amount}").join(", ")
 }
 
-// Ten lengths, which fire 1 had for a day and fire 2 for two.
-fn return_passed_hose() -> scenarios.Reply {
-  (alder, birch, item) = (add_fire("Alder"), add_fire("Birch"), add_item("Hose", "hose"))
-  enter([
-    issue(alder, "2027-02-01", hose(item, 10)),
-    handover(alder, birch, "2027-02-02", hose(item, 10)),
-  ])
-  gear_return(birch, "2027-02-04", hose(item, 10)).send()
-}
-
 const every_finding: Str = """
   \{"cleaning":\{"quantity":10,"cost":100.00},"repair":\{"quantity":1,"cost":0.01},
   "loss":\{"quantity":2,"cost":300}}
@@ -32,9 +22,9 @@ const every_finding: Str = """
 
 test "each cost is shared along the chain, and not left with the first fire" {
   with_server(() => {
-    returned = return_passed_hose()
+    return_passed_hose()
     expect admin().get("/piles?is_graded=false").int_at("items.size") == 1
-    graded = grade(returned, every_finding)
+    graded = grade(1, every_finding)
     expect charged(graded, 0) == "1: 33.33, 2: 66.67"
     expect charged(graded, 1) == "1: 0.00, 2: 0.01"
     expect charged(graded, 2) == "1: 100.00, 2: 200.00"
@@ -54,8 +44,8 @@ test "a fire isn't charged for hose that moved on before its own arrived" {
       issue(birch, "2027-02-02", ten),
       handover(birch, cedar, "2027-02-05", ten),
     ])
-    graded =
-      grade(gear_return(cedar, "2027-02-12", ten).send(), `{"loss":{"quantity":5,"cost":500}}`)
+    enter([gear_return(cedar, "2027-02-12", ten)])
+    graded = grade(1, `{"loss":{"quantity":5,"cost":500}}`)
     expect charged(graded, 0) == "2: 150.00, 3: 350.00"
   })
 }
@@ -71,7 +61,8 @@ test "in a mixed return, a fire pays for no more lost hose than it had of that k
     ])
     loads = [(alder, hose(thin, 2)), (birch, hose(thin, 40)), (cedar, hose(wide, 9))]
     findings = `{"cleaning":{"quantity":22,"cost":80},"loss":{"quantity":20,"cost":2000}}`
-    graded = grade(mixed_return("2027-02-21", loads).send(), findings)
+    enter([mixed_return("2027-02-21", loads)])
+    graded = grade(1, findings)
     expect charged(graded, 0) == "1: 40.00, 2: 40.00"
     expect charged(graded, 1) == "1: 200.00, 2: 1800.00"
   })
@@ -81,10 +72,9 @@ test "the same finding is limited by what a fire held as a loss, but not as clea
   with_server(() => {
     (alder, birch, item) = (add_fire("Alder"), add_fire("Birch"), add_item("Hose", "hose"))
     enter([issue(alder, "2027-02-01", hose(item, 2)), issue(birch, "2027-02-20", hose(item, 40))])
-    returned = mixed_return("2027-02-21", [(alder, hose(item, 2)), (birch, hose(item, 40))]).send()
+    enter([mixed_return("2027-02-21", [(alder, hose(item, 2)), (birch, hose(item, 40))])])
     found = `{"quantity":20,"cost":2000}`
-    graded =
-      grade(returned, `{"cleaning":` + found + `,"repair":` + found + `,"loss":` + found + "}")
+    graded = grade(1, `{"cleaning":` + found + `,"repair":` + found + `,"loss":` + found + "}")
     expect charged(graded, 0) == "1: 1000.00, 2: 1000.00"
     expect charged(graded, 1) == "1: 1000.00, 2: 1000.00"
     expect charged(graded, 2) == "1: 200.00, 2: 1800.00"
@@ -96,14 +86,14 @@ test "a pump starts a new chain each time it's issued, until it's lost" {
     (alder, birch) = (add_fire("Alder"), add_fire("Birch"))
     gear = pump(add_pump(add_item("Mark 3", "pump"), "P-1"), 0)
     enter([issue(alder, "2027-02-01", gear)])
-    returned = gear_return(alder, "2027-02-05", gear).send()
+    enter([gear_return(alder, "2027-02-05", gear)])
     expect refusal(issue(birch, "2027-02-06", gear).send()) == "409 not_in_warehouse"
-    expect grade(returned, `{}`).json_at("costs") == "[]"
+    expect grade(1, `{}`).json_at("costs") == "[]"
     expect refusal(issue(birch, "2027-02-04", gear).send()) == "409 not_in_warehouse"
     enter([issue(birch, "2027-02-05", gear)])
 
-    graded =
-      grade(gear_return(birch, "2027-02-09", gear).send(), `{"loss":{"quantity":1,"cost":4200}}`)
+    enter([gear_return(birch, "2027-02-09", gear)])
+    graded = grade(2, `{"loss":{"quantity":1,"cost":4200}}`)
     expect charged(graded, 0) == "2: 4200.00"
     expect admin().get("/pumps/1/whereabouts").text_at("place") == "lost"
     expect refusal(issue(alder, "2027-02-10", gear).send()) == "409 not_in_warehouse"
@@ -112,11 +102,11 @@ test "a pump starts a new chain each time it's issued, until it's lost" {
 
 test "an impossible finding is refused, and the pile stays ungraded" {
   with_server(() => {
-    returned = return_passed_hose()
+    return_passed_hose()
     too_many = `{"cleaning":{"quantity":1,"cost":1},"loss":{"quantity":11,"cost":1}}`
-    expect refusal(grade(returned, too_many)) == "400 more_than_returned"
-    expect grade(returned, `{"repair":{"quantity":1,"cost":-1}}`).status() == 400
-    expect grade(returned, `{"repair":{"quantity":1,"cost":0.005}}`).status() == 400
+    expect refusal(grade(1, too_many)) == "400 more_than_returned"
+    expect grade(1, `{"repair":{"quantity":1,"cost":-1}}`).status() == 400
+    expect grade(1, `{"repair":{"quantity":1,"cost":0.005}}`).status() == 400
     expect admin().get("/piles/1/grade").status() == 404
     expect test_db.rows("select id from cost").is_empty()
   })
@@ -124,9 +114,9 @@ test "an impossible finding is refused, and the pile stays ungraded" {
 
 test "when two people grade a pile at once, it's charged once" {
   with_server(() => {
-    returned = return_passed_hose()
+    return_passed_hose()
     findings = [`{"repair":{"quantity":1,"cost":9}}`, `{"loss":{"quantity":1,"cost":90}}`]
-    statuses = tasks.map_index(2, at => grade(returned, findings[at]).status())
+    statuses = tasks.map_index(2, at => grade(1, findings[at]).status())
     expect statuses.sorted() == [201, 409]
     expect test_db.rows("select id from cost").size == 1
   })
@@ -135,10 +125,10 @@ test "when two people grade a pile at once, it's charged once" {
 test "whatever fails during a grade, it's saved whole or not at all" {
   set_time_limit(5m)
   with_server(() => {
-    returned = return_passed_hose()
+    return_passed_hose()
     findings = `{"repair":{"quantity":1,"cost":9}}`
-    _ = simulate(() => grade(returned, findings))
-    _ = grade(returned, findings)
+    _ = simulate(() => grade(1, findings))
+    _ = grade(1, findings)
     saved = admin().get("/piles/1/grade")
     expect saved.int_at("costs.size") == 1 and charged(saved, 0) == "1: 3.00, 2: 6.00"
   })
@@ -152,10 +142,8 @@ test "two fires with the same days share a loss evenly, even if each length was 
       issue(alder, "2027-02-01", `"hose":[` + lines + "]"),
       handover(alder, birch, "2027-02-05", hose(item, 200)),
     ])
-    graded = grade(
-      gear_return(birch, "2027-02-09", hose(item, 200)).send(),
-      `{"loss":{"quantity":1,"cost":62}}`,
-    )
+    enter([gear_return(birch, "2027-02-09", hose(item, 200))])
+    graded = grade(1, `{"loss":{"quantity":1,"cost":62}}`)
     expect charged(graded, 0) == "1: 31.00, 2: 31.00"
   })
 }

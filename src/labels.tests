@@ -7,7 +7,7 @@ import server/scenarios { Reply }
 import server/test_db
 import ./database
 import ./main
-import ./scene { add_item, admin, issue, pump, refusal, test_keys, with_server }
+import ./scene { add_item, admin, issue, pump, refusal, set_status, test_keys, with_server }
 
 with scenarios
 with Keys, keys.KeyChecks = test_keys()
@@ -106,7 +106,7 @@ test "twins and blanks that were already saved still work, and can't get another
       }
 
       expect refusal(Field.serial.add("P-1", 2)) == "409 serial_taken"
-      expect scene.set_status(2, "winding_down").text_at("code") == "p-1 "
+      expect set_status(2, "winding_down").text_at("code") == "p-1 "
     },
   )
 }

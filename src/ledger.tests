@@ -3,7 +3,7 @@ import keys
 import tasks
 import server/scenarios
 import ./scene {
-  adjusted, admin, alder, birch, cedar, enter, gear_return, grade_pile, handover, has_charges,
+  adjusted, admin, alder, birch, cedar, enter, enter_grade, gear_return, handover, has_charges,
   hose_at, issue, lengths, mixed_return, owed, pump_at, refusal, test_keys, traced,
   with_empty_books,
 }
@@ -18,7 +18,7 @@ fn bill_birch() {
     issue(birch, "2026-07-09", lengths(40)),
     gear_return(birch, "2026-07-11", lengths(40)),
   ])
-  grade_pile(1, `{"cleaning":{"quantity":40,"cost":200.00},"loss":{"quantity":2,"cost":300.00}}`)
+  enter_grade(1, `{"cleaning":{"quantity":40,"cost":200.00},"loss":{"quantity":2,"cost":300.00}}`)
   expect owed() == ["0.00", "500.00", "0.00"]
 }
 
@@ -59,7 +59,7 @@ test "a late paper is refused if it, or any later movement, would lack its hose"
       issue(alder, "2026-07-21", lengths(40)),
       gear_return(alder, "2026-07-28", lengths(40)),
     ])
-    grade_pile(1, `{"repair":{"quantity":1,"cost":270.00}}`)
+    enter_grade(1, `{"repair":{"quantity":1,"cost":270.00}}`)
     too_many = handover(alder, birch, "2026-07-11", lengths(41)).send()
     expect refusal(too_many) == "409 not_held" and too_many.contains("handover of 2026-07-11")
 
@@ -78,7 +78,7 @@ fn lose_hose_at_birch() {
     handover(alder, birch, "2026-07-05", lengths(10)),
   ])
   enter([issue(birch, "2026-07-07", lengths(10)), gear_return(birch, "2026-07-11", lengths(10))])
-  grade_pile(1, `{"loss":{"quantity":10,"cost":1000.00}}`)
+  enter_grade(1, `{"loss":{"quantity":10,"cost":1000.00}}`)
   expect owed() == ["400.00", "600.00", "0.00"]
 }
 
@@ -128,7 +128,7 @@ test "late papers and a grade that are entered at once end as they would one by 
     _ = tasks.map_index(4, at => {
       if at != first { scenarios.wait(1ms * at) }
       match at {
-        0 => grade_pile(1, `{"cleaning":{"quantity":40,"cost":200.00}}`)
+        0 => enter_grade(1, `{"cleaning":{"quantity":40,"cost":200.00}}`)
         1 => enter([late[0]])
         2 => enter([late[1], handover(cedar, birch, "2026-07-02", lengths(10))])
         else => enter([issue(birch, "2026-07-12", lengths(5))])

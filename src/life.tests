@@ -6,7 +6,8 @@ import time
 import server/scenarios { Reply }
 import ./scene {
   add_fire, add_item, admin, alder, amend, ask_for, birch, correct_meter, enter, handover, issue,
-  pump, read_meter, refusal, service, set_clock, set_status, test_keys, with_server,
+  outlook, proposed, pump, read_meter, refusal, service, set_clock, set_status, test_keys,
+  with_server,
 }
 
 with scenarios
@@ -27,8 +28,6 @@ fn register(serial: Str, hours: Int, on: Str, serviced_at: Int = 0) -> Int {
 }
 
 fn hours_left(id: Int) -> Int { admin().get("/pumps/{id}").int_at("hours_left") }
-
-fn proposed(part: Str) -> Text { admin().get("/proposals").json_at(part) }
 
 // ## Late services
 
@@ -120,14 +119,6 @@ fn offer_pump_on_july_10() {
 fn read_at(hours: Int, on: Str, at: Str) -> Reply {
   body = json.object().put("meter_hours", hours).put("on", on).put("at", at).finish()
   admin().post("/pumps/1/readings", body)
-}
-
-fn outlook() -> Text {
-  if proposed("pumps") == "[]" {
-    return "unplaced with {proposed("unplaced_pumps.0.sure_hours_left")}"
-  }
-
-  "proposed with {proposed("pumps.0.sure_hours_left")}"
 }
 
 test "unread hours count from a reading's time, unless it's a lower one or has been corrected" {

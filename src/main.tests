@@ -1,7 +1,10 @@
 // Who may call what. Each module's own scenes are beside it.
 import tasks
 import server/scenarios { TestClient, anonymous }
-import ./scene { add_account, admin, enter, gear_return, issue, test_keys, with_server }
+import ./scene {
+  add_account, add_fire, add_item, add_pump, admin, enter, gear_return, issue, new_token_for, pump,
+  test_keys, with_server,
+}
 
 with scenarios
 with Keys, KeyChecks = test_keys()
@@ -40,7 +43,7 @@ test "accounts are listed by id, 100 at a time" {
       _ = admin().post("/accounts", `{"name":"Walt","role":"warehouse"}`)
     }
 
-    _ = scene.new_token_for("walt", 2)  // This moves its row to the end of the table.
+    _ = new_token_for("walt", 2)  // This moves its row to the end of the table.
     first = admin().get("/accounts")
     expect first.int_at("items.size") == 100
     for at in 0..100 { expect first.int_at("items.{at}.id") == at + 1 }
@@ -133,7 +136,7 @@ test "a retry is still safe after the token has been replaced" {
   with_server(() => {
     (body, key) = (`{"code":"A","name":"Alder"}`, "idempotency-key")
     first = add_account("olga", "supply_officer").with_header(key, "k").post("/fires", body)
-    again = scene.new_token_for("olga", 2).with_header(key, "k").post("/fires", body)
+    again = new_token_for("olga", 2).with_header(key, "k").post("/fires", body)
     expect again.status() == 201 and again.body == first.body
   })
 }
@@ -141,8 +144,8 @@ test "a retry is still safe after the token has been replaced" {
 test "both roles can read everything, and a stranger nothing" {
   with_server(() => {
     (olga, walt) = (add_account("olga", "supply_officer"), add_account("walt", "warehouse"))
-    gear = scene.pump(scene.add_pump(scene.add_item("Mark 3", "pump"), "P-1"), 0)
-    enter([issue(scene.add_fire("Alder"), "2027-02-01", gear), gear_return(1, "2027-02-02", gear)])
+    gear = pump(add_pump(add_item("Mark 3", "pump"), "P-1"), 0)
+    enter([issue(add_fire("Alder"), "2027-02-01", gear), gear_return(1, "2027-02-02", gear)])
     expect walt.post("/piles/1/grade", `{}`).int_at("graded_by") == 3
     for path in reads {
       expect anonymous().get(path).status() == 401

@@ -3,8 +3,9 @@ import json
 import keys
 import server/scenarios { Reply }
 import ./scene {
-  add_account, admin, alder, amend, birch, cedar, correct_meter, enter, gear_return, handover,
-  issue, lengths, pump_at, read_meter, refusal, service, test_keys,
+  add_account, admin, alder, all_rows, amend, ask_for, birch, cedar, correct_meter, enter,
+  enter_grade, gear_return, handover, issue, lengths, outlook, pump, pump_at, read_meter, refusal,
+  service, set_clock, set_status, test_keys, with_empty_books,
 }
 import ./values { Hours, PositiveHours }
 
@@ -14,10 +15,10 @@ with Keys, keys.KeyChecks = test_keys()
 // The calls are made just before 20:00 UTC. Birch is winding down, and Cedar needs a pump for 8
 // hours.
 fn on_july_31(play: fn()) {
-  scene.with_empty_books(() => {
-    scene.set_clock("2026-07-31T19:59:00Z")
-    _ = scene.set_status(birch, "winding_down")
-    _ = scene.ask_for(cedar, 2, `{"quantity":1,"pump_hours":8}`)
+  with_empty_books(() => {
+    set_clock("2026-07-31T19:59:00Z")
+    _ = set_status(birch, "winding_down")
+    _ = ask_for(cedar, 2, `{"quantity":1,"pump_hours":8}`)
     play()
   })
 }
@@ -29,30 +30,23 @@ fn shown(id: Int = 1) -> Text {
   "{hours} on {found.text_at("read_on")}, {left} left"
 }
 
-// What's proposed for the one pump at Birch.
-fn outlook() -> Text {
-  found = admin().get("/proposals")
-  if found.int_at("unplaced_pumps.size") == 1 { return "unplaced" }
-  "proposed with {found.int_at("pumps.0.sure_hours_left")}"
-}
-
 fn withdraw(id: Int) { expect admin().delete("/movements/{id}").status() == 204 }
 
 test "a correction can't be dated before the latest one, and the refusal says what to send" {
   on_july_31(() => {
     enter([issue(birch, "2026-07-01", pump_at(90))])
     _ = correct_meter(1, 0, "2026-07-06", -90)
-    before = scene.all_rows()
+    before = all_rows()
     for refused in [correct_meter(1, 85, "2026-06-30", 85), service(1, 85, "2026-06-30")] {
       expect refused.status() == 409 and refusal(refused) == "409 before_correction"
       expect refused.contains("2026-07-06") and refused.contains("what the present meter shows")
       expect refused.contains("less the hours run since the service as serviced_at")
     }
 
-    expect shown() == "0 on 2026-07-06, 10 left" and scene.all_rows() == before
+    expect shown() == "0 on 2026-07-06, 10 left" and all_rows() == before
     expect correct_meter(1, 0, "2026-07-06", -5).int_at("hours_left") == 95
     _ = read_meter(1, 105, "2026-07-31")
-    expect shown() == "105 on 2026-07-31, -10 left" and outlook() == "unplaced"
+    expect shown() == "105 on 2026-07-31, -10 left" and outlook() == "unplaced with -44"
   })
 }
 
@@ -60,7 +54,7 @@ test "a correction can put a mistyped interval right" {
   on_july_31(() => {
     new = `{"item_id":2,"serial":"P-2","service_interval":1000,"meter_hours":0,"on":"2026-06-01"}`
     id = admin().post("/pumps", new).int_at("id")
-    enter([issue(birch, "2026-07-01", scene.pump(id, 0))])
+    enter([issue(birch, "2026-07-01", pump(id, 0))])
     _ = (service(id, 95, "2026-07-10"), read_meter(id, 215, "2026-07-20"))
     expect outlook() == "proposed with 582"
 
@@ -75,7 +69,7 @@ test "a correction can put a mistyped interval right" {
     for body in [mended, plain, mended.replace("100", "null")] {
       expect walt.put(path, body).status() == 200
       expect admin().get("/pumps/{id}").int_at("service_interval") == 100
-      expect shown(id) == "215 on 2026-07-20, -20 left" and outlook() == "unplaced"
+      expect shown(id) == "215 on 2026-07-20, -20 left" and outlook() == "unplaced with -318"
     }
 
     expect service(id, 215, "2026-07-21").int_at("hours_left") == 100
@@ -108,7 +102,7 @@ test "amending a return doesn't undo a new meter that was fitted that day" {
   on_july_31(() => {
     enter([issue(alder, "2026-07-01", "{lengths(40)},{pump_at(0)}")])
     enter([gear_return(alder, "2026-07-11", "{lengths(39)},{pump_at(90)}")])
-    scene.grade_pile(2, `{}`)
+    enter_grade(2, `{}`)
     _ = (service(1, 90, "2026-07-11"), correct_meter(1, 0, "2026-07-11", 0))
     recounted = gear_return(alder, "2026-07-11", "{lengths(40)},{pump_at(90)}").replacing(2)
     expect amend([], [recounted]).status() == 201 and shown() == "0 on 2026-07-11, 100 left"
@@ -143,7 +137,7 @@ test "a reading's mistyped day goes when its movement is amended" {
 
     expect amend([], [handover(alder, birch, "2026-07-03", pump_at(10)).replacing(2)]).status()
       == 201
-    expect shown() == "10 on 2026-07-03, 90 left" and outlook() == "unplaced"
+    expect shown() == "10 on 2026-07-03, 90 left" and outlook() == "unplaced with -616"
     expect read_meter(1, 105, "2026-07-27").status() == 200
     expect shown() == "105 on 2026-07-27, -5 left"
     expect refused.contains("10 hours") and refused.contains("2026-07-31")

@@ -5,8 +5,9 @@ import tasks
 import server/scenarios { Reply }
 import server/test_db
 import ./scene {
-  add_account, adjusted, admin, alder, amend, birch, cedar, enter, gear_return, grade_pile,
-  handover, issue, lengths, mixed_return, owed, pump_at, refusal, test_keys, with_empty_books,
+  add_account, adjusted, admin, alder, all_rows, amend, birch, cedar, enter, enter_grade,
+  gear_return, grade, handover, has_charges, issue, lengths, mixed_return, owed, pump_at, refusal,
+  test_keys, with_empty_books,
 }
 
 with scenarios
@@ -20,7 +21,7 @@ fn found(kind: Str, quantity: Int, dollars: Int, at: Int? = none) -> Text {
 }
 
 fn grade_of(findings: [Text]) -> Text { "\{{findings.join(",")}}" }
-fn try_grade(findings: [Text]) -> Reply { admin().post("/piles/1/grade", grade_of(findings)) }
+fn try_grade(findings: [Text]) -> Reply { grade(1, grade_of(findings)) }
 fn saved_grade() -> Reply { admin().get("/piles/1/grade") }
 fn charges_of(fire_id: Int) -> Text { admin().get("/fires/{fire_id}/charges").json_at("items") }
 
@@ -62,7 +63,7 @@ test "a cost that names a fire is charged to it alone, and says so" {
 test "the name outlasts an amendment, and goes when the grade is withdrawn" {
   with_empty_books(() => {
     pass_late_in_july()
-    grade_pile(1, grade_of(ten_burned(birch)))
+    enter_grade(1, grade_of(ten_burned(birch)))
     expect amend([], [handover(alder, birch, "2026-07-17", lengths(40)).replacing(2)]).status()
       == 201
     expect saved_grade().json_at("costs.0.charges")
@@ -89,7 +90,7 @@ test "a pump's repair can name any fire that it passed through" {
       handover(birch, cedar, "2026-07-06", pump_at(20)),
       gear_return(cedar, "2026-07-11", pump_at(50)),
     ])
-    grade_pile(1, grade_of([found("repair", 1, 450, alder), found("cleaning", 1, 50)]))
+    enter_grade(1, grade_of([found("repair", 1, 450, alder), found("cleaning", 1, 50)]))
     expect owed() == ["460.00", "15.00", "25.00"]
     expect admin().get("/pumps/1/whereabouts").text_at("place") == "warehouse"
   })
@@ -127,7 +128,7 @@ test "an id has to be a fire's, and only the warehouse can name one" {
 
     for id in [`"Birch"`, `"2"`, "2.5", "true"] {
       body = grade_of(ten_burned(999)).replace("999", id)
-      expect admin().post("/piles/1/grade", body).status() == 400
+      expect grade(1, body).status() == 400
     }
 
     findings = grade_of(ten_burned(birch))
@@ -140,7 +141,7 @@ test "an id has to be a fire's, and only the warehouse can name one" {
 test "a null names no fire" {
   with_empty_books(() => {
     pass_late_in_july()
-    grade_pile(1, `{"loss":{"quantity":10,"cost":1500,"at_fire_id":null}}`)
+    enter_grade(1, `{"loss":{"quantity":10,"cost":1500,"at_fire_id":null}}`)
     expect owed() == ["1406.25", "93.75", "0.00"] and not saved_grade().contains("at_fire_id")
   })
 }
@@ -168,7 +169,7 @@ test "a fire can't have lost more than it held, but any cleaning or repair can b
     expect refusal(refused) == "409 not_at_fire"
     expect refused.contains("Pile 1's loss names fire 1, which would have held 20 of that pile.")
     expect_ungraded()
-    grade_pile(1, grade_of(others + [found("loss", 20, 300, alder)]))
+    enter_grade(1, grade_of(others + [found("loss", 20, 300, alder)]))
     expect owed() == ["590.00", "0.00", "0.00"]
   })
 }
@@ -201,9 +202,9 @@ fn return_alders_hose() {
 test "no change of movements leaves a fire charged for gear that it no longer held" {
   with_empty_books(() => {
     return_alders_hose()
-    grade_pile(1, grade_of([found(each("cleaning", "repair", "loss"), 4, 400, alder)]))
-    (route, before) = (each("late", "withdrawn", "amended"), scene.all_rows())
-    expect refusal(take_alder_out(route)) == "409 not_at_fire" and scene.all_rows() == before
+    enter_grade(1, grade_of([found(each("cleaning", "repair", "loss"), 4, 400, alder)]))
+    (route, before) = (each("late", "withdrawn", "amended"), all_rows())
+    expect refusal(take_alder_out(route)) == "409 not_at_fire" and all_rows() == before
 
     expect admin().delete("/piles/1/grade").status() == 204
     expect take_alder_out(route).status() < 300 and owed() == ["0.00", "0.00", "0.00"]
@@ -221,7 +222,7 @@ fn take_alder_out(route: Str) -> Reply {
 test "a late paper may leave a fire with just as many as it lost, and no fewer" {
   with_empty_books(() => {
     return_alders_hose()
-    grade_pile(1, grade_of([found("loss", 4, 400, alder)]))
+    enter_grade(1, grade_of([found("loss", 4, 400, alder)]))
     expect issue(birch, "2026-07-02", lengths(6)).send().status() == 201
     expect refusal(issue(birch, "2026-07-02", lengths(1)).send()) == "409 not_at_fire"
     expect owed() == ["400.00", "0.00", "0.00"] and adjusted(alder) == []
@@ -231,13 +232,13 @@ test "a late paper may leave a fire with just as many as it lost, and no fewer" 
 test "only an amendment's end result has to suit the named fire" {
   with_empty_books(() => {
     return_alders_hose()
-    grade_pile(1, grade_of([found("loss", 10, 400, alder)]))
+    enter_grade(1, grade_of([found("loss", 10, 400, alder)]))
     by_cedar = [
       handover(alder, cedar, "2026-07-02", lengths(10)),
       handover(cedar, birch, "2026-07-03", lengths(10)),
     ]
     expect amend([2], by_cedar).status() == 201
-    expect owed() == ["400.00", "0.00", "0.00"] and not scene.has_charges(cedar)
+    expect owed() == ["400.00", "0.00", "0.00"] and not has_charges(cedar)
   })
 }
 
@@ -245,7 +246,7 @@ test "a pump's loss can't be left with a fire that never had it" {
   with_empty_books(() => {
     enter([issue(alder, "2026-07-01", pump_at(0)), gear_return(alder, "2026-07-11", pump_at(50))])
     expect refusal(try_grade([found("loss", 1, 4200, birch)])) == "409 not_at_fire"
-    grade_pile(1, grade_of([found("loss", 1, 4200, alder)]))
+    enter_grade(1, grade_of([found("loss", 1, 4200, alder)]))
     at_birch = [
       issue(birch, "2026-07-01", pump_at(0)).replacing(1),
       gear_return(birch, "2026-07-11", pump_at(50)).replacing(2),
@@ -268,6 +269,6 @@ test "of a grade and a late paper that rules it out, sent at once, just one is t
     })
 
     expect statuses.sorted() == [201, 409]
-    expect scene.has_charges(alder) == (statuses[grade_at] == 201)
+    expect has_charges(alder) == (statuses[grade_at] == 201)
   })
 }

@@ -1,14 +1,12 @@
 import keys
 import server/scenarios
 import ./scene {
-  add_fire, add_item, add_pump, admin, ask_for, enter, handover, hose, issue, pump, read_meter,
-  set_status, test_keys, with_server,
+  add_fire, add_item, add_pump, admin, ask_for, enter, handover, hose, issue, proposed, pump,
+  read_meter, set_status, test_keys, with_server,
 }
 
 with scenarios
 with Keys, keys.KeyChecks = test_keys()
-
-fn proposed(part: Str) -> Text { admin().get("/proposals").json_at(part) }
 
 test "hose is proposed from a fire that's winding down, until the other has enough" {
   with_server(() => {

@@ -3,7 +3,8 @@ import keys
 import time
 import server/scenarios
 import ./scene {
-  add_item, add_pump, admin, enter, issue, read_meter, refusal, test_keys, with_server,
+  add_fire, add_item, add_pump, admin, enter, issue, pump, read_meter, refusal, test_keys,
+  with_server,
 }
 
 with scenarios
@@ -102,10 +103,10 @@ test "a service or a correction can't be dated before its day has begun somewher
 test "a pump that's registered on an evening in Hawaii can be issued that evening" {
   with_server(() => {
     // It's 09:00 on March 1 in UTC, and 23:00 on February 28 there.
-    (alder, model) = (scene.add_fire("Alder"), add_item("Mark 3", "pump"))
+    (alder, model) = (add_fire("Alder"), add_item("Mark 3", "pump"))
     used = `{"item_id":1,"serial":"P-1","service_interval":500,"meter_hours":499}`
     expect admin().post("/pumps", used).int_at("item_id") == model
-    enter([issue(alder, "2027-02-28", scene.pump(1, 500))])
+    enter([issue(alder, "2027-02-28", pump(1, 500))])
     expect admin().get("/pumps/1").json_at("is_due") == "true"
   })
 }

@@ -160,13 +160,21 @@ pub fn enter(papers: [Paper]) {
 
 // ## Grades
 
-// Grades the first pile of a return.
-pub fn grade(returned: Reply, findings: Str) -> Reply {
-  admin().post("/piles/{returned.int_at("lines.0.pile_id")}/grade", findings)
+pub fn grade(pile_id: Int, findings: Str) -> Reply {
+  admin().post("/piles/{pile_id}/grade", findings)
 }
 
-pub fn grade_pile(id: Int, findings: Str) {
-  expect admin().post("/piles/{id}/grade", findings).status() == 201
+pub fn enter_grade(pile_id: Int, findings: Str) { expect grade(pile_id, findings).status() == 201 }
+
+// On a new server, this leaves pile 1 with ten lengths, which Alder had for a day and Birch for
+// two. Movement 3 is their return.
+pub fn return_passed_hose() {
+  _ = (add_fire("Alder"), add_fire("Birch"), add_item("Hose", "hose"))
+  enter([
+    issue(alder, "2027-02-01", lengths(10)),
+    handover(alder, birch, "2027-02-02", lengths(10)),
+    gear_return(birch, "2027-02-04", lengths(10)),
+  ])
 }
 
 // ## Reading the books
@@ -200,6 +208,19 @@ pub fn traced(pile_id: Int) -> List<Text> {
   json.decode<List<Chain>>(admin().get("/piles/{pile_id}").json_at("chains")).map(chain => {
     "{chain.quantity}: " + chain.stays.map(stay => "{stay.fire_id} for {stay.days}").join(", ")
   })
+}
+
+pub fn proposed(part: Str) -> Text { admin().get("/proposals").json_at(part) }
+
+// What's proposed for the only spare pump, and how many hours it's sure to have left.
+pub fn outlook() -> Text {
+  found = admin().get("/proposals")
+  expect found.int_at("pumps.size") + found.int_at("unplaced_pumps.size") == 1
+  if found.int_at("pumps.size") == 1 {
+    "proposed with {found.int_at("pumps.0.sure_hours_left")}"
+  } else {
+    "unplaced with {found.int_at("unplaced_pumps.0.sure_hours_left")}"
+  }
 }
 
 pub fn all_rows() -> List<List<List<Text?>>> {

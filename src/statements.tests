@@ -3,7 +3,7 @@ import random
 import server/scenarios
 import server/test_db
 import ./scene {
-  add_fire, add_item, admin, enter, gear_return, grade, handover, hose, issue, mixed_return,
+  add_fire, add_item, admin, enter, enter_grade, gear_return, handover, hose, issue, mixed_return,
   test_keys, with_server,
 }
 
@@ -16,14 +16,10 @@ fn charge_two_fires() {
     issue(alder, "2027-02-01", hose(item, 20)),
     handover(alder, birch, "2027-02-02", hose(item, 10)),
   ])
-  _ = grade(
-    gear_return(birch, "2027-02-05", hose(item, 10)).send(),
-    `{"loss":{"quantity":1,"cost":100}}`,
-  )
-  _ = grade(
-    gear_return(alder, "2027-02-05", hose(item, 10)).send(),
-    `{"cleaning":{"quantity":9,"cost":7.5}}`,
-  )
+  enter([gear_return(birch, "2027-02-05", hose(item, 10))])
+  enter_grade(1, `{"loss":{"quantity":1,"cost":100}}`)
+  enter([gear_return(alder, "2027-02-05", hose(item, 10))])
+  enter_grade(2, `{"cleaning":{"quantity":9,"cost":7.5}}`)
 }
 
 test "a fire's statement adds up its charges" {
@@ -94,7 +90,10 @@ test "over a random season, each fire pays for the days that the model gives it"
         // Cleaning costs a dollar for each day of use, so nothing is rounded.
         dollars = pile.sum(length => length.days_by_fire.values().sum())
         returned = mixed_return(on, [(fire_id, hose(item, count)), (other, hose(item, 1))]).send()
-        expect grade(returned, `{"cleaning":{"quantity":1,"cost":` + "{dollars}}}").status() == 201
+        enter_grade(
+          returned.int_at("lines.0.pile_id"),
+          `{"cleaning":{"quantity":1,"cost":` + "{dollars}}}",
+        )
       } else {
         enter([handover(fire_id, other, on, hose(item, count))])
         for length in remove_oldest(edit field, fire_id, count, day) {

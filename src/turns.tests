@@ -3,7 +3,7 @@ import tasks
 import server/scenarios
 import server/test_db
 import ./scene {
-  add_account, admin, alder, birch, enter, gear_at, gear_return, grade_pile, handover, hose_at,
+  add_account, admin, alder, birch, enter, enter_grade, gear_at, gear_return, handover, hose_at,
   issue, lengths, owed, test_keys, with_empty_books,
 }
 
@@ -13,7 +13,7 @@ with Keys, keys.KeyChecks = test_keys()
 // Birch returns 40 lengths on July 11, and pays for their cleaning.
 fn return_and_clean() {
   enter([issue(birch, "2026-07-09", lengths(40)), gear_return(birch, "2026-07-11", lengths(40))])
-  grade_pile(1, `{"cleaning":{"quantity":40,"cost":200.00}}`)
+  enter_grade(1, `{"cleaning":{"quantity":40,"cost":200.00}}`)
 }
 
 // Another copy of the server has the turn for that long. Returns the status of each call, which is

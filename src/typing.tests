@@ -3,8 +3,8 @@ import keys
 import random
 import server/scenarios
 import ./scene {
-  Paper, add_item, admin, amend, gear_return, handover, hose, issue, mixed_return, test_keys,
-  traced, with_empty_books,
+  Paper, add_item, admin, amend, enter_grade, gear_return, handover, hose, issue, mixed_return,
+  refusal, test_keys, traced, with_empty_books,
 }
 
 with scenarios
@@ -56,14 +56,14 @@ fn type_season(days: [List<Paper>], order: [Int]) -> List<List<Text>> {
     waiting.extend(days[next].map(paper => (next, paper)))
     reply = amend([], waiting.map(each => each.1))
     if reply.status() != 201 {
-      expect scene.refusal(reply) == "409 not_held"
+      expect refusal(reply) == "409 not_held"
       continue
     }
 
     for at, (day, paper) in waiting {
       if paper.kind != "return" { continue }
       id = reply.int_at("movements.{at}.lines.0.pile_id")
-      scene.grade_pile(id, findings(reply.int_at("movements.{at}.lines.0.from_fire_id")))
+      enter_grade(id, findings(reply.int_at("movements.{at}.lines.0.from_fire_id")))
       piles[day].push(id)
     }
 

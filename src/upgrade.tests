@@ -6,7 +6,10 @@ import server/scenarios
 import server/test_db
 import ./database
 import ./main
-import ./scene { admin, amend, enter, gear_return, handover, hose, issue, test_keys }
+import ./scene {
+  adjusted, admin, amend, enter, enter_grade, gear_return, handover, hose, issue, pump, refusal,
+  test_keys, traced,
+}
 
 with scenarios
 with Keys, keys.KeyChecks = test_keys()
@@ -45,7 +48,7 @@ test "upgrading recovers each movement's lines, and changes no charge" {
     expect admin().get("/movements/3").json_at("lines")
       == `[{"item_id":1,"quantity":40,"from_fire_id":2,"pile_id":1}]`
     expect admin().get("/fires/2/statement").json_at("total") == "200.00"
-    expect scene.adjusted(1) == [] and scene.adjusted(2) == []
+    expect adjusted(1) == [] and adjusted(2) == []
   })
 }
 
@@ -53,8 +56,7 @@ test "the first change after the upgrade puts the older entries in order, whatev
   with_old_books(() => {
     expect test_db.rows("select fire_id, item_id, since from disorder")
       == [["2", "1", "2027-02-11"]]
-    expect handover(1, 2, "2027-02-20", hose(2, 1)).send().status() == 409
-      and scene.adjusted(2) == []
+    expect handover(1, 2, "2027-02-20", hose(2, 1)).send().status() == 409 and adjusted(2) == []
 
     changed = if each(false, true) {
       amend([], [issue(2, "2027-02-09", hose(1, 40)).replacing(2)])
@@ -63,10 +65,9 @@ test "the first change after the upgrade puts the older entries in order, whatev
     }
 
     expect changed.status() == 201
-    expect scene.traced(1)
-      == ["15: 1 for 2, 2 for 8", "15: 1 for 2, 2 for 8", "10: 1 for 2, 2 for 8"]
-    expect scene.adjusted(1) == ["cleaning: 0.00 to 40.00"]
-    expect scene.adjusted(2) == ["cleaning: 200.00 to 160.00"]
+    expect traced(1) == ["15: 1 for 2, 2 for 8", "15: 1 for 2, 2 for 8", "10: 1 for 2, 2 for 8"]
+    expect adjusted(1) == ["cleaning: 0.00 to 40.00"]
+    expect adjusted(2) == ["cleaning: 200.00 to 160.00"]
     expect test_db.rows("select fire_id from disorder").is_empty()
   })
 }
@@ -87,9 +88,9 @@ test "a grade that only fits the older order has to be withdrawn before the firs
     """
   test_db.run(main.main, database.Migrations.steps[..old_steps], inserts: [from_cedar], () => {
     at_cedar = `{"loss":{"quantity":1,"cost":9,"at_fire_id":3}}`
-    expect admin().post("/piles/1/grade", at_cedar).status() == 201
+    enter_grade(1, at_cedar)
     refused = issue(1, "2027-02-20", hose(2, 1)).send()
-    expect scene.refusal(refused) == "409 not_at_fire" and refused.contains("Pile 1's loss")
+    expect refusal(refused) == "409 not_at_fire" and refused.contains("Pile 1's loss")
     expect admin().delete("/piles/1/grade").status() == 204
     enter([issue(1, "2027-02-20", hose(2, 1))])
   })
@@ -117,7 +118,7 @@ test "a reading from before the upgrade stays when its movement goes, but a late
   test_db.run(main.main, steps, inserts: [handed_over_at_400], () => {
     before = admin().get("/pumps/1")
     expect before.int_at("meter_hours") == 400
-    enter([gear_return(2, "2027-02-09", scene.pump(1, 450))])
+    enter([gear_return(2, "2027-02-09", pump(1, 450))])
     for id in [3, 2] {
       expect admin().delete("/movements/{id}").status() == 204
       expect admin().get("/pumps/1").body == before.body
