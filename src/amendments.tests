@@ -92,6 +92,63 @@ test "a replaced movement keeps its id, and so its place within a day" {
   })
 }
 
+test "a late handover only comes before a return of its day if that's entered anew" {
+  with_empty_books(() => {
+    enter([issue(alder, "2026-07-01", lengths(40)), gear_return(alder, "2026-07-11", lengths(40))])
+    passed = handover(alder, birch, "2026-07-11", lengths(40))
+    back = gear_return(birch, "2026-07-11", lengths(40))
+    expect refusal(amend([], [passed, back.replacing(2)])) == "409 not_held"
+
+    amended = amend([2], [passed, back])
+    expect amended.status() == 201
+    pile = amended.int_at("movements.1.lines.0.pile_id")
+    enter_grade(pile, `{"cleaning":{"quantity":40,"cost":200.00}}`)
+    expect owed() == ["181.82", "18.18", "0.00"]
+  })
+}
+
+test "hose that burned is billed to its own fire once its return has the day of the loss" {
+  with_empty_books(() => {
+    enter([
+      issue(alder, "2026-06-01", lengths(10)),
+      issue(birch, "2026-07-01", lengths(10)),
+      handover(alder, birch, "2026-07-10", lengths(10)),
+      gear_return(birch, "2026-07-20", lengths(10)),
+      gear_return(birch, "2026-07-20", lengths(10)),
+    ])
+    enter_grade(2, `{"loss":{"quantity":10,"cost":1500.00}}`)
+    expect owed() == ["1193.88", "306.12", "0.00"]
+
+    expect amend([], [gear_return(birch, "2026-07-05", lengths(10)).replacing(5)]).status() == 201
+    expect owed() == ["0.00", "1500.00", "0.00"]
+    expect adjusted(alder) == ["loss: 1193.88 to 0.00"]
+    expect adjusted(birch) == ["loss: 306.12 to 1500.00"]
+  })
+}
+
+test "a graded pile is reported first, then missing gear, then a named fire, and last a meter" {
+  with_empty_books(() => {
+    enter([
+      issue(alder, "2026-07-01", both(10, 20)),
+      handover(alder, birch, "2026-07-05", lengths(10)),
+      gear_return(birch, "2026-07-11", lengths(10)),
+    ])
+    enter_grade(1, `{"loss":{"quantity":4,"cost":400.00,"at_fire_id":1}}`)
+    faulty = [
+      gear_return(birch, "2026-07-11", lengths(9)).replacing(3),
+      handover(alder, birch, "2026-07-12", lengths(99)),
+      issue(birch, "2026-07-02", lengths(10)),
+      handover(alder, birch, "2026-07-13", pump_at(5)),
+    ]
+    expect [0, 1, 2, 3].map(first => refusal(amend([], faulty[first..])))
+      == ["409 already_graded", "409 not_held", "409 not_at_fire", "409 meter_backward"]
+
+    found = admin().get("/pumps/1")
+    expect found.int_at("meter_hours") == 20 and found.text_at("read_on") == "2026-07-01"
+    expect owed() == ["400.00", "0.00", "0.00"]
+  })
+}
+
 test "an amendment that makes no sense is refused, and changes nothing" {
   with_empty_books(() => {
     pass_and_clean()

@@ -209,3 +209,29 @@ test "a withdrawal brings back no reading that a correction set aside" {
     expect shown() == "30 on 2026-07-10, 70 left"
   })
 }
+
+test "a replacement's reading counts as entered then, even if a correction had set it aside" {
+  with_empty_books(() => {
+    passed = handover(alder, birch, "2026-07-09", pump_at(400))
+    enter([issue(alder, "2026-07-01", pump_at(0)), passed])
+    _ = correct_meter(1, 30, "2026-07-05", 0)
+    expect shown() == "30 on 2026-07-05, 70 left"
+    expect amend([], [passed.replacing(2)]).status() == 201
+    expect shown() == "400 on 2026-07-09, -300 left"
+    withdraw(2)
+    expect shown() == "30 on 2026-07-05, 70 left"
+  })
+}
+
+test "a service's reading shows once the higher one of its day has gone" {
+  with_empty_books(() => {
+    enter([
+      issue(alder, "2026-07-01", pump_at(0)),
+      handover(alder, birch, "2026-07-03", pump_at(400)),
+    ])
+    expect service(1, 50, "2026-07-03").status() == 200
+    expect shown() == "400 on 2026-07-03, -250 left"
+    withdraw(2)
+    expect shown() == "50 on 2026-07-03, 100 left"
+  })
+}

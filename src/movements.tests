@@ -2,8 +2,8 @@ import keys
 import tasks
 import server/scenarios
 import ./scene {
-  add_fire, add_item, add_pump, admin, enter, gear_at, handover, hose, issue, pump, refusal,
-  test_keys, with_server,
+  add_fire, add_item, add_pump, admin, enter, gear_at, handover, hose, hose_at, issue, lengths,
+  pump, refusal, test_keys, with_empty_books, with_server,
 }
 
 with scenarios
@@ -102,5 +102,30 @@ test "a handover that's sent again after a lost reply happens once" {
     _ = simulate(only: [:lost_reply], () => officer.post("/handovers", body))
     expect officer.post("/handovers", body).status() == 201
     expect gear_at(birch) == `[{"item_id":1,"quantity":4}]`
+  })
+}
+
+test "a repeated key gets the first reply, and can't be used for another paper" {
+  with_empty_books(() => {
+    officer = admin().with_header("idempotency-key", "waybill-17")
+    [first, again, other] = [10, 10, 11].map(quantity => {
+      officer.post("/issues", issue(scene.alder, "2026-07-01", lengths(quantity)).body())
+    }) else panic("three were sent")
+
+    expect first.status() == 201 and again.status() == 201 and again.body == first.body
+    expect refusal(other) == "409 key_reused" and hose_at(scene.alder) == 10
+  })
+}
+
+test "movements are listed with the last typed first, and a page's end may be withdrawn" {
+  with_empty_books(() => {
+    enter(["2026-07-09", "2026-07-01", "2026-07-05"].map(on => issue(scene.alder, on, lengths(10))))
+    first = admin().get("/movements?limit=2")
+    expect first.int_at("items.size") == 2
+    expect [0, 1].map(at => first.text_at("items.{at}.on")) == ["2026-07-05", "2026-07-01"]
+
+    expect admin().delete("/movements/2").status() == 204
+    expect admin().get("/movements?limit=2&after={first.text_at("next")}").body
+      == `{"items":[{"id":1,"kind":"issue","on":"2026-07-09","recorded_by":1}]}`
   })
 }

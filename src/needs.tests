@@ -11,6 +11,7 @@ test "a need is set, replaced and dropped" {
     expect refusal(ask_for(alder, model, `{"quantity":2}`)) == "400 wrong_kind"
     expect refusal(ask_for(alder, item, `{"quantity":2,"pump_hours":9}`)) == "400 wrong_kind"
 
+    expect admin().delete("/fires/{alder}/needs/{item}").status() == 404
     expect ask_for(alder, item, `{"quantity":40}`).status() == 200
     expect ask_for(alder, model, `{"quantity":2,"pump_hours":9}`).status() == 200
     expect ask_for(alder, model, `{"quantity":3,"pump_hours":50}`).status() == 200

@@ -1,8 +1,8 @@
 import keys
 import server/scenarios
 import ./scene {
-  add_fire, add_item, add_pump, admin, enter, gear_at, handover, hose, issue, mixed_return, pump,
-  refusal, test_keys, traced, with_server,
+  add_fire, add_item, add_pump, admin, enter, enter_grade, gear_at, gear_return, handover, hose,
+  issue, lengths, mixed_return, pump, refusal, test_keys, traced, with_empty_books, with_server,
 }
 
 with scenarios
@@ -55,5 +55,22 @@ test "a return that lists the same gear twice is refused whole" {
     ) == "409 not_held"
     expect refusal(mixed_return("2027-02-02", []).send()) == "400 no_gear"
     expect gear_at(alder) == `[{"item_id":1,"quantity":10}]`
+  })
+}
+
+fn ids_listed(query: Str) -> List<Int> {
+  json.decode<List<Pile>>(admin().get("/piles?{query}").json_at("items")).map(pile => pile.id)
+}
+
+test "a pile is graded even if it has no costs, and only then has a grade to withdraw" {
+  with_empty_books(() => {
+    enter([
+      issue(scene.alder, "2026-07-01", lengths(20)),
+      gear_return(scene.alder, "2026-07-05", lengths(10)),
+      gear_return(scene.alder, "2026-07-06", lengths(10)),
+    ])
+    enter_grade(1, `{}`)
+    expect ids_listed("is_graded=true") == [1] and ids_listed("is_graded=false") == [2]
+    expect admin().delete("/piles/2/grade").status() == 404
   })
 }
