@@ -32,8 +32,7 @@ pub fn with_empty_books(play: fn()) {
   with_server(() => {
     for name in ["Alder", "Birch", "Cedar"] { _ = add_fire(name) }
     _ = (add_item("Hose", "hose"), add_item("Mark 3", "pump"))
-    new = `{"item_id":2,"serial":"P-1","service_interval":100,"meter_hours":0,"on":"2026-06-01"}`
-    expect admin().post("/pumps", new).status() == 201
+    _ = add_pump(2, "P-1", interval: 100, on: "2026-06-01")
     play()
   })
 }
@@ -81,12 +80,27 @@ pub fn ask_for(fire_id: Int, item_id: Int, need: Str) -> Reply {
   admin().put("/fires/{fire_id}/needs/{item_id}", need)
 }
 
+// On a new server, this has Alder wind down, and Birch need a pump of model 1 for that long.
+pub fn add_job(hours: Int) {
+  (_, _, model) = (add_fire("Alder"), add_fire("Birch"), add_item("Mark 3", "pump"))
+  _ = set_status(alder, "winding_down")
+  _ = ask_for(birch, model, json.object().put("quantity", 1).put("pump_hours", hours).finish())
+}
+
 // ## Pumps
 
-// A new pump, which needs a service after every 500 hours. Its meter is read on March 1.
-pub fn add_pump(item_id: Int, serial: Str) -> Int {
-  body = json.object().put("item_id", item_id).put("serial", serial).put("service_interval", 500)
-  admin().post("/pumps", body.put("meter_hours", 0).put("on", "2027-03-01").finish()).int_at("id")
+pub fn add_pump(
+  item_id: Int,
+  serial: Str,
+  interval: Int = 500,
+  hours: Int = 0,
+  on: Str = "2027-03-01",
+  serviced_at: Int? = none,
+) -> Int {
+  var body = json.object().put("item_id", item_id).put("serial", serial).put("on", on)
+  if serviced_at is some(last) { body = body.put("serviced_at", last) }
+  body = body.put("service_interval", interval).put("meter_hours", hours)
+  admin().post("/pumps", body.finish()).int_at("id")
 }
 
 pub fn read_meter(pump_id: Int, hours: Int, on: Str) -> Reply {
