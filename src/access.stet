@@ -142,15 +142,24 @@ pub Pumps is row_ids.Table {
 }
 
 pub fn pumps() -> sql.Rows<Pumps> { Pumps.rows().read_only() }
-pub fn Officer.pumps(self) -> sql.Writable<Pumps, sql.Everyone> { Pumps.rows() }
 pub fn Storekeeper.pumps(self) -> sql.Writable<Pumps, sql.Everyone> { Pumps.rows() }
 
 pub type Readings {}
 Readings is tables.Shared { name = "reading" }
 
 pub fn readings() -> sql.Rows<Readings> { Readings.rows().read_only() }
-pub fn Officer.readings(self) -> sql.Writable<Readings, sql.Everyone> { Readings.rows() }
-pub fn Storekeeper.readings(self) -> sql.Writable<Readings, sql.Everyone> { Readings.rows() }
+
+// A pump's meter and its readings change together, and either role may change them.
+pub data Meters {
+  pumps: sql.Writable<Pumps, sql.Everyone>,
+  readings: sql.Writable<Readings, sql.Everyone>,
+}
+
+pub fn Officer.meters(self) -> Meters { Meters { pumps: Pumps.rows(), readings: Readings.rows() } }
+
+pub fn Storekeeper.meters(self) -> Meters {
+  Meters { pumps: Pumps.rows(), readings: Readings.rows() }
+}
 
 // ## Movements
 

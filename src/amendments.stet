@@ -4,6 +4,7 @@ import server/db { Tx }
 import server/row
 import ./access { Officer }
 import ./ledger
+import ./meter { Reading }
 import ./movements { Movement, Waybill }
 import ./papers { Kind, Line, Paper }
 import ./picking { Turn }
@@ -80,7 +81,8 @@ fn read_meters(officer: Officer, edit tx: Tx, entries: [Entry], ids: [Int]) {
   for at in positions.sorted_by(at => (entries[at].paper.on, ids[at])) {
     Paper { on, readings, .. } = entries[at].paper
     for line in readings {
-      pumps.record_movement_reading(officer, edit tx, ids[at], line.pump_id, line.meter_hours, on)
+      reading = Reading { hours: line.meter_hours, on }
+      pumps.add_movement_reading(officer, edit tx, ids[at], line.pump_id, reading)
     }
   }
 }

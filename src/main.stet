@@ -40,16 +40,18 @@ claim before pumps.save_meter(_, _, pump, next) inside db.change {
 }
 
 // A withdrawal goes back to the day of a reading that was kept, and that was checked too.
-claim before pumps.keep_reading(_, _, _, reading, _) inside db.change {
+claim before pumps.save_reading(_, _, _, reading, _) inside db.change {
   values.check_has_come(reading.on) returned _
 }
 
 // The same goes for a reading's time, which also has to be on the reading's day.
-claim before Meter.with_reading(_, _, on, at) inside db.change {
-  if at is some(moment) { values.check_time(moment, on) returned _ }
+claim before Meter.with_reading(_, reading) inside db.change {
+  if reading.at is some(moment) { values.check_time(moment, reading.on) returned _ }
 }
 
-claim before Meter.of(_, _, on, _) inside db.change { values.check_has_come(on) returned _ }
+claim before Meter.of(_, reading, _) inside db.change {
+  values.check_has_come(reading.on) returned _ and reading.at is none
+}
 
 fn add_routes(edit router: http.Router<User>) {
   accounts.add_routes(edit router)

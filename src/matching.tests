@@ -7,7 +7,8 @@ fn start_of(day: Int) -> Moment { july(day).start_of_day() - 14h }
 
 // Its meter was read on July 10.
 fn spare_pump(pump_id: Int, hours_left: Int) -> SparePump {
-  gauge = Meter.of(100, 100 - hours_left, july(10), 0) else panic("it has never been serviced")
+  gauge = Meter.of(100, meter.Reading { hours: 100 - hours_left, on: july(10) }, 0)
+    else panic("it has never been serviced")
   SparePump { pump_id, fire_id: 99, item_id: 1, meter: gauge }
 }
 

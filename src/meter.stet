@@ -1,7 +1,19 @@
 // A pump's hour meter, and the life that it has left before its next service.
+import json { Json }
 import sql { Row }
 import time { Date }
-import ./values { Hours, PositiveHours, ServicedAt }
+import ./values { Day, Hours, PositiveHours, ServicedAt }
+
+// What a meter showed on some day. Only one that's sent by itself can give its time, in `at`.
+pub data Reading { hours: Hours, on: Day, at: Moment? = none }
+
+pub Reading is Json { hours as "meter_hours" }
+
+pub Reading is Row {
+  hours as "meter_hours"
+  on as "read_on"
+  at as "read_at"
+}
 
 // `service_due_at` is what the meter will show when the pump is due. A number from `corrected_on`
 // or earlier may be another meter's. `read_at` is the latest time that a reading gave, if any did.
@@ -20,30 +32,25 @@ pub Meter is Row
 
 // Returns none if the last service is yet to come. One from before the meter's zero shows that the
 // meter has been replaced, so that counts as a correction.
-pub fn Meter.of(
-  interval: PositiveHours,
-  hours: Hours,
-  on: Date,
-  serviced_at: ServicedAt,
-) -> Meter? {
-  claim (result is none) == (serviced_at > hours)
+pub fn Meter.of(interval: PositiveHours, reading: Reading, serviced_at: ServicedAt) -> Meter? {
+  claim (result is none) == (serviced_at > reading.hours)
   claim if result is some(made) {
-    made.meter_hours == hours
-      and made.read_on == on
-      and made.read_at is none
+    made.meter_hours == reading.hours
+      and made.read_on == reading.on
+      and made.read_at == reading.at
       and made.service_interval == interval
       and made.serviced_at() == serviced_at
-      and made.corrected_on == (if serviced_at < 0 { some(on) } else { none })
+      and made.corrected_on == (if serviced_at < 0 { some(reading.on) } else { none })
   }
 
-  if serviced_at > hours { return none }
+  if serviced_at > reading.hours { return none }
   Meter {
     service_interval: interval,
-    meter_hours: hours,
-    read_on: on,
-    read_at: none,
+    meter_hours: reading.hours,
+    read_on: reading.on,
+    read_at: reading.at,
     service_due_at: serviced_at + interval,
-    corrected_on: if serviced_at < 0 { some(on) } else { none },
+    corrected_on: if serviced_at < 0 { some(reading.on) } else { none },
   }
 }
 
@@ -52,15 +59,14 @@ pub fn Meter.of(
 pub fn Meter.corrected(
   self,
   interval: PositiveHours?,
-  hours: Hours,
-  on: Date,
+  reading: Reading,
   serviced_at: ServicedAt,
 ) -> Meter? {
-  proved require not (@corrected_on is some(latest) and on < latest)
-  claim (result is none) == (serviced_at > hours)
+  proved require not (@corrected_on is some(latest) and reading.on < latest)
+  claim (result is none) == (serviced_at > reading.hours)
 
-  next = try Meter.of(interval else @service_interval, hours, on, serviced_at)
-  Meter { ..next, corrected_on: on }
+  next = try Meter.of(interval else @service_interval, reading, serviced_at)
+  Meter { ..next, corrected_on: reading.on }
 }
 
 // The day of the latest correction, if that's `day` or later.
@@ -97,13 +103,15 @@ fn later_of(known: Moment?, other: Moment) -> Moment {
   if known is some(moment) and moment > other { moment } else { other }
 }
 
-spec fn Meter.contradicts(self, hours: Int, on: Date) -> Bool {
+spec fn Meter.contradicts(self, reading: Reading) -> Bool {
+  Reading { hours, on, .. } = reading
   (on > @read_on and hours < @meter_hours) or (on < @read_on and hours > @meter_hours)
 }
 
 // It shows the higher of the two readings, and looks no fresher than the later of them. The time of
 // a lower reading is ignored.
-pub spec fn Meter.takes_in(self, before: Meter, hours: Int, on: Date, at: Moment?) -> Bool {
+pub spec fn Meter.takes_in(self, before: Meter, reading: Reading) -> Bool {
+  Reading { hours, on, at } = reading
   is_fresher = at is some(new)
     and hours >= before.meter_hours
     and not (before.read_at is some(known) and known > new)
@@ -116,32 +124,24 @@ pub spec fn Meter.takes_in(self, before: Meter, hours: Int, on: Date, at: Moment
 
 // Returns none if the meter would have had to run backward. Paperwork can arrive late, so an older
 // reading is accepted, and changes nothing.
-pub fn Meter.with_reading(self, hours: Hours, on: Date, at: Moment?) -> Meter? {
-  claim (result is none) == @contradicts(hours, on)
+pub fn Meter.with_reading(self, reading: Reading) -> Meter? {
+  claim (result is none) == @contradicts(reading)
 
   // A reading never puts off the next service.
   claim if result is some(next) {
-    next.takes_in(self, hours, on, at) and next.service_due_at == @service_due_at
+    next.takes_in(self, reading) and next.service_due_at == @service_due_at
   }
 
-  if on > @read_on and hours < @meter_hours { return none }
-  if on < @read_on and hours > @meter_hours { return none }
+  if reading.on > @read_on and reading.hours < @meter_hours { return none }
+  if reading.on < @read_on and reading.hours > @meter_hours { return none }
   shown = Reading { hours: @meter_hours, on: @read_on, at: @read_at }
-  @showing(shown.followed_by(Reading { hours, on, at }))
+  @showing(shown.followed_by(reading))
 }
 
 fn Meter.showing(self, shown: Reading) -> Meter {
   require @service_due_at <= shown.hours + @service_interval
 
   Meter { ..self, meter_hours: shown.hours, read_on: shown.on, read_at: shown.at }
-}
-
-pub data Reading { hours: Hours, on: Date, at: Moment? = none }
-
-pub Reading is Row {
-  hours as "meter_hours"
-  on as "read_on"
-  at as "read_at"
 }
 
 // What a meter shows once it has taken in both, even if they disagree.
@@ -177,13 +177,13 @@ pub fn Meter.with_only(self, readings: [Reading]) -> Meter {
 
 // A service may be recorded after the pump has run on, so its life is counted from the service's
 // own reading, and not from the latest. One from before the last service changes nothing.
-pub fn Meter.with_service(self, hours: Hours, on: Date) -> Meter? {
-  proved require not @is_in_doubt_on(on)
-  claim (result is none) == @contradicts(hours, on)
+pub fn Meter.with_service(self, reading: Reading) -> Meter? {
+  proved require not @is_in_doubt_on(reading.on)
+  claim (result is none) == @contradicts(reading)
   claim if result is some(next) {
-    next.takes_in(self, hours, on, none) and next.serviced_at() == max(@serviced_at(), hours)
+    next.takes_in(self, reading) and next.serviced_at() == max(@serviced_at(), reading.hours)
   }
 
-  next = try @with_reading(hours, on, none)
-  Meter { ..next, service_due_at: max(hours + @service_interval, @service_due_at) }
+  next = try @with_reading(reading)
+  Meter { ..next, service_due_at: max(reading.hours + @service_interval, @service_due_at) }
 }

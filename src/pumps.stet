@@ -8,7 +8,7 @@ import server/http { Created, SignedIn }
 import server/row
 import server/row_ids { Id }
 import server/verbs { Verbs }
-import ./access { Officer, Pumps, Readings, Storekeeper, User }
+import ./access { Meters, Officer, Pumps, Storekeeper, User }
 import ./catalog
 import ./meter { Meter, Reading }
 import ./values { Day, Hours, Label, Paging, PositiveHours, ServicedAt }
@@ -22,6 +22,8 @@ pub fn add_routes(edit router: http.Router<User>) {
   router.change("POST /pumps/:id/services", add_service)
   router.change("PUT /pumps/:id/meter", correct_meter)
 }
+
+// ## The register
 
 pub data Pump { id: Id<Pumps>, item_id: Int, serial: Text, meter: Meter }
 Pump is Row
@@ -77,10 +79,9 @@ fn future_service() -> error.Error {
 }
 
 fn register_pump(keeper: Storekeeper, edit tx: Tx, new: NewPump) -> Created<PumpView> {
-  on: Date = new.on else values.earliest_today()
-  values.check_has_come(on)
-  gauge =
-    Meter.of(new.service_interval, new.meter_hours, on, new.serviced_at) else fail future_service()
+  reading = Reading { hours: new.meter_hours, on: new.on else values.earliest_today() }
+  values.check_has_come(reading.on)
+  gauge = Meter.of(new.service_interval, reading, new.serviced_at) else fail future_service()
   catalog.check_kind(edit tx, new.item_id, :pump)
   added = tx.execute_one<Pump>("""
     insert into {keeper.pumps()}
@@ -90,11 +91,36 @@ fn register_pump(keeper: Storekeeper, edit tx: Tx, new: NewPump) -> Created<Pump
     on conflict do nothing returning *
     """)
   pump = added else fail error.conflict("That pump is already registered.", code: "serial_taken")
-  keep_reading(edit tx, keeper.readings(), pump, Reading { hours: new.meter_hours, on })
-  Created(pump.view())
+  Created(save_reading(edit tx, keeper.meters(), pump, reading, gauge).view())
 }
 
-data NewReading is Json { meter_hours: Hours, on: Day, at: Moment? = none }
+// ## Saving a meter
+
+// Saves a reading, and the meter that has taken it in. It's kept even if it changed nothing, since
+// the meter is worked out from the others if one is withdrawn.
+fn save_reading(
+  edit tx: Tx,
+  meters: Meters,
+  pump: Pump,
+  reading: Reading,
+  next: Meter,
+  movement_id: Int? = none,
+) -> Pump {
+  tx.execute("""
+    insert into {meters.readings} (pump_id, movement_id, meter_hours, read_on, read_at)
+    values ({pump.id}, {movement_id}, {reading.hours}, {reading.on}, {reading.at})
+    """)
+  save_meter(edit tx, meters, pump, next)
+}
+
+// Only a withdrawal calls this by itself.
+fn save_meter(edit tx: Tx, meters: Meters, pump: Pump, next: Meter) -> Pump {
+  updated = Pump { ..pump, meter: next }
+  tx.save(meters.pumps, pump, updated)
+  updated
+}
+
+// ## Readings
 
 fn Pump.ran_backward(self) -> error.Error {
   (hours, on) = (@meter.meter_hours, values.in_words(@meter.read_on))
@@ -104,67 +130,38 @@ fn Pump.ran_backward(self) -> error.Error {
   )
 }
 
-fn save_meter(
-  edit tx: Tx,
-  rows: sql.Writable<Pumps, sql.Everyone>,
-  pump: Pump,
-  next: Meter,
-) -> Pump {
-  updated = Pump { ..pump, meter: next }
-  tx.save(rows, pump, updated)
-  updated
-}
-
-// Each reading that a meter takes is kept, even one that changes nothing, since the meter is worked
-// out from the others if one is withdrawn.
-fn keep_reading(
-  edit tx: Tx,
-  rows: sql.Writable<Readings, sql.Everyone>,
-  pump: Pump,
-  reading: Reading,
-  movement_id: Int? = none,
-) {
-  tx.execute("""
-    insert into {rows} (pump_id, movement_id, meter_hours, read_on, read_at)
-    values ({pump.id}, {movement_id}, {reading.hours}, {reading.on}, {reading.at})
-    """)
-}
-
-fn record_reading(officer: Officer, edit tx: Tx, id: Int, reading: NewReading) -> Pump {
+fn add_reading(officer: Officer, edit tx: Tx, id: Int, reading: Reading) -> PumpView {
   claim before save_meter(_, _, pump, next) {
-    next.takes_in(pump.meter, reading.meter_hours, reading.on, reading.at)
-      and next.serviced_at() == pump.meter.serviced_at()
+    next.takes_in(pump.meter, reading) and next.serviced_at() == pump.meter.serviced_at()
   }
 
+  values.check_has_come(reading.on)
+  if reading.at is some(at) { values.check_time(at, reading.on) }
   pump = find(edit tx, id)
-  NewReading { meter_hours: hours, on, at } = reading
-  next = pump.meter.with_reading(hours, on, at) else fail pump.ran_backward()
-  keep_reading(edit tx, officer.readings(), pump, Reading { hours, on, at })
-  save_meter(edit tx, officer.pumps(), pump, next)
+  next = pump.meter.with_reading(reading) else fail pump.ran_backward()
+  save_reading(edit tx, officer.meters(), pump, reading, next).view()
 }
 
 // A movement has to be recorded however late it is, but a number from a correction's day or earlier
 // may be another meter's.
-pub fn record_movement_reading(
+pub fn add_movement_reading(
   officer: Officer,
   edit tx: Tx,
   movement_id: Int,
   id: Int,
-  hours: Hours,
-  on: Day,
+  reading: Reading,
 ) {
   claim before save_meter(_, _, pump, next) {
-    next.takes_in(pump.meter, hours, on, none)
+    next.takes_in(pump.meter, reading)
       and next.serviced_at() == pump.meter.serviced_at()
-      and not pump.meter.is_in_doubt_on(on)
+      and not pump.meter.is_in_doubt_on(reading.on)
   }
 
-  values.check_has_come(on)
+  values.check_has_come(reading.on)
   pump = find(edit tx, id)
-  if pump.meter.correction_since(on) is not none { return }
-  next = pump.meter.with_reading(hours, on, none) else fail pump.ran_backward()
-  keep_reading(edit tx, officer.readings(), pump, Reading { hours, on }, movement_id)
-  _ = save_meter(edit tx, officer.pumps(), pump, next)
+  if pump.meter.correction_since(reading.on) is not none { return }
+  next = pump.meter.with_reading(reading) else fail pump.ran_backward()
+  _ = save_reading(edit tx, officer.meters(), pump, reading, next, movement_id)
 }
 
 // Leaves each meter as if these movements had never been sent. No meter can refuse that.
@@ -174,21 +171,18 @@ pub fn withdraw_readings(officer: Officer, edit tx: Tx, movement_ids: [Int]) {
   }
 
   if movement_ids.is_empty() { return }
+  meters = officer.meters()
   pump_ids = tx.execute_all<Int>(
-    "delete from {officer.readings()} where movement_id = any({movement_ids}) returning pump_id"
+    "delete from {meters.readings} where movement_id = any({movement_ids}) returning pump_id"
   )
   for id in Set.of(pump_ids) {
     pump = find(edit tx, id)
     rest = tx.all<Reading>("select * from {access.readings()} where pump_id = {id} order by id")
-    _ = save_meter(edit tx, officer.pumps(), pump, pump.meter.with_only(rest))
+    _ = save_meter(edit tx, meters, pump, pump.meter.with_only(rest))
   }
 }
 
-fn add_reading(officer: Officer, edit tx: Tx, id: Int, reading: NewReading) -> PumpView {
-  values.check_has_come(reading.on)
-  if reading.at is some(at) { values.check_time(at, reading.on) }
-  record_reading(officer, edit tx, id, reading).view()
-}
+// ## Services and corrections
 
 data Service is Json { meter_hours: Hours, on: Day }
 
@@ -203,20 +197,16 @@ fn before_correction(corrected_on: Date) -> error.Error {
 
 fn add_service(keeper: Storekeeper, edit tx: Tx, id: Int, service: Service) -> PumpView {
   claim before save_meter(_, _, pump, next) {
-    next.takes_in(pump.meter, service.meter_hours, service.on, none)
+    next.takes_in(pump.meter, Reading { hours: service.meter_hours, on: service.on })
       and next.serviced_at() == max(pump.meter.serviced_at(), service.meter_hours)
   }
 
-  values.check_has_come(service.on)
+  reading = Reading { hours: service.meter_hours, on: service.on }
+  values.check_has_come(reading.on)
   pump = find(edit tx, id)
-  if pump.meter.correction_since(service.on) is some(day) { fail before_correction(day) }
-  next = pump.meter.with_service(service.meter_hours, service.on) else fail pump.ran_backward()
-  keep_reading(edit tx, keeper.readings(), pump, Reading {
-    hours: service.meter_hours,
-    on: service.on,
-  })
-
-  save_meter(edit tx, keeper.pumps(), pump, next).view()
+  if pump.meter.correction_since(reading.on) is some(day) { fail before_correction(day) }
+  next = pump.meter.with_service(reading) else fail pump.ran_backward()
+  save_reading(edit tx, keeper.meters(), pump, reading, next).view()
 }
 
 data Correction is Json {
@@ -243,14 +233,14 @@ fn correct_meter(keeper: Storekeeper, edit tx: Tx, id: Int, new: Correction) -> 
     }
   }
 
-  values.check_has_come(new.on)
+  (meters, reading) = (keeper.meters(), Reading { hours: new.meter_hours, on: new.on })
+  values.check_has_come(reading.on)
   pump = find(edit tx, id)
   if pump.meter.corrected_on is some(latest) and new.on < latest { fail before_correction(latest) }
-  next = pump.meter.corrected(new.service_interval, new.meter_hours, new.on, new.serviced_at)
-    else fail future_service()
-  tx.execute("delete from {keeper.readings()} where pump_id = {id}")
-  keep_reading(edit tx, keeper.readings(), pump, Reading { hours: new.meter_hours, on: new.on })
-  save_meter(edit tx, keeper.pumps(), pump, next).view()
+  next =
+    pump.meter.corrected(new.service_interval, reading, new.serviced_at) else fail future_service()
+  tx.execute("delete from {meters.readings} where pump_id = {id}")
+  save_reading(edit tx, meters, pump, reading, next).view()
 }
 
 pub type Place = warehouse | fire | awaiting_grade | lost
