@@ -10,9 +10,9 @@ import ./access { Officer, Storekeeper, User }
 import ./adjustments
 import ./fires
 import ./piles { Pile }
-import ./pumps
 import ./sharing { Chain, Charge }
 import ./values { Amount, Quantity, Usd }
+import ./whereabouts
 
 pub fn add_routes(edit router: http.Router<User>) {
   router.change("POST /piles/:id/grade", grade_pile)
@@ -46,7 +46,7 @@ fn grade_pile(keeper: Storekeeper, edit tx: Tx, id: Int, findings: Findings) -> 
 
   if findings.loss is not none
       and pile.pump_id is some(pump_id)
-      and pumps.whereabouts(edit tx, pump_id).pile_id != id {
+      and whereabouts.of_pump(edit tx, pump_id).pile_id != id {
     fail error.conflict("That pump has been issued again, so it wasn't lost.", code: "moved_again")
   }
 

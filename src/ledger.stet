@@ -9,9 +9,9 @@ import server/db { Tx }
 import ./access { Officer }
 import ./grading
 import ./picking { Turn }
-import ./pumps
 import ./replay { Move, Opening, Outcome, SavedLot }
 import ./turns
+import ./whereabouts
 
 // `removed` has just been deleted from the lines, and `added` takes its place. This fails with a
 // `replay.Shortfall` if some movement would then lack its gear.
@@ -139,14 +139,14 @@ fn opening_for(edit tx: Tx, moves: [Move]) -> Opening {
   for move in moves {
     pump_id = move.line.pump_id else continue
     if move.line.from_fire_id is none and not opening.pump_places.has(pump_id) {
-      opening.pump_places[pump_id] = pumps.whereabouts(edit tx, pump_id).place
+      opening.pump_places[pump_id] = whereabouts.of_pump(edit tx, pump_id).place
     }
 
     pile_id = move.line.pile_id else continue
     opening.pile_places[pile_id] = if move.is_new {
       :awaiting_grade
     } else {
-      pumps.place_after(edit tx, pile_id)
+      whereabouts.after_pile(edit tx, pile_id)
     }
   }
 

@@ -14,19 +14,20 @@ import ./access { Role, User }
 import ./accounts
 import ./adjustments
 import ./amendments
-import ./database
-import ./corrections
-import ./proposals
-import ./needs
-import ./statements
-import ./grading
-import ./piles
-import ./movements
-import ./pumps
 import ./catalog
+import ./corrections
+import ./database
 import ./fires
+import ./grading
 import ./meter { Meter }
+import ./movements
+import ./needs
+import ./piles
+import ./proposals
+import ./pumps
+import ./statements
 import ./values
+import ./whereabouts
 
 // Whichever route moves gear or saves a meter, it has first checked that the day has come.
 claim before amendments.save_movement(_, _, _, _, on) inside db.change {
@@ -58,6 +59,7 @@ fn add_routes(edit router: http.Router<User>) {
   fires.add_routes(edit router)
   catalog.add_routes(edit router)
   pumps.add_routes(edit router)
+  whereabouts.add_routes(edit router)
   movements.add_routes(edit router)
   piles.add_routes(edit router)
   grading.add_routes(edit router)

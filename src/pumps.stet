@@ -5,7 +5,6 @@ import sql { Row }
 import time { Date }
 import server/db { Page, Tx }
 import server/http { Created, SignedIn }
-import server/row
 import server/row_ids { Id }
 import server/verbs { Verbs }
 import ./access { Meters, Officer, Pumps, Storekeeper, User }
@@ -17,7 +16,6 @@ pub fn add_routes(edit router: http.Router<User>) {
   router.change("POST /pumps", register_pump)
   router.read("GET /pumps", list_pumps)
   router.query("GET /pumps/:id", show_pump)
-  router.query("GET /pumps/:id/whereabouts", show_whereabouts)
   router.change("POST /pumps/:id/readings", add_reading)
   router.change("POST /pumps/:id/services", add_service)
   router.change("PUT /pumps/:id/meter", correct_meter)
@@ -241,51 +239,4 @@ fn correct_meter(keeper: Storekeeper, edit tx: Tx, id: Int, new: Correction) -> 
     pump.meter.corrected(new.service_interval, reading, new.serviced_at) else fail future_service()
   tx.execute("delete from {meters.readings} where pump_id = {id}")
   save_reading(edit tx, meters, pump, reading, next).view()
-}
-
-pub type Place = warehouse | fire | awaiting_grade | lost
-Place is Json
-Place is Row
-
-// `since` is the day of the pump's last movement, if it has had one.
-pub data Whereabouts {
-  place: Place,
-  fire_id: Int? = none,
-  pile_id: Int? = none,
-  since: Date? = none,
-}
-
-Whereabouts is Json
-Whereabouts is Row
-
-pub fn whereabouts(edit tx: Tx, id: Int) -> Whereabouts {
-  latest = tx.one<Whereabouts>("""
-    select lot.fire_id, lot.pile_id, lot.arrived_on as since,
-      case when lot.fire_id is not null then 'fire'
-        when pile.graded_by is null then 'awaiting_grade'
-        when cost.id is not null then 'lost'
-        else 'warehouse' end as place
-    from {access.lots()}
-      left join {access.piles()} on pile.id = lot.pile_id
-      left join {access.costs()} on cost.pile_id = pile.id and cost.kind = 'loss'
-    where lot.pump_id = {id} order by lot.id desc limit 1
-    """)
-  latest else Whereabouts { place: :warehouse }
-}
-
-// Where a pile leaves its pump, until that's issued again.
-pub fn place_after(edit tx: Tx, pile_id: Int) -> Place {
-  row.required(tx.one<Place>("""
-    select case when pile.graded_by is null then 'awaiting_grade'
-      when cost.id is not null then 'lost'
-      else 'warehouse' end
-    from {access.piles()}
-      left join {access.costs()} on cost.pile_id = pile.id and cost.kind = 'loss'
-    where pile.id = {pile_id}
-    """))
-}
-
-fn show_whereabouts(_: SignedIn<User>, edit tx: Tx, id: Int) -> Whereabouts {
-  _ = find(edit tx, id)
-  whereabouts(edit tx, id)
 }

@@ -2,7 +2,7 @@
 import sql { Row }
 import ./papers { Line }
 import ./picking { Lot, Turn }
-import ./pumps { Place }
+import ./whereabouts { Place }
 
 // A line in the books. `number` is its place in its movement. It's new unless that movement already
 // listed its gear before the change that's being made.
