@@ -15,7 +15,6 @@ import ./accounts
 import ./adjustments
 import ./amendments
 import ./catalog
-import ./corrections
 import ./database
 import ./fires
 import ./grading
@@ -28,6 +27,7 @@ import ./pumps
 import ./statements
 import ./values
 import ./whereabouts
+import ./withdrawals
 
 // Whichever route moves gear or saves a meter, it has first checked that the day has come.
 claim before amendments.save_movement(_, _, _, _, on) inside db.change {
@@ -67,7 +67,7 @@ fn add_routes(edit router: http.Router<User>) {
   adjustments.add_routes(edit router)
   needs.add_routes(edit router)
   proposals.add_routes(edit router)
-  corrections.add_routes(edit router)
+  withdrawals.add_routes(edit router)
   router.health("/healthz", () => true)
 }
 

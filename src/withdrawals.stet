@@ -1,4 +1,4 @@
-// Takes back an entry that was made by mistake, as long as later entries can do without it.
+// Takes back a movement or a grade that was entered by mistake, if later entries can do without it.
 import error
 import server/db { Tx }
 import server/http
