@@ -1,88 +1,73 @@
-// Changes the movements. Whichever route a change comes by, only its end result is checked.
-import time { Date }
+// An amendment withdraws, replaces and records several movements as one change.
+import error
+import format
+import json { Json }
 import server/db { Tx }
-import server/row
-import ./access { Officer }
-import ./ledger
-import ./meter { Reading }
-import ./movements { Movement, Waybill }
-import ./papers { Kind, Line, Paper }
-import ./picking { Turn }
-import ./piles
-import ./pumps
-import ./replay { Move }
-import ./values
+import server/http { Created }
+import ./access { Officer, User }
+import ./movements { Entry, Waybill }
+import ./papers { Handover, Issue, MixedReturn }
+import ./replay { Shortfall }
+import ./turns
 
-// A paper to record, and the movement that it replaces if there is one.
-pub data Entry { id: Int?, paper: Paper }
+pub fn add_routes(edit router: http.Router<User>) {
+  turns.change(edit router, "POST /amendments", record_amendment)
+}
 
-// Returns the entries' movements. Each id has to be a different movement's, of its entry's kind.
-// This fails with a `replay.Shortfall` if some movement would then lack its gear.
-pub fn apply(officer: Officer, edit tx: Tx, withdrawn: [Int], entries: [Entry]) -> List<Waybill> {
-  old_ids = withdrawn + entries.filter_map(entry => entry.id)
-  removed = remove_lines(officer, edit tx, old_ids)
-  for id in withdrawn { piles.check_grades_stand(piles.of_return(edit tx, id), []) }
+// With an id, it replaces that movement.
+data WithId<T> { id: Int? = none, fields: format.Flat<T> }
 
-  listed_before =
-    Set.of(removed.map(move => (move.turn.movement_id, move.line.item_id, move.line.pump_id)))
-  var recorded = List<Waybill>(), added = List<Move>()
-  for entry in entries {
-    values.check_has_come(entry.paper.on)
-    movement = save_movement(officer, edit tx, entry.id, entry.paper.kind, entry.paper.on)
-    turn = Turn { on: movement.on, movement_id: movement.id }
-    lines = lines_with_piles(officer, edit tx, movement.id, entry)
-    for number, line in lines {
-      is_new = not listed_before.has((movement.id, line.item_id, line.pump_id))
-      added.push(Move { turn, number, line, is_new })
+type Listed = issue(WithId<Issue>) | handover(WithId<Handover>) | gear_return(WithId<MixedReturn>)
+
+Listed is Json {
+  tag = :member("kind")
+  gear_return as "return"
+}
+
+fn Listed.id(self) -> Int? {
+  match self {
+    :issue(new) => new.id
+    :handover(new) => new.id
+    :gear_return(new) => new.id
+  }
+}
+
+fn Listed.checked(self, edit tx: Tx) -> Entry {
+  paper = match self {
+    :issue(new) => new.fields.value.checked(edit tx)
+    :handover(new) => new.fields.value.checked(edit tx)
+    :gear_return(new) => new.fields.value.checked(edit tx)
+  }
+
+  if @id() is some(id) and movements.find(edit tx, id).kind != paper.kind {
+    fail error.bad_request("Movement {id} is of another kind.", code: "changed_kind")
+  }
+
+  Entry { id: @id(), paper }
+}
+
+data Amendment is Json { withdraw: List<Int> = [], record: List<Listed> = [] }
+data Amended is Json { movements: List<Waybill> }
+
+fn record_amendment(officer: Officer, edit tx: Tx, new: Amendment) -> Created<Amended> {
+  if new.withdraw.is_empty() and new.record.is_empty() {
+    fail error.bad_request("List a movement to withdraw or record.", code: "empty_amendment")
+  }
+
+  var ids = Set<Int>()
+  for id in new.withdraw + new.record.filter_map(listed => listed.id()) {
+    if ids.has(id) {
+      fail error.bad_request("Movement {id} is listed twice.", code: "listed_twice")
     }
 
-    recorded.push(Waybill(movement, lines))
+    ids.add(id)
   }
 
-  ledger.rearrange(officer, edit tx, removed, added)
-  pumps.withdraw_readings(officer, edit tx, old_ids)
-  read_meters(officer, edit tx, entries, recorded.map(waybill => waybill.movement.value.id))
-  piles.remove_unlisted(officer, edit tx, removed.filter_map(move => move.line.pile_id))
-  for id in withdrawn {
-    tx.execute("delete from {officer.movements()} where id = {id}")
-    tx.log_after_commit("account {officer.account_id} withdrew movement {id}")
+  for id in new.withdraw { _ = movements.find(edit tx, id) }
+  entries = new.record.map(listed => listed.checked(edit tx))
+  recorded = movements.apply(officer, edit tx, new.withdraw, entries) catch Shortfall(short) {
+    fail movements.lacking(short.move)
   }
 
-  recorded
-}
-
-fn remove_lines(officer: Officer, edit tx: Tx, ids: [Int]) -> List<Move> {
-  if ids.is_empty() { return [] }
-  tx.execute_all<Move>("delete from {officer.lines()} where movement_id = any({ids}) returning *")
-}
-
-// Only this gives a movement its day.
-fn save_movement(officer: Officer, edit tx: Tx, replaced: Int?, kind: Kind, on: Date) -> Movement {
-  id = replaced else return row.required(tx.execute_one<Movement>("""
-    insert into {officer.movements()} (kind, moved_on, recorded_by)
-    values ({kind}, {on}, {officer.account_id}) returning *
-    """))
-  tx.log_after_commit("account {officer.account_id} replaced movement {id}")
-  row.required(tx.execute_one<Movement>("""
-    update {officer.movements()} set moved_on = {on}, recorded_by = {officer.account_id}
-    where id = {id} returning *
-    """))
-}
-
-fn lines_with_piles(officer: Officer, edit tx: Tx, movement_id: Int, entry: Entry) -> List<Line> {
-  if entry.paper.kind != :gear_return { return entry.paper.lines }
-  saved = if entry.id is some(id) { piles.of_return(edit tx, id) } else { [] }
-  piles.sort_into_piles(officer, edit tx, movement_id, saved, entry.paper.lines)
-}
-
-// They're taken in the movements' order, so it doesn't matter how those were listed.
-fn read_meters(officer: Officer, edit tx: Tx, entries: [Entry], ids: [Int]) {
-  positions = List.filled_by(entries.size, at => at)
-  for at in positions.sorted_by(at => (entries[at].paper.on, ids[at])) {
-    Paper { on, readings, .. } = entries[at].paper
-    for line in readings {
-      reading = Reading { hours: line.meter_hours, on }
-      pumps.add_movement_reading(officer, edit tx, ids[at], line.pump_id, reading)
-    }
-  }
+  Created(Amended { movements: recorded })
 }

@@ -1,9 +1,9 @@
 import keys
 import server/scenarios
 import ./scene {
-  add_account, adjusted, admin, alder, all_rows, amend, amendment, birch, cedar, enter, enter_grade,
-  gear_at, gear_return, grade, handover, hose_at, issue, lengths, owed, pump_at, refusal, test_keys,
-  traced, with_empty_books,
+  Paper, add_account, adjusted, admin, alder, all_rows, amend, amendment, birch, cedar, enter,
+  enter_grade, gear_at, gear_return, grade, handover, hose_at, issue, lengths, owed, pump_at,
+  refusal, test_keys, traced, with_empty_books,
 }
 
 with scenarios
@@ -76,7 +76,7 @@ fn pass_and_clean() {
   enter_grade(1, `{"cleaning":{"quantity":40,"cost":200.00}}`)
 }
 
-fn pass_on(on: Str) -> scene.Paper { handover(alder, birch, on, lengths(40)).replacing(2) }
+fn pass_on(on: Str) -> Paper { handover(alder, birch, on, lengths(40)).replacing(2) }
 
 test "a replaced movement keeps its id, and so its place within a day" {
   with_empty_books(() => {
@@ -170,7 +170,7 @@ test "an amendment that makes no sense is refused, and changes nothing" {
 
     expect refusal(amend([], [extra, pass_on("2028-07-06")])) == "400 future_date"
     expect amend([], [issue(alder, "2026-07-01", lengths(1) + `,"from_fire_id":2`)]).status() == 400
-    expect amend([], [scene.Paper { ..extra, kind: "loan" }]).status() == 400
+    expect amend([], [Paper { ..extra, kind: "loan" }]).status() == 400
     expect extra.replacing(1).send().status() == 400
     expect all_rows() == before
   })

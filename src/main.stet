@@ -30,7 +30,7 @@ import ./whereabouts
 import ./withdrawals
 
 // Whichever route moves gear or saves a meter, it has first checked that the day has come.
-claim before amendments.save_movement(_, _, _, _, on) inside db.change {
+claim before movements.save_movement(_, _, _, _, on) inside db.change {
   values.check_has_come(on) returned _
 }
 
@@ -61,6 +61,7 @@ fn add_routes(edit router: http.Router<User>) {
   pumps.add_routes(edit router)
   whereabouts.add_routes(edit router)
   movements.add_routes(edit router)
+  amendments.add_routes(edit router)
   piles.add_routes(edit router)
   grading.add_routes(edit router)
   statements.add_routes(edit router)

@@ -1,4 +1,5 @@
-// The routes by which supply officers record where gear has gone.
+// Issues, handovers and returns. Every change to them goes through `apply`, whichever route it
+// comes by.
 import error
 import format
 import json { Json }
@@ -6,20 +7,23 @@ import sql { Row }
 import time { Date }
 import server/db { Page, Tx }
 import server/http { Created, SignedIn }
+import server/row
 import server/verbs { Verbs }
 import ./access { Officer, User }
-import ./amendments { Entry }
+import ./ledger
+import ./meter { Reading }
 import ./papers { Handover, Issue, Kind, Line, MixedReturn, Paper }
-import ./replay { Move, Shortfall }
-import ./values { Paging }
+import ./picking { Turn }
+import ./piles
+import ./pumps
 import ./replay { Move, Shortfall }
 import ./turns
+import ./values { Paging }
 
 pub fn add_routes(edit router: http.Router<User>) {
   turns.change(edit router, "POST /issues", record_issue)
   turns.change(edit router, "POST /handovers", record_handover)
   turns.change(edit router, "POST /returns", record_return)
-  turns.change(edit router, "POST /amendments", amend)
   router.read("GET /movements", list_movements)
   router.query("GET /movements/:id", show_movement)
 }
@@ -54,6 +58,8 @@ fn show_movement(_: SignedIn<User>, edit tx: Tx, id: Int) -> Waybill {
   Waybill(movement, lines)
 }
 
+// ## Recording one movement
+
 fn record_issue(officer: Officer, edit tx: Tx, new: Issue) -> Created<Waybill> {
   paper = new.checked(edit tx)
   record(officer, edit tx, paper)
@@ -69,6 +75,14 @@ fn record_return(officer: Officer, edit tx: Tx, new: MixedReturn) -> Created<Way
   record(officer, edit tx, paper)
 }
 
+fn record(officer: Officer, edit tx: Tx, paper: Paper) -> Created<Waybill> {
+  recorded = apply(officer, edit tx, [], [Entry { id: none, paper }]) catch Shortfall(short) {
+    fail lacking(short.move)
+  }
+
+  Created(recorded[0])
+}
+
 pub fn what_is_lacking(move: Move) -> error.Sentence {
   Line { item_id, pump_id, from_fire_id, to_fire_id, .. } = move.line
   on = values.in_words(move.turn.on)
@@ -78,72 +92,85 @@ pub fn what_is_lacking(move: Move) -> error.Sentence {
   "Fire {fire_id} wouldn't have {gear} for the {kind} of {on}."
 }
 
-fn lacking(move: Move) -> error.Error {
+pub fn lacking(move: Move) -> error.Error {
   why = what_is_lacking(move)
   if move.line.from_fire_id is none { return error.conflict(why, code: "not_in_warehouse") }
   error.conflict(why, code: "not_held")
 }
 
-fn apply(officer: Officer, edit tx: Tx, withdrawn: [Int], entries: [Entry]) -> List<Waybill> {
-  amendments.apply(officer, edit tx, withdrawn, entries) catch Shortfall(short) {
-    fail lacking(short.move)
-  }
-}
+// ## Changing the movements
 
-fn record(officer: Officer, edit tx: Tx, paper: Paper) -> Created<Waybill> {
-  Created(apply(officer, edit tx, [], [Entry { id: none, paper }])[0])
-}
+// A paper to record, and the movement that it replaces if there is one.
+pub data Entry { id: Int?, paper: Paper }
 
-// With an id, it replaces that movement.
-data WithId<T> { id: Int? = none, fields: format.Flat<T> }
+// Returns the entries' movements. Each id has to be a different movement's, of its entry's kind.
+// Only the end result is checked, and this fails with a `Shortfall` if some movement would then
+// lack its gear.
+pub fn apply(officer: Officer, edit tx: Tx, withdrawn: [Int], entries: [Entry]) -> List<Waybill> {
+  old_ids = withdrawn + entries.filter_map(entry => entry.id)
+  removed = remove_lines(officer, edit tx, old_ids)
+  for id in withdrawn { piles.check_grades_stand(piles.of_return(edit tx, id), []) }
 
-type Listed = issue(WithId<Issue>) | handover(WithId<Handover>) | gear_return(WithId<MixedReturn>)
-
-Listed is Json {
-  tag = :member("kind")
-  gear_return as "return"
-}
-
-fn Listed.id(self) -> Int? {
-  match self {
-    :issue(new) => new.id
-    :handover(new) => new.id
-    :gear_return(new) => new.id
-  }
-}
-
-fn Listed.checked(self, edit tx: Tx) -> Entry {
-  paper = match self {
-    :issue(new) => new.fields.value.checked(edit tx)
-    :handover(new) => new.fields.value.checked(edit tx)
-    :gear_return(new) => new.fields.value.checked(edit tx)
-  }
-
-  if @id() is some(id) and find(edit tx, id).kind != paper.kind {
-    fail error.bad_request("Movement {id} is of another kind.", code: "changed_kind")
-  }
-
-  Entry { id: @id(), paper }
-}
-
-data Amendment is Json { withdraw: List<Int> = [], record: List<Listed> = [] }
-data Amended is Json { movements: List<Waybill> }
-
-fn amend(officer: Officer, edit tx: Tx, new: Amendment) -> Created<Amended> {
-  if new.withdraw.is_empty() and new.record.is_empty() {
-    fail error.bad_request("List a movement to withdraw or record.", code: "empty_amendment")
-  }
-
-  var ids = Set<Int>()
-  for id in new.withdraw + new.record.filter_map(listed => listed.id()) {
-    if ids.has(id) {
-      fail error.bad_request("Movement {id} is listed twice.", code: "listed_twice")
+  listed_before =
+    Set.of(removed.map(move => (move.turn.movement_id, move.line.item_id, move.line.pump_id)))
+  var recorded = List<Waybill>(), added = List<Move>()
+  for entry in entries {
+    values.check_has_come(entry.paper.on)
+    movement = save_movement(officer, edit tx, entry.id, entry.paper.kind, entry.paper.on)
+    turn = Turn { on: movement.on, movement_id: movement.id }
+    lines = lines_with_piles(officer, edit tx, movement.id, entry)
+    for number, line in lines {
+      is_new = not listed_before.has((movement.id, line.item_id, line.pump_id))
+      added.push(Move { turn, number, line, is_new })
     }
 
-    ids.add(id)
+    recorded.push(Waybill(movement, lines))
   }
 
-  for id in new.withdraw { _ = find(edit tx, id) }
-  entries = new.record.map(listed => listed.checked(edit tx))
-  Created(Amended { movements: apply(officer, edit tx, new.withdraw, entries) })
+  ledger.rearrange(officer, edit tx, removed, added)
+  pumps.withdraw_readings(officer, edit tx, old_ids)
+  read_meters(officer, edit tx, entries, recorded.map(waybill => waybill.movement.value.id))
+  piles.remove_unlisted(officer, edit tx, removed.filter_map(move => move.line.pile_id))
+  for id in withdrawn {
+    tx.execute("delete from {officer.movements()} where id = {id}")
+    tx.log_after_commit("account {officer.account_id} withdrew movement {id}")
+  }
+
+  recorded
+}
+
+fn remove_lines(officer: Officer, edit tx: Tx, ids: [Int]) -> List<Move> {
+  if ids.is_empty() { return [] }
+  tx.execute_all<Move>("delete from {officer.lines()} where movement_id = any({ids}) returning *")
+}
+
+// Only this gives a movement its day.
+fn save_movement(officer: Officer, edit tx: Tx, replaced: Int?, kind: Kind, on: Date) -> Movement {
+  id = replaced else return row.required(tx.execute_one<Movement>("""
+    insert into {officer.movements()} (kind, moved_on, recorded_by)
+    values ({kind}, {on}, {officer.account_id}) returning *
+    """))
+  tx.log_after_commit("account {officer.account_id} replaced movement {id}")
+  row.required(tx.execute_one<Movement>("""
+    update {officer.movements()} set moved_on = {on}, recorded_by = {officer.account_id}
+    where id = {id} returning *
+    """))
+}
+
+fn lines_with_piles(officer: Officer, edit tx: Tx, movement_id: Int, entry: Entry) -> List<Line> {
+  if entry.paper.kind != :gear_return { return entry.paper.lines }
+  saved = if entry.id is some(id) { piles.of_return(edit tx, id) } else { [] }
+  piles.sort_into_piles(officer, edit tx, movement_id, saved, entry.paper.lines)
+}
+
+// They're taken in the movements' order, so it doesn't matter how those were listed.
+fn read_meters(officer: Officer, edit tx: Tx, entries: [Entry], ids: [Int]) {
+  positions = List.filled_by(entries.size, at => at)
+  for at in positions.sorted_by(at => (entries[at].paper.on, ids[at])) {
+    Paper { on, readings, .. } = entries[at].paper
+    for line in readings {
+      reading = Reading { hours: line.meter_hours, on }
+      pumps.add_movement_reading(officer, edit tx, ids[at], line.pump_id, reading)
+    }
+  }
 }

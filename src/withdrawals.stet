@@ -5,7 +5,6 @@ import server/http
 import server/verbs { Verbs }
 import ./access { Officer, Storekeeper, User }
 import ./adjustments
-import ./amendments
 import ./grading
 import ./movements
 import ./piles
@@ -20,7 +19,7 @@ pub fn add_routes(edit router: http.Router<User>) {
 
 fn withdraw_movement(officer: Officer, edit tx: Tx, id: Int) {
   _ = movements.find(edit tx, id)
-  _ = amendments.apply(officer, edit tx, [id], []) catch Shortfall(short) {
+  _ = movements.apply(officer, edit tx, [id], []) catch Shortfall(short) {
     fail error.conflict(movements.what_is_lacking(short.move), code: "moved_again")
   }
 }
