@@ -8,7 +8,7 @@ import time { Date }
 import server/db { Tx }
 import ./access { Officer }
 import ./grading
-import ./picking { Turn }
+import ./picking { Position }
 import ./replay { Move, Opening, Outcome, SavedLot }
 import ./turns
 import ./whereabouts
@@ -32,16 +32,16 @@ pub fn rearrange(officer: Officer, edit tx: Tx, removed: [Move], added: [Move]) 
   grading.divide_again(officer, edit tx, Set.of(old_piles).keys())
 }
 
-// A fire's hose of one kind has to be worked out again from this turn on.
-data Start is Row { fire_id: Int, item_id: Int, turn: Turn }
+// A fire's hose of one kind has to be worked out again from this position on.
+data Start is Row { fire_id: Int, item_id: Int, position: Position }
 
 fn hose_starts(move: Move) -> List<Start> {
-  Move { turn, line, .. } = move
+  Move { position, line, .. } = move
   if line.pump_id is not none { return [] }
   [line.from_fire_id, line.to_fire_id].filter_map(end => Start {
     fire_id: try end,
     item_id: line.item_id,
-    turn,
+    position,
   })
 }
 
@@ -59,7 +59,7 @@ fn later_hose(edit tx: Tx, starts: Set<Start>) -> List<Move> {
   if starts.is_empty() { return [] }
   (fire_ids, item_ids) = (starts.map(start => start.fire_id), starts.map(start => start.item_id))
   (days, movement_ids) =
-    (starts.map(start => start.turn.on), starts.map(start => start.turn.movement_id))
+    (starts.map(start => start.position.on), starts.map(start => start.position.movement_id))
   tx.all<Move>("""
     with recursive changed (fire_id, item_id, moved_on, movement_id) as (
       select * from unnest(
@@ -91,7 +91,7 @@ fn later_pumps(edit tx: Tx, changed: [Move]) -> List<Move> {
   if starts.is_empty() { return [] }
   pump_ids = starts.filter_map(move => move.line.pump_id)
   (days, movement_ids) =
-    (starts.map(move => move.turn.on), starts.map(move => move.turn.movement_id))
+    (starts.map(move => move.position.on), starts.map(move => move.position.movement_id))
   tx.all<Move>("""
     select later.* from (
         select distinct on (pump_id) *
@@ -111,7 +111,7 @@ data Removed is Row { id: Int, source_id: Int?, quantity: Int }
 // The lots go before their sources are refilled, or a pump would briefly be at two fires.
 fn take_back(officer: Officer, edit tx: Tx, moves: [Move]) {
   if moves.is_empty() { return }
-  movement_ids = moves.map(move => move.turn.movement_id)
+  movement_ids = moves.map(move => move.position.movement_id)
   (item_ids, pump_ids) =
     (moves.map(move => move.line.item_id), moves.map(move => move.line.pump_id else 0))
   removed = tx.execute_all<Removed>("""
@@ -198,17 +198,17 @@ fn save(officer: Officer, edit tx: Tx, opening: Opening, outcome: Outcome) {
   ids = opening.lots.map(saved => saved.lot.id) + new_ids.sorted()
   var lots = List<NewLot>()
   for at, arrival in outcome.arrivals {
-    Move { turn, line, .. } = arrival.move
+    Move { position, line, .. } = arrival.move
     number = opening.lots.size + at
     lots.push(NewLot {
       id: ids[number],
-      movement_id: turn.movement_id,
+      movement_id: position.movement_id,
       source_id: arrival.source.map(source => ids[source]),
       fire_id: line.to_fire_id,
       pile_id: line.pile_id,
       item_id: line.item_id,
       pump_id: line.pump_id,
-      arrived_on: turn.on,
+      arrived_on: position.on,
       quantity: arrival.quantity,
       held: outcome.held[number],
     })

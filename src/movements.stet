@@ -13,7 +13,7 @@ import ./access { Officer, User }
 import ./ledger
 import ./meter { Reading }
 import ./papers { Handover, Issue, Kind, Line, MixedReturn, Paper }
-import ./picking { Turn }
+import ./picking { Position }
 import ./piles
 import ./pumps
 import ./replay { Move, Shortfall }
@@ -85,7 +85,7 @@ fn record(officer: Officer, edit tx: Tx, paper: Paper) -> Created<Waybill> {
 
 pub fn what_is_lacking(move: Move) -> error.Sentence {
   Line { item_id, pump_id, from_fire_id, to_fire_id, .. } = move.line
-  on = values.in_words(move.turn.on)
+  on = values.in_words(move.position.on)
   gear: error.Sentence = if pump_id is some(id) { "pump {id}" } else { "enough of item {item_id}" }
   fire_id = from_fire_id else return "The warehouse wouldn't have {gear} for the issue of {on}."
   kind: Literal = if to_fire_id is none { "return" } else { "handover" }
@@ -112,16 +112,16 @@ pub fn apply(officer: Officer, edit tx: Tx, withdrawn: [Int], entries: [Entry]) 
   for id in withdrawn { piles.check_grades_stand(piles.of_return(edit tx, id), []) }
 
   listed_before =
-    Set.of(removed.map(move => (move.turn.movement_id, move.line.item_id, move.line.pump_id)))
+    Set.of(removed.map(move => (move.position.movement_id, move.line.item_id, move.line.pump_id)))
   var recorded = List<Waybill>(), added = List<Move>()
   for entry in entries {
     values.check_has_come(entry.paper.on)
     movement = save_movement(officer, edit tx, entry.id, entry.paper.kind, entry.paper.on)
-    turn = Turn { on: movement.on, movement_id: movement.id }
+    position = Position { on: movement.on, movement_id: movement.id }
     lines = lines_with_piles(officer, edit tx, movement.id, entry)
     for number, line in lines {
       is_new = not listed_before.has((movement.id, line.item_id, line.pump_id))
-      added.push(Move { turn, number, line, is_new })
+      added.push(Move { position, number, line, is_new })
     }
 
     recorded.push(Waybill(movement, lines))
@@ -165,8 +165,8 @@ fn lines_with_piles(officer: Officer, edit tx: Tx, movement_id: Int, entry: Entr
 
 // They're taken in the movements' order, so it doesn't matter how those were listed.
 fn read_meters(officer: Officer, edit tx: Tx, entries: [Entry], ids: [Int]) {
-  positions = List.filled_by(entries.size, at => at)
-  for at in positions.sorted_by(at => (entries[at].paper.on, ids[at])) {
+  indexes = List.filled_by(entries.size, at => at)
+  for at in indexes.sorted_by(at => (entries[at].paper.on, ids[at])) {
     Paper { on, readings, .. } = entries[at].paper
     for line in readings {
       reading = Reading { hours: line.meter_hours, on }

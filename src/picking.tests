@@ -1,5 +1,5 @@
-fn july(day: Int, movement_id: Int = 9) -> Turn {
-  Turn { on: Date.of(2026, 7, day) else panic("July has that day"), movement_id }
+fn july(day: Int, movement_id: Int = 9) -> Position {
+  Position { on: Date.of(2026, 7, day) else panic("July has that day"), movement_id }
 }
 
 fn three_lots() -> List<Lot> {

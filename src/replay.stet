@@ -1,12 +1,12 @@
 // Plays movements in their order, and decides which lots they take and which they leave.
 import sql { Row }
 import ./papers { Line }
-import ./picking { Lot, Turn }
+import ./picking { Lot, Position }
 import ./whereabouts { Place }
 
 // A line in the books. `number` is its place in its movement. It's new unless that movement already
 // listed its gear before the change that's being made.
-pub data Move { turn: Turn, number: Int, line: Line, is_new: Bool = false }
+pub data Move { position: Position, number: Int, line: Line, is_new: Bool = false }
 pub Move is Row { skip is_new }
 
 // All that a fire has of one kind of hose, or of one pump.
@@ -65,8 +65,8 @@ fn Move.stock_at(self, fire_id: Int) -> Stock {
 fn Books.deliver(edit self, move: Move, source: Int?, quantity: Int) {
   if move.line.to_fire_id is some(fire_id) {
     edit lots = @stocks.get_or_insert(move.stock_at(fire_id), [])
-    at = lots.partition_point(lot => not move.turn.is_before(lot.arrived))
-    lots.insert(at, Lot { id: @outcome.held.size, arrived: move.turn, held: quantity })
+    at = lots.partition_point(lot => not move.position.is_before(lot.arrived))
+    lots.insert(at, Lot { id: @outcome.held.size, arrived: move.position, held: quantity })
   }
 
   @outcome.arrivals.push(Arrival { move, source, quantity })
@@ -85,7 +85,7 @@ fn Books.issue(edit self, move: Move) {
 fn Books.send_from(edit self, fire_id: Int, move: Move) {
   stock = move.stock_at(fire_id)
   lots = replace(edit @stocks.get_or_insert(stock, []), [])
-  amounts = picking.pick(lots, move.line.quantity, move.turn) else fail Shortfall { move }
+  amounts = picking.pick(lots, move.line.quantity, move.position) else fail Shortfall { move }
   var left = List<Lot>()
   for at, lot in lots {
     if amounts[at] < lot.held { left.push(Lot { ..lot, held: lot.held - amounts[at] }) }
@@ -100,7 +100,7 @@ fn Books.send_from(edit self, fire_id: Int, move: Move) {
 // The moves may be given in any order.
 pub fn play(opening: Opening, moves: [Move]) -> Outcome {
   var books = Books(opening)
-  for move in moves.sorted_by(move => (move.turn.on, move.turn.movement_id, move.number)) {
+  for move in moves.sorted_by(move => (move.position.on, move.position.movement_id, move.number)) {
     if move.line.from_fire_id is some(fire_id) {
       books.send_from(fire_id, move)
     } else {

@@ -1,23 +1,23 @@
 import time { Date }
 
-fn july(day: Int, movement_id: Int) -> Turn {
-  Turn { on: Date.of(2026, 7, day) else panic("July has that day"), movement_id }
+fn july(day: Int, movement_id: Int) -> Position {
+  Position { on: Date.of(2026, 7, day) else panic("July has that day"), movement_id }
 }
 
 // A return goes to the pile that has its movement's id.
-fn hose(turn: Turn, from: Int?, to: Int?, quantity: Int) -> Move {
-  pile_id = if to is none { some(turn.movement_id) } else { none }
+fn hose(position: Position, from: Int?, to: Int?, quantity: Int) -> Move {
+  pile_id = if to is none { some(position.movement_id) } else { none }
   line = Line { item_id: 1, pump_id: none, quantity, from_fire_id: from, to_fire_id: to, pile_id }
-  Move { turn, number: 0, line }
+  Move { position, number: 0, line }
 }
 
-fn pump(turn: Turn, from: Int?, to: Int?, is_new: Bool = false) -> Move {
-  move = hose(turn, from, to, 1)
+fn pump(position: Position, from: Int?, to: Int?, is_new: Bool = false) -> Move {
+  move = hose(position, from, to, 1)
   Move { ..move, line: Line { ..move.line, pump_id: 1 }, is_new }
 }
 
 fn first_short(opening: Opening, moves: [Move]) -> Int? {
-  _ = play(opening, moves) catch e { return e.move.turn.movement_id }
+  _ = play(opening, moves) catch e { return e.move.position.movement_id }
   none
 }
 
