@@ -5,16 +5,14 @@ import random
 import time
 import server/scenarios { Reply }
 import ./scene {
-  add_fire, add_item, add_pump, admin, amend, ask_for, gear_at, handover, hose, issue, mixed_return,
-  pump, refusal, set_status, test_keys, with_server,
+  add_fire, add_item, add_pump, admin, amend, ask_for, handover, hose, issue, mixed_return, pump,
+  refusal, set_status, test_keys, with_server,
 }
-import ./matching { HoseProposal, PumpProposal }
+import ./season/comparing
 import ./season/model {
-  Adjustment, Books, Change, Charge, Cost, Finding, Gauge, Line, MeterEntry, Need, Note, Paper,
-  Piece, Place, Usd, age_of, chances_of_loss, fire_ids, hose_items, item_of, pump_ids, today,
-  unsaved,
+  Books, Change, Cost, Finding, Gauge, Line, MeterEntry, Need, Note, Paper, Piece, Usd, age_of,
+  chances_of_loss, date_of, fire_ids, hose_items, item_of, pump_ids, today, unsaved,
 }
-import ./sharing { Chain }
 
 with scenarios
 with Keys, keys.KeyChecks = test_keys()
@@ -87,11 +85,6 @@ fn Season.some_return(edit self, day: Int) -> Paper {
   var loads = [(some(first), @some_line(first, day)), (some(second), @some_line(second, day))]
   if @rng.below(2) == 0 and loads[0].1.pump_id is none { loads[1].1 = loads[0].1 }  // a mixed pile
   Paper { day, to: none, loads: copy loads[..] }
-}
-
-// The days count from February 1, so a scene starts on day 29.
-fn date_of(day: Int) -> Text {
-  if day == 29 { "2027-03-01" } else { "2027-02-{day.zero_pad(2)}" }
 }
 
 fn Paper.written(self) -> scene.Paper {
@@ -208,13 +201,15 @@ fn Season.make_change(edit self, change: Change) {
   if pump_ids.any(id => @books.gauges[id].hours() < hours[id - 1]) { @seen.add("meter wound back") }
   after = model.by_place(@books.pieces)
   for place, pile in after {
-    if place is :pile(id) and (before.get(place) else []) != pile { check_chains(id, pile) }
+    if place is :pile(id) and (before.get(place) else []) != pile {
+      comparing.check_chains(id, pile)
+    }
   }
 
   var changes = List<(Int, Cost, Cost)>()
   for id, edit grade in @books.grades {
     if before[:pile(id)] == after[:pile(id)] { continue }
-    costs = checked_costs(admin().get("/piles/{id}/grade"), after[:pile(id)])
+    costs = comparing.checked_costs(admin().get("/piles/{id}/grade"), after[:pile(id)])
     expect costs.map(cost => Cost { ..cost, charges: [] })
       == grade.map(cost => Cost { ..cost, charges: [] })
     for at, cost in costs { changes.push((id, grade[at], cost)) }
@@ -226,15 +221,6 @@ fn Season.make_change(edit self, change: Change) {
     if now.at_fire_id is not none { @seen.add("name kept in a rearranged pile") }
     @books.adjust(pile_id, was, now)
   }
-}
-
-fn check_chains(pile_id: Int, pile: [Piece]) {
-  chains = json.decode<List<Chain>>(admin().get("/piles/{pile_id}").json_at("chains"))
-  routes = chains.flat_map(chain => {
-    List.filled(chain.quantity, chain.stays.map(stay => (stay.fire_id, Int(stay.days))))
-  })
-
-  expect routes.sorted() == pile.map(piece => piece.route()).sorted()
 }
 
 fn Season.grade_some_pile(edit self) {
@@ -271,7 +257,7 @@ fn Season.grade_pile(edit self, id: Int, is_lost: Bool) {
   if not @ended("grade", reply, refused) { return }
   if @books.is_out_again(id) { @seen.add("grade of a pump that's out again") }
 
-  costs = checked_costs(reply, pile)
+  costs = comparing.checked_costs(reply, pile)
   expect costs.map(cost => cost.finding()) == findings
   if is_lost and pile[0].pump_id is not none { @seen.add("lost pump") }
   is_shared = costs.any(cost => cost.kind == "loss" and cost.at_fire_id is none)
@@ -290,25 +276,6 @@ fn Season.displace(edit self, pile: [Piece]) {
   (to, _) = pile[0].route().last() else panic("a piece goes to a fire before it's returned")
   line = Line { item_id, pump_id, quantity: pile.size }
   @record(Paper { day: 1, to, loads: [(none, line)] })
-}
-
-fn checked_costs(grade: Reply, pile: [Piece]) -> List<Cost> {
-  costs = json.decode<List<Cost>>(grade.json_at("costs"))
-  for cost in costs {
-    if cost.at_fire_id is some(fire_id) {
-      expect cost.charges == [Charge { fire_id, amount: cost.amount }]
-      continue
-    }
-
-    shares = cost.exact_shares(pile)
-    expect cost.charges.sum(charge => charge.amount) == cost.amount
-    expect cost.charges.map(charge => charge.fire_id) == shares.map(share => share.0)
-    for at, (_, cents) in shares {
-      expect (F64(cost.charges[at].amount.units) - cents).abs() < 1.0
-    }
-  }
-
-  costs
 }
 
 fn Season.withdraw_grade(edit self, id: Int) {
@@ -417,112 +384,6 @@ fn Season.change_need(edit self) {
   @books.needs[(fire_id, item_id)] = need
 }
 
-// ## What's compared
-
-fn Season.check_hose(edit self, proposals: [HoseProposal]) {
-  for item_id in hose_items {
-    alike = proposals.filter(each => each.item_id == item_id)
-    var left = fire_ids.sum(fire_id => @books.spare(fire_id, item_id))
-    for fire_id in fire_ids {
-      sent = alike.filter(each => each.from_fire_id == fire_id).sum(each => each.quantity)
-      offered = alike.filter(each => each.to_fire_id == fire_id).sum(each => each.quantity)
-      expect sent <= @books.spare(fire_id, item_id)
-        and offered == min(@books.lacking(fire_id, item_id), left)
-      if 0 < offered < @books.lacking(fire_id, item_id) { @seen.add("scarce hose") }
-      left -= offered
-    }
-  }
-
-  expect proposals.all(each => hose_items.has(each.item_id))
-}
-
-// A spare pump has one job that it's sure to finish, unless there's no such job left.
-fn Season.check_pumps(edit self, proposals: [PumpProposal]) {
-  for id in pump_ids {
-    (item_id, gauge) = (item_of(id), @books.gauges[id])
-    own = proposals.filter(each => each.pump_id == id)
-    suited = fire_ids.filter(fire_id => {
-      @books.needs.get((fire_id, item_id))?.pump_hours is some(hours)
-        and hours <= gauge.sure_hours_left()
-    })
-
-    unmet = fire_ids.map(
-      fire_id => @books.lacking(fire_id, item_id) - proposals.count(each => {
-        each.to_fire_id == fire_id and item_of(each.pump_id) == item_id
-      })
-    )
-    expect unmet.all(count => count >= 0)
-
-    if not (@books.last_stop_of(id)?.place is some(:fire(from)) and @books.winding_down.has(from)) {
-      expect own.is_empty()
-    } else if own is [only] {
-      expect @books.last_stop_of(id)?.place == some(Place.fire(only.from_fire_id))
-        and suited.has(only.to_fire_id)
-      expect only.sure_hours_left == gauge.sure_hours_left()
-      @seen.add("pump proposed")
-    } else {
-      expect own.is_empty() and suited.all(fire_id => unmet[fire_id - 1] == 0)
-      if gauge.hours_left() <= 0 { @seen.add("due pump left out") }
-    }
-  }
-}
-
-fn Season.check_proposals(edit self) {
-  reply = admin().get("/proposals")
-  @check_hose(json.decode<List<HoseProposal>>(reply.json_at("hose")))
-  @check_pumps(json.decode<List<PumpProposal>>(reply.json_at("pumps")))
-}
-
-data Holding is Json { item_id: Int, pump_id: Int?, quantity: Int }
-
-fn Season.check_fire(self, fire_id: Int) {
-  var held = Map<(Int, Int?), Int>()
-  for piece in @books.pieces_at(:fire(fire_id)) { held.increment((piece.item_id, piece.pump_id)) }
-  listed = json.decode<List<Holding>>(gear_at(fire_id))
-  expect Map.of(listed, each => ((each.item_id, each.pump_id), each.quantity)) == held
-
-  owed = @books.owed_by(fire_id)
-  expect admin().get("/fires/{fire_id}/statement").json_at("total") == "{owed}"
-}
-
-fn Season.check_whereabouts(self, pump_id: Int) {
-  found = admin().get("/pumps/{pump_id}/whereabouts")
-  stop = @books.last_stop_of(pump_id) else return
-  expect found.text_at("since") == date_of(stop.day)
-  match stop.place {
-    :fire(id) => expect found.int_at("fire_id") == id
-    :pile(id) => expect found.int_at("pile_id") == id
-  }
-}
-
-data Listing is Json { id: Int, meter_hours: Int, read_on: Text, hours_left: Int }
-
-fn Season.check_meters(self) {
-  expect json.decode<List<Listing>>(admin().get("/pumps").json_at("items")) == pump_ids.map(id => {
-    gauge = @books.gauges[id]
-    Listing {
-      id,
-      meter_hours: gauge.hours(),
-      read_on: date_of(gauge.day()),
-      hours_left: gauge.hours_left(),
-    }
-  })
-}
-
-data AdjustmentPage is Json { items: List<Adjustment>, next: Text? }
-
-fn Season.check_adjustments(self, fire_id: Int) {
-  var listed = List<Adjustment>(), after: Text = ""
-  loop {
-    page =
-      json.decode<AdjustmentPage>(admin().get("/fires/{fire_id}/adjustments?after={after}").body)
-    listed.extend(page.items)
-    after = page.next else break
-  }
-
-  expect listed == (@books.adjustments.get(fire_id) else [])
-}
-
 fn Season.play(edit self, turns: Int) {
   for id in fire_ids { _ = add_fire("F-{id}") }
   for id in 1..=4 {
@@ -553,15 +414,15 @@ fn Season.play(edit self, turns: Int) {
       else => @amend(day)
     }
 
-    @check_fire(fire_ids[turn % fire_ids.size])
-    @check_whereabouts(pump_ids[turn % pump_ids.size])
-    @check_meters()
-    @check_proposals()
+    comparing.check_fire(@books, fire_ids[turn % fire_ids.size])
+    comparing.check_whereabouts(@books, pump_ids[turn % pump_ids.size])
+    comparing.check_meters(@books)
+    comparing.check_proposals(@books, edit @seen)
   }
 
   for id in fire_ids {
-    @check_fire(id)
-    @check_adjustments(id)
+    comparing.check_fire(@books, id)
+    comparing.check_adjustments(@books, id)
   }
 }
 

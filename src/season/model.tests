@@ -14,6 +14,10 @@ pub fn item_of(pump_id: Int) -> Int { 4 - pump_id % 2 }
 // Days count from February 1, so this is March 1. It's in its 24th hour at the date line.
 pub const today = 29
 
+pub fn date_of(day: Int) -> Text {
+  if day == today { "2027-03-01" } else { "2027-02-{day.zero_pad(2)}" }
+}
+
 // How many hours ago a day began at the date line, rounded up.
 pub fn age_of(day: Int) -> Int { 24 * (today + 1 - day) }
 
