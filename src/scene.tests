@@ -103,9 +103,10 @@ pub fn add_pump(
   admin().post("/pumps", body.finish()).int_at("id")
 }
 
-pub fn read_meter(pump_id: Int, hours: Int, on: Str) -> Reply {
-  body = json.object().put("meter_hours", hours).put("on", on).finish()
-  admin().post("/pumps/{pump_id}/readings", body)
+pub fn read_meter(pump_id: Int, hours: Int, on: Str, at: Moment? = none) -> Reply {
+  var body = json.object().put("meter_hours", hours).put("on", on)
+  if at is some(moment) { body = body.put("at", moment) }
+  admin().post("/pumps/{pump_id}/readings", body.finish())
 }
 
 pub fn service(pump_id: Int, hours: Int, on: Str) -> Reply {

@@ -1,18 +1,14 @@
 // Plays a random season on the server and on a plain model, which follows every piece by itself.
-import json { Json }
 import keys
 import random
-import time
 import server/scenarios { Reply }
-import ./scene {
-  add_fire, add_item, add_pump, admin, amend, ask_for, handover, hose, issue, mixed_return, pump,
-  refusal, set_status, test_keys, with_server,
-}
+import ./scene { admin, refusal, test_keys, with_server }
 import ./season/comparing
 import ./season/model {
   Books, Change, Cost, Finding, Gauge, Line, MeterEntry, Need, Note, Paper, Piece, Usd, age_of,
   chances_of_loss, date_of, fire_ids, hose_items, item_of, pump_ids, today, unsaved,
 }
+import ./season/requests
 
 with scenarios
 with Keys, keys.KeyChecks = test_keys()
@@ -64,10 +60,6 @@ fn Season.some_line(edit self, fire_id: Int, day: Int) -> Line {
   @some_hose(6)
 }
 
-fn Line.listed(self) -> Text {
-  if @pump_id is some(id) { pump(id, @meter_hours) } else { hose(@item_id, @quantity) }
-}
-
 fn Season.some_issue(edit self, day: Int) -> Paper {
   to = @some_fire()
   line = if @rng.below(2) == 0 { @pump_line(@some_pump(), day) } else { @some_hose(20) }
@@ -87,22 +79,6 @@ fn Season.some_return(edit self, day: Int) -> Paper {
   Paper { day, to: none, loads: copy loads[..] }
 }
 
-fn Paper.written(self) -> scene.Paper {
-  on = date_of(@day)
-  to = @to else return mixed_return(on, @loads.map(((from, line)) => (from else 0, line.listed())))
-  (from, line) = @loads[0]
-  if from is some(id) { handover(id, to, on, line.listed()) } else { issue(to, on, line.listed()) }
-}
-
-data Returned is Json { item_id: Int, pump_id: Int?, pile_id: Int? }
-data Waybill is Json { id: Int, lines: List<Returned> }
-
-// The paper with the id and the piles that the server gave it.
-fn saved_as(paper: Paper, waybill: Waybill) -> Paper {
-  piles = waybill.lines.filter_map(line => ((line.item_id, line.pump_id), try line.pile_id))
-  Paper { ..paper, id: waybill.id, pile_ids: Map.of_pairs(piles) }
-}
-
 // A refusal for lack of gear has to name the movement at fault.
 fn Season.check_lack(edit self, change: Change, reply: Reply) {
   if reply.status() < 300 or refusal(reply) == "409 already_graded" { return }
@@ -112,14 +88,10 @@ fn Season.check_lack(edit self, change: Change, reply: Reply) {
 }
 
 fn Season.record(edit self, paper: Paper) {
-  (change, reply) = (Change { recorded: [paper] }, paper.written().send())
+  (change, reply) = (Change { recorded: [paper] }, requests.record(paper))
   @check_lack(change, reply)
   if not @ended(paper.kind(), reply, @books.refusal_of_change(change)) { return }
-  @make_change(Change { recorded: [saved_as(paper, json.decode<Waybill>(reply.body))] })
-}
-
-fn Paper.as_listed(self) -> scene.Paper {
-  if @id < unsaved { @written().replacing(@id) } else { @written() }
+  @make_change(Change { recorded: [requests.saved_as(paper, reply.body)] })
 }
 
 fn Season.some_paper(edit self, day: Int) -> Paper {
@@ -175,20 +147,22 @@ fn Season.amend(edit self, day: Int) {
     }
   }
 
-  reply = amend(withdrawn, listed.map(paper => paper.as_listed()))
   change = Change { withdrawn, recorded: listed }
+  reply = requests.amend(change)
   @check_lack(change, reply)
   if not @ended("amend", reply, @books.refusal_of_change(change)) { return }
+  expect reply.int_at("movements.size") == change.recorded.size
   var recorded = List<Paper>()
-  for at, waybill in json.decode<List<Waybill>>(reply.json_at("movements")) {
-    expect listed[at].id >= unsaved or listed[at].id == waybill.id
-    for line in waybill.lines {
-      kept_pile = listed[at].pile_ids.get((line.item_id, line.pump_id)) else continue
-      expect line.pile_id == kept_pile
+  for at, sent in change.recorded {
+    saved = requests.saved_as(sent, reply.json_at("movements.{at}"))
+    expect sent.id >= unsaved or sent.id == saved.id
+    for (_, line) in sent.loads {
+      kept_pile = sent.pile_ids.get((line.item_id, line.pump_id)) else continue
+      expect saved.pile_ids[(line.item_id, line.pump_id)] == kept_pile
       if @books.grades.has(kept_pile) { @seen.add("graded return replaced") }
     }
 
-    recorded.push(saved_as(listed[at], waybill))
+    recorded.push(saved)
   }
 
   @make_change(Change { withdrawn, recorded })
@@ -246,14 +220,7 @@ fn Season.grade_pile(edit self, id: Int, is_lost: Bool) {
   quantity = if @rng.below(2) == 0 { max(pile.size - 1, 1) } else { 1 + @rng.below(pile.size) }
   amount = Usd.units(100 * (1000 + @rng.below(9000)))
   findings = kinds.map(kind => Finding { kind, quantity, amount, at_fire_id: @some_name(pile) })
-  var body = json.object()
-  for found in findings {
-    var fields = json.object().put("quantity", found.quantity).put("cost", found.amount)
-    if found.at_fire_id is some(fire_id) { fields = fields.put("at_fire_id", fire_id) }
-    body = body.object(found.kind, fields)
-  }
-
-  (reply, refused) = (scene.grade(id, body.finish()), @books.refusal_of_grade(id, findings))
+  (reply, refused) = (requests.grade(id, findings), @books.refusal_of_grade(id, findings))
   if not @ended("grade", reply, refused) { return }
   if @books.is_out_again(id) { @seen.add("grade of a pump that's out again") }
 
@@ -279,7 +246,7 @@ fn Season.displace(edit self, pile: [Piece]) {
 }
 
 fn Season.withdraw_grade(edit self, id: Int) {
-  _ = @ended("withdraw a grade", admin().delete("/piles/{id}/grade"), none)
+  _ = @ended("withdraw a grade", requests.withdraw_grade(id), none)
   @books.withdraw_grade(id)
 }
 
@@ -307,7 +274,7 @@ fn Season.withdraw_movement(edit self, id: Int) {
     piece.stops.any(stop => stop.movement_id == id) and piece.last_stop().movement_id != id
   })
 
-  reply = admin().delete("/movements/{id}")
+  reply = requests.withdraw_movement(id)
   refused = @books.refusal_of_withdrawal(id)
   @check_lack(change, reply)
   if refused == "409 moved_again"
@@ -320,15 +287,10 @@ fn Season.withdraw_movement(edit self, id: Int) {
   @make_change(change)
 }
 
-fn end_of_hour() -> Moment {
-  time.parse("2027-03-01T10:00:00Z") else panic("that's a moment")
-}
-
 fn Season.read_or_service(edit self, day: Int) {
   (id, is_service) = (@some_pump(), @rng.below(2) == 0)
   last = @books.gauges[id]
   hours = max(last.hours() - 50 + @rng.below(300), 0)
-  var body = json.object().put("meter_hours", hours).put("on", date_of(day))
 
   // A day lasts 50 hours, from the first zone to the last.
   age = if not is_service and @rng.below(3) > 0 {
@@ -337,14 +299,12 @@ fn Season.read_or_service(edit self, day: Int) {
     none
   }
 
-  if age is some(hours_old) { body = body.put("at", end_of_hour() - 1h * hours_old) }
-  reply =
-    admin().post("/pumps/{id}/{if is_service { "services" } else { "readings" }}", body.finish())
   note = Note { hours, day, age }
-  @take_in(id, if is_service { :service(note) } else { :reading(note) }, reply)
+  @take_in(id, if is_service { :service(note) } else { :reading(note) })
 }
 
-fn Season.take_in(edit self, id: Int, entry: MeterEntry, reply: Reply) {
+fn Season.take_in(edit self, id: Int, entry: MeterEntry) {
+  reply = requests.enter_meter(id, entry)
   if @ended("meter", reply, @books.gauges[id].refusal_of(entry)) {
     @books.gauges[id].take_in(entry)
   }
@@ -353,8 +313,7 @@ fn Season.take_in(edit self, id: Int, entry: MeterEntry, reply: Reply) {
 fn Season.correct(edit self, id: Int, day: Int) {
   serviced_at = @rng.below(900)
   hours = serviced_at + if @rng.below(4) == 0 { 500 } else { @rng.below(100) }
-  reply = scene.correct_meter(id, hours, date_of(day), serviced_at)
-  @take_in(id, :correction(Note { hours, day }, serviced_at), reply)
+  @take_in(id, :correction(Note { hours, day }, serviced_at))
 }
 
 fn Season.change_status(edit self) {
@@ -365,9 +324,7 @@ fn Season.change_status(edit self) {
     @books.winding_down.add(id)
   }
 
-  expect set_status(id, if @books.winding_down.has(id) { "winding_down" } else { "active" })
-      .status()
-    == 200
+  expect requests.set_status(id, @books.winding_down.has(id)).status() == 200
 }
 
 fn Season.change_need(edit self) {
@@ -378,21 +335,15 @@ fn Season.change_need(edit self) {
     Need { quantity: 1 + @rng.below(3), pump_hours: 1 + @rng.below(200) }
   }
 
-  var body = json.object().put("quantity", need.quantity)
-  if need.pump_hours is some(hours) { body = body.put("pump_hours", hours) }
-  expect ask_for(fire_id, item_id, body.finish()).status() == 200
+  expect requests.ask_for(fire_id, item_id, need).status() == 200
   @books.needs[(fire_id, item_id)] = need
 }
 
 fn Season.play(edit self, turns: Int) {
-  for id in fire_ids { _ = add_fire("F-{id}") }
-  for id in 1..=4 {
-    _ = add_item("Item {id}", if hose_items.has(id) { "hose" } else { "pump" })
-  }
-
+  requests.set_up()
   for id in pump_ids {
     @books.gauges[id] = Gauge { notes: [Note { hours: 0, day: today }] }
-    @correct(add_pump(item_of(id), "P-{id}"), 10)
+    @correct(id, 10)
   }
 
   for turn in 0..turns {
