@@ -1,12 +1,14 @@
-// Plays a random season on the server and on a plain model, which follows every piece by itself.
+// Plays random seasons on the server and on a plain model, and expects them to agree. In season/,
+// model.tests has the rules, drawing.tests chooses each step, requests.tests sends it, and
+// comparing.tests reads the server's books back.
 import keys
-import random
 import server/scenarios { Reply }
 import ./scene { admin, refusal, test_keys, with_server }
 import ./season/comparing
+import ./season/drawing { Draw, Step }
 import ./season/model {
-  Books, Change, Cost, Finding, Gauge, Line, MeterEntry, Need, Note, Paper, Piece, Usd, age_of,
-  chances_of_loss, date_of, fire_ids, hose_items, item_of, pump_ids, today, unsaved,
+  Books, Change, Cost, Gauge, MeterEntry, Note, Paper, Piece, date_of, fire_ids, pump_ids, today,
+  unsaved,
 }
 import ./season/requests
 
@@ -14,12 +16,57 @@ with scenarios
 with Keys, keys.KeyChecks = test_keys()
 
 type Season {
-  rng: random.Rng,
+  draw: Draw,
   books: Books = Books {},
   seen: Set<Text> = Set(),  // each kind of step and how it ended
 }
 
-// ## The steps
+// The steps run from day 10 to today.
+fn Season.play(edit self, steps: Int) {
+  requests.set_up()
+  for id in pump_ids {
+    @books.gauges[id] = Gauge { notes: [Note { hours: 0, day: today }] }
+    @enter_meter(id, @draw.correction(10))
+  }
+
+  for at in 0..steps {
+    day = 10 + 20 * at / steps - @draw.days_late()
+    @take_step(@draw.step(), day)
+    comparing.check_fire(@books, fire_ids[at % fire_ids.size])
+    comparing.check_whereabouts(@books, pump_ids[at % pump_ids.size])
+    comparing.check_meters(@books)
+    comparing.check_proposals(@books, edit @seen)
+  }
+
+  for id in fire_ids {
+    comparing.check_fire(@books, id)
+    comparing.check_adjustments(@books, id)
+  }
+}
+
+fn Season.take_step(edit self, step: Step, day: Int) {
+  match step {
+    :issue => @record(@draw.issue(@books, day))
+    :handover => @record(@draw.handover(@books, day))
+    :gear_return => @record(@draw.gear_return(@books, day))
+    :amendment => @amend(@draw.amendment(@books, day))
+    :withdrawal => if @draw.recent_movement(@books) is some(id) { @withdraw_movement(id) }
+    :grade => if @draw.ungraded_pile(@books) is some(id) {
+      @grade(id, @draw.has_loss(@books.pieces_at(:pile(id))))
+    }
+    :grade_withdrawal => if @draw.graded_pile(@books) is some(id) {
+      @withdraw_grade(id)
+      if @books.is_out_again(id) { @try_under_later_issue(id) }
+    }
+    :reading_or_service => {
+      id = @draw.pump()
+      @enter_meter(id, @draw.reading_or_service(@books.gauges[id], day))
+    }
+    :correction => @enter_meter(@draw.pump(), @draw.correction(day))
+    :status => @switch_status(@draw.fire())
+    :need => @set_need(@draw.fire(), @draw.item())
+  }
+}
 
 // Expects a refusal if the model has one, and returns whether the step went through.
 fn Season.ended(edit self, step: Str, reply: Reply, refused: Str?) -> Bool {
@@ -30,62 +77,7 @@ fn Season.ended(edit self, step: Str, reply: Reply, refused: Str?) -> Bool {
   refused is none
 }
 
-fn Season.some_fire(edit self) -> Int { 1 + @rng.below(fire_ids.size) }
-
-fn Season.other_fire(edit self, not_this: Int) -> Int {
-  1 + (not_this + @rng.below(fire_ids.size - 1)) % fire_ids.size
-}
-
-fn Season.some_hose(edit self, most: Int) -> Line {
-  Line { item_id: 1 + @rng.below(hose_items.size), pump_id: none, quantity: 1 + @rng.below(most) }
-}
-
-fn Season.some_pump(edit self) -> Int { 1 + @rng.below(pump_ids.size) }
-
-// Its meter has run on, unless there's already a later reading.
-fn Season.pump_line(edit self, id: Int, day: Int) -> Line {
-  run = if day < @books.gauges[id].day() { 0 } else { @rng.below(60) }
-  Line {
-    item_id: item_of(id),
-    pump_id: id,
-    quantity: 1,
-    meter_hours: @books.gauges[id].hours() + run,
-  }
-}
-
-// Half of the time it's a pump that's at that fire, if there is one.
-fn Season.some_line(edit self, fire_id: Int, day: Int) -> Line {
-  here = @books.pieces_at(:fire(fire_id)).filter_map(piece => piece.pump_id)
-  if @rng.below(2) == 0 and @rng.choice(here) is some(id) { return @pump_line(id, day) }
-  @some_hose(6)
-}
-
-fn Season.some_issue(edit self, day: Int) -> Paper {
-  to = @some_fire()
-  line = if @rng.below(2) == 0 { @pump_line(@some_pump(), day) } else { @some_hose(20) }
-  Paper { day, to, loads: [(none, line)] }
-}
-
-fn Season.some_handover(edit self, day: Int) -> Paper {
-  from = @some_fire()
-  Paper { day, to: @other_fire(from), loads: [(some(from), @some_line(from, day))] }
-}
-
-fn Season.some_return(edit self, day: Int) -> Paper {
-  first = @some_fire()
-  second = @other_fire(first)
-  var loads = [(some(first), @some_line(first, day)), (some(second), @some_line(second, day))]
-  if @rng.below(2) == 0 and loads[0].1.pump_id is none { loads[1].1 = loads[0].1 }  // a mixed pile
-  Paper { day, to: none, loads: copy loads[..] }
-}
-
-// A refusal for lack of gear has to name the movement at fault.
-fn Season.check_lack(edit self, change: Change, reply: Reply) {
-  if reply.status() < 300 or refusal(reply) == "409 already_graded" { return }
-  paper = @books.first_lacking(change) else return
-  expect reply.contains("the {paper.kind()} of {date_of(paper.day)}")
-  if paper.id < unsaved { @seen.add("a saved movement would lack its gear") }
-}
+// ## Movements
 
 fn Season.record(edit self, paper: Paper) {
   (change, reply) = (Change { recorded: [paper] }, requests.record(paper))
@@ -94,60 +86,7 @@ fn Season.record(edit self, paper: Paper) {
   @make_change(Change { recorded: [requests.saved_as(paper, reply.body)] })
 }
 
-fn Season.some_paper(edit self, day: Int) -> Paper {
-  match @rng.below(3) {
-    0 => @some_issue(day)
-    1 => @some_handover(day)
-    else => @some_return(day)
-  }
-}
-
-// It has another day, another fire or other gear.
-fn Season.altered(edit self, take paper: Paper) -> Paper {
-  var new = paper
-  match @rng.below(4) {
-    0 => if new.to is some(to) {
-      new.to = @other_fire(new.loads[0].0 else to)
-    } else {
-      new.loads[0].0 = @some_fire()
-    }
-    1 => new.loads[0].1 = if @rng.below(3) == 0 {
-      @pump_line(@some_pump(), new.day)
-    } else {
-      @some_hose(6)
-    }
-    else => new.day = (new.day - 4 + @rng.below(7)).clamp(1, 29)
-  }
-
-  new
-}
-
-fn Season.amend(edit self, day: Int) {
-  var withdrawn = List<Int>(), listed = List<Paper>(), kept = copy @books.papers
-  for at in 0..1 + @rng.below(3) {
-    choice = @rng.below(5)
-    if choice < 2 or kept.is_empty() {
-      listed.push(Paper { ..@some_paper(day), id: unsaved + at })
-      continue
-    }
-
-    // Few papers are graded returns, so those get an extra chance.
-    graded = kept.find_last_where(each => each.pile_ids.any((_, id) => @books.grades.has(id)))
-    paper = kept.swap_remove(
-      if choice == 4 and graded is some(found) { found } else { @rng.below(kept.size) }
-    )
-    if choice == 2 { withdrawn.push(paper.id) } else { listed.push(@altered(paper)) }
-  }
-
-  // Each meter shows about what it last did, which some days can't fit.
-  for edit paper in listed {
-    for edit load in paper.loads {
-      id = load.1.pump_id else continue
-      load.1.meter_hours = max(@books.gauges[id].hours() + 10 * (@rng.below(3) - 1), 0)
-    }
-  }
-
-  change = Change { withdrawn, recorded: listed }
+fn Season.amend(edit self, change: Change) {
   reply = requests.amend(change)
   @check_lack(change, reply)
   if not @ended("amend", reply, @books.refusal_of_change(change)) { return }
@@ -165,106 +104,7 @@ fn Season.amend(edit self, day: Int) {
     recorded.push(saved)
   }
 
-  @make_change(Change { withdrawn, recorded })
-}
-
-// Any grade whose pieces then came another way has new charges.
-fn Season.make_change(edit self, change: Change) {
-  (before, hours) = (model.by_place(@books.pieces), pump_ids.map(id => @books.gauges[id].hours()))
-  @books.make_change(change)
-  if pump_ids.any(id => @books.gauges[id].hours() < hours[id - 1]) { @seen.add("meter wound back") }
-  after = model.by_place(@books.pieces)
-  for place, pile in after {
-    if place is :pile(id) and (before.get(place) else []) != pile {
-      comparing.check_chains(id, pile)
-    }
-  }
-
-  var changes = List<(Int, Cost, Cost)>()
-  for id, edit grade in @books.grades {
-    if before[:pile(id)] == after[:pile(id)] { continue }
-    costs = comparing.checked_costs(admin().get("/piles/{id}/grade"), after[:pile(id)])
-    expect costs.map(cost => Cost { ..cost, charges: [] })
-      == grade.map(cost => Cost { ..cost, charges: [] })
-    for at, cost in costs { changes.push((id, grade[at], cost)) }
-    grade = costs
-  }
-
-  for (pile_id, was, now) in changes.sorted_by(each => each.1.id) {
-    if was != now { @seen.add("cost divided again") }
-    if now.at_fire_id is not none { @seen.add("name kept in a rearranged pile") }
-    @books.adjust(pile_id, was, now)
-  }
-}
-
-fn Season.grade_some_pile(edit self) {
-  id = @rng.choice(@books.pile_ids().filter(each => not @books.grades.has(each))) else return
-  pile = @books.pieces_at(:pile(id))
-
-  // Only a large loss, among pieces that were out for different times, can reach a limit.
-  is_uneven = pile.any(piece => piece.days_out() != pile[0].days_out())
-  is_lost = is_uneven or @rng.below(if pile[0].pump_id is none { 2 } else { 3 }) == 0
-  @grade_pile(id, is_lost)
-}
-
-// One finding in three names a fire, which is usually one that some of the pile was at.
-fn Season.some_name(edit self, pile: [Piece]) -> Int? {
-  if @rng.below(3) > 0 { return none }
-  if @rng.below(5) == 0 { return @some_fire() }
-  pile[@rng.below(pile.size)].route()[0].0
-}
-
-fn Season.grade_pile(edit self, id: Int, is_lost: Bool) {
-  pile = @books.pieces_at(:pile(id))
-  kinds: List<Str> = if is_lost { ["cleaning", "repair", "loss"] } else { ["cleaning", "repair"] }
-  quantity = if @rng.below(2) == 0 { max(pile.size - 1, 1) } else { 1 + @rng.below(pile.size) }
-  amount = Usd.units(100 * (1000 + @rng.below(9000)))
-  findings = kinds.map(kind => Finding { kind, quantity, amount, at_fire_id: @some_name(pile) })
-  (reply, refused) = (requests.grade(id, findings), @books.refusal_of_grade(id, findings))
-  if not @ended("grade", reply, refused) { return }
-  if @books.is_out_again(id) { @seen.add("grade of a pump that's out again") }
-
-  costs = comparing.checked_costs(reply, pile)
-  expect costs.map(cost => cost.finding()) == findings
-  if is_lost and pile[0].pump_id is not none { @seen.add("lost pump") }
-  is_shared = costs.any(cost => cost.kind == "loss" and cost.at_fire_id is none)
-  if is_shared and quantity < pile.size and chances_of_loss(pile, quantity).has(1.0) {
-    @seen.add("loss at a limit")
-  }
-
-  @books.grades[id] = costs
-  if costs.any(cost => cost.at_fire_id is not none) and @rng.below(2) == 0 { @displace(pile) }
-}
-
-// Few late papers change where a pile's hose has been, but an early issue to its last fire does.
-fn Season.displace(edit self, pile: [Piece]) {
-  Piece { item_id, pump_id, .. } = pile[0]
-  if pump_id is not none { return }
-  (to, _) = pile[0].route().last() else panic("a piece goes to a fire before it's returned")
-  line = Line { item_id, pump_id, quantity: pile.size }
-  @record(Paper { day: 1, to, loads: [(none, line)] })
-}
-
-fn Season.withdraw_grade(edit self, id: Int) {
-  _ = @ended("withdraw a grade", requests.withdraw_grade(id), none)
-  @books.withdraw_grade(id)
-}
-
-// Few piles are of a pump that's out again, so those get an extra chance.
-fn Season.withdraw_some_grade(edit self) {
-  wants_pump = @rng.below(2) == 0
-  id = @rng.choice(@books.grades.keys().filter(each => not wants_pump or @books.is_out_again(each)))
-    else return
-  @withdraw_grade(id)
-  if not @books.is_out_again(id) { return }
-
-  // Once its return has no grade left, try what the later issue alone rules out.
-  for other in @books.grades.keys().filter(each => @books.return_of(each) == @books.return_of(id)) {
-    @withdraw_grade(other)
-  }
-
-  @withdraw_movement(@books.return_of(id))
-  @grade_pile(id, is_lost: true)
+  @make_change(Change { ..change, recorded })
 }
 
 fn Season.withdraw_movement(edit self, id: Int) {
@@ -287,99 +127,121 @@ fn Season.withdraw_movement(edit self, id: Int) {
   @make_change(change)
 }
 
-fn Season.read_or_service(edit self, day: Int) {
-  (id, is_service) = (@some_pump(), @rng.below(2) == 0)
-  last = @books.gauges[id]
-  hours = max(last.hours() - 50 + @rng.below(300), 0)
+// A refusal for lack of gear has to name the movement at fault.
+fn Season.check_lack(edit self, change: Change, reply: Reply) {
+  if reply.status() < 300 or refusal(reply) == "409 already_graded" { return }
+  paper = @books.first_lacking(change) else return
+  expect reply.contains("the {paper.kind()} of {date_of(paper.day)}")
+  if paper.id < unsaved { @seen.add("a saved movement would lack its gear") }
+}
 
-  // A day lasts 50 hours, from the first zone to the last.
-  age = if not is_service and @rng.below(3) > 0 {
-    some(max(age_of(day) - @rng.below(50), 1))
+fn Season.make_change(edit self, change: Change) {
+  (before, gauges) = (model.by_place(@books.pieces), @books.gauges)
+  @books.make_change(change)
+  if gauges.any((id, was) => @books.gauges[id].hours() < was.hours()) {
+    @seen.add("meter wound back")
+  }
+
+  var rearranged = Map<Int, List<Piece>>()
+  for place, pile in model.by_place(@books.pieces) {
+    if place is :pile(id) and (before.get(place) else []) != pile {
+      comparing.check_chains(id, pile)
+      rearranged[id] = pile
+    }
+  }
+
+  @divide_again(rearranged)
+}
+
+// Any grade whose pieces now came another way keeps its findings, and has new charges.
+fn Season.divide_again(edit self, rearranged: Map<Int, List<Piece>>) {
+  var divisions = List<(Int, Cost, Cost)>()
+  for id, edit saved in @books.grades {
+    pile = rearranged.get(id) else continue
+    costs = comparing.checked_costs(admin().get("/piles/{id}/grade"), pile)
+    expect costs.map(cost => (cost.id, cost.finding()))
+      == saved.map(cost => (cost.id, cost.finding()))
+    for at, cost in costs { divisions.push((id, saved[at], cost)) }
+    saved = costs
+  }
+
+  for (pile_id, was, now) in divisions.sorted_by(each => each.1.id) {
+    if was != now { @seen.add("cost divided again") }
+    if now.at_fire_id is not none { @seen.add("name kept in a rearranged pile") }
+    @books.adjust(pile_id, was, now)
+  }
+}
+
+// ## Grades
+
+fn Season.grade(edit self, id: Int, has_loss: Bool) {
+  pile = @books.pieces_at(:pile(id))
+  findings = @draw.findings(pile, has_loss)
+  reply = requests.grade(id, findings)
+  if not @ended("grade", reply, @books.refusal_of_grade(id, findings)) { return }
+  costs = comparing.checked_costs(reply, pile)
+  expect costs.map(cost => cost.finding()) == findings
+  @books.grades[id] = costs
+
+  if @books.is_out_again(id) { @seen.add("grade of a pump that's out again") }
+  if has_loss and pile[0].pump_id is not none { @seen.add("lost pump") }
+  if findings.first_where(found => found.kind == "loss" and found.at_fire_id is none) is some(loss)
+      and loss.quantity < pile.size
+      and model.chances_of_loss(pile, loss.quantity).has(1.0) {
+    @seen.add("loss at a limit")
+  }
+
+  is_named = findings.any(found => found.at_fire_id is not none)
+  if is_named and @draw.displacing_issue(pile) is some(paper) { @record(paper) }
+}
+
+fn Season.withdraw_grade(edit self, id: Int) {
+  _ = @ended("withdraw a grade", requests.withdraw_grade(id), none)
+  @books.withdraw_grade(id)
+}
+
+// The pile's pump has gone out again. Once its return has no grade left, this tries what that later
+// issue alone rules out.
+fn Season.try_under_later_issue(edit self, pile_id: Int) {
+  movement_id = @books.return_of(pile_id)
+  for other in @books.grades.keys().filter(each => @books.return_of(each) == movement_id) {
+    @withdraw_grade(other)
+  }
+
+  @withdraw_movement(movement_id)
+  @grade(pile_id, has_loss: true)
+}
+
+// ## Meters and needs
+
+fn Season.enter_meter(edit self, pump_id: Int, entry: MeterEntry) {
+  reply = requests.enter_meter(pump_id, entry)
+  if not @ended("meter", reply, @books.gauges[pump_id].refusal_of(entry)) { return }
+  @books.gauges[pump_id].take_in(entry)
+}
+
+fn Season.switch_status(edit self, fire_id: Int) {
+  edit winding_down = @books.winding_down
+  if winding_down.has(fire_id) {
+    _ = winding_down.swap_remove(fire_id)
   } else {
-    none
+    winding_down.add(fire_id)
   }
 
-  note = Note { hours, day, age }
-  @take_in(id, if is_service { :service(note) } else { :reading(note) })
+  expect requests.set_status(fire_id, winding_down.has(fire_id)).status() == 200
 }
 
-fn Season.take_in(edit self, id: Int, entry: MeterEntry) {
-  reply = requests.enter_meter(id, entry)
-  if @ended("meter", reply, @books.gauges[id].refusal_of(entry)) {
-    @books.gauges[id].take_in(entry)
-  }
-}
-
-fn Season.correct(edit self, id: Int, day: Int) {
-  serviced_at = @rng.below(900)
-  hours = serviced_at + if @rng.below(4) == 0 { 500 } else { @rng.below(100) }
-  @take_in(id, :correction(Note { hours, day }, serviced_at))
-}
-
-fn Season.change_status(edit self) {
-  id = @some_fire()
-  if @books.winding_down.has(id) {
-    _ = @books.winding_down.swap_remove(id)
-  } else {
-    @books.winding_down.add(id)
-  }
-
-  expect requests.set_status(id, @books.winding_down.has(id)).status() == 200
-}
-
-fn Season.change_need(edit self) {
-  (fire_id, item_id) = (@some_fire(), 1 + @rng.below(4))
-  need = if hose_items.has(item_id) {
-    Need { quantity: 1 + @rng.below(150), pump_hours: none }
-  } else {
-    Need { quantity: 1 + @rng.below(3), pump_hours: 1 + @rng.below(200) }
-  }
-
+fn Season.set_need(edit self, fire_id: Int, item_id: Int) {
+  need = @draw.need(item_id)
   expect requests.ask_for(fire_id, item_id, need).status() == 200
   @books.needs[(fire_id, item_id)] = need
 }
 
-fn Season.play(edit self, turns: Int) {
-  requests.set_up()
-  for id in pump_ids {
-    @books.gauges[id] = Gauge { notes: [Note { hours: 0, day: today }] }
-    @correct(id, 10)
-  }
-
-  for turn in 0..turns {
-    // One entry in three is up to 9 days late.
-    day = 10 + 20 * turn / turns - if @rng.below(3) == 0 { @rng.below(10) } else { 0 }
-    match @rng.below(28) {
-      0..=2 => @record(@some_issue(day))
-      3..=7 => @record(@some_handover(day))
-      8..=10 => @record(@some_return(day))
-      11..=13 => @grade_some_pile()
-      14 => @withdraw_some_grade()
-      15..=17 => if @rng.choice(@books.papers.last_items(12).map(paper => paper.id)) is some(id) {
-        @withdraw_movement(id)
-      }
-      18..=19 => @read_or_service(day)
-      20 => @correct(@some_pump(), day)
-      21 => @change_status()
-      22..=23 => @change_need()
-      else => @amend(day)
-    }
-
-    comparing.check_fire(@books, fire_ids[turn % fire_ids.size])
-    comparing.check_whereabouts(@books, pump_ids[turn % pump_ids.size])
-    comparing.check_meters(@books)
-    comparing.check_proposals(@books, edit @seen)
-  }
-
-  for id in fire_ids {
-    comparing.check_fire(@books, id)
-    comparing.check_adjustments(@books, id)
-  }
-}
+// ## The tests
 
 test "a long season reaches every outcome, and the server agrees with the model throughout" {
   set_time_limit(120s)
-  var season = Season { rng: random.new(each(1, 2, 3)) }
+  var season = Season { draw: Draw(each(1, 2, 3)) }
   with_server(() => season.play(820))
   expect season.seen.keys().sorted() == [
     "a saved movement would lack its gear",
@@ -422,6 +284,6 @@ test "a long season reaches every outcome, and the server agrees with the model 
 
 test "the server agrees with the model over any short season" (seed: u32) {
   set_time_limit(120s)
-  var season = Season { rng: random.new(seed) }
+  var season = Season { draw: Draw(seed) }
   with_server(() => season.play(70))
 }
