@@ -1,4 +1,5 @@
-// The tables. `stet test` checks every statement in the program against them.
+// The steps that made the database, in the order that they ran. To see what they add up to today,
+// read DATABASE.md. `stet test` checks every statement in the program against them.
 import server/db
 import server/db_rules
 import server/idempotency_sql
@@ -27,7 +28,7 @@ pub type Migrations {}
 
 // At startup the server runs any of these that it hasn't run before. To change a table, add a step
 // at the end, and never edit one that has run. For a rule that spans rows, such as a total, add a
-// step from server/db_rules (`stet doc SQL-RULES.checked`).
+// step from server/db_rules (`stet doc SQL-RULES.checked`). Then bring DATABASE.md up to date.
 pub Migrations is db.Schema {
   steps = [
     // Another app has another id, so neither starts on the other's database. Only change it if you

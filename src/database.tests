@@ -11,6 +11,33 @@ import ./scene {
 with scenarios
 with Keys, keys.KeyChecks = test_keys()
 
+const overview: Str = embed "../DATABASE.md"
+
+// The first `width` cells of each row in one of the overview's sections, sorted by name.
+fn listed_under(heading: Str, width: Size) -> List<List<Text?>> {
+  section = overview.split_text("\n## ").first_where(part => part.starts_with(heading))
+    else panic("it has that section")
+  rows = section.lines().filter(line => line.starts_with("| `")).map(line => line.replace("`", ""))
+  rows.sorted().map(row => row.split('|').list()[1..1 + width].map(cell => some(copy cell.trim())))
+}
+
+test "DATABASE.md lists just the tables, columns and rules that there are today" {
+  with_server(() => {
+    tables = test_db.rows("""
+      select table_name::text, string_agg(column_name::text, ', ' order by ordinal_position)
+      from information_schema.columns
+      where table_schema = current_schema() and table_name !~ '^(st_|acted_once$)'
+      group by table_name order by table_name
+      """)
+    expect tables == listed_under("Tables", width: 2)
+
+    rules = test_db.rows(
+      "select substr(proname, 9) from pg_proc where proname ~ '^st_rule_' order by proname"
+    )
+    expect rules == listed_under("Rules", width: 1)
+  })
+}
+
 // Returns "saved", the rule that was broken, or for a constraint the library's own words.
 fn outcome(statements: [sql.Statement]) -> Text {
   with db.Pool = db.new_pool(), db.Db = test_db.of_scene() {
