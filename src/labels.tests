@@ -2,12 +2,10 @@
 import json
 import keys
 import tasks
-import server/db { Schema }
 import server/scenarios { Reply }
-import server/test_db
-import ./database
-import ./main
-import ./scene { add_item, admin, issue, pump, refusal, set_status, test_keys, with_server }
+import ./scene {
+  add_item, admin, issue, pump, refusal, set_status, test_keys, with_old_books, with_server,
+}
 
 with scenarios
 with Keys, keys.KeyChecks = test_keys()
@@ -81,11 +79,9 @@ test "of the twins that are sent at once, just one is added" {
 }
 
 test "twins and blanks that were already saved still work, and can't get another twin" {
-  // These steps still compared labels exactly, and the server runs the rest.
-  test_db.run(
-    main.main,
-    database.Migrations.steps[..23],
-    inserts: [
+  with_old_books(
+    :before_distinct_labels,
+    [
       "insert into fire (code, name) values ('P-1', 'Alder'), ('p-1 ', 'Birch'), (' ', 'Cedar')",
       "insert into item (name, kind) values ('P-1', 'pump'), ('p-1 ', 'pump'), (' ', 'pump')",
       """

@@ -3,6 +3,7 @@
 // out, as in "2026-07-01".
 import json
 import keys { FakeKeys }
+import sql
 import time
 import server/db { Schema }
 import server/scenarios { Reply, TestClient, as_user }
@@ -35,6 +36,18 @@ pub fn with_empty_books(play: fn()) {
     _ = add_pump(2, "P-1", interval: 100, on: "2026-06-01")
     play()
   })
+}
+
+// Older builds, each with how many of the database's steps it had, and the last of those.
+pub table OldBuild       | step_count: Int {
+  before_distinct_labels | 23  // first_admin_has_no_stored_token
+  before_amendments      | 29  // add_pump_read_at
+  before_kept_readings   | 52  // named_fire_pays_alone
+}
+
+// The server starts on that build's tables, with these rows in them, and runs the steps since.
+pub fn with_old_books(build: OldBuild, inserts: [Sql], scene: fn()) {
+  test_db.run(main.main, database.Migrations.steps[..build.step_count], inserts: inserts, scene)
 }
 
 pub fn set_clock(to: Str) {

@@ -1,14 +1,11 @@
-// The server starts on books that were saved before movements had lines.
+// The server starts on books that an older build saved. labels.tests has one such scene too.
 import keys
 import sql
-import server/db { Schema }
 import server/scenarios
 import server/test_db
-import ./database
-import ./main
 import ./scene {
   adjusted, admin, amend, enter, enter_grade, gear_return, handover, hose, issue, pump, refusal,
-  test_keys, traced,
+  test_keys, traced, with_old_books,
 }
 
 with scenarios
@@ -17,7 +14,7 @@ with Keys, keys.KeyChecks = test_keys()
 // Alder is issued 30 and 10 lengths on February 1, and Birch 40 on the 9th. Birch returns its 40 on
 // the 11th, in lines of 15 and 25, and pays for their cleaning. Last comes a handover of Alder's 40
 // on the 3rd, which rearranged nothing.
-const old_books: Sql = """
+const late_handover: Sql = """
   do $$ begin
   insert into fire (code, name) values ('A', 'Alder'), ('B', 'Birch');
   insert into item (name, kind) values ('Hose', 'hose'), ('Wide', 'hose');
@@ -34,15 +31,8 @@ const old_books: Sql = """
   end $$
   """
 
-// The steps that the last build had.
-const old_steps = 29
-
-fn with_old_books(scene: fn()) {
-  test_db.run(main.main, database.Migrations.steps[..old_steps], inserts: [old_books], scene)
-}
-
 test "upgrading recovers each movement's lines, and changes no charge" {
-  with_old_books(() => {
+  with_old_books(:before_amendments, [late_handover], () => {
     expect test_db.rows("select quantity from line order by movement_id, number")
       == [["30"], ["10"], ["40"], ["15"], ["25"], ["40"]]
     expect admin().get("/movements/3").json_at("lines")
@@ -53,7 +43,7 @@ test "upgrading recovers each movement's lines, and changes no charge" {
 }
 
 test "the first change after the upgrade puts the older entries in order, whatever it is" {
-  with_old_books(() => {
+  with_old_books(:before_amendments, [late_handover], () => {
     expect test_db.rows("select fire_id, item_id, since from disorder")
       == [["2", "1", "2027-02-11"]]
     expect handover(1, 2, "2027-02-20", hose(2, 1)).send().status() == 409 and adjusted(2) == []
@@ -86,7 +76,7 @@ test "a grade that only fits the older order has to be withdrawn before the firs
       (3, 2, null, 1, 1, '2027-02-11', 40, 40), (4, null, 2, null, 1, '2027-02-03', 40, 40);
     end $$
     """
-  test_db.run(main.main, database.Migrations.steps[..old_steps], inserts: [from_cedar], () => {
+  with_old_books(:before_amendments, [from_cedar], () => {
     at_cedar = `{"loss":{"quantity":1,"cost":9,"at_fire_id":3}}`
     enter_grade(1, at_cedar)
     refused = issue(1, "2027-02-20", hose(2, 1)).send()
@@ -95,9 +85,6 @@ test "a grade that only fits the older order has to be withdrawn before the firs
     enter([issue(1, "2027-02-20", hose(2, 1))])
   })
 }
-
-// The steps that the last build had before readings were kept.
-const steps_without_readings = 52
 
 test "a reading from before the upgrade stays when its movement goes, but a later one doesn't" {
   handed_over_at_400: Sql = """
@@ -114,8 +101,7 @@ test "a reading from before the upgrade stays when its movement goes, but a late
     values (1, null, 1, 1, 1, '2027-02-01', 1, 0), (2, 1, 2, 1, 1, '2027-02-03', 1, 1);
     end $$
     """
-  steps = database.Migrations.steps[..steps_without_readings]
-  test_db.run(main.main, steps, inserts: [handed_over_at_400], () => {
+  with_old_books(:before_kept_readings, [handed_over_at_400], () => {
     before = admin().get("/pumps/1")
     expect before.int_at("meter_hours") == 400
     enter([gear_return(2, "2027-02-09", pump(1, 450))])
