@@ -1,110 +1,157 @@
 # Hose From Fire to Fire
 
-An HTTP service on Postgres that follows pumps and hose passed directly between wildfires, and shares
-cleaning, repair and loss costs among the fires that used them.
+Wildfire crews often pass hose and pumps straight to the next fire, so the warehouse's records blame
+the first fire for everything. This HTTP service follows that gear from fire to fire, and shares its
+cleaning, repair and loss costs among the fires that really used it. It also proposes direct
+handovers from fires that are winding down, and leaves out any pump that's due for service. It keeps
+its data in Postgres.
+
+Supply officers record each *movement* of gear. An *issue* goes from the warehouse to a fire, a
+*handover* goes from one fire to another, and a *return* brings gear back from one or more fires. A
+movement's *paper* is what the crew wrote down about it: the day, the fires and the gear. Papers may
+be typed in late, and in any order.
+
+A return is sorted into *piles*, one for each kind of hose and one for each pump. Warehouse staff
+*grade* each pile by saying what its cleaning, repair and loss cost. The service divides each cost
+into *charges*, one for each fire that used the gear.
 
 ## Running it
-Build it with `stet build`. It needs Postgres 14 or later, and creates its own tables. Set
-`DATABASE_URL`, or leave that out to get a development database. `HOST` and `PORT` default to
-127.0.0.1 and 8080.
+You need Postgres 14 or later, and the server creates its own tables there. Set `DATABASE_URL`, or
+leave it out to get a development database. `HOST` and `PORT` default to 127.0.0.1 and 8080.
+`ADMIN_TOKEN` is the token of the first account, which is an admin.
 
+    stet build
     export ADMIN_TOKEN=$(openssl rand -hex 16)
     kit/bin/with-database tmp/main &
+    until curl -s -o /dev/null 127.0.0.1:8080/healthz; do sleep 1; done
 
-Once it prints `ready`, send 40 lengths to one fire for two days, and on to another for eight:
+The example below starts on an empty database. First the admin makes an account for a supply officer
+and one for the warehouse, and gets a token for each.
 
-    api() { curl -s -w '\n' "127.0.0.1:8080$1" -H "Authorization: Bearer $ADMIN_TOKEN" "${@:2}"; }
-    api /items --json '{"name": "Hose, 1.5 inch", "kind": "hose"}'
-    api /fires --json '{"code": "OR-26-001", "name": "Alder"}'
-    api /fires --json '{"code": "OR-26-002", "name": "Birch"}'
-    api /issues --json '{"to_fire_id": 1, "on": "2026-07-01", "hose": [{"item_id": 1, "quantity": 40}]}'
-    api /fires/1/status -X PUT --json '{"status": "winding_down"}'
-    api /fires/2/needs/1 -X PUT --json '{"quantity": 40}'
-    api /proposals
-    api /handovers --json '{"from_fire_id": 1, "to_fire_id": 2, "on": "2026-07-03", "hose": [{"item_id": 1, "quantity": 40}]}'
-    api /returns --json '{"on": "2026-07-11", "loads": [{"from_fire_id": 2, "hose": [{"item_id": 1, "quantity": 40}]}]}'
-    api /piles/1/grade --json '{"cleaning": {"quantity": 37, "cost": 185.00}, "loss": {"quantity": 3, "cost": 450.00}}'
-    api /fires/1/statement    # {"cleaning":37.00,"repair":0.00,"loss":90.00,"total":127.00}
+    api() { curl -s -w '\n' -H "Authorization: Bearer $1" "127.0.0.1:8080$2" "${@:3}"; }
+    api $ADMIN_TOKEN /accounts --json '{"name": "Olga", "role": "supply_officer"}'
+    api $ADMIN_TOKEN /accounts --json '{"name": "Walt", "role": "warehouse"}'
+    olga=$(api $ADMIN_TOKEN /accounts/2/token -X POST | cut -d '"' -f 4)
+    walt=$(api $ADMIN_TOKEN /accounts/3/token -X POST | cut -d '"' -f 4)
 
-If the tags show that those three were burned over at Birch, grade the pile anew and say so:
+Walt adds two *items*, a kind of hose and a model of pump. He registers one pump, whose hour meter
+shows 0, and which needs a service after every 100 hours of running. Olga adds two fires.
 
-    api /piles/1/grade -X DELETE
-    api /piles/1/grade --json '{"cleaning": {"quantity": 37, "cost": 185.00}, "loss": {"quantity": 3, "cost": 450.00, "at_fire_id": 2}}'
-    api /fires/1/statement    # {"cleaning":37.00,"repair":0.00,"loss":0.00,"total":37.00}
+    api $walt /items --json '{"name": "Hose, 1.5 inch", "kind": "hose"}'
+    api $walt /items --json '{"name": "Mark 3", "kind": "pump"}'
+    api $walt /pumps --json '{"item_id": 2, "serial": "P-1", "service_interval": 100, "meter_hours": 0, "on": "2026-06-01"}'
+    api $olga /fires --json '{"code": "OR-26-001", "name": "Alder"}'
+    api $olga /fires --json '{"code": "OR-26-002", "name": "Birch"}'
 
-### Upgrading
-Stop the older copies first. They would take meter readings that this build loses at the next
-withdrawal, and still older ones can't rearrange piles as it does. Once it has run, they won't start
-again.
+Alder has 40 lengths of hose for two days, and hands them to Birch, which returns them eight days
+later. So Alder pays a fifth of what the pile cost.
 
-Older builds kept only a pump's latest reading. What they took stays, even if its movement is later
-withdrawn or replaced. If one of those readings was mistyped, send a correction.
+    api $olga /issues --json '{"to_fire_id": 1, "on": "2026-07-01", "hose": [{"item_id": 1, "quantity": 40}], "pumps": [{"pump_id": 1, "meter_hours": 0}]}'
+    api $olga /handovers --json '{"from_fire_id": 1, "to_fire_id": 2, "on": "2026-07-03", "hose": [{"item_id": 1, "quantity": 40}]}'
+    api $olga /returns --json '{"on": "2026-07-11", "loads": [{"from_fire_id": 2, "hose": [{"item_id": 1, "quantity": 40}]}]}'
+    api $walt /piles/1/grade --json '{"cleaning": {"quantity": 37, "cost": 185.00}, "loss": {"quantity": 3, "cost": 450.00}}'
+    api $olga /fires/1/statement    # {"cleaning":37.00,"repair":0.00,"loss":90.00,"total":127.00}
 
-Upgrading changes no charge, so late papers that a build from before amendments took stay out of
-order until the next movement is recorded, replaced or withdrawn. That change puts all of them in
-order, and lists each charge that it alters as an adjustment. It took 8 s on 7,600 older movements.
-Make it before any grade names a fire, since a name that only fits the older order has every change
-of movements refused until that grade is withdrawn. To choose the moment, replace any hose-only
-movement with itself, before anything else is entered. Take its fields from `GET /movements/:id`.
-For the sample books above, that's:
+If tags on the hose show that the three lost lengths burned at Birch, Walt grades the pile anew and
+names that fire.
 
-    api /amendments --json '{"record": [{"kind": "issue", "id": 1, "to_fire_id": 1, "on": "2026-07-01", "hose": [{"item_id": 1, "quantity": 40}]}]}'
+    api $walt /piles/1/grade -X DELETE
+    api $walt /piles/1/grade --json '{"cleaning": {"quantity": 37, "cost": 185.00}, "loss": {"quantity": 3, "cost": 450.00, "at_fire_id": 2}}'
+    api $olga /fires/1/statement    # {"cleaning":37.00,"repair":0.00,"loss":0.00,"total":37.00}
 
-### Postgres
-Run `alter role app set enable_seqscan = off` with your role's name, and the same for `jit`. Otherwise,
-after the tables have grown quickly, Postgres may read every lot for a small grade until it next
-analyzes them, and other writes then conflict with that.
+Alder still has the pump. Once Alder is winding down, Birch needs a pump for 8 hours, and the meter
+has been read today, the service proposes a handover.
+
+    api $olga /fires/1/status -X PUT --json '{"status": "winding_down"}'
+    api $olga /fires/2/needs/2 -X PUT --json '{"quantity": 1, "pump_hours": 8}'
+    api $olga /pumps/1/readings --json '{"meter_hours": 30, "on": "'$(date +%F)'"}'
+    api $olga /proposals    # "pumps":[{"from_fire_id":1,"to_fire_id":2,"pump_id":1, and its hours left
+
+The server keeps running until you stop it with `kill $!`.
 
 ## How costs are shared
-A return may mix gear from several fires. It's sorted into *piles*, one for each kind of hose and one
-for each pump, and each is graded by itself. A pile is made of *chains*: gear that traveled together
-through the same fires. Costs are divided by quantity times days at each fire. For a loss, no chain
-bears more than its own gear was worth, and the pile's other chains share the rest.
+Lengths of hose can't be told apart, so the service supposes that the hose that reached a fire first
+leaves it first. A pile is then made of *chains*, each of which is gear that traveled together
+through the same fires. `/piles/:id` shows them.
 
-A finding with an `at_fire_id` isn't divided. That fire gets its one charge, and the grade's cost
-and the entry in `/fires/:id/charges` show the id. An id that's no fire's gets 404, `no_such_fire`.
-The fire has to have held some of the pile, and for a loss as many pieces as were lost. Otherwise
-the grade gets 409, `not_at_fire`. `/piles/:id` shows who held what, so if a paper is missing, enter
-that first.
+A grade has up to three *findings*, which are its cleaning, repair and loss, each with a quantity
+and a cost. A cost is divided by quantity times days at each fire. Those days run from when the gear
+arrived to when it left, and are at least one. For a loss, no chain bears more than its own gear was
+worth, and the pile's other chains share the rest.
 
-## Late papers and amendments
+A finding may name the fire where the damage was done, in `at_fire_id`. That fire then gets the
+cost's one charge, and the cost and the charge show the id. A null names no fire, and an id that's
+no fire's gets 404, `no_such_fire`. The fire has to have held at least one piece of the pile, and
+for a loss as many as were lost. Otherwise the grade gets 409, `not_at_fire`, so if a paper is
+missing, enter that first.
+
+If gear is lost in the field, enter it in a return of its own, dated the day of the loss, and grade
+that as a loss.
+
+## Pumps and proposals
+A *reading* is what a pump's meter showed on some day, and each movement of a pump has one. A pump
+is *due* once it has run for its service interval since its last service. Its *life* is the running
+hours that are left until then.
+
+A fire's *need* is how much of an item it wants to hold in all, and for pumps how many hours each
+will run. `/proposals` meets the needs of active fires with gear from those that are winding down,
+and lists the pumps that it left out. It only proposes a pump that's sure to finish the job, even if
+it has run nonstop since it was read. Those unread hours are rounded up.
+
+A reading that's sent by itself may give its time, in `at`. One with no time is taken to be as old
+as its day is, which can cost the pump about two days of life. An `at` gets 400 if it has no offset,
+is in the future, or is a moment when `on` was the date nowhere on Earth.
+
+A *correction* sets a meter anew, after a slip or when a new meter is fitted, and sets aside every
+reading that was entered before it. Its `serviced_at` is what the meter showed at the last service.
+For a new meter, that's what it shows less the hours run since then, and so may be negative. A
+correction's `service_interval` counts from its `serviced_at`, and from each later service. If it's
+left out or null, the interval stays.
+
+Registering a pump with a negative `serviced_at` counts as a correction. No other registration does,
+so if a pump was given a used meter before it was registered, send a correction too.
+
+A number from the day of a pump's latest correction, or from before it, could be another meter's:
+- A movement's reading with such a date is ignored. So if a new meter ran on the day that it was
+  fitted, send that reading by itself, and it's taken as the new meter's.
+- A service with such a date gets 409, `before_correction`, and so does a correction that's dated
+  before that day. Send a correction with what the present meter shows, and with that less the hours
+  run since the service as `serviced_at`.
+
+## Late papers and mistakes
 Movements count by date, and within a day by id, whenever they're typed. A late, replaced or
-withdrawn one rearranges those after it, and the costs of their piles are divided again in the same
-change. If some movement would then lack its gear, nothing changes, and the 409 gives the kind and
-date of the first: `not_held`, `not_in_warehouse` for a pump's issue, or `moved_again` for a `DELETE`.
+withdrawn one rearranges those after it. In the same change, the costs of their piles are divided
+again, and each pile keeps its id and its grade. If some movement would then lack its gear, nothing
+changes, and the 409 gives the kind and date of the first. Its code is `not_held`, or
+`not_in_warehouse` for a pump's issue, or `moved_again` for a `DELETE`.
 
-An amendment makes several changes at once, and only its end result is checked. Each movement in
-`record` has a `kind` (`issue`, `handover` or `return`) beside that route's fields, and with an `id`
-it replaces that movement. The answer has the recorded `movements`. Removing a graded pile or
-altering its quantity gets 409, `already_graded`.
+An *amendment* withdraws, replaces and records several movements at once, and only its end result is
+checked. Each movement in its `record` has a `kind` (`issue`, `handover` or `return`) beside that
+route's fields, and with an `id` it replaces that movement. The answer has the recorded `movements`.
+This one says that the example's handover was really on July 6:
 
-A withdrawn or replaced movement's meter readings go with it, as if they had never been sent. A
-replacement's are judged against the rest, and 409, `meter_backward`, gives the pump's hours and
-day. If the rest disagree, the pump shows their highest hours and latest day, so no withdrawal is
-refused for a meter. Services stay, and a correction sets aside every reading that was entered
-before it.
+    api $olga /amendments --json '{"record": [{"kind": "handover", "id": 2, "from_fire_id": 1, "to_fire_id": 2, "on": "2026-07-06", "hose": [{"item_id": 1, "quantity": 40}]}]}'
+    api $olga /fires/1/statement    # {"cleaning":92.50,"repair":0.00,"loss":0.00,"total":92.50}
 
-A grade keeps the fires that it names. Any change of movements that would leave one of them having
-held too little of the pile gets 409, `not_at_fire`, which says which pile. Withdraw its grade, make
-the change, and grade it anew.
+A change of movements that would remove a graded pile, or alter its quantity, gets 409,
+`already_graded`. One that would leave a named fire having held too little of a pile gets 409,
+`not_at_fire`, which says which pile. In either case, withdraw the grade, make the change, and grade
+the pile anew. A pump's pile can be graded anew even after the pump has gone out again, but a loss
+then gets 409, `moved_again`.
 
-`/fires/:id/adjustments` lists each change to what a fire owes for a cost, oldest first, with
-`cost_id`, `pile_id`, `kind`, `before`, `after`, `changed_by` and `changed_at`. A withdrawn grade is
-listed, and a new one isn't.
+A withdrawn or replaced movement's readings go with it, as if they had never been sent, but services
+stay. A replacement's readings are judged against the rest, and if the meter would run backward, the
+409, `meter_backward`, gives the pump's hours and day. If the rest disagree, the pump shows their
+highest hours and latest day, so no withdrawal is refused for a meter.
 
-Amending the first day of 2,000 movements and 500 graded piles usually takes 2 to 5 s. It took 24 s
-when every pile had been through 1,500 handovers. Other writes may wait for it, for up to 15 s, and
-one that needs longer may only get through when nobody else is writing.
-
-Changes that rearrange later movements take turns, on all copies of the server, so officers who
-catch up together take about as long as they would one after another. Entries in date order need no
-turn. A change of movements has two minutes, with that wait, and other requests have 30 s. One that
-gets 503 may have been saved, so send it again with the same `Idempotency-Key`. If it had no key,
-look for it in `/movements` first.
+An *adjustment* records a change to what a fire owes for a cost. `/fires/:id/adjustments` lists
+them, oldest first, with `cost_id`, `pile_id`, `kind`, `before`, `after`, `changed_by` and
+`changed_at`. A withdrawn grade is listed, and a new one isn't.
 
 ## Routes
-Anyone with a token can read all but the accounts, and an admin can do everything. A movement lists
-its gear in `hose`, as `{item_id, quantity}`, and in `pumps`, as `{pump_id, meter_hours}`.
+Anyone with a token can read all but the accounts, and an admin can do everything. `on` is a date. A
+movement lists its gear in `hose`, as `{item_id, quantity}`, and in `pumps`, as
+`{pump_id, meter_hours}`.
 
 | Role | Route | Body |
 |-|-|-|
@@ -126,28 +173,6 @@ its gear in `hose`, as `{item_id, quantity}`, and in `pumps`, as `{pump_id, mete
 | | `PUT /pumps/:id/meter` | `meter_hours`, `on`, `serviced_at`, and optionally `service_interval`, to correct a mistake or record a new meter |
 | | `POST` or `DELETE /piles/:id/grade` | Any of `cleaning`, `repair` and `loss`, each with a `quantity` and its total `cost` in dollars, and optionally `at_fire_id` |
 
-To put a grade right, withdraw it and grade the pile anew. That works after a pump has gone out
-again, but a loss then gets 409, `moved_again`.
-
-Proposals suppose that a pump has run nonstop since it was read. A reading with no `at` is taken to
-be as old as its day is, which can cost the pump about two days of life. An `at` gets 400 if it has
-no offset, is in the future, or is a moment when `on` was the date nowhere on Earth.
-
-For a new meter, `serviced_at` is what it shows less the hours run since the last service, and so may
-be negative. A correction's `service_interval` counts from its `serviced_at`, and from each later
-service. If it's left out or null, the interval stays.
-
-A service that's dated on or before the day of the pump's latest correction gets 409,
-`before_correction`, since its number could be another meter's. So does a correction that's dated
-before that day. Send a correction with what the present meter shows, and with that less the hours
-run since the service as `serviced_at`. An old meter's numbers can't be recognized otherwise, so a
-correction that gives them with that day or a later one is taken, and can hide a due pump.
-Registering a pump with a negative `serviced_at` counts as a correction. Corrections that were saved
-by a build that didn't yet refuse such services aren't known.
-
-A movement's reading is ignored if it's dated on or before the day of the pump's latest correction.
-So if a new meter ran on the day that it was fitted, send that reading by itself.
-
 | To see | `GET` |
 |-|-|
 | Lists | `/fires`, `/items`, `/pumps`, `/movements`, `/piles`, `/piles?is_graded=false` |
@@ -156,17 +181,42 @@ So if a new meter ran on the day that it was fitted, send that reading by itself
 | What's owed | `/fires/:id/statement`, `/fires/:id/charges`, `/fires/:id/adjustments`, `/totals` |
 | Proposed handovers, and the pumps left out | `/proposals`, `/fires/:id/needs` |
 
-Lists and charges come 100 at a time, so pass a page's `next` as `?after=`. A body may have 64 KiB.
-Send an `Idempotency-Key` header to make a retry safe. List each kind of hose once in a movement:
-each line of an issue is followed by itself, and moving tens of thousands of those can run out of
-time, with 503.
+The first row's lists, and the accounts, charges and adjustments, come in pages of 100 `items`. For
+a shorter page, pass a `limit` from 1 to 100, as in `/movements?limit=20`. For the page after it,
+pass its `next` as `after`. The last page has no `next`. Movements are listed with the highest id
+first.
+
+A date has to be in 2000 or later, and to have begun somewhere on Earth. A body may have 64 KiB.
+
+Send an `Idempotency-Key` header to make a retry safe. A change of movements has two minutes, and
+other requests have 30 s. One that gets 503 may have been saved, so send it again with the same key.
+If a movement had no key, look for it in `/movements` first.
+
+## Limits
+- A handover that's typed after a return of the same day can't be put before it, except by entering
+  the return anew.
+- A mistyped year since 2000 is billed without warning.
+- A wrong id in an amendment overwrites that movement, and its old lines aren't kept.
+- An old meter's numbers can only be recognized by their date. A correction that gives them with the
+  latest correction's day, or a later one, is taken, and can hide a due pump.
+- Changes that rearrange later movements take turns, on all copies of the server, and the wait
+  counts toward their two minutes. So a small late paper can wait behind a large amendment of other
+  gear. Officers who catch up together take about as long as they would one after another, and
+  papers that are typed in date order need no turn.
+- Amending the first day of 2,000 movements and 500 graded piles usually takes 2 to 5 s. It took 24
+  s when every pile had been through 1,500 handovers. Other writes may wait for it, for up to 15 s,
+  and one that needs longer may only get through when nobody else is writing.
+- Each line of an issue is followed by itself, and moving tens of thousands of those can run out of
+  time, with 503. So list each kind of hose once in a movement.
 
 ## What's proved, and what's tested
-The rules are in NOTES.md.
+NOTES.md lists the rules that must always hold. `stet prove --thorough` checks the proofs, and
+`stet test --thorough --scripts` runs the tests.
 
-**Proved**, of the functions that decide, for every call that returns. The proofs take the chains,
-meters and needs as they're handed over. Working those out, calling the functions and saving their
-answers is only tested, apart from what the database checks.
+### Proved
+These are proved of the functions that decide, for every call that returns. The proofs take the
+chains, meters and needs as those functions are given them. Working those out, calling the functions
+and saving their answers is only tested, apart from what the database checks.
 
 Costs (src/grading.stet, src/sharing.stet and src/adjustments.stet):
 - A cost's charges add up to it exactly, none is negative, and none goes to a fire outside the
@@ -180,7 +230,7 @@ Costs (src/grading.stet, src/sharing.stet and src/adjustments.stet):
 - A loss that names no fire goes by days too, but no chain loses more pieces than it had, and the
   other chains share the rest by their days. That's to within a cent, plus two trillionths of a lost
   piece's price for each chain.
-- A stay's days are those from arriving to leaving, or one if it left the same day.
+- Gear's days at a fire are those from arriving to leaving, or one if it left the same day.
 - When a cost's old and new charges are compared, each fire whose amount differs gets one
   adjustment, with both amounts, and no other fire gets any.
 
@@ -202,9 +252,9 @@ save. That a good reading or service does get saved is only tested.
   and no correction if it's dated before that.
 - A pump keeps the latest `at` of the readings that weren't lower than its meter, until a correction
   forgets it.
-- When readings are withdrawn, a pump shows the highest hours and the latest day of the rest, and has
-  no `at` but one of theirs. Its last service and its interval stay. Keeping and finding the rest,
-  and which `at` counts, is only tested.
+- When readings are withdrawn, a pump shows the highest hours and the latest day of the rest, and
+  has no `at` but one of theirs. Its last service and its interval stay. Keeping and finding the
+  rest, and which `at` counts, is only tested.
 - No movement, new pump, reading, service or correction is dated on a day that hasn't begun
   anywhere. No reading's `at` is in the future, or is a moment when its day was the date nowhere.
 
@@ -215,12 +265,13 @@ Proposals (src/matching.stet):
   that's later.
 - No fire is asked for more hose than it has.
 
-All of this goes by the books. They suppose that the hose that reached a fire first left first,
+All of this goes by what was entered. It supposes that the earliest hose left a fire first,
 whatever its tags say. And a pump that's really due can be proposed if its saved meter is wrong, as
 when a mistyped reading hasn't been withdrawn, or a correction gives an old meter's numbers. Correct
 it with what its present meter shows.
 
-**Checked by the database** at each commit (src/database.stet):
+### Checked by the database
+Postgres refuses to save a change that breaks one of these rules. DATABASE.md has their names.
 - No meter reading outlasts its movement, unless it's from before readings were kept.
 - Account 1 has no token but `ADMIN_TOKEN`.
 - No new serial of a model, fire's code or item's name matches a saved one, ignoring the case of A
@@ -232,8 +283,8 @@ it with what its present meter shows.
   is altered or removed.
 - Gear that reached a place is still there or has moved on, a pile equals its lots, and no pump is
   at two fires or has more life than its interval.
-- A new lot comes from a fire or the warehouse, has its source's item and pump, and is no earlier
-  than its source. After that, only how much of it is still there can change.
+- A new lot comes from the warehouse, or from a lot at a fire that has the same item and pump and is
+  no later. After that, only how much of it is still there can change.
 - A cost that's new or divided again is charged only to fires in its pile's chains, and a loss to
   none for more than it held, give or take a cent for each chain. The database traces those chains
   itself, and does so again whenever they or the amounts charged change.
@@ -242,20 +293,49 @@ it with what its present meter shows.
 
 The last three aren't checked of rows that were saved before those rules were added.
 
-**Only tested:**
-- That movements are played in their order, and a change plays again all that it affects. So too
-  that the earliest hose leaves first, that a pile's chains and a pump's whereabouts are right, and
-  that the order of typing doesn't matter.
-- That a grade and a new pump are saved as they were sent, and that statements show what was saved.
-- That proposals take only from fires that are winding down, and place as much as they can, in the
-  right order, and no more than a fire lacks.
-- Blank labels, roles, upgrading, races, taking turns, retries and crashes.
+### Only tested
+- Movements are played in their order, and a change plays again all that it affects. The earliest
+  hose leaves first, a pile's chains and a pump's whereabouts are right, and the order of typing
+  doesn't matter.
+- A grade and a new pump are saved as they were sent, and statements show what was saved.
+- Proposals take only from fires that are winding down. They place as much as they can, in the right
+  order, and no more than a fire lacks.
+- Blank labels, roles, paging, upgrading, races, taking turns, retries and crashes are only tested
+  too.
 
-src/season.tests compares the server with a plain model over random seasons, with late papers,
-amendments, meters and named fires. src/typing.tests types a season in two orders, and expects the
-same charges to the cent. src/life.tests enters a pump's true readings, services and corrections
-late and out of order, withdraws its movements, and expects that it's never sure of more life than
-it really has. test/season.py runs the built server on the largest requests, and test/amendment.py
-amends the first day of a whole season. test/catch_up.py has six officers enter late papers at once,
-and expects the charges and about the time that they take one by one. slow/catch_up.sh does that
-with papers up to four months late.
+Most tests are in src/, beside the code that they're about, and share the helpers in
+src/scene.tests. These go further:
+- src/season.tests plays random seasons, with late papers, amendments, meters and named fires, and
+  compares the server with the plain model in src/season/model.tests.
+- src/typing.tests types a season in two orders, and expects the same charges to the cent.
+- src/life.tests enters a pump's true readings, services and corrections late and out of order,
+  withdraws its movements, and expects that it's never sure of more life than it really has.
+- test/season.py runs the built server on the largest requests, and test/amendment.py amends the
+  first day of a whole season.
+- test/catch_up.py has six officers enter late papers at once, and expects the charges and about the
+  time that they take one by one. slow/catch_up.sh does that with papers up to four months late, and
+  has to be run by hand.
+
+## Running it in production
+Any number of copies of the server can share one database. DATABASE.md describes its tables.
+
+Run `alter role app set enable_seqscan = off` with your role's name, and the same for `jit`.
+Otherwise, after the tables have grown quickly, Postgres may read every lot for a small grade until
+it next analyzes them, and other writes then conflict with that.
+
+### Upgrading from an older build
+Stop the older copies first. They would take meter readings that this build loses at the next
+withdrawal, and still older ones can't rearrange piles as it does. Once it has run, they won't start
+again.
+
+Older builds kept only a pump's latest reading. What they took stays, even if its movement is later
+withdrawn or replaced. If one of those readings was mistyped, send a correction. A correction's day
+isn't known if it was saved by a build that didn't yet refuse services with `before_correction`.
+
+Upgrading changes no charge, so late papers that a build from before amendments took stay out of
+order until the next movement of any gear is recorded, replaced or withdrawn. That change puts all
+of them in order, and lists each charge that it alters as an adjustment by its own account. It took
+8 s on 7,600 older movements. Make it before any grade names a fire, since a name that only fits the
+older order has every change of movements refused until that grade is withdrawn. To choose the
+moment, use an amendment to replace any hose-only movement with itself, before anything else is
+entered. Take its fields from `GET /movements/:id`.
