@@ -1,6 +1,7 @@
 # The database today
 This is what the steps in src/database.stet add up to. README.md explains the terms. When you add a
-step, bring this page up to date: a test compares its tables, columns and rules with a real database.
+step, bring this page up to date: a test compares its tables, columns and rules with a real
+database.
 
 A `movement` and its `line`s are what a paper says. The `lot`s are worked out from those, and a
 return's lots are in `pile`s. Grading a pile gives it `cost`s, which are divided into `charge`s.
