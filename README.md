@@ -181,10 +181,10 @@ movement lists its gear in `hose`, as `{item_id, quantity}`, and in `pumps`, as
 | What's owed | `/fires/:id/statement`, `/fires/:id/charges`, `/fires/:id/adjustments`, `/totals` |
 | Proposed handovers, and the pumps left out | `/proposals`, `/fires/:id/needs` |
 
-The first row's lists, and the accounts, charges and adjustments, come in pages of 100 `items`. For
-a shorter page, pass a `limit` from 1 to 100, as in `/movements?limit=20`. For the page after it,
-pass its `next` as `after`. The last page has no `next`. Movements are listed with the highest id
-first.
+Fires, items, pumps, movements, piles, accounts, charges and adjustments are listed in pages of 100
+`items`. For a shorter page, pass a `limit` from 1 to 100, as in `/movements?limit=20`. For the page
+after it, pass its `next` as `after`. The last page has no `next`. Movements are listed with the
+highest id first.
 
 A date has to be in 2000 or later, and to have begun somewhere on Earth. A body may have 64 KiB.
 

@@ -28,7 +28,7 @@ pub const birch = 2
 pub const cedar = 3
 
 // Nothing has moved yet, but the three fires are there, item 1 is hose, and item 2 is a model of
-// pump. Pump 1 has a 100-hour interval, and is registered on June 1 at 0 hours.
+// pump. Pump 1 has a 100-hour interval, and is registered on 2026-06-01 at 0 hours.
 pub fn with_empty_books(play: fn()) {
   with_server(() => {
     for name in ["Alder", "Birch", "Cedar"] { _ = add_fire(name) }
